@@ -1,0 +1,45 @@
+# Notes
+
+## Open questions about the spec
+- **Are packs still secret once the race is over?** We assume not. When the last traveler is home, that race's players see what everyone brought, and can replay it with every pack open.
+- **Where does everyone start?** We read "along one road" as setting off together from the dungeon's gate. If they were spread out, whoever was in front could take the most loot and never be caught.
+- **Where does the chest start?** It gains a space a round, so from a fixed place it would empty every pack on a long road and none on a short one. It starts just far enough back to catch half of the party, rounded down, if they all only walk.
+- **What if the richest are tied and on the same space too?** The chest follows the one who is later in the turn order.
+- **Who wins a tie?** Those who bring home the most share the win. If no coin gets home, nobody wins.
+
+## Rules that must always hold
+
+### Who may see and do what
+- A visitor can read how to play, create an account and sign in, and nothing else.
+- Anyone who is signed in can open a race, and is its host. Only the host can add bots, remove someone, call the race off or start it.
+- Anyone who has a race's code can see who is going and on what road, and can join until it starts. They see nothing else of it unless they join.
+- Nobody is put in a race by someone else, and nobody has two seats in one.
+- Staff and admins look after accounts. They see no more of a race than anyone else, and nor does its host.
+
+### Secrets
+- Only I choose my loot.
+- Until the race is over, I see no pack's total but my own, even after its owner is home.
+- Until then, only the giver and the receiver are told who got a planted coin, and only the victim is told how much the chest ate.
+- Nobody is told whom the chest is following. They see where it goes and whom it bites.
+- A bot knows only what a person in its seat would.
+
+### The race
+- The road and the time for a turn never change once a race is opened. Nobody joins or leaves once it has started.
+- Only I take my turn, unless my time has run out. A turn is never taken twice, and what has happened is never rewritten.
+- On my turn I walk two spaces, or walk one and plant one of my coins on someone nearby.
+- A planted coin leaves one pack as it enters the other. Every coin is in a pack or in the chest, and no pack holds less than nothing.
+- After each round the chest bounds three spaces toward the richest traveler still on the road, choosing the one farthest from home in a tie.
+- If it reaches them it stops there and empties their pack. It never touches anyone else's.
+- Once I'm home, my coins never change.
+- Whoever brings the most coins home wins.
+
+## Other rules that a player would notice
+- A race has 2 to 6 travelers, and a road of 7 to 25 spaces.
+- Loot is 3 to 12 coins, and can be changed until the race starts. It can't start until everyone has packed.
+- The turn order is drawn at random when the race starts.
+- "Nearby" is within two spaces of where my one step lands, and still on the road. I may plant as I step home.
+- A walk that would pass home ends there.
+- The chest goes backward as readily as forward, and chases someone even when every pack on the road is empty.
+- The host allows 30 seconds, 2 minutes or a day for a turn. When that runs out, the traveler walks two spaces. After an outage, only the turn that was waiting is lost.
+- Someone whom the host has removed can join again with the code.
+- One person can host 20 unfinished races at a time.
