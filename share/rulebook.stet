@@ -1,11 +1,26 @@
 // The game's numbers, which the server enforces and the page explains.
 
+pub const min_travelers = 2
+pub const max_travelers = 6
+pub const min_loot = 3
+pub const max_loot = 12
 pub const min_road_length = 7
 pub const max_road_length = 25
+
+// These are in spaces.
+pub const walking_stride = 2
+pub const planting_stride = 1
+pub const planting_reach = 2
+pub const chest_stride = 3
 
 // A form shows the message that follows each `where`.
 pub type RoadLength = Int
   where min_road_length <= it <= max_road_length, "Choose a road of 7 to 25 spaces."
+
+pub type Loot = Int where min_loot <= it <= max_loot, "Take from 3 to 12 coins."
+
+// A seat is a traveler's place in the turn order, counted from 0.
+pub type Move = walk | plant(seat: Int)
 
 pub table Pace | turn_time: Duration | label: Str {
   brisk        | 30s                 | "30 seconds"
@@ -18,3 +33,12 @@ pub data Terms { road_length: RoadLength, pace: Pace }
 
 // Each traveler in a race wears a different color.
 pub type Cloak = red | blue | green | yellow | purple | pink
+
+// The space where the chest starts. The gate is space 0, so this is negative. The chest gains a
+// space each round, and from here it has time to catch half of a party that only walks.
+pub fn lair(road_length: RoadLength, travelers: Size) -> Int {
+  rounds_to_walk_home = road_length.ceil_div(walking_stride)
+  min(-1, travelers / 2 - rounds_to_walk_home)
+}
+
+expect lair(13, 4) == -5 and lair(7, 6) == -1 and lair(25, 2) == -12
