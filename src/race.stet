@@ -1,0 +1,81 @@
+// A race from the gate to the last arrival: whose turn it is, and all that has happened.
+import ../share/rulebook { Loot, Move, RoadLength }
+import ./road { BadMove, Bite, Road }
+
+pub type Event = set_off | moved(seat: Int, move: Move) | bounded(from: Int, bite: Bite?)
+
+// An event, and the road as it was just afterward.
+pub data Step { round: Int, event: Event, road: Road }
+
+pub type Race {
+  pub readonly road: Road,
+  pub readonly round: Int = 1,
+  pub readonly turn: Int?,  // the seat that moves next
+  pub readonly steps: List<Step>,
+}
+  // The race goes on for as long as anyone is on the road, and never waits for someone who is home.
+  claim if @turn is some(seat) { @road.is_on_road(seat) } else { is_empty_from(@road, 0) }
+
+spec fn is_empty_from(road: Road, first: Int) -> Bool {
+  every seat in first..road.travelers.size { not road.is_on_road(seat) }
+}
+
+pub fn Race.new(road_length: RoadLength, loots: [Loot]) -> Race {
+  road = Road(road_length, loots)
+  Race { road, turn: next_on_road(road, 0), steps: [Step { round: 1, event: :set_off, road }] }
+}
+
+// Makes a move for whoever's turn it is. If that ends the round, the chest moves too.
+pub fn Race.take_turn(edit self, move: Move) {
+  claim if fails { identical(self, old self) }
+  claim if succeeds and old @turn is some(mover) {
+    @road == road_after_turn(old @road, mover, move)
+  }
+
+  seat = @turn else fail BadMove.not_on_the_road
+  var road = @road
+  road.move(seat, move)
+  @steps.push(Step { round: @round, event: :moved(seat, move), road })
+
+  var next = next_on_road(road, seat + 1)
+  if next is none and next_on_road(road, 0) is some(first) {
+    from = road.chest
+    bite = road.bound()
+    @steps.push(Step { round: @round, event: :bounded(from, bite), road })
+    @round += 1
+    next = first
+  }
+
+  (@road, @turn) = (road, next)
+}
+
+// The chest bounds once when the last traveler on the road has moved, and at no other time.
+spec fn road_after_turn(before: Road, seat: Int, move: Move) -> Road {
+  var road = before
+  road.move(seat, move) catch _ { return before }
+  if is_empty_from(road, seat + 1) { _ = road.bound() }
+  road
+}
+
+fn next_on_road(road: Road, first: Int) -> Int? {
+  claim if result is some(next) {
+    next >= first
+      and road.is_on_road(next)
+      and every skipped in first..next { not road.is_on_road(skipped) }
+  } else {
+    is_empty_from(road, first)
+  }
+
+  for seat in first..road.travelers.size {
+    if road.is_on_road(seat) { return seat }
+  }
+
+  none
+}
+
+// `hauls` has the coins that each traveler brought home, and `haul` is one of them.
+pub fn is_winning(haul: Int, hauls: [Int]) -> Bool {
+  claim result == (haul >= 1 and every other in hauls { other <= haul })
+
+  haul > 0 and not hauls.any(other => other > haul)
+}
