@@ -43,6 +43,8 @@ pub fn Road.new(home: RoadLength, loots: [Loot]) -> Road {
   }
 }
 
+pub fn Road.seats(self) -> List<Int> { List.filled_by(@travelers.size, seat => seat) }
+
 pub fn Road.is_on_road(self, seat: Int) -> Bool {
   claim result == (0 <= seat < @travelers.size and @travelers[seat].space < @home)
 
@@ -93,16 +95,19 @@ fn Road.walk(edit self, seat: Int) {
 fn Road.plant(edit self, giver: Int, receiver: Int) {
   require @is_on_road(giver)
 
-  landing = @travelers[giver].space + planting_stride
   if @travelers[giver].coins == 0 { fail BadMove.empty_pack }
   if receiver == giver { fail BadMove.own_pack }
-  if not @is_on_road(receiver) or (@travelers[receiver].space - landing).abs() > planting_reach {
-    fail BadMove.not_nearby
-  }
+  if not @is_within_reach(giver, receiver) { fail BadMove.not_nearby }
 
-  @travelers[giver].space = landing
+  @travelers[giver].space += planting_stride
   @travelers[giver].coins -= 1
   @travelers[receiver].coins += 1
+}
+
+pub fn Road.is_within_reach(self, giver: Int, receiver: Int) -> Bool {
+  if giver == receiver or not @is_on_road(giver) or not @is_on_road(receiver) { return false }
+  landing = @travelers[giver].space + planting_stride
+  (@travelers[receiver].space - landing).abs() <= planting_reach
 }
 
 // ## The chest
