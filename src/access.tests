@@ -1,7 +1,8 @@
 import server/access_test { Customer }
-import server/scenarios { anonymous }
+import server/scenarios { TestClient, anonymous }
 import server/two_worlds
 import ./account { joined, signed_in }
+import ./lobby { open_race }
 import ./main { play }
 import ./people { invited }
 
@@ -12,6 +13,8 @@ test "each route keeps users apart" with scenarios {
   access_test.run(play, set_up_users, [
     :shared("/_calls/account/join"),
     :shared("/_calls/reset/*"),
+    // A race's code is its invitation. The tests below cover what it doesn't give away.
+    :shared_input("/_calls/games/one /_calls/lobby/join", "code"),
   ])
 }
 
@@ -21,6 +24,7 @@ test "only staff can tell what a member's email address is" with scenarios {
   set_time_limit(5m)
   two_worlds.run(play, worlds => {
     (admin, (bo, _)) = (signed_in("admin"), invited("bo"))
+    _ = open_and_pack(bo)
     _ = worlds.secretly_either(
       owner: admin,
       outsiders: [bo, anonymous()],
@@ -28,6 +32,28 @@ test "only staff can tell what a member's email address is" with scenarios {
       () => admin.post_call(Server.people.invite("Ann", "amy@example.com", :member)),
     )
   })
+}
+
+test "nobody can tell how much loot another has packed, not even the host or an admin"
+    with scenarios {
+  set_time_limit(5m)
+  two_worlds.run(play, worlds => {
+    (admin, bo) = (signed_in("admin"), joined("bo"))
+    code = open_and_pack(admin)
+    bo.send(Server.lobby.join(code))
+    _ = worlds.secretly_either(
+      owner: bo,
+      outsiders: [admin],
+      () => bo.post_call(Server.lobby.pack(code, 4)),
+      () => bo.post_call(Server.lobby.pack(code, 9)),
+    )
+  })
+}
+
+fn open_and_pack(host: TestClient) -> Text {
+  code = open_race(host)
+  host.send(Server.lobby.pack(code, 5))
+  code
 }
 
 // List what a lower role may use after `except`, so that a route that's added later is refused too.
@@ -43,6 +69,7 @@ fn set_up_users(name: Str) -> Customer {
   expect signed_out.post("/_calls/sign_out", "").status() == 204
   ((clerk, _), (leaver, leaver_id)) =
     (invited("clerk-{name}", :staff), invited("left-{name}", :staff))
+  _ = open_and_pack(user)
   Customer {
     people: [user],
     staff: [copy admin, copy clerk],  // They may see every user's data.

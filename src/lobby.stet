@@ -1,8 +1,10 @@
 // Everything that happens before a race starts.
 import calls
 import server/backend { After, Tx, User }
+import server/private_rows { Private }
 import ../share/codes
-import ../share/rulebook { Terms }
+import ../share/rulebook { Loot, Terms }
+import ./access
 import ./game { Game, Seat }
 import ./state { State }
 
@@ -21,8 +23,8 @@ Opening is backend.Change {
       fail calls.invalid("You're hosting too many races. Finish one, or call one off.")
     }
 
-    host = Seat { user_id: tx.user_id, cloak: :red }
-    game = Game { host_id: tx.user_id, terms: @terms, seats: [host], opened_at: tx.now }
+    var game = Game { host_id: tx.user_id, terms: @terms, opened_at: tx.now }
+    add_seat(edit game, tx.new_id(), tx.user_id)
     db.games.insert(@code, game)
     @code
   }
@@ -35,4 +37,49 @@ fn new_code() -> Text {
   }
 
   code
+}
+
+fn add_seat(edit game: Game, id: Text, user_id: Text) {
+  cloak = game.spare_cloak() else fail calls.invalid("This race is full.")
+  game.seats.push(Seat { id, user_id, cloak })
+}
+
+export mutation join(edit db: State, edit tx: Tx, code: Text) {
+  var game = access.invited_game(db, code)
+  if game.has_player(tx.user_id) { return }
+  add_seat(edit game, tx.new_id(), tx.user_id)
+  db.games.put(code, game)
+}
+
+export mutation pack(edit db: State, edit tx: Tx, code: Text, loot: Loot) {
+  _ = access.joined_game(db, tx.user_id, code)
+  db.loot.put((code, tx.user_id), Private(tx.user_id, loot))
+}
+
+export mutation leave(edit db: State, edit tx: Tx, code: Text) {
+  (game, seat) = access.joined_game(db, tx.user_id, code)
+  unseat(edit db, code, game, seat)
+}
+
+export mutation remove(edit db: State, edit tx: Tx, code: Text, seat_id: Text) {
+  game = access.hosted_game(db, tx.user_id, code)
+  if game.seats.find_where(it => it.id == seat_id) is some(seat) {
+    unseat(edit db, code, game, seat)
+  }
+}
+
+fn unseat(edit db: State, code: Str, take game: Game, seat: Int) {
+  leaver = game.seats.remove(seat)
+  if leaver.user_id == game.host_id {
+    fail calls.invalid("The host can't leave, but can call the race off.")
+  }
+
+  db.loot.remove((code, leaver.user_id))
+  db.games.put(code, game)
+}
+
+export mutation call_off(edit db: State, edit tx: Tx, code: Text) {
+  _ = access.hosted_game(db, tx.user_id, code)
+  _ = db.loot.remove_range(:under(code))
+  db.games.remove(code)
 }

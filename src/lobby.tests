@@ -1,7 +1,9 @@
+import tasks
 import test_tabs { css }
 import server/scenarios { TestClient, anonymous, kill, start }
 import ../share/rulebook { Pace, RoadLength }
 import ./account { joined }
+import ./games { GameView }
 import ./home
 import ./main { play }
 
@@ -9,6 +11,12 @@ with scenarios
 
 pub fn open_race(host: TestClient, road_length: RoadLength = 7, pace: Pace = :steady) -> Text {
   host.send(Server.lobby.open(Terms { road_length, pace }))
+}
+
+pub fn view_of(player: TestClient, code: Str) -> GameView { player.send(Server.games.one(code)) }
+
+fn names_in(player: TestClient, code: Str) -> List<Text> {
+  view_of(player, code).party.map(companion => companion.name)
 }
 
 test "a race is opened once, even if the call is sent again after the server is killed" {
@@ -30,6 +38,76 @@ test "one person can't fill the server with races" {
     for _ in 0..20 { _ = open_race(ann) }
     expect open_race(ann) fails e and e.message.contains("too many races")
     _ = open_race(joined("Bo"))
+  })
+}
+
+test "a friend with the code joins once, and everyone sees that they've packed but not what" {
+  play(() => {
+    (ann, bo) = (joined("Ann"), joined("Bo"))
+    code = open_race(ann)
+    expect view_of(bo, code).scene == :invitation
+    expect bo.send(Server.lobby.pack(code, 5)) fails e and e.message == "You aren't in this race."
+    for _ in 0..2 { bo.send(Server.lobby.join(code)) }
+    for loot in [5, 9] { bo.send(Server.lobby.pack(code, loot)) }
+    expect view_of(bo, code).scene == :lobby(9) and view_of(ann, code).scene == :lobby(none)
+    expect view_of(ann, code).party.map(it => it.is_packed) == [false, true]
+    expect bo.send(Server.lobby.join("NOSUCH")) fails e and e.kind is :not_found
+  })
+}
+
+test "loot and roads outside the limits are refused" {
+  play(() => {
+    ann = joined("Ann")
+    packing = "\{\"code\":\"{open_race(ann)}\",\"loot\":{each(2, 13)}}"
+    expect ann.post("/_calls/lobby/pack", packing).contains("Take from 3 to 12 coins.")
+    opening = `{"terms":{"road_length":26,"pace":"brisk"}}`
+    expect ann.post("/_calls/lobby/open", opening).contains("Choose a road of 7 to 25 spaces.")
+  })
+}
+
+test "seven people rush for five seats, and exactly five get one" {
+  play(() => {
+    ann = joined("Ann")
+    code = open_race(ann)
+    friends = ["Bo", "Cy", "Di", "Ed", "Flo", "Gus", "Hal"].map(name => joined(name))
+    simulate(only: [], () => {
+      replies = tasks.map_index(friends.size, i => friends[i].post_call(Server.lobby.join(code)))
+      expect replies.count(reply => reply.contains("This race is full.")) == 2
+    })
+
+    expect view_of(ann, code).party.map(it => it.cloak) == rulebook.Cloak.all
+  })
+}
+
+test "someone who leaves or is removed takes their loot with them" {
+  play(() => {
+    (ann, bo) = (joined("Ann"), joined("Bo"))
+    code = open_race(ann)
+    bo.send(Server.lobby.join(code))
+    bo.send(Server.lobby.pack(code, 5))
+    removal = Server.lobby.remove(code, view_of(ann, code).party[1].id)
+    if each(true, false) { bo.send(Server.lobby.leave(code)) } else { ann.send(removal) }
+    expect names_in(ann, code) == ["Ann"]
+
+    // A removal from a screen that's out of date doesn't hit whoever has the place now.
+    bo.send(Server.lobby.join(code))
+    ann.send(removal)
+    expect view_of(bo, code).scene == :lobby(none)
+  })
+}
+
+test "only the host removes people or calls the race off, and they can't just leave" {
+  play(() => {
+    (ann, bo) = (joined("Ann"), joined("Bo"))
+    code = open_race(ann)
+    bo.send(Server.lobby.join(code))
+    removal = Server.lobby.remove(code, view_of(bo, code).party[0].id)
+    expect bo.send(removal) fails e and e.message == "Only the host can do that."
+    expect bo.send(Server.lobby.call_off(code)) fails e and e.kind is :forbidden
+    expect ann.send(removal) fails e and e.message.contains("can't leave")
+    expect ann.send(Server.lobby.leave(code)) fails e and e.message.contains("can't leave")
+    ann.send(Server.lobby.call_off(code))
+    expect view_of(bo, code) fails e and e.message.contains("called off")
   })
 }
 

@@ -1,10 +1,13 @@
 // What the server saves, and the rules that it follows. Rows are held in memory, and each change is
 // synced to a log on disk before the reply is sent.
 import server/members
+import server/private_rows { Private }
 import server/saved_state
 import server/store
+import ../share/rulebook { Loot }
 import ./game { Game }
 import ./roles { Role }
+import ./rules
 
 // A form shows the message that follows each `where`.
 pub type UserName = Text
@@ -24,6 +27,9 @@ pub type State {
   // By user id. Show these to others, and not email addresses.
   pub names: store.Table<Text, UserName> = store.Table(),
   pub games: store.Table<Text, Game, store.InMemory, GameIndexes> = store.Table(),  // by code
+
+  // What each player has packed, by the race's code and their id. They own the row.
+  pub loot: store.Table<(Text, Text), Private<Loot>> = store.Table(),
 }
 
 pub State is store.Tables
@@ -49,7 +55,7 @@ pub State is saved_state.Stored {
   // This runs after every change, whichever mutation, job or sign-up made it. If a rule is broken,
   // nothing is saved.
   fn rules(before: State, after: State, edit tx: saved_state.Tx) {
-    State { names, games } = after
+    State { names, games, loot } = after
 
     only_own_name = names.all_changes(before.names, (member_id, _, _) => member_id == tx.user_id)
     tx.guard_rule(
@@ -60,11 +66,29 @@ pub State is saved_state.Stored {
     is_own_race = games.all_new_values(before.games, game => game.host_id, id => id == tx.user_id)
     tx.guard_rule("nobody opens a race in someone else's name", is_own_race)
 
-    terms_stay = games.all_changes(before.games, (_, old_game, new_game) => {
-      (some(was), some(now)) = (old_game, new_game) else return true
-      was.terms == now.terms and was.host_id == now.host_id
+    terms_stay = games.all_changes(before.games, (_, was, now) => rules.keeps_terms(was, now))
+    tx.guard_rule("a race's host, road and pace never change", terms_stay)
+
+    fair_party =
+      games.all_new_values(before.games, game => game.seats, seats => rules.is_fair_party(seats))
+    tx.guard_rule("a race has at most six seats, and nobody has two", fair_party)
+
+    willing = games.all_changes(before.games, (_, was, now) => {
+      rules.only_seats_self(was, now, tx.user_id)
     })
 
-    tx.guard_rule("a race's host, road and pace never change", terms_stay)
+    tx.guard_rule("nobody is put in a race by someone else", willing)
+
+    seats_stay = games.all_changes(before.games, (_, was, now) => {
+      rules.only_host_unseats(was, now, tx.user_id)
+    })
+
+    tx.guard_rule("only the host removes someone else or calls a race off", seats_stay)
+
+    own_loot = loot.all_changes(before.loot, (key, _, packed) => {
+      packed is none or (packed?.owner == tx.user_id and key.1 == tx.user_id)
+    })
+
+    tx.guard_rule("nobody chooses another's loot", own_loot)
   }
 }

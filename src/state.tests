@@ -3,23 +3,30 @@
 import ../share/rulebook { Terms }
 import ./game { Seat }
 
+fn seat_for(user_id: Str) -> Seat { Seat { id: user_id, user_id, cloak: :red } }
+
 fn hosted_by(host_id: Str) -> Game {
   Game {
     host_id,
     terms: Terms { road_length: 7, pace: :brisk },
-    seats: [Seat { user_id: host_id, cloak: :red }],
+    seats: [seat_for(host_id)],
     opened_at: Moment.epoch(),
   }
 }
 
-// Ann is hosting the race whose code is "A".
+// Ann is hosting the race whose code is "A", and Bo has joined it.
 fn gathering() -> State {
   var sample = State {}
   sample.games.put("A", hosted_by("ann"))
+  add_seat(edit sample, "bo")
   sample
 }
 
 fn edit_game(edit db: State, change: fn(edit Game)) { _ = db.games.update("A", change) }
+
+fn add_seat(edit db: State, user_id: Str) {
+  edit_game(edit db, game => game.seats.push(seat_for(user_id)))
+}
 
 fn is_allowed(before: State, user_id: Str, role: Int = 0, make_edit: fn(edit State)) -> Bool {
   var after = copy before, tx = saved_state.fake_tx(user_id, Moment.epoch(), role)
@@ -44,4 +51,30 @@ test "a race's host, road and pace never change" {
   expect not is_allowed(gathering(), "ann", db => {
     edit_game(edit db, game => game.terms.road_length = 9)
   })
+}
+
+test "a race has at most six seats, and nobody has two" {
+  expect not is_allowed(gathering(), "bo", db => add_seat(edit db, "bo"))
+  var full = gathering()
+  for user_id in ["cy", "di", "ed", "flo"] { add_seat(edit full, user_id) }
+  expect not is_allowed(full, "gus", db => add_seat(edit db, "gus"))
+}
+
+test "nobody is put in a race by someone else" {
+  expect is_allowed(gathering(), "cy", db => add_seat(edit db, "cy"))
+  expect not is_allowed(gathering(), each("ann", "bo"), db => add_seat(edit db, "cy"))
+}
+
+test "only the host removes someone else or calls a race off" {
+  user_id = each("ann", "bo", "cy")
+  removes_bo =
+    is_allowed(gathering(), user_id, db => edit_game(edit db, it => it.seats.truncate(1)))
+  expect removes_bo == (user_id != "cy")
+  expect is_allowed(gathering(), user_id, db => db.games.remove("A")) == (user_id == "ann")
+}
+
+test "nobody chooses another's loot" {
+  user_id = each("ann", "bo")
+  packs = is_allowed(gathering(), user_id, db => db.loot.put(("A", "bo"), Private(user_id, 5)))
+  expect packs == (user_id == "bo")
 }

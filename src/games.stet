@@ -1,0 +1,54 @@
+// A race's screen, as one person may see it.
+import server/backend { User }
+import ../share/rulebook { Cloak, Loot, Terms }
+import ./access
+import ./account
+import ./game { Game }
+import ./state { State }
+
+pub data Companion {
+  key id: Text,  // of their seat
+  name: Text,
+  cloak: Cloak,
+  is_me: Bool,
+  is_host: Bool,
+  is_packed: Bool,
+}
+
+pub type Scene = invitation | lobby(my_loot: Loot?)
+
+pub data GameView {
+  code: Text,
+  host: Text,
+  am_host: Bool,
+  terms: Terms,
+  party: List<Companion>,  // by seat
+  scene: Scene,
+}
+
+export query one(user: User, db: State, code: Text) -> GameView {
+  game = access.invited_game(db, code)
+  GameView {
+    code,
+    host: account.name_of(db, game.host_id),
+    am_host: game.host_id == user.id,
+    terms: game.terms,
+    party: party_of(db, user, code, game),
+    scene: scene_of(db, user, code, game),
+  }
+}
+
+fn scene_of(db: State, user: User, code: Str, game: Game) -> Scene {
+  if game.has_player(user.id) { :lobby(access.own_loot(db, user.id, code)) } else { :invitation }
+}
+
+pub fn party_of(db: State, user: User, code: Str, game: Game) -> List<Companion> {
+  game.seats.map(seat => Companion {
+    id: seat.id,
+    name: account.name_of(db, seat.user_id),
+    cloak: seat.cloak,
+    is_me: seat.user_id == user.id,
+    is_host: seat.user_id == game.host_id,
+    is_packed: db.loot.has((code, seat.user_id)),
+  })
+}
