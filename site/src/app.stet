@@ -3,10 +3,11 @@ import calls { CallError }
 import site
 import ./layout { Layout }
 import ./account_screen
+import ./figures { ChestIcon }
 import ./home_screen
 import ./people_screen
 import ./reset_screens
-import ./sign_in { SignInForm }
+import ./welcome { Welcome }
 
 // The page's settings, which an ordinary app leaves as they are.
 const config = site.Config {}
@@ -15,12 +16,13 @@ const config = site.Config {}
 // refused.
 view ErrorPage(error: CallError) at else in Layout {
   // If a session has just ended, the layout is already offering a sign-in.
-  <main class="flow narrow">
-    if error.kind is :signed_out and not Server.session_ended {
-      <SignInForm/>
-    } else {
+  if error.kind is :signed_out and not Server.session_ended {
+    <Welcome/>
+  } else {
+    <main class="flow narrow">
+      <ChestIcon/>
       <h1>{error.message}</h1>
       <a href="/">"Go to your races"</a>
-    }
-  </main>
+    </main>
+  }
 }

@@ -1,0 +1,31 @@
+// The rules, as a player needs them.
+import ../../share/rulebook { max_loot, min_loot }
+
+pub view HowToPlay() {
+  <ol class="rules">
+    <li>
+      <h3>"Pack in secret"</h3>
+      <p>
+        "Take {min_loot} to {max_loot} coins. You see only your own pack until the race is over."
+      </p>
+    </li>
+    <li>
+      <h3>"Walk, or plant"</h3>
+      <p>
+        "On your turn, walk two spaces. Or walk one, and slip one of your coins to someone within two spaces of where you land. The others see you slow down, but not who got it."
+      </p>
+    </li>
+    <li>
+      <h3>"Watch the chest"</h3>
+      <p>
+        "After each round it bounds three spaces toward the richest traveler on the road, and empties their pack if it reaches them. In a tie it wants the one farthest from home, and then the one who moves later."
+      </p>
+    </li>
+    <li>
+      <h3>"Get home rich"</h3>
+      <p>
+        "Your coins are safe once you're home, and the most coins win. If everyone just walks, the chest catches half of you, richest first."
+      </p>
+    </li>
+  </ol>
+}
