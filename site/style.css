@@ -20,6 +20,16 @@
 
 .brand { --figure-size: 1.9rem; font-family: var(--font-heading) }
 .wide-dialog { width: 42rem }
+h2 { font-family: var(--font-heading) }
+.card.stack { --gap: .75rem }
+.party > li { align-items: center; flex-wrap: nowrap; gap: .6rem }
+h1, .party li > div { overflow-wrap: anywhere }
+
+.with-aside { display: grid; grid-template-columns: minmax(0, 1fr); gap: 1rem; align-items: start }
+
+@media (min-width: 60rem) {
+  .with-aside { grid-template-columns: minmax(0, 1fr) 22rem }
+}
 
 .sign-in { width: 100%; max-width: 24rem; margin-inline: auto }
 .signed-out { visibility: hidden }

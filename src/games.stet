@@ -11,7 +11,6 @@ pub data Companion {
   name: Text,
   cloak: Cloak,
   is_me: Bool,
-  is_host: Bool,
   is_packed: Bool,
 }
 
@@ -48,7 +47,6 @@ pub fn party_of(db: State, user: User, code: Str, game: Game) -> List<Companion>
     name: account.name_of(db, seat.user_id),
     cloak: seat.cloak,
     is_me: seat.user_id == user.id,
-    is_host: seat.user_id == game.host_id,
     is_packed: db.loot.has((code, seat.user_id)),
   })
 }

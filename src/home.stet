@@ -5,13 +5,18 @@ import ./access
 import ./account
 import ./state { State }
 
-pub data OpenRace { key code: Text, host: Text, terms: Terms }
+pub data OpenRace { key code: Text, host: Text, terms: Terms, names: List<Text> }
 
 // Gives the newest first.
 export query open_races(user: User, db: State) -> List<OpenRace> {
   var games = access.games_of(db, user.id)
   games.sort_by(((_, game)) => game.opened_at)
   games.reversed().map(((code, game)) => {
-    OpenRace { code, host: account.name_of(db, game.host_id), terms: game.terms }
+    OpenRace {
+      code,
+      host: account.name_of(db, game.host_id),
+      terms: game.terms,
+      names: game.seats.map(seat => account.name_of(db, seat.user_id)),
+    }
   })
 }

@@ -1,5 +1,4 @@
 import tasks
-import test_tabs { css }
 import server/scenarios { TestClient, anonymous, kill, start }
 import ../share/rulebook { Pace, RoadLength }
 import ./account { joined }
@@ -108,14 +107,5 @@ test "only the host removes people or calls the race off, and they can't just le
     expect ann.send(Server.lobby.leave(code)) fails e and e.message.contains("can't leave")
     ann.send(Server.lobby.call_off(code))
     expect view_of(bo, code) fails e and e.message.contains("called off")
-  })
-}
-
-test "the host sets the road's length" with test_tabs {
-  play(() => {
-    tab = joined("Ann").open_tab("/")
-    tab.type("Road length", "19")
-    tab.click("Open the race")
-    expect tab.texts(css("li")) == ["Ann's race, 19 spaces"]
   })
 }

@@ -1,17 +1,62 @@
 // A player's races, and the ways to get into another.
-import ../../src/home
+import router
+import ../../share/codes
+import ../../src/home { OpenRace }
 import ../../src/lobby
-import ./layout { PlayerLayout }
+import ./figures { ChestIcon }
+import ./layout { Field, PlayerLayout }
 import ./terms_form { TermsForm }
 
 view HomeScreen() at "/" in PlayerLayout {
   live races = await Server.home.open_races()
 
   <h1>"Your races"</h1>
-  <ul class="list">
-    for race in @races {
-      <li>"{race.host}'s race, {race.terms.road_length} spaces"</li>
-    }
-  </ul>
-  <TermsForm on.open={_ = await Server.lobby.open(value)}/>
+  <div class="with-aside">
+    <div class="stack">
+      if @races.is_empty() {
+        <div class="empty no-races">
+          <ChestIcon/>
+          <p>
+            "You aren't in a race, and the chest is getting hungry. Host one, or join a friend's."
+          </p>
+        </div>
+      }
+      for race in @races { <RaceCard race={race}/> }
+    </div>
+    <div class="stack">
+      <div class="card stack">
+        <h2>"Host a race"</h2>
+        <TermsForm
+          on.open={
+            code = await Server.lobby.open(value)
+            router.push("/races/{code}")
+          }
+        />
+      </div>
+      <JoinCard/>
+    </div>
+  </div>
+}
+
+view RaceCard(race: OpenRace) {
+  <a class="card row race" href="/races/{race.code}">
+    <div>
+      <h2>"{race.host}'s race"</h2>
+      <p class="muted">"{race.terms.road_length} spaces · {race.names.join(", ")}"</p>
+    </div>
+  </a>
+}
+
+view JoinCard() {
+  fn join(typed: Text) {
+    code = codes.from_typed(typed)
+    await Server.lobby.join(code)
+    router.push("/races/{code}")
+  }
+
+  <form class="card" data-never-store="" on.submit={await join(form)}>
+    <h2>"Join a friend's race"</h2>
+    <Field label="Their code" name="typed" placeholder="ABCD 2345" required autocomplete="off"/>
+    <button>"Join the race"</button>
+  </form>
 }

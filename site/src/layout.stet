@@ -2,6 +2,7 @@
 import avatar { Avatar }
 import icons { Icon }
 import widgets/dialog
+import widgets/toasts
 import ../../src/account
 import ./figures { ChestIcon }
 import ./how_to_play { HowToPlay }
@@ -44,6 +45,8 @@ pub view PlayerLayout(children: view()) in Layout {
     </header>
     <main class="flow">children()</main>
   </div>
+  <dialog.ConfirmDialog/>
+  <toasts.ToastList/>
   if @shows_rules {
     <dialog.Dialog class="wide-dialog" aria-label="The rules" on.close={@shows_rules = false}>
       <div class="stack">

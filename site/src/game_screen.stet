@@ -1,0 +1,20 @@
+// One race, from the invitation onward. Its address is what a host sends to their friends.
+import ../../src/games
+import ./layout { PlayerLayout }
+import ./lobby_view { Invitation, Lobby }
+
+view GameScreen(code: Text) at "/races/{code}" in PlayerLayout {
+  live game = await Server.games.one(code)
+
+  <title>"{@game.host}'s race"</title>
+  <header>
+    <hgroup>
+      <h1>"{@game.host}'s race"</h1>
+      <p>"{@game.terms.road_length} spaces to home · {@game.terms.pace.label} a turn"</p>
+    </hgroup>
+  </header>
+  match @game.scene {
+    :invitation => <Invitation game={@game}/>
+    :lobby(my_loot) => <Lobby game={@game} my_loot={my_loot}/>
+  }
+}

@@ -1,0 +1,121 @@
+// A race that hasn't started: who is going, how to invite more, and what to pack.
+import browser
+import icons { Icon }
+import router
+import widgets/dialog
+import widgets/toasts
+import ../../share/codes
+import ../../share/rulebook { Loot, max_travelers }
+import ../../src/games { Companion, GameView }
+import ../../src/lobby
+import ./figures { TravelerIcon }
+import ./loot_picker { LootPicker }
+import ./welcome { Chase }
+
+pub view Invitation(game: GameView) {
+  <div class="with-aside">
+    <div class="card stack">
+      <Chase/>
+      if game.party.size < max_travelers {
+        <h2>"You're invited"</h2>
+        <p class="muted">
+          "Grab some loot, run for home, and make sure that someone else is richer."
+        </p>
+        <button class="primary" on.click={await Server.lobby.join(game.code)}>
+          "Join the race"
+        </button>
+      } else {
+        <h2>"This race is full"</h2>
+        <a href="/">"Host one of your own"</a>
+      }
+    </div>
+    <div class="card stack"><Party game={game}/></div>
+  </div>
+}
+
+pub view Lobby(game: GameView, my_loot: Loot?) {
+  <div class="with-aside">
+    <div class="stack">
+      <LootPicker game={game} packed={my_loot}/>
+      <InviteCard code={game.code}/>
+    </div>
+    <div class="stack">
+      <div class="card stack">
+        <Party game={game}/>
+        if game.am_host { <HostButtons game={game}/> } else { <GuestButtons game={game}/> }
+      </div>
+    </div>
+  </div>
+}
+
+view Party(game: GameView) {
+  <h2>"Travelers " <small class="muted">"{game.party.size} of {max_travelers}"</small></h2>
+  <ul class="list party" tabindex="-1">
+    for companion in game.party { <PartyRow game={game} companion={companion}/> }
+  </ul>
+}
+
+view PartyRow(game: GameView, companion: Companion) {
+  <li>
+    <TravelerIcon cloak={companion.cloak}/>
+    <div>
+      {companion.name}
+      if companion.is_me { " (you)" }
+    </div>
+    if companion.is_packed {
+      <span class="status success">"Packed"</span>
+    } else {
+      <span class="status">"Choosing"</span>
+    }
+    if game.am_host and not companion.is_me {
+      <button
+        class="ghost icon small"
+        aria-label="Remove {companion.name}"
+        on.click={await Server.lobby.remove(game.code, companion.id)}
+      >
+        <Icon name={icons.x}/>
+      </button>
+    }
+  </li>
+}
+
+view InviteCard(code: Text) {
+  fn copy_link() {
+    if await Clipboard.write(browser.window.location.href) {
+      toasts.show("The link is copied.", kind: :success)
+    } else {
+      toasts.show("This browser wouldn't copy it. Send this page's address instead.")
+    }
+  }
+
+  <div class="card stack">
+    <h2>"Invite your friends"</h2>
+    <p class="muted">"Send them the link, or read out the code."</p>
+    <div class="row">
+      <strong class="race-code">{codes.spaced(code)}</strong>
+      <button on.click={await copy_link()}><Icon name={icons.link}/>"Copy the link"</button>
+    </div>
+  </div>
+}
+
+view HostButtons(game: GameView) {
+  fn call_off() {
+    code = game.code
+    if await dialog.confirm(
+      "Call off this race?",
+      accept: "Call it off",
+      decline: "Keep it",
+      is_destructive: true,
+    ) {
+      await Server.lobby.call_off(code)
+      router.push("/")
+    }
+  }
+
+  <button class="link" on.click={await call_off()}>"Call off the race"</button>
+}
+
+view GuestButtons(game: GameView) {
+  <p class="muted">"{game.host} can start the race once everyone has packed."</p>
+  <button class="link" on.click={await Server.lobby.leave(game.code)}>"Leave the race"</button>
+}

@@ -1,0 +1,39 @@
+// A row of coins, from which a player picks their loot.
+import ../../share/rulebook { Loot, max_loot, min_loot, min_travelers }
+import ../../src/games { GameView }
+import ../../src/lobby
+
+pub view LootPicker(game: GameView, packed: Loot?) {
+  live chosen = Server.lobby.pack.pending_for(game.code)?.loot else packed
+  live travelers = max(game.party.size, min_travelers)
+  live head_start = -rulebook.lair(game.terms.road_length, @travelers)
+
+  <div class="card stack">
+    <h2>"How much loot do you dare to carry?"</h2>
+    <p class="muted odds">
+      "With {@travelers} travelers, the chest starts {@head_start.with_noun("space", "spaces")} behind. If you all just walk, it catches "
+      if @travelers < 4 { "the richest." } else { "the {@travelers / 2} richest." }
+    </p>
+    <div class="coins" role="group" aria-label="Your loot">
+      for loot in min_loot..=max_loot {
+        <button
+          class="plain"
+          class.taken={loot <= (@chosen else 0)}
+          aria-pressed={@chosen == loot}
+          aria-label="Take {loot} coins"
+          on.click={Server.lobby.pack(game.code, loot)}
+        >
+          "{loot}"
+        </button>
+      }
+    </div>
+    <p role="status">
+      if packed is some(loot) {
+        <strong>"You've packed {loot} coins."</strong>
+        " Nobody else can see that, and you can change it until the race starts."
+      } else {
+        "Pick a number. Nobody else will see it."
+      }
+    </p>
+  </div>
+}
