@@ -4,6 +4,7 @@ import calls
 import server/private_rows
 import ../share/rulebook { Loot }
 import ./game { Game }
+import ./sight { Sight }
 import ./state { State }
 
 // The races in which the user has a seat, with their codes.
@@ -11,23 +12,54 @@ pub fn games_of(db: State, user_id: Str) -> List<(Text, Game)> {
   db.games.all_with_key(it => it.player, user_id).to_list()
 }
 
-// Knowing a race's code is the invitation to it.
-pub fn invited_game(db: State, code: Str) -> Game {
-  db.games.get(code)
+// Knowing a race's code is an invitation to it, which lasts until the race starts.
+pub fn visible_game(db: State, user_id: Str, code: Str) -> Game {
+  game = db.games.get(code)
     else fail calls.not_found("There's no race with that code. It may have been called off.")
+  if game.stage is not :gathering and not game.has_player(user_id) {
+    fail calls.forbidden("This race has set off without you.")
+  }
+
+  game
 }
 
 // Returns the race, and the user's seat in it.
 pub fn joined_game(db: State, user_id: Str, code: Str) -> (Game, Int) {
-  game = invited_game(db, code)
+  game = visible_game(db, user_id, code)
   seat = game.seat_of(user_id) else fail calls.forbidden("You aren't in this race.")
   (game, seat)
 }
 
-pub fn hosted_game(db: State, user_id: Str, code: Str) -> Game {
-  game = invited_game(db, code)
+// The same, for a race that mustn't have started.
+pub fn joined_lobby(db: State, user_id: Str, code: Str) -> (Game, Int) {
+  (game, seat) = joined_game(db, user_id, code)
+  if game.stage is not :gathering { fail calls.invalid("The race has already started.") }
+  (game, seat)
+}
+
+// A host's powers end when the race starts.
+pub fn hosted_lobby(db: State, user_id: Str, code: Str) -> Game {
+  (game, _) = joined_lobby(db, user_id, code)
   if game.host_id != user_id { fail calls.forbidden("Only the host can do that.") }
   game
+}
+
+pub fn game_to_move_in(db: State, user_id: Str, code: Str, round: Int) -> Game {
+  (game, seat) = joined_game(db, user_id, code)
+  :racing(current_round, turn, _) = game.stage else fail calls.invalid("The race isn't under way.")
+  if turn != seat { fail calls.invalid("It isn't your turn.") }
+  if round != current_round {
+    fail calls.invalid("That turn is over. Look at the board again.")
+  }
+
+  game
+}
+
+// Gives none unless the race has started and the user is in it.
+pub fn sight(db: State, user_id: Str, code: Str) -> Sight? {
+  seat = try db.games.get(code)?.seat_of(user_id)
+  stored = try db.races.get(code)
+  Sight(try stored.read(private_rows.read_as(code)), seat)
 }
 
 // What the user has packed for a race that hasn't started.

@@ -1,9 +1,21 @@
-// What everyone in a race may know about it: who is going, and on what terms.
+// What everyone in a race may know about it: who is going, on what terms, and how far it has got.
 import ../share/rulebook { Cloak, Terms, max_travelers }
 
 pub data Seat { id: Text, user_id: Text, cloak: Cloak }
 
-pub data Game { host_id: Text, terms: Terms, seats: List<Seat> = [], opened_at: Moment }
+pub type Stage =
+  | gathering
+  | racing(round: Int, seat: Int, due: Moment)  // whose turn it is, and until when
+  | finished(hauls: List<Int>, at: Moment)      // the coins that each seat brought home
+
+// The seats are in the order of joining until the race starts, and then in the order of turns.
+pub data Game {
+  host_id: Text,
+  terms: Terms,
+  seats: List<Seat> = [],
+  opened_at: Moment,
+  stage: Stage = :gathering,
+}
 
 pub fn Game.seat_of(self, user_id: Str) -> Int? {
   @seats.find_where(seat => seat.user_id == user_id)

@@ -4,6 +4,7 @@ import ../share/rulebook { Cloak, Loot, Terms }
 import ./access
 import ./account
 import ./game { Game }
+import ./sight { Sight }
 import ./state { State }
 
 pub data Companion {
@@ -14,7 +15,7 @@ pub data Companion {
   is_packed: Bool,
 }
 
-pub type Scene = invitation | lobby(my_loot: Loot?)
+pub type Scene = invitation | lobby(my_loot: Loot?) | road(sight: Sight)
 
 pub data GameView {
   code: Text,
@@ -26,7 +27,7 @@ pub data GameView {
 }
 
 export query one(user: User, db: State, code: Text) -> GameView {
-  game = access.invited_game(db, code)
+  game = access.visible_game(db, user.id, code)
   GameView {
     code,
     host: account.name_of(db, game.host_id),
@@ -38,6 +39,7 @@ export query one(user: User, db: State, code: Text) -> GameView {
 }
 
 fn scene_of(db: State, user: User, code: Str, game: Game) -> Scene {
+  if access.sight(db, user.id, code) is some(seen) { return :road(seen) }
   if game.has_player(user.id) { :lobby(access.own_loot(db, user.id, code)) } else { :invitation }
 }
 

@@ -45,24 +45,24 @@ fn add_seat(edit game: Game, id: Text, user_id: Text) {
 }
 
 export mutation join(edit db: State, edit tx: Tx, code: Text) {
-  var game = access.invited_game(db, code)
+  var game = access.visible_game(db, tx.user_id, code)
   if game.has_player(tx.user_id) { return }
   add_seat(edit game, tx.new_id(), tx.user_id)
   db.games.put(code, game)
 }
 
 export mutation pack(edit db: State, edit tx: Tx, code: Text, loot: Loot) {
-  _ = access.joined_game(db, tx.user_id, code)
+  _ = access.joined_lobby(db, tx.user_id, code)
   db.loot.put((code, tx.user_id), Private(tx.user_id, loot))
 }
 
 export mutation leave(edit db: State, edit tx: Tx, code: Text) {
-  (game, seat) = access.joined_game(db, tx.user_id, code)
+  (game, seat) = access.joined_lobby(db, tx.user_id, code)
   unseat(edit db, code, game, seat)
 }
 
 export mutation remove(edit db: State, edit tx: Tx, code: Text, seat_id: Text) {
-  game = access.hosted_game(db, tx.user_id, code)
+  game = access.hosted_lobby(db, tx.user_id, code)
   if game.seats.find_where(it => it.id == seat_id) is some(seat) {
     unseat(edit db, code, game, seat)
   }
@@ -79,7 +79,7 @@ fn unseat(edit db: State, code: Str, take game: Game, seat: Int) {
 }
 
 export mutation call_off(edit db: State, edit tx: Tx, code: Text) {
-  _ = access.hosted_game(db, tx.user_id, code)
+  _ = access.hosted_lobby(db, tx.user_id, code)
   _ = db.loot.remove_range(:under(code))
   db.games.remove(code)
 }

@@ -1,4 +1,5 @@
 // A race from the gate to the last arrival: whose turn it is, and all that has happened.
+import server/store
 import ../share/rulebook { Loot, Move, RoadLength }
 import ./road { BadMove, Bite, Road }
 
@@ -15,6 +16,8 @@ pub type Race {
 }
   // The race goes on for as long as anyone is on the road, and never waits for someone who is home.
   claim if @turn is some(seat) { @road.is_on_road(seat) } else { is_empty_from(@road, 0) }
+
+pub Race is store.Row
 
 spec fn is_empty_from(road: Road, first: Int) -> Bool {
   every seat in first..road.travelers.size { not road.is_on_road(seat) }

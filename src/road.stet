@@ -1,5 +1,6 @@
 // Where everyone stands and what they carry, and the two things that change it: a traveler's move
 // and the chest's bound. The claims spell out their numbers, so that they check the rulebook too.
+import server/store
 import ../share/rulebook {
   Loot, Move, RoadLength, chest_stride, planting_reach, planting_stride, walking_stride,
 }
@@ -19,6 +20,8 @@ pub type Road {
   claim every traveler in @travelers { traveler.coins >= 0 and 0 <= traveler.space <= @home }
   // Once someone is home, nothing moves them or touches their pack.
   claim every method { leaves_home_alone(old self, self) }
+
+pub Road is store.Row
 
 spec fn leaves_home_alone(before: Road, after: Road) -> Bool {
   every seat, traveler in before.travelers {

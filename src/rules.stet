@@ -1,7 +1,9 @@
 // How a saved race may change. `State.rules` applies these to every change, whatever made it. A row
 // is none before it's added, and after it's removed.
+import server/private_rows { Private }
 import ../share/rulebook { max_travelers }
 import ./game { Game, Seat }
+import ./race { Race }
 
 pub fn keeps_terms(before: Game?, after: Game?) -> Bool {
   (some(was), some(now)) = (before, after) else return true
@@ -23,4 +25,28 @@ pub fn only_host_unseats(before: Game?, after: Game?, user_id: Str) -> Bool {
   if was.host_id == user_id { return true }
   now = after else return false
   was.seats.all(seat => seat.user_id == user_id or now.seats.has(seat))
+}
+
+pub fn keeps_party(before: Game?, after: Game?) -> Bool {
+  was = before else return true
+  was.stage is :gathering
+    or (after is some(now) and now.seats == was.seats and now.stage is not :gathering)
+}
+
+pub fn may_advance(before: Game?, user_id: Str) -> Bool {
+  game = before else return false
+  match game.stage {
+    :gathering => game.host_id == user_id
+    :racing(_, seat, _) => game.seats.get(seat)?.user_id == user_id
+    :finished(_, _) => false
+  }
+}
+
+pub fn keeps_history(before: Private<Race>?, after: Private<Race>?) -> Bool {
+  old_row = before else return true
+  new_row = after else return false
+  reader = private_rows.read_as(old_row.owner)
+  was = old_row.read(reader) else return false
+  now = new_row.read(reader) else return false
+  now.steps.size > was.steps.size and now.steps[..was.steps.size] == was.steps
 }

@@ -6,6 +6,7 @@ import server/saved_state
 import server/store
 import ../share/rulebook { Loot }
 import ./game { Game }
+import ./race { Race }
 import ./roles { Role }
 import ./rules
 
@@ -19,7 +20,7 @@ pub GameIndexes is store.Indexes<Text, Game> {
   fn add_keys(edit self, _code: Text, game: Game) {
     for seat in game.seats { @player.add(seat.user_id) }
 
-    @unfinished_host.add(game.host_id)
+    if game.stage is not :finished(_, _) { @unfinished_host.add(game.host_id) }
   }
 }
 
@@ -30,6 +31,9 @@ pub type State {
 
   // What each player has packed, by the race's code and their id. They own the row.
   pub loot: store.Table<(Text, Text), Private<Loot>> = store.Table(),
+
+  // The races that have started, with every pack's total. A row's key and its owner are its code.
+  pub races: store.Table<Text, Private<Race>> = store.Table(),
 }
 
 pub State is store.Tables
@@ -55,7 +59,7 @@ pub State is saved_state.Stored {
   // This runs after every change, whichever mutation, job or sign-up made it. If a rule is broken,
   // nothing is saved.
   fn rules(before: State, after: State, edit tx: saved_state.Tx) {
-    State { names, games, loot } = after
+    State { names, games, loot, races } = after
 
     only_own_name = names.all_changes(before.names, (member_id, _, _) => member_id == tx.user_id)
     tx.guard_rule(
@@ -90,5 +94,17 @@ pub State is saved_state.Stored {
     })
 
     tx.guard_rule("nobody chooses another's loot", own_loot)
+
+    party_is_fixed = games.all_changes(before.games, (_, was, now) => rules.keeps_party(was, now))
+    tx.guard_rule("nobody joins or leaves a race that has started", party_is_fixed)
+
+    in_turn = races.all_changes(before.races, (code, _, _) => {
+      rules.may_advance(before.games.get(code), tx.user_id)
+    })
+
+    tx.guard_rule("only the host starts a race, and only I take my turn", in_turn)
+
+    history_stays = races.all_changes(before.races, (_, was, now) => rules.keeps_history(was, now))
+    tx.guard_rule("what has happened is never rewritten", history_stays)
   }
 }

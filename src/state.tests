@@ -1,6 +1,6 @@
 // These tests break each rule in `State.rules` on purpose. The mutations never do, so nothing else
 // would notice if a rule were weakened or removed.
-import ../share/rulebook { Terms }
+import ../share/rulebook { Move, Terms }
 import ./game { Seat }
 
 fn seat_for(user_id: Str) -> Seat { Seat { id: user_id, user_id, cloak: :red } }
@@ -77,4 +77,40 @@ test "nobody chooses another's loot" {
   user_id = each("ann", "bo")
   packs = is_allowed(gathering(), user_id, db => db.loot.put(("A", "bo"), Private(user_id, 5)))
   expect packs == (user_id == "bo")
+}
+
+fn race_after(moves: [Move]) -> Private<Race> {
+  var race = Race(7, [5, 6])
+  for move in moves {
+    race.take_turn(move) catch _ { panic("the tests' moves are fair") }
+  }
+
+  Private("A", race)
+}
+
+// Ann has walked, and Bo has a minute to move.
+fn racing() -> State {
+  var sample = gathering()
+  edit_game(edit sample, game => game.stage = :racing(1, 1, Moment.epoch() + 1m))
+  sample.races.put("A", race_after([:walk]))
+  sample
+}
+
+test "nobody joins or leaves a race that has started" {
+  expect not is_allowed(racing(), "cy", db => add_seat(edit db, "cy"))
+  expect not is_allowed(racing(), "bo", db => edit_game(edit db, it => it.seats.truncate(1)))
+  expect not is_allowed(racing(), "ann", db => edit_game(edit db, it => it.stage = :gathering))
+  expect not is_allowed(racing(), "ann", db => db.games.remove("A"))
+}
+
+test "only the host starts a race, and only I take my turn" {
+  user_id = each("ann", "bo", "cy", "")
+  starts = is_allowed(gathering(), user_id, db => db.races.put("A", race_after([])))
+  moves = is_allowed(racing(), user_id, db => db.races.put("A", race_after([:walk, :walk])))
+  expect starts == (user_id == "ann") and moves == (user_id == "bo")
+}
+
+test "what has happened is never rewritten" {
+  expect not is_allowed(racing(), "bo", db => db.races.put("A", race_after([:plant(1), :walk])))
+  expect not is_allowed(racing(), "bo", db => db.races.remove("A"))
 }

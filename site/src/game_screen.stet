@@ -16,5 +16,6 @@ view GameScreen(code: Text) at "/races/{code}" in PlayerLayout {
   match @game.scene {
     :invitation => <Invitation game={@game}/>
     :lobby(my_loot) => <Lobby game={@game} my_loot={my_loot}/>
+    :road(sight) => <p>"Round {sight.round}"</p>
   }
 }

@@ -1,0 +1,27 @@
+// Starting a race, and taking turns in it.
+import calls
+import server/backend { After, Tx, User }
+import ../share/rulebook { Move }
+import ./access
+import ./referee
+import ./state { State }
+
+export mutation start(_user: User, code: Text) -> After<Start, ()> {
+  After(Start { code, seed: Random.below(Int.max_value()) })
+}
+
+data Start { code: Text, seed: Int }
+
+Start is backend.Change {
+  fn save(self, _user: User, edit db: State, edit tx: Tx) {
+    game = access.hosted_lobby(db, tx.user_id, @code)
+    referee.set_off(edit db, @code, game, @seed, tx.now)
+  }
+}
+
+// `round` is the one that the player's screen showed, so that a move which was meant for one turn
+// can't be spent on the next.
+export mutation move(edit db: State, edit tx: Tx, code: Text, round: Int, move: Move) {
+  game = access.game_to_move_in(db, tx.user_id, code, round)
+  referee.play(edit db, code, game, move, tx.now)
+}

@@ -1,0 +1,161 @@
+import tasks
+import server/scenarios { TestClient }
+import ../share/rulebook { Loot, Pace, RoadLength }
+import ./account { joined, signed_in }
+import ./lobby { open_race, view_of }
+import ./main { play }
+import ./sight { Sight }
+
+with scenarios
+
+// A race that has started. The order of turns is drawn at random, so these lists are by seat.
+pub data Party { code: Text, players: List<TestClient>, names: List<Text> }
+
+const friends: [Str] = ["Ann", "Bo", "Cy", "Di", "Ed", "Flo"]
+
+// Ann hosts a race and packs the first of these amounts, Bo the second, and so on.
+pub fn gather(
+  loots: [Loot],
+  road_length: RoadLength = 7,
+  pace: Pace = :steady,
+) -> (Text, List<TestClient>) {
+  players = friends[..loots.size].map(name => joined(name))
+  code = open_race(players[0], road_length, pace)
+  for i, player in players {
+    player.send(Server.lobby.join(code))
+    player.send(Server.lobby.pack(code, loots[i]))
+  }
+
+  (code, players)
+}
+
+pub fn set_off(loots: [Loot], road_length: RoadLength = 7, pace: Pace = :steady) -> Party {
+  (code, players) = gather(loots, road_length, pace)
+  players[0].send(Server.turns.start(code))
+  Party(code, players)
+}
+
+pub fn Party.new(code: Text, players: List<TestClient>) -> Party {
+  seats = players.map(player => sight_of(player, code).seat)
+  Party {
+    code,
+    players: seats.sorted().map(seat => copy players[seats.find(seat) else never]),
+    names: view_of(players[0], code).party.map(companion => companion.name),
+  }
+}
+
+pub fn sight_of(player: TestClient, code: Str) -> Sight {
+  :road(sight) = view_of(player, code).scene else panic("the race hasn't started")
+  sight
+}
+
+pub fn Party.sight(self) -> Sight { sight_of(@players[0], @code) }
+pub fn Party.seat_of(self, name: Str) -> Int { @names.find(name) else never }
+
+// Each move is made by whoever's turn it is.
+pub fn Party.play(self, moves: [Move]) {
+  for next in moves {
+    sight = @sight()
+    @players[sight.turn else never].send(Server.turns.move(@code, sight.round, next))
+  }
+}
+
+pub fn Party.walk_home(self) {
+  while @sight().turn is not none { @play([:walk]) }
+}
+
+// The totals that the player in this seat is shown.
+fn Party.packs(self, seat: Int) -> List<Int?> {
+  frames = sight_of(@players[seat], @code).frames
+  frames[frames.size - 1].pieces.map(piece => piece.coins)
+}
+
+test "only the host starts a race, once there's a rival and everyone has packed" {
+  play(() => {
+    ((code, players), bo) = (gather([5]), joined("Bo"))
+    starting = Server.turns.start(code)
+    expect players[0].send(starting) fails e and e.message == "You need someone to race against."
+    bo.send(Server.lobby.join(code))
+    expect players[0].send(starting) fails e and e.message == "Bo hasn't packed yet."
+    bo.send(Server.lobby.pack(code, 6))
+    expect bo.send(starting) fails e and e.message == "Only the host can do that."
+    players[0].send(starting)
+    expect players[0].send(starting) fails e and e.message == "The race has already started."
+  })
+}
+
+test "once a race has started its party and loot are fixed, and outsiders see nothing" {
+  play(() => {
+    party = set_off([5, 6])
+    (code, ann) = (party.code, party.players[party.seat_of("Ann")])
+    removal = Server.lobby.remove(code, view_of(ann, code).party[party.seat_of("Bo")].id)
+    for call in [
+      Server.lobby.pack(code, 3),
+      Server.lobby.leave(code),
+      Server.lobby.call_off(code),
+      removal,
+    ] {
+      expect ann.send(call) fails e and e.message == "The race has already started."
+    }
+
+    admin = signed_in("admin")
+    expect admin.send(Server.lobby.join(code)) fails e and e.message.contains("without you")
+    expect admin.send(Server.turns.move(code, 1, :walk)) fails e and e.kind is :forbidden
+    expect view_of(admin, code) fails e and e.kind is :forbidden
+  })
+}
+
+test "a planted coin changes two packs, and each player sees only their own" {
+  play(() => {
+    party = set_off([6, 6, 6])
+    party.play([:plant(2)])
+    expect party.packs(0) == [some(5), none, none]
+    expect party.packs(1) == [none, some(6), none]
+    expect party.packs(2) == [none, none, some(7)]
+  })
+}
+
+test "a move that's out of turn, out of date or against the rules is refused, with the reason" {
+  play(() => {
+    party = set_off([3, 3], 25)
+    (code, first, second) = (party.code, party.players[0], party.players[1])
+    expect second.send(Server.turns.move(code, 1, :walk)) fails e
+      and e.message == "It isn't your turn."
+    expect first.send(Server.turns.move(code, 1, :plant(0))) fails e
+      and e.message.contains("yourself")
+    expect first.send(Server.turns.move(code, 1, :plant(9))) fails e
+      and e.message.contains("nearby")
+    for _ in 0..3 { party.play([:plant(1), :walk]) }
+    expect first.send(Server.turns.move(code, 3, :walk)) fails e and e.message.contains("is over")
+    expect first.send(Server.turns.move(code, 4, :plant(1))) fails e
+      and e.message.contains("is empty")
+    party.walk_home()
+    expect first.send(Server.turns.move(code, 14, :walk)) fails e
+      and e.message.contains("under way")
+  })
+}
+
+test "of several moves that are sent at once, each player's turn takes one" {
+  play(() => {
+    party = set_off([6, 6])
+    simulate(only: [], () => {
+      replies = tasks.map_index(6, i => {
+        party.players[i % 2].post_call(Server.turns.move(party.code, 1, :plant(1 - i % 2)))
+      })
+
+      taken = replies.count(reply => reply.status() == 200)
+      expect (taken, party.packs(0)[0]) is (1, some(5)) | (2, some(6))
+    })
+  })
+}
+
+test "a coin is planted once, even if the server crashes or its disk fails" {
+  play(() => {
+    party = set_off([6, 6])
+    planting = Server.turns.move(party.code, 1, :plant(1))
+    same_call = party.players[0].with_header("idempotency-key", "first-move")
+    _ = simulate(() => same_call.post_call(planting))
+    same_call.send(planting)
+    expect party.packs(0) == [some(5), none] and party.packs(1) == [none, some(7)]
+  })
+}
