@@ -7,7 +7,6 @@ import ../share/rulebook { Loot, Move, min_travelers }
 import ./account
 import ./game { Game, Stage }
 import ./race { Race }
-import ./road { BadMove }
 import ./state { State }
 
 // Draws the turn order, and moves everyone's loot into their packs.
@@ -31,15 +30,8 @@ pub fn set_off(edit db: State, code: Str, take game: Game, seed: Int, now: Momen
 pub fn play(edit db: State, code: Str, take game: Game, move: Move, now: Moment) {
   stored = db.races.get(code) else panic("a race is saved as it starts")
   var race: Race = stored.read(private_rows.read_as(code)) else panic("a race's owner is its code")
-  race.take_turn(move) catch mistake { fail calls.invalid(explanation(mistake)) }
+  race.take_turn(move)
   save(edit db, code, game, race, now)
-}
-
-table explanation(mistake: BadMove) -> Str {
-  :not_on_the_road => "You're already home."
-  :empty_pack      => "Your pack is empty, so you have no coin to plant."
-  :own_pack        => "You can't plant a coin on yourself."
-  :not_nearby      => "They aren't nearby. Choose someone on the road, within two spaces of your step."
 }
 
 fn save(edit db: State, code: Str, take game: Game, take race: Race, now: Moment) {

@@ -33,10 +33,12 @@ pub fn keeps_party(before: Game?, after: Game?) -> Bool {
     or (after is some(now) and now.seats == was.seats and now.stage is not :gathering)
 }
 
-pub fn may_advance(before: Game?, user_id: Str) -> Bool {
+// The server's own clock has no user.
+pub fn may_advance(before: Game?, user_id: Str, now: Moment) -> Bool {
   game = before else return false
   match game.stage {
     :gathering => game.host_id == user_id
+    :racing(_, _, due) if user_id.is_empty() => now >= due
     :racing(_, seat, _) => game.seats.get(seat)?.user_id == user_id
     :finished(_, _) => false
   }

@@ -14,13 +14,18 @@ import ./rules
 pub type UserName = Text
   where not it.is_blank() and it.char_count() <= 24, "Enter a name of up to 24 characters."
 
-pub data GameIndexes { player: store.Index<Text>, unfinished_host: store.Index<Text> }
+pub data GameIndexes {
+  player: store.Index<Text>,
+  unfinished_host: store.Index<Text>,
+  turn_due: store.Due,
+}
 
 pub GameIndexes is store.Indexes<Text, Game> {
   fn add_keys(edit self, _code: Text, game: Game) {
     for seat in game.seats { @player.add(seat.user_id) }
 
     if game.stage is not :finished(_, _) { @unfinished_host.add(game.host_id) }
+    if game.stage is :racing(_, _, due) { @turn_due.add(due) }
   }
 }
 
@@ -99,10 +104,10 @@ pub State is saved_state.Stored {
     tx.guard_rule("nobody joins or leaves a race that has started", party_is_fixed)
 
     in_turn = races.all_changes(before.races, (code, _, _) => {
-      rules.may_advance(before.games.get(code), tx.user_id)
+      rules.may_advance(before.games.get(code), tx.user_id, tx.now)
     })
 
-    tx.guard_rule("only the host starts a race, and only I take my turn", in_turn)
+    tx.guard_rule("only the host starts a race, and a turn is its player's until it's due", in_turn)
 
     history_stays = races.all_changes(before.races, (_, was, now) => rules.keeps_history(was, now))
     tx.guard_rule("what has happened is never rewritten", history_stays)

@@ -28,8 +28,14 @@ fn add_seat(edit db: State, user_id: Str) {
   edit_game(edit db, game => game.seats.push(seat_for(user_id)))
 }
 
-fn is_allowed(before: State, user_id: Str, role: Int = 0, make_edit: fn(edit State)) -> Bool {
-  var after = copy before, tx = saved_state.fake_tx(user_id, Moment.epoch(), role)
+fn is_allowed(
+  before: State,
+  user_id: Str,
+  role: Int = 0,
+  now: Moment = Moment.epoch(),
+  make_edit: fn(edit State),
+) -> Bool {
+  var after = copy before, tx = saved_state.fake_tx(user_id, now, role)
   make_edit(edit after)
   saved_state.run_rules(before, after, edit tx)
   tx.broken_rule is none
@@ -103,11 +109,16 @@ test "nobody joins or leaves a race that has started" {
   expect not is_allowed(racing(), "ann", db => db.games.remove("A"))
 }
 
-test "only the host starts a race, and only I take my turn" {
+test "only the host starts a race, and a turn is its player's until it's due" {
   user_id = each("ann", "bo", "cy", "")
   starts = is_allowed(gathering(), user_id, db => db.races.put("A", race_after([])))
   moves = is_allowed(racing(), user_id, db => db.races.put("A", race_after([:walk, :walk])))
   expect starts == (user_id == "ann") and moves == (user_id == "bo")
+  moves_late = is_allowed(racing(), user_id, now: Moment.epoch() + 1m, db => {
+    db.races.put("A", race_after([:walk, :walk]))
+  })
+
+  expect moves_late == (user_id is "bo" | "")
 }
 
 test "what has happened is never rewritten" {

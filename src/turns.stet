@@ -4,6 +4,7 @@ import server/backend { After, Tx, User }
 import ../share/rulebook { Move }
 import ./access
 import ./referee
+import ./road { BadMove }
 import ./state { State }
 
 export mutation start(_user: User, code: Text) -> After<Start, ()> {
@@ -23,5 +24,22 @@ Start is backend.Change {
 // can't be spent on the next.
 export mutation move(edit db: State, edit tx: Tx, code: Text, round: Int, move: Move) {
   game = access.game_to_move_in(db, tx.user_id, code, round)
-  referee.play(edit db, code, game, move, tx.now)
+  referee.play(edit db, code, game, move, tx.now) catch mistake {
+    fail calls.invalid(explanation(mistake))
+  }
+}
+
+table explanation(mistake: BadMove) -> Str {
+  :not_on_the_road => "You're already home."
+  :empty_pack      => "Your pack is empty, so you have no coin to plant."
+  :own_pack        => "You can't plant a coin on yourself."
+  :not_nearby      => "They aren't nearby. Choose someone on the road, within two spaces of your step."
+}
+
+// The server calls this when a turn's time runs out, so that nobody can hold up a race.
+pub fn play_overdue(edit db: State, edit tx: Tx, code: Str) {
+  game = db.games.get(code) else return
+  if game.stage is :racing(_, _, due) and tx.now >= due {
+    referee.play(edit db, code, game, :walk, tx.now) catch _ { panic("anyone may walk") }
+  }
 }

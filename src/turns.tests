@@ -1,5 +1,5 @@
 import tasks
-import server/scenarios { TestClient }
+import server/scenarios { TestClient, kill, wait }
 import ../share/rulebook { Loot, Pace, RoadLength }
 import ./account { joined, signed_in }
 import ./lobby { open_race, view_of }
@@ -157,5 +157,33 @@ test "a coin is planted once, even if the server crashes or its disk fails" {
     _ = simulate(() => same_call.post_call(planting))
     same_call.send(planting)
     expect party.packs(0) == [some(5), none] and party.packs(1) == [none, some(7)]
+  })
+}
+
+test "a player whose time runs out walks, and the next gets their whole time" {
+  play(() => {
+    party = set_off([6, 6], pace: :brisk)
+    wait(29s)
+    expect party.sight().turn == 0
+    wait(2s)
+    expect party.sight().frames.last()?.happening == :walked(0)
+    expect party.players[0].send(Server.turns.move(party.code, 1, :plant(1))) fails e
+      and e.message == "It isn't your turn."
+    wait(28s)
+    expect party.sight().turn == 1
+    wait(5m)
+    expect party.sight().turn is none
+  })
+}
+
+test "an outage costs only the turn that was waiting" {
+  play(() => {
+    party = set_off([6, 6, 6], pace: :brisk)
+    party.play([:plant(1)])
+    kill()
+    wait(1h)
+    scenarios.start([])
+    wait(5s)
+    expect party.sight().frames.map(it => it.happening) == [:set_off, :planted(0, 1), :walked(1)]
   })
 }
