@@ -34,7 +34,7 @@
 - Whoever brings the most coins home wins.
 
 ## Other rules that a player would notice
-- A race has 2 to 6 travelers, and a road of 7 to 25 spaces.
+- A race has 2 to 6 travelers, and a road of 7 to 25 spaces. The length is odd, so that everyone can plant once and still get home in the same round.
 - Loot is 3 to 12 coins, and can be changed until the race starts. It can't start until everyone has packed.
 - The turn order is drawn at random when the race starts.
 - "Nearby" is within two spaces of where my one step lands, and still on the road. I may plant as I step home.

@@ -13,9 +13,11 @@ pub const planting_stride = 1
 pub const planting_reach = 2
 pub const chest_stride = 3
 
-// A form shows the message that follows each `where`.
+// An odd length leaves everyone a step to spare. On an even one, a single plant would get its giver
+// home a round after the rest, alone with the chest, so nobody would ever plant.
 pub type RoadLength = Int
-  where min_road_length <= it <= max_road_length, "Choose a road of 7 to 25 spaces."
+  where min_road_length <= it <= max_road_length and it % 2 == 1,
+    "Choose an odd number of spaces, from 7 to 25."
 
 pub type Loot = Int where min_loot <= it <= max_loot, "Take from 3 to 12 coins."
 

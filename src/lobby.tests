@@ -59,8 +59,8 @@ test "loot and roads outside the limits are refused" {
     ann = joined("Ann")
     packing = "\{\"code\":\"{open_race(ann)}\",\"loot\":{each(2, 13)}}"
     expect ann.post("/_calls/lobby/pack", packing).contains("Take from 3 to 12 coins.")
-    opening = `{"terms":{"road_length":26,"pace":"brisk"}}`
-    expect ann.post("/_calls/lobby/open", opening).contains("Choose a road of 7 to 25 spaces.")
+    opening = `{"terms":{"road_length":` + each("5", "12", "27") + `,"pace":"brisk"}}`
+    expect ann.post("/_calls/lobby/open", opening).contains("odd number of spaces, from 7 to 25.")
   })
 }
 

@@ -19,20 +19,20 @@ test "everyone moves in turn, and then the chest does" {
 }
 
 test "those who are home are skipped, and the race ends as the last one arrives" {
-  var race = Race(8, [5, 9, 7])
-  for move in [Move.walk, :plant(0), :walk] { race.take_turn(move) }
-  for _ in 0..9 { race.take_turn(:walk) }
+  var race = Race(7, [3, 10, 7])
+  for move in [Move.walk, :plant(0), :walk, :walk, :plant(0), :walk] { race.take_turn(move) }
+  for _ in 0..6 { race.take_turn(:walk) }
   expect race.round == 5 and race.turn == 1
   race.take_turn(:walk)
   expect race.turn is none and race.steps.last()?.event == :moved(1, :walk)
 
-  // The chest started on -3. It caught the straggler on space 3, and the next richest on 6.
-  expect race.road.travelers.map(it => it.coins) == [6, 0, 0]
+  // The chest started on -3. It caught the straggler on space 2, and fell one short of the next.
+  expect race.road.travelers.map(it => it.coins) == [5, 0, 7]
   expect race.take_turn(:walk) fails BadMove.not_on_the_road
 }
 
 test "on every road, the chest catches the richer half of a party that only walks" {
-  (length, size) = (each(7..=25), each(2..=6))
+  (length, size) = (2 * each(3..=12) + 1, each(2..=6))
   loots: List<Loot> = [12, 11, 10, 9, 8, 7]
   var race = Race(length, loots[..size])
   walk_home(edit race)

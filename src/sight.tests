@@ -1,8 +1,8 @@
 import ../share/rulebook { Move }
 
-// On a road of 8, the chest starts on -3.
+// On a road of 7, the chest starts on -3.
 fn race_after(moves: [Move]) -> Race {
-  var race = Race(8, [5, 6, 9])
+  var race = Race(7, [5, 6, 9])
   for move in moves { race.take_turn(move) }
   race
 }

@@ -24,7 +24,7 @@ pub view HowToPlay() {
     <li>
       <h3>"Get home rich"</h3>
       <p>
-        "Your coins are safe once you're home, and the most coins win. If everyone just walks, the chest catches half of you, richest first."
+        "Your coins are safe once you're home, and the most coins win. If everyone just walks, the chest catches half of you, richest first. You have one step to spare, so your first plant won't make you late."
       </p>
     </li>
   </ol>

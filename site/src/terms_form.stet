@@ -15,6 +15,7 @@ pub view TermsForm(suggested: Terms = usual_terms, on.open: Terms) {
         type="range"
         aria-label="Road length"
         min={min_road_length}
+        step="2"
         max={max_road_length}
         value={edit @terms.road_length}
       />
