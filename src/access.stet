@@ -59,7 +59,7 @@ pub fn game_to_move_in(db: State, user_id: Str, code: Str, round: Int) -> Game {
 pub fn sight(db: State, user_id: Str, code: Str) -> Sight? {
   seat = try db.games.get(code)?.seat_of(user_id)
   stored = try db.races.get(code)
-  Sight(try stored.read(private_rows.read_as(code)), seat)
+  Sight(try stored.read(private_rows.read_as(code))?.race, seat)
 }
 
 // What the user has packed for a race that hasn't started.

@@ -1,10 +1,11 @@
 import server/access_test { Customer }
-import server/scenarios { TestClient, anonymous }
+import server/scenarios { TestClient, anonymous, wait }
 import server/two_worlds
 import ./account { joined, signed_in }
 import ./lobby { open_race }
 import ./main { play }
 import ./people { invited }
+import ./turns { Party, gather, set_off }
 
 // This fails if a user can see or change what's another's, or use what's only for staff. It finds
 // each export by itself.
@@ -50,10 +51,55 @@ test "nobody can tell how much loot another has packed, not even the host or an 
   })
 }
 
+// Bo is never the richest, so the chest does the same in both worlds.
+test "a pack's total stays hidden through plants, a bite and the first arrivals" with scenarios {
+  set_time_limit(5m)
+  two_worlds.run(play, worlds => {
+    (code, players) = gather([12, 3, 9])
+    _ = worlds.secretly_either(
+      owner: players[1],
+      outsiders: [copy players[0], copy players[2]],
+      () => players[1].post_call(Server.lobby.pack(code, 4)),
+      () => players[1].post_call(Server.lobby.pack(code, 6)),
+    )
+    players[0].send(Server.turns.start(code))
+    party = Party(code, players)
+    party.play([:plant(1), :plant(2), :plant(0)])
+    for _ in 0..8 { party.play([:walk]) }
+  })
+}
+
+test "a bystander can't tell who got a coin" with scenarios {
+  set_time_limit(5m)
+  two_worlds.run(play, worlds => {
+    Party { code, players, .. } = set_off([6, 6, 6, 6])
+    _ = worlds.secretly_either(
+      owner: players[0],
+      outsiders: [copy players[1]],
+      () => players[0].post_call(Server.turns.move(code, 1, :plant(2))),
+      () => players[0].post_call(Server.turns.move(code, 1, :plant(3))),
+    )
+  })
+}
+
 fn open_and_pack(host: TestClient) -> Text {
-  code = open_race(host)
+  code = open_race(host, pace: :leisurely)
   host.send(Server.lobby.pack(code, 5))
   code
+}
+
+fn race_a_bot(host: TestClient) {
+  code = open_and_pack(host)
+  host.send(Server.lobby.add_bot(code))
+  host.send(Server.turns.start(code))
+  wait(2s)
+  host.send(Server.turns.move(code, 1, :walk))
+  wait(2s)
+}
+
+fn join_and_leave(player: TestClient, code: Str) {
+  player.send(Server.lobby.join(code))
+  player.send(Server.lobby.leave(code))
 }
 
 // List what a lower role may use after `except`, so that a route that's added later is refused too.
@@ -70,6 +116,8 @@ fn set_up_users(name: Str) -> Customer {
   ((clerk, _), (leaver, leaver_id)) =
     (invited("clerk-{name}", :staff), invited("left-{name}", :staff))
   _ = open_and_pack(user)
+  race_a_bot(user)
+  join_and_leave(user, open_race(joined("pal-{name}")))
   Customer {
     people: [user],
     staff: [copy admin, copy clerk],  // They may see every user's data.

@@ -1,7 +1,8 @@
 // What everyone in a race may know about it: who is going, on what terms, and how far it has got.
 import ../share/rulebook { Cloak, Terms, max_travelers }
 
-pub data Seat { id: Text, user_id: Text, cloak: Cloak }
+// A seat that has no user is a bot's.
+pub data Seat { id: Text, user_id: Text?, cloak: Cloak }
 
 pub type Stage =
   | gathering
@@ -26,6 +27,8 @@ pub fn Game.has_player(self, user_id: Str) -> Bool {
 
   @seat_of(user_id) is not none
 }
+
+pub fn Game.is_bot(self, seat: Int) -> Bool { @seats[seat].user_id is none }
 
 // Gives none if the race is full.
 pub fn Game.spare_cloak(self) -> Cloak? {

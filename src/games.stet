@@ -3,6 +3,7 @@ import server/backend { User }
 import ../share/rulebook { Cloak, Loot, Terms }
 import ./access
 import ./account
+import ./bot
 import ./game { Game }
 import ./sight { Sight }
 import ./state { State }
@@ -12,6 +13,7 @@ pub data Companion {
   name: Text,
   cloak: Cloak,
   is_me: Bool,
+  is_bot: Bool,
   is_packed: Bool,
 }
 
@@ -46,9 +48,10 @@ fn scene_of(db: State, user: User, code: Str, game: Game) -> Scene {
 pub fn party_of(db: State, user: User, code: Str, game: Game) -> List<Companion> {
   game.seats.map(seat => Companion {
     id: seat.id,
-    name: account.name_of(db, seat.user_id),
+    name: if seat.user_id is some(id) { account.name_of(db, id) } else { bot.name(seat.cloak) },
     cloak: seat.cloak,
     is_me: seat.user_id == user.id,
-    is_packed: db.loot.has((code, seat.user_id)),
+    is_bot: seat.user_id is none,
+    is_packed: seat.user_id.map(id => db.loot.has((code, id))) else true,
   })
 }

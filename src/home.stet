@@ -3,6 +3,7 @@ import server/backend { User }
 import ../share/rulebook { Terms }
 import ./access
 import ./account
+import ./games { party_of }
 import ./state { State }
 
 pub data OpenRace { key code: Text, host: Text, terms: Terms, names: List<Text> }
@@ -16,7 +17,7 @@ export query open_races(user: User, db: State) -> List<OpenRace> {
       code,
       host: account.name_of(db, game.host_id),
       terms: game.terms,
-      names: game.seats.map(seat => account.name_of(db, seat.user_id)),
+      names: party_of(db, user, code, game).map(companion => companion.name),
     }
   })
 }

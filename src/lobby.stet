@@ -39,7 +39,7 @@ fn new_code() -> Text {
   code
 }
 
-fn add_seat(edit game: Game, id: Text, user_id: Text) {
+fn add_seat(edit game: Game, id: Text, user_id: Text?) {
   cloak = game.spare_cloak() else fail calls.invalid("This race is full.")
   game.seats.push(Seat { id, user_id, cloak })
 }
@@ -48,6 +48,12 @@ export mutation join(edit db: State, edit tx: Tx, code: Text) {
   var game = access.visible_game(db, tx.user_id, code)
   if game.has_player(tx.user_id) { return }
   add_seat(edit game, tx.new_id(), tx.user_id)
+  db.games.put(code, game)
+}
+
+export mutation add_bot(edit db: State, edit tx: Tx, code: Text) {
+  var game = access.hosted_lobby(db, tx.user_id, code)
+  add_seat(edit game, tx.new_id(), none)
   db.games.put(code, game)
 }
 
@@ -74,7 +80,7 @@ fn unseat(edit db: State, code: Str, take game: Game, seat: Int) {
     fail calls.invalid("The host can't leave, but can call the race off.")
   }
 
-  db.loot.remove((code, leaver.user_id))
+  if leaver.user_id is some(user_id) { db.loot.remove((code, user_id)) }
   db.games.put(code, game)
 }
 

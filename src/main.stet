@@ -24,6 +24,7 @@ claim never uses private_rows.read_as except [
   access.sight,
   referee.set_off,
   referee.play,
+  referee.play_unattended,
   state.State.rules,
 ]
 

@@ -1,45 +1,65 @@
 // The only code that changes a saved race. It has to look in every pack, so it returns nothing.
 // Its callers have checked who is asking.
 import calls
-import random
+import random { Rng }
 import server/private_rows { Private }
 import ../share/rulebook { Loot, Move, min_travelers }
 import ./account
-import ./game { Game, Stage }
+import ./bot
+import ./game { Game, Seat, Stage }
 import ./race { Race }
-import ./state { State }
+import ./sight { Sight }
+import ./state { SavedRace, State }
+
+// A bot waits this long, so that people can follow what happens.
+const bot_pause = 1500ms
 
 // Draws the turn order, and moves everyone's loot into their packs.
 pub fn set_off(edit db: State, code: Str, take game: Game, seed: Int, now: Moment) {
   if game.seats.size < min_travelers { fail calls.invalid("You need someone to race against.") }
   var rng = random.new(seed)
   rng.shuffle(edit game.seats)
-
-  var loots = List<Loot>()
-  for seat in game.seats {
-    packed = db.loot.get((code, seat.user_id))
-      else fail calls.invalid("{account.name_of(db, seat.user_id)} hasn't packed yet.")
-    loots.push(packed.read(private_rows.read_as(seat.user_id)) else panic("loot is its packer's"))
-  }
-
+  race = Race(game.terms.road_length, game.seats.map(seat => loot_of(db, code, seat, edit rng)))
   _ = db.loot.remove_range(:under(code))
-  save(edit db, code, game, Race(game.terms.road_length, loots), now)
+  save(edit db, code, game, SavedRace { race, seed }, now)
+}
+
+fn loot_of(db: State, code: Str, seat: Seat, edit rng: Rng) -> Loot {
+  user_id = seat.user_id else return bot.choose_loot(edit rng)
+  packed = db.loot.get((code, user_id))
+    else fail calls.invalid("{account.name_of(db, user_id)} hasn't packed yet.")
+  packed.read(private_rows.read_as(user_id)) else panic("loot is its packer's")
 }
 
 // Makes a move for whoever's turn it is.
 pub fn play(edit db: State, code: Str, take game: Game, move: Move, now: Moment) {
-  stored = db.races.get(code) else panic("a race is saved as it starts")
-  var race: Race = stored.read(private_rows.read_as(code)) else panic("a race's owner is its code")
-  race.take_turn(move)
-  save(edit db, code, game, race, now)
+  var saved = load(db, code)
+  saved.race.take_turn(move)
+  save(edit db, code, game, saved, now)
 }
 
-fn save(edit db: State, code: Str, take game: Game, take race: Race, now: Moment) {
-  game.stage = match race.turn {
-    some(seat) => Stage.racing(race.round, seat, now + game.terms.pace.turn_time)
-    none => Stage.finished(race.road.travelers.map(traveler => traveler.coins), now)
-  }
+// Takes the turn of a bot, or of a person whose time has run out.
+pub fn play_unattended(edit db: State, code: Str, take game: Game, now: Moment) {
+  SavedRace { race, seed } = load(db, code)
+  seat = race.turn else return
+  var rng = random.stream(seed, race.steps.size)
+  move: Move = if game.is_bot(seat) { bot.choose_move(Sight(race, seat), edit rng) } else { :walk }
+  play(edit db, code, game, move, now) catch _ { panic("bots only make fair moves") }
+}
 
+fn load(db: State, code: Str) -> SavedRace {
+  stored = db.races.get(code) else panic("a race is saved as it starts")
+  stored.read(private_rows.read_as(code)) else panic("a race's owner is its code")
+}
+
+fn save(edit db: State, code: Str, take game: Game, take saved: SavedRace, now: Moment) {
+  game.stage = stage_of(game, saved.race, now)
   db.games.put(code, game)
-  db.races.put(code, Private(code, race))
+  db.races.put(code, Private(code, saved))
+}
+
+fn stage_of(game: Game, race: Race, now: Moment) -> Stage {
+  seat = race.turn else return :finished(race.road.travelers.map(traveler => traveler.coins), now)
+  turn_time = if game.is_bot(seat) { bot_pause } else { game.terms.pace.turn_time }
+  :racing(race.round, seat, now + turn_time)
 }

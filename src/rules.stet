@@ -3,7 +3,7 @@
 import server/private_rows { Private }
 import ../share/rulebook { max_travelers }
 import ./game { Game, Seat }
-import ./race { Race }
+import ./state { SavedRace }
 
 pub fn keeps_terms(before: Game?, after: Game?) -> Bool {
   (some(was), some(now)) = (before, after) else return true
@@ -12,12 +12,18 @@ pub fn keeps_terms(before: Game?, after: Game?) -> Bool {
 
 pub fn is_fair_party(seats: [Seat]) -> Bool {
   seats.size <= max_travelers
-    and seats.all(seat => seats.count(other => other.user_id == seat.user_id) == 1)
+    and seats.all(
+      seat => seat.user_id is none or seats.count(other => other.user_id == seat.user_id) == 1
+    )
 }
 
+// The host answers for the bots.
 pub fn only_seats_self(before: Game?, after: Game?, user_id: Str) -> Bool {
   now = after else return true
-  now.seats.all(seat => seat.user_id == user_id or (before is some(was) and was.seats.has(seat)))
+  now.seats.all(
+    seat => (seat.user_id else now.host_id) == user_id
+      or (before is some(was) and was.seats.has(seat))
+  )
 }
 
 pub fn only_host_unseats(before: Game?, after: Game?, user_id: Str) -> Bool {
@@ -44,11 +50,11 @@ pub fn may_advance(before: Game?, user_id: Str, now: Moment) -> Bool {
   }
 }
 
-pub fn keeps_history(before: Private<Race>?, after: Private<Race>?) -> Bool {
+pub fn keeps_history(before: Private<SavedRace>?, after: Private<SavedRace>?) -> Bool {
   old_row = before else return true
   new_row = after else return false
   reader = private_rows.read_as(old_row.owner)
-  was = old_row.read(reader) else return false
-  now = new_row.read(reader) else return false
+  was = old_row.read(reader)?.race else return false
+  now = new_row.read(reader)?.race else return false
   now.steps.size > was.steps.size and now.steps[..was.steps.size] == was.steps
 }

@@ -14,6 +14,9 @@ import ./rules
 pub type UserName = Text
   where not it.is_blank() and it.char_count() <= 24, "Enter a name of up to 24 characters."
 
+// The bots' choices come from the seed, so it's as secret as their loot.
+pub data SavedRace { race: Race, seed: Int }
+
 pub data GameIndexes {
   player: store.Index<Text>,
   unfinished_host: store.Index<Text>,
@@ -22,7 +25,9 @@ pub data GameIndexes {
 
 pub GameIndexes is store.Indexes<Text, Game> {
   fn add_keys(edit self, _code: Text, game: Game) {
-    for seat in game.seats { @player.add(seat.user_id) }
+    for seat in game.seats {
+      if seat.user_id is some(user_id) { @player.add(user_id) }
+    }
 
     if game.stage is not :finished(_, _) { @unfinished_host.add(game.host_id) }
     if game.stage is :racing(_, _, due) { @turn_due.add(due) }
@@ -38,7 +43,7 @@ pub type State {
   pub loot: store.Table<(Text, Text), Private<Loot>> = store.Table(),
 
   // The races that have started, with every pack's total. A row's key and its owner are its code.
-  pub races: store.Table<Text, Private<Race>> = store.Table(),
+  pub races: store.Table<Text, Private<SavedRace>> = store.Table(),
 }
 
 pub State is store.Tables
@@ -86,7 +91,7 @@ pub State is saved_state.Stored {
       rules.only_seats_self(was, now, tx.user_id)
     })
 
-    tx.guard_rule("nobody is put in a race by someone else", willing)
+    tx.guard_rule("nobody is put in a race by someone else, and only the host adds bots", willing)
 
     seats_stay = games.all_changes(before.games, (_, was, now) => {
       rules.only_host_unseats(was, now, tx.user_id)

@@ -66,7 +66,10 @@ test "a race has at most six seats, and nobody has two" {
   expect not is_allowed(full, "gus", db => add_seat(edit db, "gus"))
 }
 
-test "nobody is put in a race by someone else" {
+test "nobody is put in a race by someone else, and only the host adds bots" {
+  bot = Seat { id: "bot", user_id: none, cloak: :green }
+  expect is_allowed(gathering(), "ann", db => edit_game(edit db, game => game.seats.push(bot)))
+  expect not is_allowed(gathering(), "bo", db => edit_game(edit db, game => game.seats.push(bot)))
   expect is_allowed(gathering(), "cy", db => add_seat(edit db, "cy"))
   expect not is_allowed(gathering(), each("ann", "bo"), db => add_seat(edit db, "cy"))
 }
@@ -85,13 +88,13 @@ test "nobody chooses another's loot" {
   expect packs == (user_id == "bo")
 }
 
-fn race_after(moves: [Move]) -> Private<Race> {
+fn race_after(moves: [Move]) -> Private<SavedRace> {
   var race = Race(7, [5, 6])
   for move in moves {
     race.take_turn(move) catch _ { panic("the tests' moves are fair") }
   }
 
-  Private("A", race)
+  Private("A", SavedRace { race, seed: 0 })
 }
 
 // Ann has walked, and Bo has a minute to move.

@@ -36,10 +36,10 @@ table explanation(mistake: BadMove) -> Str {
   :not_nearby      => "They aren't nearby. Choose someone on the road, within two spaces of your step."
 }
 
-// The server calls this when a turn's time runs out, so that nobody can hold up a race.
+// The server calls this when a turn is due, so that the bots move and nobody can hold up a race.
 pub fn play_overdue(edit db: State, edit tx: Tx, code: Str) {
   game = db.games.get(code) else return
   if game.stage is :racing(_, _, due) and tx.now >= due {
-    referee.play(edit db, code, game, :walk, tx.now) catch _ { panic("anyone may walk") }
+    referee.play_unattended(edit db, code, game, tx.now)
   }
 }

@@ -187,3 +187,23 @@ test "an outage costs only the turn that was waiting" {
     expect party.sight().frames.map(it => it.happening) == [:set_off, :planted(0, 1), :walked(1)]
   })
 }
+
+test "only the host adds bots, and they take their own turns" {
+  play(() => {
+    (code, players) = gather([5, 6], pace: :leisurely)
+    (ann, adding) = (players[0], Server.lobby.add_bot(code))
+    expect players[1].send(adding) fails e and e.message == "Only the host can do that."
+    players[1].send(Server.lobby.leave(code))
+    for _ in 0..5 { ann.send(adding) }
+    expect ann.send(adding) fails e and e.message == "This race is full."
+
+    ann.send(Server.turns.start(code))
+    for round in 1..=4 {
+      wait(10s)
+      ann.send(Server.turns.move(code, round, :walk))
+    }
+
+    wait(1m)
+    expect sight_of(ann, code).turn is none
+  })
+}

@@ -1,0 +1,22 @@
+test "bots only make fair moves" {
+  var rng = random.new(each(0..6))
+  var race = Race(each(7, 13), List.filled_by(each(2, 4, 6), _ => choose_loot(edit rng)))
+  while race.turn is some(seat) {
+    move = choose_move(Sight(race, seat), edit rng)
+    expect not (race.take_turn(move) fails _)
+  }
+}
+
+test "a bot plants when the chest is about to bite, and its rival can't plant back" {
+  var race = Race(7, [7, 7])
+  for _ in 0..5 { race.take_turn(:walk) }
+  var rng = random.new(1)
+  moves = List.filled_by(10, _ => choose_move(Sight(race, 1), edit rng))
+  expect moves.count(move => move == :plant(0)) > 5
+}
+
+test "bots pack every amount that a person may" {
+  var rng = random.new(1)
+  loots = List.filled_by(1_000, _ => choose_loot(edit rng))
+  expect Set.of(loots).size == 10 and loots.min() == 3 and loots.max() == 12
+}
