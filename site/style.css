@@ -21,6 +21,7 @@
 .brand { --figure-size: 1.9rem; font-family: var(--font-heading) }
 .wide-dialog { width: 42rem }
 h2 { font-family: var(--font-heading) }
+.large { width: 100%; min-height: 2.75rem; font-size: 1rem }
 .card.stack { --gap: .75rem }
 .party > li { align-items: center; flex-wrap: nowrap; gap: .6rem }
 h1, .party li > div { overflow-wrap: anywhere }

@@ -1,9 +1,10 @@
-// A race's screen before it starts, as several people use it.
-import test_tabs { css, open_tab }
+// A race's screen, as several people use it.
+import test_tabs { BrowserTab, css, open_tab }
 import server/scenarios { wait }
 import ./account { join_by_form, joined }
 import ./lobby { open_race }
 import ./main { play }
+import ./turns { Party, set_off }
 
 with scenarios, test_tabs
 
@@ -60,5 +61,43 @@ test "a guest's screen follows when they're removed, and when the race is called
     wait(2s)
     expect ann.address() == "/" and ann.count(css(".race")) == 0
     expect bo.has_text(css("h1"), "It may have been called off.")
+  })
+}
+
+test "the host is told what the race is waiting for, and then starts it" {
+  play(() => {
+    host = joined("Ann")
+    ann = host.open_tab("/races/{open_race(host)}")
+    expect ann.is_disabled("Start the race") and ann.has_text(css("main"), "Invite a friend or")
+    ann.click("Add a bot")
+    expect ann.is_disabled("Start the race") and ann.is_visible("Pack your loot first.")
+    expect ann.texts(css(".party li > div")) == ["Ann (you)", "Juniper (bot)"]
+    ann.click("Take 5 coins")
+    ann.click("Start the race")
+    expect ann.count(css(".token")) == 3
+  })
+}
+
+// ## On the road
+
+fn tab_for(party: Party, seat: Int) -> BrowserTab {
+  party.players[seat].open_tab("/races/{party.code}")
+}
+
+fn is_drawn_at(tab: BrowserTab, name: Str, x: Int, y: Int) -> Bool {
+  tab.attribute(css("[data-name='{name}']"), "transform") == "translate({x} {y})"
+}
+
+// The gate is drawn at (105, 275), with the dungeon's last space at (105, 105). Spaces are 110
+// apart.
+test "the board shows each move, and then the chest's" {
+  play(() => {
+    party = set_off([6, 6], 9)
+    tab = tab_for(party, 0)
+    party.play([:plant(1), :walk])
+    expect is_drawn_at(tab, "The chest", 435, 115)
+    wait(5s)
+    expect is_drawn_at(tab, party.names[0], 215, 283) and is_drawn_at(tab, party.names[1], 325, 283)
+    expect is_drawn_at(tab, "The chest", 105, 115)
   })
 }

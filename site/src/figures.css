@@ -2,6 +2,7 @@
 
 .traveler, .chest, .coin { stroke: var(--outline); stroke-width: 1.8; stroke-linejoin: round }
 .coin { stroke: #8a5a0b; stroke-width: 1.4 }
+.mirrored { scale: -1 1 }
 .shadow { fill: #0004; stroke: none }
 .ink { fill: var(--outline); stroke: none }
 .cloak { fill: var(--cloak) }

@@ -2,15 +2,17 @@
 import ../../share/rulebook { Cloak }
 
 // Every pack is drawn the same size, whatever is in it.
-pub view TravelerFigure(cloak: Cloak, initial: Str = "") {
+pub view TravelerFigure(cloak: Cloak, initial: Str = "", faces_left: Bool = false) {
   <g class="traveler cloak-{cloak.name}">
     <ellipse class="shadow" rx="17" ry="4.5"/>
-    <rect class="leather" x="-21" y="-33" width="16" height="22" rx="6"/>
-    <path class="cloak" d="M-14 -2Q-14 -30 0 -33Q14 -30 15 -2Q0 3 -14 -2Z"/>
-    <path class="cloak" d="M-12 -37Q-13 -47 -9 -56Q14 -53 13 -38Q12 -26 0 -26Q-11 -27 -12 -37Z"/>
-    <ellipse class="face" cx="3" cy="-38" rx="7.5" ry="7"/>
-    <circle class="ink" cx="1" cy="-39" r="1.4"/>
-    <circle class="ink" cx="6.5" cy="-39" r="1.4"/>
+    <g class.mirrored={faces_left}>
+      <rect class="leather" x="-21" y="-33" width="16" height="22" rx="6"/>
+      <path class="cloak" d="M-14 -2Q-14 -30 0 -33Q14 -30 15 -2Q0 3 -14 -2Z"/>
+      <path class="cloak" d="M-12 -37Q-13 -47 -9 -56Q14 -53 13 -38Q12 -26 0 -26Q-11 -27 -12 -37Z"/>
+      <ellipse class="face" cx="3" cy="-38" rx="7.5" ry="7"/>
+      <circle class="ink" cx="1" cy="-39" r="1.4"/>
+      <circle class="ink" cx="6.5" cy="-39" r="1.4"/>
+    </g>
     if not initial.is_empty() { <text x="0.5" y="-7">{initial}</text> }
   </g>
 }

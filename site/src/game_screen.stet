@@ -2,6 +2,7 @@
 import ../../src/games
 import ./layout { PlayerLayout }
 import ./lobby_view { Invitation, Lobby }
+import ./race_view { RaceView }
 
 view GameScreen(code: Text) at "/races/{code}" in PlayerLayout {
   live game = await Server.games.one(code)
@@ -16,6 +17,6 @@ view GameScreen(code: Text) at "/races/{code}" in PlayerLayout {
   match @game.scene {
     :invitation => <Invitation game={@game}/>
     :lobby(my_loot) => <Lobby game={@game} my_loot={my_loot}/>
-    :road(sight) => <p>"Round {sight.round}"</p>
+    :road(sight) => <RaceView game={@game} sight={sight}/>
   }
 }

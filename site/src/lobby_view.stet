@@ -5,9 +5,10 @@ import router
 import widgets/dialog
 import widgets/toasts
 import ../../share/codes
-import ../../share/rulebook { Loot, max_travelers }
+import ../../share/rulebook { Loot, max_travelers, min_travelers }
 import ../../src/games { Companion, GameView }
 import ../../src/lobby
+import ../../src/turns
 import ./figures { TravelerIcon }
 import ./loot_picker { LootPicker }
 import ./welcome { Chase }
@@ -61,6 +62,7 @@ view PartyRow(game: GameView, companion: Companion) {
     <div>
       {companion.name}
       if companion.is_me { " (you)" }
+      if companion.is_bot { " (bot)" }
     </div>
     if companion.is_packed {
       <span class="status success">"Packed"</span>
@@ -98,7 +100,19 @@ view InviteCard(code: Text) {
   </div>
 }
 
+fn obstacle_to_starting(party: [Companion]) -> Text? {
+  if party.size < min_travelers {
+    return "Invite a friend or add a bot. It's best with four or more."
+  }
+
+  party.first_where(it => not it.is_packed).map(it => {
+    if it.is_me { "Pack your loot first." } else { "Waiting for {it.name} to pack." }
+  })
+}
+
 view HostButtons(game: GameView) {
+  live obstacle = obstacle_to_starting(game.party)
+
   fn call_off() {
     code = game.code
     if await dialog.confirm(
@@ -112,6 +126,19 @@ view HostButtons(game: GameView) {
     }
   }
 
+  if game.party.size < max_travelers {
+    <button on.click={await Server.lobby.add_bot(game.code)}>
+      <Icon name={icons.bot}/>"Add a bot"
+    </button>
+  }
+  <button
+    class="primary large"
+    disabled={@obstacle is not none}
+    on.click={await Server.turns.start(game.code)}
+  >
+    "Start the race"
+  </button>
+  if @obstacle is some(reason) { <p class="muted">{reason}</p> }
   <button class="link" on.click={await call_off()}>"Call off the race"</button>
 }
 

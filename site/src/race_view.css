@@ -1,0 +1,1 @@
+.stage { padding: 0; overflow: hidden }
