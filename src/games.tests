@@ -101,3 +101,25 @@ test "the board shows each move, and then the chest's" {
     expect is_drawn_at(tab, "The chest", 105, 115)
   })
 }
+
+test "each player reads the same round from their own side" {
+  play(() => {
+    party = set_off([6, 6, 6])
+    party.play([:plant(1), :walk, :walk, :plant(1), :walk, :walk])
+    [first, second, third] = party.names else never
+    (receiver, bystander) = (tab_for(party, 1), tab_for(party, 2))
+    expect receiver.texts(css(".pack")) == ["?", "8", "?"]
+    expect bystander.texts(css(".pack")) == ["?", "?", "6"]
+    expect receiver.is_visible("{first} crept to space 2 and planted a coin on you.")
+    expect bystander.texts(css(".journal p"))[..5] == [
+      "The chest bounded to space 3. It's after {second} or you.",
+      "You walked to space 4.",
+      "{second} walked to space 4.",
+      "{first} crept to space 2 and planted a coin on someone.",
+      "The chest bounded to the gate. It could be after any of you.",
+    ]
+    expect bystander.texts(css(".party .name")) == [first, second, "{third} (you)"]
+    expect bystander.texts(css(".party [aria-current] small")) == ["5 to go · chest 1 ahead"]
+    expect bystander.is_visible("Round 3") and bystander.is_visible("3 to go · chest 1 behind")
+  })
+}

@@ -11,6 +11,7 @@ import ../../src/lobby
 import ../../src/turns
 import ./figures { TravelerIcon }
 import ./loot_picker { LootPicker }
+import ./narration
 import ./welcome { Chase }
 
 pub view Invitation(game: GameView) {
@@ -59,11 +60,7 @@ view Party(game: GameView) {
 view PartyRow(game: GameView, companion: Companion) {
   <li>
     <TravelerIcon cloak={companion.cloak}/>
-    <div>
-      {companion.name}
-      if companion.is_me { " (you)" }
-      if companion.is_bot { " (bot)" }
-    </div>
+    <div>{narration.label(companion)}</div>
     if companion.is_packed {
       <span class="status success">"Packed"</span>
     } else {

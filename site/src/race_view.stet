@@ -2,6 +2,7 @@
 import ../../src/games { GameView }
 import ../../src/sight { Sight }
 import ./board { Board }
+import ./journal { Entry, Journal, Travelers }
 
 const frame_time = 900ms
 
@@ -13,6 +14,7 @@ pub view RaceView(game: GameView, sight: Sight) {
   var shown = sight.frames.size - 1
   live last = sight.frames.size - 1
   live frame = sight.frames[@shown]
+  live round = if @shown == @last { sight.round } else { @frame.round }
   live turn = if @shown == @last { sight.turn } else { none }
 
   task play {
@@ -25,8 +27,15 @@ pub view RaceView(game: GameView, sight: Sight) {
   }
 
   <div class="with-aside">
-    <div class="card stage">
-      <Board frame={@frame} home={sight.home} party={game.party} turn={@turn}/>
+    <div class="stack">
+      <div class="card stage">
+        <Board frame={@frame} home={sight.home} party={game.party} turn={@turn}/>
+        <div class="caption" role="status"><Entry frame={@frame} party={game.party} home={sight.home}/></div>
+      </div>
+      <Journal frames={sight.frames[..@shown + 1]} party={game.party} home={sight.home}/>
+    </div>
+    <div class="stack">
+      <Travelers frame={@frame} party={game.party} home={sight.home} round={@round} turn={@turn}/>
     </div>
   </div>
 }
