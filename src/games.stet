@@ -1,5 +1,5 @@
 // A race's screen, as one person may see it.
-import server/backend { User }
+import server/backend { Now, User }
 import ../share/rulebook { Cloak, Loot, Terms }
 import ./access
 import ./account
@@ -26,6 +26,7 @@ pub data GameView {
   terms: Terms,
   party: List<Companion>,  // by seat
   scene: Scene,
+  turn_due: Moment?,
 }
 
 export query one(user: User, db: State, code: Text) -> GameView {
@@ -37,8 +38,11 @@ export query one(user: User, db: State, code: Text) -> GameView {
     terms: game.terms,
     party: party_of(db, user, code, game),
     scene: scene_of(db, user, code, game),
+    turn_due: if game.stage is :racing(_, _, due) { due } else { none },
   }
 }
+
+export query clock(_user: User, now: Now) -> Moment { now }
 
 fn scene_of(db: State, user: User, code: Str, game: Game) -> Scene {
   if access.sight(db, user.id, code) is some(seen) { return :road(seen) }

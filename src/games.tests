@@ -123,3 +123,67 @@ test "each player reads the same round from their own side" {
     expect bystander.is_visible("Round 3") and bystander.is_visible("3 to go · chest 1 behind")
   })
 }
+
+test "a player plants from the page, and the receiver's screen follows" {
+  play(() => {
+    party = set_off([6, 6])
+    (first, second) = (tab_for(party, 0), tab_for(party, 1))
+    expect first.title() == "Your turn! · Ann's race" and second.title() == "Ann's race"
+    expect second.is_visible("{party.names[0]}'s turn") and not second.is_visible("Walk two spaces")
+    first.click("Plant a coin on {party.names[1]}")
+    wait(2s)
+    expect first.is_visible("Your pack: 5 coins") and second.is_visible("Your pack: 7 coins")
+    first.hide()
+    second.click("Walk two spaces")
+    wait(6s)
+    expect first.title().starts_with("Your turn!")
+  })
+}
+
+test "the page offers a plant only on those in reach, and only with a coin to give" {
+  play(() => {
+    party = set_off([4, 4, 4], 25)
+    (giver, tab) = (tab_for(party, 0), tab_for(party, 1))
+    expect giver.is_visible("You have a step to spare, so that won't make you late.")
+    party.play([:plant(1), :walk, :walk])
+    wait(6s)
+    expect giver.is_visible("That would get you home a round later.")
+
+    // A step from space 4 to 5 reaches the giver on 3, but one from 6 to 7 doesn't reach them on 4.
+    party.play([:plant(1), :walk, :walk, :plant(1)])
+    wait(6s)
+    expect tab.texts(css(".marks button")) == [party.names[0], party.names[2]]
+    party.play([:walk, :walk, :plant(1)])
+    wait(6s)
+    expect tab.texts(css(".marks button")) == [party.names[2]]
+    expect party.play([:plant(0)]) fails e and e.message.starts_with("They aren't nearby.")
+
+    party.play([:walk, :walk])
+    wait(6s)
+    expect giver.is_visible("You have no coin to plant.") and giver.count(css(".marks button")) == 0
+  })
+}
+
+test "a coin is planted once, whatever the network does" {
+  play(() => {
+    party = set_off([6, 6])
+    tab = tab_for(party, 0)
+    tab.set_network(each(:lost_request(1), :lost_reply(1), :repeat(5s)))
+    tab.click("Plant a coin on {party.names[1]}")
+    wait(45s)
+    expect tab.is_visible("Your pack: 5 coins") and party.sight().frames.size == 2
+  })
+}
+
+test "the clock counts down, and a move that arrives after it has run out is explained" {
+  play(() => {
+    party = set_off([6, 6], pace: :brisk)
+    tab = tab_for(party, 0)
+    wait(28.5s)
+    expect tab.texts(css("[role=timer]")) == ["0:01"]
+    tab.set_network(:late_request(3s))
+    tab.click("Plant a coin on {party.names[1]}")
+    wait(5s)
+    expect tab.has_text(css("body"), "It isn't your turn.") and tab.is_visible("Your pack: 6 coins")
+  })
+}

@@ -1,2 +1,8 @@
 .stage { padding: 0; overflow: hidden }
 .caption { display: grid; align-items: center; min-height: 3.75rem; padding: .25rem 1rem; font-weight: 600 }
+
+/* In one column, the player's buttons come straight after the board. */
+@media (width < 60rem) {
+  .with-aside > .stack { display: contents }
+  .story { order: 1 }
+}

@@ -1,8 +1,10 @@
 // A race that has started.
+import tab
 import ../../src/games { GameView }
 import ../../src/sight { Sight }
 import ./board { Board }
 import ./journal { Entry, Journal, Travelers }
+import ./turn_card { TurnCard }
 
 const frame_time = 900ms
 
@@ -17,6 +19,16 @@ pub view RaceView(game: GameView, sight: Sight) {
   live round = if @shown == @last { sight.round } else { @frame.round }
   live turn = if @shown == @last { sight.turn } else { none }
 
+  // A hidden tab isn't sent changes, but its title should still say when it's the player's turn.
+  task watch_while_hidden {
+    run while sight.turn is not none and not tab.visible
+
+    loop {
+      await sleep(5s)
+      Server.refresh()
+    }
+  }
+
   task play {
     run while @shown < @last
 
@@ -26,15 +38,21 @@ pub view RaceView(game: GameView, sight: Sight) {
     }
   }
 
+  if sight.turn == sight.seat { <title>"Your turn! · {game.host}'s race"</title> }
   <div class="with-aside">
     <div class="stack">
       <div class="card stage">
         <Board frame={@frame} home={sight.home} party={game.party} turn={@turn}/>
-        <div class="caption" role="status"><Entry frame={@frame} party={game.party} home={sight.home}/></div>
+        <div class="caption" role="status">
+          <Entry frame={@frame} party={game.party} home={sight.home}/>
+        </div>
       </div>
-      <Journal frames={sight.frames[..@shown + 1]} party={game.party} home={sight.home}/>
+      <div class="story">
+        <Journal frames={sight.frames[..@shown + 1]} party={game.party} home={sight.home}/>
+      </div>
     </div>
     <div class="stack">
+      <TurnCard game={game} sight={sight} mine={@frame.pieces[sight.seat]} turn={@turn}/>
       <Travelers frame={@frame} party={game.party} home={sight.home} round={@round} turn={@turn}/>
     </div>
   </div>

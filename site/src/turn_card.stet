@@ -1,0 +1,83 @@
+// A player's own pack, and the choice that they have on their turn.
+import icons { Icon }
+import ../../share/rulebook { Move, planting_stride, walking_stride }
+import ../../src/games { GameView }
+import ../../src/sight { Piece, Sight }
+import ../../src/turns
+import ./countdown { Countdown }
+import ./figures { CoinIcon, TravelerIcon }
+import ./narration
+
+// `turn` is none while the board is catching up.
+pub view TurnCard(game: GameView, sight: Sight, mine: Piece, turn: Int?) {
+  live coins = mine.coins else 0
+
+  <div class="card stack turn" class.mine={turn == sight.seat} tabindex="-1">
+    <div class="row">
+      <h2 aria-live="polite">
+        match turn {
+          some(seat) if seat == sight.seat => "Your turn"
+          some(seat) => "{game.party[seat].name}'s turn"
+          none => "Watch the road…"
+        }
+      </h2>
+      if turn is some(seat) and not game.party[seat].is_bot and game.turn_due is some(due) {
+        <Countdown due={due}/>
+      }
+    </div>
+    <div class="row my-pack">
+      <p>"Your pack: " <strong>{narration.coins(@coins)}</strong></p>
+      <span class="pile">
+        for _coin in 0..@coins { <CoinIcon/> }
+      </span>
+    </div>
+    if turn == sight.seat {
+      <Choices game={game} sight={sight} mine={mine}/>
+    } else if mine.space == sight.home {
+      <p class="muted">"You're home. The packs are opened when everyone is."</p>
+    }
+  </div>
+}
+
+view Choices(game: GameView, sight: Sight, mine: Piece) {
+  action make(move: Move) {
+    skip if running
+
+    await Server.turns.move(game.code, sight.round, move)
+  }
+
+  <button class="primary large" disabled={make.running} on.click={make(:walk)}>
+    <Icon name={icons.footprints}/>
+    if mine.space + walking_stride >= sight.home { "Walk home" } else { "Walk two spaces" }
+  </button>
+  if mine.coins == 0 {
+    <p class="muted">"You have no coin to plant."</p>
+  } else if sight.within_reach.is_empty() {
+    <p class="muted">"Nobody is near enough to plant a coin on."</p>
+  } else {
+    <p class="muted">
+      if mine.space + planting_stride == sight.home { "Or creep home" } else { "Or walk one" }
+      ", and plant a coin on:"
+    </p>
+    <div class="marks">
+      for seat in sight.within_reach {
+        companion = game.party[seat]
+        <button
+          aria-label="Plant a coin on {companion.name}"
+          disabled={make.running}
+          on.click={make(:plant(seat))}
+        >
+          <TravelerIcon cloak={companion.cloak}/>
+          <span>{companion.name}</span>
+        </button>
+      }
+    </div>
+    <small class="muted">
+      if (sight.home - mine.space) % walking_stride == planting_stride {
+        "You have a step to spare, so that won't make you late."
+      } else {
+        "That would get you home a round later."
+      }
+    </small>
+  }
+}
