@@ -44,3 +44,16 @@ pub fn lair(road_length: RoadLength, travelers: Size) -> Int {
 }
 
 expect lair(13, 4) == -5 and lair(7, 6) == -1 and lair(25, 2) == -12
+
+// `hauls` has the coins that each traveler brought home, and `haul` is one of them.
+pub fn is_winning(haul: Int, hauls: [Int]) -> Bool {
+  claim result == (haul >= 1 and every other in hauls { other <= haul })
+
+  haul > 0 and not hauls.any(other => other > haul)
+}
+
+test "the most coins win, a tie is shared, and empty hands win nothing" {
+  expect is_winning(7, [7, 0, 6]) and not is_winning(6, [7, 0, 6])
+  expect is_winning(7, [7, 7])
+  expect not is_winning(0, [0, 0])
+}

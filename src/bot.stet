@@ -1,8 +1,8 @@
 // How a bot plays. It gets the same Sight as a person would. It guesses at the others' loot, keeps
 // the guesses that best explain what the chest has done, and picks the move that wins most of them.
 import random { Rng }
-import ../share/rulebook { Cloak, Loot, Move, max_loot, min_loot }
-import ./race { Race, is_winning }
+import ../share/rulebook { Cloak, Loot, Move, is_winning, max_loot, min_loot }
+import ./race { Race }
 import ./sight { Sight }
 
 const guesses_made = 60

@@ -187,3 +187,67 @@ test "the clock counts down, and a move that arrives after it has run out is exp
     expect tab.has_text(css("body"), "It isn't your turn.") and tab.is_visible("Your pack: 6 coins")
   })
 }
+
+// ## When it's over
+
+// Ann has 9, Bo 8 and Cy 5. Ann plants on Bo, so the chest catches Bo instead, on space 6.
+fn frame_bo() -> Party {
+  party = set_off([9, 8, 5])
+  for name in party.names {
+    party.play([if name == "Ann" { :plant(party.seat_of("Bo")) } else { :walk }])
+  }
+
+  party
+}
+
+test "everyone is told who won, and where each coin went" {
+  play(() => {
+    party = frame_bo()
+    (ann, cy) = (tab_for(party, party.seat_of("Ann")), tab_for(party, party.seat_of("Cy")))
+    expect not ann.is_visible("Replay")
+    party.walk_home()
+    wait(10s)
+    expect ann.is_visible("You win!") and cy.is_visible("Ann wins!")
+    expect cy.is_visible("That's 8 coins safely home. The chest ate 9 coins.")
+    expect cy.texts(css(".ledger td")).chunks(6).map(row => row.join(" "))
+      == ["Ann 9 1 0 0 8", "Cy (you) 5 0 0 0 5", "Bo 8 0 1 9 0"]
+  })
+}
+
+test "a replay opens every pack, and says whom the chest was after" {
+  play(() => {
+    party = frame_bo()
+    party.walk_home()
+    (tab, bo) = (tab_for(party, party.seat_of("Cy")), party.seat_of("Bo"))
+    tab.click("Replay")
+    expect tab.texts(css(".pack"))[bo] == "8"
+    wait(4.5s)
+    tab.click("Pause")
+    wait(5s)
+    expect tab.texts(css(".caption")) == ["The chest bounded to the gate. It's after Bo."]
+    expect tab.texts(css(".pack"))[bo] == "9" and tab.is_visible("Ann wins!")
+    tab.type("Moment in the race", "13")
+    tab.click("Step back")
+    expect tab.texts(css(".caption")) == ["The chest caught Bo and ate 9 coins!"]
+  })
+}
+
+test "a tie is shared" {
+  play(() => {
+    party = set_off([7, 12, 7])
+    party.walk_home()
+    winners = party.names.filter(name => name != "Bo").join(" and ")
+    expect tab_for(party, 0).is_visible("{winners} share the win!")
+  })
+}
+
+test "nobody wins if the chest eats everything" {
+  play(() => {
+    party = set_off([5, 6])
+    for _ in 0..2 { party.play([:plant(1), :plant(0)]) }
+    party.walk_home()
+    tab = tab_for(party, 0)
+    expect tab.is_visible("The chest wins!")
+    expect tab.is_visible("Not one coin got home. The chest ate 11 coins.")
+  })
+}

@@ -75,10 +75,3 @@ fn next_on_road(road: Road, first: Int) -> Int? {
 
   none
 }
-
-// `hauls` has the coins that each traveler brought home, and `haul` is one of them.
-pub fn is_winning(haul: Int, hauls: [Int]) -> Bool {
-  claim result == (haul >= 1 and every other in hauls { other <= haul })
-
-  haul > 0 and not hauls.any(other => other > haul)
-}

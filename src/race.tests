@@ -53,9 +53,3 @@ test "whatever is tried, a race ends within a round for each space" (
   expect race.steps.count(step => step.event is :bounded(_, _)) == race.round - 1
   expect race.steps.last()?.road == race.road
 }
-
-test "the most coins win, a tie is shared, and empty hands win nothing" {
-  expect is_winning(7, [7, 0, 6]) and not is_winning(6, [7, 0, 6])
-  expect is_winning(7, [7, 7])
-  expect not is_winning(0, [0, 0])
-}

@@ -30,13 +30,11 @@ pub view Board(frame: Frame, home: RoadLength, party: List<Companion>, turn: Int
   >
     <Scenery winding={@winding}/>
 
-    // The chest looms behind anyone who shares its space.
-    is_crowded = frame.pieces.any(piece => piece.space == frame.chest)
     <Token
       name="The chest"
       winding={@winding}
       space={frame.chest}
-      offset={Point { x: 0, y: if is_crowded { -22 } else { 10 } }}
+      offset={chest_offset(frame)}
     >
       <ChestFigure is_biting={frame.happening is :bit(_, _)}/>
     </Token>
@@ -79,6 +77,16 @@ view Token(name: Str, winding: Winding, space: Int, offset: Point, children: vie
   <g class="token" data-name={name} transform="translate({@at.x + offset.x} {@at.y + offset.y})">
     children()
   </g>
+}
+
+// The chest looms behind anyone who shares its space.
+fn chest_offset(frame: Frame) -> Point {
+  y = match frame.pieces.count(piece => piece.space == frame.chest) {
+    0 => 10
+    1..=3 => -18
+    else => -36
+  }
+  Point { x: 0, y }
 }
 
 fn offset_of(frame: Frame, seat: Int) -> Point {

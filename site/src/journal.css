@@ -1,7 +1,7 @@
 .journal { --figure-size: 1.6rem; width: 100%; max-height: 19rem; overflow-y: auto }
 h3 { margin-block: .9rem .2rem; color: var(--muted-foreground); font-size: .75rem; letter-spacing: .06em; text-transform: uppercase }
 h3:first-child { margin-top: 0 }
-.entry { display: flex; align-items: center; gap: .6rem; max-width: none; padding-block: .15rem }
+.entry { display: flex; align-items: center; gap: .6rem; max-width: none; margin: 0; padding-block: .15rem }
 
 .party > li { padding: .35rem .5rem }
 .party > [aria-current] { border-radius: var(--radius); background: var(--selected) }

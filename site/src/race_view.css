@@ -4,5 +4,6 @@
 /* In one column, the player's buttons come straight after the board. */
 @media (width < 60rem) {
   .with-aside > .stack { display: contents }
+  .verdict { order: -1 }
   .story { order: 1 }
 }

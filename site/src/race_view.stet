@@ -4,20 +4,22 @@ import ../../src/games { GameView }
 import ../../src/sight { Sight }
 import ./board { Board }
 import ./journal { Entry, Journal, Travelers }
+import ./playback { ReplayControls, playback }
+import ./results { Ledger, Outcome }
+import ./standings { standings_of }
 import ./turn_card { TurnCard }
 
-const frame_time = 900ms
-
-// A screen that's further behind than this, as after a break, skips ahead.
-const max_frames_behind = 4
-
 pub view RaceView(game: GameView, sight: Sight) {
-  // One reply can bring several frames, such as a move and then the chest's. They're shown in turn.
-  var shown = sight.frames.size - 1
-  live last = sight.frames.size - 1
-  live frame = sight.frames[@shown]
-  live round = if @shown == @last { sight.round } else { @frame.round }
-  live turn = if @shown == @last { sight.turn } else { none }
+  live player = playback(sight.frames.size)
+  live frame = sight.frames[@player.shown]
+  live is_current = @player.shown == @player.last
+  live round = if @is_current { sight.round } else { @frame.round }
+  live turn = if @is_current { sight.turn } else { none }
+  live standings = if sight.turn is none and @player.has_caught_up {
+    some(standings_of(sight.frames))
+  } else {
+    none
+  }
 
   // A hidden tab isn't sent changes, but its title should still say when it's the player's turn.
   task watch_while_hidden {
@@ -29,15 +31,6 @@ pub view RaceView(game: GameView, sight: Sight) {
     }
   }
 
-  task play {
-    run while @shown < @last
-
-    loop {
-      @shown = max(@shown + 1, @last - max_frames_behind)
-      await sleep(frame_time)
-    }
-  }
-
   if sight.turn == sight.seat { <title>"Your turn! · {game.host}'s race"</title> }
   <div class="with-aside">
     <div class="stack">
@@ -46,13 +39,19 @@ pub view RaceView(game: GameView, sight: Sight) {
         <div class="caption" role="status">
           <Entry frame={@frame} party={game.party} home={sight.home}/>
         </div>
+        if @standings is not none { <ReplayControls player={@player}/> }
       </div>
+      if @standings is some(standings) { <div class="story"><Ledger standings={standings} party={game.party}/></div> }
       <div class="story">
-        <Journal frames={sight.frames[..@shown + 1]} party={game.party} home={sight.home}/>
+        <Journal frames={sight.frames[..@player.shown + 1]} party={game.party} home={sight.home}/>
       </div>
     </div>
     <div class="stack">
-      <TurnCard game={game} sight={sight} mine={@frame.pieces[sight.seat]} turn={@turn}/>
+      if @standings is some(standings) {
+        <div class="verdict"><Outcome standings={standings} party={game.party}/></div>
+      } else {
+        <TurnCard game={game} sight={sight} mine={@frame.pieces[sight.seat]} turn={@turn}/>
+      }
       <Travelers frame={@frame} party={game.party} home={sight.home} round={@round} turn={@turn}/>
     </div>
   </div>

@@ -38,13 +38,14 @@ pub view Scenery(winding: Winding) {
 
 view Space(winding: Winding, space: Int) {
   live at = winding.point(space)
+  live has_room_beside = @at.x + space_width < winding.width()
 
   <g class.indoors={space < 0} transform="translate({@at.x} {@at.y})">
     <ellipse class="space" rx="46" ry="25"/>
     if space == winding.home { <Cottage/> }
     if space == winding.lair { <Hoard/> }
-    if space < 0 and space % 2 != 0 { <Torch/> }
-    if space % 3 == 1 and space < winding.home - 1 and @at.x + space_width < winding.width() {
+    if space < 0 and space % 2 != 0 and @has_room_beside { <Torch/> }
+    if space % 3 == 1 and space < winding.home - 1 and @has_room_beside {
       <Tree at={Point { x: space_width / 2, y: -32 }}/>
     }
     if space >= 0 {
