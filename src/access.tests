@@ -5,7 +5,7 @@ import ./account { joined, signed_in }
 import ./lobby { open_race }
 import ./main { play }
 import ./people { invited }
-import ./turns { Party, gather, set_off }
+import ./turns { Party, gather, set_off, started }
 
 // This fails if a user can see or change what's another's, or use what's only for staff. It finds
 // each export by itself.
@@ -62,8 +62,7 @@ test "a pack's total stays hidden through plants, a bite and the first arrivals"
       () => players[1].post_call(Server.lobby.pack(code, 4)),
       () => players[1].post_call(Server.lobby.pack(code, 6)),
     )
-    players[0].send(Server.turns.start(code))
-    party = Party(code, players)
+    party = started(code, players)
     party.play([:plant(1), :plant(2), :plant(0)])
     for _ in 0..8 { party.play([:walk]) }
   })
@@ -88,12 +87,16 @@ fn open_and_pack(host: TestClient) -> Text {
   code
 }
 
-fn race_a_bot(host: TestClient) {
+// The race is over after four rounds.
+fn race_a_bot(host: TestClient, rounds: Int) {
   code = open_and_pack(host)
   host.send(Server.lobby.add_bot(code))
   host.send(Server.turns.start(code))
-  wait(2s)
-  host.send(Server.turns.move(code, 1, :walk))
+  for round in 1..=rounds {
+    wait(2s)
+    host.send(Server.turns.move(code, round, :walk))
+  }
+
   wait(2s)
 }
 
@@ -116,7 +119,8 @@ fn set_up_users(name: Str) -> Customer {
   ((clerk, _), (leaver, leaver_id)) =
     (invited("clerk-{name}", :staff), invited("left-{name}", :staff))
   _ = open_and_pack(user)
-  race_a_bot(user)
+  race_a_bot(user, 4)
+  race_a_bot(user, 1)
   join_and_leave(user, open_race(joined("pal-{name}")))
   Customer {
     people: [user],

@@ -20,22 +20,31 @@ pub fn gather(
   pace: Pace = :steady,
 ) -> (Text, List<TestClient>) {
   players = friends[..loots.size].map(name => joined(name))
+  (gather_again(players, loots, road_length, pace), players)
+}
+
+pub fn gather_again(
+  players: [TestClient],
+  loots: [Loot],
+  road_length: RoadLength = 7,
+  pace: Pace = :steady,
+) -> Text {
   code = open_race(players[0], road_length, pace)
   for i, player in players {
     player.send(Server.lobby.join(code))
     player.send(Server.lobby.pack(code, loots[i]))
   }
 
-  (code, players)
+  code
 }
 
 pub fn set_off(loots: [Loot], road_length: RoadLength = 7, pace: Pace = :steady) -> Party {
   (code, players) = gather(loots, road_length, pace)
-  players[0].send(Server.turns.start(code))
-  Party(code, players)
+  started(code, players)
 }
 
-pub fn Party.new(code: Text, players: List<TestClient>) -> Party {
+pub fn started(code: Text, players: [TestClient]) -> Party {
+  players[0].send(Server.turns.start(code))
   seats = players.map(player => sight_of(player, code).seat)
   Party {
     code,

@@ -30,12 +30,7 @@ pub view Board(frame: Frame, home: RoadLength, party: List<Companion>, turn: Int
   >
     <Scenery winding={@winding}/>
 
-    <Token
-      name="The chest"
-      winding={@winding}
-      space={frame.chest}
-      offset={chest_offset(frame)}
-    >
+    <Token name="The chest" winding={@winding} space={frame.chest} offset={chest_offset(frame)}>
       <ChestFigure is_biting={frame.happening is :bit(_, _)}/>
     </Token>
     for seat, companion in party {
@@ -86,6 +81,7 @@ fn chest_offset(frame: Frame) -> Point {
     1..=3 => -18
     else => -36
   }
+
   Point { x: 0, y }
 }
 

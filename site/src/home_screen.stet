@@ -3,12 +3,14 @@ import router
 import ../../share/codes
 import ../../src/home { OpenRace }
 import ../../src/lobby
-import ./figures { ChestIcon }
+import ./figures { ChestIcon, TravelerIcon }
 import ./layout { Field, PlayerLayout }
+import ./record_card { RecordCard }
 import ./terms_form { TermsForm }
 
 view HomeScreen() at "/" in PlayerLayout {
   live races = await Server.home.open_races()
+  live record = await Server.home.record()
 
   <h1>"Your races"</h1>
   <div class="with-aside">
@@ -22,6 +24,7 @@ view HomeScreen() at "/" in PlayerLayout {
         </div>
       }
       for race in @races { <RaceCard race={race}/> }
+      if @record.races > 0 { <RecordCard record={@record}/> }
     </div>
     <div class="stack">
       <div class="card stack">
@@ -42,8 +45,19 @@ view RaceCard(race: OpenRace) {
   <a class="card row race" href="/races/{race.code}">
     <div>
       <h2>"{race.host}'s race"</h2>
-      <p class="muted">"{race.terms.road_length} spaces · {race.names.join(", ")}"</p>
+      <p class="muted">
+        "{race.terms.road_length} spaces · {race.party.map(it => copy it.name).join(", ")}"
+      </p>
     </div>
+    <div class="crowd wide-only">
+      for companion in race.party { <TravelerIcon cloak={companion.cloak}/> }
+    </div>
+    match race.status {
+      :my_turn => <span class="badge primary">"Your turn"</span>
+      :needs_packing => <span class="badge warning">"Pack your loot"</span>
+      :racing => <span class="badge">"On the road"</span>
+      :gathering => <span class="badge">"Gathering"</span>
+    }
   </a>
 }
 

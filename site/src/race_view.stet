@@ -41,7 +41,9 @@ pub view RaceView(game: GameView, sight: Sight) {
         </div>
         if @standings is not none { <ReplayControls player={@player}/> }
       </div>
-      if @standings is some(standings) { <div class="story"><Ledger standings={standings} party={game.party}/></div> }
+      if @standings is some(standings) {
+        <div class="story"><Ledger standings={standings} party={game.party}/></div>
+      }
       <div class="story">
         <Journal frames={sight.frames[..@player.shown + 1]} party={game.party} home={sight.home}/>
       </div>

@@ -1,0 +1,38 @@
+import test_tabs { css }
+import server/scenarios { wait }
+import ./account { joined }
+import ./lobby
+import ./main { play }
+import ./turns { gather, gather_again, started }
+
+with scenarios, test_tabs
+
+test "the races that are waiting for a player are listed first" {
+  play(() => {
+    (code, players) = gather([5, 6])
+    party = started(code, players)
+    _ = lobby.open_race(party.players[1])
+    _ = gather_again(players, [5, 6])
+    (first, second) = (party.players[0].open_tab("/"), party.players[1].open_tab("/"))
+    expect first.texts(css(".race .badge")) == ["Your turn", "Gathering"]
+    expect second.texts(css(".race .badge")) == ["Pack your loot", "On the road", "Gathering"]
+    expect not first.is_visible("Your record")
+    expect joined("Cy").open_tab("/").has_text(css("main"), "You aren't in a race")
+  })
+}
+
+test "a record adds up the races that are over, newest first" {
+  play(() => {
+    (code, players) = gather([7, 12, 4])
+    started(code, players).walk_home()
+    wait(1h)
+    started(gather_again(players, [3, 12, 9]), players).walk_home()
+    _ = started(gather_again(players, [5, 5, 5]), players)
+
+    ann = players[0].open_tab("/")
+    expect ann.texts(css(".stats dd")) == ["2", "1", "10"]
+    expect ann.texts(css(".record td")).chunks(4).map(row => "{row[2]} {row[3]}")
+      == ["Cy 3", "Ann 7"]
+    expect ann.count(css(".race")) == 1
+  })
+}
