@@ -14,6 +14,7 @@
 - Anyone who is signed in can open a race, and is its host. Only the host can add bots, remove someone, call the race off or start it.
 - Anyone who has a race's code can see who is going and on what road, and can join until it starts. They see nothing else of it unless they join.
 - Nobody is put in a race by someone else, and nobody has two seats in one.
+- Only a race's players can read its talk or add to it, and only in their own name.
 - Staff and admins look after accounts. They see no more of a race than anyone else, and nor does its host.
 
 ### Secrets
@@ -43,3 +44,5 @@
 - The host allows 30 seconds, 2 minutes or a day for a turn. When that runs out, the traveler walks two spaces. After an outage, only the turn that was waiting is lost.
 - Someone whom the host has removed can join again with the code.
 - One person can host 20 unfinished races at a time.
+- A race keeps its latest 100 remarks.
+- My record counts every race that I've finished, with or without bots, and lists the latest 50.

@@ -6,6 +6,7 @@ import ./lobby { open_race }
 import ./main { play }
 import ./people { invited }
 import ./turns { Party, gather, set_off, started }
+import ./talk
 
 // This fails if a user can see or change what's another's, or use what's only for staff. It finds
 // each export by itself.
@@ -118,7 +119,7 @@ fn set_up_users(name: Str) -> Customer {
   expect signed_out.post("/_calls/sign_out", "").status() == 204
   ((clerk, _), (leaver, leaver_id)) =
     (invited("clerk-{name}", :staff), invited("left-{name}", :staff))
-  _ = open_and_pack(user)
+  user.send(Server.talk.say(open_and_pack(user), "This is {name}."))
   race_a_bot(user, 4)
   race_a_bot(user, 1)
   join_and_leave(user, open_race(joined("pal-{name}")))

@@ -87,5 +87,6 @@ fn unseat(edit db: State, code: Str, take game: Game, seat: Int) {
 export mutation call_off(edit db: State, edit tx: Tx, code: Text) {
   _ = access.hosted_lobby(db, tx.user_id, code)
   _ = db.loot.remove_range(:under(code))
+  _ = db.remarks.remove_range(:under(code))
   db.games.remove(code)
 }

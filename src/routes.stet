@@ -10,6 +10,7 @@ import ./lobby
 import ./people
 import ./reset
 import ./state { database }
+import ./talk
 import ./turns
 
 pub fn config() -> http.Config {
@@ -26,6 +27,7 @@ pub fn add(edit router: backend.Router) {
   lobby.add_routes(edit router)
   people.add_routes(edit router)
   reset.add_routes(edit router)
+  talk.add_routes(edit router)
   turns.add_routes(edit router)
   backend.add_sign_out(edit router, database)
   router.background(() => {

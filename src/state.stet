@@ -14,6 +14,11 @@ import ./rules
 pub type UserName = Text
   where not it.is_blank() and it.char_count() <= 24, "Enter a name of up to 24 characters."
 
+pub type RemarkText = Text
+  where not it.is_blank() and it.char_count() <= 200, "Say something, in up to 200 characters."
+
+pub data Remark { speaker_id: Text, text: RemarkText }
+
 // The bots' choices come from the seed, so it's as secret as their loot.
 pub data SavedRace { race: Race, seed: Int }
 
@@ -44,6 +49,7 @@ pub type State {
 
   // The races that have started, with every pack's total. A row's key and its owner are its code.
   pub races: store.Table<Text, Private<SavedRace>> = store.Table(),
+  pub remarks: store.Table<(Text, Text), Remark> = store.Table(),  // by code and id
 }
 
 pub State is store.Tables
@@ -69,7 +75,7 @@ pub State is saved_state.Stored {
   // This runs after every change, whichever mutation, job or sign-up made it. If a rule is broken,
   // nothing is saved.
   fn rules(before: State, after: State, edit tx: saved_state.Tx) {
-    State { names, games, loot, races } = after
+    State { names, games, loot, races, remarks } = after
 
     only_own_name = names.all_changes(before.names, (member_id, _, _) => member_id == tx.user_id)
     tx.guard_rule(
@@ -116,5 +122,12 @@ pub State is saved_state.Stored {
 
     history_stays = races.all_changes(before.races, (_, was, now) => rules.keeps_history(was, now))
     tx.guard_rule("what has happened is never rewritten", history_stays)
+
+    own_words = remarks.all_changes(before.remarks, (key, _, remark) => {
+      said = remark else return true
+      said.speaker_id == tx.user_id and games.get(key.0)?.has_player(tx.user_id) == true
+    })
+
+    tx.guard_rule("only a race's players talk in it, and only as themselves", own_words)
   }
 }

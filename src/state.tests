@@ -128,3 +128,10 @@ test "what has happened is never rewritten" {
   expect not is_allowed(racing(), "bo", db => db.races.put("A", race_after([:plant(1), :walk])))
   expect not is_allowed(racing(), "bo", db => db.races.remove("A"))
 }
+
+test "only a race's players talk in it, and only as themselves" {
+  (user_id, speaker_id) = (each("bo", "cy"), each("ann", "bo", "cy"))
+  remark = Remark { speaker_id, text: "Hello" }
+  speaks = is_allowed(gathering(), user_id, db => db.remarks.put(("A", "1"), remark))
+  expect speaks == (user_id == "bo" and speaker_id == "bo")
+}

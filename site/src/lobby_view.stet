@@ -12,6 +12,7 @@ import ../../src/turns
 import ./figures { TravelerIcon }
 import ./loot_picker { LootPicker }
 import ./narration
+import ./talk_card { TalkCard }
 import ./welcome { Chase }
 
 pub view Invitation(game: GameView) {
@@ -46,6 +47,7 @@ pub view Lobby(game: GameView, my_loot: Loot?) {
         <Party game={game}/>
         if game.am_host { <HostButtons game={game}/> } else { <GuestButtons game={game}/> }
       </div>
+      <TalkCard code={game.code}/>
     </div>
   </div>
 }

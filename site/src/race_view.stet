@@ -7,6 +7,7 @@ import ./journal { Entry, Journal, Travelers }
 import ./playback { ReplayControls, playback }
 import ./results { Ledger, Outcome }
 import ./standings { standings_of }
+import ./talk_card { TalkCard }
 import ./turn_card { TurnCard }
 
 pub view RaceView(game: GameView, sight: Sight) {
@@ -44,7 +45,8 @@ pub view RaceView(game: GameView, sight: Sight) {
       if @standings is some(standings) {
         <div class="story"><Ledger standings={standings} party={game.party}/></div>
       }
-      <div class="story">
+      <div class="story pair">
+        <TalkCard code={game.code}/>
         <Journal frames={sight.frames[..@player.shown + 1]} party={game.party} home={sight.home}/>
       </div>
     </div>

@@ -1,0 +1,36 @@
+// What a race's players say to each other. None of it has to be true.
+import server/backend { Tx, User }
+import ../share/rulebook { Cloak }
+import ./access
+import ./account
+import ./state { Remark, State }
+
+pub type RemarkText = state.RemarkText
+
+// `cloak` is none if the speaker has left.
+pub data Said { key id: Text, speaker: Text, cloak: Cloak?, text: Text }
+
+const max_remarks = 100
+
+// Gives the oldest first.
+export query heard(user: User, db: State, code: Text) -> List<Said> {
+  (game, _) = access.joined_game(db, user.id, code)
+  db.remarks.all().under(code).map(row => {
+    Remark { speaker_id, text } = row.value()
+    Said {
+      id: row.key().1,
+      speaker: account.name_of(db, speaker_id),
+      cloak: game.seat_of(speaker_id).map(seat => game.seats[seat].cloak),
+      text,
+    }
+  })
+}
+
+export mutation say(edit db: State, edit tx: Tx, code: Text, text: RemarkText) {
+  _ = access.joined_game(db, tx.user_id, code)
+  if db.remarks.count_under(code) >= max_remarks {
+    _ = db.remarks.remove_range(:under(code), limit: 1)
+  }
+
+  db.remarks.insert((code, tx.new_id()), Remark { speaker_id: tx.user_id, text })
+}

@@ -1,0 +1,44 @@
+import test_tabs { css }
+import server/scenarios { wait }
+import ./account { joined }
+import ./lobby { open_race }
+import ./main { play }
+import ./turns { gather }
+
+with scenarios
+
+test "what's said in the lobby is heard at once, and is still there on the road" with test_tabs {
+  play(() => {
+    (code, players) = gather([5, 12])
+    (ann, bo) = (players[0].open_tab("/races/{code}"), players[1].open_tab("/races/{code}"))
+    bo.type("Your remark", "I only took three")
+    bo.click("Say")
+    players[0].send(Server.talk.say(code, "Liar"))
+    players[0].send(Server.talk.say(open_race(players[0]), "This is for another race"))
+    wait(2s)
+    expect bo.texts(css(".remarks p")) == ["Bo I only took three", "Ann Liar"]
+    expect bo.value("Your remark") == ""
+    ann.click("Start the race")
+    expect ann.count(css(".remarks p")) == 2
+  })
+}
+
+test "someone who isn't in the race can't listen or speak" {
+  play(() => {
+    (code, players) = gather([5, 6])
+    players[1].send(Server.lobby.leave(code))
+    for outsider in [joined("Cy"), copy players[1]] {
+      expect outsider.send(Server.talk.heard(code)) fails e and e.kind is :forbidden
+      expect outsider.send(Server.talk.say(code, "Hi")) fails e and e.kind is :forbidden
+    }
+  })
+}
+
+test "only the latest hundred remarks are kept" {
+  play(() => {
+    (code, players) = gather([5])
+    for number in 1..=102 { players[0].send(Server.talk.say(code, "{number}")) }
+    remarks = players[0].send(Server.talk.heard(code))
+    expect remarks.size == 100 and remarks[0].text == "3" and remarks[99].text == "102"
+  })
+}
