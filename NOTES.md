@@ -46,3 +46,4 @@
 - One person can host 20 unfinished races at a time.
 - A race keeps its latest 100 remarks.
 - My record counts every race that I've finished, with or without bots, and lists the latest 50.
+- Any player of a finished race can host its rematch, which has as many bots. The others choose whether to join. While one is gathering, asking for another joins it instead.

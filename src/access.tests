@@ -1,12 +1,14 @@
 import server/access_test { Customer }
 import server/scenarios { TestClient, anonymous, wait }
 import server/two_worlds
+import ../share/rulebook { Terms }
 import ./account { joined, signed_in }
 import ./lobby { open_race }
 import ./main { play }
 import ./people { invited }
 import ./turns { Party, gather, set_off, started }
 import ./talk
+import ./rematch
 
 // This fails if a user can see or change what's another's, or use what's only for staff. It finds
 // each export by itself.
@@ -89,7 +91,7 @@ fn open_and_pack(host: TestClient) -> Text {
 }
 
 // The race is over after four rounds.
-fn race_a_bot(host: TestClient, rounds: Int) {
+fn race_a_bot(host: TestClient, rounds: Int) -> Text {
   code = open_and_pack(host)
   host.send(Server.lobby.add_bot(code))
   host.send(Server.turns.start(code))
@@ -99,6 +101,7 @@ fn race_a_bot(host: TestClient, rounds: Int) {
   }
 
   wait(2s)
+  code
 }
 
 fn join_and_leave(player: TestClient, code: Str) {
@@ -120,8 +123,8 @@ fn set_up_users(name: Str) -> Customer {
   ((clerk, _), (leaver, leaver_id)) =
     (invited("clerk-{name}", :staff), invited("left-{name}", :staff))
   user.send(Server.talk.say(open_and_pack(user), "This is {name}."))
-  race_a_bot(user, 4)
-  race_a_bot(user, 1)
+  _ = user.send(Server.rematch.enter(race_a_bot(user, 4), Terms { road_length: 7, pace: :brisk }))
+  _ = race_a_bot(user, 1)
   join_and_leave(user, open_race(joined("pal-{name}")))
   Customer {
     people: [user],

@@ -16,6 +16,7 @@ pub data Game {
   seats: List<Seat> = [],
   opened_at: Moment,
   stage: Stage = :gathering,
+  rematch_code: Text? = none,
 }
 
 pub fn Game.seat_of(self, user_id: Str) -> Int? {

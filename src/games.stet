@@ -5,6 +5,7 @@ import ./access
 import ./account
 import ./bot
 import ./game { Game }
+import ./rematch
 import ./sight { Sight }
 import ./state { State }
 
@@ -27,6 +28,7 @@ pub data GameView {
   party: List<Companion>,  // by seat
   scene: Scene,
   turn_due: Moment?,
+  rematch_host: Text?,
 }
 
 export query one(user: User, db: State, code: Text) -> GameView {
@@ -39,6 +41,7 @@ export query one(user: User, db: State, code: Text) -> GameView {
     party: party_of(db, user, code, game),
     scene: scene_of(db, user, code, game),
     turn_due: if game.stage is :racing(_, _, due) { due } else { none },
+    rematch_host: rematch.waiting(db, game).map(((_, next)) => account.name_of(db, next.host_id)),
   }
 }
 

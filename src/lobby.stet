@@ -19,18 +19,24 @@ data Opening { code: Text, terms: Terms }
 
 Opening is backend.Change {
   fn save(self, _user: User, edit db: State, edit tx: Tx) -> Text {
-    if db.games.count_by(it => it.unfinished_host, tx.user_id) >= max_unfinished_races {
-      fail calls.invalid("You're hosting too many races. Finish one, or call one off.")
-    }
-
-    var game = Game { host_id: tx.user_id, terms: @terms, opened_at: tx.now }
-    add_seat(edit game, tx.new_id(), tx.user_id)
-    db.games.insert(@code, game)
+    add_game(edit db, edit tx, @code, @terms)
     @code
   }
 }
 
-fn new_code() -> Text {
+// The caller becomes its host.
+pub fn add_game(edit db: State, edit tx: Tx, code: Str, terms: Terms, bots: Int = 0) {
+  if db.games.count_by(it => it.unfinished_host, tx.user_id) >= max_unfinished_races {
+    fail calls.invalid("You're hosting too many races. Finish one, or call one off.")
+  }
+
+  var game = Game { host_id: tx.user_id, terms, opened_at: tx.now }
+  add_seat(edit game, tx.new_id(), tx.user_id)
+  for _ in 0..bots { add_seat(edit game, tx.new_id(), none) }
+  db.games.insert(code, game)
+}
+
+pub fn new_code() -> Text {
   var code = ""
   for _ in 0..codes.code_length {
     code.push_char(Char(codes.alphabet[Random.below(codes.alphabet.size)]))

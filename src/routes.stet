@@ -8,6 +8,7 @@ import ./games
 import ./home
 import ./lobby
 import ./people
+import ./rematch
 import ./reset
 import ./state { database }
 import ./talk
@@ -26,6 +27,7 @@ pub fn add(edit router: backend.Router) {
   home.add_routes(edit router)
   lobby.add_routes(edit router)
   people.add_routes(edit router)
+  rematch.add_routes(edit router)
   reset.add_routes(edit router)
   talk.add_routes(edit router)
   turns.add_routes(edit router)

@@ -5,6 +5,7 @@ import ../../src/sight { Sight }
 import ./board { Board }
 import ./journal { Entry, Journal, Travelers }
 import ./playback { ReplayControls, playback }
+import ./rematch_button { RematchButton }
 import ./results { Ledger, Outcome }
 import ./standings { standings_of }
 import ./talk_card { TalkCard }
@@ -52,7 +53,9 @@ pub view RaceView(game: GameView, sight: Sight) {
     </div>
     <div class="stack">
       if @standings is some(standings) {
-        <div class="verdict"><Outcome standings={standings} party={game.party}/></div>
+        <div class="verdict">
+          <Outcome standings={standings} party={game.party}><RematchButton game={game}/></Outcome>
+        </div>
       } else {
         <TurnCard game={game} sight={sight} mine={@frame.pieces[sight.seat]} turn={@turn}/>
       }

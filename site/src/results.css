@@ -2,6 +2,7 @@
 .outcome > * { margin: 0 }
 .outcome h2 { font-size: 1.6rem; overflow-wrap: anywhere }
 .podium { --figure-size: 5rem; display: flex; flex-wrap: wrap; justify-content: center }
+.outcome :global(dialog) { text-align: start }
 .ledger h2 { margin-bottom: .75rem }
 .who { --figure-size: 1.7rem; display: flex; align-items: center; gap: .5rem }
 

@@ -6,7 +6,7 @@ import ./figures { ChestIcon, TravelerIcon }
 import ./narration
 import ./standings { Standing }
 
-pub view Outcome(standings: List<Standing>, party: List<Companion>) {
+pub view Outcome(standings: List<Standing>, party: List<Companion>, children: view()) {
   live winners = standings.filter(it => it.has_won).map(it => copy party[it.seat])
   live eaten = narration.coins(standings.sum(it => it.eaten))
 
@@ -25,6 +25,7 @@ pub view Outcome(standings: List<Standing>, party: List<Companion>) {
       }
       " The chest ate {@eaten}."
     </p>
+    children()
   </div>
 }
 

@@ -1,0 +1,52 @@
+import tasks
+import test_tabs { css }
+import server/scenarios { wait }
+import ./account { joined }
+import ./main { play }
+import ./turns { gather, set_off }
+
+with scenarios
+
+const short_road = Terms { road_length: 7, pace: :brisk }
+
+test "a rematch keeps the bots, and the other players are offered a seat" with test_tabs {
+  play(() => {
+    (code, players) = gather([5, 6], pace: :brisk)
+    players[0].send(Server.lobby.add_bot(code))
+    players[0].send(Server.turns.start(code))
+    wait(10m)
+    (ann, bo) = (players[0].open_tab("/races/{code}"), players[1].open_tab("/races/{code}"))
+    bo.click("Race again")
+    bo.type("Road length", "11")
+    bo.click("Open the race")
+    wait(2s)
+    ann.click("Join Bo's rematch")
+    expect ann.address() == bo.address() and ann.is_visible("11 spaces to home · 30 seconds a turn")
+    expect ann.texts(css(".party li > div")) == ["Bo", "Juniper (bot)", "Ann (you)"]
+  })
+}
+
+test "players who all ask for a rematch at once end up in the same one" {
+  play(() => {
+    party = set_off([5, 6, 7])
+    party.walk_home()
+    simulate(only: [], () => {
+      codes =
+        tasks.map_index(3, i => party.players[i].send(Server.rematch.enter(party.code, short_road)))
+      expect Set.of(codes).size == 1 and lobby.view_of(party.players[0], codes[0]).party.size == 3
+    })
+  })
+}
+
+test "only a finished race's players get a rematch, and one that's called off can be replaced" {
+  play(() => {
+    party = set_off([5, 6])
+    (player, entering) = (party.players[0], Server.rematch.enter(party.code, short_road))
+    expect player.send(entering) fails e and e.message == "This race isn't over yet."
+    party.walk_home()
+    first = player.send(entering)
+    expect joined("Cy").send(entering) fails e and e.kind is :forbidden
+    player.send(Server.lobby.call_off(first))
+    expect player.send(entering) != first
+  })
+}
