@@ -16,13 +16,21 @@ pub helper playback(frame_count: Int) {
   pub live is_playing = not @is_paused and @shown < @last
   pub live has_caught_up = @is_replay or @shown == @last
 
-  task advance {
-    run while @is_playing
+  task catch_up {
+    restart on @last
+
+    while not @is_replay and @shown < @last {
+      @shown = max(@shown + 1, @last - max_frames_behind)
+      await sleep(frame_time)
+    }
+  }
+
+  task replay {
+    run while @is_replay and @is_playing
 
     loop {
-      if @is_replay { await sleep(frame_time) }
-      @shown = if @is_replay { @shown + 1 } else { max(@shown + 1, @last - max_frames_behind) }
-      if not @is_replay { await sleep(frame_time) }
+      await sleep(frame_time)
+      @shown += 1
     }
   }
 
