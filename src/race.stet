@@ -16,6 +16,8 @@ pub type Race {
 }
   // The race goes on for as long as anyone is on the road, and never waits for someone who is home.
   claim if @turn is some(seat) { @road.is_on_road(seat) } else { is_empty_from(@road, 0) }
+  // Players are shown the steps, so the last of those has to be up to date.
+  claim @steps.last()?.road == @road
 
 pub Race is store.Row
 
@@ -33,6 +35,7 @@ pub fn Race.take_turn(edit self, move: Move) {
   claim if fails { identical(self, old self) }
   claim if succeeds and old @turn is some(mover) {
     @road == road_after_turn(old @road, mover, move)
+      and @turn == (next_on_road(@road, mover + 1) else next_on_road(@road, 0))
   }
 
   seat = @turn else fail BadMove.not_on_the_road

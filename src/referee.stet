@@ -16,6 +16,7 @@ const bot_pause = 1500ms
 
 // Draws the turn order, and moves everyone's loot into their packs.
 pub fn set_off(edit db: State, code: Str, take game: Game, seed: Int, now: Moment) {
+  if db.races.has(code) { panic("a race starts only once") }
   if game.seats.size < min_travelers { fail calls.invalid("You need someone to race against.") }
   var rng = random.new(seed)
   rng.shuffle(edit game.seats)

@@ -10,7 +10,12 @@ pub fn keeps_terms(before: Game?, after: Game?) -> Bool {
   was.terms == now.terms and was.host_id == now.host_id
 }
 
-pub fn is_fair_party(seats: [Seat]) -> Bool {
+pub fn stays_fair(before: Game?, after: Game?) -> Bool {
+  now = after else return true
+  is_fair_party(now.seats) or (before is some(was) and not is_fair_party(was.seats))
+}
+
+fn is_fair_party(seats: [Seat]) -> Bool {
   seats.size <= max_travelers
     and seats.all(
       seat => seat.user_id is none or seats.count(other => other.user_id == seat.user_id) == 1
@@ -44,8 +49,8 @@ pub fn may_advance(before: Game?, user_id: Str, now: Moment) -> Bool {
   game = before else return false
   match game.stage {
     :gathering => game.host_id == user_id
-    :racing(_, _, due) if user_id.is_empty() => now >= due
-    :racing(_, seat, _) => game.seats.get(seat)?.user_id == user_id
+    :racing(_, seat, due) =>
+      game.seats.get(seat)?.user_id == user_id or (user_id.is_empty() and now >= due)
     :finished(_, _) => false
   }
 }
@@ -57,4 +62,16 @@ pub fn keeps_history(before: Private<SavedRace>?, after: Private<SavedRace>?) ->
   was = old_row.read(reader)?.race else return false
   now = new_row.read(reader)?.race else return false
   now.steps.size > was.steps.size and now.steps[..was.steps.size] == was.steps
+}
+
+// A game's stage is the public copy of its race's progress.
+pub fn are_in_step(game: Game?, saved: Private<SavedRace>?) -> Bool {
+  row = saved else return false
+  race = row.read(private_rows.read_as(row.owner))?.race else return false
+  match game?.stage {
+    some(:racing(round, seat, _)) => race.round == round and race.turn == seat
+    some(:finished(hauls, _)) =>
+      race.turn is none and hauls == race.road.travelers.map(it => it.coins)
+    else => false
+  }
 }

@@ -54,6 +54,9 @@ fn frame_of(step: Step, viewer: Viewer) -> Frame {
 }
 
 fn piece_of(road: Road, seat: Int, viewer: Viewer) -> Piece {
+  claim result.space == road.travelers[seat].space
+  claim if viewer == :traveler(seat) { result.coins == road.travelers[seat].coins }
+
   traveler = road.travelers[seat]
   Piece { space: traveler.space, coins: only_if(viewer.sees_into(seat), traveler.coins) }
 }

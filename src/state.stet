@@ -84,50 +84,78 @@ pub State is saved_state.Stored {
     )
 
     is_own_race = games.all_new_values(before.games, game => game.host_id, id => id == tx.user_id)
-    tx.guard_rule("nobody opens a race in someone else's name", is_own_race)
+    kept_is_own_race = tx.keeps_rule("nobody opens a race in someone else's name", is_own_race)
+    proved require kept_is_own_race
 
     terms_stay = games.all_changes(before.games, (_, was, now) => rules.keeps_terms(was, now))
-    tx.guard_rule("a race's host, road and pace never change", terms_stay)
+    kept_terms_stay = tx.keeps_rule("a race's host, road and pace never change", terms_stay)
+    proved require kept_terms_stay
 
-    fair_party =
-      games.all_new_values(before.games, game => game.seats, seats => rules.is_fair_party(seats))
-    tx.guard_rule("a race has at most six seats, and nobody has two", fair_party)
+    fair_party = games.all_changes(before.games, (_, was, now) => rules.stays_fair(was, now))
+    kept_fair_party = tx.keeps_rule("a race has at most six seats, and nobody has two", fair_party)
+    proved require kept_fair_party
 
     willing = games.all_changes(before.games, (_, was, now) => {
       rules.only_seats_self(was, now, tx.user_id)
     })
 
-    tx.guard_rule("nobody is put in a race by someone else, and only the host adds bots", willing)
+    kept_willing =
+      tx.keeps_rule("nobody is put in a race by someone else, and only the host adds bots", willing)
+    proved require kept_willing
 
     seats_stay = games.all_changes(before.games, (_, was, now) => {
       rules.only_host_unseats(was, now, tx.user_id)
     })
 
-    tx.guard_rule("only the host removes someone else or calls a race off", seats_stay)
+    kept_seats_stay =
+      tx.keeps_rule("only the host removes someone else or calls a race off", seats_stay)
+    proved require kept_seats_stay
 
     own_loot = loot.all_changes(before.loot, (key, _, packed) => {
       packed is none or (packed?.owner == tx.user_id and key.1 == tx.user_id)
     })
 
-    tx.guard_rule("nobody chooses another's loot", own_loot)
+    kept_own_loot = tx.keeps_rule("nobody chooses another's loot", own_loot)
+    proved require kept_own_loot
 
     party_is_fixed = games.all_changes(before.games, (_, was, now) => rules.keeps_party(was, now))
-    tx.guard_rule("nobody joins or leaves a race that has started", party_is_fixed)
+    kept_party_is_fixed =
+      tx.keeps_rule("nobody joins or leaves a race that has started", party_is_fixed)
+    proved require kept_party_is_fixed
 
     in_turn = races.all_changes(before.races, (code, _, _) => {
       rules.may_advance(before.games.get(code), tx.user_id, tx.now)
     })
 
-    tx.guard_rule("only the host starts a race, and a turn is its player's until it's due", in_turn)
+    kept_in_turn = tx.keeps_rule(
+      "only the host starts a race, and a turn is its player's until it's due",
+      in_turn,
+    )
+    proved require kept_in_turn
 
     history_stays = races.all_changes(before.races, (_, was, now) => rules.keeps_history(was, now))
-    tx.guard_rule("what has happened is never rewritten", history_stays)
+    kept_history_stays = tx.keeps_rule("what has happened is never rewritten", history_stays)
+    proved require kept_history_stays
+
+    in_step = races.all_changes(
+      before.races,
+      (code, _, race) => rules.are_in_step(games.get(code), race),
+    )
+      and games.all_changes(before.games, (code, was, now) => {
+        (was?.stage else :gathering) == (now?.stage else :gathering)
+          or rules.are_in_step(now, races.get(code))
+      })
+
+    kept_in_step = tx.keeps_rule("the turn and the result on record are the race's own", in_step)
+    proved require kept_in_step
 
     own_words = remarks.all_changes(before.remarks, (key, _, remark) => {
       said = remark else return true
       said.speaker_id == tx.user_id and games.get(key.0)?.has_player(tx.user_id) == true
     })
 
-    tx.guard_rule("only a race's players talk in it, and only as themselves", own_words)
+    kept_own_words =
+      tx.keeps_rule("only a race's players talk in it, and only as themselves", own_words)
+    proved require kept_own_words
   }
 }

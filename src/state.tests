@@ -88,20 +88,24 @@ test "nobody chooses another's loot" {
   expect packs == (user_id == "bo")
 }
 
-fn race_after(moves: [Move]) -> Private<SavedRace> {
+// Saves the race as it is after these moves, with a minute for the next.
+fn put_race(edit db: State, moves: [Move]) {
   var race = Race(7, [5, 6])
   for move in moves {
     race.take_turn(move) catch _ { panic("the tests' moves are fair") }
   }
 
-  Private("A", SavedRace { race, seed: 0 })
+  edit_game(
+    edit db,
+    game => game.stage = :racing(race.round, race.turn else never, Moment.epoch() + 1m),
+  )
+  db.races.put("A", Private("A", SavedRace { race, seed: 0 }))
 }
 
-// Ann has walked, and Bo has a minute to move.
+// Ann has walked, and it's Bo's turn.
 fn racing() -> State {
   var sample = gathering()
-  edit_game(edit sample, game => game.stage = :racing(1, 1, Moment.epoch() + 1m))
-  sample.races.put("A", race_after([:walk]))
+  put_race(edit sample, [:walk])
   sample
 }
 
@@ -114,19 +118,30 @@ test "nobody joins or leaves a race that has started" {
 
 test "only the host starts a race, and a turn is its player's until it's due" {
   user_id = each("ann", "bo", "cy", "")
-  starts = is_allowed(gathering(), user_id, db => db.races.put("A", race_after([])))
-  moves = is_allowed(racing(), user_id, db => db.races.put("A", race_after([:walk, :walk])))
+  starts = is_allowed(gathering(), user_id, db => put_race(edit db, []))
+  moves = is_allowed(racing(), user_id, db => put_race(edit db, [:walk, :walk]))
   expect starts == (user_id == "ann") and moves == (user_id == "bo")
   moves_late = is_allowed(racing(), user_id, now: Moment.epoch() + 1m, db => {
-    db.races.put("A", race_after([:walk, :walk]))
+    put_race(edit db, [:walk, :walk])
   })
 
   expect moves_late == (user_id is "bo" | "")
 }
 
 test "what has happened is never rewritten" {
-  expect not is_allowed(racing(), "bo", db => db.races.put("A", race_after([:plant(1), :walk])))
+  expect not is_allowed(racing(), "bo", db => put_race(edit db, [:plant(1), :walk]))
   expect not is_allowed(racing(), "bo", db => db.races.remove("A"))
+}
+
+test "the turn and the result on record are the race's own" {
+  expect not is_allowed(racing(), "bo", db => {
+    edit_game(edit db, game => game.stage = :finished([0, 6], Moment.epoch()))
+  })
+
+  expect not is_allowed(racing(), "bo", db => {
+    put_race(edit db, [:walk, :walk])
+    edit_game(edit db, game => game.stage = :racing(2, 1, Moment.epoch()))
+  })
 }
 
 test "only a race's players talk in it, and only as themselves" {
