@@ -25,7 +25,9 @@ pub view RematchButton(game: GameView) {
     <dialog.Dialog aria-label="Host a rematch" on.close={@is_choosing = false}>
       <h2>"Host a rematch"</h2>
       <p class="muted">"Everyone here will get a button to join it."</p>
-      <TermsForm suggested={game.terms} on.open={await race_again(value)}/>
+      <TermsForm suggested={game.terms} on.open={await race_again(value)}>
+        <button type="button" on.click={@is_choosing = false}>"Cancel"</button>
+      </TermsForm>
     </dialog.Dialog>
   }
 }

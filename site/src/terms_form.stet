@@ -3,7 +3,7 @@ import ../../share/rulebook { Pace, Terms, max_road_length, min_road_length }
 
 const usual_terms = Terms { road_length: 13, pace: :steady }
 
-pub view TermsForm(suggested: Terms = usual_terms, on.open: Terms) {
+pub view TermsForm(suggested: Terms = usual_terms, on.open: Terms, children: view()) {
   var terms = suggested
 
   <form on.submit={await on.open(@terms)}>
@@ -28,6 +28,6 @@ pub view TermsForm(suggested: Terms = usual_terms, on.open: Terms) {
         }
       </select>
     </label>
-    <button class="primary">"Open the race"</button>
+    <div class="row"><button class="primary">"Open the race"</button>children()</div>
   </form>
 }
