@@ -96,11 +96,11 @@ fn race_a_bot(host: TestClient, rounds: Int) -> Text {
   host.send(Server.lobby.add_bot(code))
   host.send(Server.turns.start(code))
   for round in 1..=rounds {
-    wait(2s)
+    wait(5s)
     host.send(Server.turns.move(code, round, :walk))
   }
 
-  wait(2s)
+  wait(5s)
   code
 }
 

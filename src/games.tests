@@ -220,7 +220,7 @@ test "a replay opens every pack, and says whom the chest was after" {
     party.walk_home()
     (tab, bo) = (tab_for(party, party.seat_of("Cy")), party.seat_of("Bo"))
     tab.click("Replay")
-    expect tab.texts(css(".pack"))[bo] == "8"
+    expect tab.texts(css(".pack"))[bo] == "8" and not tab.is_visible("Bitten")
     wait(4.5s)
     tab.click("Pause")
     wait(5s)
@@ -229,6 +229,7 @@ test "a replay opens every pack, and says whom the chest was after" {
     tab.type("Moment in the race", "13")
     tab.click("Step back")
     expect tab.texts(css(".caption")) == ["The chest caught Bo and ate 9 coins!"]
+    expect tab.texts(css(".party li:has(.badge) .name")) == ["Bo"]
   })
 }
 

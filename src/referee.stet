@@ -11,9 +11,6 @@ import ./race { Race }
 import ./sight { Sight }
 import ./state { SavedRace, State }
 
-// A bot waits this long, so that people can follow what happens.
-const bot_pause = 1500ms
-
 // Draws the turn order, and moves everyone's loot into their packs.
 pub fn set_off(edit db: State, code: Str, take game: Game, seed: Int, now: Moment) {
   if db.races.has(code) { panic("a race starts only once") }
@@ -61,6 +58,11 @@ fn save(edit db: State, code: Str, take game: Game, take saved: SavedRace, now: 
 
 fn stage_of(game: Game, race: Race, now: Moment) -> Stage {
   seat = race.turn else return :finished(race.road.travelers.map(traveler => traveler.coins), now)
-  turn_time = if game.is_bot(seat) { bot_pause } else { game.terms.pace.turn_time }
+  turn_time = if game.is_bot(seat) { bot_pause(race) } else { game.terms.pace.turn_time }
   :racing(race.round, seat, now + turn_time)
+}
+
+// A bot waits so that people can follow what happens, and longest for what the chest has done.
+fn bot_pause(race: Race) -> Duration {
+  if race.steps.last()?.event is some(:bounded(_, _)) { 4s } else { 1.5s }
 }

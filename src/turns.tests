@@ -208,7 +208,7 @@ test "only the host adds bots, and they take their own turns" {
 
     ann.send(Server.turns.start(code))
     for round in 1..=4 {
-      wait(10s)
+      wait(11s)
       ann.send(Server.turns.move(code, round, :walk))
     }
 

@@ -30,18 +30,23 @@ pub view Entry(frame: Frame, party: List<Companion>, home: Int) {
   </p>
 }
 
-pub view Travelers(frame: Frame, party: List<Companion>, home: Int, round: Int, turn: Int?) {
+pub view Travelers(frames: List<Frame>, party: List<Companion>, home: Int, round: Int, turn: Int?) {
+  live frame = frames[frames.size - 1]
+
   <div class="card stack">
     <h2>"Round {round}"</h2>
     <ol class="list party" aria-label="Travelers, in the order of turns">
       for seat, companion in party {
-        piece = frame.pieces[seat]
+        piece = @frame.pieces[seat]
         <li aria-current={if turn == seat { "step" }}>
           <TravelerIcon cloak={companion.cloak}/>
           <div>
             <span class="name">{narration.label(companion)}</span>
-            <small>{narration.whereabouts(piece.space, frame.chest, home)}</small>
+            <small>{narration.whereabouts(piece.space, @frame.chest, home)}</small>
           </div>
+          if frames.any(it => it.happening is :bit(victim, _) and victim == seat) {
+            <span class="badge danger">"Bitten"</span>
+          }
           <span class="pack">
             if piece.coins is some(coins) {
               <CoinIcon/> "{coins}"

@@ -1,7 +1,7 @@
 // A race that has started.
 import tab
 import ../../src/games { GameView }
-import ../../src/sight { Sight }
+import ../../src/sight { Frame, Sight }
 import ./board { Board }
 import ./journal { Entry, Journal, Travelers }
 import ./playback { ReplayControls, playback }
@@ -14,6 +14,7 @@ import ./turn_card { TurnCard }
 pub view RaceView(game: GameView, sight: Sight) {
   live player = playback(sight.frames.size)
   live frame = sight.frames[@player.shown]
+  live story: List<Frame> = sight.frames[..@player.shown + 1]
   live is_current = @player.shown == @player.last
   live round = if @is_current { sight.round } else { @frame.round }
   live turn = if @is_current { sight.turn } else { none }
@@ -48,7 +49,7 @@ pub view RaceView(game: GameView, sight: Sight) {
       }
       <div class="story pair">
         <TalkCard code={game.code}/>
-        <Journal frames={sight.frames[..@player.shown + 1]} party={game.party} home={sight.home}/>
+        <Journal frames={@story} party={game.party} home={sight.home}/>
       </div>
     </div>
     <div class="stack">
@@ -59,7 +60,7 @@ pub view RaceView(game: GameView, sight: Sight) {
       } else {
         <TurnCard game={game} sight={sight} mine={@frame.pieces[sight.seat]} turn={@turn}/>
       }
-      <Travelers frame={@frame} party={game.party} home={sight.home} round={@round} turn={@turn}/>
+      <Travelers frames={@story} party={game.party} home={sight.home} round={@round} turn={@turn}/>
     </div>
   </div>
 }
