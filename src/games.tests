@@ -72,9 +72,14 @@ test "the host is told what the race is waiting for, and then starts it" {
     ann.click("Add a bot")
     expect ann.is_disabled("Start the race") and ann.is_visible("Pack your loot first.")
     expect ann.texts(css(".party li > div")) == ["Ann (you)", "Juniper (bot)"]
+    for _ in 0..3 { ann.click("Add a bot") }
+    expect ann.has_text(
+      css(".odds"),
+      "2 spaces behind. If you all just walk, it catches the 2 richest.",
+    )
     ann.click("Take 5 coins")
     ann.click("Start the race")
-    expect ann.count(css(".token")) == 3
+    expect ann.count(css(".token")) == 6 and ann.count(css(".pile svg")) == 5
   })
 }
 
@@ -161,6 +166,18 @@ test "the page offers a plant only on those in reach, and only with a coin to gi
     party.play([:walk, :walk])
     wait(6s)
     expect giver.is_visible("You have no coin to plant.") and giver.count(css(".marks button")) == 0
+  })
+}
+
+test "a player who gets home first waits, and the other packs stay shut" {
+  play(() => {
+    party = set_off([6, 6])
+    party.play(List.filled(6, :walk))
+    tab = tab_for(party, 0)
+    expect tab.is_visible("Or creep home, and plant a coin on:")
+    tab.click("Walk home")
+    expect tab.is_visible("You're home. The packs are opened when everyone is.")
+    expect tab.texts(css(".pack")) == ["6", "?"]
   })
 }
 

@@ -31,6 +31,7 @@ test "a record adds up the races that are over, newest first" {
 
     ann = players[0].open_tab("/")
     expect ann.texts(css(".stats dd")) == ["2", "1", "10"]
+    expect players[1].open_tab("/").texts(css(".stats dd")) == ["2", "0", "0"]
     expect ann.texts(css(".record td")).chunks(4).map(row => "{row[2]} {row[3]}")
       == ["Cy 3", "Ann 7"]
     expect ann.count(css(".race")) == 1

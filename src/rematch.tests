@@ -21,7 +21,8 @@ test "a rematch keeps the bots, and the other players are offered a seat" with t
     bo.click("Open the race")
     wait(2s)
     ann.click("Join Bo's rematch")
-    expect ann.address() == bo.address() and ann.is_visible("11 spaces to home · 30 seconds a turn")
+    expect ann.address() == bo.address()
+    expect ann.is_visible("11 spaces to home · 30 seconds a turn")
     expect ann.texts(css(".party li > div")) == ["Bo", "Juniper (bot)", "Ann (you)"]
   })
 }

@@ -1,4 +1,5 @@
 import ../share/rulebook { Move }
+import ./road { road_with }
 
 // On a road of 7, the chest starts on -3.
 fn race_after(moves: [Move]) -> Race {
@@ -39,4 +40,19 @@ test "a pack that's home stays shut until everyone is, and then all are opened" 
   race.take_turn(:walk)
   expect latest(race, 2).pieces.map(it => it.coins) == [some(5), some(6), some(0)]
   expect Sight(race, 0).frames[4].happening == :bounded(-3, [2])
+}
+
+test "the one that the chest is following is always among the suspects" (tries: [u8; 80]) {
+  var race = Race(21, [6, 7, 7, 8])
+  for choice in tries {
+    race.take_turn(if choice % 6 >= 4 { :walk } else { :plant(choice % 6) }) catch _ {}
+    if latest(race, 0).happening is :bounded(_, suspects) {
+      expect suspects.has(race.road.quarry() else never)
+    }
+  }
+}
+
+test "when the chest turns back, only those behind it are suspects" {
+  road = road_with(6, [(4, 8), (6, 1), (9, 2)])
+  expect road.seats().filter(seat => is_suspect(road, 9, seat)) == [0]
 }

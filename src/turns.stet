@@ -33,7 +33,7 @@ table explanation(mistake: BadMove) -> Str {
   :not_on_the_road => "You're already home."
   :empty_pack      => "Your pack is empty, so you have no coin to plant."
   :own_pack        => "You can't plant a coin on yourself."
-  :not_nearby      => "They aren't nearby. Choose someone on the road, within two spaces of your step."
+  :not_nearby      => "They aren't nearby. Choose someone within two spaces of your step."
 }
 
 // The server calls this when a turn is due, so that the bots move and nobody can hold up a race.

@@ -216,3 +216,17 @@ test "only the host adds bots, and they take their own turns" {
     expect sight_of(ann, code).turn is none
   })
 }
+
+test "the turn order is drawn afresh, and finished races don't count against a host's limit" {
+  play(() => {
+    players = [joined("Ann"), joined("Bo")]
+    var first_movers = Set<Text>()
+    for _ in 0..21 {
+      party = started(gather_again(players, [5, 6]), players)
+      first_movers.add(party.names[0])
+      party.walk_home()
+    }
+
+    expect first_movers.size == 2
+  })
+}
