@@ -10,7 +10,7 @@
 ## Rules that must always hold
 
 ### Who may see and do what
-- A visitor can read how to play, create an account and sign in, and nothing else.
+- A visitor can read how to play, create an account, reset their password and sign in, and nothing else.
 - Anyone who is signed in can open a race, and is its host. Only the host can add bots, remove someone, call the race off or start it.
 - Anyone who has a race's code can see who is going and on what road, and can join until it starts. They see nothing else of it unless they join.
 - Nobody is put in a race by someone else, and nobody has two seats in one.
@@ -21,7 +21,7 @@
 - Only I choose my loot.
 - Until the race is over, I see no pack's total but my own, even after its owner is home.
 - Until then, only the giver and the receiver are told who got a planted coin, and only the victim is told how much the chest ate.
-- Nobody is told whom the chest is following. They see where it goes and whom it bites.
+- Until then, nobody is told more about whom the chest is following than they could work out from where it goes and whom it bites.
 - A bot knows only what a person in its seat would.
 
 ### The race
@@ -47,3 +47,4 @@
 - A race keeps its latest 100 remarks.
 - My record counts every race that I've finished, with or without bots, and lists the latest 50.
 - Any player of a finished race can host its rematch, which has as many bots. The others choose whether to join. While one is gathering, asking for another joins it instead.
+- A name has up to 24 characters, and two people may have the same one.
