@@ -35,6 +35,7 @@ pub data Bite { seat: Int, coins: Int }
 
 pub fn Road.new(home: RoadLength, loots: [Loot]) -> Road {
   claim result.home == home and result.travelers.size == loots.size
+  claim result.chest < 0 and result.eaten == 0
   claim every seat, loot in loots {
     result.travelers[seat] == Traveler { loot, coins: loot, space: 0 }
   }
@@ -79,7 +80,7 @@ pub fn Road.move(edit self, seat: Int, move: Move) {
   }
 }
 
-spec fn is_fair(road: Road, seat: Int, move: Move) -> Bool {
+pub spec fn is_fair(road: Road, seat: Int, move: Move) -> Bool {
   if not road.is_on_road(seat) { return false }
   :plant(receiver) = move else return true
   giver = road.travelers[seat]
