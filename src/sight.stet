@@ -1,9 +1,10 @@
 // What one traveler knows of a race. This is all that a page or a bot is ever given.
+part honesty
 part secrecy
 
 import ../share/rulebook { RoadLength }
 import ./race { Event, Race, Step }
-import ./road { Road }
+import ./road { Road, is_fair }
 
 // Here and in a Piece, none stands for something that's hidden from the viewer.
 pub type Happening =
@@ -28,6 +29,9 @@ pub data Sight {
 }
 
 pub fn Sight.new(race: Race, seat: Int) -> Sight {
+  claim is_honest(result, race, seat)
+  claim offers_fair_plants(result, race.road, seat)
+
   viewer: Viewer = if race.turn is none { :hindsight } else { :traveler(seat) }
   Sight {
     seat,
