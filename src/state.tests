@@ -28,64 +28,78 @@ fn add_seat(edit db: State, user_id: Str) {
   edit_game(edit db, game => game.seats.push(seat_for(user_id)))
 }
 
-fn is_allowed(
+// The name of the first rule that the edit breaks, so that one rule can't stand in for another.
+fn broken_rule(
   before: State,
   user_id: Str,
   role: Int = 0,
   now: Moment = Moment.epoch(),
   make_edit: fn(edit State),
-) -> Bool {
+) -> Text? {
   var after = copy before, tx = saved_state.fake_tx(user_id, now, role)
   make_edit(edit after)
   saved_state.run_rules(before, after, edit tx)
-  tx.broken_rule is none
+  tx.broken_rule.map(rule => "{rule}")
+}
+
+fn editing_game(before: State, user_id: Str, change: fn(edit Game)) -> Text? {
+  broken_rule(before, user_id, db => edit_game(edit db, change))
+}
+
+fn unless(is_allowed: Bool, rule: Str) -> Text? {
+  if is_allowed { none } else { rule }
 }
 
 test "only staff can set someone else's name" {
-  expect is_allowed(State {}, "ann", db => db.names.put("ann", "Ann"))
-  expect not is_allowed(State {}, "bo", db => db.names.put("ann", "Ann"))
-  expect is_allowed(State {}, "bo", Role.staff.rank(), db => db.names.put("ann", "Ann"))
+  rule = "only staff can set someone else's name"
+  expect broken_rule(State {}, "ann", db => db.names.put("ann", "Ann")) is none
+  expect broken_rule(State {}, "bo", db => db.names.put("ann", "Ann")) == rule
+  expect broken_rule(State {}, "bo", Role.staff.rank(), db => db.names.put("ann", "Ann")) is none
 }
 
 test "nobody opens a race in someone else's name" {
-  expect is_allowed(State {}, "ann", db => db.games.put("A", hosted_by("ann")))
-  expect not is_allowed(State {}, "bo", db => db.games.put("A", hosted_by("ann")))
+  rule = "nobody opens a race in someone else's name"
+  expect broken_rule(State {}, "ann", db => db.games.put("A", hosted_by("ann"))) is none
+  expect broken_rule(State {}, "bo", db => db.games.put("A", hosted_by("ann"))) == rule
 }
 
 test "a race's host, road and pace never change" {
-  expect not is_allowed(gathering(), "bo", db => edit_game(edit db, game => game.host_id = "bo"))
-  expect not is_allowed(gathering(), "ann", db => {
-    edit_game(edit db, game => game.terms.road_length = 9)
-  })
+  rule = "a race's host, road and pace never change"
+  expect editing_game(gathering(), "bo", game => game.host_id = "bo") == rule
+  expect editing_game(gathering(), "ann", game => game.terms.road_length = 9) == rule
+  expect editing_game(gathering(), "ann", game => game.terms.pace = :steady) == rule
 }
 
 test "a race has at most six seats, and nobody has two" {
-  expect not is_allowed(gathering(), "bo", db => add_seat(edit db, "bo"))
+  rule = "a race has at most six seats, and nobody has two"
+  expect broken_rule(gathering(), "bo", db => add_seat(edit db, "bo")) == rule
   var full = gathering()
   for user_id in ["cy", "di", "ed", "flo"] { add_seat(edit full, user_id) }
-  expect not is_allowed(full, "gus", db => add_seat(edit db, "gus"))
+  expect broken_rule(full, "gus", db => add_seat(edit db, "gus")) == rule
 }
 
 test "nobody is put in a race by someone else, and only the host adds bots" {
+  rule = "nobody is put in a race by someone else, and only the host adds bots"
   bot = Seat { id: "bot", user_id: none, cloak: :green }
-  expect is_allowed(gathering(), "ann", db => edit_game(edit db, game => game.seats.push(bot)))
-  expect not is_allowed(gathering(), "bo", db => edit_game(edit db, game => game.seats.push(bot)))
-  expect is_allowed(gathering(), "cy", db => add_seat(edit db, "cy"))
-  expect not is_allowed(gathering(), each("ann", "bo"), db => add_seat(edit db, "cy"))
+  expect editing_game(gathering(), "ann", game => game.seats.push(bot)) is none
+  expect editing_game(gathering(), "bo", game => game.seats.push(bot)) == rule
+  expect broken_rule(gathering(), "cy", db => add_seat(edit db, "cy")) is none
+  expect broken_rule(gathering(), each("ann", "bo"), db => add_seat(edit db, "cy")) == rule
 }
 
 test "only the host removes someone else or calls a race off" {
+  rule = "only the host removes someone else or calls a race off"
   user_id = each("ann", "bo", "cy")
-  removes_bo =
-    is_allowed(gathering(), user_id, db => edit_game(edit db, it => it.seats.truncate(1)))
-  expect removes_bo == (user_id != "cy")
-  expect is_allowed(gathering(), user_id, db => db.games.remove("A")) == (user_id == "ann")
+  removing_bo = editing_game(gathering(), user_id, game => game.seats.truncate(1))
+  expect removing_bo == unless(user_id != "cy", rule)
+  calling_off = broken_rule(gathering(), user_id, db => db.games.remove("A"))
+  expect calling_off == unless(user_id == "ann", rule)
 }
 
 test "nobody chooses another's loot" {
-  user_id = each("ann", "bo")
-  packs = is_allowed(gathering(), user_id, db => db.loot.put(("A", "bo"), Private(user_id, 5)))
-  expect packs == (user_id == "bo")
+  (user_id, owner) = (each("ann", "bo"), each("ann", "bo"))
+  packing = broken_rule(gathering(), user_id, db => db.loot.put(("A", "bo"), Private(owner, 5)))
+  expect packing == unless(user_id == "bo" and owner == "bo", "nobody chooses another's loot")
 }
 
 // Saves the race as it is after these moves, with a minute for the next.
@@ -110,43 +124,48 @@ fn racing() -> State {
 }
 
 test "nobody joins or leaves a race that has started" {
-  expect not is_allowed(racing(), "cy", db => add_seat(edit db, "cy"))
-  expect not is_allowed(racing(), "bo", db => edit_game(edit db, it => it.seats.truncate(1)))
-  expect not is_allowed(racing(), "ann", db => edit_game(edit db, it => it.stage = :gathering))
-  expect not is_allowed(racing(), "ann", db => db.games.remove("A"))
+  rule = "nobody joins or leaves a race that has started"
+  expect broken_rule(racing(), "cy", db => add_seat(edit db, "cy")) == rule
+  expect editing_game(racing(), "bo", game => game.seats.truncate(1)) == rule
+  expect editing_game(racing(), "ann", game => game.seats.swap(0, 1)) == rule
+  expect editing_game(racing(), "ann", game => game.stage = :gathering) == rule
+  expect broken_rule(racing(), "ann", db => db.games.remove("A")) == rule
 }
 
 test "only the host starts a race, and a turn is its player's until it's due" {
+  rule = "only the host starts a race, and a turn is its player's until it's due"
   user_id = each("ann", "bo", "cy", "")
-  starts = is_allowed(gathering(), user_id, db => put_race(edit db, []))
-  moves = is_allowed(racing(), user_id, db => put_race(edit db, [:walk, :walk]))
-  expect starts == (user_id == "ann") and moves == (user_id == "bo")
-  moves_late = is_allowed(racing(), user_id, now: Moment.epoch() + 1m, db => {
+  starting = broken_rule(gathering(), user_id, db => put_race(edit db, []))
+  moving = broken_rule(racing(), user_id, db => put_race(edit db, [:walk, :walk]))
+  expect starting == unless(user_id == "ann", rule) and moving == unless(user_id == "bo", rule)
+  moving_late = broken_rule(racing(), user_id, now: Moment.epoch() + 1m, db => {
     put_race(edit db, [:walk, :walk])
   })
 
-  expect moves_late == (user_id is "bo" | "")
+  expect moving_late == unless(user_id is "bo" | "", rule)
 }
 
 test "what has happened is never rewritten" {
-  expect not is_allowed(racing(), "bo", db => put_race(edit db, [:plant(1), :walk]))
-  expect not is_allowed(racing(), "bo", db => db.races.remove("A"))
+  rule = "what has happened is never rewritten"
+  expect broken_rule(racing(), "bo", db => put_race(edit db, [:plant(1), :walk])) == rule
+  expect broken_rule(racing(), "bo", db => db.races.remove("A")) == rule
 }
 
 test "the turn and the result on record are the race's own" {
-  expect not is_allowed(racing(), "bo", db => {
-    edit_game(edit db, game => game.stage = :finished([0, 6], Moment.epoch()))
-  })
-
-  expect not is_allowed(racing(), "bo", db => {
+  rule = "the turn and the result on record are the race's own"
+  expect editing_game(racing(), "bo", it => it.stage = :finished([0, 6], Moment.epoch())) == rule
+  going_again = broken_rule(racing(), "bo", db => {
     put_race(edit db, [:walk, :walk])
     edit_game(edit db, game => game.stage = :racing(2, 1, Moment.epoch()))
   })
+
+  expect going_again == rule
 }
 
 test "only a race's players talk in it, and only as themselves" {
+  rule = "only a race's players talk in it, and only as themselves"
   (user_id, speaker_id) = (each("bo", "cy"), each("ann", "bo", "cy"))
   remark = Remark { speaker_id, text: "Hello" }
-  speaks = is_allowed(gathering(), user_id, db => db.remarks.put(("A", "1"), remark))
-  expect speaks == (user_id == "bo" and speaker_id == "bo")
+  speaking = broken_rule(gathering(), user_id, db => db.remarks.put(("A", "1"), remark))
+  expect speaking == unless(user_id == "bo" and speaker_id == "bo", rule)
 }
