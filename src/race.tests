@@ -10,6 +10,11 @@ fn walk_home(edit race: Race) {
   while race.turn is not none { race.take_turn(:walk) }
 }
 
+// Records a step that no turn gave, as a bug might.
+pub fn with_forged_step(race: Race, event: Event, road: Road) -> Race {
+  Race { ..race, road, steps: race.steps + [Step { round: race.round, event, road }] }
+}
+
 test "everyone moves in turn, and then the chest does" {
   var race = Race(13, [5, 6, 7])
   for move in [Move.walk, :plant(0), :walk] { race.take_turn(move) }

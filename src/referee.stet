@@ -32,6 +32,10 @@ fn loot_of(db: State, code: Str, seat: Seat, edit rng: Rng) -> Loot {
 // Makes a move for whoever's turn it is.
 pub fn play(edit db: State, code: Str, take game: Game, move: Move, now: Moment) {
   var saved = load(db, code)
+  if not (game.stage is :racing(_, seat, _) and saved.race.turn == seat) {
+    panic("the turn on record is the race's own")
+  }
+
   saved.race.take_turn(move)
   save(edit db, code, game, saved, now)
 }

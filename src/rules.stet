@@ -1,7 +1,7 @@
 // How a saved race may change. `State.rules` applies these to every change, whatever made it. A row
 // is none before it's added, and after it's removed.
 import server/private_rows { Private }
-import ../share/rulebook { max_travelers }
+import ../share/rulebook { Move, max_travelers }
 import ./game { Game, Seat }
 import ./state { SavedRace }
 
@@ -64,10 +64,45 @@ pub fn keeps_history(before: Private<SavedRace>?, after: Private<SavedRace>?) ->
   now.steps.size > was.steps.size and now.steps[..was.steps.size] == was.steps
 }
 
+// Plays the first new move again, which has to give the whole of the new race.
+pub fn takes_one_turn(before: Private<SavedRace>?, after: Private<SavedRace>?) -> Bool {
+  old_row = before else return true
+  new_row = after else return false
+  (_, move) = first_new_move(old_row, new_row) else return false
+  var replayed = copy opened(old_row)
+  replayed.race.take_turn(move) catch _ { return false }
+  opened(new_row) == replayed
+}
+
+// The clock plays for the bots, and walks for a person whose time has run out.
+pub fn is_own_move(
+  game: Game?,
+  before: Private<SavedRace>?,
+  after: Private<SavedRace>?,
+  user_id: Str,
+) -> Bool {
+  (some(old_row), some(new_row)) = (before, after) else return true
+  (seat, move) = first_new_move(old_row, new_row) else return true
+  player_id = game?.seats.get(seat)?.user_id
+  player_id == user_id or (user_id.is_empty() and (player_id is none or move is :walk))
+}
+
+// Gives the seat that moved, and its move.
+fn first_new_move(before: Private<SavedRace>, after: Private<SavedRace>) -> (Int, Move)? {
+  step = try opened(after).race.steps.get(opened(before).race.steps.size)
+  if step.event is :moved(seat, move) { (seat, move) } else { none }
+}
+
+fn opened<T>(row: Private<T>) -> read T {
+  from row
+
+  row.read(private_rows.read_as(row.owner)) else panic("a row's owner can read it")
+}
+
 // A game's stage is the public copy of its race's progress.
 pub fn are_in_step(game: Game?, saved: Private<SavedRace>?) -> Bool {
   row = saved else return false
-  race = row.read(private_rows.read_as(row.owner))?.race else return false
+  race = opened(row).race
   match game?.stage {
     some(:racing(round, seat, _)) => race.round == round and race.turn == seat
     some(:finished(hauls, _)) =>

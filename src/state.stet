@@ -137,6 +137,17 @@ pub State is saved_state.Stored {
     kept_history_stays = tx.keeps_rule("what has happened is never rewritten", history_stays)
     proved require kept_history_stays
 
+    one_turn = races.all_changes(before.races, (_, was, now) => rules.takes_one_turn(was, now))
+    kept_one_turn = tx.keeps_rule("a change takes one turn, by a fair move", one_turn)
+    proved require kept_one_turn
+
+    own_move = races.all_changes(before.races, (code, was, now) => {
+      rules.is_own_move(before.games.get(code), was, now, tx.user_id)
+    })
+
+    kept_own_move = tx.keeps_rule("a person's move is their own, or a walk by the clock", own_move)
+    proved require kept_own_move
+
     in_step = races.all_changes(
       before.races,
       (code, _, race) => rules.are_in_step(games.get(code), race),

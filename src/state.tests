@@ -2,6 +2,7 @@
 // would notice if a rule were weakened or removed.
 import ../share/rulebook { Move, Terms }
 import ./game { Seat }
+import ./race { Event, with_forged_step }
 
 fn seat_for(user_id: Str) -> Seat { Seat { id: user_id, user_id, cloak: :red } }
 
@@ -102,19 +103,25 @@ test "nobody chooses another's loot" {
   expect packing == unless(user_id == "bo" and owner == "bo", "nobody chooses another's loot")
 }
 
-// Saves the race as it is after these moves, with a minute for the next.
-fn put_race(edit db: State, moves: [Move]) {
+fn race_after(moves: [Move]) -> Race {
   var race = Race(7, [5, 6])
   for move in moves {
     race.take_turn(move) catch _ { panic("the tests' moves are fair") }
   }
 
+  race
+}
+
+// Saves the race, with a minute for the next move.
+fn save_race(edit db: State, race: Race, seed: Int = 0) {
   edit_game(
     edit db,
     game => game.stage = :racing(race.round, race.turn else never, Moment.epoch() + 1m),
   )
-  db.races.put("A", Private("A", SavedRace { race, seed: 0 }))
+  db.races.put("A", Private("A", SavedRace { race, seed }))
 }
+
+fn put_race(edit db: State, moves: [Move]) { save_race(edit db, race_after(moves)) }
 
 // Ann has walked, and it's Bo's turn.
 fn racing() -> State {
@@ -149,6 +156,34 @@ test "what has happened is never rewritten" {
   rule = "what has happened is never rewritten"
   expect broken_rule(racing(), "bo", db => put_race(edit db, [:plant(1), :walk])) == rule
   expect broken_rule(racing(), "bo", db => db.races.remove("A")) == rule
+}
+
+test "a change takes one turn, by a fair move" {
+  rule = "a change takes one turn, by a fair move"
+  expect broken_rule(racing(), "bo", db => put_race(edit db, [:walk, :plant(0)])) is none
+  expect broken_rule(racing(), "bo", db => put_race(edit db, [:walk, :walk, :walk])) == rule
+  reseeding =
+    broken_rule(racing(), "bo", db => save_race(edit db, race_after([:walk, :walk]), seed: 1))
+  expect reseeding == rule
+}
+
+// Bo stands still, or else he ends the round and the chest doesn't bound.
+test "a step that no fair move gives is refused" {
+  race = race_after([:walk])
+  var road = copy race.road
+  if each(none, some(Move.walk), some(:plant(0))) is some(move) { road.move(1, move) }
+  event = each(Event.set_off, :moved(0, :walk), :moved(1, :walk), :bounded(-3, none))
+  expect broken_rule(racing(), "bo", db => save_race(edit db, with_forged_step(race, event, road)))
+    == "a change takes one turn, by a fair move"
+}
+
+test "a person's move is their own, or a walk by the clock" {
+  (is_bot, move) = (each(false, true), each(Move.walk, :plant(0)))
+  var before = racing()
+  if is_bot { edit_game(edit before, game => game.seats[1].user_id = none) }
+  moving = broken_rule(before, "", now: Moment.epoch() + 1m, db => put_race(edit db, [:walk, move]))
+  expect moving
+    == unless(is_bot or move == :walk, "a person's move is their own, or a walk by the clock")
 }
 
 test "the turn and the result on record are the race's own" {
