@@ -28,7 +28,7 @@ spec fn is_empty_from(road: Road, first: Int) -> Bool {
 pub fn Race.new(road_length: RoadLength, loots: [Loot]) -> Race {
   // Everyone is at the gate with their own loot, and the chest is behind them.
   claim result.road.home == road_length and result.road.chest < 0
-  claim result.road.travelers.size == loots.size
+  claim result.loots() == loots
   claim every seat, loot in loots {
     result.road.travelers[seat] == Traveler { loot, coins: loot, space: 0 }
   }
@@ -39,6 +39,9 @@ pub fn Race.new(road_length: RoadLength, loots: [Loot]) -> Race {
   road = Road(road_length, loots)
   Race { road, turn: next_on_road(road, 0), steps: [Step { round: 1, event: :set_off, road }] }
 }
+
+// What each seat set off with.
+pub fn Race.loots(self) -> List<Loot> { @road.travelers.map(traveler => traveler.loot) }
 
 // Makes a move for whoever's turn it is. If that ends the round, the chest moves too.
 pub fn Race.take_turn(edit self, move: Move) {

@@ -8,6 +8,7 @@ import ./account
 import ./bot
 import ./game { Game, Seat, Stage }
 import ./race { Race }
+import ./rules
 import ./sight { Sight }
 import ./state { SavedRace, State }
 
@@ -17,9 +18,15 @@ pub fn set_off(edit db: State, code: Str, take game: Game, seed: Int, now: Momen
   if game.seats.size < min_travelers { fail calls.invalid("You need someone to race against.") }
   var rng = random.new(seed)
   rng.shuffle(edit game.seats)
-  race = Race(game.terms.road_length, game.seats.map(seat => loot_of(db, code, seat, edit rng)))
+  race = Race(game.terms.road_length, loots_of(db, code, game.seats, edit rng))
   _ = db.loot.remove_range(:under(code))
   save(edit db, code, game, SavedRace { race, seed }, now)
+}
+
+fn loots_of(db: State, code: Str, seats: [Seat], edit rng: Rng) -> List<Loot> {
+  claim if succeeds { rules.are_as_packed(db, code, seats, result) }
+
+  seats.map(seat => loot_of(db, code, seat, edit rng))
 }
 
 fn loot_of(db: State, code: Str, seat: Seat, edit rng: Rng) -> Loot {

@@ -1,9 +1,10 @@
 // How a saved race may change. `State.rules` applies these to every change, whatever made it. A row
 // is none before it's added, and after it's removed.
 import server/private_rows { Private }
-import ../share/rulebook { Move, max_travelers }
+import ../share/rulebook { Loot, Move, max_travelers, min_travelers }
 import ./game { Game, Seat }
-import ./state { SavedRace }
+import ./race { Race }
+import ./state { SavedRace, State }
 
 pub fn keeps_terms(before: Game?, after: Game?) -> Bool {
   (some(was), some(now)) = (before, after) else return true
@@ -53,6 +54,32 @@ pub fn may_advance(before: Game?, user_id: Str, now: Moment) -> Bool {
       game.seats.get(seat)?.user_id == user_id or (user_id.is_empty() and now >= due)
     :finished(_, _) => false
   }
+}
+
+pub fn starts_as_packed(before: State, code: Str, game: Game?, saved: Private<SavedRace>?) -> Bool {
+  (some(started), some(row)) = (game, saved) else return false
+  race = opened(row).race
+  started.seats.size >= min_travelers
+    and are_as_packed(before, code, started.seats, race.loots())
+    and race == Race(started.terms.road_length, race.loots())
+}
+
+// A bot's loot is chosen as the race starts, so it may be any amount.
+pub fn are_as_packed(db: State, code: Str, seats: [Seat], loots: [Loot]) -> Bool {
+  claim result == (loots.size == seats.size and every i, seat in seats {
+    if seat.user_id is some(user_id) { has_packed(db, code, user_id, loots[i]) }
+  })
+
+  if loots.size != seats.size { return false }
+  for i, seat in seats {
+    if seat.user_id is some(user_id) and not has_packed(db, code, user_id, loots[i]) { return false }
+  }
+
+  true
+}
+
+pub fn has_packed(db: State, code: Str, user_id: Str, loot: Loot) -> Bool {
+  db.loot.get((code, user_id)) is some(packed) and opened(packed) == loot
 }
 
 pub fn keeps_history(before: Private<SavedRace>?, after: Private<SavedRace>?) -> Bool {

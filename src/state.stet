@@ -133,6 +133,16 @@ pub State is saved_state.Stored {
     )
     proved require kept_in_turn
 
+    as_packed = races.all_changes(before.races, (code, was, now) => {
+      was is not none or rules.starts_as_packed(before, code, games.get(code), now)
+    })
+
+    kept_as_packed = tx.keeps_rule(
+      "a race starts at the gate of the host's road, with the loot that each player packed",
+      as_packed,
+    )
+    proved require kept_as_packed
+
     history_stays = races.all_changes(before.races, (_, was, now) => rules.keeps_history(was, now))
     kept_history_stays = tx.keeps_rule("what has happened is never rewritten", history_stays)
     proved require kept_history_stays

@@ -15,11 +15,13 @@ fn hosted_by(host_id: Str) -> Game {
   }
 }
 
-// Ann is hosting the race whose code is "A", and Bo has joined it.
+// Ann is hosting the race whose code is "A", and Bo has joined it. They've packed 5 and 6.
 fn gathering() -> State {
   var sample = State {}
   sample.games.put("A", hosted_by("ann"))
   add_seat(edit sample, "bo")
+  sample.loot.put(("A", "ann"), Private("ann", 5))
+  sample.loot.put(("A", "bo"), Private("bo", 6))
   sample
 }
 
@@ -150,6 +152,26 @@ test "only the host starts a race, and a turn is its player's until it's due" {
   })
 
   expect moving_late == unless(user_id is "bo" | "", rule)
+}
+
+test "a race starts at the gate of the host's road, with the loot that each player packed" {
+  rule = "a race starts at the gate of the host's road, with the loot that each player packed"
+  for race in [
+    Race(9, [5, 6]),
+    Race(7, [6, 5]),
+    Race(7, [5, 7]),
+    Race(7, [5]),
+    Race(7, [5, 6, 7]),
+    race_after([:walk]),
+  ] {
+    expect broken_rule(gathering(), "ann", db => save_race(edit db, race)) == rule
+  }
+
+  var unready = gathering()
+  unready.loot.remove(("A", "bo"))
+  expect broken_rule(unready, "ann", db => put_race(edit db, [])) == rule
+  edit_game(edit unready, game => game.seats.truncate(1))
+  expect broken_rule(unready, "ann", db => save_race(edit db, Race(7, [5]))) == rule
 }
 
 test "what has happened is never rewritten" {
