@@ -137,3 +137,15 @@ pub fn are_in_step(game: Game?, saved: Private<SavedRace>?) -> Bool {
     else => false
   }
 }
+
+pub fn keeps_stage(before: Game?, after: Game?) -> Bool {
+  (before?.stage else :gathering) == (after?.stage else :gathering)
+}
+
+// For a game whose race has just started or moved on.
+pub fn gives_whole_time(after: Game?, now: Moment) -> Bool {
+  game = after else return false
+  :racing(_, seat, due) = game.stage else return true
+  if game.seats.get(seat)?.user_id is none { return now < due <= now + 4s }
+  due == now + game.terms.pace.turn_time
+}

@@ -163,12 +163,29 @@ pub State is saved_state.Stored {
       (code, _, race) => rules.are_in_step(games.get(code), race),
     )
       and games.all_changes(before.games, (code, was, now) => {
-        (was?.stage else :gathering) == (now?.stage else :gathering)
-          or rules.are_in_step(now, races.get(code))
+        rules.keeps_stage(was, now) or rules.are_in_step(now, races.get(code))
       })
 
     kept_in_step = tx.keeps_rule("the turn and the result on record are the race's own", in_step)
     proved require kept_in_step
+
+    due_stays = games.all_changes(before.games, (code, was, now) => {
+      rules.keeps_stage(was, now) or races.get(code) != before.races.get(code)
+    })
+
+    kept_due_stays = tx.keeps_rule("a waiting turn's deadline never moves", due_stays)
+    proved require kept_due_stays
+
+    whole_time = races.all_changes(
+      before.races,
+      (code, _, _) => rules.gives_whole_time(games.get(code), tx.now),
+    )
+
+    kept_whole_time = tx.keeps_rule(
+      "a person gets the host's time for each turn, and a bot a few seconds",
+      whole_time,
+    )
+    proved require kept_whole_time
 
     own_words = remarks.all_changes(before.remarks, (key, _, remark) => {
       said = remark else return true

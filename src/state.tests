@@ -114,16 +114,17 @@ fn race_after(moves: [Move]) -> Race {
   race
 }
 
-// Saves the race, with a minute for the next move.
-fn save_race(edit db: State, race: Race, seed: Int = 0) {
-  edit_game(
-    edit db,
-    game => game.stage = :racing(race.round, race.turn else never, Moment.epoch() + 1m),
-  )
+// A change is made at the epoch unless a test says otherwise, and a turn lasts 30 seconds.
+fn save_race(edit db: State, race: Race, seed: Int = 0, due: Duration = 30s) {
+  edit_game(edit db, game => game.stage = :racing(race.round, race.turn else never, at(due)))
   db.races.put("A", Private("A", SavedRace { race, seed }))
 }
 
-fn put_race(edit db: State, moves: [Move]) { save_race(edit db, race_after(moves)) }
+fn put_race(edit db: State, moves: [Move], due: Duration = 30s) {
+  save_race(edit db, race_after(moves), due: due)
+}
+
+fn at(since_epoch: Duration) -> Moment { Moment.epoch() + since_epoch }
 
 // Ann has walked, and it's Bo's turn.
 fn racing() -> State {
@@ -147,11 +148,12 @@ test "only the host starts a race, and a turn is its player's until it's due" {
   starting = broken_rule(gathering(), user_id, db => put_race(edit db, []))
   moving = broken_rule(racing(), user_id, db => put_race(edit db, [:walk, :walk]))
   expect starting == unless(user_id == "ann", rule) and moving == unless(user_id == "bo", rule)
-  moving_late = broken_rule(racing(), user_id, now: Moment.epoch() + 1m, db => {
-    put_race(edit db, [:walk, :walk])
+  now = each(29_999ms, 30s)
+  moving_late = broken_rule(racing(), user_id, now: at(now), db => {
+    put_race(edit db, [:walk, :walk], due: now + 30s)
   })
 
-  expect moving_late == unless(user_id is "bo" | "", rule)
+  expect moving_late == unless(user_id == "bo" or (user_id == "" and now == 30s), rule)
 }
 
 test "a race starts at the gate of the host's road, with the loot that each player packed" {
@@ -203,7 +205,7 @@ test "a person's move is their own, or a walk by the clock" {
   (is_bot, move) = (each(false, true), each(Move.walk, :plant(0)))
   var before = racing()
   if is_bot { edit_game(edit before, game => game.seats[1].user_id = none) }
-  moving = broken_rule(before, "", now: Moment.epoch() + 1m, db => put_race(edit db, [:walk, move]))
+  moving = broken_rule(before, "", now: at(30s), db => put_race(edit db, [:walk, move], due: 1m))
   expect moving
     == unless(is_bot or move == :walk, "a person's move is their own, or a walk by the clock")
 }
@@ -217,6 +219,25 @@ test "the turn and the result on record are the race's own" {
   })
 
   expect going_again == rule
+}
+
+test "a waiting turn's deadline never moves" {
+  (user_id, due) = (each("ann", "bo", ""), at(each(29s, 31s)))
+  expect editing_game(racing(), user_id, game => game.stage = :racing(1, 1, due))
+    == "a waiting turn's deadline never moves"
+}
+
+test "a person gets the host's time for each turn, and a bot a few seconds" {
+  rule = "a person gets the host's time for each turn, and a bot a few seconds"
+  due = each(0s, 4s, 5s, 29s, 30s, 31s)
+  starting = broken_rule(gathering(), "ann", db => put_race(edit db, [], due))
+  moving = broken_rule(racing(), "bo", db => put_race(edit db, [:walk, :walk], due))
+  expect starting == unless(due == 30s, rule) and moving == starting
+
+  var before_bot = racing()
+  edit_game(edit before_bot, game => game.seats[0].user_id = none)
+  expect broken_rule(before_bot, "bo", db => put_race(edit db, [:walk, :walk], due))
+    == unless(due == 4s, rule)
 }
 
 test "only a race's players talk in it, and only as themselves" {

@@ -170,17 +170,18 @@ test "a coin is planted once, even if the server crashes or its disk fails" {
 }
 
 test "a player whose time runs out walks, and the next gets their whole time" {
+  (pace, turn_time) = each((Pace.brisk, 30s), (Pace.steady, 2m), (Pace.leisurely, 24h))
   play(() => {
-    party = set_off([6, 6], pace: :brisk)
-    wait(29s)
+    party = set_off([6, 6], pace: pace)
+    wait(turn_time - 1s)
     expect party.sight().turn == 0
     wait(2s)
     expect party.sight().frames.last()?.happening == :walked(0)
     expect party.players[0].send(Server.turns.move(party.code, 1, :plant(1))) fails e
       and e.message == "It isn't your turn."
-    wait(28s)
+    wait(turn_time - 2s)
     expect party.sight().turn == 1
-    wait(5m)
+    wait(turn_time * 10)
     expect party.sight().turn is none
   })
 }
