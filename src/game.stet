@@ -20,6 +20,8 @@ pub data Game {
 }
 
 pub fn Game.seat_of(self, user_id: Str) -> Int? {
+  claim if result is some(seat) { @seats.get(seat)?.user_id == user_id }
+
   @seats.find_where(seat => seat.user_id == user_id)
 }
 

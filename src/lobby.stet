@@ -6,6 +6,7 @@ import ../share/codes
 import ../share/rulebook { Loot, Terms }
 import ./access
 import ./game { Game, Seat }
+import ./rules
 import ./state { State }
 
 const max_unfinished_races = 20
@@ -19,6 +20,8 @@ data Opening { code: Text, terms: Terms }
 
 Opening is backend.Change {
   fn save(self, _user: User, edit db: State, edit tx: Tx) -> Text {
+    claim if succeeds { db.games.row(result)?.terms == @terms }
+
     add_game(edit db, edit tx, @code, @terms)
     @code
   }
@@ -26,6 +29,8 @@ Opening is backend.Change {
 
 // The caller becomes its host.
 pub fn add_game(edit db: State, edit tx: Tx, code: Str, terms: Terms, bots: Int = 0) {
+  claim if succeeds { db.games.row(code)?.terms == terms }
+
   if db.games.count_by(it => it.unfinished_host, tx.user_id) >= max_unfinished_races {
     fail calls.invalid("You're hosting too many races. Finish one, or call one off.")
   }
@@ -64,6 +69,9 @@ export mutation add_bot(edit db: State, edit tx: Tx, code: Text) {
 }
 
 export mutation pack(edit db: State, edit tx: Tx, code: Text, loot: Loot) {
+  claim succeeds == ((old db).is_gathering(code) and (old db).has_player(code, tx.user_id))
+  claim if succeeds { rules.has_packed(db, code, tx.user_id, loot) }
+
   _ = access.joined_lobby(db, tx.user_id, code)
   db.loot.put((code, tx.user_id), Private(tx.user_id, loot))
 }

@@ -54,6 +54,17 @@ pub type State {
 
 pub State is store.Tables
 
+// Claims read the tables through these. They never run, so they may look inside a private row.
+pub spec fn State.race(self, code: Str) -> Race? {
+  (try @races.row(code)).read(private_rows.read_as(code))?.race
+}
+
+pub spec fn State.has_player(self, code: Str, user_id: Str) -> Bool {
+  @games.row(code) is some(game) and any seat in game.seats { seat.user_id == user_id }
+}
+
+pub spec fn State.is_gathering(self, code: Str) -> Bool { @games.row(code)?.stage == :gathering }
+
 pub const database = saved_state.Database<State>.new()
 
 // Users sign in with an email address that they've shown is theirs. Their session is in a cookie.
