@@ -54,8 +54,9 @@ pub data Record { races: Int, wins: Int, coins: Int, latest: List<PastRace> }
 const max_listed = 50
 
 export query record(user: User, db: State) -> Record {
-  var past =
-    access.games_of(db, user.id).filter_map(((code, game)) => past_race(db, user, code, game))
+  // privacy.stet can follow `db` through a `map`, but not through a `filter_map`.
+  races = access.games_of(db, user.id).map(((code, game)) => past_race(db, user, code, game))
+  var past = races.filter_map(race => race)
   past.sort_by(race => -race.finished_at.ms())
   Record {
     races: past.size,
@@ -68,17 +69,21 @@ export query record(user: User, db: State) -> Record {
 fn past_race(db: State, user: User, code: Str, game: Game) -> PastRace? {
   :finished(hauls, finished_at) = game.stage else return none
   haul = hauls[try game.seat_of(user.id)]
-  var winners = List<Text>()
-  for seat, companion in party_of(db, user, code, game) {
-    if is_winning(hauls[seat], hauls) { winners.push(companion.name) }
-  }
-
   PastRace {
     code,
     host: account.name_of(db, game.host_id),
     finished_at,
     haul,
     has_won: is_winning(haul, hauls),
-    winners: if winners.is_empty() { "The chest" } else { winners.join(", ") },
+    winners: winners_among(party_of(db, user, code, game), hauls),
   }
+}
+
+fn winners_among(party: [Companion], hauls: [Int]) -> Text {
+  var winners = List<Text>()
+  for seat, companion in party {
+    if is_winning(hauls[seat], hauls) { winners.push(companion.name) }
+  }
+
+  if winners.is_empty() { "The chest" } else { winners.join(", ") }
 }

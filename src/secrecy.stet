@@ -4,10 +4,7 @@ part of sight
 // Two unfinished races look the same from a seat if they differ only in what's hidden from it.
 // That's the others' loot and coins, whom they planted on, and how much the chest took from them.
 pub proof fn secrets_stay_hidden(one: Race, other: Race, seat: Int) {
-  require one.turn is not none and one.turn == other.turn and one.round == other.round
-  require roads_match(one.road, other.road, seat)
-  require one.steps.size == other.steps.size
-  require every i, step in one.steps { steps_match(step, other.steps[i], seat) }
+  require races_match(one, other, seat)
   claim Sight(one, seat) == Sight(other, seat)
 
   prove every i, step in one.steps {
@@ -34,6 +31,15 @@ proof fn frames_match(one: Step, other: Step, seat: Int) {
       it => is_suspect(other.road, from, it),
     )
   }
+}
+
+pub spec fn races_match(one: Race, other: Race, seat: Int) -> Bool {
+  one.turn is not none
+    and one.turn == other.turn
+    and one.round == other.round
+    and roads_match(one.road, other.road, seat)
+    and one.steps.size == other.steps.size
+    and every i, step in one.steps { steps_match(step, other.steps[i], seat) }
 }
 
 spec fn steps_match(one: Step, other: Step, seat: Int) -> Bool {

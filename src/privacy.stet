@@ -1,0 +1,122 @@
+// The proof that the server's replies give no secret away. Each function asks for a reply, changes
+// a secret in the tables, and asks again. None of this runs.
+import calls { CallError }
+import error
+import server/backend { Tx, User }
+import server/private_rows { Private }
+import ../share/rulebook { Loot, Move }
+import ./game { Game }
+import ./games { GameView, party_of }
+import ./home { OpenRace, Record }
+import ./sight { races_match, secrets_stay_hidden }
+import ./state { SavedRace, State }
+import ./talk { Said }
+import ./turns
+
+// Every query that reads a race's rows. Add a case for each new one.
+pub type Query = race(code: Text) | open_races | record | talk(code: Text)
+
+type Reply =
+  | race(GameView)
+  | open_races(List<OpenRace>)
+  | record(Record)
+  | talk(List<Said>)
+
+fn reply_to(user: User, db: State, query: Query) -> Reply {
+  match query {
+    :race(code) => :race(games.one(user, db, code))
+    :open_races => :open_races(home.open_races(user, db))
+    :record => :record(home.record(user, db))
+    :talk(code) => :talk(talk.heard(user, db, code))
+  }
+}
+
+// A refusal could name a secret too.
+type Outcome<T, E> = replied(T) | refused(E)
+
+fn outcome<T, E>(call: fn() -> T fails E) -> Outcome<T, E> {
+  :replied(call() catch refusal { return :refused(refusal) })
+}
+
+// Everyone may know that someone has packed, but nobody else learns how much.
+pub fn loot_stays_hidden(
+  edit db: State,
+  user: User,
+  query: Query,
+  code: Str,
+  packer_id: Str,
+  other_loot: Loot,
+) -> ProofOnly<Bool> fails nothing {
+  require packer_id != user.id and db.loot.has((code, packer_id))
+  claim result
+
+  before = outcome(() => reply_to(user, db, query))
+  db.loot.put((code, packer_id), Private(packer_id, other_loot))
+  prove every asked: Text {
+    every game: Game { party_of(db, user, asked, game) == party_of(old db, user, asked, game) }
+  }
+  after = outcome(() => reply_to(user, db, query))
+  proof_only(identical(before, after))
+}
+
+// The seeds may differ. If the user has no seat, so may everything else.
+spec fn differ_only_in_secret(db: State, user_id: Str, code: Str, one: SavedRace, other: SavedRace) -> Bool {
+  game = db.games.row(code) else return true
+  every i, seat in game.seats {
+    if seat.user_id == user_id { races_match(one.race, other.race, i) }
+  }
+}
+
+pub fn race_stays_hidden(
+  edit db: State,
+  user: User,
+  query: Query,
+  code: Str,
+  one: SavedRace,
+  other: SavedRace,
+) -> ProofOnly<Bool> fails nothing {
+  proved require differ_only_in_secret(db, user.id, code, one, other)
+  claim result
+
+  db.races.put(code, Private(code, one))
+  before = outcome(() => reply_to(user, db, query))
+  db.races.put(code, Private(code, other))
+  if db.games.get(code)?.seat_of(user.id) is some(own_seat) {
+    proof secrets_stay_hidden(one.race, other.race, own_seat)
+  }
+  after = outcome(() => reply_to(user, db, query))
+  proof_only(identical(before, after))
+}
+
+// Nobody can probe a pack by trying moves, and seeing which are refused and why.
+pub fn refused_move_tells_nothing(
+  db: State,
+  edit tx: Tx,
+  code: Text,
+  round: Int,
+  move: Move,
+  one: SavedRace,
+  other: SavedRace,
+) -> ProofOnly<Bool> fails nothing {
+  proved require differ_only_in_secret(db, tx.user_id, code, one, other)
+  claim result
+
+  before = try_move(copy db, edit tx, code, round, move, one)
+  after = try_move(copy db, edit tx, code, round, move, other)
+  proof_only(identical(before, after))
+}
+
+type Verdict = accepted | refused(CallError) | failed(error.Error)
+
+fn try_move(take db: State, edit tx: Tx, code: Text, round: Int, move: Move, saved: SavedRace) -> Verdict {
+  // allow(lost-edit): each try is a dry run on its own copy.
+  db.races.put(code, Private(code, saved))
+  turns.move(edit db, edit tx, code, round, move) catch failure {
+    return match failure {
+      CallError(refusal) => :refused(refusal)
+      error.Error(fault) => :failed(fault)
+    }
+  }
+
+  :accepted
+}
