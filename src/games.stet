@@ -32,6 +32,9 @@ pub data GameView {
 }
 
 export query one(user: User, db: State, code: Text) -> GameView {
+  claim succeeds == (db.is_gathering(code) or db.has_player(code, user.id))
+  claim if succeeds { is_own_scene(result.scene, db, user.id, code) }
+
   game = access.visible_game(db, user.id, code)
   GameView {
     code,
@@ -43,6 +46,12 @@ export query one(user: User, db: State, code: Text) -> GameView {
     turn_due: if game.stage is :racing(_, _, due) { due } else { none },
     rematch_host: rematch.waiting(db, game).map(((_, next)) => account.name_of(db, next.host_id)),
   }
+}
+
+spec fn is_own_scene(scene: Scene, db: State, user_id: Str, code: Str) -> Bool {
+  seat = db.games.row(code)?.seat_of(user_id) else return scene is :invitation
+  race = db.race(code) else return scene is :lobby(_)
+  scene == :road(Sight(race, seat))
 }
 
 export query clock(_user: User, now: Now) -> Moment { now }

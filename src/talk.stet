@@ -14,6 +14,8 @@ const max_remarks = 100
 
 // Gives the oldest first.
 export query heard(user: User, db: State, code: Text) -> List<Said> {
+  claim succeeds == db.has_player(code, user.id)
+
   (game, _) = access.joined_game(db, user.id, code)
   db.remarks.all().under(code).map(row => {
     Remark { speaker_id, text } = row.value()
