@@ -1,14 +1,15 @@
 import server/access_test { Customer }
-import server/scenarios { TestClient, anonymous, wait }
+import server/scenarios { TestClient, anonymous, checkpoint, wait }
 import server/two_worlds
 import ../share/rulebook { Terms }
-import ./account { joined, signed_in }
+import ./account { joined, mailed_code, signed_in }
 import ./lobby { open_race }
 import ./main { play }
 import ./people { invited }
-import ./turns { Party, gather, set_off, started }
+import ./turns { Party, gather, set_off, sight_of, started }
 import ./talk
 import ./rematch
+import ./reset
 
 // This fails if a user can see or change what's another's, or use what's only for staff. It finds
 // each export by itself.
@@ -31,10 +32,11 @@ test "only staff can tell what a member's email address is" with scenarios {
     _ = open_and_pack(bo)
     _ = worlds.secretly_either(
       owner: admin,
-      outsiders: [bo, anonymous()],
+      outsiders: [copy bo, anonymous()],
       () => admin.post_call(Server.people.invite("Ann", "ann@example.com", :member)),
       () => admin.post_call(Server.people.invite("Ann", "amy@example.com", :member)),
     )
+    make_unguessable_calls([bo])
   })
 }
 
@@ -42,15 +44,17 @@ test "nobody can tell how much loot another has packed, not even the host or an 
     with scenarios {
   set_time_limit(5m)
   two_worlds.run(play, worlds => {
-    (admin, bo) = (signed_in("admin"), joined("bo"))
+    (admin, bo, cy) = (signed_in("admin"), joined("bo"), joined("cy"))
     code = open_and_pack(admin)
     bo.send(Server.lobby.join(code))
     _ = worlds.secretly_either(
       owner: bo,
-      outsiders: [admin],
+      outsiders: [copy admin, copy cy],
       () => bo.post_call(Server.lobby.pack(code, 4)),
       () => bo.post_call(Server.lobby.pack(code, 9)),
     )
+    join_and_leave(cy, code)
+    make_unguessable_calls([admin, cy])
   })
 }
 
@@ -68,6 +72,26 @@ test "a pack's total stays hidden through plants, a bite and the first arrivals"
     party = started(code, players)
     party.play([:plant(1), :plant(2), :plant(0)])
     for _ in 0..8 { party.play([:walk]) }
+    make_unguessable_calls([copy players[0], copy players[2]])
+  })
+}
+
+// Ann is the richest in both worlds, so the chest catches her after the third round.
+test "only the victim can tell how much the chest ate" with scenarios {
+  set_time_limit(5m)
+  two_worlds.run(play, worlds => {
+    (code, players) = gather([11, 3, 9])
+    _ = worlds.secretly_either(
+      owner: players[0],
+      outsiders: players[1..],
+      () => players[0].post_call(Server.lobby.pack(code, 10)),
+      () => players[0].post_call(Server.lobby.pack(code, 12)),
+    )
+    party = started(code, players)
+    for _ in 0..9 { party.play([:walk]) }
+    bite = sight_of(players[1], code).frames.last()?.happening
+    expect bite == :bit(party.seat_of("Ann"), none)
+    make_unguessable_calls(players[1..])
   })
 }
 
@@ -81,7 +105,21 @@ test "a bystander can't tell who got a coin" with scenarios {
       () => players[0].post_call(Server.turns.move(code, 1, :plant(2))),
       () => players[0].post_call(Server.turns.move(code, 1, :plant(3))),
     )
+    make_unguessable_calls(players[1..2])
   })
+}
+
+// two_worlds can't make up working arguments for these, so each outsider makes them in the scene.
+// Setting a password signs its owner out, so they use the link that's mailed to someone else.
+fn make_unguessable_calls(outsiders: [TestClient]) {
+  code = open_race(joined("pal"))
+  for i, outsider in outsiders {
+    join_and_leave(outsider, code)
+    _ = race_a_bot(outsider, 1)
+    (name, since) = ("guest{i}", checkpoint())
+    signed_in("admin").send(Server.people.invite(name, "{name}@example.com", :member))
+    outsider.send(Server.reset.set_password(mailed_code(name, since), "a-password"))
+  }
 }
 
 fn open_and_pack(host: TestClient) -> Text {
