@@ -37,3 +37,21 @@ test "a record adds up the races that are over, newest first" {
     expect ann.count(css(".race")) == 1
   })
 }
+
+test "a record counts every race, and lists the latest fifty" {
+  set_time_limit(2m)
+  play(() => {
+    players = [joined("Ann"), joined("Bo")]
+    var codes = List<Text>()
+    for _ in 0..51 {
+      code = gather_again(players, [5, 6], pace: :brisk)
+      players[0].send(Server.turns.start(code))
+      wait(5m)
+      codes.push(code)
+    }
+
+    totals = players[0].send(Server.home.record())
+    expect (totals.races, totals.wins, totals.coins) == (51, 51, 255)
+    expect totals.latest.map(race => race.code) == codes[1..].reversed()
+  })
+}

@@ -186,6 +186,42 @@ test "a player whose time runs out walks, and the next gets their whole time" {
   })
 }
 
+test "a move that arrives as its time runs out is either made or refused, and costs one turn" {
+  lateness = Duration.from_ms(each(-20, -1, 0, 1, 20, 1000))
+  play(() => {
+    party = set_off([6, 6], pace: :brisk)
+    (code, first) = (party.code, party.players[0])
+    wait((view_of(first, code).turn_due else never) - Clock.now() + lateness)
+    reply = first.post_call(Server.turns.move(code, 1, :plant(1)))
+    wait(5s)
+    happenings = party.sight().frames.map(it => it.happening)
+    if reply.status() == 200 {
+      expect happenings == [:set_off, :planted(0, 1)]
+    } else {
+      expect lateness >= 0s and reply.contains("It isn't your turn.")
+      expect happenings == [:set_off, :walked(0)]
+    }
+  })
+}
+
+test "a player who packs again as the race starts carries the loot that was last accepted" {
+  play(() => {
+    (code, players) = gather([5, 6])
+    simulate(only: [], () => {
+      replies = tasks.map_index(2, i => {
+        players[i].post_call(
+          if i == 0 { Server.turns.start(code) } else { Server.lobby.pack(code, 9) }
+        )
+      })
+
+      is_repacked = replies[1].status() == 200
+      expect is_repacked or replies[1].contains("The race has already started.")
+      sight = sight_of(players[1], code)
+      expect sight.frames[0].pieces[sight.seat].coins == if is_repacked { 9 } else { 6 }
+    })
+  })
+}
+
 test "an outage costs only the turn that was waiting" {
   play(() => {
     party = set_off([6, 6, 6], pace: :brisk)
