@@ -16,11 +16,7 @@ import ./turns
 // Every query that reads a race's rows. Add a case for each new one.
 pub type Query = race(code: Text) | open_races | record | talk(code: Text)
 
-type Reply =
-  | race(GameView)
-  | open_races(List<OpenRace>)
-  | record(Record)
-  | talk(List<Said>)
+type Reply = race(GameView) | open_races(List<OpenRace>) | record(Record) | talk(List<Said>)
 
 fn reply_to(user: User, db: State, query: Query) -> Reply {
   match query {
@@ -53,14 +49,23 @@ pub fn loot_stays_hidden(
   before = outcome(() => reply_to(user, db, query))
   db.loot.put((code, packer_id), Private(packer_id, other_loot))
   prove every asked: Text {
-    every game: Game { party_of(db, user, asked, game) == party_of(old db, user, asked, game) }
+    every game: Game {
+      party_of(db, user, asked, game) == party_of(old db, user, asked, game)
+    }
   }
+
   after = outcome(() => reply_to(user, db, query))
   proof_only(identical(before, after))
 }
 
 // The seeds may differ. If the user has no seat, so may everything else.
-spec fn differ_only_in_secret(db: State, user_id: Str, code: Str, one: SavedRace, other: SavedRace) -> Bool {
+spec fn differ_only_in_secret(
+  db: State,
+  user_id: Str,
+  code: Str,
+  one: SavedRace,
+  other: SavedRace,
+) -> Bool {
   game = db.games.row(code) else return true
   every i, seat in game.seats {
     if seat.user_id == user_id { races_match(one.race, other.race, i) }
@@ -84,6 +89,7 @@ pub fn race_stays_hidden(
   if db.games.get(code)?.seat_of(user.id) is some(own_seat) {
     proof secrets_stay_hidden(one.race, other.race, own_seat)
   }
+
   after = outcome(() => reply_to(user, db, query))
   proof_only(identical(before, after))
 }
@@ -108,7 +114,14 @@ pub fn refused_move_tells_nothing(
 
 type Verdict = accepted | refused(CallError) | failed(error.Error)
 
-fn try_move(take db: State, edit tx: Tx, code: Text, round: Int, move: Move, saved: SavedRace) -> Verdict {
+fn try_move(
+  take db: State,
+  edit tx: Tx,
+  code: Text,
+  round: Int,
+  move: Move,
+  saved: SavedRace,
+) -> Verdict {
   // allow(lost-edit): each try is a dry run on its own copy.
   db.races.put(code, Private(code, saved))
   turns.move(edit db, edit tx, code, round, move) catch failure {

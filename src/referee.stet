@@ -51,7 +51,9 @@ pub fn play(edit db: State, code: Str, take game: Game, move: Move, now: Moment)
 pub fn play_unattended(edit db: State, code: Str, take game: Game, now: Moment) {
   // A bot is shown what a person in its seat would be.
   claim before bot.choose_move(shown, _) {
-    (old db).race(code) is some(waiting) and waiting.turn is some(mover) and shown == Sight(waiting, mover)
+    (old db).race(code) is some(waiting)
+      and waiting.turn is some(mover)
+      and shown == Sight(waiting, mover)
   }
 
   SavedRace { race, seed } = load(db, code)

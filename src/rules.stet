@@ -66,13 +66,16 @@ pub fn starts_as_packed(before: State, code: Str, game: Game?, saved: Private<Sa
 
 // A bot's loot is chosen as the race starts, so it may be any amount.
 pub fn are_as_packed(db: State, code: Str, seats: [Seat], loots: [Loot]) -> Bool {
-  claim result == (loots.size == seats.size and every i, seat in seats {
-    if seat.user_id is some(user_id) { has_packed(db, code, user_id, loots[i]) }
-  })
+  claim result
+    == (loots.size == seats.size and every i, seat in seats {
+      if seat.user_id is some(user_id) { has_packed(db, code, user_id, loots[i]) }
+    })
 
   if loots.size != seats.size { return false }
   for i, seat in seats {
-    if seat.user_id is some(user_id) and not has_packed(db, code, user_id, loots[i]) { return false }
+    if seat.user_id is some(user_id) and not has_packed(db, code, user_id, loots[i]) {
+      return false
+    }
   }
 
   true
