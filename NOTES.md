@@ -26,7 +26,9 @@
 
 ### The race
 - The road and the time for a turn never change once a race is opened. Nobody joins or leaves once it has started.
-- Only I take my turn, unless my time has run out. A turn is never taken twice, and what has happened is never rewritten.
+- I set off from the gate, on the host's road, with the loot that I last packed.
+- I get the whole of the host's time for each turn, and its deadline never moves.
+- Only I take my turn, unless my time has run out, and then I only walk. A turn is never taken twice, and what has happened is never rewritten.
 - On my turn I walk two spaces, or walk one and plant one of my coins on someone nearby.
 - A planted coin leaves one pack as it enters the other. Every coin is in a pack or in the chest, and no pack holds less than nothing.
 - After each round the chest bounds three spaces toward the richest traveler still on the road, choosing the one farthest from home in a tie.
@@ -42,6 +44,7 @@
 - A walk that would pass home ends there.
 - The chest goes backward as readily as forward, and chases someone even when every pack on the road is empty.
 - The host allows 30 seconds, 2 minutes or a day for a turn. When that runs out, the traveler walks two spaces. After an outage, only the turn that was waiting is lost.
+- A bot waits up to four seconds before it moves, so that people can follow what happens.
 - Someone whom the host has removed can join again with the code.
 - One person can host 20 unfinished races at a time.
 - A race keeps its latest 100 remarks.

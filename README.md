@@ -13,19 +13,33 @@ A built server starts with no settings, but nobody can join until it can send ma
 ## What's proved
 - **Moves** (src/road.stet). A move is accepted exactly when the rules allow it. A walk is two spaces or ends at home. A plant is one space, and takes one coin from the giver's pack to the receiver's. No coin is made or lost, no pack goes below zero, and a pack that's home never changes.
 - **The chest** (src/road.stet, src/race.stet). It moves after each round and at no other time, up to three spaces toward the richest traveler on the road, with ties going to the one farthest from home. It empties their pack exactly when it reaches them, and nobody else's.
-- **Turns** (src/race.stet) go round in order, skipping those who are home, until everyone is.
-- **Secrets** (src/secrecy.stet). One seat's view of an unfinished race is the same whatever the others carry, whichever other player they planted on and however much the chest took from them, as long as the pieces moved alike and the same people were bitten. That the server sends each person their own seat's view, and no secret beside it, is only tested. The compiler does limit which functions can read the saved loot and races.
-- **Saved races** (src/state.stet). No call or timer can choose another's loot, seat another person, take another's turn early, change the road, change the party after the start, rewrite a race's history or speak in another's name. Only the host can start a race, add bots, remove others or call it off. The recorded hauls are the race's own.
+- **The start** (src/race.stet). Everyone is at the gate with their own loot, the chest is behind them, and the first seat moves. How far behind it starts is only tested.
+- **Turns** (src/race.stet) go round in order, skipping those who are home, until everyone is. A turn is accepted exactly when its move is fair, and the round goes up by one each time that the chest bounds. The history says truly who moved, who got a coin, and who was bitten and for how much.
+- **Saved races** (src/state.stet, src/rules.stet). These hold for every call and timer, including any that's added later.
+  - None can choose another's loot, seat another person, change the road or the pace, change the party after the start, rewrite a race's history or speak in another's name. Only the host can start a race, add bots, remove others or call it off.
+  - A race starts with two to six travelers, on the road that it was opened with, and each person carries the loot that they packed.
+  - After that, each change to the race is one fair move and the chest's bound if that ends the round. The move is the caller's own, or else the timer's once the turn is due. For a person, the timer only walks.
+  - A person's turn is due one turn's time after it begins, and a bot's within four seconds. A waiting turn's deadline never moves. That each pace lasts as long as its label says is only tested.
+  - The recorded turn and hauls are the race's own.
+- **Requests** (src/lobby.stet, src/turns.stet). Packing, starting and moving are accepted exactly when they're allowed. The loot or the move that's saved is the one that was asked for, and a new race is saved with the terms that it was given. When the timer finds a turn overdue, it plays it. That the timer runs on time is only tested.
+- **What each person sees** (src/games.stet, src/talk.stet, src/honesty.stet). A race's players, and nobody else, can read its talk or open it once it has started. Each is sent their own seat's view, and a bot gets that of its seat. A view truly shows every step, the viewer's own pack, and the plants that they could make with a coin in it. Once the race is over, it shows every pack. Until then, the suspects after a bound include the one that the chest is following. Who else is a suspect is only tested.
+- **Secrets** (src/secrecy.stet, src/privacy.stet). What the server sends someone for a race, its talk, their list of races or their record is the same whatever the others packed or carry, whichever other player they planted on, however much the chest took from them and whatever the bots' seed is. That holds until the race is over, as long as the pieces moved alike and the same people were bitten. It covers refusals, including that of a move, and hosts and admins too. It's only tested that no other reply tells a secret, and that no write copies one to where others can see it. Nothing checks how long a reply takes. The compiler limits which functions can open the saved loot and races.
 - **Winning** (share/rulebook.stet). A haul wins exactly when it has a coin and none is larger. Naming the winners on the screen is only tested.
 
+The proofs are about calls that return, so they don't rule out a panic, which fails one request and saves nothing. They trust Stet's store and sign-in. The saved rules are about changes, so rows that another build saved aren't checked again.
+
+## What's checked at run time
+That only staff can set someone else's name is checked on every change, and isn't proved. The proved rules about saved races are checked then too. Before each move the referee checks that the turn on record is the race's own, and before each start that there's no such race yet. The proofs rest on those two checks, which panic if they fail. The limits on loot, roads, names and remarks are checked as a request is read.
+
 ## What's only tested
-Everything on the page. Also where the chest starts, the suspects that its move leaves, that each player starts with the loot that they chose, the bots, the turn clock, rematches, records, who can read the talk, and accounts. The tests include lost replies, stale screens, people acting at once, strangers and crashes.
+Everything on the page, including the story's words and the table of results. Also which moves the bots choose, the draw for the turn order, that opening, joining and leaving a race work, rematches, records and accounts. The tests include lost replies, stale screens, people acting at once, strangers and crashes. src/access.tests plays scenes twice with a different loot, pack, plant or bite, and compares what every route then sends to the other players.
 
 Nothing stops one person from joining a race with two accounts.
 
 ## Finding your way
 - share/rulebook.stet has the numbers. In src/, road, race and sight are the game itself, and know nothing of the server.
 - src/state.stet and src/rules.stet say what's saved and how it may change, and src/access.stet says who may see and do what. Only src/referee.stet changes a saved race.
+- src/honesty.stet, src/secrecy.stet and src/privacy.stet are proofs, and never run.
 - site/ is the page, which starts in site/src/app.stet.
 
 The page uses Stet's look, data tables, dialogs, toasts, icons, avatar and relative times. It leaves out extra/zoomable, since the board rearranges itself to fit the screen, and tabs, menus, tooltips and shortcuts, since a turn has few enough choices to show them all as labeled buttons.
