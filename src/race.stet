@@ -57,6 +57,11 @@ pub fn Race.take_turn(edit self, move: Move) {
       and @round == old @round + (if ends_round(@road, mover) { 1 } else { 0 })
   }
 
+  // This follows from the claim above. It's here to keep the proofs of `State.rules` short.
+  claim if succeeds and old @turn is some(mover) {
+    @steps.get(old @steps.size)?.event == :moved(mover, move)
+  }
+
   // The story and the results are read from the events, so none may misreport a step or a coin.
   claim every i in (old @steps.size)..@steps.size { is_true_account(@steps[i - 1].road, @steps[i]) }
 

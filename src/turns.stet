@@ -1,4 +1,6 @@
 // Starting a race, and taking turns in it.
+part progress
+
 import calls
 import server/backend { After, Tx, User }
 import ../share/rulebook { Move }
@@ -37,25 +39,10 @@ spec fn may_start(db: State, user_id: Str, code: Str) -> Bool {
 // `round` is the one that the player's screen showed, so that a move which was meant for one turn
 // can't be spent on the next.
 export mutation move(edit db: State, edit tx: Tx, code: Text, round: Int, move: Move) {
-  claim succeeds == may_move(old db, tx.user_id, code, round, move)
-  claim if succeeds { has_played(old db, db, code, move) }
-
   game = access.game_to_move_in(db, tx.user_id, code, round)
   referee.play(edit db, code, game, move, tx.now) catch mistake {
     fail calls.invalid(explanation(mistake))
   }
-}
-
-spec fn may_move(db: State, user_id: Str, code: Str, round: Int, move: Move) -> Bool {
-  (some(game), some(race)) = (db.games.row(code), db.race(code)) else return false
-  :racing(current_round, seat, _) = game.stage else return false
-  round == current_round and game.seat_of(user_id) == seat and is_fair(race.road, seat, move)
-}
-
-spec fn has_played(before: State, after: State, code: Str, move: Move) -> Bool {
-  var race = before.race(code) else return false
-  race.take_turn(move) catch _ { return false }
-  after.race(code) == race
 }
 
 table explanation(mistake: BadMove) -> Str {
@@ -67,10 +54,6 @@ table explanation(mistake: BadMove) -> Str {
 
 // The server calls this when a turn is due, so that the bots move and nobody can hold up a race.
 pub fn play_overdue(edit db: State, edit tx: Tx, code: Str) {
-  claim if (old db).games.row(code)?.stage is some(:racing(_, _, deadline)) and tx.now >= deadline {
-    (old db).race(code)?.turn is none or db.race(code) != (old db).race(code)
-  }
-
   game = db.games.get(code) else return
   if game.stage is :racing(_, _, due) and tx.now >= due {
     referee.play_unattended(edit db, code, game, tx.now)
