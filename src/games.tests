@@ -4,7 +4,7 @@ import server/scenarios { wait }
 import ./account { join_by_form, joined }
 import ./lobby { open_race }
 import ./main { play }
-import ./turns { Party, set_off }
+import ./turns { Party, gather, set_off, started }
 
 with scenarios, test_tabs
 
@@ -142,6 +142,17 @@ test "a player plants from the page, and the receiver's screen follows" {
     second.click("Walk two spaces")
     wait(6s)
     expect first.title().starts_with("Your turn!")
+  })
+}
+
+test "a player who waits for the start in another tab is told that it's their turn" {
+  play(() => {
+    (code, players) = gather([5, 6], pace: :brisk)
+    tabs = players.map(player => player.open_tab("/races/{code}"))
+    for tab in tabs { tab.hide() }
+    players[0].send(Server.turns.start(code))
+    wait(6s)
+    expect tabs.count(tab => tab.title() == "Your turn! · Ann's race") == 1
   })
 }
 
