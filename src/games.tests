@@ -4,7 +4,7 @@ import server/scenarios { wait }
 import ./account { join_by_form, joined }
 import ./lobby { open_race }
 import ./main { play }
-import ./turns { Party, gather, set_off, started }
+import ./turns { Party, gather, seated, set_off, sight_of, started }
 
 with scenarios, test_tabs
 
@@ -153,6 +153,33 @@ test "a player who waits for the start in another tab is told that it's their tu
     players[0].send(Server.turns.start(code))
     wait(6s)
     expect tabs.count(tab => tab.title() == "Your turn! · Ann's race") == 1
+  })
+}
+
+test "whenever a tab was hidden, its title says just when it's that player's turn" {
+  hidden_at = each(0..=8)
+  play(() => {
+    (code, players) = gather([5, 6])
+    tabs = players.map(player => player.open_tab("/races/{code}"))
+
+    // The first change is the start, and the last is the move that ends the race.
+    for change in 0..=8 {
+      for tab in tabs {
+        if change == hidden_at { tab.hide() }
+      }
+
+      if change == 0 {
+        players[0].send(Server.turns.start(code))
+      } else {
+        seated(code, players).play([:walk])
+      }
+
+      wait(6s)
+      for i, player in players {
+        sight = sight_of(player, code)
+        expect tabs[i].title().starts_with("Your turn!") == (sight.turn == sight.seat)
+      }
+    }
   })
 }
 

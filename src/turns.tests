@@ -45,6 +45,10 @@ pub fn set_off(loots: [Loot], road_length: RoadLength = 7, pace: Pace = :steady)
 
 pub fn started(code: Text, players: [TestClient]) -> Party {
   players[0].send(Server.turns.start(code))
+  seated(code, players)
+}
+
+pub fn seated(code: Text, players: [TestClient]) -> Party {
   seats = players.map(player => sight_of(player, code).seat)
   Party {
     code,
