@@ -1,4 +1,5 @@
 // One race, from the invitation onward. Its address is what a host sends to their friends.
+import tab
 import ../../src/games
 import ./layout { PlayerLayout }
 import ./lobby_view { Invitation, Lobby }
@@ -6,6 +7,17 @@ import ./race_view { RaceView }
 
 view GameScreen(code: Text) at "/races/{code}" in PlayerLayout {
   live game = await Server.games.one(code)
+  live is_over = @game.scene is :road(sight) and sight.turn is none
+
+  // A hidden tab isn't sent changes, but its title should still say when it's the player's turn.
+  task watch_while_hidden {
+    run while not @is_over and not tab.visible
+
+    loop {
+      await sleep(5s)
+      Server.refresh()
+    }
+  }
 
   <title>"{@game.host}'s race"</title>
   <header>

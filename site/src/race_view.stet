@@ -1,5 +1,4 @@
 // A race that has started.
-import tab
 import ../../src/games { GameView }
 import ../../src/sight { Frame, Sight }
 import ./board { Board }
@@ -22,16 +21,6 @@ pub view RaceView(game: GameView, sight: Sight) {
     some(standings_of(sight.frames))
   } else {
     none
-  }
-
-  // A hidden tab isn't sent changes, but its title should still say when it's the player's turn.
-  task watch_while_hidden {
-    run while sight.turn is not none and not tab.visible
-
-    loop {
-      await sleep(5s)
-      Server.refresh()
-    }
   }
 
   if sight.turn == sight.seat { <title>"Your turn! · {game.host}'s race"</title> }
