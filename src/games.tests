@@ -243,6 +243,20 @@ test "the clock counts down, and a move that arrives after it has run out is exp
   })
 }
 
+test "a player whose connection comes back with seconds to spare can still plant" {
+  play(() => {
+    party = set_off([6, 6, 6, 6], 13, :brisk)
+    tab = tab_for(party, 0)
+    tab.set_network(:offline)
+    party.play(List.filled(4, :walk))
+    wait(27s)
+    tab.set_network(:ok)
+    wait(1s)
+    tab.click("Plant a coin on {party.names[1]}")
+    expect party.sight().frames.last()?.happening == :planted(0, 1)
+  })
+}
+
 // ## When it's over
 
 // Ann has 9, Bo 8 and Cy 5. Ann plants on Bo, so the chest catches Bo instead, on space 6.
