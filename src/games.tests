@@ -1,6 +1,7 @@
 // A race's screen, as several people use it.
 import test_tabs { BrowserTab, css, open_tab }
 import server/scenarios { wait }
+import ../share/rulebook { Move, RoadLength }
 import ./account { join_by_form, joined }
 import ./lobby { open_race }
 import ./main { play }
@@ -254,6 +255,23 @@ test "a player whose connection comes back with seconds to spare can still plant
     wait(1s)
     tab.click("Plant a coin on {party.names[1]}")
     expect party.sight().frames.last()?.happening == :planted(0, 1)
+  })
+}
+
+// On the short road the chest bites after the first round, so a pack may have just been emptied.
+test "however far behind the board is, a turn comes at once with its clock, its pack and its moves" {
+  (unseen, road_length) = (each(1..=6), RoadLength(each(7, 13)))
+  play(() => {
+    party = set_off([6, 6, 6, 6, 6, 6], road_length)
+    moves = [Move.walk, :walk, :walk, :walk, :walk, :plant(0)]
+    party.play(moves[..6 - unseen])
+    tab = tab_for(party, 0)
+    tab.hide()
+    party.play(moves[6 - unseen..])
+    tab.show()
+    (coins, marks) = if road_length == 7 { (0, 0) } else { (7, 5) }
+    expect tab.is_visible("Walk two spaces") and tab.is_visible("Your pack: {coins} coins")
+    expect tab.count(css(".marks button")) == marks and tab.count(css("[role=timer]")) == 1
   })
 }
 
