@@ -17,13 +17,14 @@ pub view RaceView(game: GameView, sight: Sight) {
   live is_current = @player.shown == @player.last
   live round = if @is_current { sight.round } else { @frame.round }
   live turn = if @is_current { sight.turn } else { none }
+  live is_my_turn = sight.turn == sight.seat
   live standings = if sight.turn is none and @player.has_caught_up {
     some(standings_of(sight.frames))
   } else {
     none
   }
 
-  if sight.turn == sight.seat { <title>"Your turn! · {game.host}'s race"</title> }
+  if @is_my_turn { <title>"Your turn! · {game.host}'s race"</title> }
   <div class="with-aside">
     <div class="stack">
       <div class="card stage">
@@ -47,7 +48,14 @@ pub view RaceView(game: GameView, sight: Sight) {
           <Outcome standings={standings} party={game.party}><RematchButton game={game}/></Outcome>
         </div>
       } else {
-        <TurnCard game={game} sight={sight} mine={@frame.pieces[sight.seat]} turn={@turn}/>
+        // A player's clock doesn't wait for the board to catch up, so nor does their turn.
+        known = if @is_my_turn { @player.last } else { @player.shown }
+        <TurnCard
+          game={game}
+          sight={sight}
+          mine={sight.frames[known].pieces[sight.seat]}
+          turn={if @is_my_turn { sight.turn } else { @turn }}
+        />
       }
       <Travelers frames={@story} party={game.party} home={sight.home} round={@round} turn={@turn}/>
     </div>

@@ -8,7 +8,7 @@ import ./countdown { Countdown }
 import ./figures { CoinIcon, TravelerIcon }
 import ./narration
 
-// `turn` is none while the board is catching up.
+// `turn` is none while the board is catching up, unless it's the player's own.
 pub view TurnCard(game: GameView, sight: Sight, mine: Piece, turn: Int?) {
   live coins = mine.coins else 0
 
