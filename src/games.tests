@@ -47,6 +47,18 @@ test "a code that's read aloud can be typed in, and a wrong one is explained" {
   })
 }
 
+test "a link that was copied from the lobby can be pasted, even if a chat app added to it" {
+  play(() => {
+    host = joined("Ann")
+    code = open_race(host)
+    (ann, bo) = (host.open_tab("/races/{code}?fbclid=abc"), joined("Bo").open_tab("/"))
+    ann.click("Copy the link")
+    bo.type("Their code", ann.copied() else never)
+    bo.click("Join the race")
+    expect bo.address() == "/races/{code}"
+  })
+}
+
 test "a guest's screen follows when they're removed, and when the race is called off" {
   play(() => {
     host = joined("Ann")
