@@ -12,8 +12,9 @@ pub fn spaced(code: Str) -> Text {
 
 // Reads a code as a person might type it, or from the end of a link that they've pasted.
 pub fn from_typed(typed: Str) -> Text {
-  (before_slash, after_slash) = typed.cut_last('/')
-  (after_slash else before_slash).upper_ascii().replace(" ", "").replace("-", "")
+  path = typed.cut('#').0.cut('?').0
+  last_part = path.split('/').list().last_where(part => not part.is_blank()) else ""
+  last_part.upper_ascii().bytes.filter(byte => byte is 'A'..='Z' | '0'..='9').utf8_lossy()
 }
 
 expect spaced("ABCD2345") == "ABCD 2345"
