@@ -332,6 +332,19 @@ test "a replay opens every pack, and says whom the chest was after" {
   })
 }
 
+test "a replay is started and paused with the same key" {
+  play(() => {
+    party = frame_bo()
+    party.walk_home()
+    tab = tab_for(party, 0)
+    tab.press_in("Replay", "enter")
+    expect tab.is_focused("Pause")
+    wait(2s)
+    tab.press("enter")
+    expect tab.is_focused("Replay")
+  })
+}
+
 test "a tie is shared" {
   play(() => {
     party = set_off([7, 12, 7])
