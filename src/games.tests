@@ -364,3 +364,31 @@ test "nobody wins if the chest eats everything" {
     expect tab.is_visible("Not one coin got home. The chest ate 11 coins.")
   })
 }
+
+// ## With only a keyboard
+
+fn press_and_keep_focus(tab: BrowserTab, buttons: [Str]) {
+  for button in buttons {
+    tab.press_in(button, "enter")
+    wait(1s)
+    expect tab.count(css("main:focus, main :focus")) == 1
+  }
+}
+
+test "no button drops the focus, from the invitation to the replay" {
+  play(() => {
+    host = joined("Ann")
+    ann = host.open_tab("/races/{open_race(host)}")
+    bo = joined("Bo").open_tab(ann.address())
+    press_and_keep_focus(bo, ["Join the race", "Leave the race", "Join the race"])
+    press_and_keep_focus(ann, ["Remove Bo"])
+    for _ in 0..5 { press_and_keep_focus(ann, ["Add a bot"]) }
+    press_and_keep_focus(ann, ["Take 5 coins", "Start the race"])
+    for button in ["Walk two spaces", "Walk two spaces", "Walk two spaces", "Walk home", "Replay"] {
+      wait(15s)
+      press_and_keep_focus(ann, [button])
+    }
+
+    press_and_keep_focus(ann, ["Pause", "Step back", "Step forward"])
+  })
+}
