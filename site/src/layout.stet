@@ -43,7 +43,8 @@ pub view PlayerLayout(children: view()) in Layout {
         <button class="ghost small" on.click={Server.sign_out("/")}>"Sign out"</button>
       </div>
     </header>
-    <main class="flow">children()</main>
+    // This takes the focus from a button that goes when it's pressed.
+    <main class="flow" tabindex="-1">children()</main>
   </div>
   <dialog.ConfirmDialog/>
   <toasts.ToastList/>

@@ -48,11 +48,13 @@ pub helper playback(frame_count: Int) {
 
 pub view ReplayControls(player: playback) {
   <div class="row replay">
-    if player.is_playing {
-      <button on.click={player.seek(player.shown)}><Icon name={icons.pause}/>"Pause"</button>
-    } else {
-      <button on.click={player.resume()}><Icon name={icons.play}/>"Replay"</button>
-    }
+    <button on.click={if player.is_playing { player.seek(player.shown) } else { player.resume() }}>
+      if player.is_playing {
+        <Icon name={icons.pause}/> "Pause"
+      } else {
+        <Icon name={icons.play}/> "Replay"
+      }
+    </button>
     <button class="ghost icon" aria-label="Step back" on.click={player.seek(player.shown - 1)}>
       <Icon name={icons.chevron_left}/>
     </button>
