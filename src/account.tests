@@ -15,6 +15,14 @@ pub fn joined(name: Str) -> TestClient {
   as_user(name).with_login(post_join(name, mailed_code(name, since)))
 }
 
+// For a name that can't be part of an address, or that someone else has too.
+pub fn joined_as(mailbox: Str, name: UserName) -> TestClient {
+  (email, since) = ("{mailbox}@example.com", checkpoint())
+  anonymous().send(Server.account.join(name, email, "a-password", none))
+  joining = Server.account.join(name, email, "a-password", mailed_code(mailbox, since))
+  as_user(mailbox).with_login(anonymous().post_call(joining))
+}
+
 fn post_join(name: Str, code: Text?) -> Reply {
   anonymous().post_call(Server.account.join(name, "{name}@example.com", "a-password", code))
 }

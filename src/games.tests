@@ -2,10 +2,10 @@
 import test_tabs { BrowserTab, css, open_tab }
 import server/scenarios { wait }
 import ../share/rulebook { Move, RoadLength }
-import ./account { join_by_form, joined }
+import ./account { join_by_form, joined, joined_as }
 import ./lobby { open_race }
 import ./main { play }
-import ./turns { Party, gather, seated, set_off, sight_of, started }
+import ./turns { Party, gather, gather_again, seated, set_off, sight_of, started }
 
 with scenarios, test_tabs
 
@@ -390,5 +390,18 @@ test "no button drops the focus, from the invitation to the replay" {
     }
 
     press_and_keep_focus(ann, ["Pause", "Step back", "Step forward"])
+  })
+}
+
+// ## Names that could mislead
+
+test "a rival who is called \"you\" can't pass for the reader" {
+  play(() => {
+    players = [joined("Ann"), joined_as("bo", "you")]
+    party = started(gather_again(players, [5, 9]), players)
+    party.play(List.filled(6, :walk))
+    ann = tab_for(party, party.seat_of("Ann"))
+    expect ann.texts(css(".caption")) == ["The chest caught you and emptied their pack!"]
+    expect ann.texts(css(".caption span .cloak-blue")) == ["you"]
   })
 }
