@@ -2,7 +2,7 @@
 import test_tabs { BrowserTab, css, open_tab }
 import server/scenarios { wait }
 import ../share/rulebook { Move, RoadLength }
-import ./account { join_by_form, joined, joined_as }
+import ./account { UserName, join_by_form, joined, joined_as }
 import ./lobby { open_race }
 import ./main { play }
 import ./turns { Party, gather, gather_again, seated, set_off, sight_of, started }
@@ -403,5 +403,20 @@ test "a rival who is called \"you\" can't pass for the reader" {
     ann = tab_for(party, party.seat_of("Ann"))
     expect ann.texts(css(".caption")) == ["The chest caught you and emptied their pack!"]
     expect ann.texts(css(".caption span .cloak-blue")) == ["you"]
+  })
+}
+
+test "whatever a rival is called, the story marks each mention of them with their cloak" {
+  name = UserName(each("Bo", "Ann", "You", "someone", "Cy or you", "The chest"))
+  play(() => {
+    players = [joined("Ann"), joined_as("bo", name)]
+    party = started(gather_again(players, [5, 9]), players)
+    party.play([:plant(1), :plant(0)])
+    party.walk_home()
+
+    // The rival is given a coin, moves four times, is chased once and is bitten once.
+    ann = players[0].open_tab("/races/{party.code}")
+    expect ann.texts(css(".journal span .cloak-blue")) == List.filled(7, Text(name))
+    expect ann.count(css(".journal span .cloak-red")) == 0
   })
 }
