@@ -2,6 +2,7 @@
 h3 { margin-block: .9rem .2rem; color: var(--muted-foreground); font-size: .75rem; letter-spacing: .06em; text-transform: uppercase }
 h3:first-child { margin-top: 0 }
 .entry { display: flex; align-items: center; gap: .6rem; max-width: none; margin: 0; padding-block: .15rem }
+bdi { padding-inline: .25em; border-bottom: 2px solid var(--cloak); border-radius: .25em; background: color-mix(in srgb, var(--cloak) 18%, transparent); color: var(--foreground) }
 
 .party > li { padding: .35rem .5rem }
 .party > [aria-current] { border-radius: var(--radius); background: var(--selected) }

@@ -21,12 +21,21 @@ pub view Journal(frames: List<Frame>, party: List<Companion>, home: Int) {
 }
 
 pub view Entry(frame: Frame, party: List<Companion>, home: Int) {
+  live reader = party.find_where(it => it.is_me) else panic("only its players see a race")
+
   <p class="entry" class.danger={frame.happening is :bit(_, _)}>
     match frame.happening {
       :walked(seat) | :planted(seat, _) => <TravelerIcon cloak={party[seat].cloak}/>
       else => <ChestIcon/>
     }
-    <span>{narration.describe(frame, party, home)}</span>
+    <span>
+      for i, phrase in narration.describe(frame, @reader, home) key i {
+        match phrase {
+          :words(words) => "{words}"
+          :name(seat) => <bdi class="cloak-{party[seat].cloak.name}">{party[seat].name}</bdi>
+        }
+      }
+    </span>
   </p>
 }
 

@@ -2,21 +2,37 @@
 import ../../src/games { Companion }
 import ../../src/sight { Frame }
 
-pub fn describe(frame: Frame, party: [Companion], home: Int) -> Text {
+// People choose their own names, so the story keeps those apart from its own words. Otherwise
+// someone who was called "you" could forge a clue.
+pub type Phrase = words(Text) | name(seat: Int)
+
+// `reader` is the seat of the person who is reading.
+pub fn describe(frame: Frame, reader: Int, home: Int) -> List<Phrase> {
   match frame.happening {
-    :set_off => "You all set off. Back in the dungeon, something creaks open."
-    :walked(seat) if frame.pieces[seat].space == home => "{subject(party[seat])} got home."
-    :walked(seat) => "{subject(party[seat])} walked to space {frame.pieces[seat].space}."
+    :set_off => [:words("You all set off. Back in the dungeon, something creaks open.")]
+    :walked(seat) => {
+      space = frame.pieces[seat].space
+      deed: Text = if space == home { "got home" } else { "walked to space {space}" }
+      [subject(seat, reader), :words(" {deed}.")]
+    }
     :planted(seat, receiver) => {
       space = frame.pieces[seat].space
       place: Text = if space == home { "home" } else { "to space {space}" }
-      whom = receiver.map(it => object(party[it])) else "someone"
-      "{subject(party[seat])} crept {place} and planted a coin on {whom}."
+      whom = receiver.map(it => object(it, reader)) else :words("someone")
+      [subject(seat, reader), :words(" crept {place} and planted a coin on "), whom, :words(".")]
     }
-    :bounded(from, suspects) => "{bound(from, frame.chest)} {clue(frame, suspects, party, home)}"
-    :bit(seat, none) => "The chest caught {object(party[seat])} and emptied their pack!"
-    :bit(seat, some(0)) => "The chest caught {object(party[seat])}, but found nothing to eat."
-    :bit(seat, some(eaten)) => "The chest caught {object(party[seat])} and ate {coins(eaten)}!"
+    :bounded(from, suspects) => {
+      [Phrase.words("{bound(from, frame.chest)} ")] + clue(frame, suspects, reader, home)
+    }
+    :bit(seat, eaten) => [:words("The chest caught "), object(seat, reader), :words(meal(eaten))]
+  }
+}
+
+fn meal(eaten: Int?) -> Text {
+  match eaten {
+    none => " and emptied their pack!"
+    some(0) => ", but found nothing to eat."
+    some(count) => " and ate {coins(count)}!"
   }
 }
 
@@ -26,18 +42,26 @@ fn bound(from: Int, to: Int) -> Text {
   if to == 0 { "The chest bounded to the gate." } else { "The chest bounded to space {to}." }
 }
 
-fn clue(frame: Frame, suspects: [Int], party: [Companion], home: Int) -> Text {
+fn clue(frame: Frame, suspects: [Int], reader: Int, home: Int) -> List<Phrase> {
   on_the_road = frame.pieces.count(piece => piece.space < home)
-  if suspects.size > 2 and suspects.size == on_the_road { return "It could be after any of you." }
-  "It's after {listed(suspects.map(seat => object(party[seat])), "or")}."
+  if suspects.size > 2 and suspects.size == on_the_road {
+    return [:words("It could be after any of you.")]
+  }
+
+  var phrases: List<Phrase> = [:words("It's after ")]
+  for i, seat in suspects {
+    phrases.extend([:words(separator(i, suspects.size, "or")), object(seat, reader)])
+  }
+
+  phrases + [:words(".")]
 }
 
-pub fn subject(companion: Companion) -> Text {
-  if companion.is_me { "You" } else { companion.name }
+fn subject(seat: Int, reader: Int) -> Phrase {
+  if seat == reader { :words("You") } else { :name(seat) }
 }
 
-fn object(companion: Companion) -> Text {
-  if companion.is_me { "you" } else { companion.name }
+fn object(seat: Int, reader: Int) -> Phrase {
+  if seat == reader { :words("you") } else { :name(seat) }
 }
 
 // How someone is named in a list.
@@ -50,8 +74,12 @@ pub fn coins(count: Int) -> Text { count.with_noun("coin", "coins") }
 
 // Gives "Ann", "Ann or Bo", or "Ann, Bo or Cy".
 pub fn listed(names: [Text], conjunction: Str) -> Text {
-  if names.size < 2 { return names.join("") }
-  "{names[..names.size - 1].join(", ")} {conjunction} {names[names.size - 1]}"
+  List.filled_by(names.size, i => separator(i, names.size, conjunction) + names[i]).join("")
+}
+
+// What goes before the item at this position in a list.
+fn separator(position: Int, size: Int, conjunction: Str) -> Text {
+  if position == 0 { "" } else if position == size - 1 { " {conjunction} " } else { ", " }
 }
 
 pub fn whereabouts(space: Int, chest: Int, home: Int) -> Text {

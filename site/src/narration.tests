@@ -3,12 +3,14 @@ import ../../src/sight { Happening, Piece }
 // The reader is Ann, on space 2. Bo is on 6, and Cy is home.
 fn told(happening: Happening, chest: Int = 5) -> Text {
   names: [Str] = ["Ann", "Bo", "Cy"]
-  party = names.map(name => {
-    Companion { id: name, name, cloak: :red, is_me: name == "Ann", is_bot: false, is_packed: true }
-  })
-
   pieces = [2, 6, 7].map(space => Piece { space, coins: none })
-  describe(Frame { round: 1, happening, chest, pieces }, party, 7)
+  phrases = describe(Frame { round: 1, happening, chest, pieces }, 0, 7)
+  phrases
+    .map(phrase => match phrase {
+      :words(words) => words
+      :name(seat) => Text(names[seat])
+    })
+    .join("")
 }
 
 test "a move is told from the reader's side" {
