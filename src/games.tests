@@ -420,3 +420,10 @@ test "whatever a rival is called, the story marks each mention of them with thei
     expect ann.count(css(".journal span .cloak-red")) == 0
   })
 }
+
+test "a name can't turn the words after it backward" {
+  play(() => {
+    host = joined_as("ann", "\u{202e}Ann")
+    expect joined("Bo").open_tab("/races/{open_race(host)}").texts(css("h1")) == ["Ann's race"]
+  })
+}
