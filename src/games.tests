@@ -6,6 +6,8 @@ import ./account { UserName, join_by_form, joined, joined_as }
 import ./lobby { open_race }
 import ./main { play }
 import ./turns { Party, gather, gather_again, seated, set_off, sight_of, started }
+import ./talk
+import ./home
 
 with scenarios, test_tabs
 
@@ -425,5 +427,26 @@ test "a name can't turn the words after it backward" {
   play(() => {
     host = joined_as("ann", "\u{202e}Ann")
     expect joined("Bo").open_tab("/races/{open_race(host)}").texts(css("h1")) == ["Ann's race"]
+  })
+}
+
+test "no screen is sent a name's direction controls, and the rest of the name is kept" {
+  control = Char(each(0x202a, 0x202b, 0x202c, 0x202d, 0x202e, 0x2066, 0x2067, 0x2068, 0x2069))
+  name = "Zoë דן 👩\u{200d}🚀"
+  play(() => {
+    players = [joined_as("zoe", UserName("{control}{name}{control}")), joined("Bo")]
+    party = started(gather_again(players, [5, 9]), players)
+    (code, zoe, bo) = (party.code, players[0], players[1])
+    zoe.send(Server.talk.say(code, "Hello"))
+    party.walk_home()
+    for player in players {
+      _ = player.send(Server.rematch.enter(code, Terms { road_length: 7, pace: :steady }))
+    }
+
+    (screen, past) = (bo.send(Server.games.one(code)), bo.send(Server.home.record()).latest[0])
+    expect screen.host == name and screen.rematch_host == name and party.names.has(name)
+    expect past.host == name and past.winners == name
+    expect bo.send(Server.talk.heard(code))[0].speaker == name
+    expect bo.send(Server.home.open_races())[0].host == name
   })
 }
