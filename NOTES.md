@@ -52,4 +52,4 @@
 - A race keeps its latest 100 remarks.
 - My record counts every race that I've finished, with or without bots, and lists the latest 50.
 - Any player of a finished race can host its rematch, which has as many bots. The others choose whether to join. While one is gathering, asking for another joins it instead.
-- A name has up to 24 characters, and two people may have the same one. The story marks each name with the color of its cloak.
+- A name has up to 24 characters, and two people may have the same one. The story marks each name with the color of its cloak. Characters that override the direction of text aren't shown.
