@@ -450,3 +450,30 @@ test "no screen is sent a name's direction controls, and the rest of the name is
     expect bo.send(Server.home.open_races())[0].host == name
   })
 }
+
+// Only a real browser lays the page out, so this needs `stet test src/games.tests --browser`.
+test "the longest names fit on a phone, from the lobby to the rematch" {
+  test_tabs.browser_only()
+  set_time_limit(2m)
+  name = UserName(each("Maximiliana Featherstone", "W".repeat(24)))
+  play(() => {
+    players = [joined_as("ann", name), joined("Bo")]
+    code = gather_again(players, [9, 5])
+    bo = players[1].open_tab("/races/{code}")
+    bo.resize(360, 740)
+    expect_to_fit(bo)
+    party = started(code, players)
+    for _ in 0..8 {
+      expect_to_fit(bo)
+      party.play([:walk])
+    }
+
+    _ = players[0].send(Server.rematch.enter(code, Terms { road_length: 7, pace: :steady }))
+    expect_to_fit(bo)
+  })
+}
+
+fn expect_to_fit(tab: BrowserTab) {
+  wait(3s)
+  expect not tab.overflows_horizontally(css("html, .card, .journal, .party small"))
+}
