@@ -21,10 +21,13 @@
 .brand { --figure-size: 1.9rem; font-family: var(--font-heading) }
 .wide-dialog { width: 42rem }
 h2 { font-family: var(--font-heading) }
-.large { width: 100%; min-height: 2.75rem; font-size: 1rem }
+.large { width: 100%; min-height: 2.75rem; font-size: 1rem; white-space: normal }
 .card.stack { --gap: .75rem }
 .party > li { align-items: center; flex-wrap: nowrap; gap: .6rem }
-h1, .party li > div { overflow-wrap: anywhere }
+.party small { white-space: normal }
+
+/* A name can be one long word. */
+h1, h2, p, .large, .party li > div { overflow-wrap: anywhere }
 
 .with-aside { display: grid; grid-template-columns: minmax(0, 1fr); gap: 1rem; align-items: start }
 
