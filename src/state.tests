@@ -105,6 +105,13 @@ test "nobody chooses another's loot" {
   expect packing == unless(user_id == "bo" and owner == "bo", "nobody chooses another's loot")
 }
 
+test "loot stays packed for as long as its owner is waiting to start" {
+  user_id = each("ann", "cy", "")
+  expect broken_rule(gathering(), user_id, db => db.loot.remove(("A", "bo")))
+    == "loot stays packed for as long as its owner is waiting to start"
+  expect broken_rule(racing(), user_id, db => db.loot.remove(("A", "bo"))) is none
+}
+
 fn race_after(moves: [Move]) -> Race {
   var race = Race(7, [5, 6])
   for move in moves {
@@ -246,4 +253,22 @@ test "only a race's players talk in it, and only as themselves" {
   remark = Remark { speaker_id, text: "Hello" }
   speaking = broken_rule(gathering(), user_id, db => db.remarks.put(("A", "1"), remark))
   expect speaking == unless(user_id == "bo" and speaker_id == "bo", rule)
+}
+
+test "a remark is never changed, and only goes with its race or when the talk is full" {
+  rule = "a remark is never changed, and only goes with its race or when the talk is full"
+  (count, reply) = (each(1, 99, 100), Remark { speaker_id: "bo", text: "Liar" })
+  var before = gathering()
+  for id in 0..count {
+    before.remarks.put(("A", "{id}"), Remark { speaker_id: "ann", text: "Hi" })
+  }
+
+  expect broken_rule(before, "bo", db => db.remarks.put(("A", "0"), reply)) == rule
+  expect broken_rule(before, "bo", db => db.remarks.remove(("A", "0"))) == rule
+  making_room = broken_rule(before, "bo", db => {
+    db.remarks.remove(("A", "0"))
+    db.remarks.put(("A", "new"), reply)
+  })
+
+  expect making_room == unless(count == 100, rule)
 }
