@@ -14,11 +14,11 @@
 - Anyone who is signed in can open a race, and is its host. Only the host can add bots, remove someone, call the race off or start it.
 - Anyone who has a race's code can see who is going and on what road, and can join until it starts. They see nothing else of it unless they join.
 - Nobody is put in a race by someone else, and nobody has two seats in one.
-- Only a race's players can read its talk or add to it, and only in their own name.
+- Only a race's players can read its talk or add to it, and only in their own name. A remark is never changed, and only goes when the talk is full or the race is called off.
 - Staff and admins look after accounts. They see no more of a race than anyone else, and nor does its host.
 
 ### Secrets
-- Only I choose my loot.
+- Only I choose my loot, and it stays packed for as long as I'm waiting to start.
 - Until the race is over, I see no pack's total but my own, even after its owner is home.
 - Until then, only the giver and the receiver are told who got a planted coin, and only the victim is told how much the chest ate.
 - Until then, nobody is told more about whom the chest is following than they could work out from where it goes and whom it bites.

@@ -17,6 +17,7 @@ A built server starts with no settings, but nobody can join until it can send ma
 - **Turns** (src/race.stet) go round in order, skipping those who are home, until everyone is. A turn is accepted exactly when its move is fair, and the round goes up by one each time that the chest bounds. The history says truly who moved, who got a coin, and who was bitten and for how much.
 - **Saved races** (src/state.stet, src/rules.stet). These hold for every call and timer, including any that's added later.
   - None can choose another's loot, seat another person, change the road or the pace, change the party after the start, rewrite a race's history or speak in another's name. Only the host can start a race, add bots, remove others or call it off.
+  - None can unpack someone who is still waiting to start, or change a remark. A remark only goes with its race, or if 100 are left. That it's the oldest which goes is only tested.
   - A race starts with two to six travelers, on the road that it was opened with, and each person carries the loot that they packed.
   - After that, each change to the race is one fair move and the chest's bound if that ends the round. The move is the caller's own, or else the timer's once the turn is due. For a person, the timer only walks.
   - A person's turn is due one turn's time after it begins, and a bot's within four seconds. A waiting turn's deadline never moves. That each pace lasts as long as its label says is only tested.

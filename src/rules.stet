@@ -39,6 +39,15 @@ pub fn only_host_unseats(before: Game?, after: Game?, user_id: Str) -> Bool {
   was.seats.all(seat => seat.user_id == user_id or now.seats.has(seat))
 }
 
+// Loot is put away when its race starts or is called off, or when its packer gives up their seat.
+pub fn may_unpack(before: Game?, after: Game?, packer_id: Str) -> Bool {
+  now = after else return true
+  now.stage is not :gathering
+    or (before is some(was) and seats_of(now, packer_id) < seats_of(was, packer_id))
+}
+
+fn seats_of(game: Game, user_id: Str) -> Int { game.seats.count(seat => seat.user_id == user_id) }
+
 pub fn keeps_party(before: Game?, after: Game?) -> Bool {
   was = before else return true
   was.stage is :gathering

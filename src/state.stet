@@ -19,6 +19,8 @@ pub type RemarkText = Text
 
 pub data Remark { speaker_id: Text, text: RemarkText }
 
+pub const max_remarks = 100  // for each race
+
 // The bots' choices come from the seed, so it's as secret as their loot.
 pub data SavedRace { race: Race, seed: Int }
 
@@ -129,6 +131,14 @@ pub State is saved_state.Stored {
     kept_own_loot = tx.keeps_rule("nobody chooses another's loot", own_loot)
     proved require kept_own_loot
 
+    loot_stays = loot.all_changes(before.loot, (key, _, packed) => {
+      packed is not none or rules.may_unpack(before.games.get(key.0), games.get(key.0), key.1)
+    })
+
+    kept_loot_stays =
+      tx.keeps_rule("loot stays packed for as long as its owner is waiting to start", loot_stays)
+    proved require kept_loot_stays
+
     party_is_fixed = games.all_changes(before.games, (_, was, now) => rules.keeps_party(was, now))
     kept_party_is_fixed =
       tx.keeps_rule("nobody joins or leaves a race that has started", party_is_fixed)
@@ -206,5 +216,16 @@ pub State is saved_state.Stored {
     kept_own_words =
       tx.keeps_rule("only a race's players talk in it, and only as themselves", own_words)
     proved require kept_own_words
+
+    words_stay = remarks.all_changes(before.remarks, (key, was, now) => {
+      was is none
+        or (now is none and (not games.has(key.0) or remarks.count_under(key.0) >= max_remarks))
+    })
+
+    kept_words_stay = tx.keeps_rule(
+      "a remark is never changed, and only goes with its race or when the talk is full",
+      words_stay,
+    )
+    proved require kept_words_stay
   }
 }

@@ -3,14 +3,12 @@ import server/backend { Tx, User }
 import ../share/rulebook { Cloak }
 import ./access
 import ./account
-import ./state { Remark, State }
+import ./state { Remark, State, max_remarks }
 
 pub type RemarkText = state.RemarkText
 
 // `cloak` is none if the speaker has left.
 pub data Said { key id: Text, speaker: Text, cloak: Cloak?, text: Text }
-
-const max_remarks = 100
 
 // Gives the oldest first.
 export query heard(user: User, db: State, code: Text) -> List<Said> {
@@ -30,9 +28,9 @@ export query heard(user: User, db: State, code: Text) -> List<Said> {
 
 export mutation say(edit db: State, edit tx: Tx, code: Text, text: RemarkText) {
   _ = access.joined_game(db, tx.user_id, code)
-  if db.remarks.count_under(code) >= max_remarks {
-    _ = db.remarks.remove_range(:under(code), limit: 1)
-  }
-
   db.remarks.insert((code, tx.new_id()), Remark { speaker_id: tx.user_id, text })
+  if db.remarks.count_under(code) > max_remarks {
+    oldest = db.remarks.keys_in(:under(code))[0]
+    db.remarks.remove(oldest)
+  }
 }
