@@ -1,6 +1,7 @@
 // Who may see and do what. Queries and mutations get their rows from these functions, and don't
 // test the user themselves.
 import calls
+import server/backend { User }
 import server/private_rows
 import ../share/rulebook { Loot }
 import ./game { Game }
@@ -55,15 +56,19 @@ pub fn game_to_move_in(db: State, user_id: Str, code: Str, round: Int) -> Game {
   game
 }
 
+// ## Secrets
+// These take a User and not an id, since only the sign-in can make one. So no caller can ask for
+// someone else's.
+
 // Gives none unless the race has started and the user is in it.
-pub fn sight(db: State, user_id: Str, code: Str) -> Sight? {
-  seat = try db.games.get(code)?.seat_of(user_id)
+pub fn sight(db: State, user: User, code: Str) -> Sight? {
+  seat = try db.games.get(code)?.seat_of(user.id)
   stored = try db.races.get(code)
   Sight(try stored.read(private_rows.read_as(code))?.race, seat)
 }
 
 // What the user has packed for a race that hasn't started.
-pub fn own_loot(db: State, user_id: Str, code: Str) -> Loot? {
-  stored = try db.loot.get((code, user_id))
-  stored.read(private_rows.read_as(user_id))
+pub fn own_loot(db: State, user: User, code: Str) -> Loot? {
+  stored = try db.loot.get((code, user.id))
+  stored.read(private_rows.read_as(user.id))
 }

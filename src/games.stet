@@ -57,8 +57,8 @@ spec fn is_own_scene(scene: Scene, db: State, user_id: Str, code: Str) -> Bool {
 export query clock(_user: User, now: Now) -> Moment { now }
 
 fn scene_of(db: State, user: User, code: Str, game: Game) -> Scene {
-  if access.sight(db, user.id, code) is some(seen) { return :road(seen) }
-  if game.has_player(user.id) { :lobby(access.own_loot(db, user.id, code)) } else { :invitation }
+  if access.sight(db, user, code) is some(seen) { return :road(seen) }
+  if game.has_player(user.id) { :lobby(access.own_loot(db, user, code)) } else { :invitation }
 }
 
 pub fn party_of(db: State, user: User, code: Str, game: Game) -> List<Companion> {
