@@ -64,7 +64,8 @@ pub fn game_to_move_in(db: State, user_id: Str, code: Str, round: Int) -> Game {
 pub fn sight(db: State, user: User, code: Str) -> Sight? {
   seat = try db.games.get(code)?.seat_of(user.id)
   stored = try db.races.get(code)
-  Sight(try stored.read(private_rows.read_as(code))?.race, seat)
+  saved = stored.read(private_rows.read_as(code)) else panic("a race's owner is its code")
+  Sight(saved.race, seat)
 }
 
 // What the user has packed for a race that hasn't started.

@@ -68,7 +68,8 @@ export query record(user: User, db: State) -> Record {
 
 fn past_race(db: State, user: User, code: Str, game: Game) -> PastRace? {
   :finished(hauls, finished_at) = game.stage else return none
-  haul = hauls[try game.seat_of(user.id)]
+  seat = game.seat_of(user.id) else panic("a player has a seat in each of their races")
+  haul = hauls[seat]
   PastRace {
     code,
     host: account.name_of(db, game.host_id),

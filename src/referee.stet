@@ -57,7 +57,7 @@ pub fn play_unattended(edit db: State, code: Str, take game: Game, now: Moment) 
   }
 
   SavedRace { race, seed } = load(db, code)
-  seat = race.turn else return
+  seat = race.turn else panic("a race that's over has no turn due")
   var rng = random.stream(seed, race.steps.size)
   move: Move = if game.is_bot(seat) { bot.choose_move(Sight(race, seat), edit rng) } else { :walk }
   play(edit db, code, game, move, now) catch _ { panic("bots only make fair moves") }

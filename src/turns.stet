@@ -54,7 +54,7 @@ table explanation(mistake: BadMove) -> Str {
 
 // The server calls this when a turn is due, so that the bots move and nobody can hold up a race.
 pub fn play_overdue(edit db: State, edit tx: Tx, code: Str) {
-  game = db.games.get(code) else return
+  game = db.games.get(code) else panic("a race that's due is there")
   if game.stage is :racing(_, _, due) and tx.now >= due {
     referee.play_unattended(edit db, code, game, tx.now)
   }

@@ -10,7 +10,7 @@ import ./narration
 
 // `turn` is none while the board is catching up, unless it's the player's own.
 pub view TurnCard(game: GameView, sight: Sight, mine: Piece, turn: Int?) {
-  live coins = mine.coins else 0
+  live coins = mine.coins else panic("a player sees their own pack")
 
   <div class="card stack turn" class.mine={turn == sight.seat} tabindex="-1">
     <div class="row">
