@@ -23,7 +23,7 @@ A built server starts with no settings, but nobody can join until it can send ma
   - A person's turn is due one turn's time after it begins, and a bot's within four seconds. A waiting turn's deadline never moves. That each pace lasts as long as its label says is only tested.
   - The recorded turn and hauls are the race's own.
 - **Requests** (src/lobby.stet, src/turns.stet, src/progress.stet). Packing, starting and moving are accepted exactly when they're allowed. The loot or the move that's saved is the one that was asked for, and a new race is saved with the terms that it was given. When the timer finds a turn overdue, it plays it. That the timer runs on time is only tested.
-- **What each person sees** (src/games.stet, src/talk.stet, src/honesty.stet). A race's players, and nobody else, can read its talk or open it once it has started. Each is sent their own seat's view, and a bot gets that of its seat. A view truly shows every step, the viewer's own pack, and the plants that they could make with a coin in it. Once the race is over, it shows every pack. Until then, the suspects after a bound include the one that the chest is following. Who else is a suspect is only tested.
+- **What each person sees** (src/games.stet, src/talk.stet, src/honesty.stet). A race's players, and nobody else, can read its talk or open it once it has started. Each is sent their own seat's view, and a bot gets that of its seat. A view truly shows every step, the viewer's own pack, and the plants that they could make with a coin in it. Once the race is over, it shows every pack. Until then, the suspects after a bound are just those on the road whom the chest was heading for and hasn't come to, and they include the one that it's following. Afterward, it names that one alone.
 - **Secrets** (src/secrecy.stet, src/privacy.stet). What the server sends someone for a race, its talk, their list of races or their record is the same whatever the others packed or carry, whichever other player they planted on, however much the chest took from them and whatever the bots' seed is. That holds until the race is over, as long as the pieces moved alike and the same people were bitten. It covers refusals, including that of a move, and hosts and admins too. It's only tested that no other reply tells a secret, and that no write copies one to where others can see it. Nothing checks how long a reply takes. The compiler limits which functions can open the saved loot and races, and the two that return what they find can only be asked on behalf of the person who is signed in.
 - **Winning** (share/rulebook.stet). A haul wins exactly when it has a coin and none is larger. Naming the winners on the screen is only tested.
 

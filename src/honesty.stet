@@ -29,8 +29,20 @@ spec fn shows_event(happening: Happening, step: Step, seat: Int, is_over: Bool) 
     :bounded(_, some(bite)) => {
       happening == :bit(bite.seat, told(bite.coins, is_over or seat == bite.seat))
     }
-    :bounded(from, none) => happening is :bounded(shown_from, _) and shown_from == from
+    :bounded(from, none) => {
+      happening is :bounded(shown_from, suspects) and shown_from == from and every other: Int {
+        suspects.has(other) == fits_clue(step.road, from, other, is_over)
+      }
+    }
   }
+}
+
+// During the race, that's anyone on the road whom the chest was heading for and hasn't come to.
+spec fn fits_clue(road: Road, from: Int, seat: Int, is_over: Bool) -> Bool {
+  if is_over { return road.quarry() == seat }
+  if not road.is_on_road(seat) { return false }
+  space = road.travelers[seat].space
+  from < road.chest < space or space < road.chest <= from
 }
 
 spec fn told(fact: Int, is_entitled: Bool) -> Int? {
