@@ -25,15 +25,16 @@ A built server starts with no settings, but nobody can join until it can send ma
 - **Requests** (src/lobby.stet, src/turns.stet, src/progress.stet). Packing, starting and moving are accepted exactly when they're allowed. The loot or the move that's saved is the one that was asked for, and a new race is saved with the terms that it was given. When the timer finds a turn overdue, it plays it. That the timer runs on time is only tested.
 - **What each person sees** (src/games.stet, src/talk.stet, src/honesty.stet). A race's players, and nobody else, can read its talk or open it once it has started. Each is sent their own seat's view, and a bot gets that of its seat. A view truly shows every step, the viewer's own pack, and the plants that they could make with a coin in it. Once the race is over, it shows every pack. Until then, the suspects after a bound are just those on the road whom the chest was heading for and hasn't come to, and they include the one that it's following. Afterward, it names that one alone.
 - **Secrets** (src/secrecy.stet, src/privacy.stet). What the server sends someone for a race, its talk, their list of races or their record is the same whatever the others packed or carry, whichever other player they planted on, however much the chest took from them and whatever the bots' seed is. That holds until the race is over, as long as the pieces moved alike and the same people were bitten. It covers refusals, including that of a move, and hosts and admins too. It's only tested that no other reply tells a secret, and that no write copies one to where others can see it. Nothing checks how long a reply takes. The compiler limits which functions can open the saved loot and races, and the two that return what they find can only be asked on behalf of the person who is signed in.
+- **Bots** (src/bot.stet) only choose moves that the rules allow.
 - **Winning** (share/rulebook.stet). A haul wins exactly when it has a coin and none is larger. Naming the winners on the screen is only tested.
 
-The proofs are about calls that return, so they don't rule out a panic, which fails one request and saves nothing. They trust Stet's store and sign-in. The saved rules are about changes, so rows that another build saved aren't checked again.
+The proofs are about calls that return, so they don't rule out a panic, which fails one request and saves nothing. One in the timer would hold up that race for as long as it kept happening. They trust Stet's store and sign-in. The saved rules are about changes, so rows that another build saved aren't checked again.
 
 ## What's checked at run time
 That only staff can set someone else's name is checked on every change, and isn't proved. The proved rules about saved races are checked then too. Before each move the referee checks that the turn on record is the race's own, and before each start that there's no such race yet. The proofs rest on those two checks, which panic if they fail. The limits on loot, roads, names and remarks are checked as a request is read.
 
 ## What's only tested
-Everything on the page, including the story's words and the table of results. Also which moves the bots choose, the draw for the turn order, that opening, joining and leaving a race work, rematches, records and accounts. The tests include lost replies, stale screens, people acting at once, strangers and crashes. src/access.tests plays scenes twice with a different loot, pack, plant or bite, and compares what every route then sends to the other players.
+Everything on the page, including the story's words and the table of results. Also how well the bots play, the draw for the turn order, that opening, joining and leaving a race work, rematches, records and accounts. The tests include lost replies, stale screens, people acting at once, strangers and crashes. src/access.tests plays scenes twice with a different loot, pack, plant or bite, and compares what every route then sends to the other players.
 
 Nothing stops one person from joining a race with two accounts.
 

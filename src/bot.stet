@@ -3,6 +3,7 @@
 import random { Rng }
 import ../share/rulebook { Cloak, Loot, Move, is_winning, max_loot, min_loot }
 import ./race { Race }
+import ./road { is_fair }
 import ./sight { Sight }
 
 const guesses_made = 60
@@ -26,6 +27,10 @@ pub fn choose_loot(edit rng: Rng) -> Loot {
 
 // Now and then a bot plants out of mischief, if it expects to lose nothing by it.
 pub fn choose_move(sight: Sight, edit rng: Rng) -> Move {
+  claim if result is :plant(mark) {
+    sight.within_reach.has(mark) and sight.frames.last()?.pieces.get(sight.seat)?.coins != 0
+  }
+
   if sight.frames.last() is some(now) and now.pieces[sight.seat].coins == 0 { return :walk }
   guesses = likely_races(sight, edit rng)
   var best = Move.walk, most_wins = guesses.count(guess => wins_after(guess, sight.seat, :walk))
@@ -100,4 +105,13 @@ fn wins_after(take race: Race, seat: Int, move: Move) -> Bool {
 
   hauls = race.road.travelers.map(traveler => traveler.coins)
   is_winning(hauls[seat], hauls)
+}
+
+// A refused move would hold up the race for good, since the bot would choose it again on each try.
+// This is a proof, and never runs.
+pub fn chosen_move_is_fair(race: Race, edit rng: Rng) -> Move {
+  claim if race.turn is some(mover) { is_fair(race.road, mover, result) }
+
+  seat = race.turn else return :walk
+  choose_move(Sight(race, seat), edit rng)
 }

@@ -7,6 +7,20 @@ test "bots only make fair moves" {
   }
 }
 
+// People plant far more than a bot expects, so few of its guesses fit, or none.
+test "a bot finishes any race, however the others play" {
+  var rng = random.new(each(0..20))
+  var race =
+    Race(7 + 2 * rng.below(10), List.filled_by(2 + rng.below(5), _ => Loot(3 + rng.below(10))))
+  while race.turn is some(seat) {
+    sight = Sight(race, seat)
+    mark = if race.road.travelers[seat].coins > 0 { rng.choice(sight.within_reach) } else { none }
+    wild_move = mark.map(it => Move.plant(it)) else :walk
+    move = if seat == 0 { choose_move(sight, edit rng) } else { wild_move }
+    expect not (race.take_turn(move) fails _)
+  }
+}
+
 test "a bot plants when the chest is about to bite, and its rival can't plant back" {
   var race = Race(7, [7, 7])
   for _ in 0..5 { race.take_turn(:walk) }
