@@ -174,7 +174,8 @@ test "a coin is planted once, even if the server crashes or its disk fails" {
 }
 
 test "a player whose time runs out walks, and the next gets their whole time" {
-  (pace, turn_time) = each((Pace.brisk, 30s), (Pace.steady, 2m), (Pace.leisurely, 24h))
+  (label, turn_time) = each(("30 seconds", 30s), ("2 minutes", 2m), ("1 day", 24h))
+  pace = Pace.all.first_where(it => it.label == label) else never
   play(() => {
     party = set_off([6, 6], pace: pace)
     wait(turn_time - 1s)
