@@ -6,6 +6,11 @@
 - **Where does the chest start?** It gains a space a round, so from a fixed place it would empty every pack on a long road and none on a short one. It starts just far enough back to catch half of the party, rounded down, if they all only walk.
 - **What if the richest are tied and on the same space too?** The chest follows the one who is later in the turn order.
 - **Who wins a tie?** Those who bring home the most share the win. If no coin gets home, nobody wins.
+- **Should a removal last?** Today it doesn't. Whoever has the code can join again, read the talk, and hold up the start by not packing, until the host calls the race off and opens another. The alternative is to bar them from that race.
+- **May one person play with two accounts?** Nothing stops it, and they then see two packs. The host could be asked to approve each player, but no check can rule it out.
+- **How long are finished races kept?** For good, in memory, at about 4 KB for the smallest. Someone's home screen reads all of theirs, which takes 10 ms for 3,000. The alternative is to keep totals and drop old replays.
+- **May two players in a race have the same name?** They may, and only their colors tell them apart, which doesn't help someone who uses a screen reader. The alternative is to number them.
+- **What if a rematch is full?** The players who are left out are told so, and can't host a second one until it starts, though they can open an ordinary race. The alternative is to hold their seats.
 
 ## Rules that must always hold
 
@@ -47,9 +52,9 @@
 - A race's tab says "Your turn!" in its title, even if it has been hidden since before the start. A browser may delay that by a minute, and a phone may stop it.
 - The board shows one move a second, and skips ahead if it's over four behind. My own turn is offered at once, even while the board is catching up.
 - A bot waits up to four seconds before it moves, so that people can follow what happens.
-- Someone whom the host has removed can join again with the code.
+- The host can't leave a race, but can call it off until it starts.
 - One person can host 20 unfinished races at a time.
-- A race keeps its latest 100 remarks.
+- A race keeps its latest 100 remarks. One that I'm typing as it starts leaves its field, and is quoted in a notice.
 - My record counts every race that I've finished, with or without bots, and lists the latest 50.
 - Any player of a finished race can host its rematch, which has as many bots. The others choose whether to join. While one is gathering, asking for another joins it instead.
 - A name has up to 24 characters, and two people may have the same one. The story marks each name with the color of its cloak. Characters that override the direction of text aren't shown.

@@ -36,7 +36,7 @@ That only staff can set someone else's name is checked on every change, and isn'
 ## What's only tested
 Everything on the page, including the story's words and the table of results. Also how well the bots play, the draw for the turn order, that opening, joining and leaving a race work, rematches, records and accounts. The tests include lost replies, stale screens, people acting at once, strangers and crashes. src/access.tests plays scenes twice with a different loot, pack, plant or bite, and compares what every route then sends to the other players.
 
-Nothing stops one person from joining a race with two accounts.
+That the page fits a phone is tested only by `stet test src/games.tests --browser`, which needs Chromium.
 
 ## Finding your way
 - share/rulebook.stet has the numbers. In src/, road, race and sight are the game itself, and know nothing of the server.
