@@ -33,3 +33,7 @@ test "a traveler's distance is given from home and from the chest" {
   expect whereabouts(5, 5, 7) == "2 to go · beside the chest"
   expect whereabouts(7, 5, 7) == "Safe at home"
 }
+
+test "a list has commas, and a conjunction before its last name" {
+  expect listed(["Ann"], "and") == "Ann" and listed(["Ann", "Bo", "Cy"], "and") == "Ann, Bo and Cy"
+}
