@@ -1,17 +1,5 @@
 # Notes
 
-## Open questions about the spec
-- **Are packs still secret once the race is over?** We assume not. When the last traveler is home, that race's players see what everyone brought, and can replay it with every pack open.
-- **Where does everyone start?** We read "along one road" as setting off together from the dungeon's gate. If they were spread out, whoever was in front could take the most loot and never be caught.
-- **Where does the chest start?** It gains a space a round, so from a fixed place it would empty every pack on a long road and none on a short one. It starts just far enough back to catch half of the party, rounded down, if they all only walk.
-- **What if the richest are tied and on the same space too?** The chest follows the one who is later in the turn order.
-- **Who wins a tie?** Those who bring home the most share the win. If no coin gets home, nobody wins.
-- **Should a removal last?** Today it doesn't. Whoever has the code can join again, read the talk, and hold up the start by not packing, until the host calls the race off and opens another. The alternative is to bar them from that race.
-- **May one person play with two accounts?** Nothing stops it, and they then see two packs. The host could be asked to approve each player, but no check can rule it out.
-- **How long are finished races kept?** For good, in memory, at about 4 KB for the smallest. Someone's home screen reads all of theirs, which takes 10 ms for 3,000. The alternative is to keep totals and drop old replays.
-- **May two players in a race have the same name?** They may, and only their colors tell them apart, which doesn't help someone who uses a screen reader. The alternative is to number them.
-- **What if a rematch is full?** The players who are left out are told so, and can't host a second one until it starts, though they can open an ordinary race. The alternative is to hold their seats.
-
 ## Rules that must always hold
 
 ### Who may see and do what
@@ -42,6 +30,10 @@
 - Whoever brings the most coins home wins.
 
 ## Other rules that a player would notice
+- When the last traveler is home, that race's players see what everyone brought, and can replay it with every pack open.
+- Everyone sets off together from the dungeon's gate. The chest starts just far enough back to catch half of the party, rounded down, if they all only walk.
+- If the richest are tied and on the same space too, the chest follows the one who is later in the turn order.
+- Equal best hauls share the win. If no coin gets home, nobody wins.
 - A race has 2 to 6 travelers, and a road of 7 to 25 spaces. The length is odd, so that everyone can plant once and still get home in the same round.
 - Loot is 3 to 12 coins, and can be changed until the race starts. It can't start until everyone has packed.
 - The turn order is drawn at random when the race starts.
@@ -57,4 +49,6 @@
 - A race keeps its latest 100 remarks. One that I'm typing as it starts leaves its field, and is quoted in a notice.
 - My record counts every race that I've finished, with or without bots, and lists the latest 50.
 - Any player of a finished race can host its rematch, which has as many bots. The others choose whether to join. While one is gathering, asking for another joins it instead.
+- A rematch's seats go to whoever comes first. Its host can remove someone to make room.
+- One person may use two accounts, and finished races are kept for good.
 - A name has up to 24 characters, and two people may have the same one. The story marks each name with the color of its cloak. Characters that override the direction of text aren't shown.
