@@ -1,10 +1,13 @@
 import tasks
-import server/scenarios { TestClient, anonymous, kill, start }
+import test_tabs { css }
+import server/scenarios { TestClient, anonymous, kill, start, wait }
 import ../share/rulebook { Pace, RoadLength }
 import ./account { joined }
 import ./games { GameView }
 import ./home
 import ./main { play }
+import ./talk
+import ./turns { gather }
 
 with scenarios
 
@@ -107,5 +110,78 @@ test "only the host removes people or calls the race off, and they can't just le
     expect ann.send(Server.lobby.leave(code)) fails e and e.message.contains("can't leave")
     ann.send(Server.lobby.call_off(code))
     expect view_of(bo, code) fails e and e.message.contains("called off")
+  })
+}
+
+// ## Removals
+
+pub const removed = "The host has removed you from this race."
+
+pub fn remove_by_name(host: TestClient, code: Str, name: Str) {
+  companion = view_of(host, code).party.first_where(it => it.name == name) else never
+  host.send(Server.lobby.remove(code, companion.id))
+}
+
+test "the host confirms a removal, which then lasts through a restart and the start"
+    with test_tabs {
+  play(() => {
+    (ann, bo, cy) = (joined("Ann"), joined("Bo"), joined("Cy"))
+    code = open_race(ann)
+    for guest in [copy bo, copy cy] { guest.send(Server.lobby.join(code)) }
+    for packer in [copy ann, copy cy] { packer.send(Server.lobby.pack(code, 5)) }
+    (ann_tab, bo_tab) = (ann.open_tab("/races/{code}"), bo.open_tab("/races/{code}"))
+    ann_tab.click("Remove Bo")
+    expect names_in(ann, code) == ["Ann", "Bo", "Cy"]
+    ann_tab.click("Keep them")
+    wait(2s)
+    expect names_in(bo, code) == ["Ann", "Bo", "Cy"]
+    ann_tab.click("Remove Bo")
+    ann_tab.click("Remove them")
+    wait(2s)
+    expect bo_tab.texts(css("h1")) == [removed]
+
+    kill()
+    start([])
+    expect_to_be_shut_out(bo, code)
+    ann.send(Server.turns.start(code))
+    expect names_in(ann, code).sorted() == ["Ann", "Cy"]
+    expect_to_be_shut_out(bo, code)
+
+    another = open_race(ann)
+    bo.send(Server.lobby.join(another))
+    expect names_in(bo, another) == ["Ann", "Bo"]
+  })
+}
+
+fn expect_to_be_shut_out(player: TestClient, code: Str) {
+  tab = player.open_tab("/races/{code}")
+  expect tab.texts(css("h1")) == [removed]
+  tab.click("Go to your races")
+  tab.type("Their code", code)
+  tab.click("Join the race")
+  expect tab.is_visible(removed) and tab.count(css(".race")) == 0
+  tab.close()
+
+  expect player.send(Server.lobby.pack(code, 5)) fails e and e.message == removed
+  expect player.send(Server.talk.heard(code)) fails e and e.message == removed
+  expect player.send(Server.talk.say(code, "Hi")) fails e and e.message == removed
+}
+
+test "someone who leaves by choice may come back, and a bot is removed with no question"
+    with test_tabs {
+  play(() => {
+    (code, players) = gather([5, 6])
+    (ann, bo) = (players[0].open_tab("/races/{code}"), players[1].open_tab("/races/{code}"))
+    bo.click("Leave the race")
+    bo.reload()
+    bo.click("Join the race")
+    expect view_of(players[1], code).scene == :lobby(none)
+
+    wait(2s)
+    ann.click("Add a bot")
+    ann.click("Remove Nettle")
+    expect names_in(players[0], code) == ["Ann", "Bo"]
+    ann.click("Add a bot")
+    expect names_in(players[0], code) == ["Ann", "Bo", "Nettle"]
   })
 }

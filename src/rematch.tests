@@ -2,8 +2,9 @@ import tasks
 import test_tabs { css }
 import server/scenarios { wait }
 import ./account { joined }
+import ./lobby { remove_by_name, removed, view_of }
 import ./main { play }
-import ./turns { gather, set_off }
+import ./turns { gather, set_off, started }
 
 with scenarios
 
@@ -34,7 +35,7 @@ test "players who all ask for a rematch at once end up in the same one" {
     simulate(only: [], () => {
       codes =
         tasks.map_index(3, i => party.players[i].send(Server.rematch.enter(party.code, short_road)))
-      expect Set.of(codes).size == 1 and lobby.view_of(party.players[0], codes[0]).party.size == 3
+      expect Set.of(codes).size == 1 and view_of(party.players[0], codes[0]).party.size == 3
     })
   })
 }
@@ -49,5 +50,26 @@ test "only a finished race's players get a rematch, and one that's called off ca
     expect joined("Cy").send(entering) fails e and e.kind is :forbidden
     player.send(Server.lobby.call_off(first))
     expect player.send(entering) != first
+  })
+}
+
+test "someone who is removed from a rematch can't get back in from the finished race"
+    with test_tabs {
+  play(() => {
+    (old_code, players) = gather([5, 6, 7])
+    started(old_code, players).walk_home()
+    [ann, bo, cy] = players else never
+    entering = Server.rematch.enter(old_code, short_road)
+    code = ann.send(entering)
+    _ = bo.send(entering)
+    remove_by_name(ann, code, "Bo")
+
+    tab = bo.open_tab("/races/{old_code}")
+    tab.click("Join Ann's rematch")
+    expect tab.is_visible(removed) and tab.address() == "/races/{old_code}"
+    tab.click("Replay")
+    expect tab.is_visible("Pause")
+    expect cy.send(entering) == code
+    expect view_of(ann, code).party.map(it => it.name) == ["Ann", "Cy"]
   })
 }
