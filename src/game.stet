@@ -17,6 +17,7 @@ pub data Game {
   opened_at: Moment,
   stage: Stage = :gathering,
   rematch_code: Text? = none,
+  barred_ids: List<Text> = [],  // the people whom the host has removed
 }
 
 pub fn Game.seat_of(self, user_id: Str) -> Int? {

@@ -39,6 +39,34 @@ pub fn only_host_unseats(before: Game?, after: Game?, user_id: Str) -> Bool {
   was.seats.all(seat => seat.user_id == user_id or now.seats.has(seat))
 }
 
+// Someone who gives up their own seat hasn't been removed.
+pub fn bars_the_removed(before: Game?, after: Game?, user_id: Str) -> Bool {
+  (some(was), some(now)) = (before, after) else return true
+  was.seats.all(seat => {
+    player_id = seat.user_id else return true
+    player_id == user_id or now.seats.has(seat) or now.barred_ids.has(player_id)
+  })
+}
+
+pub fn only_host_bars(before: Game?, after: Game?, user_id: Str) -> Bool {
+  now = after else return true
+  now.host_id == user_id or now.barred_ids == (before?.barred_ids else [])
+}
+
+pub fn keeps_bars(before: Game?, after: Game?) -> Bool {
+  (some(was), some(now)) = (before, after) else return true
+  was.barred_ids.all(id => now.barred_ids.has(id))
+}
+
+pub fn keeps_barred_out(before: Game?, after: Game?) -> Bool {
+  now = after else return true
+  not seats_the_barred(now) or (before is some(was) and seats_the_barred(was))
+}
+
+fn seats_the_barred(game: Game) -> Bool {
+  game.seats.any(seat => seat.user_id is some(id) and game.barred_ids.has(id))
+}
+
 // Loot is put away when its race starts or is called off, or when its packer gives up their seat.
 pub fn may_unpack(before: Game?, after: Game?, packer_id: Str) -> Bool {
   now = after else return true

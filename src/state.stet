@@ -124,6 +124,22 @@ pub State is saved_state.Stored {
       tx.keeps_rule("only the host removes someone else or calls a race off", seats_stay)
     proved require kept_seats_stay
 
+    removal_bars = games.all_changes(before.games, (_, was, now) => {
+      rules.bars_the_removed(was, now, tx.user_id) and rules.only_host_bars(was, now, tx.user_id)
+    })
+
+    kept_removal_bars =
+      tx.keeps_rule("whoever is removed is barred, and only the host bars anyone", removal_bars)
+    proved require kept_removal_bars
+
+    bars_last = games.all_changes(before.games, (_, was, now) => {
+      rules.keeps_bars(was, now) and rules.keeps_barred_out(was, now)
+    })
+
+    kept_bars_last =
+      tx.keeps_rule("whoever is barred from a race never has a seat in it again", bars_last)
+    proved require kept_bars_last
+
     own_loot = loot.all_changes(before.loot, (key, _, packed) => {
       packed is none or (packed?.owner == tx.user_id and key.1 == tx.user_id)
     })

@@ -93,10 +93,33 @@ test "nobody is put in a race by someone else, and only the host adds bots" {
 test "only the host removes someone else or calls a race off" {
   rule = "only the host removes someone else or calls a race off"
   user_id = each("ann", "bo", "cy")
-  removing_bo = editing_game(gathering(), user_id, game => game.seats.truncate(1))
+  removing_bo = editing_game(gathering(), user_id, game => {
+    game.seats.truncate(1)
+    if user_id == "ann" { game.barred_ids.push("bo") }
+  })
+
   expect removing_bo == unless(user_id != "cy", rule)
   calling_off = broken_rule(gathering(), user_id, db => db.games.remove("A"))
   expect calling_off == unless(user_id == "ann", rule)
+}
+
+test "whoever is removed is barred, and only the host bars anyone" {
+  rule = "whoever is removed is barred, and only the host bars anyone"
+  expect editing_game(gathering(), "ann", game => game.seats.truncate(1)) == rule
+  user_id = each("ann", "bo", "cy", "")
+  barring = editing_game(gathering(), user_id, game => game.barred_ids.push("cy"))
+  expect barring == unless(user_id == "ann", rule)
+}
+
+test "whoever is barred from a race never has a seat in it again" {
+  rule = "whoever is barred from a race never has a seat in it again"
+  var before = gathering()
+  edit_game(edit before, game => game.barred_ids.push("cy"))
+  user_id = each("cy", "di")
+  expect broken_rule(before, user_id, db => add_seat(edit db, user_id))
+    == unless(user_id == "di", rule)
+  expect editing_game(before, "ann", game => game.barred_ids.clear()) == rule
+  expect editing_game(before, "ann", game => game.barred_ids.push("bo")) == rule
 }
 
 test "nobody chooses another's loot" {
