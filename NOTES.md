@@ -5,7 +5,8 @@
 ### Who may see and do what
 - A visitor can read how to play, create an account, reset their password and sign in, and nothing else.
 - Anyone who is signed in can open a race, and is its host. Only the host can add bots, remove someone, call the race off or start it.
-- Anyone who has a race's code can see who is going and on what road, and can join until it starts. They see nothing else of it unless they join.
+- Anyone who has a race's code can see who is going and on what road, and can join until it starts, unless its host has removed them. They see nothing else of it unless they join.
+- Once the host has removed me from a race, I never have a seat in it again, and see nothing more of it. Only its host can bar me.
 - Nobody is put in a race by someone else, and nobody has two seats in one.
 - Only a race's players can read its talk or add to it, and only in their own name. A remark is never changed, and only goes when the talk is full or the race is called off.
 - Staff and admins look after accounts. They see no more of a race than anyone else, and nor does its host.
@@ -45,6 +46,8 @@
 - The board shows one move a second, and skips ahead if it's over four behind. My own turn is offered at once, even while the board is catching up.
 - A bot waits up to four seconds before it moves, so that people can follow what happens.
 - The host can't leave a race, but can call it off until it starts.
+- The host confirms before removing a person, though not a bot. That person is told "The host has removed you from this race." by its link, its code, or the button for it if it's a rematch. Their remarks stay, and other races are unaffected.
+- Whoever leaves by choice may come back, and has to pack again. If they leave while the host is still confirming, they haven't been removed.
 - One person can host 20 unfinished races at a time.
 - A race keeps its latest 100 remarks. One that I'm typing as it starts leaves its field, and is quoted in a notice.
 - My record counts every race that I've finished, with or without bots, and lists the latest 50.

@@ -13,14 +13,17 @@ pub fn games_of(db: State, user_id: Str) -> List<(Text, Game)> {
   db.games.all_with_key(it => it.player, user_id).to_list()
 }
 
-// Knowing a race's code is an invitation to it, which lasts until the race starts.
+// Knowing a race's code is an invitation to it, which lasts until the race starts or its host
+// removes the user.
 pub fn visible_game(db: State, user_id: Str, code: Str) -> Game {
   game = db.games.get(code)
     else fail calls.not_found("There's no race with that code. It may have been called off.")
-  if game.stage is not :gathering and not game.has_player(user_id) {
-    fail calls.forbidden("This race has set off without you.")
+  if game.has_player(user_id) { return game }
+  if game.barred_ids.has(user_id) {
+    fail calls.forbidden("The host has removed you from this race.")
   }
 
+  if game.stage is not :gathering { fail calls.forbidden("This race has set off without you.") }
   game
 }
 

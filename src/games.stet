@@ -32,7 +32,7 @@ pub data GameView {
 }
 
 export query one(user: User, db: State, code: Text) -> GameView {
-  claim succeeds == (db.is_gathering(code) or db.has_player(code, user.id))
+  claim succeeds == (db.is_invited(code, user.id) or db.has_player(code, user.id))
   claim if succeeds { is_own_scene(result.scene, db, user.id, code) }
 
   game = access.visible_game(db, user.id, code)

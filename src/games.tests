@@ -68,14 +68,16 @@ test "a guest's screen follows when they're removed, and when the race is called
     bo = joined("Bo").open_tab(ann.address())
     bo.click("Join the race")
     wait(2s)
+    cy = joined("Cy").open_tab(ann.address())
     ann.click("Remove Bo")
+    ann.click("Remove them")
     wait(2s)
-    expect bo.is_visible("You're invited")
+    expect bo.is_visible("The host has removed you from this race.")
     ann.click("Call off the race")
     ann.click("Call it off")
     wait(2s)
     expect ann.address() == "/" and ann.count(css(".race")) == 0
-    expect bo.has_text(css("h1"), "It may have been called off.")
+    expect cy.has_text(css("h1"), "It may have been called off.")
   })
 }
 
@@ -383,7 +385,8 @@ test "no button drops the focus, from the invitation to the replay" {
     ann = host.open_tab("/races/{open_race(host)}")
     bo = joined("Bo").open_tab(ann.address())
     press_and_keep_focus(bo, ["Join the race", "Leave the race", "Join the race"])
-    press_and_keep_focus(ann, ["Remove Bo"])
+    ann.press_in("Remove Bo", "enter")
+    press_and_keep_focus(ann, ["Remove them"])
     for _ in 0..5 { press_and_keep_focus(ann, ["Add a bot"]) }
     press_and_keep_focus(ann, ["Take 5 coins", "Start the race"])
     for button in ["Walk two spaces", "Walk two spaces", "Walk two spaces", "Walk home", "Replay"] {

@@ -82,10 +82,10 @@ export mutation leave(edit db: State, edit tx: Tx, code: Text) {
 }
 
 export mutation remove(edit db: State, edit tx: Tx, code: Text, seat_id: Text) {
-  game = access.hosted_lobby(db, tx.user_id, code)
-  if game.seats.find_where(it => it.id == seat_id) is some(seat) {
-    unseat(edit db, code, game, seat)
-  }
+  var game = access.hosted_lobby(db, tx.user_id, code)
+  seat = game.seats.find_where(it => it.id == seat_id) else return
+  if game.seats[seat].user_id is some(user_id) { game.barred_ids.push(user_id) }
+  unseat(edit db, code, game, seat)
 }
 
 fn unseat(edit db: State, code: Str, take game: Game, seat: Int) {

@@ -81,14 +81,14 @@ test "seven people rush for five seats, and exactly five get one" {
   })
 }
 
-test "someone who leaves or is removed takes their loot with them" {
+test "someone who leaves takes their loot with them" {
   play(() => {
     (ann, bo) = (joined("Ann"), joined("Bo"))
     code = open_race(ann)
     bo.send(Server.lobby.join(code))
     bo.send(Server.lobby.pack(code, 5))
     removal = Server.lobby.remove(code, view_of(ann, code).party[1].id)
-    if each(true, false) { bo.send(Server.lobby.leave(code)) } else { ann.send(removal) }
+    bo.send(Server.lobby.leave(code))
     expect names_in(ann, code) == ["Ann"]
 
     // A removal from a screen that's out of date doesn't hit whoever has the place now.
@@ -183,5 +183,23 @@ test "someone who leaves by choice may come back, and a bot is removed with no q
     expect names_in(players[0], code) == ["Ann", "Bo"]
     ann.click("Add a bot")
     expect names_in(players[0], code) == ["Ann", "Bo", "Nettle"]
+  })
+}
+
+test "a player who keeps joining as they're removed ends up with no seat" {
+  play(() => {
+    (code, players) = gather([5, 6])
+    removal = Server.lobby.remove(code, view_of(players[0], code).party[1].id)
+    simulate(only: [], () => {
+      _ = tasks.map_index(3, i => {
+        if i == 1 {
+          players[0].post_call(removal)
+        } else {
+          players[1].post_call(Server.lobby.join(code))
+        }
+      })
+
+      expect names_in(players[0], code) == ["Ann"]
+    })
   })
 }

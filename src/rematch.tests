@@ -40,6 +40,19 @@ test "players who all ask for a rematch at once end up in the same one" {
   })
 }
 
+test "a full rematch's host can remove someone to make room" {
+  play(() => {
+    (old_code, players) = gather([5, 6])
+    started(old_code, players).walk_home()
+    entering = Server.rematch.enter(old_code, short_road)
+    code = players[0].send(entering)
+    for name in ["Cy", "Di", "Ed", "Flo", "Gus"] { joined(name).send(Server.lobby.join(code)) }
+    expect players[1].send(entering) fails e and e.message == "This race is full."
+    remove_by_name(players[0], code, "Gus")
+    expect players[1].send(entering) == code
+  })
+}
+
 test "only a finished race's players get a rematch, and one that's called off can be replaced" {
   play(() => {
     party = set_off([5, 6])

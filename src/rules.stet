@@ -58,9 +58,11 @@ pub fn keeps_bars(before: Game?, after: Game?) -> Bool {
   was.barred_ids.all(id => now.barred_ids.has(id))
 }
 
+// A proof starts from any row at all, so this excuses those that no change could have saved.
 pub fn keeps_barred_out(before: Game?, after: Game?) -> Bool {
   now = after else return true
-  not seats_the_barred(now) or (before is some(was) and seats_the_barred(was))
+  not seats_the_barred(now)
+    or (before is some(was) and (seats_the_barred(was) or not is_fair_party(was.seats)))
 }
 
 fn seats_the_barred(game: Game) -> Bool {

@@ -67,6 +67,10 @@ pub spec fn State.has_player(self, code: Str, user_id: Str) -> Bool {
 
 pub spec fn State.is_gathering(self, code: Str) -> Bool { @games.row(code)?.stage == :gathering }
 
+pub spec fn State.is_invited(self, code: Str, user_id: Str) -> Bool {
+  @games.row(code) is some(game) and game.stage is :gathering and not game.barred_ids.has(user_id)
+}
+
 pub const database = saved_state.Database<State>.new()
 
 // Users sign in with an email address that they've shown is theirs. Their session is in a cookie.

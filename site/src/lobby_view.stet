@@ -60,6 +60,18 @@ view Party(game: GameView) {
 }
 
 view PartyRow(game: GameView, companion: Companion) {
+  fn remove() {
+    (code, seat_id) = (game.code, companion.id)
+    is_sure = companion.is_bot or await dialog.confirm(
+      "Remove {companion.name} from this race?",
+      detail: "They won't be able to join it again.",
+      accept: "Remove them",
+      decline: "Keep them",
+      is_destructive: true,
+    )
+    if is_sure { await Server.lobby.remove(code, seat_id) }
+  }
+
   <li>
     <TravelerIcon cloak={companion.cloak}/>
     <div>{narration.label(companion)}</div>
@@ -72,7 +84,7 @@ view PartyRow(game: GameView, companion: Companion) {
       <button
         class="ghost icon small"
         aria-label="Remove {companion.name}"
-        on.click={await Server.lobby.remove(game.code, companion.id)}
+        on.click={await remove()}
       >
         <Icon name={icons.x}/>
       </button>
