@@ -23,6 +23,21 @@ test "what's said in the lobby is heard at once, and is still there on the road"
   })
 }
 
+test "a remark that's being typed as the race starts stays in its field" with test_tabs {
+  play(() => {
+    (code, players) = gather([5, 12])
+    bo = players[1].open_tab("/races/{code}")
+    bo.type("Your remark", "I only took thr")
+    players[0].send(Server.turns.start(code))
+    wait(1s)
+    expect bo.is_visible("Round 1")
+    for key in ["e", "e", "enter"] { bo.press(key) }
+    wait(5s)
+    expect bo.texts(css(".remarks p")) == ["Bo I only took three"]
+    expect bo.count(css("[role=alert]")) == 0
+  })
+}
+
 test "someone who isn't in the race can't listen or speak" {
   play(() => {
     (code, players) = gather([5, 6])
