@@ -1,8 +1,10 @@
-import test_tabs { css }
+import test_tabs { BrowserTab, css }
 import server/scenarios { wait }
+import ../share/rulebook { Terms }
 import ./account { joined }
 import ./lobby { open_race }
 import ./main { play }
+import ./rematch
 import ./turns { gather }
 
 with scenarios
@@ -36,6 +38,43 @@ test "a remark that's being typed as the race starts stays in its field" with te
     expect bo.texts(css(".remarks p")) == ["Bo I only took three"]
     expect bo.count(css("[role=alert]")) == 0
   })
+}
+
+test "nothing that the others do interrupts a remark, from the lobby to the rematch"
+    with test_tabs {
+  play(() => {
+    (code, players) = gather([5, 12], pace: :brisk)
+    (ann, cy, bo) = (players[0], joined("Cy"), players[1].open_tab("/races/{code}"))
+    bo.type("Your remark", "h")
+    var typed = "h"
+    for call in [
+      Server.lobby.add_bot(code),
+      Server.talk.say(code, "Hello"),
+      Server.lobby.pack(code, 6),
+    ] {
+      ann.send(call)
+      type_on(bo, edit typed)
+    }
+
+    for call in [Server.lobby.join(code), Server.lobby.leave(code)] {
+      cy.send(call)
+      type_on(bo, edit typed)
+    }
+
+    // The clock takes every turn.
+    ann.send(Server.turns.start(code))
+    while not bo.is_visible("Replay") { type_on(bo, edit typed) }
+    _ = ann.send(Server.rematch.enter(code, Terms { road_length: 7, pace: :brisk }))
+    type_on(bo, edit typed)
+  })
+}
+
+fn type_on(tab: BrowserTab, edit typed: Text) {
+  wait(10s)
+  expect tab.is_focused("Your remark") and tab.count(css("[role=alert]")) == 0
+  tab.press("m")
+  typed.add("m")
+  expect tab.value("Your remark") == typed
 }
 
 test "someone who isn't in the race can't listen or speak" {
