@@ -49,7 +49,7 @@
 - The host confirms before removing a person, though not a bot. That person is told "The host has removed you from this race." by its link, its code, or the button for it if it's a rematch. Their remarks stay, and other races are unaffected.
 - Whoever leaves by choice may come back, and has to pack again. If they leave while the host is still confirming, they haven't been removed.
 - One person can host 20 unfinished races at a time.
-- A race keeps its latest 100 remarks. One that I'm typing as it starts leaves its field, and is quoted in a notice.
+- A race keeps its latest 100 remarks. One that I'm typing as it starts stays in its field, which keeps the focus.
 - My record counts every race that I've finished, with or without bots, and lists the latest 50.
 - Any player of a finished race can host its rematch, which has as many bots. The others choose whether to join. While one is gathering, asking for another joins it instead.
 - A rematch's seats go to whoever comes first. Its host can remove someone to make room.

@@ -4,6 +4,7 @@ import ../../src/games
 import ./layout { PlayerLayout }
 import ./lobby_view { Invitation, Lobby }
 import ./race_view { RaceView }
+import ./talk_card { TalkCard }
 
 view GameScreen(code: Text) at "/races/{code}" in PlayerLayout {
   live game = await Server.games.one(code)
@@ -26,9 +27,15 @@ view GameScreen(code: Text) at "/races/{code}" in PlayerLayout {
       <p>"{@game.terms.road_length} spaces to home · {@game.terms.pace.label} a turn"</p>
     </hgroup>
   </header>
-  match @game.scene {
-    :invitation => <Invitation game={@game}/>
-    :lobby(my_loot) => <Lobby game={@game} my_loot={my_loot}/>
-    :road(sight) => <RaceView game={@game} sight={sight}/>
+  if @game.scene is :invitation {
+    <Invitation game={@game}/>
+  } else {
+    <div class="parts" class.on-road={@game.scene is :road(_)}>
+      if @game.scene is :lobby(my_loot) { <Lobby game={@game} my_loot={my_loot}/> }
+      if @game.scene is :road(sight) { <RaceView game={@game} sight={sight}/> }
+
+      // The lobby and the road share this, so that a remark that's being typed outlasts the start.
+      <div class="talk"><TalkCard code={code}/></div>
+    </div>
   }
 }

@@ -12,7 +12,6 @@ import ../../src/turns
 import ./figures { TravelerIcon }
 import ./loot_picker { LootPicker }
 import ./narration
-import ./talk_card { TalkCard }
 import ./welcome { Chase }
 
 pub view Invitation(game: GameView) {
@@ -37,18 +36,13 @@ pub view Invitation(game: GameView) {
 }
 
 pub view Lobby(game: GameView, my_loot: Loot?) {
-  <div class="with-aside">
-    <div class="stack">
-      <LootPicker game={game} packed={my_loot}/>
-      <InviteCard code={game.code}/>
-    </div>
-    <div class="stack">
-      <div class="card stack">
-        <Party game={game}/>
-        if game.am_host { <HostButtons game={game}/> } else { <GuestButtons game={game}/> }
-      </div>
-      <TalkCard code={game.code}/>
-    </div>
+  <div class="stack main">
+    <LootPicker game={game} packed={my_loot}/>
+    <InviteCard code={game.code}/>
+  </div>
+  <div class="card stack side">
+    <Party game={game}/>
+    if game.am_host { <HostButtons game={game}/> } else { <GuestButtons game={game}/> }
   </div>
 }
 

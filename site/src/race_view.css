@@ -1,10 +1,14 @@
+.main { grid-area: main }
+.side { grid-area: side }
+.story { grid-area: story; flex: 1 19rem; min-width: 0 }
 .stage { padding: 0; overflow: hidden }
-.pair { display: grid; grid-template-columns: repeat(auto-fit, minmax(min(19rem, 100%), 1fr)); gap: 1rem; align-items: start }
 .caption { display: grid; align-items: center; min-height: 3.75rem; padding: .25rem 1rem; font-weight: 600 }
 
 /* In one column, the player's buttons come straight after the board. */
 @media (width < 60rem) {
-  .with-aside > .stack { display: contents }
+  .main, .side { display: contents }
+  .main > *, .side > :global(*) { width: 100% }
   .verdict { order: -1 }
-  .story { order: 1 }
+  .accounts { order: 1 }
+  .story { order: 3 }
 }

@@ -7,7 +7,6 @@ import ./playback { ReplayControls, playback }
 import ./rematch_button { RematchButton }
 import ./results { Ledger, Outcome }
 import ./standings { standings_of }
-import ./talk_card { TalkCard }
 import ./turn_card { TurnCard }
 
 pub view RaceView(game: GameView, sight: Sight) {
@@ -25,39 +24,34 @@ pub view RaceView(game: GameView, sight: Sight) {
   }
 
   if @is_my_turn { <title>"Your turn! · {game.host}'s race"</title> }
-  <div class="with-aside">
-    <div class="stack">
-      <div class="card stage">
-        <Board frame={@frame} home={sight.home} party={game.party} turn={@turn}/>
-        <div class="caption" role="status">
-          <Entry frame={@frame} party={game.party} home={sight.home}/>
-        </div>
-        if @standings is not none { <ReplayControls player={@player}/> }
+  <div class="stack main">
+    <div class="card stage">
+      <Board frame={@frame} home={sight.home} party={game.party} turn={@turn}/>
+      <div class="caption" role="status">
+        <Entry frame={@frame} party={game.party} home={sight.home}/>
       </div>
-      if @standings is some(standings) {
-        <div class="story"><Ledger standings={standings} party={game.party}/></div>
-      }
-      <div class="story pair">
-        <TalkCard code={game.code}/>
-        <Journal frames={@story} party={game.party} home={sight.home}/>
-      </div>
+      if @standings is not none { <ReplayControls player={@player}/> }
     </div>
-    <div class="stack">
-      if @standings is some(standings) {
-        <div class="verdict">
-          <Outcome standings={standings} party={game.party}><RematchButton game={game}/></Outcome>
-        </div>
-      } else {
-        // A player's clock doesn't wait for the board to catch up, so nor does their turn.
-        known = if @is_my_turn { @player.last } else { @player.shown }
-        <TurnCard
-          game={game}
-          sight={sight}
-          mine={sight.frames[known].pieces[sight.seat]}
-          turn={if @is_my_turn { sight.turn } else { @turn }}
-        />
-      }
-      <Travelers frames={@story} party={game.party} home={sight.home} round={@round} turn={@turn}/>
-    </div>
+    if @standings is some(standings) {
+      <div class="accounts"><Ledger standings={standings} party={game.party}/></div>
+    }
   </div>
+  <div class="stack side">
+    if @standings is some(standings) {
+      <div class="verdict">
+        <Outcome standings={standings} party={game.party}><RematchButton game={game}/></Outcome>
+      </div>
+    } else {
+      // A player's clock doesn't wait for the board to catch up, so nor does their turn.
+      known = if @is_my_turn { @player.last } else { @player.shown }
+      <TurnCard
+        game={game}
+        sight={sight}
+        mine={sight.frames[known].pieces[sight.seat]}
+        turn={if @is_my_turn { sight.turn } else { @turn }}
+      />
+    }
+    <Travelers frames={@story} party={game.party} home={sight.home} round={@round} turn={@turn}/>
+  </div>
+  <div class="story"><Journal frames={@story} party={game.party} home={sight.home}/></div>
 }
