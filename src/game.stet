@@ -34,6 +34,10 @@ pub fn Game.has_player(self, user_id: Str) -> Bool {
 
 pub fn Game.is_bot(self, seat: Int) -> Bool { @seats[seat].user_id is none }
 
+pub fn Game.has_distinct_cloaks(self) -> Bool {
+  @seats.all(seat => @seats.count(other => other.cloak == seat.cloak) == 1)
+}
+
 // Gives none if the race is full.
 pub fn Game.spare_cloak(self) -> Cloak? {
   if @seats.size >= max_travelers { return none }

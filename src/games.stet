@@ -62,6 +62,10 @@ fn scene_of(db: State, user: User, code: Str, game: Game) -> Scene {
 }
 
 pub fn party_of(db: State, user: User, code: Str, game: Game) -> List<Companion> {
+  claim if game.has_distinct_cloaks() {
+    every i, one in result { every j, other in result { i == j or one.name != other.name } }
+  }
+
   game.seats.map(seat => Companion {
     id: seat.id,
     name: if seat.user_id is some(id) { account.name_of(db, id) } else { bot.name(seat.cloak) },

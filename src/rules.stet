@@ -23,6 +23,11 @@ fn is_fair_party(seats: [Seat]) -> Bool {
     )
 }
 
+pub fn keeps_cloaks_distinct(before: Game?, after: Game?) -> Bool {
+  now = after else return true
+  now.has_distinct_cloaks() or (before is some(was) and not was.has_distinct_cloaks())
+}
+
 // The host answers for the bots.
 pub fn only_seats_self(before: Game?, after: Game?, user_id: Str) -> Bool {
   now = after else return true

@@ -112,6 +112,11 @@ pub State is saved_state.Stored {
     kept_fair_party = tx.keeps_rule("a race has at most six seats, and nobody has two", fair_party)
     proved require kept_fair_party
 
+    own_cloak =
+      games.all_changes(before.games, (_, was, now) => rules.keeps_cloaks_distinct(was, now))
+    kept_own_cloak = tx.keeps_rule("no two travelers in a race wear the same color", own_cloak)
+    proved require kept_own_cloak
+
     willing = games.all_changes(before.games, (_, was, now) => {
       rules.only_seats_self(was, now, tx.user_id)
     })

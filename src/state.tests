@@ -1,10 +1,10 @@
 // These tests break each rule in `State.rules` on purpose. The mutations never do, so nothing else
 // would notice if a rule were weakened or removed.
-import ../share/rulebook { Move, Terms }
+import ../share/rulebook { Cloak, Move, Terms }
 import ./game { Seat }
 import ./race { Event, with_forged_step }
 
-fn seat_for(user_id: Str) -> Seat { Seat { id: user_id, user_id, cloak: :red } }
+fn seat_for(user_id: Str, cloak: Cloak = :red) -> Seat { Seat { id: user_id, user_id, cloak } }
 
 fn hosted_by(host_id: Str) -> Game {
   Game {
@@ -28,7 +28,7 @@ fn gathering() -> State {
 fn edit_game(edit db: State, change: fn(edit Game)) { _ = db.games.update("A", change) }
 
 fn add_seat(edit db: State, user_id: Str) {
-  edit_game(edit db, game => game.seats.push(seat_for(user_id)))
+  edit_game(edit db, game => game.seats.push(seat_for(user_id, game.spare_cloak() else :red)))
 }
 
 // The name of the first rule that the edit breaks, so that one rule can't stand in for another.
@@ -79,6 +79,12 @@ test "a race has at most six seats, and nobody has two" {
   var full = gathering()
   for user_id in ["cy", "di", "ed", "flo"] { add_seat(edit full, user_id) }
   expect broken_rule(full, "gus", db => add_seat(edit db, "gus")) == rule
+}
+
+test "no two travelers in a race wear the same color" {
+  cloak = each(Cloak.red, :blue, :green)
+  expect editing_game(gathering(), "cy", game => game.seats.push(seat_for("cy", cloak)))
+    == unless(cloak == :green, "no two travelers in a race wear the same color")
 }
 
 test "nobody is put in a race by someone else, and only the host adds bots" {
