@@ -20,6 +20,7 @@
 
 ### The race
 - The road and the time for a turn never change once a race is opened. Nobody joins or leaves once it has started.
+- No two travelers in a race wear the same color, or are shown under the same name.
 - I set off from the gate, on the host's road, with the loot that I last packed.
 - I get the whole of the host's time for each turn, and its deadline never moves.
 - Only I take my turn, unless my time has run out, and then I only walk. A turn is never taken twice, and what has happened is never rewritten.
@@ -55,3 +56,5 @@
 - A rematch's seats go to whoever comes first. Its host can remove someone to make room.
 - One person may use two accounts, and finished races are kept for good.
 - A name has up to 24 characters, and two people may have the same one. The story marks each name with the color of its cloak. Characters that override the direction of text aren't shown.
+- Within a race, a name that would read like another traveler's, bots included, or like "you", is followed by its cloak's color wherever that race shows it, as in "Sam (red)". Case, extra spaces and invisible characters are ignored in comparing. A name that reads like another's with its color, "(bot)" or "(you)" added gets a color too. Other names stay plain.
+- Someone who spoke and then left has no cloak, so in the talk such a name is followed by "(left)".

@@ -2,9 +2,8 @@
 import server/backend { Now, User }
 import ../share/rulebook { Cloak, Loot, Terms }
 import ./access
-import ./account
-import ./bot
-import ./game { Game }
+import ./game { Game, Seat }
+import ./naming
 import ./rematch
 import ./sight { Sight }
 import ./state { State }
@@ -38,13 +37,14 @@ export query one(user: User, db: State, code: Text) -> GameView {
   game = access.visible_game(db, user.id, code)
   GameView {
     code,
-    host: account.name_of(db, game.host_id),
+    host: naming.name_in(db, game, game.host_id),
     am_host: game.host_id == user.id,
     terms: game.terms,
     party: party_of(db, user, code, game),
     scene: scene_of(db, user, code, game),
     turn_due: if game.stage is :racing(_, _, due) { due } else { none },
-    rematch_host: rematch.waiting(db, game).map(((_, next)) => account.name_of(db, next.host_id)),
+    rematch_host: rematch.waiting(db, game)
+      .map(((_, next)) => naming.name_in(db, game, next.host_id)),
   }
 }
 
@@ -63,15 +63,22 @@ fn scene_of(db: State, user: User, code: Str, game: Game) -> Scene {
 
 pub fn party_of(db: State, user: User, code: Str, game: Game) -> List<Companion> {
   claim if game.has_distinct_cloaks() {
-    every i, one in result { every j, other in result { i == j or one.name != other.name } }
+    every i, one in result {
+      every j, other in result { i == j or one.name != other.name }
+    }
   }
 
-  game.seats.map(seat => Companion {
+  names = naming.traveler_names(db, game)
+  List.filled_by(names.size, i => companion_of(db, user, code, game.seats[i], names[i]))
+}
+
+fn companion_of(db: State, user: User, code: Str, seat: Seat, name: Str) -> Companion {
+  Companion {
     id: seat.id,
-    name: if seat.user_id is some(id) { account.name_of(db, id) } else { bot.name(seat.cloak) },
+    name,
     cloak: seat.cloak,
     is_me: seat.user_id == user.id,
     is_bot: seat.user_id is none,
     is_packed: seat.user_id.map(id => db.loot.has((code, id))) else true,
-  })
+  }
 }

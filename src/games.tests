@@ -406,8 +406,8 @@ test "a rival who is called \"you\" can't pass for the reader" {
     party = started(gather_again(players, [5, 9]), players)
     party.play(List.filled(6, :walk))
     ann = tab_for(party, party.seat_of("Ann"))
-    expect ann.texts(css(".caption")) == ["The chest caught you and emptied their pack!"]
-    expect ann.texts(css(".caption span .cloak-blue")) == ["you"]
+    expect ann.texts(css(".caption")) == ["The chest caught you (blue) and emptied their pack!"]
+    expect ann.texts(css(".caption span .cloak-blue")) == ["you (blue)"]
   })
 }
 
@@ -421,7 +421,8 @@ test "whatever a rival is called, the story marks each mention of them with thei
 
     // The rival is given a coin, moves four times, is chased once and is bitten once.
     ann = players[0].open_tab("/races/{party.code}")
-    expect ann.texts(css(".journal span .cloak-blue")) == List.filled(7, Text(name))
+    shown = if name == "Ann" or name == "You" { "{name} (blue)" } else { "{name}" }
+    expect ann.texts(css(".journal span .cloak-blue")) == List.filled(7, shown)
     expect ann.count(css(".journal span .cloak-red")) == 0
   })
 }

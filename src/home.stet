@@ -3,9 +3,9 @@ import fields
 import server/backend { User }
 import ../share/rulebook { Terms, is_winning }
 import ./access
-import ./account
 import ./game { Game }
 import ./games { Companion, party_of }
+import ./naming
 import ./state { State }
 
 // The most pressing comes first.
@@ -34,7 +34,7 @@ fn open_race(db: State, user: User, code: Str, game: Game) -> OpenRace {
     else => if party.any(it => it.is_me and not it.is_packed) { :needs_packing } else { :gathering }
   }
 
-  OpenRace { code, host: account.name_of(db, game.host_id), terms: game.terms, party, status }
+  OpenRace { code, host: naming.name_in(db, game, game.host_id), terms: game.terms, party, status }
 }
 
 pub data PastRace {
@@ -54,36 +54,43 @@ pub data Record { races: Int, wins: Int, coins: Int, latest: List<PastRace> }
 const max_listed = 50
 
 export query record(user: User, db: State) -> Record {
-  // privacy.stet can follow `db` through a `map`, but not through a `filter_map`.
-  races = access.games_of(db, user.id).map(((code, game)) => past_race(db, user, code, game))
-  var past = races.filter_map(race => race)
-  past.sort_by(race => -race.finished_at.ms())
+  var past = access.games_of(db, user.id).filter_map(((code, game)) => finish_of(user, code, game))
+  past.sort_by(finish => -finish.at.ms())
   Record {
     races: past.size,
-    wins: past.count(race => race.has_won),
-    coins: past.sum(race => race.haul),
-    latest: past[..min(past.size, max_listed)],
+    wins: past.count(finish => is_winning(finish.haul, finish.hauls)),
+    coins: past.sum(finish => finish.haul),
+    // Names take longer to work out, so that's only done for the races that are listed.
+    latest: past[..min(past.size, max_listed)].map(finish => past_race(db, finish)),
   }
 }
 
-fn past_race(db: State, user: User, code: Str, game: Game) -> PastRace? {
-  :finished(hauls, finished_at) = game.stage else return none
+// `haul` is the user's own.
+data Finish { code: Text, game: Game, at: Moment, hauls: List<Int>, haul: Int }
+
+fn finish_of(user: User, code: Str, game: Game) -> Finish? {
+  :finished(hauls, at) = game.stage else return none
   seat = game.seat_of(user.id) else panic("a player has a seat in each of their races")
-  haul = hauls[seat]
+  Finish { code, game, at, hauls, haul: hauls[seat] }
+}
+
+fn past_race(db: State, finish: Finish) -> PastRace {
+  Finish { code, game, at, hauls, haul } = finish
+  names = naming.traveler_names(db, game)
   PastRace {
     code,
-    host: account.name_of(db, game.host_id),
-    finished_at,
+    host: naming.name_among(db, game, names, game.host_id),
+    finished_at: at,
     haul,
     has_won: is_winning(haul, hauls),
-    winners: winners_among(party_of(db, user, code, game), hauls),
+    winners: winners_among(names, hauls),
   }
 }
 
-fn winners_among(party: [Companion], hauls: [Int]) -> Text {
+fn winners_among(names: [Text], hauls: [Int]) -> Text {
   var winners = List<Text>()
-  for seat, companion in party {
-    if is_winning(hauls[seat], hauls) { winners.push(companion.name) }
+  for seat, name in names {
+    if is_winning(hauls[seat], hauls) { winners.push(name) }
   }
 
   if winners.is_empty() { "The chest" } else { winners.join(", ") }

@@ -13,6 +13,8 @@ import server/http
 import server/private_rows
 import server/saved_state
 import ./access
+import ./account
+import ./naming
 import ./people
 import ./privacy
 import ./referee
@@ -27,6 +29,14 @@ claim never uses private_rows.read_as except [
   referee.play,
   referee.play_unattended,
   state.State.rules,
+]
+
+// A race only gets a name from naming.stet, which tells namesakes apart.
+claim never uses account.name_of except [
+  account.my_name,
+  naming.name_among,
+  naming.traveler_names,
+  people.list,
 ]
 
 fn main() {

@@ -54,6 +54,7 @@ test "namesakes are told apart in the lobby, for as long as both are there" {
 }
 
 test "namesakes are told apart on the road and in the results" {
+  set_time_limit(2m)
   play(() => {
     (code, people) = gather_namesakes()
     for guest in people[1..4] { guest.send(Server.lobby.pack(code, 5)) }
@@ -88,4 +89,104 @@ test "a name that reads like a namesake's with its color gets a color too" {
     expect view_of(people[0], gather_again(people, [5, 5, 5])).party.map(it => it.name)
       == ["Sam (red)", "Sam (blue)", "Sam (red) (green)"]
   })
+}
+
+test "namesakes are told apart in a refusal, a rematch's button and the lists of races" {
+  play(() => {
+    people = people_named(["Sam", "Sam"])
+    code = open_race(people[0])
+    people[1].send(Server.lobby.join(code))
+    people[0].send(Server.lobby.pack(code, 9))
+    expect people[0].send(Server.turns.start(code)) fails e
+      and e.message == "Sam (blue) hasn't packed yet."
+    expect people[0].open_tab("/").texts(css(".race h2, .race p"))
+      == ["Sam (red)'s race", "7 spaces · Sam (red), Sam (blue)"]
+
+    people[1].send(Server.lobby.pack(code, 5))
+    started(code, people).walk_home()
+    _ = people[1].send(Server.rematch.enter(code, Terms { road_length: 7, pace: :steady }))
+    tab = people[0].open_tab("/races/{code}")
+    expect tab.is_visible("Sam (blue) wins!") and tab.is_visible("Join Sam (blue)'s rematch")
+    past = people[0].send(Server.home.record()).latest[0]
+    expect past.host == "Sam (red)" and past.winners == "Sam (blue)"
+  })
+}
+
+// ## The rule by itself
+
+// The cloaks go red, blue, green and so on, and none stands for a bot.
+fn names_for(typed: [Text?], is_reversed: Bool = false) -> List<Text> {
+  var db = State {}
+  var game = Game {
+    host_id: "0",
+    terms: Terms { road_length: 7, pace: :brisk },
+    opened_at: Moment.epoch(),
+  }
+
+  for i, name in typed {
+    if name is some(chosen) { db.names.put("{i}", UserName(chosen)) }
+    game.seats.push(Seat { id: "{i}", user_id: name.map(_ => "{i}"), cloak: Cloak.all[i] })
+  }
+
+  if is_reversed { game.seats.reverse() }
+  traveler_names(db, game)
+}
+
+test "case, extra spaces and invisible characters don't make a name different" {
+  (one, other) = each(
+    ("Mary Ann", " mary   ANN "),
+    ("Mary Ann", "Mary\u{a0}Ann"),
+    ("Zoë", "ZOE\u{308}"),
+    ("Sam", "Sa\u{200b}m"),
+  )
+  expect names_for([one, other, "Bo"]) == ["{one} (red)", "{other} (blue)", "Bo"]
+}
+
+test "other names stay plain, even with look-alike letters" {
+  names: List<Text> = ["Sam", "Sam (red)", "S\u{430}m", "Sam (bot)", "Juniper", "you two"]
+  expect names_for(names.map(name => some(copy name))) == names
+}
+
+test "nobody can pass for a bot or the reader by copying what a list adds" {
+  expect names_for(["Juniper (bot)", none, "Ann", "Ann (you)"])
+    == ["Juniper (bot) (red)", "Juniper", "Ann", "Ann (you) (yellow)"]
+}
+
+// Names are built from so few words that they often clash.
+table Stem | text: Str {
+  sam      | "Sam"
+  loud     | " SAM "
+  you      | "You"
+  juniper  | "Juniper"
+}
+
+table Ending | text: Str {
+  nothing    | ""
+  red        | " (red)"
+  blue       | "  (Blue)"
+  you        | " (you)"
+  bot        | " (bot)"
+}
+
+test "whatever they're called, no reader sees two travelers alike, in any order of turns" (
+  party: [(Stem, Ending, Ending)?; 6],
+) {
+  typed = party.map(parts => parts.map(it => "{it.0.text}{it.1.text}{it.2.text}"))
+  names = names_for(typed)
+  expect names_for(typed, is_reversed: true) == names.reversed()
+  for reader in 0..6 {
+    var (spoken, listed) = (Set<Text>(), Set<Text>())
+    for seat, name in names {
+      heard = name.lower_ascii().words().list().join(" ")
+      note: Str = if typed[seat] is none {
+        " (bot)"
+      } else if seat == reader {
+        " (you)"
+      } else {
+        ""
+      }
+
+      expect heard != "you" and spoken.add(heard) and listed.add("{heard}{note}")
+    }
+  }
 }

@@ -8,6 +8,7 @@ import ../share/rulebook { Loot, Move }
 import ./game { Game }
 import ./games { GameView, party_of }
 import ./home { OpenRace, Record }
+import ./naming { traveler_names }
 import ./sight { races_match, secrets_stay_hidden }
 import ./state { SavedRace, State }
 import ./talk { Said }
@@ -85,12 +86,21 @@ pub fn race_stays_hidden(
 
   db.races.put(code, Private(code, one))
   before = outcome(() => reply_to(user, db, query))
+  spec earlier = db
   db.races.put(code, Private(code, other))
+  prove every game: Game { traveler_names(db, game) == traveler_names(earlier, game) }
+  prove every asked: Text {
+    every game: Game {
+      party_of(db, user, asked, game) == party_of(earlier, user, asked, game)
+    }
+  }
+
   if db.games.get(code)?.seat_of(user.id) is some(own_seat) {
     proof secrets_stay_hidden(one.race, other.race, own_seat)
   }
 
   after = outcome(() => reply_to(user, db, query))
+  prove if query is :race(_) { identical(before, after) }
   proof_only(identical(before, after))
 }
 

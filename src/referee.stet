@@ -4,9 +4,9 @@ import calls
 import random { Rng }
 import server/private_rows { Private }
 import ../share/rulebook { Loot, Move, min_travelers }
-import ./account
 import ./bot
 import ./game { Game, Seat, Stage }
+import ./naming
 import ./race { Race }
 import ./rules
 import ./sight { Sight }
@@ -18,21 +18,21 @@ pub fn set_off(edit db: State, code: Str, take game: Game, seed: Int, now: Momen
   if game.seats.size < min_travelers { fail calls.invalid("You need someone to race against.") }
   var rng = random.new(seed)
   rng.shuffle(edit game.seats)
-  race = Race(game.terms.road_length, loots_of(db, code, game.seats, edit rng))
+  race = Race(game.terms.road_length, loots_of(db, code, game, edit rng))
   _ = db.loot.remove_range(:under(code))
   save(edit db, code, game, SavedRace { race, seed }, now)
 }
 
-fn loots_of(db: State, code: Str, seats: [Seat], edit rng: Rng) -> List<Loot> {
-  claim if succeeds { rules.are_as_packed(db, code, seats, result) }
+fn loots_of(db: State, code: Str, game: Game, edit rng: Rng) -> List<Loot> {
+  claim if succeeds { rules.are_as_packed(db, code, game.seats, result) }
 
-  seats.map(seat => loot_of(db, code, seat, edit rng))
+  game.seats.map(seat => loot_of(db, code, game, seat, edit rng))
 }
 
-fn loot_of(db: State, code: Str, seat: Seat, edit rng: Rng) -> Loot {
+fn loot_of(db: State, code: Str, game: Game, seat: Seat, edit rng: Rng) -> Loot {
   user_id = seat.user_id else return bot.choose_loot(edit rng)
   packed = db.loot.get((code, user_id))
-    else fail calls.invalid("{account.name_of(db, user_id)} hasn't packed yet.")
+    else fail calls.invalid("{naming.name_in(db, game, user_id)} hasn't packed yet.")
   packed.read(private_rows.read_as(user_id)) else panic("loot is its packer's")
 }
 

@@ -2,7 +2,7 @@
 import server/backend { Tx, User }
 import ../share/rulebook { Cloak }
 import ./access
-import ./account
+import ./naming
 import ./state { Remark, State, max_remarks }
 
 pub type RemarkText = state.RemarkText
@@ -15,11 +15,12 @@ export query heard(user: User, db: State, code: Text) -> List<Said> {
   claim succeeds == db.has_player(code, user.id)
 
   (game, _) = access.joined_game(db, user.id, code)
+  names = naming.traveler_names(db, game)
   db.remarks.all().under(code).map(row => {
     Remark { speaker_id, text } = row.value()
     Said {
       id: row.key().1,
-      speaker: account.name_of(db, speaker_id),
+      speaker: naming.name_among(db, game, names, speaker_id),
       cloak: game.seat_of(speaker_id).map(seat => game.seats[seat].cloak),
       text,
     }

@@ -56,13 +56,14 @@ view Party(game: GameView) {
 view PartyRow(game: GameView, companion: Companion) {
   fn remove() {
     (code, seat_id) = (game.code, companion.id)
-    is_sure = companion.is_bot or await dialog.confirm(
-      "Remove {companion.name} from this race?",
-      detail: "They won't be able to join it again.",
-      accept: "Remove them",
-      decline: "Keep them",
-      is_destructive: true,
-    )
+    is_sure = companion.is_bot
+      or await dialog.confirm(
+        "Remove {companion.name} from this race?",
+        detail: "They won't be able to join it again.",
+        accept: "Remove them",
+        decline: "Keep them",
+        is_destructive: true,
+      )
     if is_sure { await Server.lobby.remove(code, seat_id) }
   }
 
