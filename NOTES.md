@@ -16,6 +16,7 @@
 - Until the race is over, I see no pack's total but my own, even after its owner is home.
 - Until then, only the giver and the receiver are told who got a planted coin, and only the victim is told how much the chest ate.
 - Until then, nobody is told more about whom the chest is following than they could work out from where it goes and whom it bites.
+- Until then, nothing that I'm sent, deadlines included, tells me more of another's pack than the moves and bites do.
 - A bot knows only what a person in its seat would.
 
 ### The race

@@ -50,10 +50,18 @@ pub fn play(edit db: State, code: Str, take game: Game, move: Move, now: Moment)
 // Takes the turn of a bot, or of a person whose time has run out.
 pub fn play_unattended(edit db: State, code: Str, take game: Game, now: Moment) {
   // A bot is shown what a person in its seat would be.
-  claim before bot.choose_move(shown, _) {
-    (old db).race(code) is some(waiting)
-      and waiting.turn is some(mover)
-      and shown == Sight(waiting, mover)
+  claim before bot.choose_move(shown, dice) {
+    (old db).saved_race(code) is some(waiting)
+      and waiting.race.turn is some(mover)
+      and shown == Sight(waiting.race, mover)
+      and dice == random.stream(waiting.seed, waiting.race.steps.size)
+  }
+
+  // Everyone sees the move, so nothing else may sway it.
+  claim before play(_, _, _, made, _) {
+    if (old db).race(code)?.turn is some(mover) and (old game).is_bot(mover) {
+      bot.choose_move.calls.size == 1 and last bot.choose_move returned chosen and chosen == made
+    }
   }
 
   SavedRace { race, seed } = load(db, code)
@@ -74,7 +82,7 @@ fn save(edit db: State, code: Str, take game: Game, take saved: SavedRace, now: 
   db.races.put(code, Private(code, saved))
 }
 
-fn stage_of(game: Game, race: Race, now: Moment) -> Stage {
+pub fn stage_of(game: Game, race: Race, now: Moment) -> Stage {
   seat = race.turn else return :finished(race.road.travelers.map(traveler => traveler.coins), now)
   turn_time = if game.is_bot(seat) { bot_pause(race) } else { game.terms.pace.turn_time }
   :racing(race.round, seat, now + turn_time)

@@ -57,9 +57,11 @@ pub type State {
 pub State is store.Tables
 
 // Claims read the tables through these. They never run, so they may look inside a private row.
-pub spec fn State.race(self, code: Str) -> Race? {
-  (try @races.row(code)).read(private_rows.read_as(code))?.race
+pub spec fn State.saved_race(self, code: Str) -> SavedRace? {
+  (try @races.row(code)).read(private_rows.read_as(code))
 }
+
+pub spec fn State.race(self, code: Str) -> Race? { @saved_race(code)?.race }
 
 pub spec fn State.has_player(self, code: Str, user_id: Str) -> Bool {
   @games.row(code) is some(game) and any seat in game.seats { seat.user_id == user_id }

@@ -1,4 +1,5 @@
 // Starting a race, and taking turns in it.
+part discretion
 part progress
 
 import calls
