@@ -224,6 +224,18 @@ test "the page offers a plant only on those in reach, and only with a coin to gi
   })
 }
 
+const lost_space =
+  "planting leaves you a space behind where walking would, which may help the chest catch you."
+
+test "a player who is told of a step to spare is warned of the space that it costs" {
+  play(() => {
+    tab = tab_for(set_off([6, 6], 25), 0)
+    expect tab.has_text(css(".turn"), "step to spare") and tab.has_text(css(".turn"), lost_space)
+    tab.click("How to play")
+    expect tab.has_text(css(".rules"), "step to spare") and tab.has_text(css(".rules"), lost_space)
+  })
+}
+
 test "a player who gets home first waits, and the other packs stay shut" {
   play(() => {
     party = set_off([6, 6])
