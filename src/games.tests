@@ -1,7 +1,7 @@
 // A race's screen, as several people use it.
 import test_tabs { BrowserTab, css, open_tab }
 import server/scenarios { wait }
-import ../share/rulebook { Move, RoadLength }
+import ../share/rulebook { Loot, Move, RoadLength }
 import ./account { UserName, join_by_form, joined, joined_as }
 import ./lobby { open_race }
 import ./main { play }
@@ -233,6 +233,25 @@ test "a player who is told of a step to spare is warned of the space that it cos
     expect tab.has_text(css(".turn"), "step to spare") and tab.has_text(css(".turn"), lost_space)
     tab.click("How to play")
     expect tab.has_text(css(".rules"), "step to spare") and tab.has_text(css(".rules"), lost_space)
+  })
+}
+
+// On the last space, a plant gets its giver home just as a walk does.
+test "the warning comes just when a spare step would cost a space, whatever is in the packs" {
+  (loots, opening) = (each([Loot(4), 12], [12, 4]), each(Move.walk, :plant(1)))
+  play(() => {
+    party = set_off(loots, 9)
+    party.play([opening, :walk])
+    while party.sight().turn == 0 {
+      (tab, frames) = (tab_for(party, 0), party.sight().frames)
+      to_go = 9 - frames[frames.size - 1].pieces[0].space
+      is_spare = tab.count(css(".marks button")) > 0 and to_go % 2 == 1 and to_go > 1
+      expect tab.screen().contains("to spare") == is_spare
+      expect tab.screen().contains(lost_space) == is_spare
+      tab.close()
+      party.play([:walk])
+      if party.sight().turn == 1 { party.play([:walk]) }
+    }
   })
 }
 
