@@ -41,6 +41,7 @@
 - Loot is 3 to 12 coins, and can be changed until the race starts. It can't start until everyone has packed.
 - The turn order is drawn at random when the race starts.
 - "Nearby" is within two spaces of where my one step lands, and still on the road. I may plant as I step home.
+- Wherever the page says that I have a step to spare, it warns that planting leaves me a space behind, whatever is in the packs. On the last space it says neither, since either move gets me home.
 - A walk that would pass home ends there.
 - The chest goes backward as readily as forward, and chases someone even when every pack on the road is empty.
 - The host allows 30 seconds, 2 minutes or a day for a turn. When that runs out, the traveler walks two spaces. After an outage, only the turn that was waiting is lost.

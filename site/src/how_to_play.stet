@@ -1,5 +1,6 @@
 // The rules, as a player needs them.
 import ../../share/rulebook { max_loot, min_loot }
+import ./narration { lost_space_warning }
 
 pub view HowToPlay() {
   <ol class="rules">
@@ -24,7 +25,7 @@ pub view HowToPlay() {
     <li>
       <h3>"Get home rich"</h3>
       <p>
-        "Your coins are safe once you're home, and the most coins win. If everyone just walks, the chest catches half of you, richest first. You have one step to spare, so your first plant won't make you late."
+        "Your coins are safe once you're home, and the most coins win. If everyone just walks, the chest catches half of you, richest first. You have one step to spare, so your first plant won't make you late. {lost_space_warning}"
       </p>
     </li>
   </ol>

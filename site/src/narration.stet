@@ -70,6 +70,10 @@ pub fn label(companion: Companion) -> Text {
   "{companion.name}{note}"
 }
 
+// This goes with any mention of a step to spare, which would otherwise make a plant sound free.
+pub const lost_space_warning =
+  "But planting leaves you a space behind where walking would, which may help the chest catch you."
+
 pub fn coins(count: Int) -> Text { count.with_noun("coin", "coins") }
 
 // Gives "Ann", "Ann or Bo", or "Ann, Bo or Cy".

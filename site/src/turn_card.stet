@@ -73,8 +73,11 @@ view Choices(game: GameView, sight: Sight, mine: Piece) {
       }
     </div>
     <small class="muted">
-      if (sight.home - mine.space) % walking_stride == planting_stride {
-        "You have a step to spare, so that won't make you late."
+      if mine.space + planting_stride == sight.home {
+        "Either way, you're home this turn."
+      } else if (sight.home - mine.space) % walking_stride == planting_stride {
+        <span>"You have a step to spare, so that won't make you late."</span>
+        " {narration.lost_space_warning}"
       } else {
         "That would get you home a round later."
       }
