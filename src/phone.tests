@@ -1,8 +1,10 @@
 // What a player can see on a phone. These measure the page, so they run in Chromium.
 import test_tabs { BoundingBox, BrowserTab, css }
 import server/scenarios { TestClient, wait }
+import ../share/rulebook { Loot, RoadLength }
+import ./account { UserName, joined_as }
 import ./main { play }
-import ./turns { set_off }
+import ./turns { gather, gather_again, set_off, sight_of, started }
 
 with scenarios, test_tabs
 
@@ -30,5 +32,72 @@ test "on the longest road, the first of six sees their whole turn without scroll
     expect tab.is_visible("Your turn")
     expect_turn_in_sight(tab, 6)
     expect is_in_sight(tab.bounding_box(css(".turn small", showing: "a space behind")))
+  })
+}
+
+// The smallest party has the longest dungeon, and namesakes have the longest buttons.
+test "on any road, a turn is in sight wherever the page was scrolled to" {
+  set_time_limit(2m)
+  (road_length, size) = (RoadLength(each(7, 25)), each(2, 6))
+  play(() => {
+    players = List.filled_by(size, i => joined_as("person{i}", UserName("W".repeat(24))))
+    code = gather_again(players, List.filled(size, Loot(12)), road_length)
+    tab = on_phone(players[0], code)
+    tab.scroll_by(css("h1"), 0.0, 5000.0)
+    party = started(code, players)
+    for seat in 0..size {
+      wait(2s)
+      is_mine = seat == sight_of(players[0], code).seat
+      for distance in [0.0, -5000.0, 500.0, 5000.0] {
+        tab.scroll_by(css(".turn h2"), 0.0, distance)
+        expect_turn_in_sight(tab, if is_mine { size } else { 0 })
+      }
+
+      expect not tab.overflows_horizontally(css("html, .turn, .marks button, .marks span"))
+      party.play([:walk])
+    }
+  })
+}
+
+fn is_clear(tab: BrowserTab, box: BoundingBox) -> Bool {
+  is_in_sight(box) and not box.overlaps(tab.bounding_box(css(".turn")))
+}
+
+test "the whole board can be seen on my turn, by scrolling" {
+  set_time_limit(2m)
+  play(() => {
+    party = set_off([6, 6, 6, 6, 6, 6], 25)
+    tab = on_phone(party.players[0], party.code)
+    var seen = Set<Int>()
+    for _ in 0..3 {
+      spaces = tab.bounding_boxes(css(".board .space"))
+      for i, space in spaces {
+        if is_clear(tab, space) { seen.add(i) }
+      }
+
+      tab.scroll_by(css(".turn h2"), 0.0, 200.0)
+    }
+
+    // The dungeon has ten spaces.
+    expect seen.size == 10 + 26
+  })
+}
+
+test "a remark that's being typed as the race starts isn't hidden by the turn" {
+  set_time_limit(2m)
+  play(() => {
+    (code, players) = gather([6, 6], 25)
+    tabs = players.map(player => on_phone(player, code))
+    for tab in tabs { tab.type("Your remark", "I only took thr") }
+    _ = started(code, players)
+    wait(2s)
+    for tab in tabs {
+      for key in ["e", "e"] { tab.press(key) }
+      expect is_clear(tab, tab.bounding_box("Your remark"))
+      tab.click("Say")
+    }
+
+    wait(2s)
+    expect tabs[0].texts(css(".remarks p")) == ["Ann I only took three", "Bo I only took three"]
   })
 }
