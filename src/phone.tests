@@ -22,6 +22,7 @@ fn is_in_sight(box: BoundingBox) -> Bool {
 fn expect_turn_in_sight(tab: BrowserTab, buttons: Int) {
   boxes = tab.bounding_boxes(css(".turn h2, [role=timer], .my-pack, .turn button"))
   expect boxes.size == 3 + buttons and boxes.all(is_in_sight)
+  expect not tab.bounding_box(css(".turn")).overlaps(tab.bounding_box(css(".shell > header")))
 }
 
 test "on the longest road, the first of six sees their whole turn without scrolling" {
