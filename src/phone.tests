@@ -102,3 +102,26 @@ test "a remark that's being typed as the race starts isn't hidden by the turn" {
     expect tabs[0].texts(css(".remarks p")) == ["Ann I only took three", "Bo I only took three"]
   })
 }
+
+// ## Crowds
+
+// A figure's box takes in its pack and its shadow, and an initial's is a whole line high.
+fn expect_initials_uncovered(tab: BrowserTab, travelers: Int) {
+  initials = tab.bounding_boxes(css(".token text"))
+  figures = tab.bounding_boxes(css(".token .traveler"))
+  expect initials.size == travelers
+  for seat, initial in initials {
+    // Those who move later are drawn on top.
+    expect not figures[seat + 1..].any(figure => figure.overlaps(initial))
+  }
+}
+
+test "all six initials can be read at the gate" {
+  set_time_limit(2m)
+  play(() => {
+    party = set_off([6, 6, 6, 6, 6, 6], 25)
+    tab = on_phone(party.players[0], party.code)
+    expect_initials_uncovered(tab, 6)
+    expect tab.bounding_boxes(css(".token text")).all(box => is_clear(tab, box))
+  })
+}
