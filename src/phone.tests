@@ -1,7 +1,7 @@
 // What a player can see on a phone. These measure the page, so they run in Chromium.
 import test_tabs { BoundingBox, BrowserTab, css }
 import server/scenarios { TestClient, wait }
-import ../share/rulebook { Loot, RoadLength }
+import ../share/rulebook { Loot, Move, RoadLength }
 import ./account { UserName, joined_as }
 import ./main { play }
 import ./turns { gather, gather_again, set_off, sight_of, started }
@@ -11,6 +11,7 @@ with scenarios, test_tabs
 fn on_phone(player: TestClient, code: Str) -> BrowserTab {
   tab = player.open_tab("/races/{code}")
   tab.resize(390, 800)
+  tab.set_reduced_motion(true)
   wait(1s)
   tab
 }
@@ -109,10 +110,12 @@ test "a remark that's being typed as the race starts isn't hidden by the turn" {
 fn expect_initials_uncovered(tab: BrowserTab, travelers: Int) {
   initials = tab.bounding_boxes(css(".token text"))
   figures = tab.bounding_boxes(css(".token .traveler"))
+  marks = tab.bounding_boxes(css(".pointer, .planted"))
   expect initials.size == travelers
   for seat, initial in initials {
-    // Those who move later are drawn on top.
+    // The chest is drawn first, and those who move later are drawn on top.
     expect not figures[seat + 1..].any(figure => figure.overlaps(initial))
+    expect not marks.any(mark => mark.overlaps(initial)) and initial.height >= 12.0
   }
 }
 
@@ -123,5 +126,27 @@ test "all six initials can be read at the gate" {
     tab = on_phone(party.players[0], party.code)
     expect_initials_uncovered(tab, 6)
     expect tab.bounding_boxes(css(".token text")).all(box => is_clear(tab, box))
+  })
+}
+
+// The party moves one by one to the next space or the one after, where the chest then joins it.
+test "no initial is covered in a crowd of any size, by a neighbor, a mark or the chest" {
+  set_time_limit(2m)
+  is_planting = each(false, true)
+  play(() => {
+    players = List.filled_by(6, i => joined_as("person{i}", UserName("W{i}")))
+    party = started(gather_again(players, List.filled(6, Loot(6))), players)
+    tab = on_phone(party.players[0], party.code)
+    for seat in 0..6 {
+      expect_initials_uncovered(tab, 6)
+      party.play([if is_planting { Move.plant((seat + 1) % 6) } else { :walk }])
+      wait(4s)
+    }
+
+    expect party.sight().frames.last()?.happening is some(:bit(_, _))
+    expect_initials_uncovered(tab, 6)
+    eyes = tab.bounding_boxes(css(".board .chest .ink"))
+    expect not tab.bounding_boxes(css(".token .traveler"))
+      .any(it => eyes.any(eye => eye.overlaps(it)))
   })
 }
