@@ -47,6 +47,7 @@
 - The host allows 30 seconds, 2 minutes or a day for a turn. When that runs out, the traveler walks two spaces. After an outage, only the turn that was waiting is lost.
 - A race's tab says "Your turn!" in its title, even if it has been hidden since before the start. A browser may delay that by a minute, and a phone may stop it.
 - On a phone, whose turn it is, the clock, my pack and my move buttons stay in sight while the board and the talk scroll past them. In a window under 480 pixels high, such as a phone on its side, they scroll too.
+- Every traveler's initial can be read on the board, however many share a space.
 - The board shows one move a second, and skips ahead if it's over four behind. My own turn is offered at once, even while the board is catching up.
 - A bot waits up to four seconds before it moves, so that people can follow what happens.
 - The host can't leave a race, but can call it off until it starts.

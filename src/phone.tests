@@ -4,7 +4,7 @@ import server/scenarios { TestClient, wait }
 import ../share/rulebook { Loot, Move, RoadLength }
 import ./account { UserName, joined_as }
 import ./main { play }
-import ./turns { gather, gather_again, set_off, sight_of, started }
+import ./turns { Party, gather, gather_again, set_off, sight_of, started }
 
 with scenarios, test_tabs
 
@@ -129,13 +129,17 @@ test "all six initials can be read at the gate" {
   })
 }
 
+fn six_with_wide_initials() -> Party {
+  players = List.filled_by(6, i => joined_as("person{i}", UserName("W{i}")))
+  started(gather_again(players, List.filled(6, Loot(6))), players)
+}
+
 // The party moves one by one to the next space or the one after, where the chest then joins it.
 test "no initial is covered in a crowd of any size, by a neighbor, a mark or the chest" {
   set_time_limit(2m)
   is_planting = each(false, true)
   play(() => {
-    players = List.filled_by(6, i => joined_as("person{i}", UserName("W{i}")))
-    party = started(gather_again(players, List.filled(6, Loot(6))), players)
+    party = six_with_wide_initials()
     tab = on_phone(party.players[0], party.code)
     for seat in 0..6 {
       expect_initials_uncovered(tab, 6)
@@ -148,5 +152,16 @@ test "no initial is covered in a crowd of any size, by a neighbor, a mark or the
     eyes = tab.bounding_boxes(css(".board .chest .ink"))
     expect not tab.bounding_boxes(css(".token .traveler"))
       .any(it => eyes.any(eye => eye.overlaps(it)))
+  })
+}
+
+test "the pointer over someone in the front rank covers no initial behind them" {
+  set_time_limit(2m)
+  play(() => {
+    party = six_with_wide_initials()
+    plants = List.filled(3, Move.plant(5))
+    party.play(plants + List.filled(3, Move.walk) + plants)
+    expect party.sight().frames.last()?.pieces.all(piece => piece.space == 2) == true
+    expect_initials_uncovered(on_phone(party.players[0], party.code), 6)
   })
 }

@@ -79,7 +79,7 @@ fn chest_offset(frame: Frame) -> Point {
   y = match frame.pieces.count(piece => piece.space == frame.chest) {
     0 => 10
     1..=3 => -18
-    else => -36
+    else => -50
   }
 
   Point { x: 0, y }

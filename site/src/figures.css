@@ -14,7 +14,7 @@
 .mouth { fill: #4a0f1c }
 .tongue { fill: #e8627c }
 .bone { fill: #fffaf0; stroke-width: 1.2 }
-text { fill: #fff; font: 700 15px var(--font-sans); text-anchor: middle; stroke-width: 2.5; paint-order: stroke }
+text { fill: #fff; font: 700 20px var(--font-sans); text-anchor: middle; stroke-width: 2.5; paint-order: stroke }
 
 @media (prefers-reduced-motion: no-preference) {
   .biting .lid { animation: chomp .28s .6s 3 }

@@ -13,7 +13,7 @@ pub view TravelerFigure(cloak: Cloak, initial: Str = "", faces_left: Bool = fals
       <circle class="ink" cx="1" cy="-39" r="1.4"/>
       <circle class="ink" cx="6.5" cy="-39" r="1.4"/>
     </g>
-    if not initial.is_empty() { <text x="0.5" y="-7">{initial}</text> }
+    if not initial.is_empty() { <text x="0.5" y="-6">{initial}</text> }
   </g>
 }
 

@@ -57,12 +57,15 @@ pub fn Winding.path(self, first: Int, last: Int) -> Text {
 }
 
 // Where one of a crowd stands, from the middle of the space. More than three stand in two ranks.
+// The back one's initials show above the front one's hoods, and on each side of their pointers.
 pub fn place_in_crowd(index: Int, crowd: Int) -> Point {
   if crowd <= 3 { return Point { x: 34 * index - 17 * (crowd - 1), y: 8 } }
   at_the_back = crowd / 2
-  if index < at_the_back {
-    Point { x: place_in_crowd(index, at_the_back).x - 6, y: -14 }
+  (column, y) = if index < at_the_back {
+    (2 * index + 1, -38)
   } else {
-    Point { x: place_in_crowd(index - at_the_back, crowd - at_the_back).x + 6, y: 20 }
+    (2 * (index - at_the_back), 20)
   }
+
+  Point { x: 19 * column - 19 * (crowd - 1) / 2, y }
 }
