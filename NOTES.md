@@ -12,17 +12,17 @@
 - Staff and admins look after accounts. They see no more of a race than anyone else, and nor does its host.
 
 ### Secrets
-- Only I choose my loot, and it stays packed for as long as I'm waiting to start.
-- Until the race is over, I see no pack's total but my own, even after its owner is home.
+- Only I choose my loot, unless the camp's clock has run out, and it stays packed for as long as I'm waiting to start.
+- Until the race or the leg is over, I see no pack's total but my own, even after its owner is home.
 - Until then, only the giver and the receiver are told who got a planted coin, and only the victim is told how much the chest ate.
 - Until then, nobody is told more about whom the chest is following than they could work out from where it goes and whom it bites.
-- Until then, nothing that I'm sent, deadlines included, tells me more of another's pack than the moves and bites do.
+- Until then, nothing that I'm sent, deadlines included, tells me more of another's loot or pack than the finished legs, the moves and the bites do.
 - A bot knows only what a person in its seat would.
 
 ### The race
-- The road and the time for a turn never change once a race is opened. Nobody joins or leaves once it has started.
+- The road, the time for a turn and the number of legs never change once a race is opened. Nobody joins or leaves once it has started.
 - No two travelers in a race wear the same color, or are shown under the same name.
-- I set off from the gate, on the host's road, with the loot that I last packed.
+- I set off from the gate, on the host's road, with the loot that I last packed, or that was drawn for me at camp.
 - I get the whole of the host's time for each turn, and its deadline never moves.
 - Only I take my turn, unless my time has run out, and then I only walk. A turn is never taken twice, and what has happened is never rewritten.
 - On my turn I walk two spaces, or walk one and plant one of my coins on someone nearby.
@@ -31,6 +31,15 @@
 - If it reaches them it stops there and empties their pack. It never touches anyone else's.
 - Once I'm home, my coins never change.
 - Whoever brings the most coins home wins.
+
+### Expeditions
+Each leg is a race, so the rules above hold within it. Those on who may see and do what hold for the expedition as a whole.
+- My hoard is 7 coins for each leg, less my loot on the finished legs, and always has at least 3 for each leg to come. That goes for bots too.
+- My total is exactly my hauls on the finished legs. Hoards and totals change only when a leg ends.
+- After the first leg the lowest total moves first, and equal totals keep their order from the leg before.
+- A camp lasts one turn's time, but at least 2 minutes, and its deadline never moves. The next leg starts when everyone has packed or that time is up, and no sooner.
+- A move or a packing that was meant for one leg is refused in another.
+- The highest total wins.
 
 ## Other rules that a player would notice
 - When the last traveler is home, that race's players see what everyone brought, and can replay it with every pack open.
@@ -44,7 +53,7 @@
 - Wherever the page says that I have a step to spare, it warns that planting leaves me a space behind, whatever is in the packs. On the last space it says neither, since either move gets me home.
 - A walk that would pass home ends there.
 - The chest goes backward as readily as forward, and chases someone even when every pack on the road is empty.
-- The host allows 30 seconds, 2 minutes or a day for a turn. When that runs out, the traveler walks two spaces. After an outage, only the turn that was waiting is lost.
+- The host allows 30 seconds, 2 minutes or a day for a turn. When that runs out, the traveler walks two spaces. After an outage, only the turn or the camp that was waiting is lost.
 - A race's tab says "Your turn!" in its title, even if it has been hidden since before the start. A browser may delay that by a minute, and a phone may stop it.
 - On a phone, whose turn it is, the clock, my pack and my move buttons stay in sight while the board and the talk scroll past them. In a window under 480 pixels high, such as a phone on its side, they scroll too.
 - Every traveler's initial can be read on the board, however many share a space.
@@ -62,3 +71,18 @@
 - A name has up to 24 characters, and two people may have the same one. The story marks each name with the color of its cloak. Characters that override the direction of text aren't shown.
 - Within a race, a name that would read like another traveler's, bots included, or like "you", is followed by its cloak's color wherever that race shows it, as in "Sam (red)". Case, extra spaces and invisible characters are ignored in comparing. A name that reads like another's with its color, "(bot)" or "(you)" added gets a color too. Other names stay plain.
 - Someone who spoke and then left has no cloak, so in the talk such a name is followed by "(left)".
+
+### On an expedition
+- The host chooses a single race, which is the default, or an expedition of 2 to 6 legs, and the invitation says which. Choosing an expedition sets the form's road to 7, unless the host has already set one.
+- An expedition needs three travelers, bots included. It keeps one link, talk, party and set of cloaks, and once started it can't be left or called off.
+- A leg's loot is 3 to 12 coins, and leaves at least 3 in my hoard for each later leg. Only those amounts are offered or accepted. Nothing goes back into a hoard, and what's left at the end counts for nothing.
+- When a leg ends its packs open, and unless it was the last, the party camps. I see who has packed and the coming order, and can change my loot until the leg starts. Whoever packs last starts it, so they can't change theirs.
+- I have to pack even if only one amount is allowed. Until I have, my tab's title and my list of races say "Time to pack!" Before the first leg there's no clock, and the list says "Pack your loot".
+- If I haven't packed when the camp's clock runs out, my loot is drawn, and each allowed amount is as likely. Only I am told how much, and the notice stays until the next leg starts.
+- Bots pack at once, and allow for the others' hoards when they guess at their loot. A bot plays to win the leg, whatever the totals are.
+- Its players always see which leg it is, and each traveler's hoard, haul on each finished leg and total. A hoard as shown still includes the present leg's loot.
+- I can replay any finished leg with its packs open. My turn or the camp stays on the screen meanwhile, and the replay stays until I leave it.
+- On a phone, the camp's clock and my choice of loot stay in sight as a turn does.
+- Equal best totals share the win, and nobody wins with nothing.
+- My record counts an expedition as one race, once it's over, with my total as its coins. It's one of a host's 20 unfinished races.
+- "Race again" comes only after the last leg, suggests as many legs, and begins with full hoards and no score.
