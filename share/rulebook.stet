@@ -1,11 +1,14 @@
 // The game's numbers, which the server enforces and the page explains.
 
 pub const min_travelers = 2
+pub const min_expedition_travelers = 3  // With two, one early plant keeps the other from scoring.
 pub const max_travelers = 6
 pub const min_loot = 3
 pub const max_loot = 12
 pub const min_road_length = 7
 pub const max_road_length = 25
+pub const min_legs = 2
+pub const max_legs = 6
 
 // These are in spaces.
 pub const walking_stride = 2
@@ -21,6 +24,8 @@ pub type RoadLength = Int
 
 pub type Loot = Int where min_loot <= it <= max_loot, "Take from 3 to 12 coins."
 
+pub type LegCount = Int where min_legs <= it <= max_legs, "An expedition has 2 to 6 legs."
+
 // A seat is a traveler's place in the turn order, counted from 0.
 pub type Move = walk | plant(seat: Int)
 
@@ -30,8 +35,14 @@ pub table Pace | turn_time: Duration | label: Str {
   leisurely    | 24h                 | "1 day"
 }
 
-// What the host chooses.
-pub data Terms { road_length: RoadLength, pace: Pace }
+// What the host chooses. `legs` is none for a single race.
+pub data Terms { road_length: RoadLength, pace: Pace, legs: LegCount? = none }
+
+pub fn Terms.is_expedition(self) -> Bool { @legs is not none }
+
+pub fn Terms.fewest_travelers(self) -> Int {
+  if @is_expedition() { min_expedition_travelers } else { min_travelers }
+}
 
 // Each traveler in a race wears a different color.
 pub type Cloak = red | blue | green | yellow | purple | pink

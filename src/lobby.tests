@@ -1,7 +1,7 @@
 import tasks
 import test_tabs { css }
 import server/scenarios { TestClient, anonymous, kill, start, wait }
-import ../share/rulebook { Pace, RoadLength }
+import ../share/rulebook { LegCount, Pace, RoadLength }
 import ./account { joined }
 import ./games { GameView }
 import ./home
@@ -13,6 +13,10 @@ with scenarios
 
 pub fn open_race(host: TestClient, road_length: RoadLength = 7, pace: Pace = :steady) -> Text {
   host.send(Server.lobby.open(Terms { road_length, pace }))
+}
+
+pub fn open_expedition(host: TestClient, legs: LegCount, pace: Pace = :brisk) -> Text {
+  host.send(Server.lobby.open(Terms { road_length: 7, pace, legs }))
 }
 
 pub fn view_of(player: TestClient, code: Str) -> GameView { player.send(Server.games.one(code)) }
@@ -35,10 +39,15 @@ test "a race is opened once, even if the call is sent again after the server is 
 }
 
 test "one person can't fill the server with races" {
+  with_expeditions = each(false, true)
   play(() => {
     ann = joined("Ann")
-    for _ in 0..20 { _ = open_race(ann) }
+    for _ in 0..20 {
+      _ = if with_expeditions { open_expedition(ann, 6) } else { open_race(ann) }
+    }
+
     expect open_race(ann) fails e and e.message.contains("too many races")
+    expect open_expedition(ann, 2) fails e and e.message.contains("too many races")
     _ = open_race(joined("Bo"))
   })
 }
@@ -201,5 +210,52 @@ test "a player who keeps joining as they're removed ends up with no seat" {
 
       expect names_in(players[0], code) == ["Ann"]
     })
+  })
+}
+
+// ## Expeditions
+
+test "an expedition has two to six legs" {
+  legs = each(0, 1, 2, 6, 7)
+  play(() => {
+    opening = `{"terms":{"road_length":7,"pace":"brisk","legs":` + "{legs}}}"
+    reply = joined("Ann").post("/_calls/lobby/open", opening)
+    expect (reply.status() == 200) == (legs is 2 | 6)
+    expect reply.status() == 200 or reply.contains("An expedition has 2 to 6 legs.")
+  })
+}
+
+test "a single race is the default, and an expedition suggests a road of 7 unless one was set"
+    with test_tabs {
+  play(() => {
+    tab = joined("Ann").open_tab("/")
+    expect tab.is_visible("Open the race") and tab.is_visible("13 spaces")
+    tab.type("Kind of race", "3")
+    expect tab.is_visible("7 spaces")
+    tab.type("Kind of race", "1")
+    expect tab.is_visible("13 spaces")
+    tab.type("Road length", "9")
+    tab.type("Kind of race", "6")
+    tab.click("Open the expedition")
+    expect tab.texts(css("h1")) == ["Ann's expedition"]
+    expect tab.is_visible("6 legs · 9 spaces to home · 2 minutes a turn")
+  })
+}
+
+test "an invitation gives the legs, and an expedition waits for a third traveler" with test_tabs {
+  play(() => {
+    host = joined("Ann")
+    code = open_expedition(host, 2)
+    (ann, bo) = (host.open_tab("/races/{code}"), joined("Bo").open_tab("/races/{code}"))
+    expect bo.has_text(css("main"), "This is an expedition of 2 legs")
+    bo.click("Join the expedition")
+    for tab in [copy ann, copy bo] { tab.click("Take 11 coins") }
+    wait(2s)
+    expect host.send(Server.turns.start(code)) fails e
+      and e.message == "An expedition needs three travelers."
+    expect ann.is_disabled("Start the expedition") and ann.has_text(css("main"), "needs three")
+    ann.click("Add a bot")
+    ann.click("Start the expedition")
+    expect ann.is_visible("Your pack: 11 coins")
   })
 }

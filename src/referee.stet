@@ -3,7 +3,7 @@
 import calls
 import random { Rng }
 import server/private_rows { Private }
-import ../share/rulebook { Loot, Move, min_travelers }
+import ../share/rulebook { Loot, Move }
 import ./bot
 import ./game { Game, Seat, Stage }
 import ./naming
@@ -15,7 +15,11 @@ import ./state { SavedRace, State }
 // Draws the turn order, and moves everyone's loot into their packs.
 pub fn set_off(edit db: State, code: Str, take game: Game, seed: Int, now: Moment) {
   if db.races.has(code) { panic("a race starts only once") }
-  if game.seats.size < min_travelers { fail calls.invalid("You need someone to race against.") }
+  if game.seats.size < game.terms.fewest_travelers() {
+    if game.terms.is_expedition() { fail calls.invalid("An expedition needs three travelers.") }
+    fail calls.invalid("You need someone to race against.")
+  }
+
   var rng = random.new(seed)
   rng.shuffle(edit game.seats)
   race = Race(game.terms.road_length, loots_of(db, code, game, edit rng))

@@ -1,7 +1,7 @@
 // How a saved race may change. `State.rules` applies these to every change, whatever made it. A row
 // is none before it's added, and after it's removed.
 import server/private_rows { Private }
-import ../share/rulebook { Loot, Move, max_travelers, min_travelers }
+import ../share/rulebook { Loot, Move, max_travelers }
 import ./game { Game, Seat }
 import ./race { Race }
 import ./state { SavedRace, State }
@@ -103,7 +103,7 @@ pub fn may_advance(before: Game?, user_id: Str, now: Moment) -> Bool {
 pub fn starts_as_packed(before: State, code: Str, game: Game?, saved: Private<SavedRace>?) -> Bool {
   (some(started), some(row)) = (game, saved) else return false
   race = opened(row).race
-  started.seats.size >= min_travelers
+  started.seats.size >= started.terms.fewest_travelers()
     and are_as_packed(before, code, started.seats, race.loots())
     and race == Race(started.terms.road_length, race.loots())
 }

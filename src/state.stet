@@ -107,7 +107,7 @@ pub State is saved_state.Stored {
     proved require kept_is_own_race
 
     terms_stay = games.all_changes(before.games, (_, was, now) => rules.keeps_terms(was, now))
-    kept_terms_stay = tx.keeps_rule("a race's host, road and pace never change", terms_stay)
+    kept_terms_stay = tx.keeps_rule("a race's host, road, pace and legs never change", terms_stay)
     proved require kept_terms_stay
 
     fair_party = games.all_changes(before.games, (_, was, now) => rules.stays_fair(was, now))

@@ -66,8 +66,9 @@ test "nobody opens a race in someone else's name" {
   expect broken_rule(State {}, "bo", db => db.games.put("A", hosted_by("ann"))) == rule
 }
 
-test "a race's host, road and pace never change" {
-  rule = "a race's host, road and pace never change"
+test "a race's host, road, pace and legs never change" {
+  rule = "a race's host, road, pace and legs never change"
+  expect editing_game(gathering(), "ann", game => game.terms.legs = 2) == rule
   expect editing_game(gathering(), "bo", game => game.host_id = "bo") == rule
   expect editing_game(gathering(), "ann", game => game.terms.road_length = 9) == rule
   expect editing_game(gathering(), "ann", game => game.terms.pace = :steady) == rule

@@ -31,7 +31,7 @@ spec fn may_start(db: State, user_id: Str, code: Str) -> Bool {
   db.is_gathering(code)
     and game.host_id == user_id
     and db.has_player(code, user_id)
-    and game.seats.size >= 2
+    and game.seats.size >= (if game.terms.legs is none { 2 } else { 3 })
     and every seat in game.seats {
       if seat.user_id is some(player_id) { db.loot.row((code, player_id)) is not none }
     }

@@ -3,6 +3,7 @@ import tab
 import ../../src/games
 import ./layout { PlayerLayout }
 import ./lobby_view { Invitation, Lobby }
+import ./narration
 import ./race_view { RaceView }
 import ./talk_card { TalkCard }
 
@@ -20,11 +21,14 @@ view GameScreen(code: Text) at "/races/{code}" in PlayerLayout {
     }
   }
 
-  <title>"{@game.host}'s race"</title>
+  <title>{narration.title(@game.host, @game.terms)}</title>
   <header>
     <hgroup>
-      <h1>"{@game.host}'s race"</h1>
-      <p>"{@game.terms.road_length} spaces to home · {@game.terms.pace.label} a turn"</p>
+      <h1>{narration.title(@game.host, @game.terms)}</h1>
+      <p>
+        if @game.terms.legs is some(legs) { "{legs} legs · " }
+        "{@game.terms.road_length} spaces to home · {@game.terms.pace.label} a turn"
+      </p>
     </hgroup>
   </header>
   if @game.scene is :invitation {

@@ -5,6 +5,7 @@ import ../../src/home { OpenRace }
 import ../../src/lobby
 import ./figures { ChestIcon, TravelerIcon }
 import ./layout { Field, PlayerLayout }
+import ./narration
 import ./record_card { RecordCard }
 import ./terms_form { TermsForm }
 
@@ -44,8 +45,9 @@ view HomeScreen() at "/" in PlayerLayout {
 view RaceCard(race: OpenRace) {
   <a class="card row race" href="/races/{race.code}">
     <div>
-      <h2>"{race.host}'s race"</h2>
+      <h2>{narration.title(race.host, race.terms)}</h2>
       <p class="muted">
+        if race.terms.legs is some(legs) { "{legs} legs · " }
         "{race.terms.road_length} spaces · {race.party.map(it => copy it.name).join(", ")}"
       </p>
     </div>

@@ -5,7 +5,7 @@ import router
 import widgets/dialog
 import widgets/toasts
 import ../../share/codes
-import ../../share/rulebook { Loot, max_travelers, min_travelers }
+import ../../share/rulebook { Loot, max_travelers }
 import ../../src/games { Companion, GameView }
 import ../../src/lobby
 import ../../src/turns
@@ -23,8 +23,11 @@ pub view Invitation(game: GameView) {
         <p class="muted">
           "Grab some loot, run for home, and make sure that someone else is richer."
         </p>
+        if game.terms.legs is some(legs) {
+          <p>"This is an expedition of {legs} legs, with one hoard and one score for them all."</p>
+        }
         <button class="primary" on.click={await Server.lobby.join(game.code)}>
-          "Join the race"
+          "Join the {narration.kind(game.terms)}"
         </button>
       } else {
         <h2>"This race is full"</h2>
@@ -106,23 +109,27 @@ view InviteCard(code: Text) {
   </div>
 }
 
-fn obstacle_to_starting(party: [Companion]) -> Text? {
-  if party.size < min_travelers {
+fn obstacle_to_starting(game: GameView) -> Text? {
+  if game.party.size < game.terms.fewest_travelers() {
+    if game.terms.is_expedition() {
+      return "An expedition needs three travelers. Invite a friend or add a bot."
+    }
+
     return "Invite a friend or add a bot. It's best with four or more."
   }
 
-  party.first_where(it => not it.is_packed).map(it => {
+  game.party.first_where(it => not it.is_packed).map(it => {
     if it.is_me { "Pack your loot first." } else { "Waiting for {it.name} to pack." }
   })
 }
 
 view HostButtons(game: GameView) {
-  live obstacle = obstacle_to_starting(game.party)
+  live obstacle = obstacle_to_starting(game)
 
   fn call_off() {
     code = game.code
     if await dialog.confirm(
-      "Call off this race?",
+      "Call off this {narration.kind(game.terms)}?",
       accept: "Call it off",
       decline: "Keep it",
       is_destructive: true,
@@ -142,13 +149,19 @@ view HostButtons(game: GameView) {
     disabled={@obstacle is not none}
     on.click={await Server.turns.start(game.code)}
   >
-    "Start the race"
+    "Start the {narration.kind(game.terms)}"
   </button>
   if @obstacle is some(reason) { <p class="muted">{reason}</p> }
-  <button class="link" on.click={await call_off()}>"Call off the race"</button>
+  <button class="link" on.click={await call_off()}>
+    "Call off the {narration.kind(game.terms)}"
+  </button>
 }
 
 view GuestButtons(game: GameView) {
-  <p class="muted">"{game.host} can start the race once everyone has packed."</p>
-  <button class="link" on.click={await Server.lobby.leave(game.code)}>"Leave the race"</button>
+  <p class="muted">
+    "{game.host} can start the {narration.kind(game.terms)} once everyone has packed."
+  </p>
+  <button class="link" on.click={await Server.lobby.leave(game.code)}>
+    "Leave the {narration.kind(game.terms)}"
+  </button>
 }

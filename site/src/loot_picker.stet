@@ -1,11 +1,11 @@
 // A row of coins, from which a player picks their loot.
-import ../../share/rulebook { Loot, max_loot, min_loot, min_travelers }
+import ../../share/rulebook { Loot, max_loot, min_loot }
 import ../../src/games { GameView }
 import ../../src/lobby
 
 pub view LootPicker(game: GameView, packed: Loot?) {
   live chosen = Server.lobby.pack.pending_for(game.code)?.loot else packed
-  live travelers = max(game.party.size, min_travelers)
+  live travelers = max(game.party.size, game.terms.fewest_travelers())
   live head_start = -rulebook.lair(game.terms.road_length, @travelers)
 
   <div class="card stack">

@@ -1,4 +1,5 @@
 // Puts what has happened into words, for the person who is reading them.
+import ../../share/rulebook { Terms }
 import ../../src/games { Companion }
 import ../../src/sight { Frame }
 
@@ -63,6 +64,12 @@ fn subject(seat: Int, reader: Int) -> Phrase {
 fn object(seat: Int, reader: Int) -> Phrase {
   if seat == reader { :words("you") } else { :name(seat) }
 }
+
+pub fn kind(terms: Terms) -> Str {
+  if terms.is_expedition() { "expedition" } else { "race" }
+}
+
+pub fn title(host: Str, terms: Terms) -> Text { "{host}'s {kind(terms)}" }
 
 // How someone is named in a list.
 pub fn label(companion: Companion) -> Text {

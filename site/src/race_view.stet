@@ -3,6 +3,7 @@ import ../../src/games { GameView }
 import ../../src/sight { Frame, Sight }
 import ./board { Board }
 import ./journal { Entry, Journal, Travelers }
+import ./narration
 import ./playback { ReplayControls, playback }
 import ./rematch_button { RematchButton }
 import ./results { Ledger, Outcome }
@@ -23,7 +24,9 @@ pub view RaceView(game: GameView, sight: Sight) {
     none
   }
 
-  if @is_my_turn { <title>"Your turn! · {game.host}'s race"</title> }
+  if @is_my_turn {
+    <title>"Your turn! · {narration.title(game.host, game.terms)}"</title>
+  }
   <div class="stack main">
     <div class="card stage">
       <Board frame={@frame} home={sight.home} party={game.party} turn={@turn}/>
