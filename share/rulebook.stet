@@ -9,6 +9,7 @@ pub const min_road_length = 7
 pub const max_road_length = 25
 pub const min_legs = 2
 pub const max_legs = 6
+pub const hoard_per_leg = 7
 
 // These are in spaces.
 pub const walking_stride = 2
@@ -39,6 +40,8 @@ pub table Pace | turn_time: Duration | label: Str {
 pub data Terms { road_length: RoadLength, pace: Pace, legs: LegCount? = none }
 
 pub fn Terms.is_expedition(self) -> Bool { @legs is not none }
+
+pub fn Terms.leg_count(self) -> Int { @legs else 1 }
 
 pub fn Terms.fewest_travelers(self) -> Int {
   if @is_expedition() { min_expedition_travelers } else { min_travelers }

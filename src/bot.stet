@@ -1,7 +1,8 @@
 // How a bot plays. It gets the same Sight as a person would. It guesses at the others' loot, keeps
 // the guesses that best explain what the chest has done, and picks the move that wins most of them.
+// `limits` has the most that each seat could have packed, which anyone can tell from the hoards.
 import random { Rng }
-import ../share/rulebook { Cloak, Loot, Move, is_winning, max_loot, min_loot }
+import ../share/rulebook { Cloak, Loot, Move, is_winning, min_loot }
 import ./race { Race }
 import ./road { is_fair }
 import ./sight { Sight }
@@ -20,19 +21,21 @@ pub table name(cloak: Cloak) -> Str {
 }
 
 // Middling amounts are the likeliest, as with two dice.
-pub fn choose_loot(edit rng: Rng) -> Loot {
-  range = max_loot - min_loot + 1
+pub fn choose_loot(most: Loot, edit rng: Rng) -> Loot {
+  claim result <= most
+
+  range = most - min_loot + 1
   min_loot + (rng.below(range) + rng.below(range)) / 2
 }
 
 // Now and then a bot plants out of mischief, if it expects to lose nothing by it.
-pub fn choose_move(sight: Sight, edit rng: Rng) -> Move {
+pub fn choose_move(sight: Sight, limits: [Loot], edit rng: Rng) -> Move {
   claim if result is :plant(mark) {
     sight.within_reach.has(mark) and sight.frames.last()?.pieces.get(sight.seat)?.coins != 0
   }
 
   if sight.frames.last() is some(now) and now.pieces[sight.seat].coins == 0 { return :walk }
-  guesses = likely_races(sight, edit rng)
+  guesses = likely_races(sight, limits, edit rng)
   var best = Move.walk, most_wins = guesses.count(guess => wins_after(guess, sight.seat, :walk))
   for receiver in rng.sample(sight.within_reach, sight.within_reach.size) {
     wins = guesses.count(guess => wins_after(guess, sight.seat, :plant(receiver)))
@@ -44,10 +47,10 @@ pub fn choose_move(sight: Sight, edit rng: Rng) -> Move {
   best
 }
 
-fn likely_races(sight: Sight, edit rng: Rng) -> List<Race> {
+fn likely_races(sight: Sight, limits: [Loot], edit rng: Rng) -> List<Race> {
   var guesses = List<Race>()
   for _ in 0..guesses_made {
-    if guess_race(sight, edit rng) is some(guess) { guesses.push(guess) }
+    if guess_race(sight, limits, edit rng) is some(guess) { guesses.push(guess) }
   }
 
   guesses.sort_by(guess => surprises(guess, sight))
@@ -57,10 +60,13 @@ fn likely_races(sight: Sight, edit rng: Rng) -> List<Race> {
 
 // Replays the moves that the bot has seen, making up whatever was hidden. Gives none if they
 // couldn't have happened that way.
-fn guess_race(sight: Sight, edit rng: Rng) -> Race? {
+fn guess_race(sight: Sight, limits: [Loot], edit rng: Rng) -> Race? {
   start = try sight.frames.first()
-  var race =
-    Race(sight.home, start.pieces.map(piece => Loot(piece.coins else choose_loot(edit rng))))
+  loots = List.filled_by(start.pieces.size, seat => {
+    Loot(start.pieces[seat].coins else choose_loot(limits[seat], edit rng))
+  })
+
+  var race = Race(sight.home, loots)
   for frame in sight.frames {
     move: Move = match frame.happening {
       :walked(_) => :walk
@@ -109,9 +115,9 @@ fn wins_after(take race: Race, seat: Int, move: Move) -> Bool {
 
 // A refused move would hold up the race for good, since the bot would choose it again on each try.
 // This is a proof, and never runs.
-pub fn chosen_move_is_fair(race: Race, edit rng: Rng) -> Move {
+pub fn chosen_move_is_fair(race: Race, limits: [Loot], edit rng: Rng) -> Move {
   claim if race.turn is some(mover) { is_fair(race.road, mover, result) }
 
   seat = race.turn else return :walk
-  choose_move(Sight(race, seat), edit rng)
+  choose_move(Sight(race, seat), limits, edit rng)
 }

@@ -1,5 +1,5 @@
 // What everyone in a race may know about it: who is going, on what terms, and how far it has got.
-import ../share/rulebook { Cloak, Terms, max_travelers }
+import ../share/rulebook { Cloak, Loot, Terms, hoard_per_leg, max_loot, max_travelers, min_loot }
 
 // A seat that has no user is a bot's.
 pub data Seat { id: Text, user_id: Text?, cloak: Cloak }
@@ -9,6 +9,12 @@ pub type Stage =
   | racing(round: Int, seat: Int, due: Moment)  // whose turn it is, and until when
   | finished(hauls: List<Int>, at: Moment)      // the coins that each seat brought home
 
+// What the traveler in this cloak packed for a leg, and what they brought home.
+pub data Tally { cloak: Cloak, loot: Loot, haul: Int }
+
+// The tallies are in that leg's order of turns.
+pub data FinishedLeg { tallies: List<Tally> }
+
 // The seats are in the order of joining until the race starts, and then in the order of turns.
 pub data Game {
   host_id: Text,
@@ -17,7 +23,8 @@ pub data Game {
   opened_at: Moment,
   stage: Stage = :gathering,
   rematch_code: Text? = none,
-  barred_ids: List<Text> = [],  // the people whom the host has removed
+  barred_ids: List<Text> = [],            // the people whom the host has removed
+  finished_legs: List<FinishedLeg> = [],  // A single race has none.
 }
 
 pub fn Game.seat_of(self, user_id: Str) -> Int? {
@@ -43,3 +50,30 @@ pub fn Game.spare_cloak(self) -> Cloak? {
   if @seats.size >= max_travelers { return none }
   Cloak.all.first_where(cloak => not @seats.any(seat => seat.cloak == cloak))
 }
+
+// ## Expeditions
+// Hoards and totals are worked out from the finished legs, so they can't tell of the present one.
+
+// The leg that's being packed for or run, counted from 1, or the last once it's all over.
+pub fn Game.leg(self) -> Int { min(@finished_legs.size + 1, @terms.leg_count()) }
+
+pub fn FinishedLeg.tally(self, cloak: Cloak) -> Tally {
+  @tallies.first_where(it => it.cloak == cloak) else panic("the whole party runs each leg")
+}
+
+pub fn Game.hoard(self, cloak: Cloak) -> Int {
+  hoard_per_leg * @terms.leg_count() - @finished_legs.sum(leg => Int(leg.tally(cloak).loot))
+}
+
+pub fn Game.total(self, cloak: Cloak) -> Int { @finished_legs.sum(leg => leg.tally(cloak).haul) }
+
+// The most that a traveler may pack for the present leg. A single race has no hoards.
+pub fn Game.most_loot(self, cloak: Cloak) -> Loot {
+  legs = @terms.legs else return max_loot
+  later_legs = legs - @finished_legs.size - 1
+  Loot.of(min(max_loot, @hoard(cloak) - min_loot * later_legs))
+    else panic("a hoard always has enough for the legs to come")
+}
+
+// By seat.
+pub fn Game.loot_limits(self) -> List<Loot> { @seats.map(seat => @most_loot(seat.cloak)) }

@@ -19,6 +19,15 @@ pub data Companion {
 
 pub type Scene = invitation | lobby(my_loot: Loot?) | road(sight: Sight)
 
+// A traveler's part in an expedition, as of its last finished leg.
+pub data Account { hoard: Int, hauls: List<Int>, total: Int }
+
+pub data Expedition {
+  leg: Int,
+  accounts: List<Account>,  // by seat
+  most_loot: Loot,  // that the viewer may pack for this leg
+}
+
 pub data GameView {
   code: Text,
   host: Text,
@@ -28,6 +37,7 @@ pub data GameView {
   scene: Scene,
   turn_due: Moment?,
   rematch_host: Text?,
+  expedition: Expedition?,  // only for its players
 }
 
 export query one(user: User, db: State, code: Text) -> GameView {
@@ -45,6 +55,7 @@ export query one(user: User, db: State, code: Text) -> GameView {
     turn_due: if game.stage is :racing(_, _, due) { due } else { none },
     rematch_host: rematch.waiting(db, game)
       .map(((_, next)) => naming.name_in(db, game, next.host_id)),
+    expedition: expedition_of(game, user.id),
   }
 }
 
@@ -52,6 +63,24 @@ spec fn is_own_scene(scene: Scene, db: State, user_id: Str, code: Str) -> Bool {
   seat = db.games.row(code)?.seat_of(user_id) else return scene is :invitation
   race = db.race(code) else return scene is :lobby(_)
   scene == :road(Sight(race, seat))
+}
+
+fn expedition_of(game: Game, user_id: Str) -> Expedition? {
+  if not game.terms.is_expedition() { return none }
+  own_seat = try game.seat_of(user_id)
+  Expedition {
+    leg: game.leg(),
+    accounts: game.seats.map(seat => account_of(game, seat.cloak)),
+    most_loot: game.most_loot(game.seats[own_seat].cloak),
+  }
+}
+
+fn account_of(game: Game, cloak: Cloak) -> Account {
+  Account {
+    hoard: game.hoard(cloak),
+    hauls: game.finished_legs.map(leg => leg.tally(cloak).haul),
+    total: game.total(cloak),
+  }
 }
 
 export query clock(_user: User, now: Now) -> Moment { now }

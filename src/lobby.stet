@@ -3,7 +3,7 @@ import calls
 import server/backend { After, Tx, User }
 import server/private_rows { Private }
 import ../share/codes
-import ../share/rulebook { Loot, Terms }
+import ../share/rulebook { Loot, Terms, min_loot }
 import ./access
 import ./game { Game, Seat }
 import ./rules
@@ -69,11 +69,27 @@ export mutation add_bot(edit db: State, edit tx: Tx, code: Text) {
 }
 
 export mutation pack(edit db: State, edit tx: Tx, code: Text, loot: Loot) {
-  claim succeeds == ((old db).is_gathering(code) and (old db).has_player(code, tx.user_id))
+  claim succeeds == may_pack(old db, tx.user_id, code, loot)
   claim if succeeds { rules.has_packed(db, code, tx.user_id, loot) }
 
-  _ = access.joined_lobby(db, tx.user_id, code)
+  (game, seat) = access.joined_lobby(db, tx.user_id, code)
+  most = game.most_loot(game.seats[seat].cloak)
+  if loot > most { fail calls.invalid(allowed_amounts(most)) }
   db.loot.put((code, tx.user_id), Private(tx.user_id, loot))
+}
+
+spec fn may_pack(db: State, user_id: Str, code: Str, loot: Loot) -> Bool {
+  game = db.games.row(code) else return false
+  seat = game.seat_of(user_id) else return false
+  db.is_gathering(code) and loot <= game.most_loot(game.seats[seat].cloak)
+}
+
+fn allowed_amounts(most: Loot) -> Text {
+  if most == min_loot {
+    return "Your hoard only allows {min_loot} coins for this leg."
+  }
+
+  "Your hoard allows {min_loot} to {most} coins for this leg."
 }
 
 export mutation leave(edit db: State, edit tx: Tx, code: Text) {

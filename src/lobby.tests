@@ -242,14 +242,22 @@ test "a single race is the default, and an expedition suggests a road of 7 unles
   })
 }
 
-test "an invitation gives the legs, and an expedition waits for a third traveler" with test_tabs {
+test "an expedition gathers as a race does, but with hoards, and waits for a third traveler"
+    with test_tabs {
   play(() => {
     host = joined("Ann")
     code = open_expedition(host, 2)
     (ann, bo) = (host.open_tab("/races/{code}"), joined("Bo").open_tab("/races/{code}"))
     expect bo.has_text(css("main"), "This is an expedition of 2 legs")
     bo.click("Join the expedition")
-    for tab in [copy ann, copy bo] { tab.click("Take 11 coins") }
+    expect view_of(host, code).expedition?.accounts.map(it => it.hoard) == [14, 14]
+    expect host.send(Server.lobby.pack(code, 12)) fails e
+      and e.message == "Your hoard allows 3 to 11 coins for this leg."
+    for tab in [copy ann, copy bo] {
+      expect tab.texts(css(".coins button")).join(" ") == "3 4 5 6 7 8 9 10 11"
+      tab.click("Take 11 coins")
+    }
+
     wait(2s)
     expect host.send(Server.turns.start(code)) fails e
       and e.message == "An expedition needs three travelers."

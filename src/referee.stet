@@ -34,7 +34,7 @@ fn loots_of(db: State, code: Str, game: Game, edit rng: Rng) -> List<Loot> {
 }
 
 fn loot_of(db: State, code: Str, game: Game, seat: Seat, edit rng: Rng) -> Loot {
-  user_id = seat.user_id else return bot.choose_loot(edit rng)
+  user_id = seat.user_id else return bot.choose_loot(game.most_loot(seat.cloak), edit rng)
   packed = db.loot.get((code, user_id))
     else fail calls.invalid("{naming.name_in(db, game, user_id)} hasn't packed yet.")
   packed.read(private_rows.read_as(user_id)) else panic("loot is its packer's")
@@ -54,10 +54,11 @@ pub fn play(edit db: State, code: Str, take game: Game, move: Move, now: Moment)
 // Takes the turn of a bot, or of a person whose time has run out.
 pub fn play_unattended(edit db: State, code: Str, take game: Game, now: Moment) {
   // A bot is shown what a person in its seat would be.
-  claim before bot.choose_move(shown, dice) {
+  claim before bot.choose_move(shown, limits, dice) {
     (old db).saved_race(code) is some(waiting)
       and waiting.race.turn is some(mover)
       and shown == Sight(waiting.race, mover)
+      and limits == (old game).loot_limits()
       and dice == random.stream(waiting.seed, waiting.race.steps.size)
   }
 
@@ -71,7 +72,12 @@ pub fn play_unattended(edit db: State, code: Str, take game: Game, now: Moment) 
   SavedRace { race, seed } = load(db, code)
   seat = race.turn else panic("a race that's over has no turn due")
   var rng = random.stream(seed, race.steps.size)
-  move: Move = if game.is_bot(seat) { bot.choose_move(Sight(race, seat), edit rng) } else { :walk }
+  move: Move = if game.is_bot(seat) {
+    bot.choose_move(Sight(race, seat), game.loot_limits(), edit rng)
+  } else {
+    :walk
+  }
+
   play(edit db, code, game, move, now) catch _ { panic("bots only make fair moves") }
 }
 

@@ -2,6 +2,7 @@
 import ../../share/rulebook { Loot, max_loot, min_loot }
 import ../../src/games { GameView }
 import ../../src/lobby
+import ./narration
 
 pub view LootPicker(game: GameView, packed: Loot?) {
   live chosen = Server.lobby.pack.pending_for(game.code)?.loot else packed
@@ -14,8 +15,11 @@ pub view LootPicker(game: GameView, packed: Loot?) {
       "With {@travelers} travelers, the chest starts {@head_start.with_noun("space", "spaces")} behind. If you all just walk, it catches "
       if @travelers < 4 { "the richest." } else { "the {@travelers / 2} richest." }
     </p>
+    if game.expedition is not none {
+      <p class="muted">"It comes out of your hoard, which has to last you every leg."</p>
+    }
     <div class="coins" role="group" aria-label="Your loot">
-      for loot in min_loot..=max_loot {
+      for loot in min_loot..=(game.expedition?.most_loot else max_loot) {
         <button
           class="plain"
           class.taken={loot <= (@chosen else 0)}
@@ -30,7 +34,7 @@ pub view LootPicker(game: GameView, packed: Loot?) {
     <p role="status">
       if packed is some(loot) {
         <strong>"You've packed {loot} coins."</strong>
-        " Nobody else can see that, and you can change it until the race starts."
+        " Nobody else can see that, and you can change it until the {narration.kind(game.terms)} starts."
       } else {
         "Pick a number. Nobody else will see it."
       }
