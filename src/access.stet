@@ -41,6 +41,17 @@ pub fn joined_lobby(db: State, user_id: Str, code: Str) -> (Game, Int) {
   (game, seat)
 }
 
+// The same, for a race that's waiting for its players' loot.
+pub fn game_to_pack_for(db: State, user_id: Str, code: Str) -> (Game, Int) {
+  (game, seat) = joined_game(db, user_id, code)
+  if not game.is_packing() {
+    if game.terms.is_expedition() { fail calls.invalid("That leg has already started.") }
+    fail calls.invalid("The race has already started.")
+  }
+
+  (game, seat)
+}
+
 // A host's powers end when the race starts.
 pub fn hosted_lobby(db: State, user_id: Str, code: Str) -> Game {
   (game, _) = joined_lobby(db, user_id, code)
@@ -71,7 +82,7 @@ pub fn sight(db: State, user: User, code: Str) -> Sight? {
   Sight(saved.race, seat)
 }
 
-// What the user has packed for a race that hasn't started.
+// What the user has packed for a race or a leg that hasn't started.
 pub fn own_loot(db: State, user: User, code: Str) -> Loot? {
   stored = try db.loot.get((code, user.id))
   stored.read(private_rows.read_as(user.id))

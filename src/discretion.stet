@@ -7,13 +7,13 @@ import random
 import ../share/rulebook { Loot, RoadLength }
 import ./game { Game }
 import ./race { Race }
-import ./referee { stage_of }
+import ./referee { recorded }
 import ./sight { races_match }
 
 // The stage has the deadline. The races may differ in anything that's hidden from some one seat.
 pub proof fn stage_tells_nothing(game: Game, one: Race, other: Race, seat: Int, now: Moment) {
   require races_match(one, other, seat)
-  claim stage_of(game, one, now) == stage_of(game, other, now)
+  claim recorded(game, one, now) == recorded(game, other, now)
 }
 
 // Nor does the race itself show another's loot as it starts, say by where the chest is.
@@ -31,10 +31,11 @@ spec fn records_only_stage(
   game: Game,
   now: Moment,
 ) -> Bool {
-  State { names, games, loot, races, remarks } = after
+  State { names, games, loot, races, earlier_legs, remarks } = after
   race = after.race(code) else return false
-  games.row(code) == Game { ..game, stage: stage_of(game, race, now) }
+  games.row(code) == recorded(game, race, now)
     and identical(names, before.names)
+    and identical(earlier_legs, before.earlier_legs)
     and identical(remarks, before.remarks)
     and every key: Text {
       key == code

@@ -7,7 +7,8 @@ pub data Seat { id: Text, user_id: Text?, cloak: Cloak }
 pub type Stage =
   | gathering
   | racing(round: Int, seat: Int, due: Moment)  // whose turn it is, and until when
-  | finished(hauls: List<Int>, at: Moment)      // the coins that each seat brought home
+  | finished(hauls: List<Int>, at: Moment)      // the coins that each seat brought home in all
+  | camping                                     // between two legs
 
 // What the traveler in this cloak packed for a leg, and what they brought home.
 pub data Tally { cloak: Cloak, loot: Loot, haul: Int }
@@ -16,6 +17,7 @@ pub data Tally { cloak: Cloak, loot: Loot, haul: Int }
 pub data FinishedLeg { tallies: List<Tally> }
 
 // The seats are in the order of joining until the race starts, and then in the order of turns.
+// At camp they're still in the order of the leg that has ended.
 pub data Game {
   host_id: Text,
   terms: Terms,
@@ -38,6 +40,8 @@ pub fn Game.has_player(self, user_id: Str) -> Bool {
 
   @seat_of(user_id) is not none
 }
+
+pub fn Game.is_packing(self) -> Bool { @stage is :gathering | :camping }
 
 pub fn Game.is_bot(self, seat: Int) -> Bool { @seats[seat].user_id is none }
 
@@ -77,3 +81,6 @@ pub fn Game.most_loot(self, cloak: Cloak) -> Loot {
 
 // By seat.
 pub fn Game.loot_limits(self) -> List<Loot> { @seats.map(seat => @most_loot(seat.cloak)) }
+
+// The order of turns for the next leg. The sort is stable, so equal totals keep their order.
+pub fn Game.coming_order(self) -> List<Seat> { @seats.sorted_by(seat => @total(seat.cloak)) }

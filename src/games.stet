@@ -22,10 +22,14 @@ pub type Scene = invitation | lobby(my_loot: Loot?) | road(sight: Sight)
 // A traveler's part in an expedition, as of its last finished leg.
 pub data Account { hoard: Int, hauls: List<Int>, total: Int }
 
+// `order` lists the seats as they'll move in the coming leg.
+pub data Camp { order: List<Int>, my_loot: Loot? }
+
 pub data Expedition {
   leg: Int,
   accounts: List<Account>,  // by seat
   most_loot: Loot,  // that the viewer may pack for this leg
+  camp: Camp?,
 }
 
 pub data GameView {
@@ -55,7 +59,7 @@ export query one(user: User, db: State, code: Text) -> GameView {
     turn_due: if game.stage is :racing(_, _, due) { due } else { none },
     rematch_host: rematch.waiting(db, game)
       .map(((_, next)) => naming.name_in(db, game, next.host_id)),
-    expedition: expedition_of(game, user.id),
+    expedition: expedition_of(db, user, code, game),
   }
 }
 
@@ -65,13 +69,22 @@ spec fn is_own_scene(scene: Scene, db: State, user_id: Str, code: Str) -> Bool {
   scene == :road(Sight(race, seat))
 }
 
-fn expedition_of(game: Game, user_id: Str) -> Expedition? {
+fn expedition_of(db: State, user: User, code: Str, game: Game) -> Expedition? {
   if not game.terms.is_expedition() { return none }
-  own_seat = try game.seat_of(user_id)
+  own_seat = try game.seat_of(user.id)
   Expedition {
     leg: game.leg(),
     accounts: game.seats.map(seat => account_of(game, seat.cloak)),
     most_loot: game.most_loot(game.seats[own_seat].cloak),
+    camp: camp_of(db, user, code, game),
+  }
+}
+
+fn camp_of(db: State, user: User, code: Str, game: Game) -> Camp? {
+  if game.stage is not :camping { return none }
+  Camp {
+    order: game.coming_order().map(seat => game.seats.find(seat) else panic("it's the same party")),
+    my_loot: access.own_loot(db, user, code),
   }
 }
 
@@ -108,6 +121,6 @@ fn companion_of(db: State, user: User, code: Str, seat: Seat, name: Str) -> Comp
     cloak: seat.cloak,
     is_me: seat.user_id == user.id,
     is_bot: seat.user_id is none,
-    is_packed: seat.user_id.map(id => db.loot.has((code, id))) else true,
+    is_packed: db.is_packed(code, seat),
   }
 }

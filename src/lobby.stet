@@ -1,4 +1,4 @@
-// Everything that happens before a race starts.
+// Everything that happens before a race or a leg starts.
 import calls
 import server/backend { After, Tx, User }
 import server/private_rows { Private }
@@ -6,6 +6,7 @@ import ../share/codes
 import ../share/rulebook { Loot, Terms, min_loot }
 import ./access
 import ./game { Game, Seat }
+import ./referee
 import ./rules
 import ./state { State }
 
@@ -68,20 +69,24 @@ export mutation add_bot(edit db: State, edit tx: Tx, code: Text) {
   db.games.put(code, game)
 }
 
+// At camp, the last to pack starts the next leg.
 export mutation pack(edit db: State, edit tx: Tx, code: Text, loot: Loot) {
   claim succeeds == may_pack(old db, tx.user_id, code, loot)
-  claim if succeeds { rules.has_packed(db, code, tx.user_id, loot) }
+  claim if succeeds and db.games.row(code)?.is_packing() == true { rules.has_packed(db, code, tx.user_id, loot) }
 
-  (game, seat) = access.joined_lobby(db, tx.user_id, code)
+  (game, seat) = access.game_to_pack_for(db, tx.user_id, code)
   most = game.most_loot(game.seats[seat].cloak)
   if loot > most { fail calls.invalid(allowed_amounts(most)) }
   db.loot.put((code, tx.user_id), Private(tx.user_id, loot))
+  if game.stage is :camping and game.seats.all(it => db.is_packed(code, it)) {
+    referee.break_camp(edit db, code, game, tx.now)
+  }
 }
 
 spec fn may_pack(db: State, user_id: Str, code: Str, loot: Loot) -> Bool {
   game = db.games.row(code) else return false
   seat = game.seat_of(user_id) else return false
-  db.is_gathering(code) and loot <= game.most_loot(game.seats[seat].cloak)
+  game.stage is :gathering | :camping and loot <= game.most_loot(game.seats[seat].cloak)
 }
 
 fn allowed_amounts(most: Loot) -> Text {

@@ -26,6 +26,7 @@ claim never uses private_rows.read_as except [
   access.own_loot,
   access.sight,
   referee.set_off,
+  referee.break_camp,
   referee.play,
   referee.play_unattended,
   state.State.rules,

@@ -43,6 +43,9 @@ pub fn Race.new(road_length: RoadLength, loots: [Loot]) -> Race {
 // What each seat set off with.
 pub fn Race.loots(self) -> List<Loot> { @road.travelers.map(traveler => traveler.loot) }
 
+// What each seat is carrying, which is its haul once the race is over.
+pub fn Race.packs(self) -> List<Int> { @road.travelers.map(traveler => traveler.coins) }
+
 // Makes a move for whoever's turn it is. If that ends the round, the chest moves too.
 pub fn Race.take_turn(edit self, move: Move) {
   claim succeeds == (old @turn is some(mover) and is_fair(old @road, mover, move))

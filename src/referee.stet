@@ -5,7 +5,7 @@ import random { Rng }
 import server/private_rows { Private }
 import ../share/rulebook { Loot, Move }
 import ./bot
-import ./game { Game, Seat, Stage }
+import ./game { FinishedLeg, Game, Seat, Stage, Tally }
 import ./naming
 import ./race { Race }
 import ./rules
@@ -22,9 +22,25 @@ pub fn set_off(edit db: State, code: Str, take game: Game, seed: Int, now: Momen
 
   var rng = random.new(seed)
   rng.shuffle(edit game.seats)
-  race = Race(game.terms.road_length, loots_of(db, code, game, edit rng))
+  loots = loots_of(db, code, game, edit rng)
+  leave_the_gate(edit db, code, game, loots, seed, now)
+}
+
+// Puts away the leg that has ended, and starts the next.
+pub fn break_camp(edit db: State, code: Str, take game: Game, now: Moment) {
+  SavedRace { race: ended, seed } = load(db, code)
+  if ended.turn is not none { panic("a party only camps once its leg is over") }
+  var rng = random.stream(seed, ended.steps.size)
+  next_seed = rng.below(Int.max_value())
+  db.earlier_legs.insert((code, game.finished_legs.size), ended)
+  game.seats = game.coming_order()
+  loots = loots_of(db, code, game, edit rng)
+  leave_the_gate(edit db, code, game, loots, next_seed, now)
+}
+
+fn leave_the_gate(edit db: State, code: Str, take game: Game, loots: [Loot], seed: Int, now: Moment) {
   _ = db.loot.remove_range(:under(code))
-  save(edit db, code, game, SavedRace { race, seed }, now)
+  save(edit db, code, game, SavedRace { race: Race(game.terms.road_length, loots), seed }, now)
 }
 
 fn loots_of(db: State, code: Str, game: Game, edit rng: Rng) -> List<Loot> {
@@ -87,15 +103,38 @@ fn load(db: State, code: Str) -> SavedRace {
 }
 
 fn save(edit db: State, code: Str, take game: Game, take saved: SavedRace, now: Moment) {
-  game.stage = stage_of(game, saved.race, now)
-  db.games.put(code, game)
+  db.games.put(code, recorded(game, saved.race, now))
   db.races.put(code, Private(code, saved))
 }
 
-pub fn stage_of(game: Game, race: Race, now: Moment) -> Stage {
-  seat = race.turn else return :finished(race.road.travelers.map(traveler => traveler.coins), now)
+// What the game's public row holds once its race has started or moved on.
+pub fn recorded(take game: Game, race: Race, now: Moment) -> Game {
+  if race.turn is none and game.terms.is_expedition() {
+    game.finished_legs.push(tallied(game.seats, race))
+  }
+
+  game.stage = stage_of(game, race, now)
+  game
+}
+
+fn tallied(seats: [Seat], race: Race) -> FinishedLeg {
+  FinishedLeg {
+    tallies: List.filled_by(seats.size, i => {
+      Tally { cloak: seats[i].cloak, loot: race.road.travelers[i].loot, haul: race.road.travelers[i].coins }
+    }),
+  }
+}
+
+fn stage_of(game: Game, race: Race, now: Moment) -> Stage {
+  seat = race.turn else return stage_at_home(game, race, now)
   turn_time = if game.is_bot(seat) { bot_pause(race) } else { game.terms.pace.turn_time }
   :racing(race.round, seat, now + turn_time)
+}
+
+fn stage_at_home(game: Game, race: Race, now: Moment) -> Stage {
+  legs = game.terms.legs else return :finished(race.packs(), now)
+  if game.finished_legs.size < legs { return :camping }
+  :finished(game.seats.map(seat => game.total(seat.cloak)), now)
 }
 
 // A bot waits so that people can follow what happens, and longest for what the chest has done.

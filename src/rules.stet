@@ -2,7 +2,7 @@
 // is none before it's added, and after it's removed.
 import server/private_rows { Private }
 import ../share/rulebook { Loot, Move, max_travelers }
-import ./game { Game, Seat }
+import ./game { Game, Seat, Tally }
 import ./race { Race }
 import ./state { SavedRace, State }
 
@@ -77,17 +77,22 @@ fn seats_the_barred(game: Game) -> Bool {
 // Loot is put away when its race starts or is called off, or when its packer gives up their seat.
 pub fn may_unpack(before: Game?, after: Game?, packer_id: Str) -> Bool {
   now = after else return true
-  now.stage is not :gathering
+  not now.is_packing()
     or (before is some(was) and seats_of(now, packer_id) < seats_of(was, packer_id))
 }
 
 fn seats_of(game: Game, user_id: Str) -> Int { game.seats.count(seat => seat.user_id == user_id) }
 
+// The order changes only as the party breaks camp.
 pub fn keeps_party(before: Game?, after: Game?) -> Bool {
   was = before else return true
-  was.stage is :gathering
-    or (after is some(now) and now.seats == was.seats and now.stage is not :gathering)
+  if was.stage is :gathering { return true }
+  now = after else return false
+  breaks_camp = was.stage is :camping and now.stage is not :camping
+  now.stage is not :gathering and now.seats == if breaks_camp { was.coming_order() } else { was.seats }
 }
+
+pub fn is_at_camp(db: State, code: Str) -> Bool { db.games.get(code)?.stage is some(:camping) }
 
 // The server's own clock has no user.
 pub fn may_advance(before: Game?, user_id: Str, now: Moment) -> Bool {
@@ -96,16 +101,31 @@ pub fn may_advance(before: Game?, user_id: Str, now: Moment) -> Bool {
     :gathering => game.host_id == user_id
     :racing(_, seat, due) =>
       game.seats.get(seat)?.user_id == user_id or (user_id.is_empty() and now >= due)
+    :camping => game.has_player(user_id)
     :finished(_, _) => false
   }
 }
 
-pub fn starts_as_packed(before: State, code: Str, game: Game?, saved: Private<SavedRace>?) -> Bool {
+pub fn starts_as_packed(before: State, code: Str, game: Game?, saved: Private<SavedRace>?, user_id: Str) -> Bool {
   (some(started), some(row)) = (game, saved) else return false
   race = opened(row).race
-  started.seats.size >= started.terms.fewest_travelers()
-    and are_as_packed(before, code, started.seats, race.loots())
-    and race == Race(started.terms.road_length, race.loots())
+  race == Race(started.terms.road_length, race.loots()) and if is_at_camp(before, code) {
+    are_as_packed_at_camp(before, code, started.seats, race.loots(), user_id)
+  } else {
+    started.seats.size >= started.terms.fewest_travelers()
+      and are_as_packed(before, code, started.seats, race.loots())
+  }
+}
+
+// The last to pack starts the leg, so their loot isn't among the rows from before that change.
+fn are_as_packed_at_camp(db: State, code: Str, seats: [Seat], loots: [Loot], user_id: Str) -> Bool {
+  if loots.size != seats.size { return false }
+  for i, seat in seats {
+    player_id = seat.user_id else continue
+    if player_id != user_id and not has_packed(db, code, player_id, loots[i]) { return false }
+  }
+
+  true
 }
 
 // A bot's loot is chosen as the race starts, so it may be any amount.
@@ -136,6 +156,19 @@ pub fn keeps_history(before: Private<SavedRace>?, after: Private<SavedRace>?) ->
   was = old_row.read(reader)?.race else return false
   now = new_row.read(reader)?.race else return false
   now.steps.size > was.steps.size and now.steps[..was.steps.size] == was.steps
+}
+
+// The leg that a party at camp has just run, and its number.
+pub fn ended_leg(db: State, code: Str) -> (Int, Race)? {
+  (game, row) = (try db.games.get(code), try db.races.get(code))
+  race = opened(row).race
+  if game.stage is :camping and race.turn is none { (game.finished_legs.size, race) } else { none }
+}
+
+// The next leg takes that one's row, so it has to be put among the earlier legs.
+pub fn keeps_leg(before: State, after: State, code: Str) -> Bool {
+  (number, race) = ended_leg(before, code) else return false
+  after.earlier_legs.get((code, number)) == race
 }
 
 // Plays the first new move again, which has to give the whole of the new race.
@@ -177,12 +210,38 @@ fn opened<T>(row: Private<T>) -> read T {
 pub fn are_in_step(game: Game?, saved: Private<SavedRace>?) -> Bool {
   row = saved else return false
   race = opened(row).race
-  match game?.stage {
-    some(:racing(round, seat, _)) => race.round == round and race.turn == seat
-    some(:finished(hauls, _)) =>
-      race.turn is none and hauls == race.road.travelers.map(it => it.coins)
-    else => false
+  now = game else return false
+  has_legs_to_come = now.terms.legs is some(legs) and now.finished_legs.size < legs
+  match now.stage {
+    :gathering => false
+    :racing(round, seat, _) => race.round == round and race.turn == seat
+    :camping => race.turn is none and has_legs_to_come
+    :finished(hauls, _) => race.turn is none and not has_legs_to_come and hauls == if now.terms.is_expedition() {
+      now.seats.map(seat => now.total(seat.cloak))
+    } else {
+      race.road.travelers.map(it => it.coins)
+    }
   }
+}
+
+// An expedition gains one finished leg as each of its races ends, and never loses or changes one.
+pub fn keeps_tallies(before: Game?, after: Game?, db: State, code: Str) -> Bool {
+  now = after else return true
+  earlier = before?.finished_legs else []
+  ends_leg = now.terms.is_expedition() and not keeps_stage(before, after) and now.stage is not :racing(_, _, _)
+  if not ends_leg { return now.finished_legs == earlier }
+  (some(leg), some(row)) = (now.finished_legs.last(), db.races.get(code)) else return false
+  now.finished_legs == earlier + [leg] and are_true_tallies(leg.tallies, now.seats, opened(row).race)
+}
+
+fn are_true_tallies(tallies: [Tally], seats: [Seat], race: Race) -> Bool {
+  if tallies.size != seats.size { return false }
+  for i, tally in tallies {
+    traveler = race.road.travelers.get(i) else return false
+    if (tally.cloak, tally.loot, tally.haul) != (seats[i].cloak, traveler.loot, traveler.coins) { return false }
+  }
+
+  true
 }
 
 pub fn keeps_stage(before: Game?, after: Game?) -> Bool {

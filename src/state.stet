@@ -5,7 +5,7 @@ import server/private_rows { Private }
 import server/saved_state
 import server/store
 import ../share/rulebook { Loot }
-import ./game { Game }
+import ./game { Game, Seat }
 import ./race { Race }
 import ./roles { Role }
 import ./rules
@@ -50,11 +50,21 @@ pub type State {
   pub loot: store.Table<(Text, Text), Private<Loot>> = store.Table(),
 
   // The races that have started, with every pack's total. A row's key and its owner are its code.
+  // An expedition's row is its latest leg.
   pub races: store.Table<Text, Private<SavedRace>> = store.Table(),
+
+  // An expedition's other legs, by its code and their number. They're over, so their packs are
+  // open.
+  pub earlier_legs: store.Table<(Text, Int), Race> = store.Table(),
   pub remarks: store.Table<(Text, Text), Remark> = store.Table(),  // by code and id
 }
 
 pub State is store.Tables
+
+// A bot's loot is chosen as it sets off, so it's always ready.
+pub fn State.is_packed(self, code: Str, seat: Seat) -> Bool {
+  seat.user_id.map(id => @loot.has((code, id))) else true
+}
 
 // Claims read the tables through these. They never run, so they may look inside a private row.
 pub spec fn State.saved_race(self, code: Str) -> SavedRace? {
@@ -94,7 +104,7 @@ pub State is saved_state.Stored {
   // This runs after every change, whichever mutation, job or sign-up made it. If a rule is broken,
   // nothing is saved.
   fn rules(before: State, after: State, edit tx: saved_state.Tx) {
-    State { names, games, loot, races, remarks } = after
+    State { names, games, loot, races, earlier_legs, remarks } = after
 
     only_own_name = names.all_changes(before.names, (member_id, _, _) => member_id == tx.user_id)
     tx.guard_rule(
@@ -182,7 +192,8 @@ pub State is saved_state.Stored {
     proved require kept_in_turn
 
     as_packed = races.all_changes(before.races, (code, was, now) => {
-      was is not none or rules.starts_as_packed(before, code, games.get(code), now)
+      (was is not none and not rules.is_at_camp(before, code))
+        or rules.starts_as_packed(before, code, games.get(code), now, tx.user_id)
     })
 
     kept_as_packed = tx.keeps_rule(
@@ -191,16 +202,32 @@ pub State is saved_state.Stored {
     )
     proved require kept_as_packed
 
-    history_stays = races.all_changes(before.races, (_, was, now) => rules.keeps_history(was, now))
+    history_stays = races.all_changes(before.races, (code, was, now) => {
+      if rules.is_at_camp(before, code) {
+        rules.keeps_leg(before, after, code)
+      } else {
+        rules.keeps_history(was, now)
+      }
+    })
+      and earlier_legs.all_changes(before.earlier_legs, (key, was, _) => {
+        was is none
+          and rules.ended_leg(before, key.0)?.0 == key.1
+          and rules.keeps_leg(before, after, key.0)
+      })
+
     kept_history_stays = tx.keeps_rule("what has happened is never rewritten", history_stays)
     proved require kept_history_stays
 
-    one_turn = races.all_changes(before.races, (_, was, now) => rules.takes_one_turn(was, now))
+    one_turn = races.all_changes(before.races, (code, was, now) => {
+      rules.is_at_camp(before, code) or rules.takes_one_turn(was, now)
+    })
+
     kept_one_turn = tx.keeps_rule("a change takes one turn, by a fair move", one_turn)
     proved require kept_one_turn
 
     own_move = races.all_changes(before.races, (code, was, now) => {
-      rules.is_own_move(before.games.get(code), was, now, tx.user_id)
+      rules.is_at_camp(before, code)
+        or rules.is_own_move(before.games.get(code), was, now, tx.user_id)
     })
 
     kept_own_move = tx.keeps_rule("a person's move is their own, or a walk by the clock", own_move)
@@ -216,6 +243,16 @@ pub State is saved_state.Stored {
 
     kept_in_step = tx.keeps_rule("the turn and the result on record are the race's own", in_step)
     proved require kept_in_step
+
+    true_tallies = games.all_changes(before.games, (code, was, now) => {
+      rules.keeps_tallies(was, now, after, code)
+    })
+
+    kept_true_tallies = tx.keeps_rule(
+      "hoards and totals change only as a leg ends, by what each traveler packed and brought home",
+      true_tallies,
+    )
+    proved require kept_true_tallies
 
     due_stays = games.all_changes(before.games, (code, was, now) => {
       rules.keeps_stage(was, now) or races.get(code) != before.races.get(code)

@@ -1,8 +1,9 @@
 // These tests break each rule in `State.rules` on purpose. The mutations never do, so nothing else
 // would notice if a rule were weakened or removed.
 import ../share/rulebook { Cloak, Move, Terms }
-import ./game { Seat }
+import ./game { Stage }
 import ./race { Event, with_forged_step }
+import ./referee
 
 fn seat_for(user_id: Str, cloak: Cloak = :red) -> Seat { Seat { id: user_id, user_id, cloak } }
 
@@ -301,4 +302,139 @@ test "a remark is never changed, and only goes with its race or when the talk is
   })
 
   expect making_room == unless(count == 100, rule)
+}
+
+// ## Expeditions
+
+// Ann, Bo and Cy have packed 12, 8 and 5 for the first of three legs, and taken this many turns.
+fn on_expedition(turns: Int) -> State {
+  var sample = gathering()
+  add_seat(edit sample, "cy")
+  edit_game(edit sample, game => game.terms.legs = 3)
+  _ = sample.loot.remove_range(:under("A"))
+  put_leg(edit sample, walked([12, 8, 5], turns))
+  sample
+}
+
+fn walked(loots: [Loot], turns: Int) -> Race {
+  var race = Race(7, loots)
+  for _ in 0..turns {
+    race.take_turn(:walk) catch _ { panic("the tests' moves are fair") }
+  }
+
+  race
+}
+
+fn put_leg(edit db: State, race: Race, now: Moment = Moment.epoch()) {
+  edit_game(edit db, game => game = referee.recorded(game, race, now))
+  db.races.put("A", Private("A", SavedRace { race, seed: 0 }))
+}
+
+// The totals are 0, 8 and 5. Ann has packed 6 and Bo 4, and Cy hasn't packed.
+fn camping() -> State {
+  var sample = on_expedition(12)
+  sample.loot.put(("A", "ann"), Private("ann", 6))
+  sample.loot.put(("A", "bo"), Private("bo", 4))
+  sample
+}
+
+// The order is Ann, Cy and Bo.
+fn start_next_leg(edit db: State, loots: [Loot], now: Moment = Moment.epoch()) {
+  db.earlier_legs.put(("A", 1), walked([12, 8, 5], 12))
+  edit_game(edit db, game => game.seats.swap(1, 2))
+  _ = db.loot.remove_range(:under("A"))
+  put_leg(edit db, Race(7, loots), now)
+}
+
+// Cy starts leg 2 as he should, and makes one more edit.
+fn breaking_camp(make_edit: fn(edit State)) -> Text? {
+  broken_rule(camping(), "cy", db => {
+    start_next_leg(edit db, [6, 9, 4])
+    make_edit(edit db)
+  })
+}
+
+// Cy ends leg 1 as he should, and makes one more edit.
+fn ending_leg(change: fn(edit Game)) -> Text? {
+  broken_rule(on_expedition(11), "cy", db => {
+    put_leg(edit db, walked([12, 8, 5], 12))
+    edit_game(edit db, change)
+  })
+}
+
+test "an expedition doesn't start with two" {
+  var before = gathering()
+  edit_game(edit before, game => game.terms.legs = 2)
+  expect broken_rule(before, "ann", db => put_race(edit db, []))
+    == "a race starts at the gate of the host's road, with the loot that each player packed"
+}
+
+test "a leg is started by the last to pack, with the loot that the others packed" {
+  rule = "a race starts at the gate of the host's road, with the loot that each player packed"
+  expect breaking_camp(_ => {}) is none
+  for loots in [[Loot(5), 9, 4], [6, 9, 3], [6, 4, 9]] {
+    expect broken_rule(camping(), "cy", db => start_next_leg(edit db, loots)) == rule
+  }
+
+  expect breaking_camp(db => put_leg(edit db, walked([6, 9, 4], 1))) == rule
+  expect broken_rule(camping(), "ann", db => start_next_leg(edit db, [6, 9, 4])) == rule
+  expect broken_rule(camping(), "di", db => start_next_leg(edit db, [6, 9, 4]))
+    == "only the host starts a race, and a turn is its player's until it's due"
+  expect broken_rule(camping(), "cy", db => db.loot.remove(("A", "bo")))
+    == "loot stays packed for as long as its owner is waiting to start"
+}
+
+test "the order changes only as a leg starts, and then the lowest total is first" {
+  rule = "nobody joins or leaves a race that has started"
+  expect editing_game(camping(), "cy", game => game.seats.swap(1, 2)) == rule
+  expect breaking_camp(db => edit_game(edit db, game => game.seats.swap(1, 2))) == rule
+  expect broken_rule(camping(), "ann", db => db.games.remove("A")) is not none
+}
+
+test "a finished leg is kept as it was, and no other is put with the earlier legs" {
+  rule = "what has happened is never rewritten"
+  (ended, forged) = (walked([12, 8, 5], 12), walked([11, 8, 5], 12))
+  expect breaking_camp(db => db.earlier_legs.remove(("A", 1))) == rule
+  expect breaking_camp(db => db.earlier_legs.put(("A", 1), forged)) == rule
+  expect breaking_camp(db => db.earlier_legs.put(("A", 2), ended)) == rule
+  expect broken_rule(
+    on_expedition(3),
+    "ann",
+    db => db.earlier_legs.put(("A", 0), walked([12, 8, 5], 3)),
+  ) == rule
+
+  var later = camping()
+  start_next_leg(edit later, [6, 9, 4])
+  expect broken_rule(later, "ann", db => db.earlier_legs.remove(("A", 1))) == rule
+  expect broken_rule(later, "ann", db => db.earlier_legs.put(("A", 1), forged)) == rule
+}
+
+test "an expedition camps after each leg but the last, and then records the totals" {
+  rule = "the turn and the result on record are the race's own"
+  expect ending_leg(game => game.stage = :finished([0, 8, 5], at(0s))) == rule
+
+  var before = on_expedition(12)
+  edit_game(edit before, game => game.terms.legs = 2)
+  put_leg(edit before, walked([3, 6, 4], 11))
+  stage = each(Stage.finished([3, 8, 9], at(0s)), :finished([3, 0, 4], at(0s)), :camping)
+  ending = broken_rule(before, "cy", db => {
+    put_leg(edit db, walked([3, 6, 4], 12))
+    edit_game(edit db, game => game.stage = stage)
+  })
+
+  expect ending == unless(stage == :finished([3, 8, 9], at(0s)), rule)
+}
+
+test "hoards and totals change only as a leg ends, by what each traveler packed and brought home" {
+  rule =
+    "hoards and totals change only as a leg ends, by what each traveler packed and brought home"
+  expect ending_leg(_ => {}) is none
+  expect ending_leg(game => game.finished_legs.clear()) == rule
+  expect ending_leg(game => game.finished_legs.push(copy game.finished_legs[0])) == rule
+  expect ending_leg(game => game.finished_legs[0].tallies[0].loot = 3) == rule
+  expect ending_leg(game => game.finished_legs[0].tallies[0].haul = 12) == rule
+  expect ending_leg(game => game.finished_legs[0].tallies.swap(0, 1)) == rule
+  expect editing_game(camping(), "ann", game => game.finished_legs[0].tallies[0].haul = 1) == rule
+  ended = camping().games.get("A")?.finished_legs else never
+  expect editing_game(on_expedition(each(0, 11)), "ann", game => game.finished_legs = ended) == rule
 }
