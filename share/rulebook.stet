@@ -25,6 +25,8 @@ pub type RoadLength = Int
 
 pub type Loot = Int where min_loot <= it <= max_loot, "Take from 3 to 12 coins."
 
+pub const min_camp_time = 2m
+
 pub type LegCount = Int where min_legs <= it <= max_legs, "An expedition has 2 to 6 legs."
 
 // A seat is a traveler's place in the turn order, counted from 0.
@@ -42,6 +44,8 @@ pub data Terms { road_length: RoadLength, pace: Pace, legs: LegCount? = none }
 pub fn Terms.is_expedition(self) -> Bool { @legs is not none }
 
 pub fn Terms.leg_count(self) -> Int { @legs else 1 }
+
+pub fn Terms.camp_time(self) -> Duration { max(@pace.turn_time, min_camp_time) }
 
 pub fn Terms.fewest_travelers(self) -> Int {
   if @is_expedition() { min_expedition_travelers } else { min_travelers }

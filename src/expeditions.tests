@@ -1,6 +1,6 @@
 // Expeditions, from the first leg to the last.
 import tasks
-import server/scenarios { TestClient }
+import server/scenarios { TestClient, kill, wait }
 import ../share/rulebook { LegCount, Loot, Move, Pace }
 import ./account { UserName, joined_as }
 import ./games { Account, Camp, Expedition, GameView }
@@ -85,6 +85,12 @@ fn Trip.bites(self) -> List<(Text, Int)> {
   sight_of(@players[0], @code).frames.filter_map(frame => {
     if frame.happening is :bit(seat, _) { some((copy party[seat].name, frame.round)) } else { none }
   })
+}
+
+// What the player set off with on the latest leg.
+pub fn Trip.loot_of(self, player: Int) -> Int {
+  sight = sight_of(@players[player], @code)
+  sight.frames[0].pieces[sight.seat].coins else never
 }
 
 fn Trip.record(self, player: Int) -> (Int, Int, Int) {
@@ -203,13 +209,104 @@ test "when everyone packs at once, one leg starts, with the loot that each was l
       )
       is_repacked = replies[0].status() == 200
       expect is_repacked or replies[0].contains("That leg has already started.")
-      loots = trip.players.map(player => {
-        sight = sight_of(player, trip.code)
-        sight.frames[0].pieces[sight.seat].coins
-      })
-
-      expect loots == [some(if is_repacked { 4 } else { 3 }), some(5), some(6)]
+      expect List.filled_by(3, i => trip.loot_of(i)) == [if is_repacked { 4 } else { 3 }, 5, 6]
       expect trip.progress().leg == 2 and trip.hoards() == [9, 13, 16]
     })
+  })
+}
+
+// ## The camp's clock
+
+test "a camp allows one turn's time, but at least two minutes" {
+  (pace, camp_time) = each((Pace.brisk, 2m), (Pace.steady, 2m), (Pace.leisurely, 24h))
+  play(() => {
+    trip = gathered(2, [5, 6, 7], pace)
+    trip.start()
+    trip.walk_home()
+    wait(camp_time - 1s)
+    expect trip.progress().camp is not none
+    wait(2s)
+    expect trip.progress().camp is none and trip.progress().leg == 2
+  })
+}
+
+test "the clock outlasts a restart, and then draws the loot of whoever hasn't packed" {
+  play(() => {
+    trip = at_first_camp()
+    due = trip.camp().due
+    trip.pack_for(1, 4)
+    trip.pack_for(2, 9)
+    wait(1m)
+    kill()
+    scenarios.start([])
+    expect trip.camp().due == due
+    wait(due - Clock.now() + 1s)
+    expect List.filled_by(3, i => trip.progress(i).was_my_loot_drawn) == [true, false, false]
+    expect 3 <= trip.loot_of(0) <= 6 and trip.loot_of(1) == 4 and trip.loot_of(2) == 9
+    for other in trip.players[1..] {
+      expect sight_of(other, trip.code).frames[0].pieces[0].coins is none
+    }
+
+    expect trip.view().turn_due is some(turn_due) and turn_due >= due + 30s
+    trip.walk_home()
+    trip.pack([3, 3, 3])
+    expect not trip.progress().was_my_loot_drawn
+  })
+}
+
+test "an outage costs only the camp that was waiting" {
+  play(() => {
+    trip = at_first_camp()
+    kill()
+    wait(1h)
+    scenarios.start([])
+    wait(25s)
+    expect trip.progress().leg == 2 and sight_of(trip.players[0], trip.code).frames.size == 1
+  })
+}
+
+test "a packing that arrives as the clock runs out is either carried or refused" {
+  lateness = Duration.from_ms(each(-20, -1, 0, 1, 20, 1000))
+  play(() => {
+    trip = at_first_camp()
+    trip.pack([6, 4])
+    wait(trip.camp().due - Clock.now() + lateness)
+    reply = trip.players[2].post_call(Server.lobby.pack(trip.code, 12))
+    wait(5s)
+    expect trip.progress().leg == 2
+      and trip.progress(2).was_my_loot_drawn == (reply.status() != 200)
+    if reply.status() == 200 {
+      expect trip.loot_of(2) == 12
+    } else {
+      expect lateness >= 0s and reply.contains("That leg has already started.")
+    }
+  })
+}
+
+test "the next leg starts once, even if the server crashes or its disk fails" {
+  play(() => {
+    trip = at_first_camp()
+    trip.pack([6, 4])
+    packing = Server.lobby.pack(trip.code, 9)
+    same_call = trip.players[2].with_header("idempotency-key", "last-to-pack")
+    _ = simulate(() => same_call.post_call(packing))
+    same_call.send(packing)
+    expect List.filled_by(3, i => trip.loot_of(i)) == [6, 4, 9] and trip.hoards() == [9, 13, 16]
+  })
+}
+
+test "bots pack at once, and six legs that nobody attends leave every hoard in credit" {
+  set_time_limit(2m)
+  play(() => {
+    trip = gathered(6, [12])
+    for _ in 0..5 { trip.players[0].send(Server.lobby.add_bot(trip.code)) }
+    trip.start()
+    while trip.progress().camp is none { wait(20s) }
+    expect trip.view().party.all(it => it.is_packed == it.is_bot)
+    trip.pack([12])
+    expect trip.progress().camp is none
+    wait(1h)
+    expect trip.progress().accounts.all(it => it.hauls.size == 6 and it.hoard >= 0)
+    expect trip.record(0).0 == 1 and trip.record(0).2 == trip.totals()[0]
   })
 }

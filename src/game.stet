@@ -8,7 +8,7 @@ pub type Stage =
   | gathering
   | racing(round: Int, seat: Int, due: Moment)  // whose turn it is, and until when
   | finished(hauls: List<Int>, at: Moment)      // the coins that each seat brought home in all
-  | camping                                     // between two legs
+  | camping(due: Moment)                        // between two legs
 
 // What the traveler in this cloak packed for a leg, and what they brought home.
 pub data Tally { cloak: Cloak, loot: Loot, haul: Int }
@@ -27,6 +27,7 @@ pub data Game {
   rematch_code: Text? = none,
   barred_ids: List<Text> = [],            // the people whom the host has removed
   finished_legs: List<FinishedLeg> = [],  // A single race has none.
+  drawn_ids: List<Text> = [],  // the people who didn't pack in time for the latest leg
 }
 
 pub fn Game.seat_of(self, user_id: Str) -> Int? {
@@ -41,7 +42,15 @@ pub fn Game.has_player(self, user_id: Str) -> Bool {
   @seat_of(user_id) is not none
 }
 
-pub fn Game.is_packing(self) -> Bool { @stage is :gathering | :camping }
+// When the turn or the camp that's waiting runs out.
+pub fn Game.due(self) -> Moment? {
+  match @stage {
+    :racing(_, _, due) | :camping(due) => due
+    :gathering | :finished(_, _) => none
+  }
+}
+
+pub fn Game.is_packing(self) -> Bool { @stage is :gathering | :camping(_) }
 
 pub fn Game.is_bot(self, seat: Int) -> Bool { @seats[seat].user_id is none }
 

@@ -23,13 +23,14 @@ pub type Scene = invitation | lobby(my_loot: Loot?) | road(sight: Sight)
 pub data Account { hoard: Int, hauls: List<Int>, total: Int }
 
 // `order` lists the seats as they'll move in the coming leg.
-pub data Camp { order: List<Int>, my_loot: Loot? }
+pub data Camp { due: Moment, order: List<Int>, my_loot: Loot? }
 
 pub data Expedition {
   leg: Int,
   accounts: List<Account>,  // by seat
   most_loot: Loot,  // that the viewer may pack for this leg
   camp: Camp?,
+  was_my_loot_drawn: Bool,  // for the latest leg that has started
 }
 
 pub data GameView {
@@ -77,12 +78,14 @@ fn expedition_of(db: State, user: User, code: Str, game: Game) -> Expedition? {
     accounts: game.seats.map(seat => account_of(game, seat.cloak)),
     most_loot: game.most_loot(game.seats[own_seat].cloak),
     camp: camp_of(db, user, code, game),
+    was_my_loot_drawn: game.drawn_ids.has(user.id),
   }
 }
 
 fn camp_of(db: State, user: User, code: Str, game: Game) -> Camp? {
-  if game.stage is not :camping { return none }
+  :camping(due) = game.stage else return none
   Camp {
+    due,
     order: game.coming_order().map(seat => game.seats.find(seat) else panic("it's the same party")),
     my_loot: access.own_loot(db, user, code),
   }

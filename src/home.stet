@@ -30,7 +30,7 @@ fn open_race(db: State, user: User, code: Str, game: Game) -> OpenRace {
   party = party_of(db, user, code, game)
   status: Status = match game.stage {
     :racing(_, seat, _) if party[seat].is_me => :my_turn
-    :racing(_, _, _) | :camping => :racing
+    :racing(_, _, _) | :camping(_) => :racing
     else => if party.any(it => it.is_me and not it.is_packed) { :needs_packing } else { :gathering }
   }
 

@@ -78,7 +78,7 @@ export mutation pack(edit db: State, edit tx: Tx, code: Text, loot: Loot) {
   most = game.most_loot(game.seats[seat].cloak)
   if loot > most { fail calls.invalid(allowed_amounts(most)) }
   db.loot.put((code, tx.user_id), Private(tx.user_id, loot))
-  if game.stage is :camping and game.seats.all(it => db.is_packed(code, it)) {
+  if game.stage is :camping(_) and game.seats.all(it => db.is_packed(code, it)) {
     referee.break_camp(edit db, code, game, tx.now)
   }
 }
@@ -86,7 +86,7 @@ export mutation pack(edit db: State, edit tx: Tx, code: Text, loot: Loot) {
 spec fn may_pack(db: State, user_id: Str, code: Str, loot: Loot) -> Bool {
   game = db.games.row(code) else return false
   seat = game.seat_of(user_id) else return false
-  game.stage is :gathering | :camping and loot <= game.most_loot(game.seats[seat].cloak)
+  game.stage is :gathering | :camping(_) and loot <= game.most_loot(game.seats[seat].cloak)
 }
 
 fn allowed_amounts(most: Loot) -> Text {

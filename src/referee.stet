@@ -3,7 +3,7 @@
 import calls
 import random { Rng }
 import server/private_rows { Private }
-import ../share/rulebook { Loot, Move }
+import ../share/rulebook { Loot, Move, min_loot }
 import ./bot
 import ./game { FinishedLeg, Game, Seat, Stage, Tally }
 import ./naming
@@ -26,7 +26,8 @@ pub fn set_off(edit db: State, code: Str, take game: Game, seed: Int, now: Momen
   leave_the_gate(edit db, code, game, loots, seed, now)
 }
 
-// Puts away the leg that has ended, and starts the next.
+// Puts away the leg that has ended, and starts the next. A timer has no dice, so whatever is left
+// to chance comes from the old leg's seed.
 pub fn break_camp(edit db: State, code: Str, take game: Game, now: Moment) {
   SavedRace { race: ended, seed } = load(db, code)
   if ended.turn is not none { panic("a party only camps once its leg is over") }
@@ -34,11 +35,20 @@ pub fn break_camp(edit db: State, code: Str, take game: Game, now: Moment) {
   next_seed = rng.below(Int.max_value())
   db.earlier_legs.insert((code, game.finished_legs.size), ended)
   game.seats = game.coming_order()
-  loots = loots_of(db, code, game, edit rng)
+  game.drawn_ids =
+    game.seats.filter(seat => not db.is_packed(code, seat)).filter_map(it => copy it.user_id)
+  loots = game.seats.map(seat => loot_at_camp(db, code, game, seat, edit rng))
   leave_the_gate(edit db, code, game, loots, next_seed, now)
 }
 
-fn leave_the_gate(edit db: State, code: Str, take game: Game, loots: [Loot], seed: Int, now: Moment) {
+fn leave_the_gate(
+  edit db: State,
+  code: Str,
+  take game: Game,
+  loots: [Loot],
+  seed: Int,
+  now: Moment,
+) {
   _ = db.loot.remove_range(:under(code))
   save(edit db, code, game, SavedRace { race: Race(game.terms.road_length, loots), seed }, now)
 }
@@ -50,10 +60,23 @@ fn loots_of(db: State, code: Str, game: Game, edit rng: Rng) -> List<Loot> {
 }
 
 fn loot_of(db: State, code: Str, game: Game, seat: Seat, edit rng: Rng) -> Loot {
-  user_id = seat.user_id else return bot.choose_loot(game.most_loot(seat.cloak), edit rng)
-  packed = db.loot.get((code, user_id))
+  most = game.most_loot(seat.cloak)
+  user_id = seat.user_id else return bot.choose_loot(most, edit rng)
+  packed_loot(db, code, user_id, most)
     else fail calls.invalid("{naming.name_in(db, game, user_id)} hasn't packed yet.")
-  packed.read(private_rows.read_as(user_id)) else panic("loot is its packer's")
+}
+
+fn loot_at_camp(db: State, code: Str, game: Game, seat: Seat, edit rng: Rng) -> Loot {
+  most = game.most_loot(seat.cloak)
+  user_id = seat.user_id else return bot.choose_loot(most, edit rng)
+  packed_loot(db, code, user_id, most) else Loot(min_loot + rng.below(most - min_loot + 1))
+}
+
+fn packed_loot(db: State, code: Str, user_id: Str, most: Loot) -> Loot? {
+  packed = try db.loot.get((code, user_id))
+  loot = packed.read(private_rows.read_as(user_id)) else panic("loot is its packer's")
+  if loot > most { panic("a hoard doesn't change while its owner is packing") }
+  loot
 }
 
 // Makes a move for whoever's turn it is.
@@ -120,7 +143,11 @@ pub fn recorded(take game: Game, race: Race, now: Moment) -> Game {
 fn tallied(seats: [Seat], race: Race) -> FinishedLeg {
   FinishedLeg {
     tallies: List.filled_by(seats.size, i => {
-      Tally { cloak: seats[i].cloak, loot: race.road.travelers[i].loot, haul: race.road.travelers[i].coins }
+      Tally {
+        cloak: seats[i].cloak,
+        loot: race.road.travelers[i].loot,
+        haul: race.road.travelers[i].coins,
+      }
     }),
   }
 }
@@ -133,7 +160,7 @@ fn stage_of(game: Game, race: Race, now: Moment) -> Stage {
 
 fn stage_at_home(game: Game, race: Race, now: Moment) -> Stage {
   legs = game.terms.legs else return :finished(race.packs(), now)
-  if game.finished_legs.size < legs { return :camping }
+  if game.finished_legs.size < legs { return :camping(now + game.terms.camp_time()) }
   :finished(game.seats.map(seat => game.total(seat.cloak)), now)
 }
 

@@ -72,3 +72,39 @@ test "for as long as the moves and bites look alike, so do the turns and their d
     play_unattended(edit other, "A", game_in(other), now)
   }
 }
+
+// ## At camp
+
+// Ann and Bo packed 12 and 8 for the first of three legs, so they may now pack up to 6 and 10.
+fn camping(seed: Int, bo_loot: Loot?) -> State {
+  var db = gathering(7, 12, 8), game = game_in(db)
+  game.terms.legs = 3
+  set_off(edit db, "A", game, seed, now)
+  while game_in(db).stage is :racing(_, _, _) { play_unattended(edit db, "A", game_in(db), now) }
+  if bo_loot is some(loot) { db.loot.put(("A", "bo"), Private("bo", loot)) }
+  db
+}
+
+fn on_second_leg(seed: Int, bo_loot: Loot?) -> State {
+  var db = camping(seed, bo_loot)
+  break_camp(edit db, "A", game_in(db), now)
+  db
+}
+
+test "any amount that a hoard allows may be drawn, and no other" {
+  drawn = List.filled_by(40, seed => {
+    db = on_second_leg(seed, 4)
+    expect game_in(db).drawn_ids == ["ann"]
+    load(db, "A").race.loots()[seen_by_ann(db).seat]
+  })
+
+  expect Set.of(drawn).size == 4 and drawn.min() == 3 and drawn.max() == 6
+}
+
+test "one player's loot changes neither what's drawn for another, nor a bot's" {
+  seed = each(0..8)
+  (one, other) = (on_second_leg(seed, 3), on_second_leg(seed, 10))
+  seat = bot_seat(one)
+  expect game_in(one) == game_in(other) and seen_by_ann(one) == seen_by_ann(other)
+  expect Sight(load(one, "A").race, seat) == Sight(load(other, "A").race, seat)
+}

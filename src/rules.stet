@@ -88,11 +88,11 @@ pub fn keeps_party(before: Game?, after: Game?) -> Bool {
   was = before else return true
   if was.stage is :gathering { return true }
   now = after else return false
-  breaks_camp = was.stage is :camping and now.stage is not :camping
+  breaks_camp = was.stage is :camping(_) and now.stage is not :camping(_)
   now.stage is not :gathering and now.seats == if breaks_camp { was.coming_order() } else { was.seats }
 }
 
-pub fn is_at_camp(db: State, code: Str) -> Bool { db.games.get(code)?.stage is some(:camping) }
+pub fn is_at_camp(db: State, code: Str) -> Bool { db.games.get(code)?.stage is some(:camping(_)) }
 
 // The server's own clock has no user.
 pub fn may_advance(before: Game?, user_id: Str, now: Moment) -> Bool {
@@ -101,7 +101,7 @@ pub fn may_advance(before: Game?, user_id: Str, now: Moment) -> Bool {
     :gathering => game.host_id == user_id
     :racing(_, seat, due) =>
       game.seats.get(seat)?.user_id == user_id or (user_id.is_empty() and now >= due)
-    :camping => game.has_player(user_id)
+    :camping(due) => game.has_player(user_id) or (user_id.is_empty() and now >= due)
     :finished(_, _) => false
   }
 }
@@ -118,11 +118,13 @@ pub fn starts_as_packed(before: State, code: Str, game: Game?, saved: Private<Sa
 }
 
 // The last to pack starts the leg, so their loot isn't among the rows from before that change.
+// The clock, which has no user, draws for those who haven't packed.
 fn are_as_packed_at_camp(db: State, code: Str, seats: [Seat], loots: [Loot], user_id: Str) -> Bool {
   if loots.size != seats.size { return false }
   for i, seat in seats {
     player_id = seat.user_id else continue
-    if player_id != user_id and not has_packed(db, code, player_id, loots[i]) { return false }
+    is_drawn = user_id.is_empty() and not db.loot.has((code, player_id))
+    if player_id != user_id and not is_drawn and not has_packed(db, code, player_id, loots[i]) { return false }
   }
 
   true
@@ -162,7 +164,7 @@ pub fn keeps_history(before: Private<SavedRace>?, after: Private<SavedRace>?) ->
 pub fn ended_leg(db: State, code: Str) -> (Int, Race)? {
   (game, row) = (try db.games.get(code), try db.races.get(code))
   race = opened(row).race
-  if game.stage is :camping and race.turn is none { (game.finished_legs.size, race) } else { none }
+  if game.stage is :camping(_) and race.turn is none { (game.finished_legs.size, race) } else { none }
 }
 
 // The next leg takes that one's row, so it has to be put among the earlier legs.
@@ -215,7 +217,7 @@ pub fn are_in_step(game: Game?, saved: Private<SavedRace>?) -> Bool {
   match now.stage {
     :gathering => false
     :racing(round, seat, _) => race.round == round and race.turn == seat
-    :camping => race.turn is none and has_legs_to_come
+    :camping(_) => race.turn is none and has_legs_to_come
     :finished(hauls, _) => race.turn is none and not has_legs_to_come and hauls == if now.terms.is_expedition() {
       now.seats.map(seat => now.total(seat.cloak))
     } else {
@@ -228,7 +230,7 @@ pub fn are_in_step(game: Game?, saved: Private<SavedRace>?) -> Bool {
 pub fn keeps_tallies(before: Game?, after: Game?, db: State, code: Str) -> Bool {
   now = after else return true
   earlier = before?.finished_legs else []
-  ends_leg = now.terms.is_expedition() and not keeps_stage(before, after) and now.stage is not :racing(_, _, _)
+  ends_leg = now.terms.is_expedition() and before?.stage is some(:racing(_, _, _)) and now.stage is not :racing(_, _, _)
   if not ends_leg { return now.finished_legs == earlier }
   (some(leg), some(row)) = (now.finished_legs.last(), db.races.get(code)) else return false
   now.finished_legs == earlier + [leg] and are_true_tallies(leg.tallies, now.seats, opened(row).race)
@@ -251,6 +253,7 @@ pub fn keeps_stage(before: Game?, after: Game?) -> Bool {
 // For a game whose race has just started or moved on.
 pub fn gives_whole_time(after: Game?, now: Moment) -> Bool {
   game = after else return false
+  if game.stage is :camping(due) { return due == now + max(game.terms.pace.turn_time, 2m) }
   :racing(_, seat, due) = game.stage else return true
   if game.seats.get(seat)?.user_id is none { return now < due <= now + 4s }
   due == now + game.terms.pace.turn_time

@@ -27,7 +27,7 @@ pub data SavedRace { race: Race, seed: Int }
 pub data GameIndexes {
   player: store.Index<Text>,
   unfinished_host: store.Index<Text>,
-  turn_due: store.Due,
+  due: store.Due,
 }
 
 pub GameIndexes is store.Indexes<Text, Game> {
@@ -37,7 +37,7 @@ pub GameIndexes is store.Indexes<Text, Game> {
     }
 
     if game.stage is not :finished(_, _) { @unfinished_host.add(game.host_id) }
-    if game.stage is :racing(_, _, due) { @turn_due.add(due) }
+    if game.due() is some(due) { @due.add(due) }
   }
 }
 
@@ -258,7 +258,7 @@ pub State is saved_state.Stored {
       rules.keeps_stage(was, now) or races.get(code) != before.races.get(code)
     })
 
-    kept_due_stays = tx.keeps_rule("a waiting turn's deadline never moves", due_stays)
+    kept_due_stays = tx.keeps_rule("a waiting turn's or camp's deadline never moves", due_stays)
     proved require kept_due_stays
 
     whole_time = races.all_changes(
@@ -267,7 +267,7 @@ pub State is saved_state.Stored {
     )
 
     kept_whole_time = tx.keeps_rule(
-      "a person gets the host's time for each turn, and a bot a few seconds",
+      "a person gets the whole time for each turn or camp, and a bot a few seconds",
       whole_time,
     )
     proved require kept_whole_time

@@ -259,14 +259,14 @@ test "the turn and the result on record are the race's own" {
   expect going_again == rule
 }
 
-test "a waiting turn's deadline never moves" {
+test "a waiting turn's or camp's deadline never moves" {
   (user_id, due) = (each("ann", "bo", ""), at(each(29s, 31s)))
   expect editing_game(racing(), user_id, game => game.stage = :racing(1, 1, due))
-    == "a waiting turn's deadline never moves"
+    == "a waiting turn's or camp's deadline never moves"
 }
 
-test "a person gets the host's time for each turn, and a bot a few seconds" {
-  rule = "a person gets the host's time for each turn, and a bot a few seconds"
+test "a person gets the whole time for each turn or camp, and a bot a few seconds" {
+  rule = "a person gets the whole time for each turn or camp, and a bot a few seconds"
   due = each(0s, 4s, 5s, 29s, 30s, 31s)
   starting = broken_rule(gathering(), "ann", db => put_race(edit db, [], due))
   moving = broken_rule(racing(), "bo", db => put_race(edit db, [:walk, :walk], due))
@@ -416,7 +416,7 @@ test "an expedition camps after each leg but the last, and then records the tota
   var before = on_expedition(12)
   edit_game(edit before, game => game.terms.legs = 2)
   put_leg(edit before, walked([3, 6, 4], 11))
-  stage = each(Stage.finished([3, 8, 9], at(0s)), :finished([3, 0, 4], at(0s)), :camping)
+  stage = each(Stage.finished([3, 8, 9], at(0s)), :finished([3, 0, 4], at(0s)), :camping(at(2m)))
   ending = broken_rule(before, "cy", db => {
     put_leg(edit db, walked([3, 6, 4], 12))
     edit_game(edit db, game => game.stage = stage)
@@ -437,4 +437,28 @@ test "hoards and totals change only as a leg ends, by what each traveler packed 
   expect editing_game(camping(), "ann", game => game.finished_legs[0].tallies[0].haul = 1) == rule
   ended = camping().games.get("A")?.finished_legs else never
   expect editing_game(on_expedition(each(0, 11)), "ann", game => game.finished_legs = ended) == rule
+}
+
+test "only the clock starts a leg for someone who hasn't packed, and only once it has run out" {
+  now = each(119_999ms, 2m)
+  expect broken_rule(camping(), "", now: at(now), db => start_next_leg(edit db, [6, 9, 4], at(now)))
+    == unless(now == 2m, "only the host starts a race, and a turn is its player's until it's due")
+
+  rule = "a race starts at the gate of the host's road, with the loot that each player packed"
+  expect broken_rule(
+    camping(),
+    "ann",
+    now: at(2m),
+    db => start_next_leg(edit db, [6, 9, 4], at(2m)),
+  ) == rule
+  expect broken_rule(camping(), "", now: at(2m), db => start_next_leg(edit db, [5, 9, 4], at(2m)))
+    == rule
+}
+
+test "a camp gets its whole time, and its deadline never moves" {
+  due = at(each(30s, 119s, 121s))
+  expect ending_leg(game => game.stage = :camping(due))
+    == "a person gets the whole time for each turn or camp, and a bot a few seconds"
+  expect editing_game(camping(), each("ann", ""), game => game.stage = :camping(due))
+    == "a waiting turn's or camp's deadline never moves"
 }
