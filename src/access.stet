@@ -42,8 +42,9 @@ pub fn joined_lobby(db: State, user_id: Str, code: Str) -> (Game, Int) {
 }
 
 // The same, for a race that's waiting for its players' loot.
-pub fn game_to_pack_for(db: State, user_id: Str, code: Str) -> (Game, Int) {
+pub fn game_to_pack_for(db: State, user_id: Str, code: Str, leg: Int) -> (Game, Int) {
   (game, seat) = joined_game(db, user_id, code)
+  check_leg(game, leg)
   if not game.is_packing() {
     if game.terms.is_expedition() { fail calls.invalid("That leg has already started.") }
     fail calls.invalid("The race has already started.")
@@ -59,8 +60,9 @@ pub fn hosted_lobby(db: State, user_id: Str, code: Str) -> Game {
   game
 }
 
-pub fn game_to_move_in(db: State, user_id: Str, code: Str, round: Int) -> Game {
+pub fn game_to_move_in(db: State, user_id: Str, code: Str, leg: Int, round: Int) -> Game {
   (game, seat) = joined_game(db, user_id, code)
+  check_leg(game, leg)
   :racing(current_round, turn, _) = game.stage else fail calls.invalid("The race isn't under way.")
   if turn != seat { fail calls.invalid("It isn't your turn.") }
   if round != current_round {
@@ -68,6 +70,10 @@ pub fn game_to_move_in(db: State, user_id: Str, code: Str, round: Int) -> Game {
   }
 
   game
+}
+
+fn check_leg(game: Game, leg: Int) {
+  if leg != game.leg() { fail calls.invalid("That was meant for another leg. Look again.") }
 }
 
 // ## Secrets

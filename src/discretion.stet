@@ -51,12 +51,19 @@ spec fn records_only_stage(
     }
 }
 
-pub fn move_copies_nothing(edit db: State, edit tx: Tx, code: Text, round: Int, asked: Move) {
+pub fn move_copies_nothing(
+  edit db: State,
+  edit tx: Tx,
+  code: Text,
+  round: Int,
+  asked: Move,
+  leg: Int,
+) {
   claim if succeeds {
     (old db).games.row(code) is some(game) and records_only_stage(old db, db, code, game, tx.now)
   }
 
-  move(edit db, edit tx, code, round, asked)
+  move(edit db, edit tx, code, round, asked, leg)
 }
 
 pub fn timer_copies_nothing(edit db: State, edit tx: Tx, code: Str) {

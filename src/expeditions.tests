@@ -68,7 +68,7 @@ pub fn Trip.limits(self) -> List<Loot> {
 }
 
 pub fn Trip.pack_for(self, player: Int, loot: Loot) {
-  @players[player].send(Server.lobby.pack(@code, loot))
+  @players[player].send(Server.lobby.pack(@code, loot, @progress().leg))
 }
 
 pub fn Trip.pack(self, loots: [Loot]) {
@@ -151,7 +151,7 @@ test "nobody joins, leaves or calls off an expedition at camp, and the host can'
       expect trip.players[0].send(call) fails e and e.message == "The race has already started."
     }
 
-    for call in [Server.lobby.join(code), Server.lobby.pack(code, 3)] {
+    for call in [Server.lobby.join(code), Server.lobby.pack(code, 3, 2)] {
       expect stranger.send(call) fails e and e.message == "This race has set off without you."
     }
   })
@@ -205,13 +205,31 @@ test "when everyone packs at once, one leg starts, with the loot that each was l
     simulate(only: [], () => {
       replies = tasks.map_index(
         3,
-        i => trip.players[i].post_call(Server.lobby.pack(trip.code, Loot(4 + i))),
+        i => trip.players[i].post_call(Server.lobby.pack(trip.code, Loot(4 + i), 2)),
       )
       is_repacked = replies[0].status() == 200
       expect is_repacked or replies[0].contains("That leg has already started.")
       expect List.filled_by(3, i => trip.loot_of(i)) == [if is_repacked { 4 } else { 3 }, 5, 6]
       expect trip.progress().leg == 2 and trip.hoards() == [9, 13, 16]
     })
+  })
+}
+
+test "a move or a packing that was meant for one leg is refused in another" {
+  play(() => {
+    trip = at_first_camp()
+    (code, ann, bo) = (trip.code, trip.players[0], trip.players[1])
+    refusal = "That was meant for another leg. Look again."
+    expect bo.send(Server.lobby.pack(code, 5, each(1, 3))) fails e and e.message == refusal
+    expect ann.send(Server.turns.move(code, 1, :walk, 2)) fails e
+      and e.message.contains("under way")
+    trip.pack([6, 4, 9])
+    expect ann.send(Server.turns.move(code, 1, :walk, 1)) fails e and e.message == refusal
+    expect sight_of(ann, code).turn == trip.seat_of(0) and sight_of(ann, code).frames.size == 1
+
+    trip.walk_home()
+    expect bo.send(Server.lobby.pack(code, 5, 2)) fails e and e.message == refusal
+    expect trip.camp(1).my_loot is none and not trip.view().party.any(it => it.is_packed)
   })
 }
 
@@ -271,7 +289,7 @@ test "a packing that arrives as the clock runs out is either carried or refused"
     trip = at_first_camp()
     trip.pack([6, 4])
     wait(trip.camp().due - Clock.now() + lateness)
-    reply = trip.players[2].post_call(Server.lobby.pack(trip.code, 12))
+    reply = trip.players[2].post_call(Server.lobby.pack(trip.code, 12, 2))
     wait(5s)
     expect trip.progress().leg == 2
       and trip.progress(2).was_my_loot_drawn == (reply.status() != 200)
@@ -287,7 +305,7 @@ test "the next leg starts once, even if the server crashes or its disk fails" {
   play(() => {
     trip = at_first_camp()
     trip.pack([6, 4])
-    packing = Server.lobby.pack(trip.code, 9)
+    packing = Server.lobby.pack(trip.code, 9, 2)
     same_call = trip.players[2].with_header("idempotency-key", "last-to-pack")
     _ = simulate(() => same_call.post_call(packing))
     same_call.send(packing)

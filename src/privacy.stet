@@ -111,14 +111,15 @@ pub fn refused_move_tells_nothing(
   code: Text,
   round: Int,
   move: Move,
+  leg: Int,
   one: SavedRace,
   other: SavedRace,
 ) -> ProofOnly<Bool> fails nothing {
   proved require differ_only_in_secret(db, tx.user_id, code, one, other)
   claim result
 
-  before = try_move(copy db, edit tx, code, round, move, one)
-  after = try_move(copy db, edit tx, code, round, move, other)
+  before = try_move(copy db, edit tx, code, round, move, leg, one)
+  after = try_move(copy db, edit tx, code, round, move, leg, other)
   proof_only(identical(before, after))
 }
 
@@ -130,11 +131,12 @@ fn try_move(
   code: Text,
   round: Int,
   move: Move,
+  leg: Int,
   saved: SavedRace,
 ) -> Verdict {
   // allow(lost-edit): each try is a dry run on its own copy.
   db.races.put(code, Private(code, saved))
-  turns.move(edit db, edit tx, code, round, move) catch failure {
+  turns.move(edit db, edit tx, code, round, move, leg) catch failure {
     return match failure {
       CallError(refusal) => :refused(refusal)
       error.Error(fault) => :failed(fault)

@@ -3,17 +3,27 @@
 // weigh down the proofs of those rules.
 part of turns
 
-pub fn fair_move_is_played(edit db: State, edit tx: Tx, code: Text, round: Int, asked: Move) {
-  claim succeeds == may_move(old db, tx.user_id, code, round, asked)
+pub fn fair_move_is_played(
+  edit db: State,
+  edit tx: Tx,
+  code: Text,
+  round: Int,
+  asked: Move,
+  leg: Int,
+) {
+  claim succeeds == may_move(old db, tx.user_id, code, round, asked, leg)
   claim if succeeds { has_played(old db, db, code, asked) }
 
-  move(edit db, edit tx, code, round, asked)
+  move(edit db, edit tx, code, round, asked, leg)
 }
 
-spec fn may_move(db: State, user_id: Str, code: Str, round: Int, move: Move) -> Bool {
+spec fn may_move(db: State, user_id: Str, code: Str, round: Int, move: Move, leg: Int) -> Bool {
   (some(game), some(race)) = (db.games.row(code), db.race(code)) else return false
   :racing(current_round, seat, _) = game.stage else return false
-  round == current_round and game.seat_of(user_id) == seat and is_fair(race.road, seat, move)
+  leg == game.leg()
+    and round == current_round
+    and game.seat_of(user_id) == seat
+    and is_fair(race.road, seat, move)
 }
 
 spec fn has_played(before: State, after: State, code: Str, move: Move) -> Bool {

@@ -37,10 +37,17 @@ spec fn may_start(db: State, user_id: Str, code: Str) -> Bool {
     }
 }
 
-// `round` is the one that the player's screen showed, so that a move which was meant for one turn
-// can't be spent on the next.
-export mutation move(edit db: State, edit tx: Tx, code: Text, round: Int, move: Move) {
-  game = access.game_to_move_in(db, tx.user_id, code, round)
+// `round` and `leg` are those that the player's screen showed, so that a move which was meant for
+// one turn can't be spent on another. A single race is leg 1.
+export mutation move(
+  edit db: State,
+  edit tx: Tx,
+  code: Text,
+  round: Int,
+  move: Move,
+  leg: Int = 1,
+) {
+  game = access.game_to_move_in(db, tx.user_id, code, leg, round)
   referee.play(edit db, code, game, move, tx.now) catch mistake {
     fail calls.invalid(explanation(mistake))
   }
@@ -53,8 +60,8 @@ table explanation(mistake: BadMove) -> Str {
   :not_nearby      => "They aren't nearby. Choose someone within two spaces of your step."
 }
 
-// The server calls this when a turn or a camp is due, so that the bots move and nobody can hold up a
-// race.
+// The server calls this when a turn or a camp is due, so that the bots move and nobody can hold up
+// a race.
 pub fn play_overdue(edit db: State, edit tx: Tx, code: Str) {
   game = db.games.get(code) else panic("a race that's due is there")
   match game.stage {

@@ -68,8 +68,8 @@ pub fn Party.seat_of(self, name: Str) -> Int { @names.find(name) else never }
 // Each move is made by whoever's turn it is.
 pub fn Party.play(self, moves: [Move]) {
   for next in moves {
-    sight = @sight()
-    @players[sight.turn else never].send(Server.turns.move(@code, sight.round, next))
+    (sight, leg) = (@sight(), view_of(@players[0], @code).expedition?.leg else 1)
+    @players[sight.turn else never].send(Server.turns.move(@code, sight.round, next, leg))
   }
 }
 

@@ -25,7 +25,7 @@ pub view LootPicker(game: GameView, packed: Loot?) {
           class.taken={loot <= (@chosen else 0)}
           aria-pressed={@chosen == loot}
           aria-label="Take {loot} coins"
-          on.click={Server.lobby.pack(game.code, loot)}
+          on.click={Server.lobby.pack(game.code, loot, game.expedition?.leg else 1)}
         >
           "{loot}"
         </button>

@@ -43,7 +43,7 @@ view Choices(game: GameView, sight: Sight, mine: Piece) {
   action make(move: Move) {
     skip if running
 
-    await Server.turns.move(game.code, sight.round, move)
+    await Server.turns.move(game.code, sight.round, move, game.expedition?.leg else 1)
   }
 
   <button class="primary large" disabled={make.running} on.click={make(:walk)}>
