@@ -5,6 +5,7 @@ import server/backend { User }
 import server/private_rows
 import ../share/rulebook { Loot }
 import ./game { Game }
+import ./race { Race }
 import ./sight { Sight }
 import ./state { State }
 
@@ -73,7 +74,15 @@ pub fn game_to_move_in(db: State, user_id: Str, code: Str, leg: Int, round: Int)
 }
 
 fn check_leg(game: Game, leg: Int) {
-  if leg != game.leg() { fail calls.invalid("That was meant for another leg. Look again.") }
+  if leg != game.leg() {
+    fail calls.invalid("That was meant for another leg. Look again.")
+  }
+}
+
+// Only an expedition's players may look back at its earlier legs.
+pub fn earlier_leg(db: State, user_id: Str, code: Str, leg: Int) -> (Game, Race) {
+  (game, _) = joined_game(db, user_id, code)
+  (game, db.earlier_legs.get((code, leg)) else fail calls.not_found("There's no such earlier leg."))
 }
 
 // ## Secrets

@@ -1,15 +1,17 @@
 import server/access_test { Customer }
 import server/scenarios { TestClient, anonymous, checkpoint, wait }
 import server/two_worlds
-import ../share/rulebook { Terms }
+import ../share/rulebook { LegCount, Terms }
 import ./account { joined, mailed_code, signed_in }
-import ./lobby { open_race }
+import ./expeditions { Trip, gathered }
+import ./lobby { open_expedition, open_race }
 import ./main { play }
 import ./people { invited }
 import ./turns { Party, gather, set_off, sight_of, started }
 import ./talk
 import ./rematch
 import ./reset
+import ./games
 
 // This fails if a user can see or change what's another's, or use what's only for staff. It finds
 // each export by itself.
@@ -62,7 +64,7 @@ test "nobody can tell how much loot another has packed, not even the host or an 
 test "a pack's total stays hidden through plants, a bite and the first arrivals" with scenarios {
   set_time_limit(5m)
   two_worlds.run(play, worlds => {
-    (code, players) = gather([12, 3, 9])
+    (code, players) = gather([12, 3, 9], pace: :leisurely)
     _ = worlds.secretly_either(
       owner: players[1],
       outsiders: [copy players[0], copy players[2]],
@@ -80,7 +82,7 @@ test "a pack's total stays hidden through plants, a bite and the first arrivals"
 test "only the victim can tell how much the chest ate" with scenarios {
   set_time_limit(5m)
   two_worlds.run(play, worlds => {
-    (code, players) = gather([11, 3, 9])
+    (code, players) = gather([11, 3, 9], pace: :leisurely)
     _ = worlds.secretly_either(
       owner: players[0],
       outsiders: players[1..],
@@ -98,7 +100,7 @@ test "only the victim can tell how much the chest ate" with scenarios {
 test "a bystander can't tell who got a coin" with scenarios {
   set_time_limit(5m)
   two_worlds.run(play, worlds => {
-    Party { code, players, .. } = set_off([6, 6, 6, 6])
+    Party { code, players, .. } = set_off([6, 6, 6, 6], pace: :leisurely)
     _ = worlds.secretly_either(
       owner: players[0],
       outsiders: [copy players[1]],
@@ -109,13 +111,59 @@ test "a bystander can't tell who got a coin" with scenarios {
   })
 }
 
+test "at camp, nobody can tell what another has packed" with scenarios {
+  set_time_limit(5m)
+  two_worlds.run(play, worlds => {
+    trip = camping()
+    pack_secretly(edit worlds, trip)
+    trip.pack([6])
+    make_unguessable_calls(trip.players[..2])
+  })
+}
+
+// The chest takes the same path for two rounds, whether it's after Cy or Ann.
+test "nor can they from the leg that it starts, its standings or a replay" with scenarios {
+  set_time_limit(5m)
+  two_worlds.run(play, worlds => {
+    trip = camping()
+    trip.pack([6, 4])
+    pack_secretly(edit worlds, trip)
+    for _ in 0..6 { trip.walk(1) }
+    _ = trip.players[0].send(Server.games.earlier_leg(trip.code, 1))
+    make_unguessable_calls(trip.players[..2])
+  })
+}
+
+fn camping() -> Trip {
+  trip = gathered(3, [12, 8, 5], :leisurely)
+  trip.start()
+  trip.walk_home()
+  trip
+}
+
+fn pack_secretly(edit worlds: two_worlds.Worlds, trip: Trip) {
+  cy = trip.players[2]
+  _ = worlds.secretly_either(
+    owner: cy,
+    outsiders: trip.players[..2],
+    () => cy.post_call(Server.lobby.pack(trip.code, 3, 2)),
+    () => cy.post_call(Server.lobby.pack(trip.code, 12, 2)),
+  )
+}
+
 // two_worlds can't make up working arguments for these, so each outsider makes them in the scene.
+// That takes minutes, so a scene's own race needs a slow clock, or it would end and open its packs.
 // Setting a password signs its owner out, so they use the link that's mailed to someone else.
 fn make_unguessable_calls(outsiders: [TestClient]) {
   code = open_race(joined("pal"))
   for i, outsider in outsiders {
     join_and_leave(outsider, code)
-    _ = race_a_bot(outsider, 1)
+    _ = outsider.send(Server.rematch.enter(race_a_bot(outsider, 4), Terms {
+      road_length: 7,
+      pace: :brisk,
+    }))
+
+    _ = outsider.send(Server.games.earlier_leg(reach_second_leg(outsider), 1))
     (name, since) = ("guest{i}", checkpoint())
     signed_in("admin").send(Server.people.invite(name, "{name}@example.com", :member))
     outsider.send(Server.reset.set_password(mailed_code(name, since), "a-password"))
@@ -142,6 +190,21 @@ fn race_a_bot(host: TestClient, rounds: Int) -> Text {
   code
 }
 
+fn reach_second_leg(host: TestClient) -> Text {
+  code = open_expedition(host, 2, :leisurely)
+  host.send(Server.lobby.pack(code, 5))
+  for _ in 0..2 { host.send(Server.lobby.add_bot(code)) }
+  host.send(Server.turns.start(code))
+  for round in 1..=4 {
+    wait(7s)
+    host.send(Server.turns.move(code, round, :walk))
+  }
+
+  wait(7s)
+  host.send(Server.lobby.pack(code, 5, 2))
+  code
+}
+
 fn join_and_leave(player: TestClient, code: Str) {
   player.send(Server.lobby.join(code))
   player.send(Server.lobby.leave(code))
@@ -161,7 +224,12 @@ fn set_up_users(name: Str) -> Customer {
   ((clerk, _), (leaver, leaver_id)) =
     (invited("clerk-{name}", :staff), invited("left-{name}", :staff))
   user.send(Server.talk.say(open_and_pack(user), "This is {name}."))
-  _ = user.send(Server.rematch.enter(race_a_bot(user, 4), Terms { road_length: 7, pace: :brisk }))
+  for legs in [none, some(LegCount(2))] {
+    terms = Terms { road_length: 7, pace: :brisk, legs }
+    _ = user.send(Server.rematch.enter(race_a_bot(user, 4), terms))
+  }
+
+  _ = user.send(Server.games.earlier_leg(reach_second_leg(user), 1))
   _ = race_a_bot(user, 1)
   join_and_leave(user, open_race(joined("pal-{name}")))
   Customer {

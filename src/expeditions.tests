@@ -2,7 +2,7 @@
 import tasks
 import server/scenarios { TestClient, kill, wait }
 import ../share/rulebook { LegCount, Loot, Move, Pace }
-import ./account { UserName, joined_as }
+import ./account { UserName, joined_as, signed_in }
 import ./games { Account, Camp, Expedition, GameView }
 import ./home
 import ./lobby { open_expedition, view_of }
@@ -230,6 +230,26 @@ test "a move or a packing that was meant for one leg is refused in another" {
     trip.walk_home()
     expect bo.send(Server.lobby.pack(code, 5, 2)) fails e and e.message == refusal
     expect trip.camp(1).my_loot is none and not trip.view().party.any(it => it.is_packed)
+  })
+}
+
+test "each earlier leg is open to its players, in its own order, and the present one isn't" {
+  play(() => {
+    trip = at_second_camp()
+    trip.pack([3, 6, 7])
+    (code, cy) = (trip.code, trip.players[2])
+    replays = [1, 2].map(leg => cy.send(Server.games.earlier_leg(code, leg)))
+    expect replays.map(it => it.party.map(one => copy one.name).join(" "))
+      == ["Ann Bo Cy", "Ann Cy Bo"]
+    expect replays.map(it => it.sight.seat) == [2, 1]
+    expect replays.map(it => it.sight.frames[0].pieces.map(piece => piece.coins else 0))
+      == [[12, 8, 5], [6, 9, 4]]
+    for leg in [-1, 0, 3, 4] {
+      expect cy.send(Server.games.earlier_leg(code, leg)) fails e and e.kind is :not_found
+    }
+
+    expect signed_in("admin").send(Server.games.earlier_leg(code, 1)) fails e
+      and e.kind is :forbidden
   })
 }
 

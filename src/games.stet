@@ -99,6 +99,23 @@ fn account_of(game: Game, cloak: Cloak) -> Account {
   }
 }
 
+// The party is by seat, in that leg's order of turns.
+pub data Replay { party: List<Companion>, sight: Sight }
+
+// `one` has the latest leg that has started, and this has those before it.
+export query earlier_leg(user: User, db: State, code: Text, leg: Int) -> Replay {
+  claim succeeds == (db.has_player(code, user.id) and db.earlier_legs.row((code, leg)) is not none)
+
+  (game, race) = access.earlier_leg(db, user.id, code, leg)
+  companions = party_of(db, user, code, game)
+  party = game.finished_legs[leg - 1].tallies.map(tally => {
+    companions.first_where(it => it.cloak == tally.cloak) else panic("it's the same party")
+  })
+
+  seat = party.find_where(it => it.is_me) else panic("a player runs each leg")
+  Replay { party, sight: Sight(race, seat) }
+}
+
 export query clock(_user: User, now: Now) -> Moment { now }
 
 fn scene_of(db: State, user: User, code: Str, game: Game) -> Scene {

@@ -6,7 +6,7 @@ import server/backend { Tx, User }
 import server/private_rows { Private }
 import ../share/rulebook { Loot, Move }
 import ./game { Game }
-import ./games { GameView, party_of }
+import ./games { GameView, Replay, party_of }
 import ./home { OpenRace, Record }
 import ./naming { traveler_names }
 import ./sight { races_match, secrets_stay_hidden }
@@ -15,13 +15,14 @@ import ./talk { Said }
 import ./turns
 
 // Every query that reads a race's rows. Add a case for each new one.
-pub type Query = race(code: Text) | open_races | record | talk(code: Text)
+pub type Query = race(code: Text) | leg(code: Text, leg: Int) | open_races | record | talk(code: Text)
 
-type Reply = race(GameView) | open_races(List<OpenRace>) | record(Record) | talk(List<Said>)
+type Reply = race(GameView) | leg(Replay) | open_races(List<OpenRace>) | record(Record) | talk(List<Said>)
 
 fn reply_to(user: User, db: State, query: Query) -> Reply {
   match query {
     :race(code) => :race(games.one(user, db, code))
+    :leg(code, leg) => :leg(games.earlier_leg(user, db, code, leg))
     :open_races => :open_races(home.open_races(user, db))
     :record => :record(home.record(user, db))
     :talk(code) => :talk(talk.heard(user, db, code))
