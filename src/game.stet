@@ -27,7 +27,7 @@ pub data Game {
   rematch_code: Text? = none,
   barred_ids: List<Text> = [],            // the people whom the host has removed
   finished_legs: List<FinishedLeg> = [],  // A single race has none.
-  drawn_ids: List<Text> = [],  // the people who didn't pack in time for the latest leg
+  drawn_ids: List<Text> = [],             // the people who didn't pack in time for the latest leg
 }
 
 pub fn Game.seat_of(self, user_id: Str) -> Int? {

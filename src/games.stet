@@ -28,7 +28,7 @@ pub data Camp { due: Moment, order: List<Int>, my_loot: Loot? }
 pub data Expedition {
   leg: Int,
   accounts: List<Account>,  // by seat
-  most_loot: Loot,  // that the viewer may pack for this leg
+  most_loot: Loot,          // that the viewer may pack for this leg
   camp: Camp?,
   was_my_loot_drawn: Bool,  // for the latest leg that has started
 }

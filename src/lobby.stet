@@ -72,7 +72,9 @@ export mutation add_bot(edit db: State, edit tx: Tx, code: Text) {
 // `leg` is the one that the player's screen showed. At camp, the last to pack starts the next leg.
 export mutation pack(edit db: State, edit tx: Tx, code: Text, loot: Loot, leg: Int = 1) {
   claim succeeds == may_pack(old db, tx.user_id, code, loot, leg)
-  claim if succeeds and db.games.row(code)?.is_packing() == true { rules.has_packed(db, code, tx.user_id, loot) }
+  claim if succeeds and db.games.row(code)?.is_packing() == true {
+    rules.has_packed(db, code, tx.user_id, loot)
+  }
 
   (game, seat) = access.game_to_pack_for(db, tx.user_id, code, leg)
   most = game.most_loot(game.seats[seat].cloak)
@@ -86,7 +88,9 @@ export mutation pack(edit db: State, edit tx: Tx, code: Text, loot: Loot, leg: I
 spec fn may_pack(db: State, user_id: Str, code: Str, loot: Loot, leg: Int) -> Bool {
   game = db.games.row(code) else return false
   seat = game.seat_of(user_id) else return false
-  game.stage is :gathering | :camping(_) and leg == game.leg() and loot <= game.most_loot(game.seats[seat].cloak)
+  game.stage is :gathering | :camping(_)
+    and leg == game.leg()
+    and loot <= game.most_loot(game.seats[seat].cloak)
 }
 
 fn allowed_amounts(most: Loot) -> Text {

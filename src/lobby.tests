@@ -238,7 +238,7 @@ test "a single race is the default, and an expedition suggests a road of 7 unles
     tab.type("Kind of race", "6")
     tab.click("Open the expedition")
     expect tab.texts(css("h1")) == ["Ann's expedition"]
-    expect tab.is_visible("6 legs · 9 spaces to home · 2 minutes a turn")
+    expect tab.is_visible("Leg 1 of 6 · 9 spaces to home · 2 minutes a turn")
   })
 }
 

@@ -15,9 +15,19 @@ import ./talk { Said }
 import ./turns
 
 // Every query that reads a race's rows. Add a case for each new one.
-pub type Query = race(code: Text) | leg(code: Text, leg: Int) | open_races | record | talk(code: Text)
+pub type Query =
+  | race(code: Text)
+  | leg(code: Text, leg: Int)
+  | open_races
+  | record
+  | talk(code: Text)
 
-type Reply = race(GameView) | leg(Replay) | open_races(List<OpenRace>) | record(Record) | talk(List<Said>)
+type Reply =
+  | race(GameView)
+  | leg(Replay)
+  | open_races(List<OpenRace>)
+  | record(Record)
+  | talk(List<Said>)
 
 fn reply_to(user: User, db: State, query: Query) -> Reply {
   match query {

@@ -89,7 +89,8 @@ pub fn keeps_party(before: Game?, after: Game?) -> Bool {
   if was.stage is :gathering { return true }
   now = after else return false
   breaks_camp = was.stage is :camping(_) and now.stage is not :camping(_)
-  now.stage is not :gathering and now.seats == if breaks_camp { was.coming_order() } else { was.seats }
+  now.stage is not :gathering
+    and now.seats == if breaks_camp { was.coming_order() } else { was.seats }
 }
 
 pub fn is_at_camp(db: State, code: Str) -> Bool { db.games.get(code)?.stage is some(:camping(_)) }
@@ -106,15 +107,22 @@ pub fn may_advance(before: Game?, user_id: Str, now: Moment) -> Bool {
   }
 }
 
-pub fn starts_as_packed(before: State, code: Str, game: Game?, saved: Private<SavedRace>?, user_id: Str) -> Bool {
+pub fn starts_as_packed(
+  before: State,
+  code: Str,
+  game: Game?,
+  saved: Private<SavedRace>?,
+  user_id: Str,
+) -> Bool {
   (some(started), some(row)) = (game, saved) else return false
   race = opened(row).race
-  race == Race(started.terms.road_length, race.loots()) and if is_at_camp(before, code) {
-    are_as_packed_at_camp(before, code, started.seats, race.loots(), user_id)
-  } else {
-    started.seats.size >= started.terms.fewest_travelers()
-      and are_as_packed(before, code, started.seats, race.loots())
-  }
+  race == Race(started.terms.road_length, race.loots())
+    and if is_at_camp(before, code) {
+      are_as_packed_at_camp(before, code, started.seats, race.loots(), user_id)
+    } else {
+      started.seats.size >= started.terms.fewest_travelers()
+        and are_as_packed(before, code, started.seats, race.loots())
+    }
 }
 
 // The last to pack starts the leg, so their loot isn't among the rows from before that change.
@@ -124,7 +132,9 @@ fn are_as_packed_at_camp(db: State, code: Str, seats: [Seat], loots: [Loot], use
   for i, seat in seats {
     player_id = seat.user_id else continue
     is_drawn = user_id.is_empty() and not db.loot.has((code, player_id))
-    if player_id != user_id and not is_drawn and not has_packed(db, code, player_id, loots[i]) { return false }
+    if player_id != user_id and not is_drawn and not has_packed(db, code, player_id, loots[i]) {
+      return false
+    }
   }
 
   true
@@ -164,7 +174,11 @@ pub fn keeps_history(before: Private<SavedRace>?, after: Private<SavedRace>?) ->
 pub fn ended_leg(db: State, code: Str) -> (Int, Race)? {
   (game, row) = (try db.games.get(code), try db.races.get(code))
   race = opened(row).race
-  if game.stage is :camping(_) and race.turn is none { (game.finished_legs.size, race) } else { none }
+  if game.stage is :camping(_) and race.turn is none {
+    (game.finished_legs.size, race)
+  } else {
+    none
+  }
 }
 
 // The next leg takes that one's row, so it has to be put among the earlier legs.
@@ -218,11 +232,14 @@ pub fn are_in_step(game: Game?, saved: Private<SavedRace>?) -> Bool {
     :gathering => false
     :racing(round, seat, _) => race.round == round and race.turn == seat
     :camping(_) => race.turn is none and has_legs_to_come
-    :finished(hauls, _) => race.turn is none and not has_legs_to_come and hauls == if now.terms.is_expedition() {
-      now.seats.map(seat => now.total(seat.cloak))
-    } else {
-      race.road.travelers.map(it => it.coins)
-    }
+    :finished(hauls, _) => race.turn is none
+      and not has_legs_to_come
+      and hauls
+        == if now.terms.is_expedition() {
+          now.seats.map(seat => now.total(seat.cloak))
+        } else {
+          race.road.travelers.map(it => it.coins)
+        }
   }
 }
 
@@ -230,17 +247,22 @@ pub fn are_in_step(game: Game?, saved: Private<SavedRace>?) -> Bool {
 pub fn keeps_tallies(before: Game?, after: Game?, db: State, code: Str) -> Bool {
   now = after else return true
   earlier = before?.finished_legs else []
-  ends_leg = now.terms.is_expedition() and before?.stage is some(:racing(_, _, _)) and now.stage is not :racing(_, _, _)
+  ends_leg = now.terms.is_expedition()
+    and before?.stage is some(:racing(_, _, _))
+    and now.stage is not :racing(_, _, _)
   if not ends_leg { return now.finished_legs == earlier }
   (some(leg), some(row)) = (now.finished_legs.last(), db.races.get(code)) else return false
-  now.finished_legs == earlier + [leg] and are_true_tallies(leg.tallies, now.seats, opened(row).race)
+  now.finished_legs == earlier + [leg]
+    and are_true_tallies(leg.tallies, now.seats, opened(row).race)
 }
 
 fn are_true_tallies(tallies: [Tally], seats: [Seat], race: Race) -> Bool {
   if tallies.size != seats.size { return false }
   for i, tally in tallies {
     traveler = race.road.travelers.get(i) else return false
-    if (tally.cloak, tally.loot, tally.haul) != (seats[i].cloak, traveler.loot, traveler.coins) { return false }
+    if (tally.cloak, tally.loot, tally.haul) != (seats[i].cloak, traveler.loot, traveler.coins) {
+      return false
+    }
   }
 
   true

@@ -1,6 +1,6 @@
 // One race, from the invitation onward. Its address is what a host sends to their friends.
 import tab
-import ../../src/games
+import ../../src/games { Expedition, GameView }
 import ./layout { PlayerLayout }
 import ./lobby_view { Invitation, Lobby }
 import ./narration
@@ -26,7 +26,7 @@ view GameScreen(code: Text) at "/races/{code}" in PlayerLayout {
     <hgroup>
       <h1>{narration.title(@game.host, @game.terms)}</h1>
       <p>
-        if @game.terms.legs is some(legs) { "{legs} legs · " }
+        if @game.terms.legs is some(legs) { "{progress(@game.expedition, legs)} · " }
         "{@game.terms.road_length} spaces to home · {@game.terms.pace.label} a turn"
       </p>
     </hgroup>
@@ -36,10 +36,24 @@ view GameScreen(code: Text) at "/races/{code}" in PlayerLayout {
   } else {
     <div class="parts" class.on-road={@game.scene is :road(_)}>
       if @game.scene is :lobby(my_loot) { <Lobby game={@game} my_loot={my_loot}/> }
-      if @game.scene is :road(sight) { <RaceView game={@game} sight={sight}/> }
+      if @game.scene is :road(sight) {
+        <RaceView key={latest_leg(@game)} game={@game} sight={sight}/>
+      }
 
       // The lobby and the road share this, so that a remark that's being typed outlasts the start.
       <div class="talk"><TalkCard code={code}/></div>
     </div>
   }
+}
+
+// The leg that's on the board. At camp, that's the one that has ended.
+fn latest_leg(game: GameView) -> Int {
+  expedition = game.expedition else return 1
+  if expedition.camp is none { expedition.leg } else { expedition.leg - 1 }
+}
+
+// Someone who is only invited is told just how many legs there are.
+fn progress(expedition: Expedition?, legs: Int) -> Text {
+  Expedition { leg, camp, .. } = expedition else return "{legs} legs"
+  if camp is none { "Leg {leg} of {legs}" } else { "Camp before leg {leg} of {legs}" }
 }

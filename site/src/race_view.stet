@@ -8,6 +8,7 @@ import ./playback { ReplayControls, playback }
 import ./rematch_button { RematchButton }
 import ./results { Ledger, Outcome }
 import ./standings { standings_of }
+import ./totals { Totals }
 import ./turn_card { TurnCard }
 
 pub view RaceView(game: GameView, sight: Sight) {
@@ -35,6 +36,9 @@ pub view RaceView(game: GameView, sight: Sight) {
       </div>
       if @standings is not none { <ReplayControls player={@player}/> }
     </div>
+    if game.expedition is some(expedition) {
+      <div class="accounts"><Totals expedition={expedition} party={game.party}/></div>
+    }
     if @standings is some(standings) {
       <div class="accounts"><Ledger standings={standings} party={game.party}/></div>
     }

@@ -4,7 +4,6 @@
 .podium { --figure-size: 5rem; display: flex; flex-wrap: wrap; justify-content: center }
 .outcome :global(dialog) { text-align: start }
 .ledger h2 { margin-bottom: .75rem }
-.who { --figure-size: 1.7rem; display: flex; align-items: center; gap: .5rem }
 
 @media (prefers-reduced-motion: no-preference) {
   .podium { animation: cheer .35s ease-out 6 alternate }
