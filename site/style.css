@@ -36,6 +36,16 @@ h1, h2, p, .large, .party li > div { overflow-wrap: anywhere }
   .with-aside { grid-template-columns: minmax(0, 1fr) 22rem }
 }
 
+/* The card for a turn or a camp, which is `mine` while it's waiting for the player. */
+.pinned.mine { border-color: var(--primary); box-shadow: 0 0 0 3px color-mix(in srgb, var(--gold) 55%, transparent) }
+
+/* In one column, that card stays in the window: at its foot over the board, and at its head over the
+   talk, where a keyboard won't cover it. In a very short window it would leave no room for those. */
+@media (width < 60rem) and (height >= 30rem) {
+  .card.pinned { --gap: .4rem; position: sticky; inset-block: 3.5rem 0; z-index: 1; padding: .65rem .75rem }
+  .pinned:not(.mine) { box-shadow: 0 0 1rem #0004 }
+}
+
 .sign-in { width: 100%; max-width: 24rem; margin-inline: auto }
 .signed-out { visibility: hidden }
 .sign-in-again { width: 26rem; border: 0; background: none; box-shadow: none }

@@ -1,7 +1,7 @@
 // An expedition's screens, as several people use them.
 import test_tabs { BrowserTab, css }
 import server/scenarios { wait }
-import ./expeditions { Trip, at_first_camp, gathered }
+import ./expeditions { Trip, at_first_camp, embarked, gathered }
 import ./main { play }
 
 with scenarios, test_tabs
@@ -37,5 +37,98 @@ test "the standings change only when a leg ends" {
     trip.walk(2)
     wait(2s)
     expect standings(ann) == ["Bo 9 8 4 12", "Ann (you) 3 0 6 6", "Cy 4 5 0 5"]
+  })
+}
+
+// ## At camp
+
+fn offered(tab: BrowserTab) -> Text { tab.texts(css(".coins button")).join(" ") }
+
+test "a camp shows the coming order and who has packed, and offers what each hoard allows" {
+  play(() => {
+    trip = at_first_camp()
+    (ann, bo, cy) = (tab_for(trip, 0), tab_for(trip, 1), tab_for(trip, 2))
+    expect offered(ann) == "3 4 5 6" and offered(bo) == "3 4 5 6 7 8 9 10"
+    expect offered(cy) == "3 4 5 6 7 8 9 10 11 12"
+    expect bo.texts(css(".coming li > div")) == ["Ann", "Cy", "Bo (you)"]
+    expect bo.texts(css(".pack")) == ["0", "8", "5"] and bo.is_visible("Ann Good luck")
+    expect not bo.is_visible("Race again") and bo.count(css(".outcome")) == 0
+
+    bo.click("Take 10 coins")
+    bo.click("Take 4 coins")
+    ann.click("Take 6 coins")
+    wait(2s)
+    expect bo.is_visible("You've packed 4 coins.")
+    expect cy.texts(css(".coming .status")) == ["Packed", "Choosing", "Packed"]
+    cy.press_in("Take 9 coins", "enter")
+    wait(2s)
+    expect cy.count(css("main:focus, main :focus")) == 1
+    expect ann.is_visible("Your turn") and bo.texts(css(".pack")) == ["?", "?", "4"]
+    ann.click("Walk two spaces")
+    wait(2s)
+    expect cy.is_visible("Your turn") and cy.is_visible("Your pack: 9 coins")
+  })
+}
+
+test "until I've packed, my list of races and my tab say so, even if it has been hidden" {
+  play(() => {
+    trip = embarked(2, [5, 6, 7])
+    (tab, list) = (tab_for(trip, 0), trip.players[0].open_tab("/"))
+    tab.hide()
+    trip.walk_home()
+    wait(6s)
+    expect tab.title() == "Time to pack! · Ann's expedition"
+    expect list.texts(css(".race .badge")) == ["Time to pack!"]
+    trip.pack([5])
+    wait(6s)
+    expect tab.title() == "Ann's expedition" and list.texts(css(".race .badge")) == ["At camp"]
+    trip.pack([5, 6, 7])
+    trip.walk(1)
+    wait(6s)
+    expect tab.title() == "Your turn! · Ann's expedition"
+  })
+}
+
+test "whoever lets the clock run out is told what was drawn, and has their whole first turn" {
+  play(() => {
+    trip = at_first_camp()
+    (ann, bo) = (tab_for(trip, 0), tab_for(trip, 1))
+    trip.pack_for(1, 4)
+    trip.pack_for(2, 9)
+    wait(trip.camp().due - Clock.now() - 1m)
+    expect ann.title().starts_with("Time to pack!") and not bo.title().starts_with("Time to pack!")
+    expect ann.texts(css("[role=timer]"))[0] is "1:00" | "0:59"
+    wait(88s)
+    expect ann.has_text(css(".drawn"), "leg 2 was drawn at random: {trip.loot_of(0)} coins.")
+    expect ann.is_visible("Your turn") and bo.count(css(".drawn")) == 0
+    expect bo.texts(css(".pack")) == ["?", "?", "4"]
+  })
+}
+
+test "a packing that's held up until the next camp is refused there" {
+  play(() => {
+    trip = at_first_camp()
+    bo = tab_for(trip, 1)
+    bo.set_network(:late_request(10s))
+    bo.click("Take 5 coins")
+    trip.pack([6, 4, 9])
+    trip.walk_home()
+    bo.set_network(:ok)
+    wait(20s)
+    expect bo.has_text(css("body"), "That was meant for another leg.")
+      and trip.camp(1).my_loot is none
+  })
+}
+
+test "a remark that's being typed outlasts the end of a leg and the start of the next" {
+  play(() => {
+    trip = embarked(2, [5, 6, 7])
+    tab = tab_for(trip, 0)
+    tab.type("Your remark", "I only took thr")
+    trip.walk_home()
+    wait(6s)
+    trip.pack([5, 6, 7])
+    wait(2s)
+    expect tab.is_focused("Your remark") and tab.value("Your remark") == "I only took thr"
   })
 }

@@ -1,7 +1,7 @@
 // Expeditions, from the first leg to the last.
 import tasks
 import server/scenarios { TestClient, kill, wait }
-import ../share/rulebook { LegCount, Loot, Move, Pace }
+import ../share/rulebook { LegCount, Loot, Move, Pace, RoadLength }
 import ./account { UserName, joined_as, signed_in }
 import ./games { Account, Camp, Expedition, GameView }
 import ./home
@@ -18,10 +18,16 @@ const friends: [Str] = ["Ann", "Bo", "Cy", "Di", "Ed", "Flo"]
 // The players are Ann, Bo, Cy and so on, and so is each list that its methods take or give.
 pub data Trip { code: Text, players: List<TestClient> }
 
-pub fn gathered(legs: LegCount, loots: [Loot], pace: Pace = :brisk, batch: Int = 0) -> Trip {
+pub fn gathered(
+  legs: LegCount,
+  loots: [Loot],
+  pace: Pace = :brisk,
+  road_length: RoadLength = 7,
+  batch: Int = 0,
+) -> Trip {
   players =
     friends[..loots.size].map(name => joined_as("{name.lower_ascii()}{batch}", UserName(name)))
-  code = open_expedition(players[0], legs, pace)
+  code = open_expedition(players[0], legs, pace, road_length)
   for player in players { player.send(Server.lobby.join(code)) }
   players[0].send(Server.talk.say(code, "Good luck"))
   trip = Trip { code, players }

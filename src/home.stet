@@ -9,7 +9,7 @@ import ./naming
 import ./state { State }
 
 // The most pressing comes first.
-pub type Status = my_turn | needs_packing | racing | gathering
+pub type Status = my_turn | time_to_pack | needs_packing | racing | camping | gathering
 
 pub data OpenRace {
   key code: Text,
@@ -28,10 +28,12 @@ export query open_races(user: User, db: State) -> List<OpenRace> {
 
 fn open_race(db: State, user: User, code: Str, game: Game) -> OpenRace {
   party = party_of(db, user, code, game)
+  must_pack = party.any(it => it.is_me and not it.is_packed)
   status: Status = match game.stage {
     :racing(_, seat, _) if party[seat].is_me => :my_turn
-    :racing(_, _, _) | :camping(_) => :racing
-    else => if party.any(it => it.is_me and not it.is_packed) { :needs_packing } else { :gathering }
+    :racing(_, _, _) => :racing
+    :camping(_) => if must_pack { :time_to_pack } else { :camping }
+    else => if must_pack { :needs_packing } else { :gathering }
   }
 
   OpenRace { code, host: naming.name_in(db, game, game.host_id), terms: game.terms, party, status }

@@ -15,8 +15,13 @@ pub fn open_race(host: TestClient, road_length: RoadLength = 7, pace: Pace = :st
   host.send(Server.lobby.open(Terms { road_length, pace }))
 }
 
-pub fn open_expedition(host: TestClient, legs: LegCount, pace: Pace = :brisk) -> Text {
-  host.send(Server.lobby.open(Terms { road_length: 7, pace, legs }))
+pub fn open_expedition(
+  host: TestClient,
+  legs: LegCount,
+  pace: Pace = :brisk,
+  road_length: RoadLength = 7,
+) -> Text {
+  host.send(Server.lobby.open(Terms { road_length, pace, legs }))
 }
 
 pub fn view_of(player: TestClient, code: Str) -> GameView { player.send(Server.games.one(code)) }

@@ -3,6 +3,7 @@ import test_tabs { BoundingBox, BrowserTab, css }
 import server/scenarios { TestClient, wait }
 import ../share/rulebook { Loot, Move, RoadLength }
 import ./account { UserName, joined_as }
+import ./expeditions { gathered }
 import ./main { play }
 import ./turns { Party, gather, gather_again, set_off, sight_of, started }
 
@@ -101,6 +102,31 @@ test "a remark that's being typed as the race starts isn't hidden by the turn" {
 
     wait(2s)
     expect tabs[0].texts(css(".remarks p")) == ["Ann I only took three", "Bo I only took three"]
+  })
+}
+
+test "a camp's clock and coins stay in sight, and so does a turn on the next leg" {
+  set_time_limit(2m)
+  play(() => {
+    trip = gathered(6, [6, 6, 6, 6, 6, 6], :steady, road_length: 25)
+    trip.start()
+    tab = on_phone(trip.players[0], trip.code)
+    trip.walk_home()
+    wait(6s)
+    for distance in [0.0, 500.0, 500.0, 5000.0, -5000.0] {
+      tab.scroll_by(css(".camp h2"), 0.0, distance)
+      boxes = tab.bounding_boxes(css("[role=timer], .coins button, .camp [role=status]"))
+      expect boxes.size == 12 and boxes.all(is_in_sight)
+    }
+
+    expect not tab.overflows_horizontally(css("html, .card"))
+    trip.pack([6, 6, 6, 6, 6, 6])
+    trip.walk(trip.seat_of(0))
+    wait(6s)
+    for distance in [0.0, 500.0, 5000.0] {
+      tab.scroll_by(css(".turn h2"), 0.0, distance)
+      expect_turn_in_sight(tab, 6)
+    }
   })
 }
 

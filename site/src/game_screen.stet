@@ -9,9 +9,10 @@ import ./talk_card { TalkCard }
 
 view GameScreen(code: Text) at "/races/{code}" in PlayerLayout {
   live game = await Server.games.one(code)
-  live is_over = @game.scene is :road(sight) and sight.turn is none
+  live camp = @game.expedition?.camp
+  live is_over = @game.scene is :road(sight) and sight.turn is none and @camp is none
 
-  // A hidden tab isn't sent changes, but its title should still say when it's the player's turn.
+  // A hidden tab isn't sent changes, but its title should still say when the player is needed.
   task watch_while_hidden {
     run while not @is_over and not tab.visible
 
@@ -22,6 +23,9 @@ view GameScreen(code: Text) at "/races/{code}" in PlayerLayout {
   }
 
   <title>{narration.title(@game.host, @game.terms)}</title>
+  if @camp is some(camp) and camp.my_loot is none {
+    <title>"Time to pack! · {narration.title(@game.host, @game.terms)}"</title>
+  }
   <header>
     <hgroup>
       <h1>{narration.title(@game.host, @game.terms)}</h1>
@@ -31,6 +35,12 @@ view GameScreen(code: Text) at "/races/{code}" in PlayerLayout {
       </p>
     </hgroup>
   </header>
+  if @game.expedition?.was_my_loot_drawn == true and @game.scene is :road(sight) {
+    loot = sight.frames[0].pieces[sight.seat].coins else panic("a player sees their own pack")
+    <p class="alert warning drawn" role="status">
+      "The camp's clock ran out, so your loot for leg {latest_leg(@game)} was drawn at random: {loot} coins."
+    </p>
+  }
   if @game.scene is :invitation {
     <Invitation game={@game}/>
   } else {

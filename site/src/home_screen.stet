@@ -56,8 +56,10 @@ view RaceCard(race: OpenRace) {
     </div>
     match race.status {
       :my_turn => <span class="badge primary">"Your turn"</span>
+      :time_to_pack => <span class="badge primary">"Time to pack!"</span>
       :needs_packing => <span class="badge warning">"Pack your loot"</span>
       :racing => <span class="badge">"On the road"</span>
+      :camping => <span class="badge">"At camp"</span>
       :gathering => <span class="badge">"Gathering"</span>
     }
   </a>

@@ -75,11 +75,7 @@ view PartyRow(game: GameView, companion: Companion) {
   <li>
     <TravelerIcon cloak={companion.cloak}/>
     <div>{narration.label(companion)}</div>
-    if companion.is_packed {
-      <span class="status success">"Packed"</span>
-    } else {
-      <span class="status">"Choosing"</span>
-    }
+    <PackingStatus companion={companion}/>
     if game.am_host and not companion.is_me {
       <button
         class="ghost icon small"
@@ -90,6 +86,14 @@ view PartyRow(game: GameView, companion: Companion) {
       </button>
     }
   </li>
+}
+
+pub view PackingStatus(companion: Companion) {
+  if companion.is_packed {
+    <span class="status success">"Packed"</span>
+  } else {
+    <span class="status">"Choosing"</span>
+  }
 }
 
 view InviteCard(code: Text) {

@@ -18,3 +18,5 @@ button:hover { scale: 1.08 }
 @media (min-width: 44rem) {
   .coins { grid-template-columns: repeat(10, minmax(0, 4rem)) }
 }
+
+.compact { grid-template-columns: repeat(5, minmax(0, 3rem)); gap: .5rem .75rem; padding-block: .25rem }

@@ -5,7 +5,6 @@ import ../../src/lobby
 import ./narration
 
 pub view LootPicker(game: GameView, packed: Loot?) {
-  live chosen = Server.lobby.pack.pending_for(game.code)?.loot else packed
   live travelers = max(game.party.size, game.terms.fewest_travelers())
   live head_start = -rulebook.lair(game.terms.road_length, @travelers)
 
@@ -18,19 +17,7 @@ pub view LootPicker(game: GameView, packed: Loot?) {
     if game.expedition is not none {
       <p class="muted">"It comes out of your hoard, which has to last you every leg."</p>
     }
-    <div class="coins" role="group" aria-label="Your loot">
-      for loot in min_loot..=(game.expedition?.most_loot else max_loot) {
-        <button
-          class="plain"
-          class.taken={loot <= (@chosen else 0)}
-          aria-pressed={@chosen == loot}
-          aria-label="Take {loot} coins"
-          on.click={Server.lobby.pack(game.code, loot, game.expedition?.leg else 1)}
-        >
-          "{loot}"
-        </button>
-      }
-    </div>
+    <Coins game={game} packed={packed}/>
     <p role="status">
       if packed is some(loot) {
         <strong>"You've packed {loot} coins."</strong>
@@ -39,5 +26,24 @@ pub view LootPicker(game: GameView, packed: Loot?) {
         "Pick a number. Nobody else will see it."
       }
     </p>
+  </div>
+}
+
+// Only the amounts that the player may pack are offered.
+pub view Coins(game: GameView, packed: Loot?, is_compact: Bool = false) {
+  live chosen = Server.lobby.pack.pending_for(game.code)?.loot else packed
+
+  <div class="coins" class.compact={is_compact} role="group" aria-label="Your loot">
+    for loot in min_loot..=(game.expedition?.most_loot else max_loot) {
+      <button
+        class="plain"
+        class.taken={loot <= (@chosen else 0)}
+        aria-pressed={@chosen == loot}
+        aria-label="Take {loot} coins"
+        on.click={Server.lobby.pack(game.code, loot, game.expedition?.leg else 1)}
+      >
+        "{loot}"
+      </button>
+    }
   </div>
 }

@@ -2,6 +2,7 @@
 import ../../src/games { GameView }
 import ../../src/sight { Frame, Sight }
 import ./board { Board }
+import ./camp { CampCard, ComingOrder }
 import ./journal { Entry, Journal, Travelers }
 import ./narration
 import ./playback { ReplayControls, playback }
@@ -44,7 +45,11 @@ pub view RaceView(game: GameView, sight: Sight) {
     }
   </div>
   <div class="stack side">
-    if @standings is some(standings) {
+    // The camp's clock doesn't wait for the board to catch up.
+    if game.expedition is some(expedition) and expedition.camp is some(camp) {
+      <CampCard game={game} camp={camp} leg={expedition.leg}/>
+      <ComingOrder party={game.party} camp={camp} leg={expedition.leg}/>
+    } else if @standings is some(standings) {
       <div class="verdict">
         <Outcome standings={standings} party={game.party}><RematchButton game={game}/></Outcome>
       </div>

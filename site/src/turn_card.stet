@@ -12,7 +12,7 @@ import ./narration
 pub view TurnCard(game: GameView, sight: Sight, mine: Piece, turn: Int?) {
   live coins = mine.coins else panic("a player sees their own pack")
 
-  <div class="card stack turn" class.mine={turn == sight.seat} tabindex="-1">
+  <div class="card stack turn pinned" class.mine={turn == sight.seat} tabindex="-1">
     <div class="row">
       <h2 aria-live="polite">
         match turn {
