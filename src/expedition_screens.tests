@@ -1,7 +1,7 @@
 // An expedition's screens, as several people use them.
 import test_tabs { BrowserTab, css }
 import server/scenarios { wait }
-import ./expeditions { Trip, at_first_camp, embarked, gathered }
+import ./expeditions { Trip, at_first_camp, at_second_camp, embarked, gathered }
 import ./main { play }
 
 with scenarios, test_tabs
@@ -130,5 +130,58 @@ test "a remark that's being typed outlasts the end of a leg and the start of the
     trip.pack([5, 6, 7])
     wait(2s)
     expect tab.is_focused("Your remark") and tab.value("Your remark") == "I only took thr"
+  })
+}
+
+// ## The end
+
+test "the highest total wins, whoever did best on the last leg" {
+  play(() => {
+    trip = at_second_camp()
+    (ann, bo) = (tab_for(trip, 0), tab_for(trip, 1))
+    expect offered(ann) == "3"
+    trip.run_last_leg()
+    wait(10s)
+    expect ann.is_visible("Bo wins!") and bo.is_visible("You win!")
+    expect ann.is_visible("That's 12 coins safely home in 3 legs.")
+    expect standings(ann) == ["Bo 3 8 4 0 12", "Cy 0 5 0 6 11", "Ann (you) 0 0 6 3 9"]
+    expect ann.is_visible("Where the coins went on leg 3") and ann.title() == "Ann's expedition"
+    bo.click("Your races")
+    expect bo.texts(css(".stats dd")) == ["1", "1", "12"] and bo.count(css(".race")) == 0
+    row = bo.texts(css(".record td"))
+    expect row.size == 4 and row[0] == "Ann's expedition" and row[2..] == ["Bo", "12"]
+  })
+}
+
+test "equal totals share the win whatever is left in the hoards, and a rematch starts afresh" {
+  play(() => {
+    trip = embarked(2, [7, 6, 3])
+    trip.walk_home()
+    trip.pack([5, 8, 3])
+    trip.walk_home()
+    cy = tab_for(trip, 2)
+    expect standings(cy) == ["Cy (you) 8 3 3 6", "Bo 0 6 0 6", "Ann 2 0 5 5"]
+    expect cy.is_visible("Cy and Bo share the win!")
+    cy.click("Race again")
+    expect cy.value("Kind of race") == "2" and cy.is_visible("7 spaces")
+    cy.click("Open the expedition")
+    expect cy.has_text(css("hgroup"), "Leg 1 of 2") and standings(cy) == ["Cy (you) 14 0"]
+  })
+}
+
+// Everyone creeps along, and the chest has time to eat every pack.
+test "nobody wins an expedition with nothing" {
+  play(() => {
+    trip = embarked(2, [7, 7, 7])
+    for leg in 1..=2 {
+      if leg == 2 { trip.pack([7, 7, 7]) }
+      for _ in 0..2 { trip.play([:plant(1), :plant(2), :plant(0)]) }
+      trip.walk_home()
+    }
+
+    tab = tab_for(trip, 0)
+    expect tab.is_visible("The chest wins!") and tab.is_visible("Not one coin got home in 2 legs.")
+    tab.click("Your races")
+    expect tab.texts(css(".stats dd")) == ["1", "0", "0"]
   })
 }

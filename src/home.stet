@@ -42,6 +42,7 @@ fn open_race(db: State, user: User, code: Str, game: Game) -> OpenRace {
 pub data PastRace {
   code: Text,
   host: Text,
+  terms: Terms,
   finished_at: Moment,
   haul: Int,
   has_won: Bool,
@@ -82,6 +83,7 @@ fn past_race(db: State, finish: Finish) -> PastRace {
   PastRace {
     code,
     host: naming.name_among(db, game, names, game.host_id),
+    terms: game.terms,
     finished_at: at,
     haul,
     has_won: is_winning(haul, hauls),

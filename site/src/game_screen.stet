@@ -1,6 +1,6 @@
 // One race, from the invitation onward. Its address is what a host sends to their friends.
 import tab
-import ../../src/games { Expedition, GameView }
+import ../../src/games { Expedition }
 import ./layout { PlayerLayout }
 import ./lobby_view { Invitation, Lobby }
 import ./narration
@@ -9,6 +9,7 @@ import ./talk_card { TalkCard }
 
 view GameScreen(code: Text) at "/races/{code}" in PlayerLayout {
   live game = await Server.games.one(code)
+  live latest_leg = @game.expedition.map(latest_leg_of)
   live camp = @game.expedition?.camp
   live is_over = @game.scene is :road(sight) and sight.turn is none and @camp is none
 
@@ -35,10 +36,12 @@ view GameScreen(code: Text) at "/races/{code}" in PlayerLayout {
       </p>
     </hgroup>
   </header>
-  if @game.expedition?.was_my_loot_drawn == true and @game.scene is :road(sight) {
+  if @game.expedition?.was_my_loot_drawn == true
+      and @latest_leg is some(leg)
+      and @game.scene is :road(sight) {
     loot = sight.frames[0].pieces[sight.seat].coins else panic("a player sees their own pack")
     <p class="alert warning drawn" role="status">
-      "The camp's clock ran out, so your loot for leg {latest_leg(@game)} was drawn at random: {loot} coins."
+      "The camp's clock ran out, so your loot for leg {leg} was drawn at random: {loot} coins."
     </p>
   }
   if @game.scene is :invitation {
@@ -47,7 +50,7 @@ view GameScreen(code: Text) at "/races/{code}" in PlayerLayout {
     <div class="parts" class.on-road={@game.scene is :road(_)}>
       if @game.scene is :lobby(my_loot) { <Lobby game={@game} my_loot={my_loot}/> }
       if @game.scene is :road(sight) {
-        <RaceView key={latest_leg(@game)} game={@game} sight={sight}/>
+        <RaceView key={@latest_leg} game={@game} sight={sight} leg={@latest_leg}/>
       }
 
       // The lobby and the road share this, so that a remark that's being typed outlasts the start.
@@ -56,9 +59,8 @@ view GameScreen(code: Text) at "/races/{code}" in PlayerLayout {
   }
 }
 
-// The leg that's on the board. At camp, that's the one that has ended.
-fn latest_leg(game: GameView) -> Int {
-  expedition = game.expedition else return 1
+// At camp, that's the leg that has ended.
+fn latest_leg_of(expedition: Expedition) -> Int {
   if expedition.camp is none { expedition.leg } else { expedition.leg - 1 }
 }
 

@@ -7,12 +7,13 @@ import ./journal { Entry, Journal, Travelers }
 import ./narration
 import ./playback { ReplayControls, playback }
 import ./rematch_button { RematchButton }
-import ./results { Ledger, Outcome }
+import ./results { ExpeditionOutcome, Ledger, Outcome }
 import ./standings { standings_of }
 import ./totals { Totals }
 import ./turn_card { TurnCard }
 
-pub view RaceView(game: GameView, sight: Sight) {
+// `leg` is the one that's on the board, or none for a single race.
+pub view RaceView(game: GameView, sight: Sight, leg: Int?) {
   live player = playback(sight.frames.size)
   live frame = sight.frames[@player.shown]
   live story: List<Frame> = sight.frames[..@player.shown + 1]
@@ -41,7 +42,7 @@ pub view RaceView(game: GameView, sight: Sight) {
       <div class="accounts"><Totals expedition={expedition} party={game.party}/></div>
     }
     if @standings is some(standings) {
-      <div class="accounts"><Ledger standings={standings} party={game.party}/></div>
+      <div class="accounts"><Ledger standings={standings} party={game.party} leg={leg}/></div>
     }
   </div>
   <div class="stack side">
@@ -51,7 +52,13 @@ pub view RaceView(game: GameView, sight: Sight) {
       <ComingOrder party={game.party} camp={camp} leg={expedition.leg}/>
     } else if @standings is some(standings) {
       <div class="verdict">
-        <Outcome standings={standings} party={game.party}><RematchButton game={game}/></Outcome>
+        if game.expedition is some(expedition) {
+          <ExpeditionOutcome expedition={expedition} party={game.party}>
+            <RematchButton game={game}/>
+          </ExpeditionOutcome>
+        } else {
+          <Outcome standings={standings} party={game.party}><RematchButton game={game}/></Outcome>
+        }
       </div>
     } else {
       // A player's clock doesn't wait for the board to catch up, so nor does their turn.

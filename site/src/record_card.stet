@@ -2,6 +2,7 @@
 import extra/data_table { Query }
 import widgets/relative_time { RelativeTime }
 import ../../src/home { Record }
+import ./narration
 
 const page_size = 10
 
@@ -26,7 +27,9 @@ pub view RecordCard(record: Record) {
     <data_table.Table table={@table} label="Your latest races">
       view cell(race, field) {
         match field {
-          "host" => <a class="row-link" href="/races/{race.code}">"{race.host}'s race"</a>
+          "host" => <a class="row-link" href="/races/{race.code}">
+            {narration.title(race.host, race.terms)}
+          </a>
           "finished_at" => <RelativeTime at={race.finished_at} is_past={true}/>
           "winners" => <span class.success={race.has_won}>{race.winners}</span>
           else => "{@table.cell_text(race, field)}"
