@@ -1,8 +1,10 @@
 // An expedition's screens, as several people use them.
 import test_tabs { BrowserTab, css }
 import server/scenarios { wait }
+import ../share/rulebook { Loot }
 import ./expeditions { Trip, at_first_camp, at_second_camp, embarked, gathered }
 import ./main { play }
+import ./turns { sight_of }
 
 with scenarios, test_tabs
 
@@ -183,5 +185,52 @@ test "nobody wins an expedition with nothing" {
     expect tab.is_visible("The chest wins!") and tab.is_visible("Not one coin got home in 2 legs.")
     tab.click("Your races")
     expect tab.texts(css(".stats dd")) == ["1", "0", "0"]
+  })
+}
+
+// ## Replays
+
+test "I can replay an earlier leg with its packs open, and am still shown my turn when it comes" {
+  play(() => {
+    trip = at_first_camp()
+    trip.pack([6, 4, each(Loot(3), 12)])
+    trip.walk(1)
+    ann = tab_for(trip, 0)
+    expect standings(ann).has("Cy 16 5 5") and ann.texts(css(".pack")) == ["6", "?", "?"]
+    ann.click("Leg 1")
+    ann.click("Replay")
+    expect ann.is_visible("You're looking back at leg 1.") and ann.is_visible("Cy's turn")
+    expect ann.texts(css(".party .name")) == ["Ann (you)", "Bo", "Cy"]
+    expect ann.texts(css(".pack")) == ["12", "8", "5"] and ann.is_visible("Your pack: 6 coins")
+
+    trip.walk(2)
+    wait(2s)
+    expect ann.is_visible("Pause") and ann.title() == "Your turn! · Ann's expedition"
+    expect ann.texts(css(".marks button")) == ["Cy", "Bo"]
+    ann.click("Plant a coin on Cy")
+    expect sight_of(trip.players[0], trip.code).frames.last()?.happening == :planted(0, 1)
+    ann.click("Back to leg 2")
+    expect ann.texts(css(".pack")) == ["5", "?", "?"] and not ann.is_visible("Replay")
+  })
+}
+
+test "a replay stays through a camp and the next start, and every leg can be seen afterward" {
+  play(() => {
+    trip = at_first_camp()
+    trip.pack([6, 4, 9])
+    cy = tab_for(trip, 2)
+    cy.click("Leg 1")
+    trip.walk_home()
+    wait(2s)
+    expect cy.title().starts_with("Time to pack!") and offered(cy) == "3 4 5 6 7"
+    trip.run_last_leg()
+    wait(2s)
+    expect cy.is_visible("Bo wins!") and cy.is_visible("Where the coins went on leg 1")
+    cy.click("Leg 2")
+    expect cy.texts(css(".ledger td")).chunks(6).map(row => row.join(" "))
+      == ["Ann 6 0 0 0 6", "Bo 4 0 0 0 4", "Cy (you) 9 0 0 9 0"]
+    cy.click("Leg 3")
+    cy.click("Replay")
+    expect cy.texts(css(".pack")) == ["7", "3", "6"] and cy.count(css(".looking-back")) == 0
   })
 }

@@ -100,7 +100,7 @@ fn account_of(game: Game, cloak: Cloak) -> Account {
 }
 
 // The party is by seat, in that leg's order of turns.
-pub data Replay { party: List<Companion>, sight: Sight }
+pub data Replay { leg: Int, party: List<Companion>, sight: Sight }
 
 // `one` has the latest leg that has started, and this has those before it.
 export query earlier_leg(user: User, db: State, code: Text, leg: Int) -> Replay {
@@ -113,7 +113,7 @@ export query earlier_leg(user: User, db: State, code: Text, leg: Int) -> Replay 
   })
 
   seat = party.find_where(it => it.is_me) else panic("a player runs each leg")
-  Replay { party, sight: Sight(race, seat) }
+  Replay { leg, party, sight: Sight(race, seat) }
 }
 
 export query clock(_user: User, now: Now) -> Moment { now }

@@ -105,7 +105,7 @@ test "a remark that's being typed as the race starts isn't hidden by the turn" {
   })
 }
 
-test "a camp's clock and coins stay in sight, and so does a turn on the next leg" {
+test "a camp's clock and coins stay in sight, and so does the next leg's turn, even in a replay" {
   set_time_limit(2m)
   play(() => {
     trip = gathered(6, [6, 6, 6, 6, 6, 6], :steady, road_length: 25)
@@ -123,9 +123,12 @@ test "a camp's clock and coins stay in sight, and so does a turn on the next leg
     trip.pack([6, 6, 6, 6, 6, 6])
     trip.walk(trip.seat_of(0))
     wait(6s)
-    for distance in [0.0, 500.0, 5000.0] {
-      tab.scroll_by(css(".turn h2"), 0.0, distance)
-      expect_turn_in_sight(tab, 6)
+    for leg in ["Leg 2", "Leg 1"] {
+      tab.click(leg)
+      for distance in [0.0, 500.0, 5000.0] {
+        tab.scroll_by(css(".turn h2"), 0.0, distance)
+        expect_turn_in_sight(tab, 6)
+      }
     }
   })
 }

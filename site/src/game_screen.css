@@ -11,3 +11,6 @@ h1 { font-size: 1.5rem }
   .parts { display: grid; grid-template: "main side" auto "main talk" 1fr / minmax(0, 1fr) 22rem }
   .on-road { grid-template: "main main side" auto "talk story side" 1fr / minmax(0, 1fr) minmax(0, 1fr) 22rem }
 }
+
+.alert { max-width: none }
+.legs button { padding-inline: .5rem }

@@ -1,6 +1,6 @@
 // One race, from the invitation onward. Its address is what a host sends to their friends.
 import tab
-import ../../src/games { Expedition }
+import ../../src/games { Expedition, Replay }
 import ./layout { PlayerLayout }
 import ./lobby_view { Invitation, Lobby }
 import ./narration
@@ -9,7 +9,9 @@ import ./talk_card { TalkCard }
 
 view GameScreen(code: Text) at "/races/{code}" in PlayerLayout {
   live game = await Server.games.one(code)
+  var replay: Replay? = none
   live latest_leg = @game.expedition.map(latest_leg_of)
+  live shown_leg = @replay?.leg else @latest_leg
   live camp = @game.expedition?.camp
   live is_over = @game.scene is :road(sight) and sight.turn is none and @camp is none
 
@@ -20,6 +22,16 @@ view GameScreen(code: Text) at "/races/{code}" in PlayerLayout {
     loop {
       await sleep(5s)
       Server.refresh()
+    }
+  }
+
+  action show_leg(leg: Int) {
+    restart if running
+
+    if leg == @latest_leg {
+      @replay = none
+    } else {
+      @replay = await Server.games.earlier_leg(code, leg)
     }
   }
 
@@ -35,7 +47,20 @@ view GameScreen(code: Text) at "/races/{code}" in PlayerLayout {
         "{@game.terms.road_length} spaces to home · {@game.terms.pace.label} a turn"
       </p>
     </hgroup>
+    if @latest_leg is some(latest) and latest > 1 {
+      <div class="segmented legs" role="group" aria-label="The leg on the board">
+        for leg in 1..=latest {
+          <button aria-pressed={leg == @shown_leg} on.click={show_leg(leg)}>"Leg {leg}"</button>
+        }
+      </div>
+    }
   </header>
+  if @replay is some(earlier) and @latest_leg is some(latest) {
+    <p class="alert looking-back" role="status">
+      <span>"You're looking back at leg {earlier.leg}."</span>
+      <button class="link" on.click={show_leg(latest)}>"Back to leg {latest}"</button>
+    </p>
+  }
   if @game.expedition?.was_my_loot_drawn == true
       and @latest_leg is some(leg)
       and @game.scene is :road(sight) {
@@ -50,7 +75,7 @@ view GameScreen(code: Text) at "/races/{code}" in PlayerLayout {
     <div class="parts" class.on-road={@game.scene is :road(_)}>
       if @game.scene is :lobby(my_loot) { <Lobby game={@game} my_loot={my_loot}/> }
       if @game.scene is :road(sight) {
-        <RaceView key={@latest_leg} game={@game} sight={sight} leg={@latest_leg}/>
+        <RaceView key={@shown_leg} game={@game} sight={sight} leg={@shown_leg} replay={@replay}/>
       }
 
       // The lobby and the road share this, so that a remark that's being typed outlasts the start.

@@ -1,5 +1,5 @@
 // A race that has started.
-import ../../src/games { GameView }
+import ../../src/games { GameView, Replay }
 import ../../src/sight { Frame, Sight }
 import ./board { Board }
 import ./camp { CampCard, ComingOrder }
@@ -12,17 +12,20 @@ import ./standings { standings_of }
 import ./totals { Totals }
 import ./turn_card { TurnCard }
 
-// `leg` is the one that's on the board, or none for a single race.
-pub view RaceView(game: GameView, sight: Sight, leg: Int?) {
-  live player = playback(sight.frames.size)
-  live frame = sight.frames[@player.shown]
-  live story: List<Frame> = sight.frames[..@player.shown + 1]
+// `leg` is the one that's on the board, or none for a single race. If it's an earlier one, the
+// board and its story are the replay's, while the turn or the camp is still the present one.
+pub view RaceView(game: GameView, sight: Sight, leg: Int?, replay: Replay?) {
+  live seen = replay?.sight else sight
+  live party = replay?.party else game.party
+  live player = playback(@seen.frames.size)
+  live frame = @seen.frames[@player.shown]
+  live story: List<Frame> = @seen.frames[..@player.shown + 1]
   live is_current = @player.shown == @player.last
-  live round = if @is_current { sight.round } else { @frame.round }
-  live turn = if @is_current { sight.turn } else { none }
+  live round = if @is_current { @seen.round } else { @frame.round }
+  live turn = if @is_current { @seen.turn } else { none }
   live is_my_turn = sight.turn == sight.seat
-  live standings = if sight.turn is none and @player.has_caught_up {
-    some(standings_of(sight.frames))
+  live standings = if @seen.turn is none and @player.has_caught_up {
+    some(standings_of(@seen.frames))
   } else {
     none
   }
@@ -32,9 +35,9 @@ pub view RaceView(game: GameView, sight: Sight, leg: Int?) {
   }
   <div class="stack main">
     <div class="card stage">
-      <Board frame={@frame} home={sight.home} party={game.party} turn={@turn}/>
+      <Board frame={@frame} home={sight.home} party={@party} turn={@turn}/>
       <div class="caption" role="status">
-        <Entry frame={@frame} party={game.party} home={sight.home}/>
+        <Entry frame={@frame} party={@party} home={sight.home}/>
       </div>
       if @standings is not none { <ReplayControls player={@player}/> }
     </div>
@@ -42,7 +45,7 @@ pub view RaceView(game: GameView, sight: Sight, leg: Int?) {
       <div class="accounts"><Totals expedition={expedition} party={game.party}/></div>
     }
     if @standings is some(standings) {
-      <div class="accounts"><Ledger standings={standings} party={game.party} leg={leg}/></div>
+      <div class="accounts"><Ledger standings={standings} party={@party} leg={leg}/></div>
     }
   </div>
   <div class="stack side">
@@ -50,7 +53,7 @@ pub view RaceView(game: GameView, sight: Sight, leg: Int?) {
     if game.expedition is some(expedition) and expedition.camp is some(camp) {
       <CampCard game={game} camp={camp} leg={expedition.leg}/>
       <ComingOrder party={game.party} camp={camp} leg={expedition.leg}/>
-    } else if @standings is some(standings) {
+    } else if sight.turn is none and @standings is some(standings) {
       <div class="verdict">
         if game.expedition is some(expedition) {
           <ExpeditionOutcome expedition={expedition} party={game.party}>
@@ -62,15 +65,16 @@ pub view RaceView(game: GameView, sight: Sight, leg: Int?) {
       </div>
     } else {
       // A player's clock doesn't wait for the board to catch up, so nor does their turn.
-      known = if @is_my_turn { @player.last } else { @player.shown }
+      is_ahead = @is_my_turn or replay is not none
+      known = if is_ahead { sight.frames.size - 1 } else { @player.shown }
       <TurnCard
         game={game}
         sight={sight}
         mine={sight.frames[known].pieces[sight.seat]}
-        turn={if @is_my_turn { sight.turn } else { @turn }}
+        turn={if is_ahead { sight.turn } else { @turn }}
       />
     }
-    <Travelers frames={@story} party={game.party} home={sight.home} round={@round} turn={@turn}/>
+    <Travelers frames={@story} party={@party} home={sight.home} round={@round} turn={@turn}/>
   </div>
-  <div class="story"><Journal frames={@story} party={game.party} home={sight.home}/></div>
+  <div class="story"><Journal frames={@story} party={@party} home={sight.home}/></div>
 }
