@@ -12,16 +12,17 @@ fn tab_for(trip: Trip, player: Int) -> BrowserTab {
   trip.players[player].open_tab("/races/{trip.code}")
 }
 
+// Each row has a name, a hoard, the hauls once there are any, and a total.
 fn standings(tab: BrowserTab) -> List<Text> {
   columns = tab.count(css(".totals th"))
-  tab.texts(css(".totals td")).chunks(columns).map(row => row.join(" "))
+  tab.texts(css(".totals td")).chunks(columns).map(row => row.join(" | "))
 }
 
 test "the lobby shows full hoards and no score" {
   play(() => {
     tab = tab_for(gathered(2, [5, 6]), 1)
     expect tab.has_text(css("hgroup"), "Leg 1 of 2")
-    expect standings(tab) == ["Ann 14 0", "Bo (you) 14 0"]
+    expect standings(tab) == ["Ann | 14 | 0", "Bo (you) | 14 | 0"]
   })
 }
 
@@ -29,7 +30,7 @@ test "the standings change only when a leg ends" {
   play(() => {
     trip = at_first_camp()
     ann = tab_for(trip, 0)
-    after_one_leg: List<Text> = ["Bo 13 8 8", "Cy 16 5 5", "Ann (you) 9 0 0"]
+    after_one_leg: List<Text> = ["Bo | 13 | 8 | 8", "Cy | 16 | 5 | 5", "Ann (you) | 9 | 0 | 0"]
     expect ann.has_text(css("hgroup"), "Camp before leg 2 of 3") and standings(ann) == after_one_leg
     trip.pack([6, 4, 12])
     trip.walk(10)
@@ -38,7 +39,8 @@ test "the standings change only when a leg ends" {
     expect ann.is_visible("Your pack: 6 coins") and ann.has_text(css(".turn"), "You're home.")
     trip.walk(2)
     wait(2s)
-    expect standings(ann) == ["Bo 9 8 4 12", "Ann (you) 3 0 6 6", "Cy 4 5 0 5"]
+    expect standings(ann)
+      == ["Bo | 9 | 8 + 4 | 12", "Ann (you) | 3 | 0 + 6 | 6", "Cy | 4 | 5 + 0 | 5"]
   })
 }
 
@@ -52,6 +54,7 @@ test "a camp shows the coming order and who has packed, and offers what each hoa
     (ann, bo, cy) = (tab_for(trip, 0), tab_for(trip, 1), tab_for(trip, 2))
     expect offered(ann) == "3 4 5 6" and offered(bo) == "3 4 5 6 7 8 9 10"
     expect offered(cy) == "3 4 5 6 7 8 9 10 11 12"
+    expect bo.has_text(css(".camp"), "Your hoard has 13 coins.")
     expect bo.texts(css(".coming li > div")) == ["Ann", "Cy", "Bo (you)"]
     expect bo.texts(css(".pack")) == ["0", "8", "5"] and bo.is_visible("Ann Good luck")
     expect not bo.is_visible("Race again") and bo.count(css(".outcome")) == 0
@@ -146,7 +149,8 @@ test "the highest total wins, whoever did best on the last leg" {
     wait(10s)
     expect ann.is_visible("Bo wins!") and bo.is_visible("You win!")
     expect ann.is_visible("That's 12 coins safely home in 3 legs.")
-    expect standings(ann) == ["Bo 3 8 4 0 12", "Cy 0 5 0 6 11", "Ann (you) 0 0 6 3 9"]
+    expect standings(ann)
+      == ["Bo | 3 | 8 + 4 + 0 | 12", "Cy | 0 | 5 + 0 + 6 | 11", "Ann (you) | 0 | 0 + 6 + 3 | 9"]
     expect ann.is_visible("Where the coins went on leg 3") and ann.title() == "Ann's expedition"
     bo.click("Your races")
     expect bo.texts(css(".stats dd")) == ["1", "1", "12"] and bo.count(css(".race")) == 0
@@ -162,12 +166,13 @@ test "equal totals share the win whatever is left in the hoards, and a rematch s
     trip.pack([5, 8, 3])
     trip.walk_home()
     cy = tab_for(trip, 2)
-    expect standings(cy) == ["Cy (you) 8 3 3 6", "Bo 0 6 0 6", "Ann 2 0 5 5"]
+    expect standings(cy)
+      == ["Cy (you) | 8 | 3 + 3 | 6", "Bo | 0 | 6 + 0 | 6", "Ann | 2 | 0 + 5 | 5"]
     expect cy.is_visible("Cy and Bo share the win!")
     cy.click("Race again")
     expect cy.value("Kind of race") == "2" and cy.is_visible("7 spaces")
     cy.click("Open the expedition")
-    expect cy.has_text(css("hgroup"), "Leg 1 of 2") and standings(cy) == ["Cy (you) 14 0"]
+    expect cy.has_text(css("hgroup"), "Leg 1 of 2") and standings(cy) == ["Cy (you) | 14 | 0"]
   })
 }
 
@@ -196,7 +201,7 @@ test "I can replay an earlier leg with its packs open, and am still shown my tur
     trip.pack([6, 4, each(Loot(3), 12)])
     trip.walk(1)
     ann = tab_for(trip, 0)
-    expect standings(ann).has("Cy 16 5 5") and ann.texts(css(".pack")) == ["6", "?", "?"]
+    expect standings(ann).has("Cy | 16 | 5 | 5") and ann.texts(css(".pack")) == ["6", "?", "?"]
     ann.click("Leg 1")
     ann.click("Replay")
     expect ann.is_visible("You're looking back at leg 1.") and ann.is_visible("Cy's turn")

@@ -349,7 +349,7 @@ test "bots pack at once, and six legs that nobody attends leave every hoard in c
     expect trip.view().party.all(it => it.is_packed == it.is_bot)
     trip.pack([12])
     expect trip.progress().camp is none
-    wait(1h)
+    for _ in 0..20 { wait(2m) }
     expect trip.progress().accounts.all(it => it.hauls.size == 6 and it.hoard >= 0)
     expect trip.record(0).0 == 1 and trip.record(0).2 == trip.totals()[0]
   })

@@ -3,7 +3,8 @@ import test_tabs { BoundingBox, BrowserTab, css }
 import server/scenarios { TestClient, wait }
 import ../share/rulebook { Loot, Move, RoadLength }
 import ./account { UserName, joined_as }
-import ./expeditions { gathered }
+import ./expeditions { Trip, gathered }
+import ./lobby { open_expedition }
 import ./main { play }
 import ./turns { Party, gather, gather_again, set_off, sight_of, started }
 
@@ -130,6 +131,25 @@ test "a camp's clock and coins stay in sight, and so does the next leg's turn, e
         expect_turn_in_sight(tab, 6)
       }
     }
+  })
+}
+
+test "the standings of six legs fit on a phone, with the longest names" {
+  set_time_limit(2m)
+  play(() => {
+    players = List.filled_by(3, i => joined_as("person{i}", UserName("W".repeat(24))))
+    trip = Trip { code: open_expedition(players[0], 6), players }
+    for player in players { player.send(Server.lobby.join(trip.code)) }
+    for leg in 1..=6 {
+      trip.pack([7, 7, 7])
+      if leg == 1 { trip.start() }
+      trip.walk_home()
+    }
+
+    tab = on_phone(players[0], trip.code)
+    cells = tab.bounding_boxes(css(".totals td, .legs button"))
+    expect cells.size == 12 + 6 and cells.all(box => box.x + box.width <= 390.0 - 16.0)
+    expect not tab.overflows_horizontally(css("html, .card"))
   })
 }
 

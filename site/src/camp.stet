@@ -6,7 +6,7 @@ import ./lobby_view { PackingStatus }
 import ./loot_picker { Coins }
 import ./narration
 
-pub view CampCard(game: GameView, camp: Camp, leg: Int) {
+pub view CampCard(game: GameView, camp: Camp, leg: Int, hoard: Int) {
   <div class="card stack camp pinned" class.mine={camp.my_loot is none} tabindex="-1">
     <div class="row">
       <h2 aria-live="polite">"Pack for leg {leg}"</h2>
@@ -18,7 +18,7 @@ pub view CampCard(game: GameView, camp: Camp, leg: Int) {
         <strong>"You've packed {loot} coins."</strong>
         " You can change that until the leg starts."
       } else {
-        "Pick a number, or one will be drawn for you when the time is up."
+        "Your hoard has {hoard} coins. Pick a number, or one will be drawn for you."
       }
     </p>
   </div>

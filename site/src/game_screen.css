@@ -13,4 +13,4 @@ h1 { font-size: 1.5rem }
 }
 
 .alert { max-width: none }
-.legs button { padding-inline: .5rem }
+.legs button { padding-inline: .4rem }

@@ -51,7 +51,12 @@ pub view RaceView(game: GameView, sight: Sight, leg: Int?, replay: Replay?) {
   <div class="stack side">
     // The camp's clock doesn't wait for the board to catch up.
     if game.expedition is some(expedition) and expedition.camp is some(camp) {
-      <CampCard game={game} camp={camp} leg={expedition.leg}/>
+      <CampCard
+        game={game}
+        camp={camp}
+        leg={expedition.leg}
+        hoard={expedition.accounts[sight.seat].hoard}
+      />
       <ComingOrder party={game.party} camp={camp} leg={expedition.leg}/>
     } else if sight.turn is none and @standings is some(standings) {
       <div class="verdict">
