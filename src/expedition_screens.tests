@@ -18,6 +18,15 @@ fn standings(tab: BrowserTab) -> List<Text> {
   tab.texts(css(".totals td")).chunks(columns).map(row => row.join(" | "))
 }
 
+test "How to play explains expeditions, even to a visitor" {
+  play(() => {
+    tab = test_tabs.open_tab("/")
+    for words in ["2 to 6 races", "a hoard of 7 coins for each leg", "leave 3 for each later leg"] {
+      expect tab.has_text(css(".expeditions"), words)
+    }
+  })
+}
+
 test "the lobby shows full hoards and no score" {
   play(() => {
     tab = tab_for(gathered(2, [5, 6]), 1)

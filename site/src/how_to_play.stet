@@ -1,5 +1,5 @@
 // The rules, as a player needs them.
-import ../../share/rulebook { max_loot, min_loot }
+import ../../share/rulebook { hoard_per_leg, max_legs, max_loot, min_legs, min_loot }
 import ./narration { lost_space_warning }
 
 pub view HowToPlay() {
@@ -29,4 +29,13 @@ pub view HowToPlay() {
       </p>
     </li>
   </ol>
+  <div class="expeditions">
+    <h3>"Expeditions"</h3>
+    <p>
+      "An expedition is {min_legs} to {max_legs} races in a row, called legs, for three or more travelers. You begin with a hoard of {hoard_per_leg} coins for each leg. Each leg's loot comes out of it, and has to leave {min_loot} for each later leg. Nothing goes back in, and what's left at the end counts for nothing."
+    </p>
+    <p>
+      "After a leg its packs open, and you camp and pack for the next. That starts when everyone has packed. If the camp's clock runs out before you've packed, your loot is drawn at random. The lowest total moves first, and whoever brings the most coins home over all the legs wins."
+    </p>
+  </div>
 }
