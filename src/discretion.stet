@@ -1,6 +1,7 @@
-// The proof that starting a race or taking a turn copies no secret to where others can see it.
-// Outside the race's private row, each records only the race's stage, and that tells no more than
-// the moves and bites do. privacy.stet goes on from there to the replies. None of this runs.
+// The proof that packing, starting a race or a leg, or taking a turn copies no secret to where
+// others can see it. Outside the private rows, each records only the race's stage and any leg
+// that's over, and the stage tells no more than the moves and bites do. privacy.stet goes on from
+// there to the replies. None of this runs.
 part of turns
 
 import random
@@ -8,12 +9,15 @@ import ../share/rulebook { Loot, RoadLength }
 import ./game { Game }
 import ./race { Race }
 import ./referee { recorded }
+import ./rules
 import ./sight { races_match }
 
 // The stage has the deadline. The races may differ in anything that's hidden from some one seat.
-pub proof fn stage_tells_nothing(game: Game, one: Race, other: Race, seat: Int, now: Moment) {
-  require races_match(one, other, seat)
-  claim recorded(game, one, now) == recorded(game, other, now)
+pub fn stage_tells_nothing(game: Game, one: Race, other: Race, seat: Int, now: Moment) -> Bool {
+  proved require races_match(one, other, seat)
+  claim result
+
+  recorded(game, one, now) == recorded(game, other, now)
 }
 
 // Nor does the race itself show another's loot as it starts, say by where the chest is.
@@ -22,8 +26,8 @@ pub proof fn gate_tells_nothing(road_length: RoadLength, one: [Loot], other: [Lo
   claim races_match(Race(road_length, one), Race(road_length, other), seat)
 }
 
-// `game` is what the race's public row has to hold, apart from its stage. A new table won't compile
-// until it's listed here.
+// `game` is what the race's public row has to hold, apart from its stage and a leg that has just
+// ended. A new table won't compile until it's listed here.
 spec fn records_only_stage(
   before: State,
   after: State,
@@ -35,7 +39,14 @@ spec fn records_only_stage(
   race = after.race(code) else return false
   games.row(code) == recorded(game, race, now)
     and identical(names, before.names)
-    and identical(earlier_legs, before.earlier_legs)
+    and every key: (Text, Int) {
+      earlier_legs.row(key)
+        == if rules.is_at_camp(before, code) and key == (code, game.finished_legs.size) {
+          before.race(code)
+        } else {
+          before.earlier_legs.row(key)
+        }
+    }
     and identical(remarks, before.remarks)
     and every key: Text {
       key == code
@@ -43,7 +54,7 @@ spec fn records_only_stage(
     }
     and every key: (Text, Text) {
       loot.row(key)
-        == if key.0 == code and before.races.row(code) is none {
+        == if key.0 == code and (before.races.row(code) is none or rules.is_at_camp(before, code)) {
           none
         } else {
           before.loot.row(key)
@@ -76,6 +87,42 @@ pub fn timer_copies_nothing(edit db: State, edit tx: Tx, code: Str) {
   }
 
   play_overdue(edit db, edit tx, code)
+}
+
+pub fn camp_timer_copies_nothing(edit db: State, edit tx: Tx, code: Str) {
+  claim if (old db).games.row(code) is some(game)
+      and game.stage is :camping(due)
+      and tx.now >= due {
+    records_only_stage(
+      old db,
+      db,
+      code,
+      setting_off(game, (old db).unpacked_ids(code, game)),
+      tx.now,
+    )
+  } else {
+    identical(db, old db)
+  }
+
+  break_overdue_camp(edit db, edit tx, code)
+}
+
+// The coming order and who hasn't packed are both shown at camp.
+spec fn setting_off(game: Game, drawn_ids: List<Text>) -> Game {
+  Game { ..game, seats: game.coming_order(), drawn_ids }
+}
+
+pub fn packing_copies_nothing(edit db: State, edit tx: Tx, code: Text, loot: Loot, leg: Int) {
+  claim if succeeds and (old db).games.row(code) is some(game) {
+    if db.games.row(code)?.is_packing() == true {
+      identical(db, State { ..old db, loot: db.loot })
+        and db.loot.differs_only_at(old db.loot, (code, tx.user_id))
+    } else {
+      records_only_stage(old db, db, code, setting_off(game, []), tx.now)
+    }
+  }
+
+  lobby.pack(edit db, edit tx, code, loot, leg)
 }
 
 // Returns the game with its seats in the order that the seed alone gives.

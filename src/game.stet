@@ -42,14 +42,6 @@ pub fn Game.has_player(self, user_id: Str) -> Bool {
   @seat_of(user_id) is not none
 }
 
-// When the turn or the camp that's waiting runs out.
-pub fn Game.due(self) -> Moment? {
-  match @stage {
-    :racing(_, _, due) | :camping(due) => due
-    :gathering | :finished(_, _) => none
-  }
-}
-
 pub fn Game.is_packing(self) -> Bool { @stage is :gathering | :camping(_) }
 
 pub fn Game.is_bot(self, seat: Int) -> Bool { @seats[seat].user_id is none }
@@ -75,21 +67,62 @@ pub fn FinishedLeg.tally(self, cloak: Cloak) -> Tally {
 }
 
 pub fn Game.hoard(self, cloak: Cloak) -> Int {
+  claim result == 7 * (@terms.legs else 1) - packed_on(@finished_legs, cloak)
+
   hoard_per_leg * @terms.leg_count() - @finished_legs.sum(leg => Int(leg.tally(cloak).loot))
 }
 
-pub fn Game.total(self, cloak: Cloak) -> Int { @finished_legs.sum(leg => leg.tally(cloak).haul) }
+pub fn Game.total(self, cloak: Cloak) -> Int {
+  claim result == hauled_on(@finished_legs, cloak)
+
+  @finished_legs.sum(leg => leg.tally(cloak).haul)
+}
+
+pub spec fn packed_on(legs: [FinishedLeg], cloak: Cloak) -> Int {
+  legs.sum(leg => if leg.tallies.first_where(it => it.cloak == cloak) is some(tally) {
+    Int(tally.loot)
+  } else {
+    0
+  })
+}
+
+pub spec fn hauled_on(legs: [FinishedLeg], cloak: Cloak) -> Int {
+  legs.sum(leg => leg.tallies.first_where(it => it.cloak == cloak)?.haul else 0)
+}
+
+// The totals are by seat.
+pub spec fn Game.has_totals(self, totals: [Int]) -> Bool {
+  totals.size == @seats.size
+    and every i, seat in @seats { totals[i] == hauled_on(@finished_legs, seat.cloak) }
+}
 
 // The most that a traveler may pack for the present leg. A single race has no hoards.
 pub fn Game.most_loot(self, cloak: Cloak) -> Loot {
+  claim every loot: Loot { (loot <= result) == @can_spare(cloak, loot) }
+
   legs = @terms.legs else return max_loot
   later_legs = legs - @finished_legs.size - 1
   Loot.of(min(max_loot, @hoard(cloak) - min_loot * later_legs))
     else panic("a hoard always has enough for the legs to come")
 }
 
+// Taking this much for the present leg would leave 3 coins for each later one.
+pub spec fn Game.can_spare(self, cloak: Cloak, loot: Int) -> Bool {
+  legs = @terms.legs else return true
+  7 * legs - packed_on(@finished_legs, cloak) - loot >= 3 * (legs - @finished_legs.size - 1)
+}
+
+// The loots are by seat.
+pub spec fn Game.can_all_spare(self, loots: [Loot]) -> Bool {
+  loots.size == @seats.size and every i, seat in @seats { @can_spare(seat.cloak, loots[i]) }
+}
+
 // By seat.
 pub fn Game.loot_limits(self) -> List<Loot> { @seats.map(seat => @most_loot(seat.cloak)) }
 
 // The order of turns for the next leg. The sort is stable, so equal totals keep their order.
-pub fn Game.coming_order(self) -> List<Seat> { @seats.sorted_by(seat => @total(seat.cloak)) }
+pub fn Game.coming_order(self) -> List<Seat> {
+  claim is_permutation(result, @seats)
+
+  @seats.sorted_by(seat => @total(seat.cloak))
+}

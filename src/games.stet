@@ -2,7 +2,7 @@
 import server/backend { Now, User }
 import ../share/rulebook { Cloak, Loot, Terms }
 import ./access
-import ./game { Game, Seat }
+import ./game { Game, Seat, hauled_on, packed_on }
 import ./naming
 import ./rematch
 import ./sight { Sight }
@@ -48,6 +48,7 @@ pub data GameView {
 export query one(user: User, db: State, code: Text) -> GameView {
   claim succeeds == (db.is_invited(code, user.id) or db.has_player(code, user.id))
   claim if succeeds { is_own_scene(result.scene, db, user.id, code) }
+  claim if succeeds { shows_accounts(result.expedition, db, user.id, code) }
 
   game = access.visible_game(db, user.id, code)
   GameView {
@@ -97,6 +98,18 @@ fn account_of(game: Game, cloak: Cloak) -> Account {
     hauls: game.finished_legs.map(leg => leg.tally(cloak).haul),
     total: game.total(cloak),
   }
+}
+
+spec fn shows_accounts(shown: Expedition?, db: State, user_id: Str, code: Str) -> Bool {
+  game = db.games.row(code) else return false
+  expedition = shown else return game.terms.legs is none or not db.has_player(code, user_id)
+  db.has_player(code, user_id)
+    and expedition.accounts.size == game.seats.size
+    and every i, seat in game.seats {
+      expedition.accounts[i].hoard
+          == 7 * (game.terms.legs else 1) - packed_on(game.finished_legs, seat.cloak)
+        and expedition.accounts[i].total == hauled_on(game.finished_legs, seat.cloak)
+    }
 }
 
 // The party is by seat, in that leg's order of turns.

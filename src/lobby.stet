@@ -80,7 +80,7 @@ export mutation pack(edit db: State, edit tx: Tx, code: Text, loot: Loot, leg: I
   most = game.most_loot(game.seats[seat].cloak)
   if loot > most { fail calls.invalid(allowed_amounts(most)) }
   db.loot.put((code, tx.user_id), Private(tx.user_id, loot))
-  if game.stage is :camping(_) and game.seats.all(it => db.is_packed(code, it)) {
+  if game.stage is :camping(_) and db.unpacked_ids(code, game).is_empty() {
     referee.break_camp(edit db, code, game, tx.now)
   }
 }
@@ -90,7 +90,7 @@ spec fn may_pack(db: State, user_id: Str, code: Str, loot: Loot, leg: Int) -> Bo
   seat = game.seat_of(user_id) else return false
   game.stage is :gathering | :camping(_)
     and leg == game.leg()
-    and loot <= game.most_loot(game.seats[seat].cloak)
+    and game.can_spare(game.seats[seat].cloak, loot)
 }
 
 fn allowed_amounts(most: Loot) -> Text {

@@ -3,6 +3,8 @@
 // weigh down the proofs of those rules.
 part of turns
 
+import ./lobby
+
 pub fn fair_move_is_played(
   edit db: State,
   edit tx: Tx,
@@ -42,4 +44,37 @@ spec fn is_overdue(db: State, code: Str, now: Moment) -> Bool {
   db.games.row(code)?.stage is some(:racing(_, _, due))
     and now >= due
     and db.race(code)?.turn is not none
+}
+
+// The leg starts just when nobody else is still to pack, and then with the loot that was asked for.
+pub fn last_to_pack_starts_the_leg(edit db: State, edit tx: Tx, code: Text, loot: Loot, leg: Int) {
+  claim if succeeds and (old db).games.row(code) is some(game) {
+    has_set_off(db, code)
+      == (game.stage is :camping(_) and every seat in game.seats {
+        seat.user_id == tx.user_id or (old db).is_packed(code, seat)
+      })
+  }
+
+  claim if succeeds and has_set_off(db, code) { carries(db, code, tx.user_id, loot) }
+
+  lobby.pack(edit db, edit tx, code, loot, leg)
+}
+
+spec fn has_set_off(db: State, code: Str) -> Bool {
+  db.games.row(code)?.stage is some(:racing(_, _, _))
+}
+
+spec fn carries(db: State, code: Str, user_id: Str, loot: Loot) -> Bool {
+  (some(game), some(race)) = (db.games.row(code), db.race(code)) else return false
+  every i, seat in game.seats {
+    if seat.user_id == user_id { race.loots()[i] == loot }
+  }
+}
+
+pub fn overdue_camp_is_broken(edit db: State, edit tx: Tx, code: Str) {
+  claim if (old db).games.row(code)?.stage is some(:camping(due)) and tx.now >= due {
+    has_set_off(db, code)
+  }
+
+  break_overdue_camp(edit db, edit tx, code)
 }

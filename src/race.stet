@@ -50,6 +50,7 @@ pub fn Race.packs(self) -> List<Int> { @road.travelers.map(traveler => traveler.
 pub fn Race.take_turn(edit self, move: Move) {
   claim succeeds == (old @turn is some(mover) and is_fair(old @road, mover, move))
   claim if fails { identical(self, old self) }
+  claim @loots() == old @loots()
   claim if succeeds and old @turn is some(mover) {
     @road == road_after_turn(old @road, mover, move)
       and @turn == (next_on_road(@road, mover + 1) else next_on_road(@road, 0))

@@ -28,17 +28,48 @@ pub fn set_off(edit db: State, code: Str, take game: Game, seed: Int, now: Momen
 
 // Puts away the leg that has ended, and starts the next. A timer has no dice, so whatever is left
 // to chance comes from the old leg's seed.
-pub fn break_camp(edit db: State, code: Str, take game: Game, now: Moment) {
+pub fn break_camp(edit db: State, code: Str, game: Game, now: Moment) {
+  // These split up the proofs of `State.rules`.
+  claim (old db).race(code) is some(ended)
+    and ended.turn is none
+    and db.earlier_legs.row((code, game.finished_legs.size)) == ended
+  claim db.games.row(code) is some(next) and has_same_party(game, next)
+  claim db.games.row(code) is some(next)
+    and db.race(code) is some(race)
+    and is_at_the_gate(old db, code, next, race, now)
+
   SavedRace { race: ended, seed } = load(db, code)
   if ended.turn is not none { panic("a party only camps once its leg is over") }
+  if game.seats.is_empty() { panic("a party never changes once it has started") }
   var rng = random.stream(seed, ended.steps.size)
   next_seed = rng.below(Int.max_value())
   db.earlier_legs.insert((code, game.finished_legs.size), ended)
-  game.seats = game.coming_order()
-  game.drawn_ids =
-    game.seats.filter(seat => not db.is_packed(code, seat)).filter_map(it => copy it.user_id)
-  loots = game.seats.map(seat => loot_at_camp(db, code, game, seat, edit rng))
-  leave_the_gate(edit db, code, game, loots, next_seed, now)
+  next = Game { ..game, seats: game.coming_order(), drawn_ids: db.unpacked_ids(code, game) }
+  prove has_same_party(game, next)
+  loots = loots_at_camp(db, code, next, edit rng)
+  leave_the_gate(edit db, code, next, loots, next_seed, now)
+}
+
+spec fn has_same_party(before: Game, after: Game) -> Bool {
+  after == Game { ..before, seats: after.seats, stage: after.stage, drawn_ids: after.drawn_ids }
+    and is_permutation(after.seats, before.seats)
+    and rules.stays_fair(before, after)
+    and rules.keeps_cloaks_distinct(before, after)
+    and rules.keeps_barred_out(before, after)
+}
+
+// `db` has the loot as it was packed.
+spec fn is_at_the_gate(db: State, code: Str, game: Game, race: Race, now: Moment) -> Bool {
+  game.stage == stage_of(game, race, now)
+    and race.round == 1
+    and race.turn == 0
+    and race == Race(game.terms.road_length, race.loots())
+    and game.can_all_spare(race.loots())
+    and every i, seat in game.seats {
+      if seat.user_id is some(id) and db.loot.row((code, id)) is not none {
+        rules.has_packed(db, code, id, race.loots()[i])
+      }
+    }
 }
 
 fn leave_the_gate(
@@ -49,12 +80,41 @@ fn leave_the_gate(
   seed: Int,
   now: Moment,
 ) {
+  claim has_left_the_gate(old db, db, code, old game, loots, now)
+
   _ = db.loot.remove_range(:under(code))
   save(edit db, code, game, SavedRace { race: Race(game.terms.road_length, loots), seed }, now)
 }
 
+spec fn has_left_the_gate(
+  before: State,
+  after: State,
+  code: Str,
+  game: Game,
+  loots: [Loot],
+  now: Moment,
+) -> Bool {
+  (some(saved), some(race)) = (after.games.row(code), after.race(code)) else return false
+  identical(after, State { ..before, games: after.games, races: after.races, loot: after.loot })
+    and after.games.differs_only_at(before.games, code)
+    and after.races.differs_only_at(before.races, code)
+    and every key: (Text, Text) {
+      after.loot.row(key) == if key.0 == code { none } else { before.loot.row(key) }
+    }
+    and saved == recorded(game, race, now)
+    and race.loots() == loots
+    and race == Race(game.terms.road_length, loots)
+    and (loots.is_empty()
+      or (race.turn == 0
+        and race.round == 1
+        and saved.stage is :racing(1, 0, _)
+        and saved == Game { ..game, stage: saved.stage }))
+}
+
 fn loots_of(db: State, code: Str, game: Game, edit rng: Rng) -> List<Loot> {
-  claim if succeeds { rules.are_as_packed(db, code, game.seats, result) }
+  claim if succeeds {
+    rules.are_as_packed(db, code, game.seats, result) and game.can_all_spare(result)
+  }
 
   game.seats.map(seat => loot_of(db, code, game, seat, edit rng))
 }
@@ -64,6 +124,17 @@ fn loot_of(db: State, code: Str, game: Game, seat: Seat, edit rng: Rng) -> Loot 
   user_id = seat.user_id else return bot.choose_loot(most, edit rng)
   packed_loot(db, code, user_id, most)
     else fail calls.invalid("{naming.name_in(db, game, user_id)} hasn't packed yet.")
+}
+
+fn loots_at_camp(db: State, code: Str, game: Game, edit rng: Rng) -> List<Loot> {
+  claim game.can_all_spare(result)
+  claim every i, seat in game.seats {
+    if seat.user_id is some(id) and db.loot.row((code, id)) is not none {
+      rules.has_packed(db, code, id, result[i])
+    }
+  }
+
+  game.seats.map(seat => loot_at_camp(db, code, game, seat, edit rng))
 }
 
 fn loot_at_camp(db: State, code: Str, game: Game, seat: Seat, edit rng: Rng) -> Loot {
@@ -132,6 +203,10 @@ fn save(edit db: State, code: Str, take game: Game, take saved: SavedRace, now: 
 
 // What the game's public row holds once its race has started or moved on.
 pub fn recorded(take game: Game, race: Race, now: Moment) -> Game {
+  claim if (old game).has_distinct_cloaks() and (old game).can_all_spare(race.loots()) {
+    rules.has_enough(result, race.loots())
+  }
+
   if race.turn is none and game.terms.is_expedition() {
     game.finished_legs.push(tallied(game.seats, race))
   }
@@ -141,6 +216,15 @@ pub fn recorded(take game: Game, race: Race, now: Moment) -> Game {
 }
 
 fn tallied(seats: [Seat], race: Race) -> FinishedLeg {
+  claim result.tallies.size == seats.size and seats.size <= race.road.travelers.size
+  claim every i, seat in seats {
+    result.tallies[i] == Tally {
+      cloak: seat.cloak,
+      loot: race.road.travelers[i].loot,
+      haul: race.road.travelers[i].coins,
+    }
+  }
+
   FinishedLeg {
     tallies: List.filled_by(seats.size, i => {
       Tally {
@@ -159,6 +243,8 @@ fn stage_of(game: Game, race: Race, now: Moment) -> Stage {
 }
 
 fn stage_at_home(game: Game, race: Race, now: Moment) -> Stage {
+  claim if game.terms.is_expedition() and result is :finished(totals, _) { game.has_totals(totals) }
+
   legs = game.terms.legs else return :finished(race.packs(), now)
   if game.finished_legs.size < legs { return :camping(now + game.terms.camp_time()) }
   :finished(game.seats.map(seat => game.total(seat.cloak)), now)

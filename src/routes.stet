@@ -33,7 +33,11 @@ pub fn add(edit router: backend.Router) {
   turns.add_routes(edit router)
   backend.add_sign_out(edit router, database)
   router.background(() => {
-    jobs.when_due(database, db => db.games.times(it => it.due), turns.play_overdue)
+    jobs.when_due(database, db => db.games.times(it => it.turn_due), turns.play_overdue)
+  })
+
+  router.background(() => {
+    jobs.when_due(database, db => db.games.times(it => it.camp_due), turns.break_overdue_camp)
   })
 
   router.background(() => account_mail.send_codes(database))

@@ -2,7 +2,7 @@
 // is none before it's added, and after it's removed.
 import server/private_rows { Private }
 import ../share/rulebook { Loot, Move, max_travelers }
-import ./game { Game, Seat, Tally }
+import ./game { Game, Seat, Tally, packed_on }
 import ./race { Race }
 import ./state { SavedRace, State }
 
@@ -128,6 +128,15 @@ pub fn starts_as_packed(
 // The last to pack starts the leg, so their loot isn't among the rows from before that change.
 // The clock, which has no user, draws for those who haven't packed.
 fn are_as_packed_at_camp(db: State, code: Str, seats: [Seat], loots: [Loot], user_id: Str) -> Bool {
+  claim result
+    == (loots.size == seats.size and every i, seat in seats {
+      if seat.user_id is some(id) {
+        id == user_id
+          or (user_id.is_empty() and db.loot.row((code, id)) is none)
+          or has_packed(db, code, id, loots[i])
+      }
+    })
+
   if loots.size != seats.size { return false }
   for i, seat in seats {
     player_id = seat.user_id else continue
@@ -232,15 +241,17 @@ pub fn are_in_step(game: Game?, saved: Private<SavedRace>?) -> Bool {
     :gathering => false
     :racing(round, seat, _) => race.round == round and race.turn == seat
     :camping(_) => race.turn is none and has_legs_to_come
-    :finished(hauls, _) => race.turn is none
-      and not has_legs_to_come
-      and hauls
-        == if now.terms.is_expedition() {
-          now.seats.map(seat => now.total(seat.cloak))
-        } else {
-          race.road.travelers.map(it => it.coins)
-        }
+    :finished(hauls, _) if now.terms.is_expedition() => {
+      race.turn is none and not has_legs_to_come and are_totals(hauls, now)
+    }
+    :finished(hauls, _) => race.turn is none and hauls == race.road.travelers.map(it => it.coins)
   }
+}
+
+fn are_totals(hauls: [Int], game: Game) -> Bool {
+  claim result == game.has_totals(hauls)
+
+  hauls == game.seats.map(seat => game.total(seat.cloak))
 }
 
 // An expedition gains one finished leg as each of its races ends, and never loses or changes one.
@@ -251,12 +262,19 @@ pub fn keeps_tallies(before: Game?, after: Game?, db: State, code: Str) -> Bool 
     and before?.stage is some(:racing(_, _, _))
     and now.stage is not :racing(_, _, _)
   if not ends_leg { return now.finished_legs == earlier }
-  (some(leg), some(row)) = (now.finished_legs.last(), db.races.get(code)) else return false
+  leg = now.finished_legs.last() else return false
+  row = db.races.get(code) else return false
   now.finished_legs == earlier + [leg]
     and are_true_tallies(leg.tallies, now.seats, opened(row).race)
 }
 
 fn are_true_tallies(tallies: [Tally], seats: [Seat], race: Race) -> Bool {
+  claim result
+    == (tallies.size == seats.size and every i, seat in seats {
+      race.road.travelers.get(i) is some(it)
+        and tallies[i] == Tally { cloak: seat.cloak, loot: it.loot, haul: it.coins }
+    })
+
   if tallies.size != seats.size { return false }
   for i, tally in tallies {
     traveler = race.road.travelers.get(i) else return false
@@ -266,6 +284,41 @@ fn are_true_tallies(tallies: [Tally], seats: [Seat], race: Race) -> Bool {
   }
 
   true
+}
+
+// A proof starts from any row at all, so this excuses a leg that no change could have saved.
+pub fn keeps_hoards_enough(before: State, after: State, code: Str) -> Bool {
+  (some(now), some(row)) = (after.games.get(code), after.races.get(code)) else return true
+  if are_hoards_enough(now, opened(row).race.loots()) { return true }
+  (some(was), some(old_row)) = (before.games.get(code), before.races.get(code)) else return false
+  was.stage is :racing(_, _, _)
+    and not (was.has_distinct_cloaks() and are_hoards_enough(was, opened(old_row).race.loots()))
+}
+
+// Less the loot that's on the road, each hoard has 3 coins for each leg that's yet to start.
+fn are_hoards_enough(game: Game, loots: [Loot]) -> Bool {
+  claim result == has_enough(game, loots)
+
+  legs = game.terms.legs else return true
+  unfinished = legs - game.finished_legs.size
+  if game.stage is not :racing(_, _, _) {
+    return game.seats.all(seat => game.hoard(seat.cloak) >= 3 * unfinished)
+  }
+
+  if loots.size != game.seats.size { return false }
+  for i, seat in game.seats {
+    if game.hoard(seat.cloak) - loots[i] < 3 * (unfinished - 1) { return false }
+  }
+
+  true
+}
+
+pub spec fn has_enough(game: Game, loots: [Loot]) -> Bool {
+  legs = game.terms.legs else return true
+  if game.stage is :racing(_, _, _) { return game.can_all_spare(loots) }
+  every seat in game.seats {
+    7 * legs - packed_on(game.finished_legs, seat.cloak) >= 3 * (legs - game.finished_legs.size)
+  }
 }
 
 pub fn keeps_stage(before: Game?, after: Game?) -> Bool {

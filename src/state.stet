@@ -24,10 +24,14 @@ pub const max_remarks = 100  // for each race
 // The bots' choices come from the seed, so it's as secret as their loot.
 pub data SavedRace { race: Race, seed: Int }
 
+// This tells the camps' timer from the turns'.
+pub data CampClock {}
+
 pub data GameIndexes {
   player: store.Index<Text>,
   unfinished_host: store.Index<Text>,
-  due: store.Due,
+  turn_due: store.Due,
+  camp_due: store.Due<CampClock>,
 }
 
 pub GameIndexes is store.Indexes<Text, Game> {
@@ -37,7 +41,8 @@ pub GameIndexes is store.Indexes<Text, Game> {
     }
 
     if game.stage is not :finished(_, _) { @unfinished_host.add(game.host_id) }
-    if game.due() is some(due) { @due.add(due) }
+    if game.stage is :racing(_, _, due) { @turn_due.add(due) }
+    if game.stage is :camping(due) { @camp_due.add(due) }
   }
 }
 
@@ -64,6 +69,12 @@ pub State is store.Tables
 // A bot's loot is chosen as it sets off, so it's always ready.
 pub fn State.is_packed(self, code: Str, seat: Seat) -> Bool {
   seat.user_id.map(id => @loot.has((code, id))) else true
+}
+
+pub fn State.unpacked_ids(self, code: Str, game: Game) -> List<Text> {
+  claim result.is_empty() == every seat in game.seats { @is_packed(code, seat) }
+
+  game.seats.filter_map(seat => if @is_packed(code, seat) { none } else { copy seat.user_id })
 }
 
 // Claims read the tables through these. They never run, so they may look inside a private row.
@@ -253,6 +264,13 @@ pub State is saved_state.Stored {
       true_tallies,
     )
     proved require kept_true_tallies
+
+    enough = races.all_changes(
+      before.races,
+      (code, _, _) => rules.keeps_hoards_enough(before, after, code),
+    )
+    kept_enough = tx.keeps_rule("a hoard always has enough for the legs to come", enough)
+    proved require kept_enough
 
     due_stays = games.all_changes(before.games, (code, was, now) => {
       rules.keeps_stage(was, now) or races.get(code) != before.races.get(code)

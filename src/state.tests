@@ -462,3 +462,14 @@ test "a camp gets its whole time, and its deadline never moves" {
   expect editing_game(camping(), each("ann", ""), game => game.stage = :camping(due))
     == "a waiting turn's or camp's deadline never moves"
 }
+
+test "a hoard always has enough for the legs to come" {
+  rule = "a hoard always has enough for the legs to come"
+  var before = camping()
+  before.loot.remove(("A", "ann"))
+  before.loot.put(("A", "cy"), Private("cy", 9))
+  (user_id, loot) = (each("ann", ""), Loot(each(6, 7)))
+  starting =
+    broken_rule(before, user_id, now: at(2m), db => start_next_leg(edit db, [loot, 9, 4], at(2m)))
+  expect starting == unless(loot == 6, rule)
+}

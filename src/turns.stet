@@ -60,13 +60,18 @@ table explanation(mistake: BadMove) -> Str {
   :not_nearby      => "They aren't nearby. Choose someone within two spaces of your step."
 }
 
-// The server calls this when a turn or a camp is due, so that the bots move and nobody can hold up
-// a race.
+// The server calls this when a turn is due, so that the bots move and nobody can hold up a race.
 pub fn play_overdue(edit db: State, edit tx: Tx, code: Str) {
   game = db.games.get(code) else panic("a race that's due is there")
-  match game.stage {
-    :racing(_, _, due) if tx.now >= due => referee.play_unattended(edit db, code, game, tx.now)
-    :camping(due) if tx.now >= due => referee.break_camp(edit db, code, game, tx.now)
-    else => {}
+  if game.stage is :racing(_, _, due) and tx.now >= due {
+    referee.play_unattended(edit db, code, game, tx.now)
+  }
+}
+
+// It calls this when a camp's clock runs out.
+pub fn break_overdue_camp(edit db: State, edit tx: Tx, code: Str) {
+  game = db.games.get(code) else panic("a camp that's due is there")
+  if game.stage is :camping(due) and tx.now >= due {
+    referee.break_camp(edit db, code, game, tx.now)
   }
 }
