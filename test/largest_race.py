@@ -1,6 +1,7 @@
 #!/usr/bin/env python3
-"""Six people race the longest road on the built server, planting whenever they can. The server is
-killed partway through, and at the end every coin has to be accounted for."""
+"""Six people race the longest road on the built server, planting whenever they can, first in a
+single race and then on an expedition of six legs. The server is killed partway through each, and at
+the end every coin has to be accounted for."""
 import http.cookiejar
 import json
 import os
@@ -50,17 +51,21 @@ class Player:
         return self.call("games/one", code=code)["scene"]["road"]
 
 
-def set_off(players):
-    code = players[0].call("lobby/open", terms={"road_length": 25, "pace": "steady"})
+def set_off(players, **terms):
+    code = players[0].call("lobby/open", terms={"road_length": 25, "pace": "steady", **terms})
     for player, loot in zip(players, LOOTS):
         player.call("lobby/join", code=code)
         player.call("lobby/pack", code=code, loot=loot)
     players[0].call("turns/start", code=code)
-    players.sort(key=lambda player: player.sight(code)["seat"])
+    put_in_order(players, code)
     return code
 
 
-def take_turn(players, code):
+def put_in_order(players, code):
+    players.sort(key=lambda player: player.sight(code)["seat"])
+
+
+def take_turn(players, code, leg=1):
     """Returns False if the race is over."""
     seat = players[0].sight(code).get("turn")
     if seat is None:
@@ -70,8 +75,41 @@ def take_turn(players, code):
     assert [i for i, coins in enumerate(packs) if coins is not None] == [seat], packs
     nearby = sight["within_reach"]
     move = {"plant": nearby[sight["round"] % len(nearby)]} if nearby and packs[seat] else "walk"
-    players[seat].call("turns/move", code=code, round=sight["round"], move=move)
+    players[seat].call("turns/move", code=code, round=sight["round"], move=move, leg=leg)
     return True
+
+
+def restart():
+    global server
+    server.kill()
+    server.wait()
+    server = start_server()
+    wait_for_log("^ready")
+
+
+def coins_eaten(frames):
+    return sum(frame["happening"]["bit"][1] for frame in frames if "bit" in frame["happening"])
+
+
+def go_on_expedition(players):
+    code = set_off(players, legs=6)
+    for leg in range(1, 7):
+        if leg == 4:
+            restart()
+        if leg > 1:
+            for player in players:
+                most = player.call("games/one", code=code)["expedition"]["most_loot"]
+                player.call("lobby/pack", code=code, loot=most, leg=leg)
+            put_in_order(players, code)
+        while take_turn(players, code, leg):
+            pass
+
+    sights = [players[0].call("games/earlier_leg", code=code, leg=n)["sight"] for n in range(1, 6)]
+    eaten = sum(coins_eaten(sight["frames"]) for sight in sights + [players[0].sight(code)])
+    accounts = players[0].call("games/one", code=code)["expedition"]["accounts"]
+    assert all(len(it["hauls"]) == 6 and it["hoard"] == 0 for it in accounts), accounts
+    assert eaten and sum(it["total"] for it in accounts) + eaten == 6 * 42
+    assert players[0].call("home/record")["races"] == 2
 
 
 server = start_server()
@@ -82,16 +120,13 @@ try:
     for _ in range(20):
         assert take_turn(players, code)
 
-    server.kill()
-    server.wait()
-    server = start_server()
-    wait_for_log("^ready")
+    restart()
     while take_turn(players, code):
         pass
 
     frames = players[0].sight(code)["frames"]
-    bites = [frame["happening"]["bit"] for frame in frames if "bit" in frame["happening"]]
     brought_home = sum(piece["coins"] for piece in frames[-1]["pieces"])
-    assert bites and brought_home + sum(coins for _, coins in bites) == sum(LOOTS)
+    assert coins_eaten(frames) and brought_home + coins_eaten(frames) == sum(LOOTS)
+    go_on_expedition(players)
 finally:
     server.kill()
