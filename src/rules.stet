@@ -288,7 +288,9 @@ fn are_true_tallies(tallies: [Tally], seats: [Seat], race: Race) -> Bool {
 
 // A proof starts from any row at all, so this excuses a leg that no change could have saved.
 pub fn keeps_hoards_enough(before: State, after: State, code: Str) -> Bool {
-  (some(now), some(row)) = (after.games.get(code), after.races.get(code)) else return true
+  now = after.games.get(code) else return true
+  if not now.terms.is_expedition() { return true }
+  row = after.races.get(code) else return true
   if are_hoards_enough(now, opened(row).race.loots()) { return true }
   (some(was), some(old_row)) = (before.games.get(code), before.races.get(code)) else return false
   was.stage is :racing(_, _, _)
