@@ -60,7 +60,11 @@ pub fn Game.spare_cloak(self) -> Cloak? {
 // Hoards and totals are worked out from the finished legs, so they can't tell of the present one.
 
 // The leg that's being packed for or run, counted from 1, or the last once it's all over.
-pub fn Game.leg(self) -> Int { min(@finished_legs.size + 1, @terms.leg_count()) }
+pub fn Game.leg(self) -> Int {
+  claim if @finished_legs.size < (@terms.legs else 1) { result == @finished_legs.size + 1 }
+
+  min(@finished_legs.size + 1, @terms.leg_count())
+}
 
 pub fn FinishedLeg.tally(self, cloak: Cloak) -> Tally {
   @tallies.first_where(it => it.cloak == cloak) else panic("the whole party runs each leg")

@@ -14,6 +14,10 @@ import ./state { SavedRace, State }
 
 // Draws the turn order, and moves everyone's loot into their packs.
 pub fn set_off(edit db: State, code: Str, take game: Game, seed: Int, now: Moment) {
+  claim if succeeds {
+    db.games.row(code) is some(next) and has_same_party(old game, next)
+  }
+
   if db.races.has(code) { panic("a race starts only once") }
   if game.seats.size < game.terms.fewest_travelers() {
     if game.terms.is_expedition() { fail calls.invalid("An expedition needs three travelers.") }
@@ -22,6 +26,7 @@ pub fn set_off(edit db: State, code: Str, take game: Game, seed: Int, now: Momen
 
   var rng = random.new(seed)
   rng.shuffle(edit game.seats)
+  prove has_same_party(old game, game)
   loots = loots_of(db, code, game, edit rng)
   leave_the_gate(edit db, code, game, loots, seed, now)
 }
@@ -50,7 +55,7 @@ pub fn break_camp(edit db: State, code: Str, game: Game, now: Moment) {
   leave_the_gate(edit db, code, next, loots, next_seed, now)
 }
 
-spec fn has_same_party(before: Game, after: Game) -> Bool {
+pub spec fn has_same_party(before: Game, after: Game) -> Bool {
   after == Game { ..before, seats: after.seats, stage: after.stage, drawn_ids: after.drawn_ids }
     and is_permutation(after.seats, before.seats)
     and rules.stays_fair(before, after)

@@ -21,6 +21,14 @@ Start is backend.Change {
     claim succeeds == may_start(old db, tx.user_id, @code)
     claim if succeeds { db.race(@code) is not none }
 
+    // This keeps the proofs of `State.rules` short.
+    claim if succeeds {
+      db.games.differs_only_at(old db.games, @code)
+        and (old db).games.row(@code) is some(was)
+        and db.games.row(@code) is some(next)
+        and referee.has_same_party(was, next)
+    }
+
     game = access.hosted_lobby(db, tx.user_id, @code)
     referee.set_off(edit db, @code, game, @seed, tx.now)
   }
