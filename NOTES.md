@@ -5,7 +5,7 @@
 ### Who may see and do what
 - A visitor can read how to play, create an account, reset their password and sign in, and nothing else.
 - Anyone who is signed in can open a race, and is its host. Only the host can add bots, remove someone, call the race off or start it.
-- Anyone who has a race's code can see who is going and on what road, and can join until it starts, unless its host has removed them. They see nothing else of it unless they join.
+- Anyone who has a race's code can see who is going, on what road and for how many legs, and can join until it starts, unless its host has removed them. They see nothing else of it unless they join.
 - Once the host has removed me from a race, I never have a seat in it again, and see nothing more of it. Only its host can bar me.
 - Nobody is put in a race by someone else, and nobody has two seats in one.
 - Only a race's players can read its talk or add to it, and only in their own name. A remark is never changed, and only goes when the talk is full or the race is called off.
@@ -83,6 +83,6 @@ Each leg is a race, so the rules above hold within it. Those on who may see and 
 - Its players always see which leg it is, and each traveler's hoard, haul on each finished leg and total. A hoard as shown still includes the present leg's loot.
 - I can replay any finished leg with its packs open. My turn or the camp stays on the screen meanwhile, and the replay stays until I leave it.
 - On a phone, the camp's clock and my choice of loot stay in sight as a turn does.
-- Equal best totals share the win, and nobody wins with nothing.
+- Equal best totals share the win, and nobody wins with nothing. A leg has no winner of its own.
 - My record counts an expedition as one race, once it's over, with my total as its coins. It's one of a host's 20 unfinished races.
 - "Race again" comes only after the last leg, suggests as many legs, and begins with full hoards and no score.
