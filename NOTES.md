@@ -1,5 +1,8 @@
 # Notes
 
+## Open questions
+- Should every turn with an empty pack play itself? Everyone sees a turn play itself, so with someone nearby it tells them that the pack is empty. The rules under Secrets forbid that unless they could already tell, so for now such a turn waits like any other. That's mostly in parties of four or more, after a plant that could have gone to a bitten traveler.
+
 ## Rules that must always hold
 
 ### Who may see and do what
@@ -23,8 +26,8 @@
 - The road, the time for a turn and the number of legs never change once a race is opened. Nobody joins or leaves once it has started.
 - No two travelers in a race wear the same color, or are shown under the same name.
 - I set off from the gate, on the host's road, with the loot that I last packed, or that was drawn for me at camp.
-- I get the whole of the host's time for each turn, and its deadline never moves.
-- Only I take my turn, unless my time has run out, and then I only walk. A turn is never taken twice, and what has happened is never rewritten.
+- A turn on which I could plant never plays itself. I get the whole of the host's time for each turn that doesn't, and no turn's deadline ever moves.
+- Only I take my turn, unless it plays itself or my time has run out, and then it's one ordinary walk. A turn is never taken twice, and what has happened is never rewritten.
 - On my turn I walk two spaces, or walk one and plant one of my coins on someone nearby.
 - A planted coin leaves one pack as it enters the other. Every coin is in a pack or in the chest, and no pack holds less than nothing.
 - After each round the chest bounds three spaces toward the richest traveler still on the road, choosing the one farthest from home in a tie.
@@ -71,6 +74,14 @@ Each leg is a race, so the rules above hold within it. Those on who may see and 
 - A name has up to 24 characters, and two people may have the same one. The story marks each name with the color of its cloak. Characters that override the direction of text aren't shown.
 - Within a race, a name that would read like another traveler's, bots included, or like "you", is followed by its cloak's color wherever that race shows it, as in "Sam (red)". Case, extra spaces and invisible characters are ignored in comparing. A name that reads like another's with its color, "(bot)" or "(you)" added gets a color too. Other names stay plain.
 - Someone who spoke and then left has no cloak, so in the talk such a name is followed by "(left)".
+
+### Turns that play themselves
+- My turn plays itself if nobody is nearby, or if my pack is empty and every other person in the race can tell. It's a walk, after a bot's pause, whether or not anyone has the page open.
+- They can tell when the most that I could be carrying is nothing. That starts at the most that I was allowed to pack, falls by one when I plant, and is nothing once I'm bitten. It rises by one with each plant that some person could think went to me. When someone else is bitten, I can't have had more than they did, or as much if the chest would have chosen me in a tie. Nothing subtler is worked out, such as that two packs can't both have got one coin.
+- Bots aren't shown deadlines, so nothing is kept from them here. If I'm the only person, every turn on which I can't plant plays itself.
+- Meanwhile my card says that I'm walking on and why, in place of the button. If both reasons apply, it gives the empty pack. Nobody is shown a clock, and neither my tab's title nor my list of races says that it's my turn.
+- A walk that I send during the pause is accepted, and is that turn's one walk. The story and the replay tell it as any other.
+- Whether a turn plays itself is settled as it begins, so one that an earlier version left waiting keeps its deadline, its clock and its button.
 
 ### On an expedition
 - The host chooses a single race, which is the default, or an expedition of 2 to 6 legs, and the invitation says which. Choosing an expedition sets the form's road to 7, unless the host has already set one.
