@@ -114,6 +114,11 @@ pub fn Road.is_within_reach(self, giver: Int, receiver: Int) -> Bool {
   (@travelers[receiver].space - landing).abs() <= planting_reach
 }
 
+// The seats that would be nearby if this one took a step.
+pub fn Road.nearby(self, giver: Int) -> List<Int> {
+  @seats().filter(other => @is_within_reach(giver, other))
+}
+
 // ## The chest
 
 // The seat that the chest is following, or none if everyone is home.

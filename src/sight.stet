@@ -39,7 +39,7 @@ pub fn Sight.new(race: Race, seat: Int) -> Sight {
     round: race.round,
     turn: race.turn,
     frames: race.steps.map(step => frame_of(step, viewer)),
-    within_reach: race.road.seats().filter(other => race.road.is_within_reach(seat, other)),
+    within_reach: race.road.nearby(seat),
   }
 }
 
