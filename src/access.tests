@@ -7,7 +7,7 @@ import ./expeditions { Trip, gathered }
 import ./lobby { open_expedition, open_race }
 import ./main { play }
 import ./people { invited }
-import ./turns { Party, gather, set_off, sight_of, started }
+import ./turns { Party, gather, set_off, sight_of, started, walk_in_round }
 import ./talk
 import ./rematch
 import ./reset
@@ -60,11 +60,12 @@ test "nobody can tell how much loot another has packed, not even the host or an 
   })
 }
 
-// Bo is never the richest, so the chest does the same in both worlds.
+// Bo is never the richest, so the chest does the same in both worlds. It bites Ann and then Di. The
+// third in the order ends up with a coin and a neighbor, so the race waits for them.
 test "a pack's total stays hidden through plants, a bite and the first arrivals" with scenarios {
   set_time_limit(5m)
   two_worlds.run(play, worlds => {
-    (code, players) = gather([12, 3, 9], pace: :leisurely)
+    (code, players) = gather([12, 3, 9, 10], pace: :leisurely)
     _ = worlds.secretly_either(
       owner: players[1],
       outsiders: [copy players[0], copy players[2]],
@@ -72,8 +73,15 @@ test "a pack's total stays hidden through plants, a bite and the first arrivals"
       () => players[1].post_call(Server.lobby.pack(code, 6)),
     )
     party = started(code, players)
-    party.play([:plant(1), :plant(2), :plant(0)])
-    for _ in 0..8 { party.play([:walk]) }
+    party.play(List.filled(8, :walk))
+    for name in party.names {
+      party.play([if name == "Bo" { :plant(party.seat_of("Ann")) } else { :walk }])
+    }
+
+    for name in party.names[..2] {
+      party.play([if name == "Ann" or name == "Cy" { :plant(2) } else { :walk }])
+    }
+
     make_unguessable_calls([copy players[0], copy players[2]])
   })
 }
@@ -107,6 +115,25 @@ test "a bystander can't tell who got a coin" with scenarios {
       () => players[0].post_call(Server.turns.move(code, 1, :plant(2))),
       () => players[0].post_call(Server.turns.move(code, 1, :plant(3))),
     )
+    make_unguessable_calls(players[1..2])
+  })
+}
+
+// The last of the four is bitten in round 2, and then gets a coin in just one of the worlds.
+test "nor can they from whether a bitten traveler's turn plays itself" with scenarios {
+  set_time_limit(5m)
+  two_worlds.run(play, worlds => {
+    party = set_off([6, 6, 6, 6], pace: :leisurely)
+    Party { code, players, .. } = party
+    party.play(List.filled(8, :walk))
+    expect party.sight().frames.last()?.happening == :bit(3, none)
+    _ = worlds.secretly_either(
+      owner: players[0],
+      outsiders: [copy players[1]],
+      () => players[0].post_call(Server.turns.move(code, 3, :plant(2))),
+      () => players[0].post_call(Server.turns.move(code, 3, :plant(3))),
+    )
+    party.play([:walk, :walk])
     make_unguessable_calls(players[1..2])
   })
 }
@@ -183,7 +210,7 @@ fn race_a_bot(host: TestClient, rounds: Int) -> Text {
   host.send(Server.turns.start(code))
   for round in 1..=rounds {
     wait(5s)
-    host.send(Server.turns.move(code, round, :walk))
+    walk_in_round(host, code, round)
   }
 
   wait(5s)
@@ -197,7 +224,7 @@ fn reach_second_leg(host: TestClient) -> Text {
   host.send(Server.turns.start(code))
   for round in 1..=4 {
     wait(7s)
-    host.send(Server.turns.move(code, round, :walk))
+    walk_in_round(host, code, round)
   }
 
   wait(7s)

@@ -42,14 +42,15 @@ test "the standings change only when a leg ends" {
     after_one_leg: List<Text> = ["Bo | 13 | 8 | 8", "Cy | 16 | 5 | 5", "Ann (you) | 9 | 0 | 0"]
     expect ann.has_text(css("hgroup"), "Camp before leg 2 of 3") and standings(ann) == after_one_leg
     trip.pack([6, 4, 12])
-    trip.walk(10)
+    trip.walk(9)
+    trip.play([:plant(trip.seat_of(2))])  // Cy has been bitten, and now has a choice to wait for.
     wait(10s)
     expect ann.has_text(css("hgroup"), "Leg 2 of 3") and standings(ann) == after_one_leg
-    expect ann.is_visible("Your pack: 6 coins") and ann.has_text(css(".turn"), "You're home.")
+    expect ann.is_visible("Your pack: 5 coins") and ann.has_text(css(".turn"), "You're home.")
     trip.walk(2)
     wait(2s)
     expect standings(ann)
-      == ["Bo | 9 | 8 + 4 | 12", "Ann (you) | 3 | 0 + 6 | 6", "Cy | 4 | 5 + 0 | 5"]
+      == ["Bo | 9 | 8 + 4 | 12", "Cy | 4 | 5 + 1 | 6", "Ann (you) | 3 | 0 + 5 | 5"]
   })
 }
 

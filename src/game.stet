@@ -28,6 +28,7 @@ pub data Game {
   barred_ids: List<Text> = [],            // the people whom the host has removed
   finished_legs: List<FinishedLeg> = [],  // A single race has none.
   drawn_ids: List<Text> = [],             // the people who didn't pack in time for the latest leg
+  turn_plays_itself: Bool = false,        // The turn that's waiting is a person's, with no choice.
 }
 
 pub fn Game.seat_of(self, user_id: Str) -> Int? {
@@ -45,6 +46,11 @@ pub fn Game.has_player(self, user_id: Str) -> Bool {
 pub fn Game.is_packing(self) -> Bool { @stage is :gathering | :camping(_) }
 
 pub fn Game.is_bot(self, seat: Int) -> Bool { @seats[seat].user_id is none }
+
+// The seats that aren't bots'.
+pub fn Game.people(self) -> List<Int> {
+  List.filled_by(@seats.size, seat => seat).filter(seat => not @is_bot(seat))
+}
 
 pub fn Game.has_distinct_cloaks(self) -> Bool {
   @seats.all(seat => @seats.count(other => other.cloak == seat.cloak) == 1)

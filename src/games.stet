@@ -41,6 +41,7 @@ pub data GameView {
   party: List<Companion>,  // by seat
   scene: Scene,
   turn_due: Moment?,
+  turn_plays_itself: Bool,
   rematch_host: Text?,
   expedition: Expedition?,  // only for its players
 }
@@ -59,6 +60,7 @@ export query one(user: User, db: State, code: Text) -> GameView {
     party: party_of(db, user, code, game),
     scene: scene_of(db, user, code, game),
     turn_due: if game.stage is :racing(_, _, due) { due } else { none },
+    turn_plays_itself: game.turn_plays_itself,
     rematch_host: rematch.waiting(db, game)
       .map(((_, next)) => naming.name_in(db, game, next.host_id)),
     expedition: expedition_of(db, user, code, game),

@@ -179,7 +179,7 @@ test "whenever a tab was hidden, its title says just when it's that player's tur
     (code, players) = gather([5, 6])
     tabs = players.map(player => player.open_tab("/races/{code}"))
 
-    // The first change is the start, and the last is the move that ends the race.
+    // The first change is the start. The last move or two play themselves, and end the race.
     for change in 0..=8 {
       for tab in tabs {
         if change == hidden_at { tab.hide() }
@@ -187,7 +187,7 @@ test "whenever a tab was hidden, its title says just when it's that player's tur
 
       if change == 0 {
         players[0].send(Server.turns.start(code))
-      } else {
+      } else if sight_of(players[0], code).turn is not none {
         seated(code, players).play([:walk])
       }
 
@@ -217,9 +217,17 @@ test "the page offers a plant only on those in reach, and only with a coin to gi
     wait(6s)
     expect tab.texts(css(".marks button")) == [party.names[2]]
     expect party.play([:plant(0)]) fails e and e.message.starts_with("They aren't nearby.")
+  })
+}
 
-    party.play([:walk, :walk])
+test "a player whose pack is secretly empty is offered just the walk" {
+  play(() => {
+    party = set_off([3, 3, 3], 25)
+    giver = tab_for(party, 0)
+    for _ in 0..3 { party.play([:plant(1), :plant(2), :walk]) }
     wait(6s)
+    expect giver.is_visible("Walk two spaces") and giver.count(css("[role=timer]")) == 1
+    expect giver.title() == "Your turn! · Ann's race"
     expect giver.is_visible("You have no coin to plant.") and giver.count(css(".marks button")) == 0
   })
 }

@@ -30,7 +30,7 @@ fn open_race(db: State, user: User, code: Str, game: Game) -> OpenRace {
   party = party_of(db, user, code, game)
   must_pack = party.any(it => it.is_me and not it.is_packed)
   status: Status = match game.stage {
-    :racing(_, seat, _) if party[seat].is_me => :my_turn
+    :racing(_, seat, _) if party[seat].is_me and not game.turn_plays_itself => :my_turn
     :racing(_, _, _) => :racing
     :camping(_) => if must_pack { :time_to_pack } else { :camping }
     else => if must_pack { :needs_packing } else { :gathering }

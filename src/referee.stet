@@ -5,6 +5,7 @@ import random { Rng }
 import server/private_rows { Private }
 import ../share/rulebook { Loot, Move, min_loot }
 import ./bot
+import ./deduction
 import ./game { FinishedLeg, Game, Seat, Stage, Tally }
 import ./naming
 import ./race { Race }
@@ -56,7 +57,8 @@ pub fn break_camp(edit db: State, code: Str, game: Game, now: Moment) {
 }
 
 pub spec fn has_same_party(before: Game, after: Game) -> Bool {
-  after == Game { ..before, seats: after.seats, stage: after.stage, drawn_ids: after.drawn_ids }
+  Game { seats, stage, drawn_ids, turn_plays_itself, .. } = after
+  after == Game { ..before, seats, stage, drawn_ids, turn_plays_itself }
     and is_permutation(after.seats, before.seats)
     and rules.stays_fair(before, after)
     and rules.keeps_cloaks_distinct(before, after)
@@ -113,7 +115,8 @@ spec fn has_left_the_gate(
       or (race.turn == 0
         and race.round == 1
         and saved.stage is :racing(1, 0, _)
-        and saved == Game { ..game, stage: saved.stage }))
+        and saved
+          == Game { ..game, stage: saved.stage, turn_plays_itself: saved.turn_plays_itself }))
 }
 
 fn loots_of(db: State, code: Str, game: Game, edit rng: Rng) -> List<Loot> {
@@ -166,7 +169,7 @@ pub fn play(edit db: State, code: Str, take game: Game, move: Move, now: Moment)
   save(edit db, code, game, saved, now)
 }
 
-// Takes the turn of a bot, or of a person whose time has run out.
+// Takes the turn of a bot, or of a person whose turn plays itself or whose time has run out.
 pub fn play_unattended(edit db: State, code: Str, take game: Game, now: Moment) {
   // A bot is shown what a person in its seat would be.
   claim before bot.choose_move(shown, limits, dice) {
@@ -216,8 +219,15 @@ pub fn recorded(take game: Game, race: Race, now: Moment) -> Game {
     game.finished_legs.push(tallied(game.seats, race))
   }
 
+  game.turn_plays_itself = plays_itself(game, race)
   game.stage = stage_of(game, race, now)
   game
+}
+
+fn plays_itself(game: Game, race: Race) -> Bool {
+  seat = race.turn else return false
+  not game.is_bot(seat)
+    and deduction.plainly_cannot_plant(race, seat, game.loot_limits(), game.people())
 }
 
 fn tallied(seats: [Seat], race: Race) -> FinishedLeg {
@@ -243,7 +253,8 @@ fn tallied(seats: [Seat], race: Race) -> FinishedLeg {
 
 fn stage_of(game: Game, race: Race, now: Moment) -> Stage {
   seat = race.turn else return stage_at_home(game, race, now)
-  turn_time = if game.is_bot(seat) { bot_pause(race) } else { game.terms.pace.turn_time }
+  is_unattended = game.is_bot(seat) or game.turn_plays_itself
+  turn_time = if is_unattended { bot_pause(race) } else { game.terms.pace.turn_time }
   :racing(race.round, seat, now + turn_time)
 }
 

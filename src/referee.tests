@@ -108,3 +108,18 @@ test "one player's loot changes neither what's drawn for another, nor a bot's" {
   expect game_in(one) == game_in(other) and seen_by_ann(one) == seen_by_ann(other)
   expect Sight(load(one, "A").race, seat) == Sight(load(other, "A").race, seat)
 }
+
+// ## Turns that play themselves
+
+test "a bot's turn is never said to play itself, and a person's takes a bot's pause" (seed: Int) {
+  var db = started(7, 3, 12, seed)
+  while game_in(db).stage is :racing(_, seat, due) {
+    (game, race) = (game_in(db), load(db, "A").race)
+    expect not (game.is_bot(seat) and game.turn_plays_itself)
+    is_unattended = game.is_bot(seat) or game.turn_plays_itself
+    expect due - now == if is_unattended { bot_pause(race) } else { 30s }
+    play_unattended(edit db, "A", game, now)
+  }
+
+  expect not game_in(db).turn_plays_itself
+}

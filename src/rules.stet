@@ -4,6 +4,7 @@ import server/private_rows { Private }
 import ../share/rulebook { Loot, Move, max_travelers }
 import ./game { Game, Seat, Tally, packed_on }
 import ./race { Race }
+import ./road { is_fair }
 import ./state { SavedRace, State }
 
 pub fn keeps_terms(before: Game?, after: Game?) -> Bool {
@@ -206,7 +207,7 @@ pub fn takes_one_turn(before: Private<SavedRace>?, after: Private<SavedRace>?) -
   opened(new_row) == replayed
 }
 
-// The clock plays for the bots, and walks for a person whose time has run out.
+// The clock plays for the bots, and walks for a person whose turn is due.
 pub fn is_own_move(
   game: Game?,
   before: Private<SavedRace>?,
@@ -325,6 +326,7 @@ pub spec fn has_enough(game: Game, loots: [Loot]) -> Bool {
 
 pub fn keeps_stage(before: Game?, after: Game?) -> Bool {
   (before?.stage else :gathering) == (after?.stage else :gathering)
+    and (before?.turn_plays_itself else false) == (after?.turn_plays_itself else false)
 }
 
 // For a game whose race has just started or moved on.
@@ -332,6 +334,21 @@ pub fn gives_whole_time(after: Game?, now: Moment) -> Bool {
   game = after else return false
   if game.stage is :camping(due) { return due == now + max(game.terms.pace.turn_time, 2m) }
   :racing(_, seat, due) = game.stage else return true
-  if game.seats.get(seat)?.user_id is none { return now < due <= now + 4s }
-  due == now + game.terms.pace.turn_time
+  is_unattended = game.seats.get(seat)?.user_id is none or game.turn_plays_itself
+  if is_unattended { now < due <= now + 4s } else { due == now + game.terms.pace.turn_time }
+}
+
+// Likewise.
+pub fn leaves_the_choice(after: Game?, saved: Private<SavedRace>?) -> Bool {
+  (some(game), some(row)) = (after, saved) else return false
+  not game.turn_plays_itself or not could_plant(opened(row).race)
+}
+
+fn could_plant(race: Race) -> Bool {
+  claim result
+    == (race.turn is some(mover)
+      and any receiver: Int { is_fair(race.road, mover, :plant(receiver)) })
+
+  seat = race.turn else return false
+  race.road.travelers[seat].coins > 0 and not race.road.nearby(seat).is_empty()
 }

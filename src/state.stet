@@ -285,10 +285,18 @@ pub State is saved_state.Stored {
     )
 
     kept_whole_time = tx.keeps_rule(
-      "a person gets the whole time for each turn or camp, and a bot a few seconds",
+      "a turn or a camp gets its whole time, or a few seconds if it's a bot's or plays itself",
       whole_time,
     )
     proved require kept_whole_time
+
+    choice_stays = races.all_changes(before.races, (code, _, race) => {
+      rules.leaves_the_choice(games.get(code), race)
+    })
+
+    kept_choice_stays =
+      tx.keeps_rule("a turn on which its player could plant never plays itself", choice_stays)
+    proved require kept_choice_stays
 
     own_words = remarks.all_changes(before.remarks, (key, _, remark) => {
       said = remark else return true

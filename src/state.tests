@@ -265,8 +265,8 @@ test "a waiting turn's or camp's deadline never moves" {
     == "a waiting turn's or camp's deadline never moves"
 }
 
-test "a person gets the whole time for each turn or camp, and a bot a few seconds" {
-  rule = "a person gets the whole time for each turn or camp, and a bot a few seconds"
+test "a turn or a camp gets its whole time, or a few seconds if it's a bot's or plays itself" {
+  rule = "a turn or a camp gets its whole time, or a few seconds if it's a bot's or plays itself"
   due = each(0s, 4s, 5s, 29s, 30s, 31s)
   starting = broken_rule(gathering(), "ann", db => put_race(edit db, [], due))
   moving = broken_rule(racing(), "bo", db => put_race(edit db, [:walk, :walk], due))
@@ -276,6 +276,32 @@ test "a person gets the whole time for each turn or camp, and a bot a few second
   edit_game(edit before_bot, game => game.seats[0].user_id = none)
   expect broken_rule(before_bot, "bo", db => put_race(edit db, [:walk, :walk], due))
     == unless(due == 4s, rule)
+}
+
+// Both only walk, and either could plant until Ann gets home on the seventh turn.
+fn hurrying(turns: Int, due: Duration) -> Text? {
+  var before = gathering()
+  put_race(edit before, List.filled(turns - 1, :walk))
+  broken_rule(before, if turns % 2 == 1 { "ann" } else { "bo" }, db => {
+    put_race(edit db, List.filled(turns, :walk), due)
+    edit_game(edit db, game => game.turn_plays_itself = true)
+  })
+}
+
+test "a turn on which its player could plant never plays itself" {
+  turns = each(1..=7)
+  expect hurrying(turns, 4s)
+    == unless(turns == 7, "a turn on which its player could plant never plays itself")
+}
+
+test "a turn that plays itself gets a few seconds, and one that's waiting never starts to" {
+  due = each(0s, 4s, 5s, 30s)
+  expect hurrying(7, due) == unless(
+    due == 4s,
+    "a turn or a camp gets its whole time, or a few seconds if it's a bot's or plays itself",
+  )
+  expect editing_game(racing(), each("bo", ""), game => game.turn_plays_itself = true)
+    == "a waiting turn's or camp's deadline never moves"
 }
 
 test "only a race's players talk in it, and only as themselves" {
@@ -415,6 +441,7 @@ test "an expedition camps after each leg but the last, and then records the tota
 
   var before = on_expedition(12)
   edit_game(edit before, game => game.terms.legs = 2)
+  edit_game(edit before, game => game.finished_legs[0].tallies[0].loot = 11)  // to leave Ann 3
   put_leg(edit before, walked([3, 6, 4], 11))
   stage = each(Stage.finished([3, 8, 9], at(0s)), :finished([3, 0, 4], at(0s)), :camping(at(2m)))
   ending = broken_rule(before, "cy", db => {
@@ -458,7 +485,7 @@ test "only the clock starts a leg for someone who hasn't packed, and only once i
 test "a camp gets its whole time, and its deadline never moves" {
   due = at(each(30s, 119s, 121s))
   expect ending_leg(game => game.stage = :camping(due))
-    == "a person gets the whole time for each turn or camp, and a bot a few seconds"
+    == "a turn or a camp gets its whole time, or a few seconds if it's a bot's or plays itself"
   expect editing_game(camping(), each("ann", ""), game => game.stage = :camping(due))
     == "a waiting turn's or camp's deadline never moves"
 }

@@ -68,7 +68,8 @@ table explanation(mistake: BadMove) -> Str {
   :not_nearby      => "They aren't nearby. Choose someone within two spaces of your step."
 }
 
-// The server calls this when a turn is due, so that the bots move and nobody can hold up a race.
+// The server calls this when a turn is due, so that the bots move, a turn with nothing to decide
+// plays itself, and nobody can hold up a race.
 pub fn play_overdue(edit db: State, edit tx: Tx, code: Str) {
   game = db.games.get(code) else panic("a race that's due is there")
   if game.stage is :racing(_, _, due) and tx.now >= due {

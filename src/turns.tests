@@ -77,6 +77,13 @@ pub fn Party.walk_home(self) {
   while @sight().turn is not none { @play([:walk]) }
 }
 
+// Bots choose by chance, so a person who races them may find that a turn has played itself.
+pub fn walk_in_round(player: TestClient, code: Str, round: Int) {
+  if player.post_call(Server.turns.move(code, round, :walk)).status() == 200 { return }
+  sight = sight_of(player, code)
+  expect sight.frames.any(it => it.round == round and it.happening == :walked(sight.seat))
+}
+
 // The totals that the player in this seat is shown.
 fn Party.packs(self, seat: Int) -> List<Int?> {
   frames = sight_of(@players[seat], @code).frames
@@ -251,7 +258,7 @@ test "only the host adds bots, and they take their own turns" {
     ann.send(Server.turns.start(code))
     for round in 1..=4 {
       wait(11s)
-      ann.send(Server.turns.move(code, round, :walk))
+      walk_in_round(ann, code, round)
     }
 
     wait(1m)

@@ -30,7 +30,7 @@ pub view RaceView(game: GameView, sight: Sight, leg: Int?, replay: Replay?) {
     none
   }
 
-  if @is_my_turn {
+  if @is_my_turn and not game.turn_plays_itself {
     <title>"Your turn! · {narration.title(game.host, game.terms)}"</title>
   }
   <div class="stack main">
