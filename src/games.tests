@@ -313,7 +313,8 @@ test "a player whose connection comes back with seconds to spare can still plant
   })
 }
 
-// On the short road the chest bites after the first round, so a pack may have just been emptied.
+// On the short road the chest bites after the first round, so a pack may have just been emptied,
+// and then the turn plays itself.
 test "however far behind the board is, a turn comes at once with its clock, its pack and its moves" {
   (unseen, road_length) = (each(1..=6), RoadLength(each(7, 13)))
   play(() => {
@@ -324,9 +325,15 @@ test "however far behind the board is, a turn comes at once with its clock, its 
     tab.hide()
     party.play(moves[6 - unseen..])
     tab.show()
-    (coins, marks) = if road_length == 7 { (0, 0) } else { (7, 5) }
-    expect tab.is_visible("Walk two spaces") and tab.is_visible("Your pack: {coins} coins")
-    expect tab.count(css(".marks button")) == marks and tab.count(css("[role=timer]")) == 1
+    (coins, marks, clocks) = if road_length == 7 { (0, 0, 0) } else { (7, 5, 1) }
+    prompt: Str = if coins == 0 {
+      "You're walking on because your pack is empty."
+    } else {
+      "Walk two spaces"
+    }
+
+    expect tab.is_visible(prompt) and tab.is_visible("Your pack: {coins} coins")
+    expect tab.count(css(".marks button")) == marks and tab.count(css("[role=timer]")) == clocks
   })
 }
 

@@ -63,6 +63,17 @@ test "on any road, a turn is in sight wherever the page was scrolled to" {
   })
 }
 
+test "on the longest road, the reason that I'm walking on is in sight" {
+  set_time_limit(2m)
+  play(() => {
+    party = set_off([6, 6], 25)
+    tab = on_phone(party.players[0], party.code)
+    party.play([:walk, :plant(0), :walk, :plant(0)])
+    wait(1s)
+    expect is_in_sight(tab.bounding_box(css(".turn p", showing: "nobody is nearby")))
+  })
+}
+
 fn is_clear(tab: BrowserTab, box: BoundingBox) -> Bool {
   is_in_sight(box) and not box.overlaps(tab.bounding_box(css(".turn")))
 }

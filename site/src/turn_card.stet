@@ -11,17 +11,23 @@ import ./narration
 // `turn` is none while the board is catching up, unless it's the player's own.
 pub view TurnCard(game: GameView, sight: Sight, mine: Piece, turn: Int?) {
   live coins = mine.coins else panic("a player sees their own pack")
+  live is_walking_on = turn == sight.seat and game.turn_plays_itself
+  live is_asked = turn == sight.seat and not game.turn_plays_itself
 
-  <div class="card stack turn pinned" class.mine={turn == sight.seat} tabindex="-1">
+  <div class="card stack turn pinned" class.mine={@is_asked} tabindex="-1">
     <div class="row">
       <h2 aria-live="polite">
         match turn {
-          some(seat) if seat == sight.seat => "Your turn"
+          some(_) if @is_asked => "Your turn"
+          some(_) if @is_walking_on => "Walking on"
           some(seat) => "{game.party[seat].name}'s turn"
           none => "Watch the road…"
         }
       </h2>
-      if turn is some(seat) and not game.party[seat].is_bot and game.turn_due is some(due) {
+      if turn is some(seat)
+          and not game.party[seat].is_bot
+          and not game.turn_plays_itself
+          and game.turn_due is some(due) {
         <Countdown due={due}/>
       }
     </div>
@@ -31,8 +37,11 @@ pub view TurnCard(game: GameView, sight: Sight, mine: Piece, turn: Int?) {
         for _coin in 0..@coins { <CoinIcon/> }
       </span>
     </div>
-    if turn == sight.seat {
+    if @is_asked {
       <Choices game={game} sight={sight} mine={mine}/>
+    } else if @is_walking_on {
+      reason: Str = if @coins == 0 { "your pack is empty" } else { "nobody is nearby" }
+      <p role="status">"You're walking on because {reason}."</p>
     } else if mine.space == sight.home {
       <p class="muted">"You're home. The packs are opened when everyone is."</p>
     }
