@@ -1,6 +1,8 @@
 // Which turns may play themselves. Everyone sees it when one does, so that can only rest on what
 // each person in the race could work out for themselves. `people` has their seats, and `limits` has
 // the most that each seat could have packed.
+part soundness
+
 import ../share/rulebook { Loot }
 import ./race { Event, Race }
 import ./road { Road }
@@ -15,13 +17,13 @@ pub fn plainly_cannot_plant(race: Race, seat: Int, limits: [Loot], people: [Int]
 
 // The most that each seat could be carrying.
 fn most_coins(race: Race, limits: [Loot], people: [Int]) -> List<Int> {
-  tally(most_at_the_gate(race.road, limits, people), clues_of(race, people))
+  tally(most_at_the_gate(race.steps[0].road, limits, people), clues_of(race, people))
 }
 
 // Loot is no secret if there's no other person to keep it from.
 fn most_at_the_gate(road: Road, limits: [Loot], people: [Int]) -> List<Int> {
   List.filled_by(road.travelers.size, seat => {
-    Int(if people.all(person => person == seat) { road.travelers[seat].loot } else { limits[seat] })
+    if people.all(person => person == seat) { road.travelers[seat].coins } else { limits[seat] }
   })
 }
 
@@ -50,7 +52,6 @@ fn clue_about(seat: Int, road: Road, event: Event, people: [Int]) -> Clue {
   match event {
     :moved(giver, :plant(_)) if giver == seat => :gave
     :moved(giver, :plant(receiver)) if road.is_within_reach(giver, seat) => {
-      if not road.is_within_reach(giver, receiver) { panic("a coin goes to someone nearby") }
       is_possible = receiver == seat or people.any(it => is_left_guessing(it, seat, road, giver))
       if is_possible { :may_have_got } else { :nothing }
     }
@@ -74,8 +75,23 @@ fn is_left_guessing(person: Int, seat: Int, road: Road, giver: Int) -> Bool {
 }
 
 fn tally(at_the_gate: [Int], clues: [List<Clue>]) -> List<Int> {
+  claim every race: Race {
+    if are_true(clues, race) and are_enough(at_the_gate, race.steps[0].road) {
+      are_enough(result, race.road)
+    }
+  }
+
   var most: List<Int> = at_the_gate
-  for told in clues { most = narrowed(most, told) }
+  for i, told in clues {
+    invariant every race: Race {
+      if are_true(clues, race) and are_enough(at_the_gate, race.steps[0].road) {
+        are_enough(most, race.steps[i].road)
+      }
+    }
+
+    most = narrowed(most, told)
+  }
+
   most
 }
 

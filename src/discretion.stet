@@ -6,16 +6,25 @@ part of turns
 
 import random
 import ../share/rulebook { Loot, RoadLength }
+import ./deduction { verdict_tells_nothing, was_played }
 import ./game { Game }
 import ./race { Race }
 import ./referee { recorded }
 import ./rules
 import ./sight { races_match }
 
-// The stage has the deadline. The races may differ in anything that's hidden from some one seat.
+// The row has the deadline, and whether the turn plays itself. The races may differ in anything
+// that's hidden from some one person. Only the race's people are sent either (privacy.stet).
 pub fn stage_tells_nothing(game: Game, one: Race, other: Race, seat: Int, now: Moment) -> Bool {
-  proved require races_match(one, other, seat)
+  proved require races_match(one, other, seat) and game.seats.get(seat)?.user_id is not none
+  proved require was_played(one) and was_played(other)
   claim result
+
+  (limits, people) = (game.loot_limits(), game.people())
+  prove people.has(seat)
+  if one.turn is some(mover) {
+    verdict_tells_nothing(one, other, seat, mover, limits, people)
+  }
 
   recorded(game, one, now) == recorded(game, other, now)
 }

@@ -5,7 +5,7 @@ import error
 import server/backend { Tx, User }
 import server/private_rows { Private }
 import ../share/rulebook { Loot, Move }
-import ./game { Game }
+import ./game { Game, Stage }
 import ./games { GameView, Replay, party_of }
 import ./home { OpenRace, Record }
 import ./naming { traveler_names }
@@ -113,6 +113,27 @@ pub fn race_stays_hidden(
   after = outcome(() => reply_to(user, db, query))
   prove if query is :race(_) { identical(before, after) }
   proof_only(identical(before, after))
+}
+
+// A turn's deadline may rest on what only the race's people know. Anyone else who asks for the race
+// gets the same refusal whatever it is.
+pub fn turn_stays_hidden(
+  edit db: State,
+  user: User,
+  code: Text,
+  game: Game,
+  stage: Stage,
+  turn_plays_itself: Bool,
+) -> ProofOnly<Bool> fails nothing {
+  proved require not game.has_player(user.id)
+  proved require game.stage is :racing(_, _, _) and stage is :racing(_, _, _)
+  claim result
+
+  db.games.put(code, game)
+  before = outcome(() => games.one(user, db, code))
+  db.games.put(code, Game { ..game, stage, turn_plays_itself })
+  after = outcome(() => games.one(user, db, code))
+  proof_only(before is :refused(_) and identical(before, after))
 }
 
 // Nobody can probe a pack by trying moves, and seeing which are refused and why.

@@ -46,6 +46,15 @@ spec fn is_overdue(db: State, code: Str, now: Moment) -> Bool {
     and db.race(code)?.turn is not none
 }
 
+// A server that let no turn play itself would keep those rules too.
+pub fn lonely_turn_plays_itself(game: Game, race: Race, now: Moment, mover: Int) -> Game {
+  proved require race.turn == mover and game.seats.get(mover)?.user_id is not none
+  proved require every other: Int { not race.road.is_within_reach(mover, other) }
+  claim result.turn_plays_itself
+
+  recorded(game, race, now)
+}
+
 // The leg starts just when nobody else is still to pack, and then with the loot that was asked for.
 pub fn last_to_pack_starts_the_leg(edit db: State, edit tx: Tx, code: Text, loot: Loot, leg: Int) {
   claim if succeeds and (old db).games.row(code) is some(game) {

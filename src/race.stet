@@ -109,7 +109,7 @@ spec fn steps_of_turn(before: Road, round: Int, seat: Int, move: Move) -> [Step]
 }
 
 // The step's event explains all that became of each traveler's place and pack.
-spec fn is_true_account(before: Road, step: Step) -> Bool {
+pub spec fn is_true_account(before: Road, step: Step) -> Bool {
   step.road.travelers.size == before.travelers.size and every seat, was in before.travelers {
     now = step.road.travelers[seat]
     (now.space != was.space) == (step.event is :moved(mover, _) and mover == seat)

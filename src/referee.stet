@@ -68,6 +68,7 @@ pub spec fn has_same_party(before: Game, after: Game) -> Bool {
 // `db` has the loot as it was packed.
 spec fn is_at_the_gate(db: State, code: Str, game: Game, race: Race, now: Moment) -> Bool {
   game.stage == stage_of(game, race, now)
+    and not (game.turn_plays_itself and rules.could_plant(race))
     and race.round == 1
     and race.turn == 0
     and race == Race(game.terms.road_length, race.loots())
@@ -109,6 +110,8 @@ spec fn has_left_the_gate(
       after.loot.row(key) == if key.0 == code { none } else { before.loot.row(key) }
     }
     and saved == recorded(game, race, now)
+    and saved.stage == stage_of(saved, race, now)
+    and not (saved.turn_plays_itself and rules.could_plant(race))
     and race.loots() == loots
     and race == Race(game.terms.road_length, loots)
     and (loots.is_empty()
@@ -214,6 +217,9 @@ pub fn recorded(take game: Game, race: Race, now: Moment) -> Game {
   claim if (old game).has_distinct_cloaks() and (old game).can_all_spare(race.loots()) {
     rules.has_enough(result, race.loots())
   }
+
+  claim result.stage == stage_of(result, race, now)
+  claim if result.turn_plays_itself { not rules.could_plant(race) }
 
   if race.turn is none and game.terms.is_expedition() {
     game.finished_legs.push(tallied(game.seats, race))

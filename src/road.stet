@@ -145,7 +145,7 @@ fn is_tastier(one: Traveler, other: Traveler) -> Bool {
 
 // Nobody on the road is richer, and nobody as rich is farther from home. Of those who tie on both,
 // this one goes last.
-spec fn is_followed(road: Road, seat: Int) -> Bool {
+pub spec fn is_followed(road: Road, seat: Int) -> Bool {
   if not road.is_on_road(seat) { return false }
   followed = road.travelers[seat]
   every other_seat, other in road.travelers {

@@ -326,7 +326,7 @@ pub spec fn has_enough(game: Game, loots: [Loot]) -> Bool {
 
 pub fn keeps_stage(before: Game?, after: Game?) -> Bool {
   (before?.stage else :gathering) == (after?.stage else :gathering)
-    and (before?.turn_plays_itself else false) == (after?.turn_plays_itself else false)
+    and (before is none or after is none or before?.turn_plays_itself == after?.turn_plays_itself)
 }
 
 // For a game whose race has just started or moved on.
@@ -344,7 +344,7 @@ pub fn leaves_the_choice(after: Game?, saved: Private<SavedRace>?) -> Bool {
   not game.turn_plays_itself or not could_plant(opened(row).race)
 }
 
-fn could_plant(race: Race) -> Bool {
+pub fn could_plant(race: Race) -> Bool {
   claim result
     == (race.turn is some(mover)
       and any receiver: Int { is_fair(race.road, mover, :plant(receiver)) })

@@ -48,7 +48,7 @@ spec fn steps_match(one: Step, other: Step, seat: Int) -> Bool {
     and roads_match(one.road, other.road, seat)
 }
 
-spec fn roads_match(one: Road, other: Road, seat: Int) -> Bool {
+pub spec fn roads_match(one: Road, other: Road, seat: Int) -> Bool {
   one.home == other.home
     and one.chest == other.chest
     and one.travelers.size == other.travelers.size
@@ -58,7 +58,7 @@ spec fn roads_match(one: Road, other: Road, seat: Int) -> Bool {
     }
 }
 
-spec fn events_match(one: Event, other: Event, seat: Int) -> Bool {
+pub spec fn events_match(one: Event, other: Event, seat: Int) -> Bool {
   one == other or match (one, other) {
     (:moved(giver, :plant(receiver)), :moved(other_giver, :plant(other_receiver))) => {
       giver == other_giver and giver != seat and receiver != seat and other_receiver != seat

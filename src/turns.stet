@@ -8,6 +8,7 @@ import ../share/rulebook { Move }
 import ./access
 import ./referee
 import ./road { BadMove, is_fair }
+import ./rules
 import ./state { State }
 
 export mutation start(_user: User, code: Text) -> After<Start, ()> {
@@ -27,6 +28,8 @@ Start is backend.Change {
         and (old db).games.row(@code) is some(was)
         and db.games.row(@code) is some(next)
         and referee.has_same_party(was, next)
+        and rules.gives_whole_time(next, tx.now)
+        and rules.leaves_the_choice(next, db.races.row(@code))
     }
 
     game = access.hosted_lobby(db, tx.user_id, @code)
