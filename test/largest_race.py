@@ -2,16 +2,19 @@
 """Six people race the longest road on the built server, planting whenever they can, first in a
 single race and then on an expedition of six legs. The server is killed partway through each, and at
 the end every coin has to be accounted for."""
+import contextlib
 import http.cookiejar
 import json
 import os
 import re
 import subprocess
 import time
+import urllib.error
 import urllib.request
 import uuid
 
 LOOTS = [12, 11, 10, 9, 8, 7]
+waited_in = set()  # the races in which a turn has been left to play itself
 
 
 def wait_for_log(pattern):
@@ -70,12 +73,31 @@ def take_turn(players, code, leg=1):
     seat = players[0].sight(code).get("turn")
     if seat is None:
         return False
-    sight = players[seat].sight(code)
+    game = players[seat].call("games/one", code=code)
+    sight = game["scene"]["road"]
+    if sight.get("turn") != seat:
+        return True  # It has just played itself.
     packs = [piece.get("coins") for piece in sight["frames"][-1]["pieces"]]
     assert [i for i, coins in enumerate(packs) if coins is not None] == [seat], packs
     nearby = sight["within_reach"]
     move = {"plant": nearby[sight["round"] % len(nearby)]} if nearby and packs[seat] else "walk"
-    players[seat].call("turns/move", code=code, round=sight["round"], move=move, leg=leg)
+    if not game["turn_plays_itself"]:
+        players[seat].call("turns/move", code=code, round=sight["round"], move=move, leg=leg)
+        return True
+
+    # The first such turn of each race is left to the server, and the rest are hurried along.
+    assert move == "walk"
+    if code not in waited_in:
+        waited_in.add(code)
+        for _ in range(600):
+            if len(players[seat].sight(code)["frames"]) > len(sight["frames"]):
+                break
+            time.sleep(0.05)
+    else:
+        # It's refused if the server got there first.
+        with contextlib.suppress(urllib.error.HTTPError):
+            players[seat].call("turns/move", code=code, round=sight["round"], move=move, leg=leg)
+    assert players[seat].sight(code)["frames"][len(sight["frames"])]["happening"] == {"walked": seat}
     return True
 
 
@@ -128,5 +150,6 @@ try:
     brought_home = sum(piece["coins"] for piece in frames[-1]["pieces"])
     assert coins_eaten(frames) and brought_home + coins_eaten(frames) == sum(LOOTS)
     go_on_expedition(players)
+    assert len(waited_in) == 2
 finally:
     server.kill()
