@@ -57,7 +57,7 @@ Each leg is a race, so the rules above hold within it. Those on who may see and 
 - A walk that would pass home ends there.
 - The chest goes backward as readily as forward, and chases someone even when every pack on the road is empty.
 - The host allows 30 seconds, 2 minutes or a day for a turn. When that runs out, the traveler walks two spaces. After an outage, only the turn or the camp that was waiting is lost.
-- A race's tab says "Your turn!" in its title, even if it has been hidden since before the start. A browser may delay that by a minute, and a phone may stop it.
+- When a turn waits for me, the race's tab says "Your turn!" in its title, even if it has been hidden since before the start. A browser may delay that by a minute, and a phone may stop it.
 - On a phone, whose turn it is, the clock, my pack and my move buttons stay in sight while the board and the talk scroll past them. In a window under 480 pixels high, such as a phone on its side, they scroll too.
 - Every traveler's initial can be read on the board, however many share a space.
 - The board shows one move a second, and skips ahead if it's over four behind. My own turn is offered at once, even while the board is catching up.
@@ -77,7 +77,7 @@ Each leg is a race, so the rules above hold within it. Those on who may see and 
 
 ### Turns that play themselves
 - My turn plays itself if nobody is nearby, or if my pack is empty and every other person in the race can tell. It's a walk, after a bot's pause, whether or not anyone has the page open.
-- They can tell when the most that I could be carrying is nothing. That starts at the most that I was allowed to pack, falls by one when I plant, and is nothing once I'm bitten. It rises by one with each plant that some person could think went to me. When someone else is bitten, I can't have had more than they did, or as much if the chest would have chosen me in a tie. Nothing subtler is worked out, such as that two packs can't both have got one coin.
+- They can tell when the most that I could be carrying is nothing. That starts at the most that I was allowed to pack, falls by one when I plant, and is nothing once I'm bitten. It rises by one with each plant that some person could think went to me. When someone else is bitten, I can't have had more than they did, or as much if the chest would have chosen me in a tie. Nothing subtler is worked out, such as that two packs can't both have got one coin, or what the chest's heading implies when it bites nobody.
 - Bots aren't shown deadlines, so nothing is kept from them here. If I'm the only person, every turn on which I can't plant plays itself.
 - Meanwhile my card says that I'm walking on and why, in place of the button. If both reasons apply, it gives the empty pack. Nobody is shown a clock, and neither my tab's title nor my list of races says that it's my turn.
 - A walk that I send during the pause is accepted, and is that turn's one walk. The story and the replay tell it as any other.
