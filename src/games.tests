@@ -515,7 +515,7 @@ test "the longest names fit on a phone, from the lobby to the rematch" {
     party = started(code, players)
     for _ in 0..8 {
       expect_to_fit(bo)
-      party.play([:walk])
+      if party.sight().turn is not none { party.play([:walk]) }  // The last turn plays itself.
     }
 
     _ = players[0].send(Server.rematch.enter(code, Terms { road_length: 7, pace: :steady }))
