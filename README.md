@@ -17,31 +17,51 @@ A built server starts with no settings, but nobody can join until it can send ma
 - Names that read alike are told apart by their cloaks' colors, but look-alike letters aren't detected, such as a Cyrillic "а" in place of a Latin "a".
 
 ## What's proved
+These are about the server and what it sends. How the page shows any of it is only tested.
+
 - **Moves** (src/road.stet). A move is accepted exactly when the rules allow it. A walk is two spaces or ends at home. A plant is one space, and takes one coin from the giver's pack to the receiver's. No coin is made or lost, no pack goes below zero, and a pack that's home never changes.
 - **The chest** (src/road.stet, src/race.stet). It moves after each round and at no other time, up to three spaces toward the richest traveler on the road, with ties going to the one farthest from home. It empties their pack exactly when it reaches them, and nobody else's.
 - **The start** (src/race.stet). Everyone is at the gate with their own loot, the chest is behind them, and the first seat moves. How far behind it starts is only tested.
-- **Turns** (src/race.stet) go round in order, skipping those who are home, until everyone is. A turn is accepted exactly when its move is fair, and the round goes up by one each time that the chest bounds. The history says truly who moved, who got a coin, and who was bitten and for how much.
+- **Turns** (src/race.stet) go round in order, skipping those who are home, until everyone is. The round goes up by one each time that the chest bounds. The history says truly who moved, who got a coin, and who was bitten and for how much.
 - **Saved races** (src/state.stet, src/rules.stet). These hold for every call and timer, including any that's added later.
-  - None can choose another's loot, unless it's the timer at a camp that they haven't packed for in time. None can seat another person, change the road, the pace or the legs, change who is in the party after the start, rewrite a race's history or speak in another's name. Only the host can start a race, add bots, remove others or call it off.
+  - Only the host can start a race, add bots, remove others or call it off. Nobody is put in a race by someone else.
+  - The road, the pace and the number of legs never change. Nobody joins or leaves after the start, and a race's history is never rewritten.
   - Whoever the host removes is barred from that race, and never has a seat in it again. Only its host can bar anyone.
-  - None can unpack someone who is still waiting to start, or change a remark. A remark only goes with its race, or if 100 are left. That it's the oldest which goes is only tested.
+  - Only I choose my loot, unless a camp's clock runs out before I've packed. It stays packed while I'm waiting to start.
+  - Nobody can speak in another's name or change a remark. A remark is only deleted with its race, or when 100 others remain. That it's the oldest which goes is only tested.
   - A race starts with two to six travelers, or at least three for an expedition, on the road that it was opened with, and each person carries the loot that they packed.
-  - After that, each change to the race or leg is one fair move and the chest's bound if that ends the round. The move is the caller's own, or else the timer's once the turn is due. For a person, the timer only walks.
-  - A person's turn is due one turn's time after it begins, unless it plays itself. Then it's due within four seconds, as a bot's is. A turn on which its player could plant never plays itself. A waiting turn's deadline never moves, and it never starts or stops playing itself. That each pace lasts as long as its label says is only tested.
-  - The recorded turn and hauls are the race's own.
-- **Turns that play themselves** (src/soundness.stet, src/progress.stet). A person's turn does whenever nobody is nearby. In a race of fair moves, where nobody packed more than was allowed, no pack holds more than the most that's worked out for it. That an empty pack does play itself after a bite, or in the other cases in NOTES.md, is only tested.
+  - After that, each change to the race or leg is one legal move, and the chest's bound if that ends the round. Only I can take my turn until it's due. Then the timer may, and it only walks for a person.
+  - A person's turn has the whole of the host's time, unless it plays itself. Then it's due within four seconds, as a bot's is. That each pace lasts as long as its label says is only tested.
+  - A turn on which I could plant never plays itself. Once a turn has begun, its deadline never moves, and it never starts or stops playing itself.
+  - The turn and the hauls on record are those of the race as it was played.
+- **Turns that play themselves** (src/soundness.stet, src/progress.stet). My turn plays itself whenever nobody is nearby. The server never concludes that a pack is empty while it has a coin, given legal moves and loot. That an empty pack's turn does play itself in the cases in NOTES.md is only tested.
 - **Expeditions** (src/state.stet, src/rules.stet, src/game.stet, src/accounts.stet). These also hold for every call and timer.
   - A hoard is 7 coins a leg, less its owner's loot on the finished legs, and a total is their hauls on those legs. Both change only as a leg ends, and then by just what that traveler packed and brought home. Every hoard, a bot's included, always has 3 coins for each leg to come.
-  - The party camps after each leg but the last, and then the result on record is the totals. A camp is due after one turn's time or 2 minutes, whichever is longer, and that deadline never moves.
-  - The next leg starts at the gate, and only once everyone has packed or the camp is due. Whoever packed carries that loot. The lowest total moves first, and equal totals keep their order. That the others' loot is drawn at random, and who is told so, is only tested.
+  - The party camps after each leg but the last. After the last, the totals are the result. A camp is due after one turn's time or 2 minutes, whichever is longer, and that deadline never moves.
+  - The next leg starts at the gate, either by a player's call when all the others have packed, or by the timer when the camp is due. Those who had packed carry that loot. The loot of the player who starts it is covered under Requests. That a missing loot is drawn at random, and who is told so, is only tested.
+  - The lowest total moves first, and equal totals keep their order.
   - A finished leg is kept as it was.
-- **Requests** (src/lobby.stet, src/turns.stet, src/progress.stet). Packing, starting and moving are accepted exactly when they're allowed, which takes the right leg and, for loot, an amount that the hoard can spare. At camp, a packing starts the leg exactly when nobody else is still to pack. The loot or the move that's saved is the one that was asked for, and a new race is saved with the terms that it was given. When a timer finds a turn overdue it plays it, and when it finds a camp overdue it starts the leg. That the timers run on time is only tested.
-- **What each person sees** (src/games.stet, src/talk.stet, src/honesty.stet). A race's players, and nobody else, can read its talk or open it once it has started. Someone who is barred can't open it before that either. Each is sent their own seat's view, and a bot gets that of its seat. A view truly shows every step, the viewer's own pack, and the plants that they could make with a coin in it. Once the race is over, it shows every pack. Until then, the suspects after a bound are just those on the road whom the chest was heading for and hasn't come to, and they include the one that it's following. Afterward, it names that one alone. An expedition's players, and nobody else, are sent each seat's true hoard and total, and can fetch its earlier legs. The hauls leg by leg, the camp's details and the names in a replay are only tested.
-- **Names** (src/naming.stet). No two of a race's travelers wear one color, or are listed under exactly the same name. It's only tested that case and spaces are ignored, that other names stay plain, and that the talk and the rest of the page use those names.
-- **Secrets** (src/secrecy.stet, src/privacy.stet). What the server sends someone for a race, an earlier leg, its talk, their list of races or their record is the same whatever the others packed or carry, whichever other player they planted on, however much the chest took from them and whatever the bots' seed is. That holds at camp, and until the race or the leg is over, as long as the pieces moved alike and the same people were bitten. It covers refusals, including that of a move, and hosts and admins too. It's only tested that no other reply tells a secret. Nothing checks how long a reply takes. The compiler limits which functions can open the saved loot and races, and the two that return what they find can only be asked on behalf of the person who is signed in.
-- **Secrets in what's saved** (src/discretion.stet). Outside the race's private row, a move or a timer saves only whose turn it is, until when and whether it plays itself, or the result of a race or a leg that's over. A start also draws the turn order, from the seed alone, and puts the packed loot away. A later leg's start does that too, but takes its order from the totals, notes who hadn't packed, and keeps the leg that has ended. Any other packing saves only its own private row. Until the race is over, those three are the same in any two fairly played races that look alike to one of its people, whatever is in the others' packs. Anyone else who asks for the race gets the same refusal whatever they are. It's only tested that a race is in nobody's list but its players'. It's only tested that neither a bot's loot nor one that's drawn depends on what a person packed, and that no other write copies a secret.
-- **Bots** (src/bot.stet, src/referee.stet) only choose moves that the rules allow. A bot's move is the one that it chose, from its own view, the limits that the hoards set and the seed. That its guesses keep to those limits is only tested.
-- **Winning** (share/rulebook.stet). A haul or a total wins exactly when it has a coin and none is larger. Naming the winners on the screen is only tested.
+- **Requests** (src/lobby.stet, src/turns.stet, src/progress.stet).
+  - Packing, starting and moving are accepted exactly when they're allowed. A move or a packing has to name the present leg, and loot has to be an amount that the hoard can spare.
+  - The loot or the move that's saved is the one that was asked for, and a new race is saved with the terms that it was given.
+  - At camp, a packing starts the leg exactly when nobody else is still to pack, and its player carries that loot.
+  - A timer plays any turn that it finds overdue, and starts the leg at any such camp. That the timers run on time is only tested.
+- **What each person sees** (src/games.stet, src/talk.stet, src/honesty.stet).
+  - A race's players can open it. Anyone else can only see its invitation, until it starts or they're barred.
+  - A request for a race's talk, or for an earlier leg, is answered for its players and nobody else. What those replies hold is only tested, including that a talk has no other race's remarks and that a replay is of the right leg.
+  - Each player is sent the present race or leg as seen from their own seat. That truly shows every step, their own pack and, while they have a coin, whom they could plant on. Once it's over, it shows every pack.
+  - When the chest falls short, the suspects are just those on the road who are farther along in the direction that it took. The one that it's following is always among them, and is named once the race is over.
+  - An expedition's players, and nobody else, are sent each traveler's true hoard and total.
+  - The rest of what's sent is only tested to be right, such as the deadline, whether the turn plays itself, the hauls leg by leg and the camp's details.
+- **Names** (src/naming.stet). No two of a race's travelers wear one color, or are listed under exactly the same text. Two names can still look the same, as [REVIEWS.md](REVIEWS.md) shows. It's only tested that case and spaces are ignored, that other names stay plain, and that the talk uses those names.
+- **Secrets** (src/secrecy.stet, src/privacy.stet, src/discretion.stet). Until a race or a leg is over, I'm not told what the others packed or carry, which other player they planted on, how much the chest took from them, or the seed of the bots' choices. That means that changing any of those changes nothing that I'm sent, as long as the pieces move alike and the same people are bitten. It holds in the lobby and at camp too, and for hosts and admins.
+  - It covers the replies for a race, an earlier leg, the talk, my list of races and my record, as well as their refusals and that of a move.
+  - In a race of legal moves, it covers whose turn it is, its deadline and whether it plays itself. Someone who asks for a race that has started without them is told none of those.
+  - Packing, starting, moving and the timers copy no secret to where others could read it. The first turn order comes from the seed alone.
+  - The compiler limits which functions can open the saved loot and races. The two that return what they find can only be asked on behalf of the person who is signed in.
+  - It's only tested that no other reply or write gives a secret away, that a race is in nobody's list but its players', and that neither a bot's loot nor a drawn one depends on what a person packed. Nothing checks how long a reply takes.
+- **Bots** (src/bot.stet, src/referee.stet) only choose legal moves, and the move that's played is the one that was chosen. A bot is given only its own seat's view, the limits that the hoards set and its random numbers. That its guesses keep to those limits is only tested.
+- **Winning** (share/rulebook.stet). A haul or a total wins exactly when it has a coin and none is larger. Applying that to name the winners, and to count the wins in a record, is only tested.
 
 The proofs are about calls that return, so they don't rule out a panic, which fails one request and saves nothing. One in the timer would hold up that race for as long as it kept happening. They trust Stet's store and sign-in. The saved rules are about changes, so rows that another build saved aren't checked again.
 
