@@ -22,7 +22,7 @@ I found two bugs, both in what's shown. No coin, turn, secret or saved race went
 
 ### For the owner to decide
 Each of these is a turn with only a walk to make that still waits, for up to a day.
-- **In a party of four or more, about half of the turns with an empty pack and someone nearby still wait:** 591 of 1,131 in my random races, against 3 of 206 with two or three travelers. This is the open question in NOTES.md.
+- **In a party of four or more, about half of the turns with an empty pack and someone nearby still wait:** 591 of 1,131 in my random races that had at least two people, against 3 of 206 with two or three travelers. This is the open question in NOTES.md.
 - **A turn can wait although everyone can tell that the pack is empty.** NOTES.md allows that, but How to play says that you then "walk on without being asked".
   - Ann, Bo, Cy and Di, in that order, pack 4, 12, 10 and 9 on a road of 7, and walk unless it says otherwise. Bo plants on Di in round 1 and is bitten, and Di is bitten in round 2. In round 3 Ann plants on Bo, Bo on Di, and Di on Cy.
   - Bo's plant shows that Ann's coin went to him, and Di's that she has passed it on. Yet in round 4 Di is asked to walk home, and has a day.
