@@ -29,3 +29,39 @@ Each of these is a turn with only a walk to make that still waits, for up to a d
 - **It also waits after a plant that no person could think went to me,** though NOTES.md counts only those that someone could.
   - A bot, Bo, a second bot and Di, in that order, pack 4, 10, 4 and 11 on a road of 7, and walk until Di is bitten in round 2. The first bot then plants on Bo, and the next two walk. Bo and Di both know that her pack is empty, and her turn waits.
   - Playing it would tell Di who got the coin, so it may be the note that should change.
+
+## 2027-01-08, a second look, of 5cf724f
+
+The code is as it was for the review above, so its two bugs stand. I found three more, all on the page. The first can cost a player their move.
+
+### What I tried
+- The built server with Chromium, in real time: slow connections, a device whose clock is wrong, double clicks where a button is replaced by a move, quick changes of loot, a remark typed while another is being sent, and eight windows on one race.
+- Back and Forward between an expedition and its rematch, signing out in another tab, a password changed elsewhere during my turn, and three runs of random steps.
+- Windows from 320 to 1280 pixels wide, dark mode, and names in Hebrew and Arabic.
+- An upgrade from the first finished build, 80c17de, with a record, a rematch, namesakes and two races under way. Everything was kept and played on, and a full talk kept its order through three kills.
+- Data behind a link, which worked. A second server on the same data, and a journal cut short, were each refused with a reason.
+- 300 races at once, each with five bots on a road of 25. All finished, and I saw no turn more than 35 ms overdue.
+- Joining with an address that's invited or taken, inviting a member again, and a member's address as ADMIN_EMAIL.
+
+### Bugs
+1. **After one slow reply, the clock shows time that I don't have, turn after turn.**
+   - Input: three people race on a road of 13, at 30 seconds a turn. The first mover's replies take 4 seconds as the race starts, by Chromium's network throttling. Once her clock appears, her connection is fast again. Everyone walks for two rounds, and in round 3 she takes her time. Her device's clock is right.
+   - Right answer: her clock counts down to the turn's deadline, at least once the connection is good. She decides by it how long she can think, and NOTES.md gives her "the whole of the host's time".
+   - What it did: in rounds 2 and 3 her clock read 0:32 with 28 seconds left. It read 0:05 when the server walked for her, so she lost her chance to plant. With replies that took 8 seconds, it read 0:09 then.
+   - A scene shows it with `tab.set_network(:late_reply(2s), only: "games/clock")` before the start, though not with 6 or 8 seconds.
+   - The clock also stays wrong if the device's is corrected during a race. When I put a page's `Date.now` right by five minutes, its player's next turn read 0:00 with 28 seconds left.
+2. **On a smaller phone, a later leg's plant buttons are below the screen.**
+   - Input: Margaret Thompson hosts Robert Williams, Christopher Green, Alexandra Novak, Edward Harrington and Florence Okafor, for 3 legs on a road of 7. They walk home, and let the camp's clock run out. The first to move on leg 2 opens the page in a window of 375 by 553.
+   - Right answer: all five plant buttons are in sight. NOTES.md says that on a phone "my move buttons stay in sight", and excepts only a window under 480 pixels high.
+   - What it did: two plant buttons showed, with the top edge of a third. The other two, and the warning about the lost space, took scrolling to find.
+   - One button is also out of sight there if everyone packed in time. At 375 by 667, one is cut off after a drawn loot, and one is wholly out of sight if she also looks back at leg 1. All of these fit at 390 by 800, the size that's tested.
+3. **In the talk, a Hebrew or Arabic name lands in the middle of its owner's remark.**
+   - Input: a player named `דנה` says `3 coins only`. She then says the name of another player, `محمد`, followed by ` has 12`.
+   - Right answer: her name, and then her remark in one piece, as for anyone else. The story keeps such names apart from its words.
+   - What it did: from left to right, the first line read "3", her name, "coins only". The second read his name, her name, "has 12", which seems to say that she is the one with 12.
+
+### For the owner to decide
+- **An absent host blocks a rematch for good.** Ann hosts one, and then goes away or is disabled. The finished race only ever offers hers, which neither the other players nor an admin can start or call off. They have to open a new race and send its link.
+- **One player can wipe out the talk.** Cy's 100 remarks pushed out all that the host had said, and stayed after he was removed.
+- **A player can be named "The chest".** When they win, the heading is "The chest wins!" and each record says that it was won by "The chest", just as when nobody wins.
+- **Two limits in README.md are as it says.** Someone who was removed came back under a second account and read the talk, and a "Bo" with a Cyrillic "о" sat beside Bo with no color on either.
