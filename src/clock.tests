@@ -1,12 +1,21 @@
 // The clock that counts down a turn or a camp.
 import test_tabs { BrowserTab, css }
-import server/scenarios { TestClient, wait }
+import server/scenarios { TestClient, move_clock, wait }
+import ../site/src/countdown { DeviceClock }
 import ./expeditions { gathered }
 import ./lobby { view_of }
 import ./main { play }
-import ./turns { gather, started }
+import ./turns { gather, set_off, started }
 
-with scenarios, test_tabs
+with scenarios, test_tabs, DeviceClock = WrongClock {}
+
+shared type WrongClock { error: Duration = 0s }
+
+fn WrongClock.set_error(edit self, error: Duration) { @error = error }
+
+WrongClock is DeviceClock {
+  fn now(self) -> Moment { Clock.now() + @error }
+}
 
 fn make_replies_late(tab: BrowserTab, lateness: Duration) {
   tab.set_network(:late_reply(lateness), only: "games/clock")
@@ -47,5 +56,113 @@ test "after late replies as a camp starts, its clock is right" {
     wait(3s)
     ann.set_network(:ok)
     expect_ten_seconds_shown(ann, trip.camp().due)
+  })
+}
+
+test "a turn's clock is right once a device that was five minutes out is put right" {
+  error = each(5m, -5m)
+  play(() => {
+    DeviceClock.set_error(error)
+    (code, players) = gather([6, 6, 6], 13, :brisk)
+    ann = players[0].open_tab("/races/{code}")
+    party = started(code, players)
+    expect_ten_seconds_shown(ann, turn_due(players[0], code))
+    party.play([:walk])
+    wait(turn_due(players[0], code) - Clock.now() - 20s)
+    DeviceClock.set_error(0s)
+    for _ in 0..3 {
+      expect_ten_seconds_shown(ann, turn_due(players[0], code))
+      party.play([:walk])
+    }
+  })
+}
+
+test "a camp's clock is right once a device that was five minutes out is put right" {
+  error = each(5m, -5m)
+  play(() => {
+    DeviceClock.set_error(error)
+    trip = gathered(2, [6, 6, 6])
+    trip.start()
+    trip.walk_home()
+    ann = trip.players[0].open_tab("/races/{trip.code}")
+    wait(trip.camp().due - Clock.now() - 20s)
+    DeviceClock.set_error(0s)
+    expect_ten_seconds_shown(ann, trip.camp().due)
+  })
+}
+
+// As on waking, the time of day jumps and the monotonic clock doesn't.
+test "the time that a device spends asleep is counted, even before it's back online" {
+  play(() => {
+    party = set_off([6, 6, 6], 13)
+    tab = party.players[0].open_tab("/races/{party.code}")
+    wait(1s)
+    tab.set_network(:offline)
+    move_clock(100s)
+    expect_ten_seconds_shown(tab, turn_due(party.players[0], party.code))
+  })
+}
+
+// ## Any trouble at all
+
+type Trouble = late_replies(Duration) | late_requests(Duration) | outage | wrong_device(Duration)
+
+// A late call is only the next one, so this is repeated for as long as the trouble lasts.
+fn cause(trouble: Trouble, tab: BrowserTab) {
+  match trouble {
+    :late_replies(by) => tab.set_network(:late_reply(by), only: "/_calls/", optional: true)
+    :late_requests(by) => tab.set_network(:late_request(by), only: "/_calls/", optional: true)
+    :outage => tab.set_network(:offline, optional: true)
+    :wrong_device(error) => DeviceClock.set_error(error)
+  }
+}
+
+fn end_trouble(tab: BrowserTab) {
+  tab.set_network(:ok)
+  DeviceClock.set_error(0s)
+}
+
+// How much more the clock shows than there really is, or none if there's no clock.
+fn excess(tab: BrowserTab, due: Moment) -> Duration? {
+  shown = copy try tab.texts(css("[role=timer]")).first()
+  (minutes, some(seconds)) = shown.cut(':') else panic("a clock shows minutes and seconds")
+  1m * (minutes.to_int() else never) + 1s * (seconds.to_int() else never) - (due - Clock.now())
+}
+
+// This doesn't divide a second, so the clock is read at many points between its ticks.
+const glance = 230ms
+
+test "the clock never shows over a second too much, and is right ten seconds after any trouble" {
+  set_time_limit(2m)
+  amount = each(0.7s, 1.9s, 4s, 8s, 5m)
+  trouble = each(
+    Trouble.late_replies(amount),
+    :late_requests(amount),
+    :outage,
+    :wrong_device(amount),
+    :wrong_device(-amount),
+  )
+  lengths = each([3s, 15s], [15s, 3s])
+  play(() => {
+    (code, players) = gather([6, 6, 6], 13)
+    ann = players[0].open_tab("/races/{code}")
+    cause(trouble, ann)
+    party = started(code, players)
+    for length in lengths {
+      (due, end) = (turn_due(players[0], code), Clock.now() + length)
+      while Clock.now() < end + 10s {
+        if Clock.now() < end { cause(trouble, ann) } else { end_trouble(ann) }
+        wait(glance)
+        if excess(ann, due) is some(too_much) { expect too_much <= 1s }
+      }
+
+      for _ in 0..20 {
+        expect excess(ann, due) is some(too_much) and -1s <= too_much <= 1s
+        wait(glance)
+      }
+
+      party.play([:walk])
+      wait(1s)
+    }
   })
 }

@@ -3,12 +3,15 @@ import calls { CallError }
 import site
 import ./layout { Layout }
 import ./account_screen
+import ./countdown { DeviceClock, SystemClock }
 import ./figures { ChestIcon }
 import ./game_screen
 import ./home_screen
 import ./people_screen
 import ./reset_screens
 import ./welcome { Welcome }
+
+with DeviceClock = SystemClock {}
 
 // The page's settings, which an ordinary app leaves as they are.
 const config = site.Config {}

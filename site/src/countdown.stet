@@ -2,15 +2,24 @@
 import icons { Icon }
 import ../../src/games
 
+// The device's time of day, which a test can set wrong.
+pub port DeviceClock { now() -> Moment }
+
+pub data SystemClock {}
+
+pub SystemClock is DeviceClock {
+  fn now(self) -> Moment { Clock.now() }
+}
+
 pub view Countdown(due: Moment) {
   var now: Moment? = none
 
   // This goes by the server's clock, since the device's may be minutes out.
   task tick {
-    server_now = await Server.games.clock() catch _ { Clock.now() }
-    drift = server_now - Clock.now()
+    server_now = await Server.games.clock() catch _ { DeviceClock.now() }
+    drift = server_now - DeviceClock.now()
     loop {
-      @now = Clock.now() + drift
+      @now = DeviceClock.now() + drift
       await sleep(1s)
     }
   }
