@@ -27,6 +27,7 @@
 - No two travelers in a race wear the same color, or are shown under the same name.
 - I set off from the gate, on the host's road, with the loot that I last packed, or that was drawn for me at camp.
 - A turn on which I could plant never plays itself. I get the whole of the host's time for each turn that doesn't, and no turn's deadline ever moves.
+- A turn's or a camp's clock never shows over a second more than I have. On a good connection it's right to a second, within ten seconds of the connection recovering or of my device's clock being changed.
 - Only I take my turn, unless it plays itself or my time has run out, and then it's one ordinary walk. A turn is never taken twice, and what has happened is never rewritten.
 - On my turn I walk two spaces, or walk one and plant one of my coins on someone nearby.
 - A planted coin leaves one pack as it enters the other. Every coin is in a pack or in the chest, and no pack holds less than nothing.
@@ -57,6 +58,7 @@ Each leg is a race, so the rules above hold within it. Those on who may see and 
 - A walk that would pass home ends there.
 - The chest goes backward as readily as forward, and chases someone even when every pack on the road is empty.
 - The host allows 30 seconds, 2 minutes or a day for a turn. When that runs out, the traveler walks two spaces. After an outage, only the turn or the camp that was waiting is lost.
+- On a slow connection the clock may show too little. It isn't shown until the page has once heard the server's time, and it doesn't wait over nine seconds for each try.
 - When a turn waits for me, the race's tab says "Your turn!" in its title, even if it has been hidden since before the start. A browser may delay that by a minute, and a phone may stop it.
 - On a phone, whose turn it is, the clock, my pack and my move buttons stay in sight while the board and the talk scroll past them. In a window under 480 pixels high, such as a phone on its side, they scroll too.
 - Every traveler's initial can be read on the board, however many share a space.

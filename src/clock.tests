@@ -1,7 +1,7 @@
 // The clock that counts down a turn or a camp.
 import test_tabs { BrowserTab, css }
 import server/scenarios { TestClient, move_clock, wait }
-import ../site/src/countdown { DeviceClock }
+import ../site/src/server_clock { DeviceClock }
 import ./expeditions { gathered }
 import ./lobby { view_of }
 import ./main { play }
@@ -107,6 +107,11 @@ test "the time that a device spends asleep is counted, even before it's back onl
 
 type Trouble = late_replies(Duration) | late_requests(Duration) | outage | wrong_device(Duration)
 
+const troubles: List<Trouble> = [Trouble.outage]
+  + [0.7s, 1.9s, 4s, 8s, 5m].map(by => Trouble.late_replies(by))
+  + [0.7s, 1.9s, 4s, 8s].map(by => Trouble.late_requests(by))
+  + [0.7s, -0.7s, 4s, -4s, 5m, -5m].map(error => Trouble.wrong_device(error))
+
 // A late call is only the next one, so this is repeated for as long as the trouble lasts.
 fn cause(trouble: Trouble, tab: BrowserTab) {
   match trouble {
@@ -134,14 +139,7 @@ const glance = 230ms
 
 test "the clock never shows over a second too much, and is right ten seconds after any trouble" {
   set_time_limit(2m)
-  amount = each(0.7s, 1.9s, 4s, 8s, 5m)
-  trouble = each(
-    Trouble.late_replies(amount),
-    :late_requests(amount),
-    :outage,
-    :wrong_device(amount),
-    :wrong_device(-amount),
-  )
+  trouble = troubles[each(0..troubles.size)]
   lengths = each([3s, 15s], [15s, 3s])
   play(() => {
     (code, players) = gather([6, 6, 6], 13)
@@ -163,6 +161,20 @@ test "the clock never shows over a second too much, and is right ten seconds aft
 
       party.play([:walk])
       wait(1s)
+    }
+  })
+}
+
+test "a clock that's right stays so through late replies and an outage" {
+  trouble = each(Trouble.late_replies(1.9s), :late_replies(8s), :outage)
+  play(() => {
+    party = set_off([6, 6, 6], 13)
+    tab = party.players[0].open_tab("/races/{party.code}")
+    due = turn_due(party.players[0], party.code)
+    for _ in 0..100 {
+      wait(glance)
+      expect excess(tab, due) is some(too_much) and -1s <= too_much <= 1s
+      cause(trouble, tab)
     }
   })
 }

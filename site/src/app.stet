@@ -3,12 +3,12 @@ import calls { CallError }
 import site
 import ./layout { Layout }
 import ./account_screen
-import ./countdown { DeviceClock, SystemClock }
 import ./figures { ChestIcon }
 import ./game_screen
 import ./home_screen
 import ./people_screen
 import ./reset_screens
+import ./server_clock { DeviceClock, SystemClock }
 import ./welcome { Welcome }
 
 with DeviceClock = SystemClock {}

@@ -1,33 +1,29 @@
-// The time that's left for a turn.
+// The time that's left for a turn or a camp.
 import icons { Icon }
-import ../../src/games
+import ./server_clock { server_clock }
 
-// The device's time of day, which a test can set wrong.
-pub port DeviceClock { now() -> Moment }
-
-pub data SystemClock {}
-
-pub SystemClock is DeviceClock {
-  fn now(self) -> Moment { Clock.now() }
-}
+// The estimate and the rounding both err toward less time, and together could be over a second out.
+const leeway = 250ms
 
 pub view Countdown(due: Moment) {
-  var now: Moment? = none
+  live clock = server_clock()
+  var left: Duration? = none
 
-  // This goes by the server's clock, since the device's may be minutes out.
   task tick {
-    server_now = await Server.games.clock() catch _ { DeviceClock.now() }
-    drift = server_now - DeviceClock.now()
+    restart on due, @clock.estimate
+
+    estimate = @clock.estimate else return
     loop {
-      @now = DeviceClock.now() + drift
-      await sleep(1s)
+      time = due - estimate.now() + leeway
+      @left = time
+      await sleep(Duration.from_ms(time.ms().floor_mod(1000) + 1))  // until the next second
     }
   }
 
-  if @now is some(now) {
-    <span class="badge end" class.danger={due - now <= 10s} role="timer">
+  if @left is some(left) {
+    <span class="badge end" class.danger={left <= 10s} role="timer">
       <Icon name={icons.hourglass}/>
-      {time_left(due - now)}
+      {time_left(left)}
     </span>
   }
 }
