@@ -249,3 +249,49 @@ test "a replay stays through a camp and the next start, and every leg can be see
     expect cy.texts(css(".pack")) == ["7", "3", "6"] and cy.count(css(".looking-back")) == 0
   })
 }
+
+fn caption(tab: BrowserTab) -> Text { copy tab.texts(css(".caption"))[0] }
+
+test "a replay that I've paused at camp keeps its place when the next leg starts" {
+  play(() => {
+    trip = at_first_camp()
+    (bo, cy) = (tab_for(trip, 1), tab_for(trip, 2))
+    bo.click("Take 4 coins")
+    bo.click("Replay")
+    wait(3.5s)
+    bo.click("Pause")
+    story = bo.texts(css(".journal p"))
+    expect caption(bo) == "Cy walked to space 2." and bo.count(css(".looking-back")) == 0
+    for player in [0, 2] { trip.pack_for(player, 5) }
+    wait(2s)
+    expect caption(bo) == "Cy walked to space 2." and bo.texts(css(".journal p")) == story
+    expect bo.is_visible("You're looking back at leg 1.") and bo.is_visible("Ann's turn")
+    expect bo.is_focused("Replay") and bo.value("Moment in the race") == "3"
+    expect caption(cy).starts_with("You all set off.") and not cy.is_visible("Replay")
+
+    trip.walk(2)
+    wait(2s)
+    expect bo.is_visible("Walk two spaces") and caption(bo) == "Cy walked to space 2."
+    bo.click("Back to leg 2")
+    expect bo.texts(css(".pack")) == ["?", "?", "4"] and not bo.is_visible("Replay")
+  })
+}
+
+test "a replay plays on as the camp's clock runs out, unless it has reached its end" {
+  head_start = each(3.5s, 30s)
+  play(() => {
+    trip = at_first_camp()
+    bo = tab_for(trip, 1)
+    wait(trip.camp().due - Clock.now() - head_start)
+    bo.click("Replay")
+    wait(head_start + 2s)
+    expect bo.is_visible("Ann's turn")
+    if head_start == 30s {
+      expect caption(bo).starts_with("You all set off.") and bo.count(css(".replay")) == 0
+    } else {
+      expect bo.is_visible("Pause") and bo.value("Moment in the race") == "5"
+      wait(20s)
+      expect caption(bo) == "Cy got home." and bo.is_visible("You're looking back at leg 1.")
+    }
+  })
+}
