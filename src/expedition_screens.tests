@@ -295,3 +295,56 @@ test "a replay plays on as the camp's clock runs out, unless it has reached its 
     }
   })
 }
+
+// Where a replay stands. The heading of the results says which leg it's of.
+data Place { heading: List<Text>, moment: Int, last: Int, is_playing: Bool }
+
+fn place_in(tab: BrowserTab) -> Place {
+  Place {
+    heading: tab.texts(css(".ledger h2")),
+    moment: tab.value("Moment in the race").to_int() else never,
+    last: tab.attribute("Moment in the race", "max")?.to_int() else never,
+    is_playing: tab.is_visible("Pause"),
+  }
+}
+
+test "whatever I've pressed, only I end a replay, and without one I follow the expedition" {
+  set_time_limit(2m)
+  buttons: List<Text> = [
+    css(".replay > :first-child"),
+    "Step back",
+    "Step forward",
+    "Leg 1",
+    "Leg 2",
+  ]
+  (first, misses_the_leg) = (buttons[each(0..5)], each(false, true))
+  play(() => {
+    trip = at_second_camp()
+    tabs = buttons.map(_ => tab_for(trip, 1))
+    for i, tab in tabs {
+      tab.press_in(first, "enter")
+      tab.press_in(buttons[i], "enter")
+    }
+
+    wait(1.5s)
+    places = tabs.map(place_in)
+    if misses_the_leg {
+      for tab in tabs { tab.hide() }
+      trip.run_last_leg()
+      for tab in tabs { tab.show() }
+    } else {
+      trip.pack([3, 6, 7])
+    }
+
+    wait(2s)
+    for i, was in places {
+      if was.heading == ["Where the coins went on leg 2"] and was.moment == was.last {
+        expect tabs[i].texts(css(".legs [aria-pressed=true]")) == ["Leg 3"]
+      } else {
+        played = if was.is_playing { 2 } else { 0 }
+        expect place_in(tabs[i]) == Place { ..was, moment: was.moment + played }
+        expect tabs[i].is_visible("Back to leg 3")
+      }
+    }
+  })
+}
