@@ -94,7 +94,7 @@ Each leg is a race, so the rules above hold within it. Those on who may see and 
 - If I haven't packed when the camp's clock runs out, my loot is drawn, and each allowed amount is as likely. Only I am told how much, and the notice stays until the next leg starts.
 - Bots pack at once, and allow for the others' hoards when they guess at their loot. A bot plays to win the leg, whatever the totals are.
 - Its players always see which leg it is, and each traveler's hoard, haul on each finished leg and total. A hoard as shown still includes the present leg's loot.
-- I can replay any finished leg with its packs open. My turn or the camp stays on the screen meanwhile, and the replay stays until I leave it.
+- I can replay any finished leg with its packs open. My turn or the camp stays on the screen meanwhile, and the replay keeps its place, playing or paused, until I leave it. When a leg starts, I go to it only if I'm on the leg that has just ended, and haven't begun its replay or that stands at its end.
 - On a phone, the camp's clock and my choice of loot stay in sight as a turn does.
 - Equal best totals share the win, and nobody wins with nothing. A leg has no winner of its own.
 - My record counts an expedition as one race, once it's over, with my total as its coins. It's one of a host's 20 unfinished races.

@@ -327,7 +327,7 @@ test "whatever I've pressed, only I end a replay, and without one I follow the e
     }
 
     wait(1.5s)
-    places = tabs.map(place_in)
+    (places, noted_at) = (tabs.map(place_in), Clock.now())
     if misses_the_leg {
       for tab in tabs { tab.hide() }
       trip.run_last_leg()
@@ -336,12 +336,12 @@ test "whatever I've pressed, only I end a replay, and without one I follow the e
       trip.pack([3, 6, 7])
     }
 
-    wait(2s)
+    wait(noted_at + 5s - Clock.now())
     for i, was in places {
       if was.heading == ["Where the coins went on leg 2"] and was.moment == was.last {
         expect tabs[i].texts(css(".legs [aria-pressed=true]")) == ["Leg 3"]
       } else {
-        played = if was.is_playing { 2 } else { 0 }
+        played = if was.is_playing { 5 } else { 0 }
         expect place_in(tabs[i]) == Place { ..was, moment: was.moment + played }
         expect tabs[i].is_visible("Back to leg 3")
       }

@@ -1,6 +1,7 @@
 // One race, from the invitation onward. Its address is what a host sends to their friends.
 import tab
 import ../../src/games { Expedition, Replay }
+import ../../src/sight { Sight }
 import ./layout { PlayerLayout }
 import ./lobby_view { Invitation, Lobby }
 import ./narration
@@ -9,7 +10,7 @@ import ./talk_card { TalkCard }
 
 view GameScreen(code: Text) at "/races/{code}" in PlayerLayout {
   live game = await Server.games.one(code)
-  var replay: Replay? = none
+  var replay: Replay? = none  // Without one, the board follows the latest leg.
   live latest_leg = @game.expedition.map(latest_leg_of)
   live shown_leg = @replay?.leg else @latest_leg
   live camp = @game.expedition?.camp
@@ -28,11 +29,19 @@ view GameScreen(code: Text) at "/races/{code}" in PlayerLayout {
   action show_leg(leg: Int) {
     restart if running
 
+    if leg == @shown_leg { return }
     if leg == @latest_leg {
       @replay = none
     } else {
       @replay = await Server.games.earlier_leg(code, leg)
     }
+  }
+
+  // While the latest leg is being replayed it's held like an earlier one, since it may become one.
+  fn hold_latest_leg(sight: Sight, is_mid_replay: Bool) {
+    leg = @latest_leg else return
+    if leg != @shown_leg { return }
+    @replay = if is_mid_replay { some(Replay { leg, party: @game.party, sight }) } else { none }
   }
 
   <title>{narration.title(@game.host, @game.terms)}</title>
@@ -55,7 +64,7 @@ view GameScreen(code: Text) at "/races/{code}" in PlayerLayout {
       </div>
     }
   </header>
-  if @replay is some(earlier) and @latest_leg is some(latest) {
+  if @replay is some(earlier) and @latest_leg is some(latest) and earlier.leg < latest {
     <p class="alert looking-back" role="status">
       <span>"You're looking back at leg {earlier.leg}."</span>
       <button class="link" on.click={show_leg(latest)}>"Back to leg {latest}"</button>
@@ -75,7 +84,14 @@ view GameScreen(code: Text) at "/races/{code}" in PlayerLayout {
     <div class="parts" class.on-road={@game.scene is :road(_)}>
       if @game.scene is :lobby(my_loot) { <Lobby game={@game} my_loot={my_loot}/> }
       if @game.scene is :road(sight) {
-        <RaceView key={@shown_leg} game={@game} sight={sight} leg={@shown_leg} replay={@replay}/>
+        <RaceView
+          key={@shown_leg}
+          game={@game}
+          sight={sight}
+          leg={@shown_leg}
+          replay={@replay}
+          on.mid_replay={hold_latest_leg(sight, value)}
+        />
       }
 
       // The lobby and the road share this, so that a remark that's being typed outlasts the start.

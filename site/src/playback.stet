@@ -14,6 +14,7 @@ pub helper playback(frame_count: Int) {
 
   pub live last = frame_count - 1
   pub live is_playing = not @is_paused and @shown < @last
+  pub live is_mid_replay = @is_replay and @shown < @last
   pub live has_caught_up = @is_replay or @shown == @last
 
   task catch_up {

@@ -12,9 +12,9 @@ import ./standings { standings_of }
 import ./totals { Totals }
 import ./turn_card { TurnCard }
 
-// `leg` is the one that's on the board, or none for a single race. If it's an earlier one, the
-// board and its story are the replay's, while the turn or the camp is still the present one.
-pub view RaceView(game: GameView, sight: Sight, leg: Int?, replay: Replay?) {
+// `leg` is the one that's on the board, or none for a single race. If there's a `replay`, the board
+// and its story are that one's, while the turn or the camp is still the present one.
+pub view RaceView(game: GameView, sight: Sight, leg: Int?, replay: Replay?, on.mid_replay: Bool) {
   live seen = replay?.sight else sight
   live party = replay?.party else game.party
   live player = playback(@seen.frames.size)
@@ -28,6 +28,12 @@ pub view RaceView(game: GameView, sight: Sight, leg: Int?, replay: Replay?) {
     some(standings_of(@seen.frames))
   } else {
     none
+  }
+
+  task report_replay {
+    restart on @player.is_mid_replay
+
+    on.mid_replay(@player.is_mid_replay)
   }
 
   if @is_my_turn and not game.turn_plays_itself {

@@ -10,7 +10,9 @@ const time_between_asks = 4s
 const longest_wait = 9s
 
 // The device's time of day, which a test can set wrong.
-pub port DeviceClock { now() -> Moment }
+pub port DeviceClock {
+  now() -> Moment
+}
 
 pub data SystemClock {}
 
