@@ -1,11 +1,11 @@
 import test_tabs { BrowserTab, css }
 import server/scenarios { wait }
 import ../share/rulebook { Terms }
-import ./account { joined }
+import ./account { joined, joined_as }
 import ./lobby { open_race }
 import ./main { play }
 import ./rematch
-import ./turns { gather }
+import ./turns { gather, gather_again }
 
 with scenarios
 
@@ -94,5 +94,26 @@ test "only the latest hundred remarks are kept" {
     for number in 1..=102 { players[0].send(Server.talk.say(code, "{number}")) }
     remarks = players[0].send(Server.talk.heard(code))
     expect remarks.size == 100 and remarks[0].text == "3" and remarks[99].text == "102"
+  })
+}
+
+// ## Scripts that run from right to left
+
+// The line starts with the name, and all of the remark is to its right.
+fn expect_speaker_first(tab: BrowserTab, line: Int) {
+  whole = tab.bounding_boxes(css(".remarks p"))[line]
+  name = tab.bounding_boxes(css(".remarks strong"))[line]
+  expect name.x == whole.x and name.y < whole.y + name.height
+}
+
+test "a Hebrew name is to the left of a remark that begins with a number or an Arabic name"
+    with test_tabs {
+  play(() => {
+    players = [joined_as("dana", "דנה"), joined_as("muhammad", "محمد")]
+    code = gather_again(players, [3, 12])
+    for remark in ["3 coins only", "محمد has 12"] { players[0].send(Server.talk.say(code, remark)) }
+    tab = players[1].open_tab("/races/{code}")
+    expect tab.texts(css(".remarks p")) == ["דנה 3 coins only", "דנה محمد has 12"]
+    for line in 0..2 { expect_speaker_first(tab, line) }
   })
 }
