@@ -1,7 +1,7 @@
 import test_tabs { BrowserTab, css }
 import server/scenarios { wait }
-import ../share/rulebook { Terms }
-import ./account { joined, joined_as }
+import ../share/rulebook { Loot, Terms }
+import ./account { UserName, joined, joined_as }
 import ./lobby { open_race }
 import ./main { play }
 import ./rematch
@@ -115,5 +115,34 @@ test "a Hebrew name is to the left of a remark that begins with a number or an A
     tab = players[1].open_tab("/races/{code}")
     expect tab.texts(css(".remarks p")) == ["דנה 3 coins only", "דנה محمد has 12"]
     for line in 0..2 { expect_speaker_first(tab, line) }
+  })
+}
+
+test "whatever script a name and a remark are in, the name comes first" with test_tabs {
+  set_time_limit(2m)
+  names: List<Text> = ["Ann", "דנה", "محمد", "7 דן", "Bo\u{200f}", "42"]
+  openings: List<Text> = [
+    "3",
+    "Bo",
+    "דנה",
+    "محمد",
+    "٣",
+    "(!)",
+    "\u{200f}",
+    "\u{202e}",
+    "\u{2069}דן",
+  ]
+  play(() => {
+    players = List.filled_by(names.size, i => joined_as("person{i}", UserName(names[i])))
+    code = gather_again(players, List.filled(names.size, Loot(6)))
+    tab = players[0].open_tab("/races/{code}")
+    for player in players {
+      for opening in openings {
+        player.send(Server.talk.say(code, RemarkText("{opening} has 12")))
+      }
+    }
+
+    wait(2s)
+    for line in 0..names.size * openings.size { expect_speaker_first(tab, line) }
   })
 }
