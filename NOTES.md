@@ -68,6 +68,7 @@ Each leg is a race, so the rules above hold within it. Those on who may see and 
 - The host confirms before removing a person, though not a bot. That person is told "The host has removed you from this race." by its link, its code, or the button for it if it's a rematch. Their remarks stay, and other races are unaffected.
 - Whoever leaves by choice may come back, and has to pack again. If they leave while the host is still confirming, they haven't been removed.
 - One person can host 20 unfinished races at a time.
+- In the talk, the speaker's name comes first, on the left, and then the remark in one piece. A remark runs from right to left only if all of its letters do. Names in a list keep their order too.
 - A race keeps its latest 100 remarks. One that I'm typing as it starts stays in its field, which keeps the focus.
 - My record counts every race that I've finished, with or without bots, and lists the latest 50.
 - Any player of a finished race can host its rematch, which has as many bots. The others choose whether to join. While one is gathering, asking for another joins it instead.

@@ -1,4 +1,4 @@
-import test_tabs { css }
+import test_tabs { BrowserTab, css }
 import server/scenarios { TestClient, wait }
 import ../share/rulebook { Terms }
 import ./account { UserName, joined_as }
@@ -109,6 +109,28 @@ test "namesakes are told apart in a refusal, a rematch's button and the lists of
     expect tab.is_visible("Sam (blue) wins!") and tab.is_visible("Join Sam (blue)'s rematch")
     past = people[0].send(Server.home.record()).latest[0]
     expect past.host == "Sam (red)" and past.winners == "Sam (blue)"
+  })
+}
+
+fn expect_in_order(tab: BrowserTab, list: Str, size: Int) {
+  boxes = tab.bounding_boxes(css("{list} bdi"))
+  expect boxes.size == size
+  for i in 1..size {
+    expect boxes[i].y > boxes[i - 1].y + 5.0 or boxes[i].x > boxes[i - 1].x
+  }
+}
+
+test "names that run from right to left keep their places in a list" {
+  set_time_limit(2m)
+  play(() => {
+    people = people_named(["דנה", "محمد", "3 דן", "רות", "علي"])
+    code = gather_again(people, [12, 11, 5, 5, 5])
+    list = people[0].open_tab("/")
+    expect_in_order(list, ".race p", 5)
+    started(code, people).walk_home()
+    wait(2s)
+    expect_in_order(list, ".record td", 3)
+    expect_in_order(people[0].open_tab("/races/{code}"), ".outcome h2", 2)
   })
 }
 

@@ -115,6 +115,7 @@ test "a Hebrew name is to the left of a remark that begins with a number or an A
     tab = players[1].open_tab("/races/{code}")
     expect tab.texts(css(".remarks p")) == ["דנה 3 coins only", "דנה محمد has 12"]
     for line in 0..2 { expect_speaker_first(tab, line) }
+    expect tab.texts(css(".remarks p > [dir=ltr]")) == ["3 coins only", "محمد has 12"]
   })
 }
 
@@ -144,5 +145,17 @@ test "whatever script a name and a remark are in, the name comes first" with tes
 
     wait(2s)
     for line in 0..names.size * openings.size { expect_speaker_first(tab, line) }
+  })
+}
+
+test "a remark runs from right to left only if all of its letters do" with test_tabs {
+  play(() => {
+    (code, players) = gather([5])
+    for remark in ["3 מטבעות!", "محمد имеет 12", "١٢ فقط"] {
+      players[0].send(Server.talk.say(code, remark))
+    }
+
+    tab = players[0].open_tab("/races/{code}")
+    expect tab.texts(css(".remarks p > [dir=auto]")) == ["3 מטבעות!", "١٢ فقط"]
   })
 }

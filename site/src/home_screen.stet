@@ -3,6 +3,7 @@ import router
 import ../../share/codes
 import ../../src/home { OpenRace }
 import ../../src/lobby
+import ./direction { Listed }
 import ./figures { ChestIcon, TravelerIcon }
 import ./layout { Field, PlayerLayout }
 import ./narration
@@ -48,7 +49,8 @@ view RaceCard(race: OpenRace) {
       <h2>{narration.title(race.host, race.terms)}</h2>
       <p class="muted">
         if race.terms.legs is some(legs) { "{legs} legs · " }
-        "{race.terms.road_length} spaces · {race.party.map(it => copy it.name).join(", ")}"
+        "{race.terms.road_length} spaces · "
+        <Listed text={race.party.map(it => copy it.name).join(", ")}/>
       </p>
     </div>
     <div class="crowd wide-only">

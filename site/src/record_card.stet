@@ -2,6 +2,7 @@
 import extra/data_table { Query }
 import widgets/relative_time { RelativeTime }
 import ../../src/home { Record }
+import ./direction { Listed }
 import ./narration
 
 const page_size = 10
@@ -31,7 +32,7 @@ pub view RecordCard(record: Record) {
             {narration.title(race.host, race.terms)}
           </a>
           "finished_at" => <RelativeTime at={race.finished_at} is_past={true}/>
-          "winners" => <span class.success={race.has_won}>{race.winners}</span>
+          "winners" => <span class.success={race.has_won}><Listed text={race.winners}/></span>
           else => "{@table.cell_text(race, field)}"
         }
       }

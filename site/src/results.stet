@@ -3,6 +3,7 @@ import icons { Icon }
 import extra/data_table
 import ../../share/rulebook { is_winning }
 import ../../src/games { Companion, Expedition }
+import ./direction { Listed }
 import ./figures { ChestIcon, TravelerIcon }
 import ./narration
 import ./standings { Standing }
@@ -51,7 +52,7 @@ view Podium(winners: List<Companion>, children: view()) {
       if winners.is_empty() { <ChestIcon/> }
       for winner in winners { <TravelerIcon cloak={winner.cloak}/> }
     </div>
-    <h2>{headline(winners)}</h2>
+    <h2><Listed text={headline(winners)}/></h2>
     children()
   </div>
 }

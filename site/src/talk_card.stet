@@ -1,5 +1,6 @@
 // Where a race's players bluff, plead and accuse.
 import ../../src/talk
+import ./direction { Words }
 
 pub view TalkCard(code: Text) {
   live remarks = Server.talk.heard(code)
@@ -14,8 +15,8 @@ pub view TalkCard(code: Text) {
         <div>
           for said in remarks {
             <p>
-              <strong class="cloak-{said.cloak?.name else "none"}">{said.speaker}</strong>
-              " {said.text}"
+              <strong class="cloak-{said.cloak?.name else "none"}"><Words text={said.speaker}/></strong>
+              " " <Words text={said.text}/>
             </p>
           }
         </div>
