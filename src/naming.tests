@@ -1,7 +1,7 @@
 import test_tabs { BrowserTab, css }
-import server/scenarios { TestClient, wait }
+import server/scenarios { TestClient, anonymous, wait }
 import ../share/rulebook { Terms }
-import ./account { UserName, joined_as }
+import ./account { UserName, joined_as, signed_in }
 import ./home
 import ./lobby { open_race, view_of }
 import ./main { play }
@@ -134,6 +134,48 @@ test "names that run from right to left keep their places in a list" {
   })
 }
 
+// ## Characters that can't be seen
+
+test "namesakes are told apart, and initials shown, despite characters that can't be seen" {
+  play(() => {
+    people = people_named(["Sam", "Sam\u{fffc}", "Sam\u{2800}", "\u{200b}Zoe"])
+    party = started(gather_again(people, [5, 5, 5, 5]), people)
+    expect party.names.sorted()
+      == ["Sam (red)", "Sam\u{2800} (green)", "Sam\u{fffc} (blue)", "\u{200b}Zoe"]
+    zoe = people[3].open_tab("/races/{party.code}")
+    expect zoe.texts(css(".token text")).sorted() == ["S", "S", "S", "Z"]
+    expect zoe.texts(css(".avatar")) == ["Z"]
+  })
+}
+
+test "a name with nothing to see is refused, in creating an account and in inviting someone" {
+  name = each("\u{200b}", "\u{202e}", "\u{2800}", "\u{fffc}")
+  refusal = "Enter a name of up to 24 characters."
+  play(() => {
+    tab = test_tabs.open_tab("/")
+    tab.click("Create an account")
+    tab.type("Email", "ann@example.com")
+    tab.type("Name", name)
+    tab.type("Password", "a-password")
+    tab.click("Join")
+    expect tab.has_text(css(".field-error"), refusal)
+
+    admin = signed_in("admin")
+    office = admin.open_tab("/people")
+    office.type("Their name", name)
+    office.type("Their email", "ann@example.com")
+    office.click("Invite")
+    expect office.has_text(css(".field-error"), refusal)
+
+    // The server doesn't rely on the page for that.
+    details = `"name": "` + name + `", "email": "ann@example.com"`
+    joining = "\{{details}, \"password\": \"a-password\"}"
+    expect anonymous().post("/_calls/account/join", joining).contains(refusal)
+    inviting = "\{{details}, \"role\": \"member\"}"
+    expect admin.post("/_calls/people/invite", inviting).contains(refusal)
+  })
+}
+
 // ## The rule by itself
 
 // The cloaks go red, blue, green and so on, and none stands for a bot.
@@ -162,6 +204,12 @@ test "case, extra spaces and invisible characters don't make a name different" {
     ("Sam", "Sa\u{200b}m"),
   )
   expect names_for([one, other, "Bo"]) == ["{one} (red)", "{other} (blue)", "Bo"]
+}
+
+test "a saved name with nothing to see is shown as Traveler" {
+  blank = each("\u{202e}", "\u{2800}", "\u{fffc}")
+  expect names_for([blank, "Bo"]) == ["Traveler", "Bo"]
+  expect names_for([blank, "\u{2800}\u{200b}"]) == ["Traveler (red)", "Traveler (blue)"]
 }
 
 test "other names stay plain, even with look-alike letters" {
