@@ -2,6 +2,7 @@
 import calls
 import server/backend { Password, Session, User }
 import ../share/joining { anyone_may_join }
+import ../share/letters { can_be_seen }
 import ./account_mail
 import ./roles { Role }
 import ./state { database, State }
@@ -9,6 +10,8 @@ import ./state { database, State }
 pub type UserName = state.UserName
 
 pub fn name_of(db: State, user_id: Str) -> Text {
+  claim can_be_seen(result)
+
   typed = db.names.get(user_id) else ""
   var name = ""
   for char in typed.chars {

@@ -1,5 +1,6 @@
 // A race's screen, as one person may see it.
 import server/backend { Now, User }
+import ../share/letters { can_be_seen }
 import ../share/rulebook { Cloak, Loot, Terms }
 import ./access
 import ./game { Game, Seat, hauled_on, packed_on }
@@ -139,6 +140,7 @@ fn scene_of(db: State, user: User, code: Str, game: Game) -> Scene {
 }
 
 pub fn party_of(db: State, user: User, code: Str, game: Game) -> List<Companion> {
+  claim every companion in result { can_be_seen(companion.name) }
   claim if game.has_distinct_cloaks() {
     every i, one in result {
       every j, other in result { i == j or one.name != other.name }

@@ -1,6 +1,7 @@
 // What a race calls its travelers. Two people may choose one name, so a name that could be taken
 // for another's, or for the reader, is followed by its cloak's color.
 import unicode
+import ../share/letters { can_be_seen }
 import ../share/rulebook { Cloak }
 import ./account
 import ./bot
@@ -37,6 +38,10 @@ fn plain_name(db: State, seat: Seat) -> Text {
 fn told_apart(game: Game, plain: [Text]) -> List<Text> {
   require plain.size == game.seats.size
   claim result.size == plain.size
+  claim if every name in plain { can_be_seen(name) } {
+    every name in result { can_be_seen(name) }
+  }
+
   claim if game.has_distinct_cloaks() {
     every i, one in result {
       every j, other in result { i == j or one != other }

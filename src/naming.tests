@@ -6,6 +6,7 @@ import ./home
 import ./lobby { open_race, view_of }
 import ./main { play }
 import ./rematch
+import ./state
 import ./talk
 import ./turns { gather_again, sight_of, started }
 
@@ -188,7 +189,7 @@ fn names_for(typed: [Text?], is_reversed: Bool = false) -> List<Text> {
   }
 
   for i, name in typed {
-    if name is some(chosen) { db.names.put("{i}", UserName(chosen)) }
+    if name is some(chosen) { db.names.put("{i}", state.UserName(chosen)) }
     game.seats.push(Seat { id: "{i}", user_id: name.map(_ => "{i}"), cloak: Cloak.all[i] })
   }
 
@@ -210,6 +211,30 @@ test "a saved name with nothing to see is shown as Traveler" {
   blank = each("\u{202e}", "\u{2800}", "\u{fffc}")
   expect names_for([blank, "Bo"]) == ["Traveler", "Bo"]
   expect names_for([blank, "\u{2800}\u{200b}"]) == ["Traveler (red)", "Traveler (blue)"]
+}
+
+test "no invisible character or space makes a name different, wherever it's put" {
+  invisible = each(
+    "\u{ad}",
+    "\u{200b}",
+    "\u{200f}",
+    "\u{202e}",
+    "\u{3164}",
+    "\u{fe0f}",
+    "\u{fffc}",
+    "\u{e0020}",
+  )
+  space = each(" ", "\t", "\u{a0}", "\u{2800}", "\u{3000}")
+  for other in [
+    "{invisible}{space}Mary Ann",
+    "Ma{invisible}ry{space}Ann",
+    "Mary{space}{invisible}{space}Ann",
+    "Mary Ann{space}{invisible}",
+  ] {
+    expect names_for(["Mary Ann", other])[0] == "Mary Ann (red)"
+  }
+
+  expect names_for(["MaryAnn", "Mary{space}Ann"])[0] == "MaryAnn"
 }
 
 test "other names stay plain, even with look-alike letters" {

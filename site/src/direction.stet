@@ -5,7 +5,9 @@ import unicode
 // A browser would go by the first letter, and so turn an English remark around if it began with a
 // Hebrew or Arabic name.
 pub view Words(text: Str) {
-  <bdi dir={if has_left_to_right_letter(text) { "ltr" } else { "auto" }}>{text}</bdi>
+  <bdi dir={if has_left_to_right_letter(text) { "ltr" } else { "auto" }}>
+    {text}
+  </bdi>
 }
 
 // For a text that has names with commas between them.

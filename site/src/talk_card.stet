@@ -15,7 +15,9 @@ pub view TalkCard(code: Text) {
         <div>
           for said in remarks {
             <p>
-              <strong class="cloak-{said.cloak?.name else "none"}"><Words text={said.speaker}/></strong>
+              <strong class="cloak-{said.cloak?.name else "none"}">
+                <Words text={said.speaker}/>
+              </strong>
               " " <Words text={said.text}/>
             </p>
           }
