@@ -25,6 +25,7 @@
 ### The race
 - The road, the time for a turn and the number of legs never change once a race is opened. Nobody joins or leaves once it has started.
 - No two travelers in a race wear the same color, or are shown under the same name.
+- Every traveler has a name and an initial that I can see.
 - I set off from the gate, on the host's road, with the loot that I last packed, or that was drawn for me at camp.
 - A turn on which I could plant never plays itself. I get the whole of the host's time for each turn that doesn't, and no turn's deadline ever moves.
 - A turn's or a camp's clock never shows over a second more than I have. On a good connection it's right to a second, within ten seconds of the connection recovering or of my device's clock being changed.
@@ -75,6 +76,7 @@ Each leg is a race, so the rules above hold within it. Those on who may see and 
 - A rematch's seats go to whoever comes first. Its host can remove someone to make room.
 - One person may use two accounts, and finished races are kept for good.
 - A name has up to 24 characters, and two people may have the same one. The story marks each name with the color of its cloak. Characters that override the direction of text aren't shown.
+- Invisible characters are those that Unicode says may be ignored, such as U+200B and U+202E, and also U+FFFC. U+2800 is a space. A name's initial is its first character that's neither invisible nor a space. A name with none is refused, and one that's already saved is shown as "Traveler".
 - Within a race, a name that would read like another traveler's, bots included, or like "you", is followed by its cloak's color wherever that race shows it, as in "Sam (red)". Case, extra spaces and invisible characters are ignored in comparing. A name that reads like another's with its color, "(bot)" or "(you)" added gets a color too. Other names stay plain.
 - Someone who spoke and then left has no cloak, so in the talk such a name is followed by "(left)".
 

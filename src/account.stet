@@ -7,7 +7,9 @@ import ./account_mail
 import ./roles { Role }
 import ./state { database, State }
 
+// The saved type is wider, since earlier versions accepted some names with nothing to see.
 pub type UserName = state.UserName
+  where letters.initial_of(it) is not none, "Enter a name of up to 24 characters."
 
 pub fn name_of(db: State, user_id: Str) -> Text {
   claim can_be_seen(result)
@@ -18,7 +20,7 @@ pub fn name_of(db: State, user_id: Str) -> Text {
     if not is_direction_control(char) { name.push_char(char) }
   }
 
-  name
+  if letters.initial_of(name) is none { "Traveler" } else { name }
 }
 
 // In a name, one of these could turn the rest of a sentence backward.

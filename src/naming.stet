@@ -78,7 +78,8 @@ fn is_mistakable(reading: Str, own_seat: Int?, game: Game, readings: [Text]) -> 
 fn reading_of(name: Str) -> Text {
   var visible = ""
   for char in name.chars {
-    if not unicode.is_default_ignorable(char) { visible.push_char(char) }
+    if letters.is_invisible(char) { continue }
+    visible.push_char(if letters.is_space(char) { ' ' } else { char })
   }
 
   unicode.name_key(unicode.words(visible).join(" "))

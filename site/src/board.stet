@@ -1,4 +1,5 @@
 // The board, with the travelers and the chest where one frame has them.
+import ../../share/letters
 import ../../share/rulebook { RoadLength, chest_stride }
 import ../../src/games { Companion }
 import ../../src/sight { Frame }
@@ -94,6 +95,6 @@ fn offset_of(frame: Frame, seat: Int) -> Point {
 }
 
 fn initial_of(name: Str) -> Text {
-  for letter in name.trim().chars { return "{letter}".upper_ascii() }
-  ""
+  initial = letters.initial_of(name) else panic("every traveler's name has an initial")
+  "{initial}".upper_ascii()
 }

@@ -3,6 +3,7 @@ import avatar { Avatar }
 import icons { Icon }
 import widgets/dialog
 import widgets/toasts
+import ../../share/letters
 import ../../src/account
 import ./figures { ChestIcon }
 import ./how_to_play { HowToPlay }
@@ -39,7 +40,7 @@ pub view PlayerLayout(children: view()) in Layout {
         <button class="ghost small" on.click={@shows_rules = true}>
           <Icon name={icons.scroll_text}/>"How to play"
         </button>
-        <a href="/account" aria-label="Your account"><Avatar name={@name}/></a>
+        <a href="/account" aria-label="Your account"><Avatar name={letters.from_initial(@name)}/></a>
         <button class="ghost small" on.click={Server.sign_out("/")}>"Sign out"</button>
       </div>
     </header>
