@@ -1,12 +1,12 @@
 // What a player can see on a phone. These measure the page, so they run in Chromium.
 import test_tabs { BoundingBox, BrowserTab, css }
-import server/scenarios { TestClient, wait }
+import server/scenarios { TestClient, move_clock, wait }
 import ../share/rulebook { Loot, Move, RoadLength }
 import ./account { UserName, joined_as }
 import ./expeditions { Trip, gathered }
 import ./lobby { open_expedition }
 import ./main { play }
-import ./turns { Party, gather, gather_again, set_off, sight_of, started }
+import ./turns { Party, gather, gather_again, seated, set_off, sight_of, started }
 
 with scenarios, test_tabs
 
@@ -161,6 +161,85 @@ test "the standings of six legs fit on a phone, with the longest names" {
     cells = tab.bounding_boxes(css(".totals td, .legs button"))
     expect cells.size == 12 + 6 and cells.all(box => box.x + box.width <= 390.0 - 16.0)
     expect not tab.overflows_horizontally(css("html, .card"))
+  })
+}
+
+// ## The smallest window
+
+const full_names: List<Text> = [
+  "Margaret Thompson",
+  "Robert Williams",
+  "Christopher Green",
+  "Alexandra Novak",
+  "Edward Harrington",
+  "Florence Okafor",
+]
+
+// Everyone has let the camp's clock run out. This is the page of the first to move on leg 2.
+fn after_drawn_loot(names: [Text]) -> BrowserTab {
+  players = List.filled_by(6, i => joined_as("person{i}", UserName(names[i])))
+  trip = Trip { code: open_expedition(players[0], 3, :leisurely), players }
+  for player in players { player.send(Server.lobby.join(trip.code)) }
+  trip.pack([7, 7, 7, 7, 7, 7])
+  trip.start()
+  trip.walk_home()
+  move_clock(24h)
+  wait(3s)
+  on_phone(seated(trip.code, players).players[0], trip.code)
+}
+
+// The part of a window that the page's header leaves.
+fn resized(tab: BrowserTab, width: Int, height: Int) -> BoundingBox {
+  tab.resize(width, height)
+  tab.scroll_by(css(".shell > header"), 0.0, -9000.0)
+  top = tab.bounding_box(css(".shell > header")).height
+  BoundingBox { x: 0.0, y: top, width: F64(width), height: F64(height) - top }
+}
+
+fn is_within(box: BoundingBox, window: BoundingBox) -> Bool {
+  box.x >= window.x
+    and box.x + box.width <= window.x + window.width
+    and box.y >= window.y
+    and box.y + box.height <= window.y + window.height
+}
+
+fn expect_whole_turn_within(tab: BrowserTab, window: BoundingBox) {
+  boxes = tab.bounding_boxes(css(".turn h2, [role=timer], .my-pack, .turn button"))
+  expect boxes.size == 3 + 6 and boxes.all(box => is_within(box, window))
+}
+
+// Each match is wholly in the window, and clear of the turn, at some point on the way down.
+fn expect_seen_by_scrolling(tab: BrowserTab, target: Str, window: BoundingBox) {
+  var seen = Set<Int>()
+  for _ in 0..60 {
+    (boxes, turn) = (tab.bounding_boxes(target), tab.bounding_box(css(".turn")))
+    for i, box in boxes {
+      if is_within(box, window) and not box.overlaps(turn) { seen.add(i) }
+    }
+
+    if seen.size == boxes.size { break }
+    tab.scroll_by(css(".shell > header"), 0.0, 20.0)
+  }
+
+  expect seen.size == tab.count(target)
+  tab.scroll_by(css(".shell > header"), 0.0, -9000.0)
+}
+
+test "six full names and a drawn loot fit on a small phone, even while I look back" {
+  set_time_limit(2m)
+  play(() => {
+    tab = after_drawn_loot(full_names)
+    for leg in ["Leg 2", "Leg 1"] {
+      tab.click(leg)
+      for height in [553, 667] {
+        window = resized(tab, 375, height)
+        expect_whole_turn_within(tab, window)
+        turn = tab.bounding_box(css(".turn"))
+        expect tab.bounding_boxes(css(".drawn, .looking-back, .legs"))
+          .all(box => is_within(box, window) and not box.overlaps(turn))
+        expect_seen_by_scrolling(tab, css(".board .space"), window)
+      }
+    }
   })
 }
 
