@@ -243,6 +243,49 @@ test "six full names and a drawn loot fit on a small phone, even while I look ba
   })
 }
 
+// These are on each side of the sizes at which the layout changes.
+const windows: List<(Int, Int)> = [
+  (375, 553), (375, 899), (375, 900), (667, 553), (959, 553), (960, 553), (960, 767), (960, 768),
+  (1920, 553),
+]
+
+fn expect_whole_turn_in_any_window(tab: BrowserTab) {
+  for (width, height) in windows {
+    window = resized(tab, width, height)
+
+    // Beside the board, the turn scrolls with the page.
+    distances: List<F64> = if width < 960 { [0.0, 300.0, 600.0, 9000.0] } else { [0.0] }
+    for distance in distances {
+      tab.scroll_by(css(".shell > header"), 0.0, distance)
+      expect_whole_turn_within(tab, window)
+      if tab.count(css("#notices p")) > 0 {
+        expect not tab.bounding_box(css("#notices")).overlaps(tab.bounding_box(css(".turn")))
+      }
+    }
+  }
+}
+
+// Namesakes have their colors too, and W is the widest letter.
+test "from 375 by 553 upward my whole turn is in sight, whatever the names and the notices" {
+  set_time_limit(3m)
+  names = each(full_names, List.filled(6, "W".repeat(24)))
+  play(() => {
+    tab = after_drawn_loot(names)
+    expect_whole_turn_in_any_window(tab)
+    tab.click("Leg 1")
+    expect_whole_turn_in_any_window(tab)
+    for target in [".drawn", ".looking-back", ".legs", ".board .space", ".replay"] {
+      expect_seen_by_scrolling(tab, css(target), resized(tab, 375, 553))
+    }
+
+    tab.set_network(:offline)
+    tab.click("Walk two spaces")
+    wait(40s)
+    expect tab.count(css("#notices p")) == 2
+    expect_whole_turn_in_any_window(tab)
+  })
+}
+
 // ## Crowds
 
 // A figure's box takes in its pack and its shadow, and an initial's is a whole line high.
