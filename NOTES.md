@@ -61,7 +61,7 @@ Each leg is a race, so the rules above hold within it. Those on who may see and 
 - The host allows 30 seconds, 2 minutes or a day for a turn. When that runs out, the traveler walks two spaces. After an outage, only the turn or the camp that was waiting is lost.
 - On a slow connection the clock may show too little. It isn't shown until the page has once heard the server's time, and it doesn't wait over nine seconds for each try.
 - When a turn waits for me, the race's tab says "Your turn!" in its title, even if it has been hidden since before the start. A browser may delay that by a minute, and a phone may stop it.
-- On a phone, whose turn it is, the clock, my pack and my move buttons stay in sight while the board and the talk scroll past them. In a window under 480 pixels high, such as a phone on its side, they scroll too.
+- In a window of 375 by 553 or more, whose turn it is, the clock, my pack and all my move buttons are in sight without scrolling, whatever notices are showing. In one column, as on a phone, they stay in sight while the board and the talk scroll past them, and I can scroll to any notice that they cover. Smaller windows may have to be scrolled, and under 480 pixels high, as on a phone on its side, the turn scrolls with the page.
 - Every traveler's initial can be read on the board, however many share a space.
 - The board shows one move a second, and skips ahead if it's over four behind. My own turn is offered at once, even while the board is catching up.
 - A bot waits up to four seconds before it moves, so that people can follow what happens.

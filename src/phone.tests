@@ -245,7 +245,7 @@ test "six full names and a drawn loot fit on a small phone, even while I look ba
 
 // These are on each side of the sizes at which the layout changes.
 const windows: List<(Int, Int)> = [
-  (375, 553), (375, 899), (375, 900), (667, 553), (959, 553), (960, 553), (960, 767), (960, 768),
+  (375, 553), (375, 767), (375, 768), (667, 553), (959, 553), (960, 553), (960, 767), (960, 768),
   (1920, 553),
 ]
 
@@ -283,6 +283,22 @@ test "from 375 by 553 upward my whole turn is in sight, whatever the names and t
     wait(40s)
     expect tab.count(css("#notices p")) == 2
     expect_whole_turn_in_any_window(tab)
+  })
+}
+
+test "a camp's clock and coins are in sight on the smallest phone, even while I look back" {
+  set_time_limit(2m)
+  play(() => {
+    trip = gathered(6, [6, 6, 6, 6, 6, 6])
+    trip.start()
+    trip.walk_home()
+    wait(121s)
+    trip.walk_home()
+    tab = on_phone(trip.players[0], trip.code)
+    tab.click("Leg 1")
+    window = resized(tab, 375, 553)
+    boxes = tab.bounding_boxes(css("[role=timer], .coins button, .camp [role=status], .drawn"))
+    expect boxes.size == 13 and boxes.all(box => is_within(box, window))
   })
 }
 
