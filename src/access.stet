@@ -11,6 +11,17 @@ import ./state { State }
 
 // The races in which the user has a seat, with their codes.
 pub fn games_of(db: State, user_id: Str) -> List<(Text, Game)> {
+  claim every (code, game) in result { db.games.row(code) == game and db.has_player(code, user_id) }
+  claim every code: Text {
+    if db.has_player(code, user_id) {
+      any (listed, _) in result { listed == code }
+    }
+  }
+
+  claim every j in 0..result.size {
+    every i in 0..j { result[i].0 < result[j].0 }
+  }
+
   db.games.all_with_key(it => it.player, user_id).to_list()
 }
 

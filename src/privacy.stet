@@ -5,7 +5,8 @@ import error
 import server/backend { Tx, User }
 import server/private_rows { Private }
 import ../share/rulebook { Loot, Move }
-import ./game { Game, Stage }
+import ./access
+import ./game { Game }
 import ./games { GameView, Replay, party_of }
 import ./home { OpenRace, Record }
 import ./naming { traveler_names }
@@ -115,25 +116,53 @@ pub fn race_stays_hidden(
   proof_only(identical(before, after))
 }
 
-// A turn's deadline may rest on what only the race's people know. Anyone else who asks for the race
-// gets the same refusal whatever it is.
+// `other` is the same race that has started, but its deadline may differ, and so may whether its
+// turn plays itself.
+spec fn differ_only_in_timing(one: Game, other: Game) -> Bool {
+  other == Game { ..one, stage: other.stage, turn_plays_itself: other.turn_plays_itself }
+    and match (one.stage, other.stage) {
+      (:racing(_, _, _), :racing(_, _, _)) | (:camping(_), :camping(_)) => true
+      else => one.stage == other.stage and one.stage is not :gathering
+    }
+}
+
+// A turn's deadline may rest on what only the race's people know. Anyone else gets the same replies
+// whatever it is, and is refused the race itself.
 pub fn turn_stays_hidden(
   edit db: State,
   user: User,
+  query: Query,
   code: Text,
-  game: Game,
-  stage: Stage,
-  turn_plays_itself: Bool,
+  one: Game,
+  other: Game,
 ) -> ProofOnly<Bool> fails nothing {
-  proved require not game.has_player(user.id)
-  proved require game.stage is :racing(_, _, _) and stage is :racing(_, _, _)
+  proved require not one.has_player(user.id) and differ_only_in_timing(one, other)
   claim result
 
-  db.games.put(code, game)
-  before = outcome(() => games.one(user, db, code))
-  db.games.put(code, Game { ..game, stage, turn_plays_itself })
-  after = outcome(() => games.one(user, db, code))
-  proof_only(before is :refused(_) and identical(before, after))
+  db.games.put(code, one)
+  before = outcome(() => reply_to(user, db, query))
+  spec earlier = db
+  db.games.put(code, other)
+  prove every game: Game { traveler_names(db, game) == traveler_names(earlier, game) }
+  prove every asked: Text {
+    every game: Game {
+      party_of(db, user, asked, game) == party_of(earlier, user, asked, game)
+    }
+  }
+
+  // The race is in neither list of the user's, and the rest come in the order of their codes.
+  proof same_members_sorted(
+    access.games_of(db, user.id),
+    access.games_of(earlier, user.id),
+    (a, b) => a.0 < b.0,
+  )
+
+  after = outcome(() => reply_to(user, db, query))
+  prove if query is :race(_) { identical(before, after) }
+  prove if query is :leg(_, _) { identical(before, after) }
+  prove if query is :talk(_) { identical(before, after) }
+  prove if query is :open_races | :record { identical(before, after) }
+  proof_only(identical(before, after) and (query != :race(code) or before is :refused(_)))
 }
 
 // Nobody can probe a pack by trying moves, and seeing which are refused and why.
@@ -155,6 +184,28 @@ pub fn refused_move_tells_nothing(
   proof_only(identical(before, after))
 }
 
+// Nor can someone with no seat learn a race's deadline by trying a move, in that race or another.
+pub fn refused_move_hides_the_turn(
+  edit db: State,
+  edit tx: Tx,
+  asked: Text,
+  round: Int,
+  move: Move,
+  leg: Int,
+  code: Text,
+  one: Game,
+  other: Game,
+) -> ProofOnly<Bool> fails nothing {
+  proved require not one.has_player(tx.user_id) and differ_only_in_timing(one, other)
+  claim result
+
+  db.games.put(code, one)
+  before = verdict_on(copy db, edit tx, asked, round, move, leg)
+  db.games.put(code, other)
+  after = verdict_on(copy db, edit tx, asked, round, move, leg)
+  proof_only(identical(before, after))
+}
+
 type Verdict = accepted | refused(CallError) | failed(error.Error)
 
 fn try_move(
@@ -166,8 +217,19 @@ fn try_move(
   leg: Int,
   saved: SavedRace,
 ) -> Verdict {
-  // allow(lost-edit): each try is a dry run on its own copy.
   db.races.put(code, Private(code, saved))
+  verdict_on(db, edit tx, code, round, move, leg)
+}
+
+fn verdict_on(
+  take db: State,
+  edit tx: Tx,
+  code: Text,
+  round: Int,
+  move: Move,
+  leg: Int,
+) -> Verdict {
+  // allow(lost-edit): each try is a dry run on its own copy.
   turns.move(edit db, edit tx, code, round, move, leg) catch failure {
     return match failure {
       CallError(refusal) => :refused(refusal)

@@ -36,6 +36,10 @@ pub data GameIndexes {
 
 pub GameIndexes is store.Indexes<Text, Game> {
   fn add_keys(edit self, _code: Text, game: Game) {
+    claim every id: Text {
+      @player.has(id) == ((old @player).has(id) or any seat in game.seats { seat.user_id == id })
+    }
+
     for seat in game.seats {
       if seat.user_id is some(user_id) { @player.add(user_id) }
     }

@@ -2,6 +2,7 @@
 import server/backend { Tx, User }
 import ../share/rulebook { Cloak }
 import ./access
+import ./game { Game }
 import ./naming
 import ./state { Remark, State, max_remarks }
 
@@ -15,6 +16,11 @@ export query heard(user: User, db: State, code: Text) -> List<Said> {
   claim succeeds == db.has_player(code, user.id)
 
   (game, _) = access.joined_game(db, user.id, code)
+  said_in(db, code, game)
+}
+
+// This doesn't read the table of races, which src/privacy.stet relies on.
+fn said_in(db: State, code: Str, game: Game) -> List<Said> {
   names = naming.traveler_names(db, game)
   db.remarks.all().under(code).map(row => {
     Remark { speaker_id, text } = row.value()

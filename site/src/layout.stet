@@ -40,7 +40,9 @@ pub view PlayerLayout(children: view()) in Layout {
         <button class="ghost small" on.click={@shows_rules = true}>
           <Icon name={icons.scroll_text}/>"How to play"
         </button>
-        <a href="/account" aria-label="Your account"><Avatar name={letters.from_initial(@name)}/></a>
+        <a href="/account" aria-label="Your account">
+          <Avatar name={letters.from_initial(@name)}/>
+        </a>
         <button class="ghost small" on.click={Server.sign_out("/")}>"Sign out"</button>
       </div>
     </header>
