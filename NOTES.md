@@ -1,7 +1,7 @@
 # Notes
 
 ## Open questions
-- Should every turn with an empty pack play itself? Everyone sees a turn play itself, so with someone nearby it tells them that the pack is empty. The rules under Secrets forbid that unless they could already tell, so for now such a turn waits like any other. That's mostly in parties of four or more, after a plant that could have gone to a bitten traveler.
+None.
 
 ## Rules that must always hold
 
@@ -81,8 +81,8 @@ Each leg is a race, so the rules above hold within it. Those on who may see and 
 - Someone who spoke and then left has no cloak, so in the talk such a name is followed by "(left)".
 
 ### Turns that play themselves
-- My turn plays itself if nobody is nearby, or if my pack is empty and every other person in the race can tell. It's a walk, after a bot's pause, whether or not anyone has the page open.
-- They can tell when the most that I could be carrying is nothing. That starts at the most that I was allowed to pack, falls by one when I plant, and is nothing once I'm bitten. It rises by one with each plant that some person could think went to me. When someone else is bitten, I can't have had more than they did, or as much if the chest would have chosen me in a tie. Nothing subtler is worked out, such as that two packs can't both have got one coin, or what the chest's heading implies when it bites nobody.
+- My turn plays itself if nobody is nearby, or if the sums below show that my pack is empty. It's a walk, after a bot's pause, whether or not anyone has the page open. Everyone sees that, and secrecy comes first, so any other turn with an empty pack waits, even if everyone could tell by other means.
+- The sums show it when the most that I could be carrying is nothing. That starts at the most that I was allowed to pack, falls by one when I plant, and is nothing once I'm bitten. It rises by one with each plant that went to me, or that could have and may have left a person in doubt. Any person other than me and the giver counts as in doubt if the coin could also have gone to someone who is neither them nor me. That includes the coin's receiver, though they know where it went. When someone else is bitten, I can't have had more than they did, or as much if the chest would have chosen me in a tie. Nothing subtler is worked out, such as that two packs can't both have got one coin, or what the chest's heading implies when it bites nobody.
 - Bots aren't shown deadlines, so nothing is kept from them here. If I'm the only person, every turn on which I can't plant plays itself.
 - Meanwhile my card says that I'm walking on and why, in place of the button. If both reasons apply, it gives the empty pack. Nobody is shown a clock, and neither my tab's title nor my list of races says that it's my turn.
 - A walk that I send during the pause is accepted, and is that turn's one walk. The story and the replay tell it as any other.

@@ -13,7 +13,10 @@ A built server starts with no settings, but nobody can join until it can send ma
 ## Limits
 - One person can use two accounts. They can then see two packs, or come back under the other after they've been removed.
 - Finished races are kept for good, in memory. We measured about 6 KB for the smallest, and 120 KB for six people on the longest road with a full talk. An expedition keeps every leg, and the largest took about 900 KB.
-- A turn with an empty pack still waits if someone is nearby and another person can't tell that it's empty, since playing it would tell them.
+- With someone nearby, a turn with an empty pack waits unless the sums in NOTES.md show that it's empty, since playing it could give a secret away. So it sometimes waits although everyone could tell.
+- A rematch whose host is absent can't be started or called off, and is the only one that its race offers. The others have to open a new race.
+- One player can flood the talk, and push everyone else's remarks out of the latest 100.
+- A player can be named "The chest", and their win then reads as if nobody had won.
 - Names that read alike are told apart by their cloaks' colors, but look-alike letters aren't detected, such as a Cyrillic "а" in place of a Latin "a".
 
 ## What's proved

@@ -58,7 +58,7 @@ test "How to play says when a turn plays itself" {
   play(() => {
     expect open_tab("/").has_text(
       css(".rules"),
-      "If nobody is nearby, or everyone can tell that your pack is empty, you walk on",
+      "If nobody is nearby, you walk on without being asked. That sometimes happens with an empty pack too, but never if it would give a secret away.",
     )
   })
 }

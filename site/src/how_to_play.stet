@@ -13,7 +13,7 @@ pub view HowToPlay() {
     <li>
       <h3>"Walk, or plant"</h3>
       <p>
-        "On your turn, walk two spaces. Or walk one, and slip one of your coins to someone within two spaces of where you land. Bystanders see you slow down, but not who got it. If nobody is nearby, or everyone can tell that your pack is empty, you walk on without being asked."
+        "On your turn, walk two spaces. Or walk one, and slip one of your coins to someone within two spaces of where you land. Bystanders see you slow down, but not who got it. If nobody is nearby, you walk on without being asked. That sometimes happens with an empty pack too, but never if it would give a secret away."
       </p>
     </li>
     <li>
