@@ -17,10 +17,12 @@ A built server starts with no settings, but nobody can join until it can send ma
 - A rematch whose host is absent can't be started or called off, and is the only one that its race offers. The others have to open a new race.
 - One player can flood the talk, and push everyone else's remarks out of the latest 100.
 - A player can be named "The chest", and their win then reads as if nobody had won.
-- Names that read alike are told apart by their cloaks' colors, but look-alike letters aren't detected, such as a Cyrillic "а" in place of a Latin "a".
+- Names that read alike are told apart by their cloaks' colors, but look-alike letters aren't detected, such as a Cyrillic "а" in place of a Latin "a". A character that a font draws blank may go undetected too, unless NOTES.md counts it as invisible or a space.
+- A whole turn is in sight in a window of 375 by 553 or more. A smaller one may have to be scrolled.
+- With the very longest names, such as six of 24 Ws, the turn still fits in that window, but covers the page's notices until you scroll, and leaves only a strip for the board. Names in wider characters than that, or enlarged text, may push a button out of sight.
 
 ## What's proved
-These are about the server and what it sends. How the page shows any of it is only tested.
+These are about the server and what it sends. How the page shows any of it is only tested, apart from one step in working out the clock.
 
 - **Moves** (src/road.stet). A move is accepted exactly when the rules allow it. A walk is two spaces or ends at home. A plant is one space, and takes one coin from the giver's pack to the receiver's. No coin is made or lost, no pack goes below zero, and a pack that's home never changes.
 - **The chest** (src/road.stet, src/race.stet). It moves after each round and at no other time, up to three spaces toward the richest traveler on the road, with ties going to the one farthest from home. It empties their pack exactly when it reaches them, and nobody else's.
@@ -52,17 +54,19 @@ These are about the server and what it sends. How the page shows any of it is on
 - **What each person sees** (src/games.stet, src/talk.stet, src/honesty.stet).
   - A race's players can open it. Anyone else can only see its invitation, until it starts or they're barred.
   - A request for a race's talk, or for an earlier leg, is answered for its players and nobody else. What those replies hold is only tested, including that a talk has no other race's remarks and that a replay is of the right leg.
+  - My list of races and my record are made from just the races in which I have a seat.
   - Each player is sent the present race or leg as seen from their own seat. That truly shows every step, their own pack and, while they have a coin, whom they could plant on. Once it's over, it shows every pack.
   - When the chest falls short, the suspects are just those on the road who are farther along in the direction that it took. The one that it's following is always among them, and is named once the race is over.
   - An expedition's players, and nobody else, are sent each traveler's true hoard and total.
   - The rest of what's sent is only tested to be right, such as the deadline, whether the turn plays itself, the hauls leg by leg and the camp's details.
-- **Names** (src/naming.stet). No two of a race's travelers wear one color, or are listed under exactly the same text. Two names can still look the same, as [REVIEWS.md](REVIEWS.md) shows. It's only tested that case and spaces are ignored, that other names stay plain, and that the talk uses those names.
+- **Names** (src/naming.stet, src/account.stet, share/letters.stet). No two of a race's travelers wear one color, or are listed under exactly the same text. Whatever was saved, each is listed under a name with a character that's neither invisible nor a space, and so has an initial. It's only tested that the initial is the first such character, that case, spaces and invisible characters are ignored in comparing, that other names stay plain, and that the talk uses those names.
+- **The clock** (site/src/server_clock.stet). When a reply corrects the page's estimate of the server's time, the estimate is late by at most that reply's round trip, and isn't early unless it already was. Measuring the round trip, asking often enough and counting down are only tested.
 - **Secrets** (src/secrecy.stet, src/privacy.stet, src/discretion.stet). Until a race or a leg is over, I'm not told what the others packed or carry, which other player they planted on, how much the chest took from them, or the seed of the bots' choices. That means that changing any of those changes nothing that I'm sent, as long as the pieces move alike and the same people are bitten. It holds in the lobby and at camp too, and for hosts and admins.
   - It covers the replies for a race, an earlier leg, the talk, my list of races and my record, as well as their refusals and that of a move.
-  - In a race of legal moves, it covers whose turn it is, its deadline and whether it plays itself. Someone who asks for a race that has started without them is told none of those.
+  - In a race of legal moves, it covers whose turn it is, its deadline and whether it plays itself. For someone with no seat in a race that has started, none of those replies or refusals depends on its turn's or camp's deadline, on whose turn it is, or on whether the turn plays itself.
   - Packing, starting, moving and the timers copy no secret to where others could read it. The first turn order comes from the seed alone.
   - The compiler limits which functions can open the saved loot and races. The two that return what they find can only be asked on behalf of the person who is signed in.
-  - It's only tested that no other reply or write gives a secret away, that a race is in nobody's list but its players', and that neither a bot's loot nor a drawn one depends on what a person packed. Nothing checks how long a reply takes.
+  - It's only tested that no other reply or write gives a secret away, and that neither a bot's loot nor a drawn one depends on what a person packed. Nothing checks how long a reply takes.
 - **Bots** (src/bot.stet, src/referee.stet) only choose legal moves, and the move that's played is the one that was chosen. A bot is given only its own seat's view, the limits that the hoards set and its random numbers. That its guesses keep to those limits is only tested.
 - **Winning** (share/rulebook.stet). A haul or a total wins exactly when it has a coin and none is larger. Applying that to name the winners, and to count the wins in a record, is only tested.
 
@@ -74,10 +78,12 @@ That only staff can set someone else's name is checked on every change, and isn'
 ## What's only tested
 Everything on the page, including the story's words and the table of results. Also how well the bots play, the draw for the turn order, that opening, joining, leaving and removing work, rematches, records and accounts. The tests include lost replies, stale screens, people acting at once, strangers and crashes. src/access.tests plays scenes twice with a different loot, pack, plant or bite, including at a camp and on the leg after it, and compares what every route then sends to the other players.
 
-src/phone.tests measures the page in Chromium, to check that a turn or a camp stays in sight on a phone, that the standings fit, and that nothing covers an initial. It has no on-screen keyboard. That long names fit on the other cards is tested only by `stet test src/games.tests --browser`.
+src/clock.tests reads the clock through late calls, outages, and a device that's set wrong or has slept. src/talk.tests checks in Chromium that a speaker's name comes first in any script.
+
+src/phone.tests measures the page in Chromium, to check that a turn or a camp stays in sight on a phone, that a turn does in windows from 375 by 553 upward with every notice showing, that the standings fit, and that nothing covers an initial. It has no on-screen keyboard. That long names fit on the other cards is tested only by `stet test src/games.tests --browser`.
 
 ## Finding your way
-- share/rulebook.stet has the numbers. In src/, road, race and sight are the game itself, and know nothing of the server. Nor does src/deduction.stet, which works out which turns may play themselves. src/game.stet has an expedition's hoards, totals and order.
+- share/rulebook.stet has the numbers, and share/letters.stet says which characters can be seen. In src/, road, race and sight are the game itself, and know nothing of the server. Nor does src/deduction.stet, which works out which turns may play themselves. src/game.stet has an expedition's hoards, totals and order.
 - src/state.stet and src/rules.stet say what's saved and how it may change, and src/access.stet says who may see and do what. Only src/referee.stet changes a saved race.
 - src/accounts.stet, src/honesty.stet, src/secrecy.stet, src/soundness.stet, src/privacy.stet, src/discretion.stet and src/progress.stet are proofs, and never run.
 - site/ is the page, which starts in site/src/app.stet.
