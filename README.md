@@ -54,7 +54,7 @@ These are about the server and what it sends. How the page shows any of it is on
 - **What each person sees** (src/games.stet, src/talk.stet, src/honesty.stet).
   - A race's players can open it. Anyone else can only see its invitation, until it starts or they're barred.
   - A request for a race's talk, or for an earlier leg, is answered for its players and nobody else. What those replies hold is only tested, including that a talk has no other race's remarks and that a replay is of the right leg.
-  - My list of races and my record are made from just the races in which I have a seat.
+  - The races that are looked up for my list and my record are exactly those in which I have a seat. What's made of them is only tested.
   - Each player is sent the present race or leg as seen from their own seat. That truly shows every step, their own pack and, while they have a coin, whom they could plant on. Once it's over, it shows every pack.
   - When the chest falls short, the suspects are just those on the road who are farther along in the direction that it took. The one that it's following is always among them, and is named once the race is over.
   - An expedition's players, and nobody else, are sent each traveler's true hoard and total.
