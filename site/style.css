@@ -46,19 +46,20 @@ h1, h2, p, .large, .party li > div { overflow-wrap: anywhere }
 /* In one column, that card stays in the window: at its foot over the board, and at its head over the
    talk, where a keyboard won't cover it. In a very short window it would leave no room for those. */
 @media (width < 60rem) and (height >= 30rem) {
-  .card.pinned { position: sticky; inset-block: 3.5rem 0; z-index: 1 }
+  .card.pinned { position: sticky; inset-block: var(--pinned-top, 3.5rem) 0; z-index: 1 }
   .pinned:not(.mine) { box-shadow: 0 0 1rem #0004 }
 
   /* Stet's notices would cover it at the foot of the window, so they get a strip at the top. The
      room that Stet leaves for them below the page would push it up under that. */
-  body:has(.pinned) { padding-bottom: 0 !important }
-  body:has(.pinned) #notices { inset-block: .25rem auto; max-height: 7.5rem }
-  body:has(#notices p) .card.pinned { top: 8rem }
+  body:has(.pinned) { --notices-inset: .25rem auto; --notices-height: 7.5rem; padding-bottom: 0 !important }
+  body:has(> #notices p) { --pinned-top: 8rem }
+  #notices { inset-block: var(--notices-inset, auto 1rem); max-height: var(--notices-height, 50vh) }
 }
 
 /* In two columns, they keep to the board's side. */
 @media (width >= 60rem) {
-  body:has(.pinned) #notices { left: 1rem; right: calc(max(0px, 50% - 38rem) + 25rem); max-width: 33rem }
+  body:has(.pinned) { --notices-inset: 1rem calc(max(0px, 50% - 38rem) + 25rem) }
+  #notices { inset-inline: var(--notices-inset, 1rem) }
 }
 
 .sign-in { width: 100%; max-width: 24rem; margin-inline: auto }
