@@ -1,12 +1,5 @@
 import ../share/rulebook { Move, RoadLength }
-
-fn race_after(road_length: RoadLength, loots: [Loot], moves: [Move]) -> Race {
-  var race = Race(road_length, loots)
-  for move in moves { race.take_turn(move) }
-  race
-}
-
-fn walks(count: Int) -> List<Move> { List.filled(count, :walk) }
+import ./race { race_after, walks }
 
 // Unless a test says otherwise, everyone is a person and could have packed 12.
 fn plays_itself(race: Race, people: List<Int>? = none, limit: Loot = 12) -> Bool {

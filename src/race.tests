@@ -1,3 +1,14 @@
+pub fn race_after(road_length: RoadLength, loots: [Loot], moves: [Move]) -> Race {
+  var race = Race(road_length, loots)
+  for move in moves {
+    race.take_turn(move) catch _ { panic("the tests' moves are fair") }
+  }
+
+  race
+}
+
+pub fn walks(count: Int) -> List<Move> { List.filled(count, :walk) }
+
 fn bitten_seats(race: Race) -> List<Int> {
   race.steps.filter_map(step => if step.event is :bounded(_, some(bite)) {
     some(bite.seat)

@@ -1,41 +1,38 @@
-import ../share/rulebook { Move }
+import ../share/rulebook { Loot }
+import ./race { race_after, walks }
 import ./road { road_with }
 
-// On a road of 7, the chest starts on -3.
-fn race_after(moves: [Move]) -> Race {
-  var race = Race(7, [5, 6, 9])
-  for move in moves { race.take_turn(move) }
-  race
-}
+// With three travelers on a road of 7, the chest starts on -3.
+const loots: List<Loot> = [5, 6, 9]
 
 fn latest(race: Race, seat: Int) -> Frame { Sight(race, seat).frames.last() else never }
 
 test "each traveler sees the total of their own pack, and no other" {
-  race = race_after([:plant(1)])
+  race = race_after(7, loots, [:plant(1)])
   expect latest(race, 0).pieces.map(it => it.coins) == [some(4), none, none]
   expect latest(race, 1).pieces.map(it => it.coins) == [none, some(7), none]
 }
 
 test "a bystander sees that a coin was planted, but not on whom" {
-  race = race_after([:plant(1)])
+  race = race_after(7, loots, [:plant(1)])
   expect latest(race, each(0, 1)).happening == :planted(0, 1)
   expect latest(race, 2).happening == :planted(0, none)
 }
 
 test "those whom the chest leaps over aren't suspects" {
-  race = race_after([:plant(1), :walk, :walk, :plant(1), :walk, :walk])
+  race = race_after(7, loots, [:plant(1), :walk, :walk, :plant(1), :walk, :walk])
   expect latest(race, 0).pieces.map(it => it.space) == [2, 4, 4] and latest(race, 0).chest == 3
   expect latest(race, each(0, 1, 2)).happening == :bounded(0, [1, 2])
 }
 
 test "only the victim learns how much the chest ate" {
-  race = race_after(List.filled(9, Move.walk))
+  race = race_after(7, loots, walks(9))
   expect latest(race, 2).happening == :bit(2, 9)
   expect latest(race, each(0, 1)).happening == :bit(2, none)
 }
 
 test "a pack that's home stays shut until everyone is, and then all are opened" {
-  var race = race_after(List.filled(11, Move.walk))
+  var race = race_after(7, loots, walks(11))
   expect latest(race, 2).pieces.map(it => it.coins) == [none, none, some(0)]
   race.take_turn(:walk)
   expect latest(race, 2).pieces.map(it => it.coins) == [some(5), some(6), some(0)]

@@ -2,7 +2,7 @@
 // would notice if a rule were weakened or removed.
 import ../share/rulebook { Cloak, Move, Terms }
 import ./game { Stage }
-import ./race { Event, with_forged_step }
+import ./race { Event, race_after, walks, with_forged_step }
 import ./referee
 
 fn seat_for(user_id: Str, cloak: Cloak = :red) -> Seat { Seat { id: user_id, user_id, cloak } }
@@ -143,15 +143,6 @@ test "loot stays packed for as long as its owner is waiting to start" {
   expect broken_rule(racing(), user_id, db => db.loot.remove(("A", "bo"))) is none
 }
 
-fn race_after(moves: [Move]) -> Race {
-  var race = Race(7, [5, 6])
-  for move in moves {
-    race.take_turn(move) catch _ { panic("the tests' moves are fair") }
-  }
-
-  race
-}
-
 // A change is made at the epoch unless a test says otherwise, and a turn lasts 30 seconds.
 fn save_race(edit db: State, race: Race, seed: Int = 0, due: Duration = 30s) {
   edit_game(edit db, game => game.stage = :racing(race.round, race.turn else never, at(due)))
@@ -159,7 +150,7 @@ fn save_race(edit db: State, race: Race, seed: Int = 0, due: Duration = 30s) {
 }
 
 fn put_race(edit db: State, moves: [Move], due: Duration = 30s) {
-  save_race(edit db, race_after(moves), due: due)
+  save_race(edit db, race_after(7, [5, 6], moves), due: due)
 }
 
 fn at(since_epoch: Duration) -> Moment { Moment.epoch() + since_epoch }
@@ -202,7 +193,7 @@ test "a race starts at the gate of the host's road, with the loot that each play
     Race(7, [5, 7]),
     Race(7, [5]),
     Race(7, [5, 6, 7]),
-    race_after([:walk]),
+    race_after(7, [5, 6], [:walk]),
   ] {
     expect broken_rule(gathering(), "ann", db => save_race(edit db, race)) == rule
   }
@@ -224,14 +215,17 @@ test "a change takes one turn, by a fair move" {
   rule = "a change takes one turn, by a fair move"
   expect broken_rule(racing(), "bo", db => put_race(edit db, [:walk, :plant(0)])) is none
   expect broken_rule(racing(), "bo", db => put_race(edit db, [:walk, :walk, :walk])) == rule
-  reseeding =
-    broken_rule(racing(), "bo", db => save_race(edit db, race_after([:walk, :walk]), seed: 1))
+  reseeding = broken_rule(
+    racing(),
+    "bo",
+    db => save_race(edit db, race_after(7, [5, 6], [:walk, :walk]), seed: 1),
+  )
   expect reseeding == rule
 }
 
 // Bo stands still, or else he ends the round and the chest doesn't bound.
 test "a step that no fair move gives is refused" {
-  race = race_after([:walk])
+  race = race_after(7, [5, 6], [:walk])
   var road = copy race.road
   if each(none, some(Move.walk), some(:plant(0))) is some(move) { road.move(1, move) }
   event = each(Event.set_off, :moved(0, :walk), :moved(1, :walk), :bounded(-3, none))
@@ -281,9 +275,9 @@ test "a turn or a camp gets its whole time, or a few seconds if it's a bot's or 
 // Both only walk, and either could plant until Ann gets home on the seventh turn.
 fn hurrying(turns: Int, due: Duration) -> Text? {
   var before = gathering()
-  put_race(edit before, List.filled(turns - 1, :walk))
+  put_race(edit before, walks(turns - 1))
   broken_rule(before, if turns % 2 == 1 { "ann" } else { "bo" }, db => {
-    put_race(edit db, List.filled(turns, :walk), due)
+    put_race(edit db, walks(turns), due)
     edit_game(edit db, game => game.turn_plays_itself = true)
   })
 }
@@ -332,23 +326,17 @@ test "a remark is never changed, and only goes with its race or when the talk is
 
 // ## Expeditions
 
-// Ann, Bo and Cy have packed 12, 8 and 5 for the first of three legs, and taken this many turns.
+// Ann, Bo and Cy have packed 12, 8 and 5, and taken this many turns.
+fn first_leg(turns: Int) -> Race { race_after(7, [12, 8, 5], walks(turns)) }
+
+// They're going on three legs.
 fn on_expedition(turns: Int) -> State {
   var sample = gathering()
   add_seat(edit sample, "cy")
   edit_game(edit sample, game => game.terms.legs = 3)
   _ = sample.loot.remove_range(:under("A"))
-  put_leg(edit sample, walked([12, 8, 5], turns))
+  put_leg(edit sample, first_leg(turns))
   sample
-}
-
-fn walked(loots: [Loot], turns: Int) -> Race {
-  var race = Race(7, loots)
-  for _ in 0..turns {
-    race.take_turn(:walk) catch _ { panic("the tests' moves are fair") }
-  }
-
-  race
 }
 
 fn put_leg(edit db: State, race: Race, now: Moment = Moment.epoch()) {
@@ -366,7 +354,7 @@ fn camping() -> State {
 
 // The order is Ann, Cy and Bo.
 fn start_next_leg(edit db: State, loots: [Loot], now: Moment = Moment.epoch()) {
-  db.earlier_legs.put(("A", 1), walked([12, 8, 5], 12))
+  db.earlier_legs.put(("A", 1), first_leg(12))
   edit_game(edit db, game => game.seats.swap(1, 2))
   _ = db.loot.remove_range(:under("A"))
   put_leg(edit db, Race(7, loots), now)
@@ -383,7 +371,7 @@ fn breaking_camp(make_edit: fn(edit State)) -> Text? {
 // Cy ends leg 1 as he should, and makes one more edit.
 fn ending_leg(change: fn(edit Game)) -> Text? {
   broken_rule(on_expedition(11), "cy", db => {
-    put_leg(edit db, walked([12, 8, 5], 12))
+    put_leg(edit db, first_leg(12))
     edit_game(edit db, change)
   })
 }
@@ -402,7 +390,7 @@ test "a leg is started by the last to pack, with the loot that the others packed
     expect broken_rule(camping(), "cy", db => start_next_leg(edit db, loots)) == rule
   }
 
-  expect breaking_camp(db => put_leg(edit db, walked([6, 9, 4], 1))) == rule
+  expect breaking_camp(db => put_leg(edit db, race_after(7, [6, 9, 4], walks(1)))) == rule
   expect broken_rule(camping(), "ann", db => start_next_leg(edit db, [6, 9, 4])) == rule
   expect broken_rule(camping(), "di", db => start_next_leg(edit db, [6, 9, 4]))
     == "only the host starts a race, and a turn is its player's until it's due"
@@ -419,15 +407,12 @@ test "the order changes only as a leg starts, and then the lowest total is first
 
 test "a finished leg is kept as it was, and no other is put with the earlier legs" {
   rule = "what has happened is never rewritten"
-  (ended, forged) = (walked([12, 8, 5], 12), walked([11, 8, 5], 12))
+  (ended, forged) = (first_leg(12), race_after(7, [11, 8, 5], walks(12)))
   expect breaking_camp(db => db.earlier_legs.remove(("A", 1))) == rule
   expect breaking_camp(db => db.earlier_legs.put(("A", 1), forged)) == rule
   expect breaking_camp(db => db.earlier_legs.put(("A", 2), ended)) == rule
-  expect broken_rule(
-    on_expedition(3),
-    "ann",
-    db => db.earlier_legs.put(("A", 0), walked([12, 8, 5], 3)),
-  ) == rule
+  expect broken_rule(on_expedition(3), "ann", db => db.earlier_legs.put(("A", 0), first_leg(3)))
+    == rule
 
   var later = camping()
   start_next_leg(edit later, [6, 9, 4])
@@ -442,10 +427,10 @@ test "an expedition camps after each leg but the last, and then records the tota
   var before = on_expedition(12)
   edit_game(edit before, game => game.terms.legs = 2)
   edit_game(edit before, game => game.finished_legs[0].tallies[0].loot = 11)  // to leave Ann 3
-  put_leg(edit before, walked([3, 6, 4], 11))
+  put_leg(edit before, race_after(7, [3, 6, 4], walks(11)))
   stage = each(Stage.finished([3, 8, 9], at(0s)), :finished([3, 0, 4], at(0s)), :camping(at(2m)))
   ending = broken_rule(before, "cy", db => {
-    put_leg(edit db, walked([3, 6, 4], 12))
+    put_leg(edit db, race_after(7, [3, 6, 4], walks(12)))
     edit_game(edit db, game => game.stage = stage)
   })
 
