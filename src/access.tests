@@ -3,11 +3,11 @@ import server/scenarios { TestClient, anonymous, checkpoint, wait }
 import server/two_worlds
 import ../share/rulebook { LegCount, Terms }
 import ./account { joined, mailed_code, signed_in }
-import ./expeditions { Trip, gathered }
-import ./lobby { open_expedition, open_race }
+import ./lobby
 import ./main { play }
+import ./party { Party, gather, open_race, set_off, sight_of, walk_in_round }
 import ./people { invited }
-import ./turns { Party, gather, set_off, sight_of, started, walk_in_round }
+import ./turns
 import ./talk
 import ./rematch
 import ./reset
@@ -65,20 +65,21 @@ test "nobody can tell how much loot another has packed, not even the host or an 
 test "a pack's total stays hidden through plants, a bite and the first arrivals" with scenarios {
   set_time_limit(5m)
   two_worlds.run(play, worlds => {
-    (code, players) = gather([12, 3, 9, 10], pace: :leisurely)
+    party = gather([12, 3, 9, 10], pace: :leisurely)
+    Party { code, players, .. } = party
     _ = worlds.secretly_either(
       owner: players[1],
       outsiders: [copy players[0], copy players[2]],
       () => players[1].post_call(Server.lobby.pack(code, 4)),
       () => players[1].post_call(Server.lobby.pack(code, 6)),
     )
-    party = started(code, players)
-    party.play(List.filled(8, :walk))
-    for name in party.names {
+    party.start()
+    party.walk(8)
+    for name in party.order() {
       party.play([if name == "Bo" { :plant(party.seat_of("Ann")) } else { :walk }])
     }
 
-    for name in party.names[..2] {
+    for name in party.order()[..2] {
       party.play([if name == "Ann" or name == "Cy" { :plant(2) } else { :walk }])
     }
 
@@ -90,15 +91,16 @@ test "a pack's total stays hidden through plants, a bite and the first arrivals"
 test "only the victim can tell how much the chest ate" with scenarios {
   set_time_limit(5m)
   two_worlds.run(play, worlds => {
-    (code, players) = gather([11, 3, 9], pace: :leisurely)
+    party = gather([11, 3, 9], pace: :leisurely)
+    Party { code, players, .. } = party
     _ = worlds.secretly_either(
       owner: players[0],
       outsiders: players[1..],
       () => players[0].post_call(Server.lobby.pack(code, 10)),
       () => players[0].post_call(Server.lobby.pack(code, 12)),
     )
-    party = started(code, players)
-    for _ in 0..9 { party.play([:walk]) }
+    party.start()
+    party.walk(9)
     bite = sight_of(players[1], code).frames.last()?.happening
     expect bite == :bit(party.seat_of("Ann"), none)
     make_unguessable_calls(players[1..])
@@ -108,14 +110,15 @@ test "only the victim can tell how much the chest ate" with scenarios {
 test "a bystander can't tell who got a coin" with scenarios {
   set_time_limit(5m)
   two_worlds.run(play, worlds => {
-    Party { code, players, .. } = set_off([6, 6, 6, 6], pace: :leisurely)
+    party = set_off([6, 6, 6, 6], pace: :leisurely)
+    (code, giver, bystander) = (party.code, party.in_seat(0), party.in_seat(1))
     _ = worlds.secretly_either(
-      owner: players[0],
-      outsiders: [copy players[1]],
-      () => players[0].post_call(Server.turns.move(code, 1, :plant(2))),
-      () => players[0].post_call(Server.turns.move(code, 1, :plant(3))),
+      owner: giver,
+      outsiders: [copy bystander],
+      () => giver.post_call(Server.turns.move(code, 1, :plant(2))),
+      () => giver.post_call(Server.turns.move(code, 1, :plant(3))),
     )
-    make_unguessable_calls(players[1..2])
+    make_unguessable_calls([bystander])
   })
 }
 
@@ -124,27 +127,27 @@ test "nor can they from whether a bitten traveler's turn plays itself" with scen
   set_time_limit(5m)
   two_worlds.run(play, worlds => {
     party = set_off([6, 6, 6, 6], pace: :leisurely)
-    Party { code, players, .. } = party
-    party.play(List.filled(8, :walk))
-    expect party.sight().frames.last()?.happening == :bit(3, none)
+    (code, giver, bystander) = (party.code, party.in_seat(0), party.in_seat(1))
+    party.walk(8)
+    expect party.sight_in_seat(0).frames.last()?.happening == :bit(3, none)
     _ = worlds.secretly_either(
-      owner: players[0],
-      outsiders: [copy players[1]],
-      () => players[0].post_call(Server.turns.move(code, 3, :plant(2))),
-      () => players[0].post_call(Server.turns.move(code, 3, :plant(3))),
+      owner: giver,
+      outsiders: [copy bystander],
+      () => giver.post_call(Server.turns.move(code, 3, :plant(2))),
+      () => giver.post_call(Server.turns.move(code, 3, :plant(3))),
     )
     party.play([:walk, :walk])
-    make_unguessable_calls(players[1..2])
+    make_unguessable_calls([bystander])
   })
 }
 
 test "at camp, nobody can tell what another has packed" with scenarios {
   set_time_limit(5m)
   two_worlds.run(play, worlds => {
-    trip = camping()
-    pack_secretly(edit worlds, trip)
-    trip.pack([6])
-    make_unguessable_calls(trip.players[..2])
+    party = camping()
+    pack_secretly(edit worlds, party)
+    party.pack([6])
+    make_unguessable_calls(party.players[..2])
   })
 }
 
@@ -152,29 +155,30 @@ test "at camp, nobody can tell what another has packed" with scenarios {
 test "nor can they from the leg that it starts, its standings or a replay" with scenarios {
   set_time_limit(5m)
   two_worlds.run(play, worlds => {
-    trip = camping()
-    trip.pack([6, 4])
-    pack_secretly(edit worlds, trip)
-    for _ in 0..6 { trip.walk(1) }
-    _ = trip.players[0].send(Server.games.earlier_leg(trip.code, 1))
-    make_unguessable_calls(trip.players[..2])
+    party = camping()
+    party.pack([6, 4])
+    pack_secretly(edit worlds, party)
+    party.walk(6)
+    _ = party.player("Ann").send(Server.games.earlier_leg(party.code, 1))
+    make_unguessable_calls(party.players[..2])
   })
 }
 
-fn camping() -> Trip {
-  trip = gathered(3, [12, 8, 5], :leisurely)
-  trip.start()
-  trip.walk_home()
-  trip
+fn camping() -> Party {
+  party = gather([12, 8, 5], pace: :leisurely, legs: 3)
+  party.host().send(Server.talk.say(party.code, "Good luck"))
+  party.start()
+  party.walk_home()
+  party
 }
 
-fn pack_secretly(edit worlds: two_worlds.Worlds, trip: Trip) {
-  cy = trip.players[2]
+fn pack_secretly(edit worlds: two_worlds.Worlds, party: Party) {
+  cy = party.player("Cy")
   _ = worlds.secretly_either(
     owner: cy,
-    outsiders: trip.players[..2],
-    () => cy.post_call(Server.lobby.pack(trip.code, 3, 2)),
-    () => cy.post_call(Server.lobby.pack(trip.code, 12, 2)),
+    outsiders: party.players[..2],
+    () => cy.post_call(Server.lobby.pack(party.code, 3, 2)),
+    () => cy.post_call(Server.lobby.pack(party.code, 12, 2)),
   )
 }
 
@@ -218,7 +222,7 @@ fn race_a_bot(host: TestClient, rounds: Int) -> Text {
 }
 
 fn reach_second_leg(host: TestClient) -> Text {
-  code = open_expedition(host, 2, :leisurely)
+  code = open_race(host, pace: :leisurely, legs: 2)
   host.send(Server.lobby.pack(code, 5))
   for _ in 0..2 { host.send(Server.lobby.add_bot(code)) }
   host.send(Server.turns.start(code))

@@ -1,11 +1,9 @@
 // The clock that counts down a turn or a camp.
 import test_tabs { BrowserTab, css }
-import server/scenarios { TestClient, move_clock, wait }
+import server/scenarios { move_clock, wait }
 import ../site/src/server_clock { DeviceClock }
-import ./expeditions { gathered }
-import ./lobby { view_of }
 import ./main { play }
-import ./turns { gather, set_off, started }
+import ./party { Party, gather, set_off }
 
 with scenarios, test_tabs, DeviceClock = WrongClock {}
 
@@ -26,21 +24,21 @@ fn expect_ten_seconds_shown(tab: BrowserTab, due: Moment) {
   expect tab.texts(css("[role=timer]")) is ["0:09" | "0:10" | "0:11"]
 }
 
-fn turn_due(player: TestClient, code: Str) -> Moment { view_of(player, code).turn_due else never }
+fn turn_due(party: Party) -> Moment { party.view().turn_due else never }
 
 test "after late replies as a race starts, the clock is right on each later turn" {
   lateness = each(2s, 4s, 8s)
   play(() => {
-    (code, players) = gather([6, 6, 6], 13, :brisk)
-    ann = players[0].open_tab("/races/{code}")
+    party = gather([6, 6, 6], 13, :brisk)
+    ann = party.tab_for("Ann")
     make_replies_late(ann, lateness)
-    party = started(code, players)
+    party.start()
     wait(3s)
     ann.set_network(:ok)
     party.play([:walk, :walk, :walk])
     for _ in 0..6 {
-      expect_ten_seconds_shown(ann, turn_due(players[0], code))
-      party.play([:walk])
+      expect_ten_seconds_shown(ann, turn_due(party))
+      party.walk(1)
     }
   })
 }
@@ -48,14 +46,13 @@ test "after late replies as a race starts, the clock is right on each later turn
 test "after late replies as a camp starts, its clock is right" {
   lateness = each(2s, 4s, 8s)
   play(() => {
-    trip = gathered(2, [6, 6, 6])
-    trip.start()
-    ann = trip.players[0].open_tab("/races/{trip.code}")
+    party = set_off([6, 6, 6], pace: :brisk, legs: 2)
+    ann = party.tab_for("Ann")
     make_replies_late(ann, lateness)
-    trip.walk_home()
+    party.walk_home()
     wait(3s)
     ann.set_network(:ok)
-    expect_ten_seconds_shown(ann, trip.camp().due)
+    expect_ten_seconds_shown(ann, party.camp().due)
   })
 }
 
@@ -63,16 +60,16 @@ test "a turn's clock is right once a device that was five minutes out is put rig
   error = each(5m, -5m)
   play(() => {
     DeviceClock.set_error(error)
-    (code, players) = gather([6, 6, 6], 13, :brisk)
-    ann = players[0].open_tab("/races/{code}")
-    party = started(code, players)
-    expect_ten_seconds_shown(ann, turn_due(players[0], code))
-    party.play([:walk])
-    wait(turn_due(players[0], code) - Clock.now() - 20s)
+    party = gather([6, 6, 6], 13, :brisk)
+    ann = party.tab_for("Ann")
+    party.start()
+    expect_ten_seconds_shown(ann, turn_due(party))
+    party.walk(1)
+    wait(turn_due(party) - Clock.now() - 20s)
     DeviceClock.set_error(0s)
     for _ in 0..3 {
-      expect_ten_seconds_shown(ann, turn_due(players[0], code))
-      party.play([:walk])
+      expect_ten_seconds_shown(ann, turn_due(party))
+      party.walk(1)
     }
   })
 }
@@ -81,13 +78,12 @@ test "a camp's clock is right once a device that was five minutes out is put rig
   error = each(5m, -5m)
   play(() => {
     DeviceClock.set_error(error)
-    trip = gathered(2, [6, 6, 6])
-    trip.start()
-    trip.walk_home()
-    ann = trip.players[0].open_tab("/races/{trip.code}")
-    wait(trip.camp().due - Clock.now() - 20s)
+    party = set_off([6, 6, 6], pace: :brisk, legs: 2)
+    party.walk_home()
+    ann = party.tab_for("Ann")
+    wait(party.camp().due - Clock.now() - 20s)
     DeviceClock.set_error(0s)
-    expect_ten_seconds_shown(ann, trip.camp().due)
+    expect_ten_seconds_shown(ann, party.camp().due)
   })
 }
 
@@ -95,11 +91,11 @@ test "a camp's clock is right once a device that was five minutes out is put rig
 test "the time that a device spends asleep is counted, even before it's back online" {
   play(() => {
     party = set_off([6, 6, 6], 13)
-    tab = party.players[0].open_tab("/races/{party.code}")
+    tab = party.tab_in_seat(0)
     wait(1s)
     tab.set_network(:offline)
     move_clock(100s)
-    expect_ten_seconds_shown(tab, turn_due(party.players[0], party.code))
+    expect_ten_seconds_shown(tab, turn_due(party))
   })
 }
 
@@ -142,12 +138,12 @@ test "the clock never shows over a second too much, and is right ten seconds aft
   trouble = troubles[each(0..troubles.size)]
   lengths = each([3s, 15s], [15s, 3s])
   play(() => {
-    (code, players) = gather([6, 6, 6], 13)
-    ann = players[0].open_tab("/races/{code}")
+    party = gather([6, 6, 6], 13)
+    ann = party.tab_for("Ann")
     cause(trouble, ann)
-    party = started(code, players)
+    party.start()
     for length in lengths {
-      (due, end) = (turn_due(players[0], code), Clock.now() + length)
+      (due, end) = (turn_due(party), Clock.now() + length)
       while Clock.now() < end + 10s {
         if Clock.now() < end { cause(trouble, ann) } else { end_trouble(ann) }
         wait(glance)
@@ -159,7 +155,7 @@ test "the clock never shows over a second too much, and is right ten seconds aft
         wait(glance)
       }
 
-      party.play([:walk])
+      party.walk(1)
       wait(1s)
     }
   })
@@ -169,8 +165,8 @@ test "a clock that's right stays so through late replies and an outage" {
   trouble = each(Trouble.late_replies(1.9s), :late_replies(8s), :outage)
   play(() => {
     party = set_off([6, 6, 6], 13)
-    tab = party.players[0].open_tab("/races/{party.code}")
-    due = turn_due(party.players[0], party.code)
+    tab = party.tab_in_seat(0)
+    due = turn_due(party)
     for _ in 0..100 {
       wait(glance)
       expect excess(tab, due) is some(too_much) and -1s <= too_much <= 1s

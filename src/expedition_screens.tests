@@ -2,15 +2,11 @@
 import test_tabs { BrowserTab, css }
 import server/scenarios { wait }
 import ../share/rulebook { Loot }
-import ./expeditions { Trip, at_first_camp, at_second_camp, embarked, gathered }
+import ./expeditions { at_first_camp, at_second_camp, run_last_leg }
 import ./main { play }
-import ./turns { sight_of }
+import ./party { gather, lined_up }
 
 with scenarios, test_tabs
-
-fn tab_for(trip: Trip, player: Int) -> BrowserTab {
-  trip.players[player].open_tab("/races/{trip.code}")
-}
 
 // Each row has a name, a hoard, the hauls once there are any, and a total.
 fn standings(tab: BrowserTab) -> List<Text> {
@@ -29,7 +25,7 @@ test "How to play explains expeditions, even to a visitor" {
 
 test "the lobby shows full hoards and no score" {
   play(() => {
-    tab = tab_for(gathered(2, [5, 6]), 1)
+    tab = gather([5, 6], pace: :brisk, legs: 2).tab_for("Bo")
     expect tab.has_text(css("hgroup"), "Leg 1 of 2")
     expect standings(tab) == ["Ann | 14 | 0", "Bo (you) | 14 | 0"]
   })
@@ -37,17 +33,19 @@ test "the lobby shows full hoards and no score" {
 
 test "the standings change only when a leg ends" {
   play(() => {
-    trip = at_first_camp()
-    ann = tab_for(trip, 0)
+    party = at_first_camp()
+    ann = party.tab_for("Ann")
     after_one_leg: List<Text> = ["Bo | 13 | 8 | 8", "Cy | 16 | 5 | 5", "Ann (you) | 9 | 0 | 0"]
     expect ann.has_text(css("hgroup"), "Camp before leg 2 of 3") and standings(ann) == after_one_leg
-    trip.pack([6, 4, 12])
-    trip.walk(9)
-    trip.play([:plant(trip.seat_of(2))])  // Cy has been bitten, and now has a choice to wait for.
+    party.pack([6, 4, 12])
+    party.walk(9)
+
+    // Cy has been bitten, and now has a choice to wait for.
+    party.play([:plant(party.seat_of("Cy"))])
     wait(10s)
     expect ann.has_text(css("hgroup"), "Leg 2 of 3") and standings(ann) == after_one_leg
     expect ann.is_visible("Your pack: 5 coins") and ann.has_text(css(".turn"), "You're home.")
-    trip.walk(2)
+    party.walk(2)
     wait(2s)
     expect standings(ann)
       == ["Bo | 9 | 8 + 4 | 12", "Cy | 4 | 5 + 1 | 6", "Ann (you) | 3 | 0 + 5 | 5"]
@@ -60,8 +58,8 @@ fn offered(tab: BrowserTab) -> Text { tab.texts(css(".coins button")).join(" ") 
 
 test "a camp shows the coming order and who has packed, and offers what each hoard allows" {
   play(() => {
-    trip = at_first_camp()
-    (ann, bo, cy) = (tab_for(trip, 0), tab_for(trip, 1), tab_for(trip, 2))
+    party = at_first_camp()
+    (ann, bo, cy) = (party.tab_for("Ann"), party.tab_for("Bo"), party.tab_for("Cy"))
     expect offered(ann) == "3 4 5 6" and offered(bo) == "3 4 5 6 7 8 9 10"
     expect offered(cy) == "3 4 5 6 7 8 9 10 11 12"
     expect bo.has_text(css(".camp"), "Your hoard has 13 coins.")
@@ -87,18 +85,18 @@ test "a camp shows the coming order and who has packed, and offers what each hoa
 
 test "until I've packed, my list of races and my tab say so, even if it has been hidden" {
   play(() => {
-    trip = embarked(2, [5, 6, 7])
-    (tab, list) = (tab_for(trip, 0), trip.players[0].open_tab("/"))
+    party = lined_up("Ann Bo Cy", [5, 6, 7], pace: :brisk, legs: 2)
+    (tab, list) = (party.tab_for("Ann"), party.player("Ann").open_tab("/"))
     tab.hide()
-    trip.walk_home()
+    party.walk_home()
     wait(6s)
     expect tab.title() == "Time to pack! · Ann's expedition"
     expect list.texts(css(".race .badge")) == ["Time to pack!"]
-    trip.pack([5])
+    party.pack([5])
     wait(6s)
     expect tab.title() == "Ann's expedition" and list.texts(css(".race .badge")) == ["At camp"]
-    trip.pack([5, 6, 7])
-    trip.walk(1)
+    party.pack([5, 6, 7])
+    party.walk(1)
     wait(6s)
     expect tab.title() == "Your turn! · Ann's expedition"
   })
@@ -106,15 +104,15 @@ test "until I've packed, my list of races and my tab say so, even if it has been
 
 test "whoever lets the clock run out is told what was drawn, and has their whole first turn" {
   play(() => {
-    trip = at_first_camp()
-    (ann, bo) = (tab_for(trip, 0), tab_for(trip, 1))
-    trip.pack_for(1, 4)
-    trip.pack_for(2, 9)
-    wait(trip.camp().due - Clock.now() - 1m)
+    party = at_first_camp()
+    (ann, bo) = (party.tab_for("Ann"), party.tab_for("Bo"))
+    party.pack_for("Bo", 4)
+    party.pack_for("Cy", 9)
+    wait(party.camp().due - Clock.now() - 1m)
     expect ann.title().starts_with("Time to pack!") and not bo.title().starts_with("Time to pack!")
     expect ann.texts(css("[role=timer]"))[0] is "1:00" | "0:59"
     wait(88s)
-    expect ann.has_text(css(".drawn"), "leg 2 was drawn at random: {trip.loot_of(0)} coins.")
+    expect ann.has_text(css(".drawn"), "leg 2 was drawn at random: {party.loot_of("Ann")} coins.")
     expect ann.is_visible("Your turn") and bo.count(css(".drawn")) == 0
     expect bo.texts(css(".pack")) == ["?", "?", "4"]
   })
@@ -122,27 +120,27 @@ test "whoever lets the clock run out is told what was drawn, and has their whole
 
 test "a packing that's held up until the next camp is refused there" {
   play(() => {
-    trip = at_first_camp()
-    bo = tab_for(trip, 1)
+    party = at_first_camp()
+    bo = party.tab_for("Bo")
     bo.set_network(:late_request(10s))
     bo.click("Take 5 coins")
-    trip.pack([6, 4, 9])
-    trip.walk_home()
+    party.pack([6, 4, 9])
+    party.walk_home()
     bo.set_network(:ok)
     wait(20s)
     expect bo.has_text(css("body"), "That was meant for another leg.")
-      and trip.camp(1).my_loot is none
+      and party.camp("Bo").my_loot is none
   })
 }
 
 test "a remark that's being typed outlasts the end of a leg and the start of the next" {
   play(() => {
-    trip = embarked(2, [5, 6, 7])
-    tab = tab_for(trip, 0)
+    party = lined_up("Ann Bo Cy", [5, 6, 7], pace: :brisk, legs: 2)
+    tab = party.tab_for("Ann")
     tab.type("Your remark", "I only took thr")
-    trip.walk_home()
+    party.walk_home()
     wait(6s)
-    trip.pack([5, 6, 7])
+    party.pack([5, 6, 7])
     wait(2s)
     expect tab.is_focused("Your remark") and tab.value("Your remark") == "I only took thr"
   })
@@ -152,10 +150,10 @@ test "a remark that's being typed outlasts the end of a leg and the start of the
 
 test "the highest total wins, whoever did best on the last leg" {
   play(() => {
-    trip = at_second_camp()
-    (ann, bo) = (tab_for(trip, 0), tab_for(trip, 1))
+    party = at_second_camp()
+    (ann, bo) = (party.tab_for("Ann"), party.tab_for("Bo"))
     expect offered(ann) == "3"
-    trip.run_last_leg()
+    run_last_leg(party)
     wait(10s)
     expect ann.is_visible("Bo wins!") and bo.is_visible("You win!")
     expect ann.is_visible("That's 12 coins safely home in 3 legs.")
@@ -171,11 +169,11 @@ test "the highest total wins, whoever did best on the last leg" {
 
 test "equal totals share the win whatever is left in the hoards, and a rematch starts afresh" {
   play(() => {
-    trip = embarked(2, [7, 6, 3])
-    trip.walk_home()
-    trip.pack([5, 8, 3])
-    trip.walk_home()
-    cy = tab_for(trip, 2)
+    party = lined_up("Ann Bo Cy", [7, 6, 3], pace: :brisk, legs: 2)
+    party.walk_home()
+    party.pack([5, 8, 3])
+    party.walk_home()
+    cy = party.tab_for("Cy")
     expect standings(cy)
       == ["Cy (you) | 8 | 3 + 3 | 6", "Bo | 0 | 6 + 0 | 6", "Ann | 2 | 0 + 5 | 5"]
     expect cy.is_visible("Cy and Bo share the win!")
@@ -189,14 +187,14 @@ test "equal totals share the win whatever is left in the hoards, and a rematch s
 // Everyone creeps along, and the chest has time to eat every pack.
 test "nobody wins an expedition with nothing" {
   play(() => {
-    trip = embarked(2, [7, 7, 7])
+    party = lined_up("Ann Bo Cy", [7, 7, 7], pace: :brisk, legs: 2)
     for leg in 1..=2 {
-      if leg == 2 { trip.pack([7, 7, 7]) }
-      for _ in 0..2 { trip.play([:plant(1), :plant(2), :plant(0)]) }
-      trip.walk_home()
+      if leg == 2 { party.pack([7, 7, 7]) }
+      for _ in 0..2 { party.play([:plant(1), :plant(2), :plant(0)]) }
+      party.walk_home()
     }
 
-    tab = tab_for(trip, 0)
+    tab = party.tab_for("Ann")
     expect tab.is_visible("The chest wins!") and tab.is_visible("Not one coin got home in 2 legs.")
     tab.click("Your races")
     expect tab.texts(css(".stats dd")) == ["1", "0", "0"]
@@ -207,10 +205,10 @@ test "nobody wins an expedition with nothing" {
 
 test "I can replay an earlier leg with its packs open, and am still shown my turn when it comes" {
   play(() => {
-    trip = at_first_camp()
-    trip.pack([6, 4, each(Loot(3), 12)])
-    trip.walk(1)
-    ann = tab_for(trip, 0)
+    party = at_first_camp()
+    party.pack([6, 4, each(Loot(3), 12)])
+    party.walk(1)
+    ann = party.tab_for("Ann")
     expect standings(ann).has("Cy | 16 | 5 | 5") and ann.texts(css(".pack")) == ["6", "?", "?"]
     ann.click("Leg 1")
     ann.click("Replay")
@@ -218,12 +216,12 @@ test "I can replay an earlier leg with its packs open, and am still shown my tur
     expect ann.texts(css(".party .name")) == ["Ann (you)", "Bo", "Cy"]
     expect ann.texts(css(".pack")) == ["12", "8", "5"] and ann.is_visible("Your pack: 6 coins")
 
-    trip.walk(2)
+    party.walk(2)
     wait(2s)
     expect ann.is_visible("Pause") and ann.title() == "Your turn! · Ann's expedition"
     expect ann.texts(css(".marks button")) == ["Cy", "Bo"]
     ann.click("Plant a coin on Cy")
-    expect sight_of(trip.players[0], trip.code).frames.last()?.happening == :planted(0, 1)
+    expect party.sight_for("Ann").frames.last()?.happening == :planted(0, 1)
     ann.click("Back to leg 2")
     expect ann.texts(css(".pack")) == ["5", "?", "?"] and not ann.is_visible("Replay")
   })
@@ -231,14 +229,14 @@ test "I can replay an earlier leg with its packs open, and am still shown my tur
 
 test "a replay stays through a camp and the next start, and every leg can be seen afterward" {
   play(() => {
-    trip = at_first_camp()
-    trip.pack([6, 4, 9])
-    cy = tab_for(trip, 2)
+    party = at_first_camp()
+    party.pack([6, 4, 9])
+    cy = party.tab_for("Cy")
     cy.click("Leg 1")
-    trip.walk_home()
+    party.walk_home()
     wait(2s)
     expect cy.title().starts_with("Time to pack!") and offered(cy) == "3 4 5 6 7"
-    trip.run_last_leg()
+    run_last_leg(party)
     wait(2s)
     expect cy.is_visible("Bo wins!") and cy.is_visible("Where the coins went on leg 1")
     cy.click("Leg 2")
@@ -254,22 +252,22 @@ fn caption(tab: BrowserTab) -> Text { copy tab.texts(css(".caption"))[0] }
 
 test "a replay that I've paused at camp keeps its place when the next leg starts" {
   play(() => {
-    trip = at_first_camp()
-    (bo, cy) = (tab_for(trip, 1), tab_for(trip, 2))
+    party = at_first_camp()
+    (bo, cy) = (party.tab_for("Bo"), party.tab_for("Cy"))
     bo.click("Take 4 coins")
     bo.click("Replay")
     wait(3.5s)
     bo.click("Pause")
     story = bo.texts(css(".journal p"))
     expect caption(bo) == "Cy walked to space 2." and bo.count(css(".looking-back")) == 0
-    for player in [0, 2] { trip.pack_for(player, 5) }
+    for name in ["Ann", "Cy"] { party.pack_for(name, 5) }
     wait(2s)
     expect caption(bo) == "Cy walked to space 2." and bo.texts(css(".journal p")) == story
     expect bo.is_visible("You're looking back at leg 1.") and bo.is_visible("Ann's turn")
     expect bo.is_focused("Replay") and bo.value("Moment in the race") == "3"
     expect caption(cy).starts_with("You all set off.") and not cy.is_visible("Replay")
 
-    trip.walk(2)
+    party.walk(2)
     wait(2s)
     expect bo.is_visible("Walk two spaces") and caption(bo) == "Cy walked to space 2."
     bo.click("Back to leg 2")
@@ -280,9 +278,9 @@ test "a replay that I've paused at camp keeps its place when the next leg starts
 test "a replay plays on as the camp's clock runs out, unless it has reached its end" {
   head_start = each(3.5s, 30s)
   play(() => {
-    trip = at_first_camp()
-    bo = tab_for(trip, 1)
-    wait(trip.camp().due - Clock.now() - head_start)
+    party = at_first_camp()
+    bo = party.tab_for("Bo")
+    wait(party.camp().due - Clock.now() - head_start)
     bo.click("Replay")
     wait(head_start + 2s)
     expect bo.is_visible("Ann's turn")
@@ -319,8 +317,8 @@ test "whatever I've pressed, only I end a replay, and without one I follow the e
   ]
   (first, misses_the_leg) = (buttons[each(0..5)], each(false, true))
   play(() => {
-    trip = at_second_camp()
-    tabs = buttons.map(_ => tab_for(trip, 1))
+    party = at_second_camp()
+    tabs = buttons.map(_ => party.tab_for("Bo"))
     for i, tab in tabs {
       tab.press_in(first, "enter")
       tab.press_in(buttons[i], "enter")
@@ -330,10 +328,10 @@ test "whatever I've pressed, only I end a replay, and without one I follow the e
     (places, noted_at) = (tabs.map(place_in), Clock.now())
     if misses_the_leg {
       for tab in tabs { tab.hide() }
-      trip.run_last_leg()
+      run_last_leg(party)
       for tab in tabs { tab.show() }
     } else {
-      trip.pack([3, 6, 7])
+      party.pack([3, 6, 7])
     }
 
     wait(noted_at + 5s - Clock.now())

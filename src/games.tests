@@ -2,12 +2,11 @@
 import test_tabs { BrowserTab, css, open_tab }
 import server/scenarios { wait }
 import ../share/rulebook { Loot, Move, RoadLength }
-import ./account { UserName, join_by_form, joined, joined_as }
-import ./lobby { open_race }
-import ./main { play }
-import ./turns { Party, gather, gather_again, seated, set_off, sight_of, started }
-import ./talk
+import ./account { join_by_form, joined }
 import ./home
+import ./main { play }
+import ./party { Party, gather, open_race, people_named, set_off }
+import ./talk
 
 with scenarios, test_tabs
 
@@ -102,10 +101,6 @@ test "the host is told what the race is waiting for, and then starts it" {
 
 // ## On the road
 
-fn tab_for(party: Party, seat: Int) -> BrowserTab {
-  party.players[seat].open_tab("/races/{party.code}")
-}
-
 fn is_drawn_at(tab: BrowserTab, name: Str, x: Int, y: Int) -> Bool {
   tab.attribute(css("[data-name='{name}']"), "transform") == "translate({x} {y})"
 }
@@ -115,11 +110,12 @@ fn is_drawn_at(tab: BrowserTab, name: Str, x: Int, y: Int) -> Bool {
 test "the board shows each move, and then the chest's" {
   play(() => {
     party = set_off([6, 6], 9)
-    tab = tab_for(party, 0)
+    tab = party.tab_in_seat(0)
     party.play([:plant(1), :walk])
     expect is_drawn_at(tab, "The chest", 435, 115)
     wait(5s)
-    expect is_drawn_at(tab, party.names[0], 215, 283) and is_drawn_at(tab, party.names[1], 325, 283)
+    expect is_drawn_at(tab, party.order()[0], 215, 283)
+      and is_drawn_at(tab, party.order()[1], 325, 283)
     expect is_drawn_at(tab, "The chest", 105, 115)
   })
 }
@@ -128,8 +124,8 @@ test "each player reads the same round from their own side" {
   play(() => {
     party = set_off([6, 6, 6])
     party.play([:plant(1), :walk, :walk, :plant(1), :walk, :walk])
-    [first, second, third] = party.names else never
-    (receiver, bystander) = (tab_for(party, 1), tab_for(party, 2))
+    [first, second, third] = party.order() else never
+    (receiver, bystander) = (party.tab_in_seat(1), party.tab_in_seat(2))
     expect receiver.texts(css(".pack")) == ["?", "8", "?"]
     expect bystander.texts(css(".pack")) == ["?", "?", "6"]
     expect receiver.is_visible("{first} crept to space 2 and planted a coin on you.")
@@ -149,10 +145,11 @@ test "each player reads the same round from their own side" {
 test "a player plants from the page, and the receiver's screen follows" {
   play(() => {
     party = set_off([6, 6])
-    (first, second) = (tab_for(party, 0), tab_for(party, 1))
+    (first, second) = (party.tab_in_seat(0), party.tab_in_seat(1))
     expect first.title() == "Your turn! · Ann's race" and second.title() == "Ann's race"
-    expect second.is_visible("{party.names[0]}'s turn") and not second.is_visible("Walk two spaces")
-    first.click("Plant a coin on {party.names[1]}")
+    expect second.is_visible("{party.order()[0]}'s turn")
+      and not second.is_visible("Walk two spaces")
+    first.click("Plant a coin on {party.order()[1]}")
     wait(2s)
     expect first.is_visible("Your pack: 5 coins") and second.is_visible("Your pack: 7 coins")
     first.hide()
@@ -164,10 +161,10 @@ test "a player plants from the page, and the receiver's screen follows" {
 
 test "a player who waits for the start in another tab is told that it's their turn" {
   play(() => {
-    (code, players) = gather([5, 6], pace: :brisk)
-    tabs = players.map(player => player.open_tab("/races/{code}"))
+    party = gather([5, 6], pace: :brisk)
+    tabs = party.names.map(name => party.tab_for(name))
     for tab in tabs { tab.hide() }
-    players[0].send(Server.turns.start(code))
+    party.start()
     wait(6s)
     expect tabs.count(tab => tab.title() == "Your turn! · Ann's race") == 1
   })
@@ -176,8 +173,8 @@ test "a player who waits for the start in another tab is told that it's their tu
 test "whenever a tab was hidden, its title says just when it's that player's turn" {
   hidden_at = each(0..=8)
   play(() => {
-    (code, players) = gather([5, 6])
-    tabs = players.map(player => player.open_tab("/races/{code}"))
+    party = gather([5, 6])
+    tabs = party.names.map(name => party.tab_for(name))
 
     // The first change is the start. The last move or two play themselves, and end the race.
     for change in 0..=8 {
@@ -186,14 +183,14 @@ test "whenever a tab was hidden, its title says just when it's that player's tur
       }
 
       if change == 0 {
-        players[0].send(Server.turns.start(code))
-      } else if sight_of(players[0], code).turn is not none {
-        seated(code, players).play([:walk])
+        party.start()
+      } else if party.sight_for("Ann").turn is not none {
+        party.walk(1)
       }
 
       wait(6s)
-      for i, player in players {
-        sight = sight_of(player, code)
+      for i, name in party.names {
+        sight = party.sight_for(name)
         expect tabs[i].title().starts_with("Your turn!") == (sight.turn == sight.seat)
       }
     }
@@ -203,7 +200,7 @@ test "whenever a tab was hidden, its title says just when it's that player's tur
 test "the page offers a plant only on those in reach, and only with a coin to give" {
   play(() => {
     party = set_off([4, 4, 4], 25)
-    (giver, tab) = (tab_for(party, 0), tab_for(party, 1))
+    (giver, tab) = (party.tab_in_seat(0), party.tab_in_seat(1))
     expect giver.is_visible("You have a step to spare, so that won't make you late.")
     party.play([:plant(1), :walk, :walk])
     wait(6s)
@@ -212,10 +209,10 @@ test "the page offers a plant only on those in reach, and only with a coin to gi
     // A step from space 4 to 5 reaches the giver on 3, but one from 6 to 7 doesn't reach them on 4.
     party.play([:plant(1), :walk, :walk, :plant(1)])
     wait(6s)
-    expect tab.texts(css(".marks button")) == [party.names[0], party.names[2]]
+    expect tab.texts(css(".marks button")) == [party.order()[0], party.order()[2]]
     party.play([:walk, :walk, :plant(1)])
     wait(6s)
-    expect tab.texts(css(".marks button")) == [party.names[2]]
+    expect tab.texts(css(".marks button")) == [party.order()[2]]
     expect party.play([:plant(0)]) fails e and e.message.starts_with("They aren't nearby.")
   })
 }
@@ -223,7 +220,7 @@ test "the page offers a plant only on those in reach, and only with a coin to gi
 test "a player whose pack is secretly empty is offered just the walk" {
   play(() => {
     party = set_off([3, 3, 3], 25)
-    giver = tab_for(party, 0)
+    giver = party.tab_in_seat(0)
     for _ in 0..3 { party.play([:plant(1), :plant(2), :walk]) }
     wait(6s)
     expect giver.is_visible("Walk two spaces") and giver.count(css("[role=timer]")) == 1
@@ -237,7 +234,7 @@ const lost_space =
 
 test "a player who is told of a step to spare is warned of the space that it costs" {
   play(() => {
-    tab = tab_for(set_off([6, 6], 25), 0)
+    tab = set_off([6, 6], 25).tab_in_seat(0)
     expect tab.has_text(css(".turn"), "step to spare") and tab.has_text(css(".turn"), lost_space)
     tab.click("How to play")
     expect tab.has_text(css(".rules"), "step to spare") and tab.has_text(css(".rules"), lost_space)
@@ -250,15 +247,15 @@ test "the warning comes just when a spare step would cost a space, whatever is i
   play(() => {
     party = set_off(loots, 9)
     party.play([opening, :walk])
-    while party.sight().turn == 0 {
-      (tab, frames) = (tab_for(party, 0), party.sight().frames)
+    while party.sight_in_seat(0).turn == 0 {
+      (tab, frames) = (party.tab_in_seat(0), party.sight_in_seat(0).frames)
       to_go = 9 - frames[frames.size - 1].pieces[0].space
       is_spare = tab.count(css(".marks button")) > 0 and to_go % 2 == 1 and to_go > 1
       expect tab.screen().contains("to spare") == is_spare
       expect tab.screen().contains(lost_space) == is_spare
       tab.close()
-      party.play([:walk])
-      if party.sight().turn == 1 { party.play([:walk]) }
+      party.walk(1)
+      if party.sight_in_seat(0).turn == 1 { party.walk(1) }
     }
   })
 }
@@ -266,8 +263,8 @@ test "the warning comes just when a spare step would cost a space, whatever is i
 test "a player who gets home first waits, and the other packs stay shut" {
   play(() => {
     party = set_off([6, 6])
-    party.play(List.filled(6, :walk))
-    tab = tab_for(party, 0)
+    party.walk(6)
+    tab = party.tab_in_seat(0)
     expect tab.is_visible("Or creep home, and plant a coin on:")
     tab.click("Walk home")
     expect tab.is_visible("You're home. The packs are opened when everyone is.")
@@ -278,22 +275,22 @@ test "a player who gets home first waits, and the other packs stay shut" {
 test "a coin is planted once, whatever the network does" {
   play(() => {
     party = set_off([6, 6])
-    tab = tab_for(party, 0)
+    tab = party.tab_in_seat(0)
     tab.set_network(each(:lost_request(1), :lost_reply(1), :repeat(5s)))
-    tab.click("Plant a coin on {party.names[1]}")
+    tab.click("Plant a coin on {party.order()[1]}")
     wait(45s)
-    expect tab.is_visible("Your pack: 5 coins") and party.sight().frames.size == 2
+    expect tab.is_visible("Your pack: 5 coins") and party.sight_in_seat(0).frames.size == 2
   })
 }
 
 test "the clock counts down, and a move that arrives after it has run out is explained" {
   play(() => {
     party = set_off([6, 6], pace: :brisk)
-    tab = tab_for(party, 0)
+    tab = party.tab_in_seat(0)
     wait(28.5s)
     expect tab.texts(css("[role=timer]")) == ["0:01"]
     tab.set_network(:late_request(3s))
-    tab.click("Plant a coin on {party.names[1]}")
+    tab.click("Plant a coin on {party.order()[1]}")
     wait(5s)
     expect tab.has_text(css("body"), "It isn't your turn.") and tab.is_visible("Your pack: 6 coins")
   })
@@ -302,14 +299,14 @@ test "the clock counts down, and a move that arrives after it has run out is exp
 test "a player whose connection comes back with seconds to spare can still plant" {
   play(() => {
     party = set_off([6, 6, 6, 6], 13, :brisk)
-    tab = tab_for(party, 0)
+    tab = party.tab_in_seat(0)
     tab.set_network(:offline)
-    party.play(List.filled(4, :walk))
+    party.walk(4)
     wait(27s)
     tab.set_network(:ok)
     wait(1s)
-    tab.click("Plant a coin on {party.names[1]}")
-    expect party.sight().frames.last()?.happening == :planted(0, 1)
+    tab.click("Plant a coin on {party.order()[1]}")
+    expect party.sight_in_seat(0).frames.last()?.happening == :planted(0, 1)
   })
 }
 
@@ -321,7 +318,7 @@ test "however far behind the board is, a turn comes at once with its clock, its 
     party = set_off([6, 6, 6, 6, 6, 6], road_length)
     moves = [Move.walk, :walk, :walk, :walk, :walk, :plant(0)]
     party.play(moves[..6 - unseen])
-    tab = tab_for(party, 0)
+    tab = party.tab_in_seat(0)
     tab.hide()
     party.play(moves[6 - unseen..])
     tab.show()
@@ -342,7 +339,7 @@ test "however far behind the board is, a turn comes at once with its clock, its 
 // Ann has 9, Bo 8 and Cy 5. Ann plants on Bo, so the chest catches Bo instead, on space 6.
 fn frame_bo() -> Party {
   party = set_off([9, 8, 5])
-  for name in party.names {
+  for name in party.order() {
     party.play([if name == "Ann" { :plant(party.seat_of("Bo")) } else { :walk }])
   }
 
@@ -352,7 +349,7 @@ fn frame_bo() -> Party {
 test "everyone is told who won, and where each coin went" {
   play(() => {
     party = frame_bo()
-    (ann, cy) = (tab_for(party, party.seat_of("Ann")), tab_for(party, party.seat_of("Cy")))
+    (ann, cy) = (party.tab_for("Ann"), party.tab_for("Cy"))
     expect not ann.is_visible("Replay")
     party.walk_home()
     wait(10s)
@@ -367,7 +364,7 @@ test "a replay opens every pack, and says whom the chest was after" {
   play(() => {
     party = frame_bo()
     party.walk_home()
-    (tab, bo) = (tab_for(party, party.seat_of("Cy")), party.seat_of("Bo"))
+    (tab, bo) = (party.tab_for("Cy"), party.seat_of("Bo"))
     tab.click("Replay")
     expect tab.texts(css(".pack"))[bo] == "8" and not tab.is_visible("Bitten")
     wait(4.5s)
@@ -386,7 +383,7 @@ test "a replay is started and paused with the same key" {
   play(() => {
     party = frame_bo()
     party.walk_home()
-    tab = tab_for(party, 0)
+    tab = party.tab_in_seat(0)
     tab.press_in("Replay", "enter")
     expect tab.is_focused("Pause")
     wait(2s)
@@ -399,8 +396,8 @@ test "a tie is shared" {
   play(() => {
     party = set_off([7, 12, 7])
     party.walk_home()
-    winners = party.names.filter(name => name != "Bo").join(" and ")
-    expect tab_for(party, 0).is_visible("{winners} share the win!")
+    winners = party.order().filter(name => name != "Bo").join(" and ")
+    expect party.tab_in_seat(0).is_visible("{winners} share the win!")
   })
 }
 
@@ -409,7 +406,7 @@ test "nobody wins if the chest eats everything" {
     party = set_off([5, 6])
     for _ in 0..2 { party.play([:plant(1), :plant(0)]) }
     party.walk_home()
-    tab = tab_for(party, 0)
+    tab = party.tab_in_seat(0)
     expect tab.is_visible("The chest wins!")
     expect tab.is_visible("Not one coin got home. The chest ate 11 coins.")
   })
@@ -448,25 +445,23 @@ test "no button drops the focus, from the invitation to the replay" {
 
 test "a rival who is called \"you\" can't pass for the reader" {
   play(() => {
-    players = [joined("Ann"), joined_as("bo", "you")]
-    party = started(gather_again(players, [5, 9]), players)
-    party.play(List.filled(6, :walk))
-    ann = tab_for(party, party.seat_of("Ann"))
+    party = set_off([5, 9], people: people_named(["Ann", "you"]))
+    party.walk(6)
+    ann = party.tab_for("Ann")
     expect ann.texts(css(".caption")) == ["The chest caught you (blue) and emptied their pack!"]
     expect ann.texts(css(".caption span .cloak-blue")) == ["you (blue)"]
   })
 }
 
 test "whatever a rival is called, the story marks each mention of them with their cloak" {
-  name = UserName(each("Bo", "Ann", "You", "someone", "Cy or you", "The chest"))
+  name: Text = each("Bo", "Ann", "You", "someone", "Cy or you", "The chest")
   play(() => {
-    players = [joined("Ann"), joined_as("bo", name)]
-    party = started(gather_again(players, [5, 9]), players)
+    party = set_off([5, 9], people: people_named(["Ann", name]))
     party.play([:plant(1), :plant(0)])
     party.walk_home()
 
     // The rival is given a coin, moves four times, is chased once and is bitten once.
-    ann = players[0].open_tab("/races/{party.code}")
+    ann = party.host().open_tab("/races/{party.code}")
     shown = if name == "Ann" or name == "You" { "{name} (blue)" } else { "{name}" }
     expect ann.texts(css(".journal span .cloak-blue")) == List.filled(7, shown)
     expect ann.count(css(".journal span .cloak-red")) == 0
@@ -475,7 +470,7 @@ test "whatever a rival is called, the story marks each mention of them with thei
 
 test "a name can't turn the words after it backward" {
   play(() => {
-    host = joined_as("ann", "\u{202e}Ann")
+    host = people_named(["\u{202e}Ann"])[0]
     expect joined("Bo").open_tab("/races/{open_race(host)}").texts(css("h1")) == ["Ann's race"]
   })
 }
@@ -484,17 +479,16 @@ test "no screen is sent a name's direction controls, and the rest of the name is
   control = Char(each(0x202a, 0x202b, 0x202c, 0x202d, 0x202e, 0x2066, 0x2067, 0x2068, 0x2069))
   name = "Zoë דן 👩\u{200d}🚀"
   play(() => {
-    players = [joined_as("zoe", UserName("{control}{name}{control}")), joined("Bo")]
-    party = started(gather_again(players, [5, 9]), players)
-    (code, zoe, bo) = (party.code, players[0], players[1])
+    party = set_off([5, 9], people: people_named(["{control}{name}{control}", "Bo"]))
+    (code, zoe, bo) = (party.code, party.host(), party.player("Bo"))
     zoe.send(Server.talk.say(code, "Hello"))
     party.walk_home()
-    for player in players {
+    for player in party.players {
       _ = player.send(Server.rematch.enter(code, Terms { road_length: 7, pace: :steady }))
     }
 
     (screen, past) = (bo.send(Server.games.one(code)), bo.send(Server.home.record()).latest[0])
-    expect screen.host == name and screen.rematch_host == name and party.names.has(name)
+    expect screen.host == name and screen.rematch_host == name and party.order().has(name)
     expect past.host == name and past.winners == name
     expect bo.send(Server.talk.heard(code))[0].speaker == name
     expect bo.send(Server.home.open_races())[0].host == name
@@ -505,20 +499,21 @@ test "no screen is sent a name's direction controls, and the rest of the name is
 test "the longest names fit on a phone, from the lobby to the rematch" {
   test_tabs.browser_only()
   set_time_limit(2m)
-  name = UserName(each("Maximiliana Featherstone", "W".repeat(24)))
+  name: Text = each("Maximiliana Featherstone", "W".repeat(24))
   play(() => {
-    players = [joined_as("ann", name), joined("Bo")]
-    code = gather_again(players, [9, 5])
-    bo = players[1].open_tab("/races/{code}")
+    party = gather([9, 5], people: people_named([name, "Bo"]))
+    bo = party.tab_for("Bo")
     bo.resize(360, 740)
     expect_to_fit(bo)
-    party = started(code, players)
+    party.start()
     for _ in 0..8 {
       expect_to_fit(bo)
-      if party.sight().turn is not none { party.play([:walk]) }  // The last turn plays itself.
+
+      // The last turn plays itself.
+      if party.sight_in_seat(0).turn is not none { party.walk(1) }
     }
 
-    _ = players[0].send(Server.rematch.enter(code, Terms { road_length: 7, pace: :steady }))
+    _ = party.host().send(Server.rematch.enter(party.code, Terms { road_length: 7, pace: :steady }))
     expect_to_fit(bo)
   })
 }

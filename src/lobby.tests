@@ -1,34 +1,14 @@
 import tasks
 import test_tabs { css }
 import server/scenarios { TestClient, anonymous, kill, start, wait }
-import ../share/rulebook { LegCount, Pace, RoadLength }
 import ./account { joined }
-import ./games { GameView }
 import ./home
 import ./main { play }
+import ./party { Party, gather, names_in, open_race, view_of }
 import ./talk
-import ./turns { gather }
+import ./turns
 
 with scenarios
-
-pub fn open_race(host: TestClient, road_length: RoadLength = 7, pace: Pace = :steady) -> Text {
-  host.send(Server.lobby.open(Terms { road_length, pace }))
-}
-
-pub fn open_expedition(
-  host: TestClient,
-  legs: LegCount,
-  pace: Pace = :brisk,
-  road_length: RoadLength = 7,
-) -> Text {
-  host.send(Server.lobby.open(Terms { road_length, pace, legs }))
-}
-
-pub fn view_of(player: TestClient, code: Str) -> GameView { player.send(Server.games.one(code)) }
-
-fn names_in(player: TestClient, code: Str) -> List<Text> {
-  view_of(player, code).party.map(companion => companion.name)
-}
 
 test "a race is opened once, even if the call is sent again after the server is killed" {
   play(() => {
@@ -48,11 +28,11 @@ test "one person can't fill the server with races" {
   play(() => {
     ann = joined("Ann")
     for _ in 0..20 {
-      _ = if with_expeditions { open_expedition(ann, 6) } else { open_race(ann) }
+      _ = if with_expeditions { open_race(ann, pace: :brisk, legs: 6) } else { open_race(ann) }
     }
 
     expect open_race(ann) fails e and e.message.contains("too many races")
-    expect open_expedition(ann, 2) fails e and e.message.contains("too many races")
+    expect open_race(ann, pace: :brisk, legs: 2) fails e and e.message.contains("too many races")
     _ = open_race(joined("Bo"))
   })
 }
@@ -184,7 +164,7 @@ fn expect_to_be_shut_out(player: TestClient, code: Str) {
 test "someone who leaves by choice may come back, and a bot is removed with no question"
     with test_tabs {
   play(() => {
-    (code, players) = gather([5, 6])
+    Party { code, players, .. } = gather([5, 6])
     (ann, bo) = (players[0].open_tab("/races/{code}"), players[1].open_tab("/races/{code}"))
     bo.click("Leave the race")
     bo.reload()
@@ -202,7 +182,7 @@ test "someone who leaves by choice may come back, and a bot is removed with no q
 
 test "a player who keeps joining as they're removed ends up with no seat" {
   play(() => {
-    (code, players) = gather([5, 6])
+    Party { code, players, .. } = gather([5, 6])
     removal = Server.lobby.remove(code, view_of(players[0], code).party[1].id)
     simulate(only: [], () => {
       _ = tasks.map_index(3, i => {
@@ -251,7 +231,7 @@ test "an expedition gathers as a race does, but with hoards, and waits for a thi
     with test_tabs {
   play(() => {
     host = joined("Ann")
-    code = open_expedition(host, 2)
+    code = open_race(host, pace: :brisk, legs: 2)
     (ann, bo) = (host.open_tab("/races/{code}"), joined("Bo").open_tab("/races/{code}"))
     expect bo.has_text(css("main"), "This is an expedition of 2 legs")
     bo.click("Join the expedition")

@@ -1,7 +1,7 @@
 // Scenes run the real main on a simulated network, disk and clock.
 import server/scenarios
 import ./account { joined }  // so that stet eval has it
-import ./turns { set_off }   // likewise
+import ./party { set_off }   // likewise
 
 // Starts the server and runs a scene.
 pub fn play(scene: fn()) {

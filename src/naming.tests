@@ -1,20 +1,17 @@
 import test_tabs { BrowserTab, css }
 import server/scenarios { TestClient, anonymous, wait }
 import ../share/rulebook { Terms }
-import ./account { UserName, joined_as, signed_in }
+import ./account { signed_in }
 import ./home
-import ./lobby { open_race, view_of }
+import ./lobby
 import ./main { play }
+import ./party { Party, gather, open_race, people_named, set_off, sight_of }
 import ./rematch
 import ./state
 import ./talk
-import ./turns { gather_again, sight_of, started }
+import ./turns
 
 with scenarios, test_tabs
-
-fn people_named(names: [Text]) -> List<TestClient> {
-  List.filled_by(names.size, i => joined_as("person{i}", UserName(names[i])))
-}
 
 // The first Sam is the host, and adds a bot before the rest join. Only that Sam and Ann have
 // packed.
@@ -87,7 +84,7 @@ test "namesakes are told apart on the road and in the results" {
 test "a name that reads like a namesake's with its color gets a color too" {
   play(() => {
     people = people_named(["Sam", "Sam", "Sam (red)"])
-    expect view_of(people[0], gather_again(people, [5, 5, 5])).party.map(it => it.name)
+    expect gather([5, 5, 5], people: people).order()
       == ["Sam (red)", "Sam (blue)", "Sam (red) (green)"]
   })
 }
@@ -95,16 +92,15 @@ test "a name that reads like a namesake's with its color gets a color too" {
 test "namesakes are told apart in a refusal, a rematch's button and the lists of races" {
   play(() => {
     people = people_named(["Sam", "Sam"])
-    code = open_race(people[0])
-    people[1].send(Server.lobby.join(code))
-    people[0].send(Server.lobby.pack(code, 9))
-    expect people[0].send(Server.turns.start(code)) fails e
-      and e.message == "Sam (blue) hasn't packed yet."
+    party = gather([9], people: people)
+    code = party.code
+    expect party.start() fails e and e.message == "Sam (blue) hasn't packed yet."
     expect people[0].open_tab("/").texts(css(".race h2, .race p"))
       == ["Sam (red)'s race", "7 spaces · Sam (red), Sam (blue)"]
 
     people[1].send(Server.lobby.pack(code, 5))
-    started(code, people).walk_home()
+    party.start()
+    party.walk_home()
     _ = people[1].send(Server.rematch.enter(code, Terms { road_length: 7, pace: :steady }))
     tab = people[0].open_tab("/races/{code}")
     expect tab.is_visible("Sam (blue) wins!") and tab.is_visible("Join Sam (blue)'s rematch")
@@ -125,13 +121,14 @@ test "names that run from right to left keep their places in a list" {
   set_time_limit(2m)
   play(() => {
     people = people_named(["דנה", "محمد", "3 דן", "רות", "علي"])
-    code = gather_again(people, [12, 11, 5, 5, 5])
+    party = gather([12, 11, 5, 5, 5], people: people)
     list = people[0].open_tab("/")
     expect_in_order(list, ".race p", 5)
-    started(code, people).walk_home()
+    party.start()
+    party.walk_home()
     wait(2s)
     expect_in_order(list, ".record td", 3)
-    expect_in_order(people[0].open_tab("/races/{code}"), ".outcome h2", 2)
+    expect_in_order(party.tab_for("דנה"), ".outcome h2", 2)
   })
 }
 
@@ -140,8 +137,8 @@ test "names that run from right to left keep their places in a list" {
 test "namesakes are told apart, and initials shown, despite characters that can't be seen" {
   play(() => {
     people = people_named(["Sam", "Sam\u{fffc}", "Sam\u{2800}", "\u{200b}Zoe"])
-    party = started(gather_again(people, [5, 5, 5, 5]), people)
-    expect party.names.sorted()
+    party = set_off([5, 5, 5, 5], people: people)
+    expect party.order().sorted()
       == ["Sam (red)", "Sam\u{2800} (green)", "Sam\u{fffc} (blue)", "\u{200b}Zoe"]
     zoe = people[3].open_tab("/races/{party.code}")
     expect zoe.texts(css(".token text")).sorted() == ["S", "S", "S", "Z"]

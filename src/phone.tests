@@ -2,11 +2,8 @@
 import test_tabs { BoundingBox, BrowserTab, css }
 import server/scenarios { TestClient, move_clock, wait }
 import ../share/rulebook { Loot, Move, RoadLength }
-import ./account { UserName, joined_as }
-import ./expeditions { Trip, gathered }
-import ./lobby { open_expedition }
 import ./main { play }
-import ./turns { Party, gather, gather_again, seated, set_off, sight_of, started }
+import ./party { Party, gather, people_named, set_off }
 
 with scenarios, test_tabs
 
@@ -32,7 +29,7 @@ test "on the longest road, the first of six sees their whole turn without scroll
   set_time_limit(2m)
   play(() => {
     party = set_off([6, 6, 6, 6, 6, 6], 25)
-    tab = on_phone(party.players[0], party.code)
+    tab = on_phone(party.in_seat(0), party.code)
     expect tab.is_visible("Your turn")
     expect_turn_in_sight(tab, 6)
     expect is_in_sight(tab.bounding_box(css(".turn small", showing: "a space behind")))
@@ -44,21 +41,21 @@ test "on any road, a turn is in sight wherever the page was scrolled to" {
   set_time_limit(2m)
   (road_length, size) = (RoadLength(each(7, 25)), each(2, 6))
   play(() => {
-    players = List.filled_by(size, i => joined_as("person{i}", UserName("W".repeat(24))))
-    code = gather_again(players, List.filled(size, Loot(12)), road_length)
-    tab = on_phone(players[0], code)
+    people = people_named(List.filled(size, "W".repeat(24)))
+    party = gather(List.filled(size, Loot(12)), road_length, people: people)
+    tab = on_phone(party.host(), party.code)
     tab.scroll_by(css("h1"), 0.0, 5000.0)
-    party = started(code, players)
+    party.start()
     for seat in 0..size {
       wait(2s)
-      is_mine = seat == sight_of(players[0], code).seat
+      is_mine = seat == party.seat_of(party.names[0])
       for distance in [0.0, -5000.0, 500.0, 5000.0] {
         tab.scroll_by(css(".turn h2"), 0.0, distance)
         expect_turn_in_sight(tab, if is_mine { size } else { 0 })
       }
 
       expect not tab.overflows_horizontally(css("html, .turn, .marks button, .marks span"))
-      party.play([:walk])
+      party.walk(1)
     }
   })
 }
@@ -67,7 +64,7 @@ test "on the longest road, the reason that I'm walking on is in sight" {
   set_time_limit(2m)
   play(() => {
     party = set_off([6, 6], 25)
-    tab = on_phone(party.players[0], party.code)
+    tab = on_phone(party.in_seat(0), party.code)
     party.play([:walk, :plant(0), :walk, :plant(0)])
     wait(1s)
     expect is_in_sight(tab.bounding_box(css(".turn p", showing: "nobody is nearby")))
@@ -82,7 +79,7 @@ test "the whole board can be seen on my turn, by scrolling" {
   set_time_limit(2m)
   play(() => {
     party = set_off([6, 6, 6, 6, 6, 6], 25)
-    tab = on_phone(party.players[0], party.code)
+    tab = on_phone(party.in_seat(0), party.code)
     var seen = Set<Int>()
     for _ in 0..3 {
       spaces = tab.bounding_boxes(css(".board .space"))
@@ -101,10 +98,10 @@ test "the whole board can be seen on my turn, by scrolling" {
 test "a remark that's being typed as the race starts isn't hidden by the turn" {
   set_time_limit(2m)
   play(() => {
-    (code, players) = gather([6, 6], 25)
-    tabs = players.map(player => on_phone(player, code))
+    party = gather([6, 6], 25)
+    tabs = party.players.map(player => on_phone(player, party.code))
     for tab in tabs { tab.type("Your remark", "I only took thr") }
-    _ = started(code, players)
+    party.start()
     wait(2s)
     for tab in tabs {
       for key in ["e", "e"] { tab.press(key) }
@@ -120,10 +117,9 @@ test "a remark that's being typed as the race starts isn't hidden by the turn" {
 test "a camp's clock and coins stay in sight, and so does the next leg's turn, even in a replay" {
   set_time_limit(2m)
   play(() => {
-    trip = gathered(6, [6, 6, 6, 6, 6, 6], :steady, road_length: 25)
-    trip.start()
-    tab = on_phone(trip.players[0], trip.code)
-    trip.walk_home()
+    party = set_off([6, 6, 6, 6, 6, 6], 25, legs: 6)
+    tab = on_phone(party.player("Ann"), party.code)
+    party.walk_home()
     wait(6s)
     for distance in [0.0, 500.0, 500.0, 5000.0, -5000.0] {
       tab.scroll_by(css(".camp h2"), 0.0, distance)
@@ -132,8 +128,8 @@ test "a camp's clock and coins stay in sight, and so does the next leg's turn, e
     }
 
     expect not tab.overflows_horizontally(css("html, .card"))
-    trip.pack([6, 6, 6, 6, 6, 6])
-    trip.walk(trip.seat_of(0))
+    party.pack([6, 6, 6, 6, 6, 6])
+    party.walk(party.seat_of("Ann"))
     wait(6s)
     for leg in ["Leg 2", "Leg 1"] {
       tab.click(leg)
@@ -148,16 +144,13 @@ test "a camp's clock and coins stay in sight, and so does the next leg's turn, e
 test "the standings of six legs fit on a phone, with the longest names" {
   set_time_limit(2m)
   play(() => {
-    players = List.filled_by(3, i => joined_as("person{i}", UserName("W".repeat(24))))
-    trip = Trip { code: open_expedition(players[0], 6), players }
-    for player in players { player.send(Server.lobby.join(trip.code)) }
+    party = set_off([7, 7, 7], legs: 6, people: people_named(List.filled(3, "W".repeat(24))))
     for leg in 1..=6 {
-      trip.pack([7, 7, 7])
-      if leg == 1 { trip.start() }
-      trip.walk_home()
+      if leg > 1 { party.pack([7, 7, 7]) }
+      party.walk_home()
     }
 
-    tab = on_phone(players[0], trip.code)
+    tab = on_phone(party.host(), party.code)
     cells = tab.bounding_boxes(css(".totals td, .legs button"))
     expect cells.size == 12 + 6 and cells.all(box => box.x + box.width <= 390.0 - 16.0)
     expect not tab.overflows_horizontally(css("html, .card"))
@@ -177,15 +170,11 @@ const full_names: List<Text> = [
 
 // Everyone has let the camp's clock run out. This is the page of the first to move on leg 2.
 fn after_drawn_loot(names: [Text]) -> BrowserTab {
-  players = List.filled_by(6, i => joined_as("person{i}", UserName(names[i])))
-  trip = Trip { code: open_expedition(players[0], 3, :leisurely), players }
-  for player in players { player.send(Server.lobby.join(trip.code)) }
-  trip.pack([7, 7, 7, 7, 7, 7])
-  trip.start()
-  trip.walk_home()
+  party = set_off([7, 7, 7, 7, 7, 7], pace: :leisurely, legs: 3, people: people_named(names))
+  party.walk_home()
   move_clock(24h)
   wait(3s)
-  on_phone(seated(trip.code, players).players[0], trip.code)
+  on_phone(party.in_seat(0), party.code)
 }
 
 // The part of a window that the page's header leaves.
@@ -289,12 +278,11 @@ test "from 375 by 553 upward my whole turn is in sight, whatever the names and t
 test "a camp's clock and coins are in sight on the smallest phone, even while I look back" {
   set_time_limit(2m)
   play(() => {
-    trip = gathered(6, [6, 6, 6, 6, 6, 6])
-    trip.start()
-    trip.walk_home()
+    party = set_off([6, 6, 6, 6, 6, 6], pace: :brisk, legs: 6)
+    party.walk_home()
     wait(121s)
-    trip.walk_home()
-    tab = on_phone(trip.players[0], trip.code)
+    party.walk_home()
+    tab = on_phone(party.player("Ann"), party.code)
     tab.click("Leg 1")
     window = resized(tab, 375, 553)
     boxes = tab.bounding_boxes(css("[role=timer], .coins button, .camp [role=status], .drawn"))
@@ -321,15 +309,14 @@ test "all six initials can be read at the gate" {
   set_time_limit(2m)
   play(() => {
     party = set_off([6, 6, 6, 6, 6, 6], 25)
-    tab = on_phone(party.players[0], party.code)
+    tab = on_phone(party.in_seat(0), party.code)
     expect_initials_uncovered(tab, 6)
     expect tab.bounding_boxes(css(".token text")).all(box => is_clear(tab, box))
   })
 }
 
 fn six_with_wide_initials() -> Party {
-  players = List.filled_by(6, i => joined_as("person{i}", UserName("W{i}")))
-  started(gather_again(players, List.filled(6, Loot(6))), players)
+  set_off([6, 6, 6, 6, 6, 6], people: people_named(List.filled_by(6, i => "W{i}")))
 }
 
 // The party moves one by one to the next space or the one after, where the chest then joins it.
@@ -338,14 +325,14 @@ test "no initial is covered in a crowd of any size, by a neighbor, a mark or the
   is_planting = each(false, true)
   play(() => {
     party = six_with_wide_initials()
-    tab = on_phone(party.players[0], party.code)
+    tab = on_phone(party.in_seat(0), party.code)
     for seat in 0..6 {
       expect_initials_uncovered(tab, 6)
       party.play([if is_planting { Move.plant((seat + 1) % 6) } else { :walk }])
       wait(4s)
     }
 
-    expect party.sight().frames.last()?.happening is some(:bit(_, _))
+    expect party.sight_in_seat(0).frames.last()?.happening is some(:bit(_, _))
     expect_initials_uncovered(tab, 6)
     eyes = tab.bounding_boxes(css(".board .chest .ink"))
     expect not tab.bounding_boxes(css(".token .traveler"))
@@ -359,7 +346,7 @@ test "the pointer over someone in the front rank covers no initial behind them" 
     party = six_with_wide_initials()
     plants = List.filled(3, Move.plant(5))
     party.play(plants + List.filled(3, Move.walk) + plants)
-    expect party.sight().frames.last()?.pieces.all(piece => piece.space == 2) == true
-    expect_initials_uncovered(on_phone(party.players[0], party.code), 6)
+    expect party.sight_in_seat(0).frames.last()?.pieces.all(piece => piece.space == 2) == true
+    expect_initials_uncovered(on_phone(party.in_seat(0), party.code), 6)
   })
 }

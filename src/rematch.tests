@@ -2,9 +2,9 @@ import tasks
 import test_tabs { css }
 import server/scenarios { wait }
 import ./account { joined }
-import ./lobby { remove_by_name, removed, view_of }
+import ./lobby { remove_by_name, removed }
 import ./main { play }
-import ./turns { gather, set_off, started }
+import ./party { gather, set_off, view_of }
 
 with scenarios
 
@@ -12,11 +12,11 @@ const short_road = Terms { road_length: 7, pace: :brisk }
 
 test "a rematch keeps the bots, and the other players are offered a seat" with test_tabs {
   play(() => {
-    (code, players) = gather([5, 6], pace: :brisk)
-    players[0].send(Server.lobby.add_bot(code))
-    players[0].send(Server.turns.start(code))
+    party = gather([5, 6], pace: :brisk)
+    party.host().send(Server.lobby.add_bot(party.code))
+    party.start()
     wait(10m)
-    (ann, bo) = (players[0].open_tab("/races/{code}"), players[1].open_tab("/races/{code}"))
+    (ann, bo) = (party.tab_for("Ann"), party.tab_for("Bo"))
     bo.click("Race again")
     bo.type("Road length", "11")
     bo.click("Open the race")
@@ -35,28 +35,29 @@ test "players who all ask for a rematch at once end up in the same one" {
     simulate(only: [], () => {
       codes =
         tasks.map_index(3, i => party.players[i].send(Server.rematch.enter(party.code, short_road)))
-      expect Set.of(codes).size == 1 and view_of(party.players[0], codes[0]).party.size == 3
+      expect Set.of(codes).size == 1 and view_of(party.host(), codes[0]).party.size == 3
     })
   })
 }
 
 test "a full rematch's host can remove someone to make room" {
   play(() => {
-    (old_code, players) = gather([5, 6])
-    started(old_code, players).walk_home()
-    entering = Server.rematch.enter(old_code, short_road)
-    code = players[0].send(entering)
+    party = set_off([5, 6])
+    party.walk_home()
+    [ann, bo] = party.players else never
+    entering = Server.rematch.enter(party.code, short_road)
+    code = ann.send(entering)
     for name in ["Cy", "Di", "Ed", "Flo", "Gus"] { joined(name).send(Server.lobby.join(code)) }
-    expect players[1].send(entering) fails e and e.message == "This race is full."
-    remove_by_name(players[0], code, "Gus")
-    expect players[1].send(entering) == code
+    expect bo.send(entering) fails e and e.message == "This race is full."
+    remove_by_name(ann, code, "Gus")
+    expect bo.send(entering) == code
   })
 }
 
 test "only a finished race's players get a rematch, and one that's called off can be replaced" {
   play(() => {
     party = set_off([5, 6])
-    (player, entering) = (party.players[0], Server.rematch.enter(party.code, short_road))
+    (player, entering) = (party.host(), Server.rematch.enter(party.code, short_road))
     expect player.send(entering) fails e and e.message == "This race isn't over yet."
     party.walk_home()
     first = player.send(entering)
@@ -69,17 +70,17 @@ test "only a finished race's players get a rematch, and one that's called off ca
 test "someone who is removed from a rematch can't get back in from the finished race"
     with test_tabs {
   play(() => {
-    (old_code, players) = gather([5, 6, 7])
-    started(old_code, players).walk_home()
-    [ann, bo, cy] = players else never
-    entering = Server.rematch.enter(old_code, short_road)
+    party = set_off([5, 6, 7])
+    party.walk_home()
+    [ann, bo, cy] = party.players else never
+    entering = Server.rematch.enter(party.code, short_road)
     code = ann.send(entering)
     _ = bo.send(entering)
     remove_by_name(ann, code, "Bo")
 
-    tab = bo.open_tab("/races/{old_code}")
+    tab = party.tab_for("Bo")
     tab.click("Join Ann's rematch")
-    expect tab.is_visible(removed) and tab.address() == "/races/{old_code}"
+    expect tab.is_visible(removed) and tab.address() == "/races/{party.code}"
     tab.click("Replay")
     expect tab.is_visible("Pause")
     expect cy.send(entering) == code

@@ -1,17 +1,18 @@
 import test_tabs { BrowserTab, css }
 import server/scenarios { wait }
 import ../share/rulebook { Loot, Terms }
-import ./account { UserName, joined, joined_as }
-import ./lobby { open_race }
+import ./account { joined }
 import ./main { play }
+import ./party { Party, gather, open_race, people_named }
 import ./rematch
-import ./turns { gather, gather_again }
+import ./turns
+import ./lobby
 
 with scenarios
 
 test "what's said in the lobby is heard at once, and is still there on the road" with test_tabs {
   play(() => {
-    (code, players) = gather([5, 12])
+    Party { code, players, .. } = gather([5, 12])
     (ann, bo) = (players[0].open_tab("/races/{code}"), players[1].open_tab("/races/{code}"))
     bo.type("Your remark", "I only took three")
     bo.click("Say")
@@ -25,9 +26,21 @@ test "what's said in the lobby is heard at once, and is still there on the road"
   })
 }
 
+test "an expedition has one talk, from its lobby to its last leg" {
+  play(() => {
+    party = gather([5, 6, 7], legs: 2)
+    party.host().send(Server.talk.say(party.code, "Good luck"))
+    party.start()
+    party.walk_home()
+    party.pack([5, 6, 7])
+    expect party.player("Bo").send(Server.talk.heard(party.code)).map(it => it.text)
+      == ["Good luck"]
+  })
+}
+
 test "a remark that's being typed as the race starts stays in its field" with test_tabs {
   play(() => {
-    (code, players) = gather([5, 12])
+    Party { code, players, .. } = gather([5, 12])
     bo = players[1].open_tab("/races/{code}")
     bo.type("Your remark", "I only took thr")
     players[0].send(Server.turns.start(code))
@@ -43,7 +56,7 @@ test "a remark that's being typed as the race starts stays in its field" with te
 test "nothing that the others do interrupts a remark, from the lobby to the rematch"
     with test_tabs {
   play(() => {
-    (code, players) = gather([5, 12], pace: :brisk)
+    Party { code, players, .. } = gather([5, 12], pace: :brisk)
     (ann, cy, bo) = (players[0], joined("Cy"), players[1].open_tab("/races/{code}"))
     bo.type("Your remark", "h")
     var typed = "h"
@@ -79,7 +92,7 @@ fn type_on(tab: BrowserTab, edit typed: Text) {
 
 test "someone who isn't in the race can't listen or speak" {
   play(() => {
-    (code, players) = gather([5, 6])
+    Party { code, players, .. } = gather([5, 6])
     players[1].send(Server.lobby.leave(code))
     for outsider in [joined("Cy"), copy players[1]] {
       expect outsider.send(Server.talk.heard(code)) fails e and e.kind is :forbidden
@@ -90,7 +103,7 @@ test "someone who isn't in the race can't listen or speak" {
 
 test "only the latest hundred remarks are kept" {
   play(() => {
-    (code, players) = gather([5])
+    Party { code, players, .. } = gather([5])
     for number in 1..=102 { players[0].send(Server.talk.say(code, "{number}")) }
     remarks = players[0].send(Server.talk.heard(code))
     expect remarks.size == 100 and remarks[0].text == "3" and remarks[99].text == "102"
@@ -109,8 +122,7 @@ fn expect_speaker_first(tab: BrowserTab, line: Int) {
 test "a Hebrew name is to the left of a remark that begins with a number or an Arabic name"
     with test_tabs {
   play(() => {
-    players = [joined_as("dana", "דנה"), joined_as("muhammad", "محمد")]
-    code = gather_again(players, [3, 12])
+    Party { code, players, .. } = gather([3, 12], people: people_named(["דנה", "محمد"]))
     for remark in ["3 coins only", "محمد has 12"] { players[0].send(Server.talk.say(code, remark)) }
     tab = players[1].open_tab("/races/{code}")
     expect tab.texts(css(".remarks p")) == ["דנה 3 coins only", "דנה محمد has 12"]
@@ -134,8 +146,8 @@ test "whatever script a name and a remark are in, the name comes first" with tes
     "\u{2069}דן",
   ]
   play(() => {
-    players = List.filled_by(names.size, i => joined_as("person{i}", UserName(names[i])))
-    code = gather_again(players, List.filled(names.size, Loot(6)))
+    loots = List.filled(names.size, Loot(6))
+    Party { code, players, .. } = gather(loots, people: people_named(names))
     tab = players[0].open_tab("/races/{code}")
     for player in players {
       for opening in openings {
@@ -150,7 +162,7 @@ test "whatever script a name and a remark are in, the name comes first" with tes
 
 test "a remark runs from right to left only if all of its letters do" with test_tabs {
   play(() => {
-    (code, players) = gather([5])
+    Party { code, players, .. } = gather([5])
     for remark in ["3 מטבעות!", "محمد имеет 12", "١٢ فقط"] {
       players[0].send(Server.talk.say(code, remark))
     }

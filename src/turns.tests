@@ -1,98 +1,22 @@
 import tasks
-import server/scenarios { TestClient, kill, wait }
-import ../share/rulebook { Loot, Pace, RoadLength }
+import server/scenarios { kill, wait }
+import ../share/rulebook { Pace }
 import ./account { joined, signed_in }
-import ./lobby { open_race, view_of }
 import ./main { play }
-import ./sight { Sight }
+import ./party { Party, gather, people_named, set_off, sight_of, view_of, walk_in_round }
 
 with scenarios
 
-// A race that has started. The order of turns is drawn at random, so these lists are by seat.
-pub data Party { code: Text, players: List<TestClient>, names: List<Text> }
-
-const friends: [Str] = ["Ann", "Bo", "Cy", "Di", "Ed", "Flo"]
-
-// Ann hosts a race and packs the first of these amounts, Bo the second, and so on.
-pub fn gather(
-  loots: [Loot],
-  road_length: RoadLength = 7,
-  pace: Pace = :steady,
-) -> (Text, List<TestClient>) {
-  players = friends[..loots.size].map(name => joined(name))
-  (gather_again(players, loots, road_length, pace), players)
-}
-
-pub fn gather_again(
-  players: [TestClient],
-  loots: [Loot],
-  road_length: RoadLength = 7,
-  pace: Pace = :steady,
-) -> Text {
-  code = open_race(players[0], road_length, pace)
-  for i, player in players {
-    player.send(Server.lobby.join(code))
-    player.send(Server.lobby.pack(code, loots[i]))
-  }
-
-  code
-}
-
-pub fn set_off(loots: [Loot], road_length: RoadLength = 7, pace: Pace = :steady) -> Party {
-  (code, players) = gather(loots, road_length, pace)
-  started(code, players)
-}
-
-pub fn started(code: Text, players: [TestClient]) -> Party {
-  players[0].send(Server.turns.start(code))
-  seated(code, players)
-}
-
-pub fn seated(code: Text, players: [TestClient]) -> Party {
-  seats = players.map(player => sight_of(player, code).seat)
-  Party {
-    code,
-    players: seats.sorted().map(seat => copy players[seats.find(seat) else never]),
-    names: view_of(players[0], code).party.map(companion => companion.name),
-  }
-}
-
-pub fn sight_of(player: TestClient, code: Str) -> Sight {
-  :road(sight) = view_of(player, code).scene else panic("the race hasn't started")
-  sight
-}
-
-pub fn Party.sight(self) -> Sight { sight_of(@players[0], @code) }
-pub fn Party.seat_of(self, name: Str) -> Int { @names.find(name) else never }
-
-// Each move is made by whoever's turn it is.
-pub fn Party.play(self, moves: [Move]) {
-  for next in moves {
-    (sight, leg) = (@sight(), view_of(@players[0], @code).expedition?.leg else 1)
-    @players[sight.turn else never].send(Server.turns.move(@code, sight.round, next, leg))
-  }
-}
-
-pub fn Party.walk_home(self) {
-  while @sight().turn is not none { @play([:walk]) }
-}
-
-// Bots choose by chance, so a person who races them may find that a turn has played itself.
-pub fn walk_in_round(player: TestClient, code: Str, round: Int) {
-  if player.post_call(Server.turns.move(code, round, :walk)).status() == 200 { return }
-  sight = sight_of(player, code)
-  expect sight.frames.any(it => it.round == round and it.happening == :walked(sight.seat))
-}
-
 // The totals that the player in this seat is shown.
-fn Party.packs(self, seat: Int) -> List<Int?> {
-  frames = sight_of(@players[seat], @code).frames
+fn packs(party: Party, seat: Int) -> List<Int?> {
+  frames = party.sight_in_seat(seat).frames
   frames[frames.size - 1].pieces.map(piece => piece.coins)
 }
 
 test "only the host starts a race, once there's a rival and everyone has packed" {
   play(() => {
-    ((code, players), bo) = (gather([5]), joined("Bo"))
+    Party { code, players, .. } = gather([5])
+    bo = joined("Bo")
     starting = Server.turns.start(code)
     expect players[0].send(starting) fails e and e.message == "You need someone to race against."
     bo.send(Server.lobby.join(code))
@@ -107,7 +31,7 @@ test "only the host starts a race, once there's a rival and everyone has packed"
 test "once a race has started its party and loot are fixed, and outsiders see nothing" {
   play(() => {
     party = set_off([5, 6])
-    (code, ann) = (party.code, party.players[party.seat_of("Ann")])
+    (code, ann) = (party.code, party.host())
     removal = Server.lobby.remove(code, view_of(ann, code).party[party.seat_of("Bo")].id)
     for call in [
       Server.lobby.pack(code, 3),
@@ -129,16 +53,16 @@ test "a planted coin changes two packs, and each player sees only their own" {
   play(() => {
     party = set_off([6, 6, 6])
     party.play([:plant(2)])
-    expect party.packs(0) == [some(5), none, none]
-    expect party.packs(1) == [none, some(6), none]
-    expect party.packs(2) == [none, none, some(7)]
+    expect packs(party, 0) == [some(5), none, none]
+    expect packs(party, 1) == [none, some(6), none]
+    expect packs(party, 2) == [none, none, some(7)]
   })
 }
 
 test "a move that's out of turn, out of date or against the rules is refused, with the reason" {
   play(() => {
     party = set_off([3, 3], 25)
-    (code, first, second) = (party.code, party.players[0], party.players[1])
+    (code, first, second) = (party.code, party.in_seat(0), party.in_seat(1))
     expect second.send(Server.turns.move(code, 1, :walk)) fails e
       and e.message == "It isn't your turn."
     expect first.send(Server.turns.move(code, 1, :plant(0))) fails e
@@ -158,13 +82,14 @@ test "a move that's out of turn, out of date or against the rules is refused, wi
 test "of several moves that are sent at once, each player's turn takes one" {
   play(() => {
     party = set_off([6, 6])
+    movers = [party.in_seat(0), party.in_seat(1)]
     simulate(only: [], () => {
       replies = tasks.map_index(6, i => {
-        party.players[i % 2].post_call(Server.turns.move(party.code, 1, :plant(1 - i % 2)))
+        movers[i % 2].post_call(Server.turns.move(party.code, 1, :plant(1 - i % 2)))
       })
 
       taken = replies.count(reply => reply.status() == 200)
-      expect (taken, party.packs(0)[0]) is (1, some(5)) | (2, some(6))
+      expect (taken, packs(party, 0)[0]) is (1, some(5)) | (2, some(6))
     })
   })
 }
@@ -173,10 +98,10 @@ test "a coin is planted once, even if the server crashes or its disk fails" {
   play(() => {
     party = set_off([6, 6])
     planting = Server.turns.move(party.code, 1, :plant(1))
-    same_call = party.players[0].with_header("idempotency-key", "first-move")
+    same_call = party.in_seat(0).with_header("idempotency-key", "first-move")
     _ = simulate(() => same_call.post_call(planting))
     same_call.send(planting)
-    expect party.packs(0) == [some(5), none] and party.packs(1) == [none, some(7)]
+    expect packs(party, 0) == [some(5), none] and packs(party, 1) == [none, some(7)]
   })
 }
 
@@ -186,15 +111,15 @@ test "a player whose time runs out walks, and the next gets their whole time" {
   play(() => {
     party = set_off([6, 6], pace: pace)
     wait(turn_time - 1s)
-    expect party.sight().turn == 0
+    expect party.sight_in_seat(0).turn == 0
     wait(2s)
-    expect party.sight().frames.last()?.happening == :walked(0)
-    expect party.players[0].send(Server.turns.move(party.code, 1, :plant(1))) fails e
+    expect party.sight_in_seat(0).frames.last()?.happening == :walked(0)
+    expect party.in_seat(0).send(Server.turns.move(party.code, 1, :plant(1))) fails e
       and e.message == "It isn't your turn."
     wait(turn_time - 2s)
-    expect party.sight().turn == 1
+    expect party.sight_in_seat(0).turn == 1
     wait(turn_time * 10)
-    expect party.sight().turn is none
+    expect party.sight_in_seat(0).turn is none
   })
 }
 
@@ -202,11 +127,11 @@ test "a move that arrives as its time runs out is either made or refused, and co
   lateness = Duration.from_ms(each(-20, -1, 0, 1, 20, 1000))
   play(() => {
     party = set_off([6, 6], pace: :brisk)
-    (code, first) = (party.code, party.players[0])
+    (code, first) = (party.code, party.in_seat(0))
     wait((view_of(first, code).turn_due else never) - Clock.now() + lateness)
     reply = first.post_call(Server.turns.move(code, 1, :plant(1)))
     wait(5s)
-    happenings = party.sight().frames.map(it => it.happening)
+    happenings = party.sight_in_seat(0).frames.map(it => it.happening)
     if reply.status() == 200 {
       expect happenings == [:set_off, :planted(0, 1)]
     } else {
@@ -218,7 +143,7 @@ test "a move that arrives as its time runs out is either made or refused, and co
 
 test "a player who packs again as the race starts carries the loot that was last accepted" {
   play(() => {
-    (code, players) = gather([5, 6])
+    Party { code, players, .. } = gather([5, 6])
     simulate(only: [], () => {
       replies = tasks.map_index(2, i => {
         players[i].post_call(
@@ -242,13 +167,14 @@ test "an outage costs only the turn that was waiting" {
     wait(1h)
     scenarios.start([])
     wait(5s)
-    expect party.sight().frames.map(it => it.happening) == [:set_off, :planted(0, 1), :walked(1)]
+    expect party.sight_in_seat(0).frames.map(it => it.happening)
+      == [:set_off, :planted(0, 1), :walked(1)]
   })
 }
 
 test "only the host adds bots, and they take their own turns" {
   play(() => {
-    (code, players) = gather([5, 6], pace: :leisurely)
+    Party { code, players, .. } = gather([5, 6], pace: :leisurely)
     (ann, adding) = (players[0], Server.lobby.add_bot(code))
     expect players[1].send(adding) fails e and e.message == "Only the host can do that."
     players[1].send(Server.lobby.leave(code))
@@ -268,11 +194,11 @@ test "only the host adds bots, and they take their own turns" {
 
 test "the turn order is drawn afresh, and finished races don't count against a host's limit" {
   play(() => {
-    players = [joined("Ann"), joined("Bo")]
+    people = people_named(["Ann", "Bo"])
     var first_movers = Set<Text>()
     for _ in 0..21 {
-      party = started(gather_again(players, [5, 6]), players)
-      first_movers.add(party.names[0])
+      party = set_off([5, 6], people: people)
+      first_movers.add(party.order()[0])
       party.walk_home()
     }
 

@@ -2,9 +2,8 @@
 import test_tabs { BrowserTab, css, open_tab }
 import server/scenarios { wait }
 import ./main { play }
-import ./turns
-import ./walking_on { after_anns_bite, lined_up }
-import ./lobby
+import ./party { lined_up }
+import ./walking_on { after_anns_bite }
 
 with scenarios, test_tabs
 
@@ -12,11 +11,11 @@ fn has_clock(tab: BrowserTab) -> Bool { tab.count(css("[role=timer]")) > 0 }
 
 test "my card says why I'm walking on, and nothing says that it's my turn or shows a clock" {
   play(() => {
-    party = lined_up([("Ann", 12), ("Bo", 8), ("Cy", 5)])
-    party.play(List.filled(8, :walk))
-    [ann, bo, cy] = party.players.map(it => it.open_tab("/races/{party.code}")) else never
-    anns_list = party.players[0].open_tab("/")
-    party.play([:walk])
+    party = lined_up("Ann Bo Cy", [12, 8, 5], pace: :leisurely)
+    party.walk(8)
+    [ann, bo, cy] = party.names.map(name => party.tab_for(name)) else never
+    anns_list = party.player("Ann").open_tab("/")
+    party.walk(1)
     for _ in 0..7 {
       wait(0.5s)
       expect ann.texts(css(".turn h2, .turn [role=status]"))
@@ -42,12 +41,11 @@ test "my card says so while I'm looking back at an earlier leg" {
   play(() => {
     party = after_anns_bite(11, legs: 2)
     party.walk_home()
-    for player in party.players { player.send(Server.lobby.pack(party.code, 3, 2)) }
-    second_leg = turns.seated(party.code, party.players)
-    second_leg.play(List.filled(10, :walk))
-    bo = party.players[1].open_tab("/races/{party.code}")
+    party.pack([3, 3, 3])
+    party.walk(10)
+    bo = party.tab_for("Bo")
     bo.click("Leg 1")
-    second_leg.play([:walk])
+    party.walk(1)
     wait(0.5s)
     expect bo.is_visible("You're looking back at leg 1.") and not has_clock(bo)
     expect bo.is_visible("You're walking on because your pack is empty.")
