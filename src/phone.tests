@@ -7,21 +7,37 @@ import ./party { Party, gather, people_named, set_off }
 
 with scenarios, test_tabs
 
-fn on_phone(player: TestClient, code: Str) -> BrowserTab {
+// The player's page, and its window.
+fn on_phone(player: TestClient, code: Str) -> (BrowserTab, BoundingBox) {
   tab = player.open_tab("/races/{code}")
-  tab.resize(390, 800)
+  window = resized(tab, 390, 800)
   tab.set_reduced_motion(true)
   wait(1s)
-  tab
+  (tab, window)
 }
 
-fn is_in_sight(box: BoundingBox) -> Bool {
-  box.x >= 0.0 and box.x + box.width <= 390.0 and box.y >= 0.0 and box.y + box.height <= 800.0
+// Scrolls to the top, and gives the part of the window that the page's header leaves.
+fn resized(tab: BrowserTab, width: Int, height: Int) -> BoundingBox {
+  tab.resize(width, height)
+  tab.scroll_by(css(".shell > header"), 0.0, -9000.0)
+  top = tab.bounding_box(css(".shell > header")).height
+  BoundingBox { x: 0.0, y: top, width: F64(width), height: F64(height) - top }
 }
 
-fn expect_turn_in_sight(tab: BrowserTab, buttons: Int) {
+fn is_within(box: BoundingBox, window: BoundingBox) -> Bool {
+  box.x >= window.x
+    and box.x + box.width <= window.x + window.width
+    and box.y >= window.y
+    and box.y + box.height <= window.y + window.height
+}
+
+fn is_clear_of_turn(tab: BrowserTab, box: BoundingBox, window: BoundingBox) -> Bool {
+  is_within(box, window) and not box.overlaps(tab.bounding_box(css(".turn")))
+}
+
+fn expect_turn_in_sight(tab: BrowserTab, window: BoundingBox, buttons: Int = 6) {
   boxes = tab.bounding_boxes(css(".turn h2, [role=timer], .my-pack, .turn button"))
-  expect boxes.size == 3 + buttons and boxes.all(is_in_sight)
+  expect boxes.size == 3 + buttons and boxes.all(box => is_within(box, window))
   expect not tab.bounding_box(css(".turn")).overlaps(tab.bounding_box(css(".shell > header")))
 }
 
@@ -29,10 +45,10 @@ test "on the longest road, the first of six sees their whole turn without scroll
   set_time_limit(2m)
   play(() => {
     party = set_off([6, 6, 6, 6, 6, 6], 25)
-    tab = on_phone(party.in_seat(0), party.code)
+    (tab, window) = on_phone(party.in_seat(0), party.code)
     expect tab.is_visible("Your turn")
-    expect_turn_in_sight(tab, 6)
-    expect is_in_sight(tab.bounding_box(css(".turn small", showing: "a space behind")))
+    expect_turn_in_sight(tab, window)
+    expect is_within(tab.bounding_box(css(".turn small", showing: "a space behind")), window)
   })
 }
 
@@ -43,7 +59,7 @@ test "on any road, a turn is in sight wherever the page was scrolled to" {
   play(() => {
     people = people_named(List.filled(size, "W".repeat(24)))
     party = gather(List.filled(size, Loot(12)), road_length, people: people)
-    tab = on_phone(party.host(), party.code)
+    (tab, window) = on_phone(party.host(), party.code)
     tab.scroll_by(css("h1"), 0.0, 5000.0)
     party.start()
     for seat in 0..size {
@@ -51,7 +67,7 @@ test "on any road, a turn is in sight wherever the page was scrolled to" {
       is_mine = seat == party.seat_of(party.names[0])
       for distance in [0.0, -5000.0, 500.0, 5000.0] {
         tab.scroll_by(css(".turn h2"), 0.0, distance)
-        expect_turn_in_sight(tab, if is_mine { size } else { 0 })
+        expect_turn_in_sight(tab, window, buttons: if is_mine { size } else { 0 })
       }
 
       expect not tab.overflows_horizontally(css("html, .turn, .marks button, .marks span"))
@@ -64,27 +80,23 @@ test "on the longest road, the reason that I'm walking on is in sight" {
   set_time_limit(2m)
   play(() => {
     party = set_off([6, 6], 25)
-    tab = on_phone(party.in_seat(0), party.code)
+    (tab, window) = on_phone(party.in_seat(0), party.code)
     party.play([:walk, :plant(0), :walk, :plant(0)])
     wait(1s)
-    expect is_in_sight(tab.bounding_box(css(".turn p", showing: "nobody is nearby")))
+    expect is_within(tab.bounding_box(css(".turn p", showing: "nobody is nearby")), window)
   })
-}
-
-fn is_clear(tab: BrowserTab, box: BoundingBox) -> Bool {
-  is_in_sight(box) and not box.overlaps(tab.bounding_box(css(".turn")))
 }
 
 test "the whole board can be seen on my turn, by scrolling" {
   set_time_limit(2m)
   play(() => {
     party = set_off([6, 6, 6, 6, 6, 6], 25)
-    tab = on_phone(party.in_seat(0), party.code)
+    (tab, window) = on_phone(party.in_seat(0), party.code)
     var seen = Set<Int>()
     for _ in 0..3 {
       spaces = tab.bounding_boxes(css(".board .space"))
       for i, space in spaces {
-        if is_clear(tab, space) { seen.add(i) }
+        if is_clear_of_turn(tab, space, window) { seen.add(i) }
       }
 
       tab.scroll_by(css(".turn h2"), 0.0, 200.0)
@@ -99,18 +111,18 @@ test "a remark that's being typed as the race starts isn't hidden by the turn" {
   set_time_limit(2m)
   play(() => {
     party = gather([6, 6], 25)
-    tabs = party.players.map(player => on_phone(player, party.code))
-    for tab in tabs { tab.type("Your remark", "I only took thr") }
+    phones = party.players.map(player => on_phone(player, party.code))
+    for (tab, _) in phones { tab.type("Your remark", "I only took thr") }
     party.start()
     wait(2s)
-    for tab in tabs {
+    for (tab, window) in phones {
       for key in ["e", "e"] { tab.press(key) }
-      expect is_clear(tab, tab.bounding_box("Your remark"))
+      expect is_clear_of_turn(tab, tab.bounding_box("Your remark"), window)
       tab.click("Say")
     }
 
     wait(2s)
-    expect tabs[0].texts(css(".remarks p")) == ["Ann I only took three", "Bo I only took three"]
+    expect phones[0].0.texts(css(".remarks p")) == ["Ann I only took three", "Bo I only took three"]
   })
 }
 
@@ -118,13 +130,13 @@ test "a camp's clock and coins stay in sight, and so does the next leg's turn, e
   set_time_limit(2m)
   play(() => {
     party = set_off([6, 6, 6, 6, 6, 6], 25, legs: 6)
-    tab = on_phone(party.player("Ann"), party.code)
+    (tab, window) = on_phone(party.player("Ann"), party.code)
     party.walk_home()
     wait(6s)
     for distance in [0.0, 500.0, 500.0, 5000.0, -5000.0] {
       tab.scroll_by(css(".camp h2"), 0.0, distance)
       boxes = tab.bounding_boxes(css("[role=timer], .coins button, .camp [role=status]"))
-      expect boxes.size == 12 and boxes.all(is_in_sight)
+      expect boxes.size == 12 and boxes.all(box => is_within(box, window))
     }
 
     expect not tab.overflows_horizontally(css("html, .card"))
@@ -135,7 +147,7 @@ test "a camp's clock and coins stay in sight, and so does the next leg's turn, e
       tab.click(leg)
       for distance in [0.0, 500.0, 5000.0] {
         tab.scroll_by(css(".turn h2"), 0.0, distance)
-        expect_turn_in_sight(tab, 6)
+        expect_turn_in_sight(tab, window)
       }
     }
   })
@@ -150,9 +162,9 @@ test "the standings of six legs fit on a phone, with the longest names" {
       party.walk_home()
     }
 
-    tab = on_phone(party.host(), party.code)
+    (tab, window) = on_phone(party.host(), party.code)
     cells = tab.bounding_boxes(css(".totals td, .legs button"))
-    expect cells.size == 12 + 6 and cells.all(box => box.x + box.width <= 390.0 - 16.0)
+    expect cells.size == 12 + 6 and cells.all(box => box.x + box.width <= window.width - 16.0)
     expect not tab.overflows_horizontally(css("html, .card"))
   })
 }
@@ -174,27 +186,7 @@ fn after_drawn_loot(names: [Text]) -> BrowserTab {
   party.walk_home()
   move_clock(24h)
   wait(3s)
-  on_phone(party.in_seat(0), party.code)
-}
-
-// The part of a window that the page's header leaves.
-fn resized(tab: BrowserTab, width: Int, height: Int) -> BoundingBox {
-  tab.resize(width, height)
-  tab.scroll_by(css(".shell > header"), 0.0, -9000.0)
-  top = tab.bounding_box(css(".shell > header")).height
-  BoundingBox { x: 0.0, y: top, width: F64(width), height: F64(height) - top }
-}
-
-fn is_within(box: BoundingBox, window: BoundingBox) -> Bool {
-  box.x >= window.x
-    and box.x + box.width <= window.x + window.width
-    and box.y >= window.y
-    and box.y + box.height <= window.y + window.height
-}
-
-fn expect_whole_turn_within(tab: BrowserTab, window: BoundingBox) {
-  boxes = tab.bounding_boxes(css(".turn h2, [role=timer], .my-pack, .turn button"))
-  expect boxes.size == 3 + 6 and boxes.all(box => is_within(box, window))
+  on_phone(party.in_seat(0), party.code).0
 }
 
 // Each match is wholly in the window, and clear of the turn, at some point on the way down.
@@ -222,10 +214,9 @@ test "six full names and a drawn loot fit on a small phone, even while I look ba
       tab.click(leg)
       for height in [553, 667] {
         window = resized(tab, 375, height)
-        expect_whole_turn_within(tab, window)
-        turn = tab.bounding_box(css(".turn"))
+        expect_turn_in_sight(tab, window)
         expect tab.bounding_boxes(css(".drawn, .looking-back, .legs"))
-          .all(box => is_within(box, window) and not box.overlaps(turn))
+          .all(box => is_clear_of_turn(tab, box, window))
         expect_seen_by_scrolling(tab, css(".board .space"), window)
       }
     }
@@ -246,7 +237,7 @@ fn expect_whole_turn_in_any_window(tab: BrowserTab) {
     distances: List<F64> = if width < 960 { [0.0, 300.0, 600.0, 9000.0] } else { [0.0] }
     for distance in distances {
       tab.scroll_by(css(".shell > header"), 0.0, distance)
-      expect_whole_turn_within(tab, window)
+      expect_turn_in_sight(tab, window)
       if tab.count(css("#notices p")) > 0 {
         expect not tab.bounding_box(css("#notices")).overlaps(tab.bounding_box(css(".turn")))
       }
@@ -282,7 +273,7 @@ test "a camp's clock and coins are in sight on the smallest phone, even while I 
     party.walk_home()
     wait(121s)
     party.walk_home()
-    tab = on_phone(party.player("Ann"), party.code)
+    (tab, _) = on_phone(party.player("Ann"), party.code)
     tab.click("Leg 1")
     window = resized(tab, 375, 553)
     boxes = tab.bounding_boxes(css("[role=timer], .coins button, .camp [role=status], .drawn"))
@@ -309,9 +300,9 @@ test "all six initials can be read at the gate" {
   set_time_limit(2m)
   play(() => {
     party = set_off([6, 6, 6, 6, 6, 6], 25)
-    tab = on_phone(party.in_seat(0), party.code)
+    (tab, window) = on_phone(party.in_seat(0), party.code)
     expect_initials_uncovered(tab, 6)
-    expect tab.bounding_boxes(css(".token text")).all(box => is_clear(tab, box))
+    expect tab.bounding_boxes(css(".token text")).all(box => is_clear_of_turn(tab, box, window))
   })
 }
 
@@ -325,7 +316,7 @@ test "no initial is covered in a crowd of any size, by a neighbor, a mark or the
   is_planting = each(false, true)
   play(() => {
     party = six_with_wide_initials()
-    tab = on_phone(party.in_seat(0), party.code)
+    (tab, _) = on_phone(party.in_seat(0), party.code)
     for seat in 0..6 {
       expect_initials_uncovered(tab, 6)
       party.play([if is_planting { Move.plant((seat + 1) % 6) } else { :walk }])
@@ -347,6 +338,6 @@ test "the pointer over someone in the front rank covers no initial behind them" 
     plants = List.filled(3, Move.plant(5))
     party.play(plants + List.filled(3, Move.walk) + plants)
     expect party.sight_in_seat(0).frames.last()?.pieces.all(piece => piece.space == 2) == true
-    expect_initials_uncovered(on_phone(party.in_seat(0), party.code), 6)
+    expect_initials_uncovered(on_phone(party.in_seat(0), party.code).0, 6)
   })
 }
