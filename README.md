@@ -80,7 +80,7 @@ Everything on the page, including the story's words and the table of results. Al
 
 src/clock.tests reads the clock through late calls, outages, and a device that's set wrong or has slept. src/talk.tests checks in Chromium that a speaker's name comes first in any script.
 
-src/phone.tests measures the page in Chromium, to check that a turn or a camp stays in sight on a phone, that a turn does in windows from 375 by 553 upward with every notice showing, that the standings fit, and that nothing covers an initial. It has no on-screen keyboard. That long names fit on the other cards is tested only by `stet test src/games.tests --browser`.
+src/phone.tests measures the page in Chromium, to check that a turn or a camp stays in sight on a phone, that a turn does in windows from 375 by 553 upward with every notice showing, that the standings fit, and that nothing covers an initial. It has no on-screen keyboard. That long names fit on the other cards is tested only by `stet test src/naming.tests --browser`.
 
 ## Finding your way
 - share/rulebook.stet has the numbers, and share/letters.stet says which characters can be seen. In src/, road, race and sight are the game itself, and know nothing of the server. Nor does src/deduction.stet, which works out which turns may play themselves. src/game.stet has an expedition's hoards, totals and order.

@@ -3,10 +3,8 @@ import test_tabs { BrowserTab, css, open_tab }
 import server/scenarios { wait }
 import ../share/rulebook { Loot, Move, RoadLength }
 import ./account { join_by_form, joined }
-import ./home
 import ./main { play }
-import ./party { Party, gather, open_race, people_named, set_off }
-import ./talk
+import ./party { Party, gather, open_race, set_off }
 
 with scenarios, test_tabs
 
@@ -439,86 +437,4 @@ test "no button drops the focus, from the invitation to the replay" {
 
     press_and_keep_focus(ann, ["Pause", "Step back", "Step forward"])
   })
-}
-
-// ## Names that could mislead
-
-test "a rival who is called \"you\" can't pass for the reader" {
-  play(() => {
-    party = set_off([5, 9], people: people_named(["Ann", "you"]))
-    party.walk(6)
-    ann = party.tab_for("Ann")
-    expect ann.texts(css(".caption")) == ["The chest caught you (blue) and emptied their pack!"]
-    expect ann.texts(css(".caption span .cloak-blue")) == ["you (blue)"]
-  })
-}
-
-test "whatever a rival is called, the story marks each mention of them with their cloak" {
-  name: Text = each("Bo", "Ann", "You", "someone", "Cy or you", "The chest")
-  play(() => {
-    party = set_off([5, 9], people: people_named(["Ann", name]))
-    party.play([:plant(1), :plant(0)])
-    party.walk_home()
-
-    // The rival is given a coin, moves four times, is chased once and is bitten once.
-    ann = party.host().open_tab("/races/{party.code}")
-    shown = if name == "Ann" or name == "You" { "{name} (blue)" } else { "{name}" }
-    expect ann.texts(css(".journal span .cloak-blue")) == List.filled(7, shown)
-    expect ann.count(css(".journal span .cloak-red")) == 0
-  })
-}
-
-test "a name can't turn the words after it backward" {
-  play(() => {
-    host = people_named(["\u{202e}Ann"])[0]
-    expect joined("Bo").open_tab("/races/{open_race(host)}").texts(css("h1")) == ["Ann's race"]
-  })
-}
-
-test "no screen is sent a name's direction controls, and the rest of the name is kept" {
-  control = Char(each(0x202a, 0x202b, 0x202c, 0x202d, 0x202e, 0x2066, 0x2067, 0x2068, 0x2069))
-  name = "Zoë דן 👩\u{200d}🚀"
-  play(() => {
-    party = set_off([5, 9], people: people_named(["{control}{name}{control}", "Bo"]))
-    (code, zoe, bo) = (party.code, party.host(), party.player("Bo"))
-    zoe.send(Server.talk.say(code, "Hello"))
-    party.walk_home()
-    for player in party.players {
-      _ = player.send(Server.rematch.enter(code, Terms { road_length: 7, pace: :steady }))
-    }
-
-    (screen, past) = (bo.send(Server.games.one(code)), bo.send(Server.home.record()).latest[0])
-    expect screen.host == name and screen.rematch_host == name and party.order().has(name)
-    expect past.host == name and past.winners == name
-    expect bo.send(Server.talk.heard(code))[0].speaker == name
-    expect bo.send(Server.home.open_races())[0].host == name
-  })
-}
-
-// Only a real browser lays the page out, so this needs `stet test src/games.tests --browser`.
-test "the longest names fit on a phone, from the lobby to the rematch" {
-  test_tabs.browser_only()
-  set_time_limit(2m)
-  name: Text = each("Maximiliana Featherstone", "W".repeat(24))
-  play(() => {
-    party = gather([9, 5], people: people_named([name, "Bo"]))
-    bo = party.tab_for("Bo")
-    bo.resize(360, 740)
-    expect_to_fit(bo)
-    party.start()
-    for _ in 0..8 {
-      expect_to_fit(bo)
-
-      // The last turn plays itself.
-      if party.sight_in_seat(0).turn is not none { party.walk(1) }
-    }
-
-    _ = party.host().send(Server.rematch.enter(party.code, Terms { road_length: 7, pace: :steady }))
-    expect_to_fit(bo)
-  })
-}
-
-fn expect_to_fit(tab: BrowserTab) {
-  wait(3s)
-  expect not tab.overflows_horizontally(css("html, .card, .journal, .party small"))
 }
