@@ -3,6 +3,7 @@ import test_tabs { BrowserTab, css }
 import server/scenarios { wait }
 import ../share/rulebook { Loot }
 import ./expeditions { at_first_camp, at_second_camp, run_last_leg }
+import ./games { crowned }
 import ./main { play }
 import ./party { gather, lined_up }
 
@@ -118,6 +119,31 @@ test "whoever lets the clock run out is told what was drawn, and has their whole
   })
 }
 
+test "the notice of a drawn loot lasts until the next leg starts, whichever leg I'm looking at" {
+  play(() => {
+    party = at_first_camp()
+    ann = party.tab_for("Ann")
+    party.pack_for("Bo", 4)
+    party.pack_for("Cy", 9)
+    wait(party.camp().due - Clock.now() + 2s)
+    drawn = party.loot_of("Ann")
+    notice = "The camp's clock ran out, so your loot for leg 2 was drawn at random: {drawn} coins."
+    ann.click("Leg 1")
+    expect ann.is_visible("You're looking back at leg 1.") and ann.is_visible(notice)
+    ann.click("Back to leg 2")
+    party.walk_home()
+    wait(10s)
+    expect ann.is_visible("Pack for leg 3") and ann.is_visible(notice)
+
+    ann.click("Replay")
+    ann.click("Pause")
+    party.pack([3, 3, 3])
+    wait(2s)
+    expect ann.count(css(".drawn")) == 0
+    expect ann.is_visible("You're looking back at leg 2.") and ann.is_visible("Back to leg 3")
+  })
+}
+
 test "a packing that's held up until the next camp is refused there" {
   play(() => {
     party = at_first_camp()
@@ -181,6 +207,23 @@ test "equal totals share the win whatever is left in the hoards, and a rematch s
     expect cy.value("Kind of race") == "2" and cy.is_visible("7 spaces")
     cy.click("Open the expedition")
     expect cy.has_text(css("hgroup"), "Leg 1 of 2") and standings(cy) == ["Cy (you) | 14 | 0"]
+  })
+}
+
+test "the standings and the coins say which leg they're of, and a leg gives nobody a crown" {
+  play(() => {
+    party = lined_up("Ann Bo Cy", [7, 6, 3], legs: 2)
+    party.walk_home()
+    cy = party.tab_for("Cy")
+    expect cy.is_visible("Standings after leg 1") and cy.is_visible("Where the coins went on leg 1")
+    expect crowned(cy).is_empty()
+    party.pack([5, 8, 3])
+    party.walk_home()
+    wait(10s)
+    expect cy.texts(css(".outcome :is(h2, p)"))
+      == ["Cy and Bo share the win!", "That's 6 coins each in 2 legs."]
+    expect cy.is_visible("Standings after leg 2") and cy.is_visible("Where the coins went on leg 2")
+    expect crowned(cy).is_empty()
   })
 }
 

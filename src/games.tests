@@ -3,6 +3,7 @@ import test_tabs { BrowserTab, css, open_tab }
 import server/scenarios { wait }
 import ../share/rulebook { Loot, Move, RoadLength }
 import ./account { join_by_form, joined }
+import ./lobby
 import ./main { play }
 import ./party { Party, gather, open_race, set_off }
 
@@ -75,6 +76,19 @@ test "a guest's screen follows when they're removed, and when the race is called
     wait(2s)
     expect ann.address() == "/" and ann.count(css(".race")) == 0
     expect cy.has_text(css("h1"), "It may have been called off.")
+  })
+}
+
+test "a full race offers no seat, until someone leaves" {
+  play(() => {
+    party = gather([6, 6, 6, 6, 6, 6])
+    gus = joined("Gus").open_tab("/races/{party.code}")
+    expect gus.is_visible("This race is full") and gus.is_visible("Host one of your own")
+    expect gus.count(css("main button")) == 0
+    party.player("Di").send(Server.lobby.leave(party.code))
+    wait(2s)
+    expect gus.texts(css("main h2")) == ["You're invited", "Travelers 5 of 6"]
+    expect gus.is_visible("Join the race")
   })
 }
 
@@ -332,6 +346,42 @@ test "however far behind the board is, a turn comes at once with its clock, its 
   })
 }
 
+test "a board that's far behind skips ahead, and shows another's turn only once it has caught up" {
+  play(() => {
+    party = set_off([6, 6, 6, 6, 6, 6], 13)
+    (order, tab) = (party.order(), party.tab_in_seat(5))
+    tab.hide()
+    party.walk(8)
+    tab.show()
+    wait(0.5s)
+    for caption in [
+      "{order[4]} walked to space 2.",
+      "You walked to space 2.",
+      "The chest bounded through the dungeon. It could be after any of you.",
+      "{order[0]} walked to space 4.",
+    ] {
+      expect tab.texts(css(".caption")) == [caption]
+      expect tab.is_visible("Watch the road…") and tab.count(css("[role=timer]")) == 0
+      wait(1s)
+    }
+
+    expect tab.texts(css(".caption")) == ["{order[1]} walked to space 4."]
+    expect tab.is_visible("{order[2]}'s turn") and tab.count(css("[role=timer]")) == 1
+  })
+}
+
+test "on the last space, at a day a turn, I'm shown hours and told that either move gets me home" {
+  play(() => {
+    party = set_off([6, 6], pace: :leisurely)
+    party.walk(6)
+    tab = party.tab_in_seat(0)
+    wait(90s)
+    expect tab.texts(css("[role=timer]")) == ["23 h 58 min"]
+    expect tab.is_visible("Walk home") and tab.is_visible("Plant a coin on {party.order()[1]}")
+    expect tab.is_visible("Either way, you're home this turn.")
+  })
+}
+
 // ## When it's over
 
 // Ann has 9, Bo 8 and Cy 5. Ann plants on Bo, so the chest catches Bo instead, on space 6.
@@ -397,6 +447,25 @@ test "a tie is shared" {
     winners = party.order().filter(name => name != "Bo").join(" and ")
     expect party.tab_in_seat(0).is_visible("{winners} share the win!")
   })
+}
+
+test "three who tie are named in their order of turns, and only they have a crown" {
+  play(() => {
+    party = set_off([5, 5, 5, 12, 11, 10])
+    party.walk_home()
+    tab = party.tab_for("Di")
+    winners = party.order().filter(name => name is "Ann" | "Bo" | "Cy")
+    expect tab.texts(css(".outcome :is(h2, p)")) == [
+      "{winners[0]}, {winners[1]} and {winners[2]} share the win!",
+      "That's 5 coins each. The chest ate 33 coins.",
+    ]
+    expect crowned(tab) == winners
+  })
+}
+
+// Those who have a crown in "Where the coins went". It's the only picture there but their figures.
+pub fn crowned(tab: BrowserTab) -> List<Text> {
+  tab.texts(css(".ledger .who:has(> svg:not(.figure))"))
 }
 
 test "nobody wins if the chest eats everything" {

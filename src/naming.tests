@@ -234,8 +234,8 @@ test "namesakes are told apart, and initials shown, despite characters that can'
   })
 }
 
-test "a name with nothing to see is refused, in creating an account and in inviting someone" {
-  name = each("\u{200b}", "\u{202e}", "\u{2800}", "\u{fffc}")
+test "a name that's too long or has nothing to see is refused, in joining and in inviting" {
+  name: Text = each("W".repeat(25), "   ", "\u{200b}", "\u{202e}", "\u{2800}", "\u{fffc}")
   refusal = "Enter a name of up to 24 characters."
   play(() => {
     tab = test_tabs.open_tab("/")

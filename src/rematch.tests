@@ -28,6 +28,23 @@ test "a rematch keeps the bots, and the other players are offered a seat" with t
   })
 }
 
+test "the form for a rematch suggests the last road, but only for the same kind of race"
+    with test_tabs {
+  play(() => {
+    party = set_off([5, 6, 7], 9, legs: 2)
+    party.walk_home()
+    party.pack([5, 6, 7])
+    party.walk_home()
+    ann = party.tab_for("Ann")
+    ann.click("Race again")
+    expect ann.texts(css("dialog output")) == ["9 spaces"]
+    ann.type("Kind of race", "1")
+    expect ann.texts(css("dialog output")) == ["13 spaces"]
+    ann.type("Kind of race", "4")
+    expect ann.texts(css("dialog output")) == ["9 spaces"]
+  })
+}
+
 test "players who all ask for a rematch at once end up in the same one" {
   play(() => {
     party = set_off([5, 6, 7])

@@ -101,6 +101,23 @@ test "someone who isn't in the race can't listen or speak" {
   })
 }
 
+test "a remark that's too long or blank is refused, and stays in its field" with test_tabs {
+  refusal = "Say something, in up to 200 characters."
+  play(() => {
+    ann = gather([5]).tab_for("Ann")
+    for remark in ["a".repeat(201), "   "] {
+      ann.type("Your remark", remark)
+      ann.click("Say")
+      expect ann.is_visible(refusal) and ann.value("Your remark") == remark
+    }
+
+    ann.type("Your remark", "a".repeat(200))
+    ann.click("Say")
+    expect ann.texts(css(".remarks p")) == ["Ann " + "a".repeat(200)]
+    expect not ann.is_visible(refusal)
+  })
+}
+
 test "only the latest hundred remarks are kept" {
   play(() => {
     Party { code, players, .. } = gather([5])
