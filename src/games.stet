@@ -115,11 +115,11 @@ spec fn shows_accounts(shown: Expedition?, db: State, user_id: Str, code: Str) -
     }
 }
 
-// The party is by seat, in that leg's order of turns.
-pub data Replay { leg: Int, party: List<Companion>, sight: Sight }
+// One leg, as one of its players sees it. The party is by seat, in that leg's order of turns.
+pub data LegView { leg: Int, party: List<Companion>, sight: Sight }
 
 // `one` has the latest leg that has started, and this has those before it.
-export query earlier_leg(user: User, db: State, code: Text, leg: Int) -> Replay {
+export query earlier_leg(user: User, db: State, code: Text, leg: Int) -> LegView {
   claim succeeds == (db.has_player(code, user.id) and db.earlier_legs.row((code, leg)) is not none)
 
   (game, race) = access.earlier_leg(db, user.id, code, leg)
@@ -129,7 +129,7 @@ export query earlier_leg(user: User, db: State, code: Text, leg: Int) -> Replay 
   })
 
   seat = party.find_where(it => it.is_me) else panic("a player runs each leg")
-  Replay { leg, party, sight: Sight(race, seat) }
+  LegView { leg, party, sight: Sight(race, seat) }
 }
 
 export query clock(_user: User, now: Now) -> Moment { now }

@@ -7,7 +7,7 @@ import server/private_rows { Private }
 import ../share/rulebook { Loot, Move }
 import ./access
 import ./game { Game }
-import ./games { GameView, Replay, party_of }
+import ./games { GameView, LegView, party_of }
 import ./home { OpenRace, Record }
 import ./naming { traveler_names }
 import ./sight { races_match, secrets_stay_hidden }
@@ -25,7 +25,7 @@ pub type Query =
 
 type Reply =
   | race(GameView)
-  | leg(Replay)
+  | leg(LegView)
   | open_races(List<OpenRace>)
   | record(Record)
   | talk(List<Said>)

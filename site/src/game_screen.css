@@ -12,17 +12,16 @@ h1 { font-size: 1.5rem }
   .on-road { grid-template: "main main side" auto "talk story side" 1fr / minmax(0, 1fr) minmax(0, 1fr) 22rem }
 }
 
-.alert { max-width: none }
-.legs button { padding-inline: .4rem }
+header ~ :global(.alert) { max-width: none }
 
 /* In a short window, the heading and the notices leave as much room as they can for the turn. */
 @media (height < 48rem) {
   :global(main):has(> .parts) { --row-gap: .4rem; padding-block: .4rem }
-  :is(header, .alert):has(~ .parts) { gap: .25rem .5rem; margin-block: 0 .3rem }
+  :is(header, :global(.alert)):has(~ .parts) { gap: .25rem .5rem; margin-block: 0 .3rem }
   header:has(~ .parts) hgroup { margin-block: 0 }
   header:has(~ .parts) h1 { font-size: 1.05rem }
-  header:has(~ .parts) p, .alert { font-size: .85rem; line-height: 1.25 }
-  .alert { padding-block: .25rem }
+  header:has(~ .parts) p, header ~ :global(.alert) { font-size: .85rem; line-height: 1.25 }
+  header ~ :global(.alert) { padding-block: .25rem }
 }
 
 /* A pinned card can't leave its parent, so in one column that has to hold the heading and the
@@ -32,5 +31,5 @@ h1 { font-size: 1.5rem }
   :global(main):has(> .parts) { display: flex; flex-wrap: wrap; gap: var(--row-gap, 1rem) 1rem; align-items: start; align-content: start }
   :global(.shell):has(.parts) { padding-bottom: 0 } /* It has to reach the page's foot as well. */
   .parts { display: contents }
-  :is(header, .alert):has(~ .parts) { order: -2; width: 100%; margin: 0 }
+  :is(header, :global(.alert)):has(~ .parts) { order: -2; width: 100%; margin: 0 }
 }

@@ -1,8 +1,8 @@
 // One race, from the invitation onward. Its address is what a host sends to their friends.
 import tab
-import ../../src/games { Expedition, Replay }
-import ../../src/sight { Sight }
+import ../../src/games { Expedition, GameView, LegView }
 import ./layout { PlayerLayout }
+import ./legs { LegButtons, LookingBackNotice, leg_picker }
 import ./lobby_view { Invitation, Lobby }
 import ./narration
 import ./race_view { RaceView }
@@ -10,11 +10,8 @@ import ./talk_card { TalkCard }
 
 view GameScreen(code: Text) at "/races/{code}" in PlayerLayout {
   live game = await Server.games.one(code)
-  var replay: Replay? = none  // Without one, the board follows the latest leg.
-  live latest_leg = @game.expedition.map(latest_leg_of)
-  live shown_leg = @replay?.leg else @latest_leg
-  live camp = @game.expedition?.camp
-  live is_over = @game.scene is :road(sight) and sight.turn is none and @camp is none
+  live picker = leg_picker(@game)
+  live is_over = @game.scene is :road(sight) and sight.turn is none and @game.expedition?.camp is none
 
   // A hidden tab isn't sent changes, but its title should still say when the player is needed.
   task watch_while_hidden {
@@ -26,28 +23,7 @@ view GameScreen(code: Text) at "/races/{code}" in PlayerLayout {
     }
   }
 
-  action show_leg(leg: Int) {
-    restart if running
-
-    if leg == @shown_leg { return }
-    if leg == @latest_leg {
-      @replay = none
-    } else {
-      @replay = await Server.games.earlier_leg(code, leg)
-    }
-  }
-
-  // While the latest leg is being replayed it's held like an earlier one, since it may become one.
-  fn hold_latest_leg(sight: Sight, is_mid_replay: Bool) {
-    leg = @latest_leg else return
-    if leg != @shown_leg { return }
-    @replay = if is_mid_replay { some(Replay { leg, party: @game.party, sight }) } else { none }
-  }
-
-  <title>{narration.title(@game.host, @game.terms)}</title>
-  if @camp is some(camp) and camp.my_loot is none {
-    <title>"Time to pack! · {narration.title(@game.host, @game.terms)}"</title>
-  }
+  <title>{tab_title(@game)}</title>
   <header>
     <hgroup>
       <h1>{narration.title(@game.host, @game.terms)}</h1>
@@ -56,42 +32,19 @@ view GameScreen(code: Text) at "/races/{code}" in PlayerLayout {
         "{@game.terms.road_length} spaces to home · {@game.terms.pace.label} a turn"
       </p>
     </hgroup>
-    if @latest_leg is some(latest) and latest > 1 {
-      <div class="segmented legs" role="group" aria-label="The leg on the board">
-        for leg in 1..=latest {
-          <button aria-pressed={leg == @shown_leg} on.click={show_leg(leg)}>"Leg {leg}"</button>
-        }
-      </div>
-    }
+    <LegButtons picker={@picker}/>
   </header>
-  if @replay is some(earlier) and @latest_leg is some(latest) and earlier.leg < latest {
-    <p class="alert looking-back" role="status">
-      <span>"You're looking back at leg {earlier.leg}."</span>
-      <button class="link" on.click={show_leg(latest)}>"Back to leg {latest}"</button>
-    </p>
-  }
-  if @game.expedition?.was_my_loot_drawn == true
-      and @latest_leg is some(leg)
-      and @game.scene is :road(sight) {
-    loot = sight.frames[0].pieces[sight.seat].coins else panic("a player sees their own pack")
-    <p class="alert warning drawn" role="status">
-      "The camp's clock ran out, so your loot for leg {leg} was drawn at random: {loot} coins."
-    </p>
+  <LookingBackNotice picker={@picker}/>
+  if @game.expedition?.was_my_loot_drawn == true and @picker.latest is some(latest) {
+    <DrawnLootNotice latest={latest}/>
   }
   if @game.scene is :invitation {
     <Invitation game={@game}/>
   } else {
     <div class="parts" class.on-road={@game.scene is :road(_)}>
       if @game.scene is :lobby(my_loot) { <Lobby game={@game} my_loot={my_loot}/> }
-      if @game.scene is :road(sight) {
-        <RaceView
-          key={@shown_leg}
-          game={@game}
-          sight={sight}
-          leg={@shown_leg}
-          replay={@replay}
-          on.mid_replay={hold_latest_leg(sight, value)}
-        />
+      if @picker.shown is some(shown) {
+        <RaceView key={shown.leg} game={@game} shown={shown} picker={@picker}/>
       }
 
       // The lobby and the road share this, so that a remark that's being typed outlasts the start.
@@ -100,9 +53,22 @@ view GameScreen(code: Text) at "/races/{code}" in PlayerLayout {
   }
 }
 
-// At camp, that's the leg that has ended.
-fn latest_leg_of(expedition: Expedition) -> Int {
-  if expedition.camp is none { expedition.leg } else { expedition.leg - 1 }
+view DrawnLootNotice(latest: LegView) {
+  LegView { leg, sight, .. } = latest
+  loot = sight.frames[0].pieces[sight.seat].coins else panic("a player sees their own pack")
+  <p class="alert warning drawn" role="status">
+    "The camp's clock ran out, so your loot for leg {leg} was drawn at random: {loot} coins."
+  </p>
+}
+
+fn tab_title(game: GameView) -> Text {
+  title = narration.title(game.host, game.terms)
+  if game.expedition?.camp is some(camp) and camp.my_loot is none { return "Time to pack! · {title}" }
+  if game.scene is :road(sight) and sight.turn == sight.seat and not game.turn_plays_itself {
+    return "Your turn! · {title}"
+  }
+
+  title
 }
 
 // Someone who is only invited is told just how many legs there are.

@@ -2,6 +2,7 @@
 import ../../share/rulebook { Loot, max_loot, min_loot }
 import ../../src/games { GameView }
 import ../../src/lobby
+import ./legs { present_leg }
 import ./narration
 
 pub view LootPicker(game: GameView, packed: Loot?) {
@@ -40,7 +41,7 @@ pub view Coins(game: GameView, packed: Loot?, is_compact: Bool = false) {
         class.taken={loot <= (@chosen else 0)}
         aria-pressed={@chosen == loot}
         aria-label="Take {loot} coins"
-        on.click={Server.lobby.pack(game.code, loot, game.expedition?.leg else 1)}
+        on.click={Server.lobby.pack(game.code, loot, present_leg(game))}
       >
         "{loot}"
       </button>

@@ -1,5 +1,6 @@
 // Which of a race's frames is on the screen. One reply can bring several, such as a move and then
-// the chest's, and they're shown in turn. A replay goes through them in the same way.
+// the chest's, and they're shown in turn. Once the race is over, a player can go through them again
+// with the controls, which is a replay.
 import icons { Icon }
 
 const frame_time = 1s

@@ -8,7 +8,7 @@
 @media (width < 60rem) {
   .main, .side { display: contents }
   .main > *, .side > :global(*) { width: 100% }
-  .verdict { order: -1 }
+  .side > :global(.verdict) { order: -1 }
   .accounts { order: 1 }
   .story { order: 3 }
 }

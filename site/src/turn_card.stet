@@ -6,6 +6,7 @@ import ../../src/sight { Piece, Sight }
 import ../../src/turns
 import ./countdown { Countdown }
 import ./figures { CoinIcon, TravelerIcon }
+import ./legs { present_leg }
 import ./narration
 
 // `turn` is none while the board is catching up, unless it's the player's own.
@@ -52,7 +53,7 @@ view Choices(game: GameView, sight: Sight, mine: Piece) {
   action make(move: Move) {
     skip if running
 
-    await Server.turns.move(game.code, sight.round, move, game.expedition?.leg else 1)
+    await Server.turns.move(game.code, sight.round, move, present_leg(game))
   }
 
   <button class="primary large" disabled={make.running} on.click={make(:walk)}>

@@ -1,0 +1,1 @@
+.legs button { padding-inline: .4rem }
