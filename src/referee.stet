@@ -28,6 +28,10 @@ pub fn set_off(edit db: State, code: Str, take game: Game, seed: Int, now: Momen
   var rng = random.new(seed)
   rng.shuffle(edit game.seats)
   prove has_same_party(old game, game)
+  if db.unpacked_ids(code, game).first() is some(user_id) {
+    fail calls.invalid("{naming.name_in(db, game, user_id)} hasn't packed yet.")
+  }
+
   loots = loots_of(db, code, game, edit rng)
   leave_the_gate(edit db, code, game, loots, seed, now)
 }
@@ -52,7 +56,7 @@ pub fn break_camp(edit db: State, code: Str, game: Game, now: Moment) {
   db.earlier_legs.insert((code, game.finished_legs.size), ended)
   next = Game { ..game, seats: game.coming_order(), drawn_ids: db.unpacked_ids(code, game) }
   prove has_same_party(game, next)
-  loots = loots_at_camp(db, code, next, edit rng)
+  loots = loots_of(db, code, next, edit rng)
   leave_the_gate(edit db, code, next, loots, next_seed, now)
 }
 
@@ -123,21 +127,6 @@ spec fn has_left_the_gate(
 }
 
 fn loots_of(db: State, code: Str, game: Game, edit rng: Rng) -> List<Loot> {
-  claim if succeeds {
-    rules.are_as_packed(db, code, game.seats, result) and game.can_all_spare(result)
-  }
-
-  game.seats.map(seat => loot_of(db, code, game, seat, edit rng))
-}
-
-fn loot_of(db: State, code: Str, game: Game, seat: Seat, edit rng: Rng) -> Loot {
-  most = game.most_loot(seat.cloak)
-  user_id = seat.user_id else return bot.choose_loot(most, edit rng)
-  packed_loot(db, code, user_id, most)
-    else fail calls.invalid("{naming.name_in(db, game, user_id)} hasn't packed yet.")
-}
-
-fn loots_at_camp(db: State, code: Str, game: Game, edit rng: Rng) -> List<Loot> {
   claim game.can_all_spare(result)
   claim every i, seat in game.seats {
     if seat.user_id is some(id) and db.loot.row((code, id)) is not none {
@@ -145,17 +134,14 @@ fn loots_at_camp(db: State, code: Str, game: Game, edit rng: Rng) -> List<Loot> 
     }
   }
 
-  game.seats.map(seat => loot_at_camp(db, code, game, seat, edit rng))
+  game.seats.map(seat => loot_of(db, code, game, seat, edit rng))
 }
 
-fn loot_at_camp(db: State, code: Str, game: Game, seat: Seat, edit rng: Rng) -> Loot {
+// If a person hasn't packed, their loot is drawn. `set_off` refuses before it comes to that.
+fn loot_of(db: State, code: Str, game: Game, seat: Seat, edit rng: Rng) -> Loot {
   most = game.most_loot(seat.cloak)
   user_id = seat.user_id else return bot.choose_loot(most, edit rng)
-  packed_loot(db, code, user_id, most) else Loot(min_loot + rng.below(most - min_loot + 1))
-}
-
-fn packed_loot(db: State, code: Str, user_id: Str, most: Loot) -> Loot? {
-  packed = try db.loot.get((code, user_id))
+  packed = db.loot.get((code, user_id)) else return Loot(min_loot + rng.below(most - min_loot + 1))
   loot = packed.read(private_rows.read_as(user_id)) else panic("loot is its packer's")
   if loot > most { panic("a hoard doesn't change while its owner is packing") }
   loot
@@ -260,7 +246,7 @@ fn tallied(seats: [Seat], race: Race) -> FinishedLeg {
 fn stage_of(game: Game, race: Race, now: Moment) -> Stage {
   seat = race.turn else return stage_at_home(game, race, now)
   is_unattended = game.is_bot(seat) or game.turn_plays_itself
-  turn_time = if is_unattended { bot_pause(race) } else { game.terms.pace.turn_time }
+  turn_time = if is_unattended { unattended_pause(race) } else { game.terms.pace.turn_time }
   :racing(race.round, seat, now + turn_time)
 }
 
@@ -272,7 +258,8 @@ fn stage_at_home(game: Game, race: Race, now: Moment) -> Stage {
   :finished(game.seats.map(seat => game.total(seat.cloak)), now)
 }
 
-// A bot waits so that people can follow what happens, and longest for what the chest has done.
-fn bot_pause(race: Race) -> Duration {
+// A bot's turn, or one that plays itself, waits so that people can follow what happens. It waits
+// longest for what the chest has done.
+fn unattended_pause(race: Race) -> Duration {
   if race.steps.last()?.event is some(:bounded(_, _)) { 4s } else { 1.5s }
 }

@@ -117,7 +117,7 @@ test "a bot's turn is never said to play itself, and a person's takes a bot's pa
     (game, race) = (game_in(db), load(db, "A").race)
     expect not (game.is_bot(seat) and game.turn_plays_itself)
     is_unattended = game.is_bot(seat) or game.turn_plays_itself
-    expect due - now == if is_unattended { bot_pause(race) } else { 30s }
+    expect due - now == if is_unattended { unattended_pause(race) } else { 30s }
     play_unattended(edit db, "A", game, now)
   }
 

@@ -85,7 +85,7 @@ pub fn may_unpack(before: Game?, after: Game?, packer_id: Str) -> Bool {
 fn seats_of(game: Game, user_id: Str) -> Int { game.seats.count(seat => seat.user_id == user_id) }
 
 // The order changes only as the party breaks camp.
-pub fn keeps_party(before: Game?, after: Game?) -> Bool {
+pub fn keeps_party_and_order(before: Game?, after: Game?) -> Bool {
   was = before else return true
   if was.stage is :gathering { return true }
   now = after else return false
@@ -118,53 +118,31 @@ pub fn starts_as_packed(
   (some(started), some(row)) = (game, saved) else return false
   race = opened(row).race
   race == Race(started.terms.road_length, race.loots())
-    and if is_at_camp(before, code) {
-      are_as_packed_at_camp(before, code, started.seats, race.loots(), user_id)
-    } else {
-      started.seats.size >= started.terms.fewest_travelers()
-        and are_as_packed(before, code, started.seats, race.loots())
-    }
+    and (is_at_camp(before, code) or started.seats.size >= started.terms.fewest_travelers())
+    and are_as_packed(before, code, started.seats, race.loots(), user_id)
 }
 
-// The last to pack starts the leg, so their loot isn't among the rows from before that change.
-// The clock, which has no user, draws for those who haven't packed.
-fn are_as_packed_at_camp(db: State, code: Str, seats: [Seat], loots: [Loot], user_id: Str) -> Bool {
+// A bot's loot is chosen as it sets off, so it may be any amount.
+fn are_as_packed(db: State, code: Str, seats: [Seat], loots: [Loot], user_id: Str) -> Bool {
   claim result
     == (loots.size == seats.size and every i, seat in seats {
-      if seat.user_id is some(id) {
-        id == user_id
-          or (user_id.is_empty() and db.loot.row((code, id)) is none)
-          or has_packed(db, code, id, loots[i])
-      }
+      if seat.user_id is some(id) { may_carry(db, code, id, loots[i], user_id) }
     })
 
   if loots.size != seats.size { return false }
   for i, seat in seats {
-    player_id = seat.user_id else continue
-    is_drawn = user_id.is_empty() and not db.loot.has((code, player_id))
-    if player_id != user_id and not is_drawn and not has_packed(db, code, player_id, loots[i]) {
-      return false
-    }
+    if seat.user_id is some(id) and not may_carry(db, code, id, loots[i], user_id) { return false }
   }
 
   true
 }
 
-// A bot's loot is chosen as the race starts, so it may be any amount.
-pub fn are_as_packed(db: State, code: Str, seats: [Seat], loots: [Loot]) -> Bool {
-  claim result
-    == (loots.size == seats.size and every i, seat in seats {
-      if seat.user_id is some(user_id) { has_packed(db, code, user_id, loots[i]) }
-    })
-
-  if loots.size != seats.size { return false }
-  for i, seat in seats {
-    if seat.user_id is some(user_id) and not has_packed(db, code, user_id, loots[i]) {
-      return false
-    }
-  }
-
-  true
+// At camp, the change that starts the leg can choose a loot too, which is then in no row before
+// it. The last to pack chooses their own, and the clock draws for those who haven't packed.
+fn may_carry(db: State, code: Str, player_id: Str, loot: Loot, user_id: Str) -> Bool {
+  if has_packed(db, code, player_id, loot) { return true }
+  is_drawn = user_id.is_empty() and not db.loot.has((code, player_id))
+  (player_id == user_id or is_drawn) and is_at_camp(db, code)
 }
 
 pub fn has_packed(db: State, code: Str, user_id: Str, loot: Loot) -> Bool {
@@ -324,7 +302,8 @@ pub spec fn has_enough(game: Game, loots: [Loot]) -> Bool {
   }
 }
 
-pub fn keeps_stage(before: Game?, after: Game?) -> Bool {
+// The game waits for the same thing, until the same time, and a turn plays itself only if it did.
+pub fn stands_still(before: Game?, after: Game?) -> Bool {
   (before?.stage else :gathering) == (after?.stage else :gathering)
     and (before is none or after is none or before?.turn_plays_itself == after?.turn_plays_itself)
 }

@@ -191,9 +191,12 @@ pub State is saved_state.Stored {
       tx.keeps_rule("loot stays packed for as long as its owner is waiting to start", loot_stays)
     proved require kept_loot_stays
 
-    party_is_fixed = games.all_changes(before.games, (_, was, now) => rules.keeps_party(was, now))
-    kept_party_is_fixed =
-      tx.keeps_rule("nobody joins or leaves a race that has started", party_is_fixed)
+    party_is_fixed =
+      games.all_changes(before.games, (_, was, now) => rules.keeps_party_and_order(was, now))
+    kept_party_is_fixed = tx.keeps_rule(
+      "after the start the party is fixed, and its order changes only as a leg starts",
+      party_is_fixed,
+    )
     proved require kept_party_is_fixed
 
     in_turn = races.all_changes(before.races, (code, _, _) => {
@@ -253,7 +256,7 @@ pub State is saved_state.Stored {
       (code, _, race) => rules.are_in_step(games.get(code), race),
     )
       and games.all_changes(before.games, (code, was, now) => {
-        rules.keeps_stage(was, now) or rules.are_in_step(now, races.get(code))
+        rules.stands_still(was, now) or rules.are_in_step(now, races.get(code))
       })
 
     kept_in_step = tx.keeps_rule("the turn and the result on record are the race's own", in_step)
@@ -277,10 +280,13 @@ pub State is saved_state.Stored {
     proved require kept_enough
 
     due_stays = games.all_changes(before.games, (code, was, now) => {
-      rules.keeps_stage(was, now) or races.get(code) != before.races.get(code)
+      rules.stands_still(was, now) or races.get(code) != before.races.get(code)
     })
 
-    kept_due_stays = tx.keeps_rule("a waiting turn's or camp's deadline never moves", due_stays)
+    kept_due_stays = tx.keeps_rule(
+      "a waiting turn or camp keeps its deadline, and whether it plays itself",
+      due_stays,
+    )
     proved require kept_due_stays
 
     whole_time = races.all_changes(

@@ -162,8 +162,8 @@ fn racing() -> State {
   sample
 }
 
-test "nobody joins or leaves a race that has started" {
-  rule = "nobody joins or leaves a race that has started"
+test "after the start the party is fixed, and its order changes only as a leg starts" {
+  rule = "after the start the party is fixed, and its order changes only as a leg starts"
   expect broken_rule(racing(), "cy", db => add_seat(edit db, "cy")) == rule
   expect editing_game(racing(), "bo", game => game.seats.truncate(1)) == rule
   expect editing_game(racing(), "ann", game => game.seats.swap(0, 1)) == rule
@@ -253,10 +253,10 @@ test "the turn and the result on record are the race's own" {
   expect going_again == rule
 }
 
-test "a waiting turn's or camp's deadline never moves" {
+test "a waiting turn or camp keeps its deadline, and whether it plays itself" {
   (user_id, due) = (each("ann", "bo", ""), at(each(29s, 31s)))
   expect editing_game(racing(), user_id, game => game.stage = :racing(1, 1, due))
-    == "a waiting turn's or camp's deadline never moves"
+    == "a waiting turn or camp keeps its deadline, and whether it plays itself"
 }
 
 test "a turn or a camp gets its whole time, or a few seconds if it's a bot's or plays itself" {
@@ -295,7 +295,7 @@ test "a turn that plays itself gets a few seconds, and one that's waiting never 
     "a turn or a camp gets its whole time, or a few seconds if it's a bot's or plays itself",
   )
   expect editing_game(racing(), each("bo", ""), game => game.turn_plays_itself = true)
-    == "a waiting turn's or camp's deadline never moves"
+    == "a waiting turn or camp keeps its deadline, and whether it plays itself"
 }
 
 test "only a race's players talk in it, and only as themselves" {
@@ -399,7 +399,7 @@ test "a leg is started by the last to pack, with the loot that the others packed
 }
 
 test "the order changes only as a leg starts, and then the lowest total is first" {
-  rule = "nobody joins or leaves a race that has started"
+  rule = "after the start the party is fixed, and its order changes only as a leg starts"
   expect editing_game(camping(), "cy", game => game.seats.swap(1, 2)) == rule
   expect breaking_camp(db => edit_game(edit db, game => game.seats.swap(1, 2))) == rule
   expect broken_rule(camping(), "ann", db => db.games.remove("A")) is not none
@@ -472,7 +472,7 @@ test "a camp gets its whole time, and its deadline never moves" {
   expect ending_leg(game => game.stage = :camping(due))
     == "a turn or a camp gets its whole time, or a few seconds if it's a bot's or plays itself"
   expect editing_game(camping(), each("ann", ""), game => game.stage = :camping(due))
-    == "a waiting turn's or camp's deadline never moves"
+    == "a waiting turn or camp keeps its deadline, and whether it plays itself"
 }
 
 test "a hoard always has enough for the legs to come" {
