@@ -11,7 +11,8 @@ import ./talk_card { TalkCard }
 view GameScreen(code: Text) at "/races/{code}" in PlayerLayout {
   live game = await Server.games.one(code)
   live picker = leg_picker(@game)
-  live is_over = @game.scene is :road(sight) and sight.turn is none and @game.expedition?.camp is none
+  live is_over =
+    @game.scene is :road(sight) and sight.turn is none and @game.expedition?.camp is none
 
   // A hidden tab isn't sent changes, but its title should still say when the player is needed.
   task watch_while_hidden {
@@ -56,6 +57,7 @@ view GameScreen(code: Text) at "/races/{code}" in PlayerLayout {
 view DrawnLootNotice(latest: LegView) {
   LegView { leg, sight, .. } = latest
   loot = sight.frames[0].pieces[sight.seat].coins else panic("a player sees their own pack")
+
   <p class="alert warning drawn" role="status">
     "The camp's clock ran out, so your loot for leg {leg} was drawn at random: {loot} coins."
   </p>
@@ -63,7 +65,10 @@ view DrawnLootNotice(latest: LegView) {
 
 fn tab_title(game: GameView) -> Text {
   title = narration.title(game.host, game.terms)
-  if game.expedition?.camp is some(camp) and camp.my_loot is none { return "Time to pack! · {title}" }
+  if game.expedition?.camp is some(camp) and camp.my_loot is none {
+    return "Time to pack! · {title}"
+  }
+
   if game.scene is :road(sight) and sight.turn == sight.seat and not game.turn_plays_itself {
     return "Your turn! · {title}"
   }

@@ -44,14 +44,18 @@ pub view LegButtons(picker: leg_picker) {
   if picker.latest?.leg is some(latest) and latest > 1 {
     <div class="segmented legs" role="group" aria-label="The leg on the board">
       for leg in 1..=latest {
-        <button aria-pressed={leg == picker.shown?.leg} on.click={picker.show(leg)}>"Leg {leg}"</button>
+        <button aria-pressed={leg == picker.shown?.leg} on.click={picker.show(leg)}>
+          "Leg {leg}"
+        </button>
       }
     </div>
   }
 }
 
 pub view LookingBackNotice(picker: leg_picker) {
-  if picker.is_looking_back and picker.shown?.leg is some(shown) and picker.latest?.leg is some(latest) {
+  if picker.is_looking_back
+      and picker.shown?.leg is some(shown)
+      and picker.latest?.leg is some(latest) {
     <p class="alert looking-back" role="status">
       <span>"You're looking back at leg {shown}."</span>
       <button class="link" on.click={picker.show(latest)}>"Back to leg {latest}"</button>

@@ -7,10 +7,12 @@ import ./standings { standings_of }
 import ./turn_card { TurnCard }
 
 // While the board is behind the race, `catching_up_at` is the frame that it has reached. The card
-// doesn't give away what comes next, unless the player's clock is running, at camp or on their turn.
+// doesn't give away what comes next, unless the player's clock is running, at camp or on their
+// turn.
 pub view NowCard(game: GameView, catching_up_at: Int?) {
   :road(sight) = game.scene else return
   waits_at = if sight.turn == sight.seat { none } else { catching_up_at }
+
   if game.expedition is some(expedition) and expedition.camp is some(camp) {
     <CampCard
       game={game}
@@ -26,7 +28,9 @@ pub view NowCard(game: GameView, catching_up_at: Int?) {
           <RematchButton game={game}/>
         </ExpeditionOutcome>
       } else {
-        <Outcome standings={standings_of(sight.frames)} party={game.party}><RematchButton game={game}/></Outcome>
+        <Outcome standings={standings_of(sight.frames)} party={game.party}>
+          <RematchButton game={game}/>
+        </Outcome>
       }
     </div>
   } else {

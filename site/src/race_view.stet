@@ -27,6 +27,7 @@ pub view RaceView(game: GameView, shown: LegView, picker: leg_picker) {
   }
 
   (party, home) = (shown.party, shown.sight.home)
+
   <div class="stack main">
     <div class="card stage">
       <Board frame={@frame} home={home} party={party} turn={@turn}/>
@@ -37,7 +38,13 @@ pub view RaceView(game: GameView, shown: LegView, picker: leg_picker) {
       <div class="accounts"><Totals expedition={expedition} party={game.party}/></div>
     }
     if @has_ended {
-      <div class="accounts"><Ledger standings={standings_of(shown.sight.frames)} party={party} leg={game.expedition.map(_ => shown.leg)}/></div>
+      <div class="accounts">
+        <Ledger
+          standings={standings_of(shown.sight.frames)}
+          party={party}
+          leg={game.expedition.map(_ => shown.leg)}
+        />
+      </div>
     }
   </div>
   <div class="stack side">
