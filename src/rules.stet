@@ -7,6 +7,8 @@ import ./race { Race }
 import ./road { is_fair }
 import ./state { SavedRace, State }
 
+// ## Who is in a race, and on what terms
+
 pub fn keeps_terms(before: Game?, after: Game?) -> Bool {
   (some(was), some(now)) = (before, after) else return true
   was.terms == now.terms and was.host_id == now.host_id
@@ -75,15 +77,6 @@ fn seats_the_barred(game: Game) -> Bool {
   game.seats.any(seat => seat.user_id is some(id) and game.barred_ids.has(id))
 }
 
-// Loot is put away when its race starts or is called off, or when its packer gives up their seat.
-pub fn may_unpack(before: Game?, after: Game?, packer_id: Str) -> Bool {
-  now = after else return true
-  not now.is_packing()
-    or (before is some(was) and seats_of(now, packer_id) < seats_of(was, packer_id))
-}
-
-fn seats_of(game: Game, user_id: Str) -> Int { game.seats.count(seat => seat.user_id == user_id) }
-
 // The order changes only as the party breaks camp.
 pub fn keeps_party_and_order(before: Game?, after: Game?) -> Bool {
   was = before else return true
@@ -94,7 +87,30 @@ pub fn keeps_party_and_order(before: Game?, after: Game?) -> Bool {
     and now.seats == if breaks_camp { was.coming_order() } else { was.seats }
 }
 
+// ## Loot that's waiting for a start
+
+// Loot is put away when its race starts or is called off, or when its packer gives up their seat.
+pub fn may_unpack(before: Game?, after: Game?, packer_id: Str) -> Bool {
+  now = after else return true
+  not now.is_packing()
+    or (before is some(was) and seats_of(now, packer_id) < seats_of(was, packer_id))
+}
+
+fn seats_of(game: Game, user_id: Str) -> Int { game.seats.count(seat => seat.user_id == user_id) }
+
+pub fn has_packed(db: State, code: Str, user_id: Str, loot: Loot) -> Bool {
+  db.loot.get((code, user_id)) is some(packed) and opened(packed) == loot
+}
+
+// ## Starts and turns
+
 pub fn is_at_camp(db: State, code: Str) -> Bool { db.games.get(code)?.stage is some(:camping(_)) }
+
+// Whether a change to this row starts a race or a later leg. An expedition has just one row, so at
+// camp the new leg doesn't follow from the `saved` one, any more than the first did from none.
+pub fn is_a_start(db: State, code: Str, saved: Private<SavedRace>?) -> Bool {
+  saved is none or is_at_camp(db, code)
+}
 
 // The server's own clock has no user.
 pub fn may_advance(before: Game?, user_id: Str, now: Moment) -> Bool {
@@ -145,11 +161,18 @@ fn may_carry(db: State, code: Str, player_id: Str, loot: Loot, user_id: Str) -> 
   (player_id == user_id or is_drawn) and is_at_camp(db, code)
 }
 
-pub fn has_packed(db: State, code: Str, user_id: Str, loot: Loot) -> Bool {
-  db.loot.get((code, user_id)) is some(packed) and opened(packed) == loot
+// A turn adds to a race's steps. A later leg takes the row of the one before, which is put away.
+pub fn keeps_history(
+  before: State,
+  after: State,
+  code: Str,
+  was: Private<SavedRace>?,
+  now: Private<SavedRace>?,
+) -> Bool {
+  if is_at_camp(before, code) { keeps_leg(before, after, code) } else { only_adds_steps(was, now) }
 }
 
-pub fn keeps_history(before: Private<SavedRace>?, after: Private<SavedRace>?) -> Bool {
+fn only_adds_steps(before: Private<SavedRace>?, after: Private<SavedRace>?) -> Bool {
   old_row = before else return true
   new_row = after else return false
   reader = private_rows.read_as(old_row.owner)
@@ -233,6 +256,8 @@ fn are_totals(hauls: [Int], game: Game) -> Bool {
   hauls == game.seats.map(seat => game.total(seat.cloak))
 }
 
+// ## An expedition's hoards and totals
+
 // An expedition gains one finished leg as each of its races ends, and never loses or changes one.
 pub fn keeps_tallies(before: Game?, after: Game?, db: State, code: Str) -> Bool {
   now = after else return true
@@ -301,6 +326,8 @@ pub spec fn has_enough(game: Game, loots: [Loot]) -> Bool {
     7 * legs - packed_on(game.finished_legs, seat.cloak) >= 3 * (legs - game.finished_legs.size)
   }
 }
+
+// ## Deadlines, and turns that play themselves
 
 // The game waits for the same thing, until the same time, and a turn plays itself only if it did.
 pub fn stands_still(before: Game?, after: Game?) -> Bool {
