@@ -40,7 +40,7 @@ These are about the server and what it sends. How the page shows any of it is on
   - A turn on which I could plant never plays itself. Once a turn has begun, its deadline never moves, and it never starts or stops playing itself.
   - The turn and the hauls on record are those of the race as it was played.
 - **Turns that play themselves** (src/soundness.stet, src/progress.stet). My turn plays itself whenever nobody is nearby. The server never concludes that a pack is empty while it has a coin, given legal moves and loot. That an empty pack's turn does play itself in the cases in NOTES.md is only tested.
-- **Expeditions** (src/state.stet, src/rules.stet, src/game.stet, src/accounts.stet). These also hold for every call and timer.
+- **Expeditions** (src/state.stet, src/rules.stet, src/game.stet, src/hoards.stet). These also hold for every call and timer.
   - A hoard is 7 coins a leg, less its owner's loot on the finished legs, and a total is their hauls on those legs. Both change only as a leg ends, and then by just what that traveler packed and brought home. Every hoard, a bot's included, always has 3 coins for each leg to come.
   - The party camps after each leg but the last. After the last, the totals are the result. A camp is due after one turn's time or 2 minutes, whichever is longer, and that deadline never moves.
   - The next leg starts at the gate, either by a player's call when all the others have packed, or by the timer when the camp is due. Those who had packed carry that loot. The loot of the player who starts it is covered under Requests. That a missing loot is drawn at random, and who is told so, is only tested.
@@ -85,7 +85,7 @@ src/phone.tests measures the page in Chromium, to check that a turn or a camp st
 ## Finding your way
 - share/rulebook.stet has the numbers, and share/letters.stet says which characters can be seen. In src/, road, race and sight are the game itself, and know nothing of the server. Nor does src/deduction.stet, which works out which turns may play themselves. src/game.stet has an expedition's hoards, totals and order.
 - src/state.stet and src/rules.stet say what's saved and how it may change, and src/access.stet says who may see and do what. Only src/referee.stet changes a saved race.
-- src/accounts.stet, src/honesty.stet, src/secrecy.stet, src/soundness.stet, src/privacy.stet, src/discretion.stet and src/progress.stet are proofs, and never run.
+- src/hoards.stet, src/honesty.stet, src/secrecy.stet, src/soundness.stet, src/privacy.stet, src/discretion.stet and src/progress.stet are proofs, and never run.
 - site/ is the page, which starts in site/src/app.stet.
 
 The page uses Stet's look, data tables, dialogs, toasts, icons, avatar and relative times. It leaves out extra/zoomable, since the board rearranges itself to fit the screen, and tabs, menus, tooltips and shortcuts, since a turn has few enough choices to show them all as labeled buttons. An expedition's legs are chosen with the look's segmented buttons and not with tabs, since the board and the story that they change share a layout with the turn and the talk, and aren't one panel.

@@ -25,7 +25,6 @@ h2 { font-family: var(--font-heading) }
 .card.stack { --gap: .75rem }
 .party > li { align-items: center; flex-wrap: nowrap; gap: .6rem }
 .party small { white-space: normal }
-.who { --figure-size: 1.7rem; display: flex; align-items: center; gap: .5rem }
 
 /* A name can be one long word. */
 h1, h2, p, .large, .party li > div { overflow-wrap: anywhere }

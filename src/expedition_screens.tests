@@ -11,8 +11,8 @@ with scenarios, test_tabs
 
 // Each row has a name, a hoard, the hauls once there are any, and a total.
 fn standings(tab: BrowserTab) -> List<Text> {
-  columns = tab.count(css(".totals th"))
-  tab.texts(css(".totals td")).chunks(columns).map(row => row.join(" | "))
+  columns = tab.count(css(".standings th"))
+  tab.texts(css(".standings td")).chunks(columns).map(row => row.join(" | "))
 }
 
 test "How to play explains expeditions, even to a visitor" {

@@ -3,7 +3,7 @@ import tasks
 import server/scenarios { kill, wait }
 import ../share/rulebook { Loot, Pace }
 import ./account { joined, signed_in }
-import ./games { Account }
+import ./games { Standing }
 import ./home { Record }
 import ./main { play }
 import ./party { Party, gather, lined_up, set_off, sight_of }
@@ -22,13 +22,13 @@ fn coming_order(party: Party) -> Text {
 }
 
 // These four are in the order of joining: Ann, Bo, Cy.
-fn accounts(party: Party) -> List<Account> {
-  by_seat = party.expedition().accounts
+fn standings(party: Party) -> List<Standing> {
+  by_seat = party.expedition().standings
   party.names.map(name => copy by_seat[party.seat_of(name)])
 }
 
-fn hoards(party: Party) -> List<Int> { accounts(party).map(it => it.hoard) }
-fn totals(party: Party) -> List<Int> { accounts(party).map(it => it.total) }
+fn hoards(party: Party) -> List<Int> { standings(party).map(it => it.hoard) }
+fn totals(party: Party) -> List<Int> { standings(party).map(it => it.total) }
 fn limits(party: Party) -> List<Loot> { party.names.map(name => party.expedition(name).most_loot) }
 
 // Each bite of the latest leg, as a name and a round.
@@ -124,10 +124,10 @@ test "each leg starts when the last has packed, and the highest total wins" {
 
     run_last_leg(party)
     expect party.sight_for("Ann").frames.any(it => it.happening == :bit(2, 7))
-    expect accounts(party) == [
-      Account { hoard: 0, hauls: [0, 6, 3], total: 9 },
-      Account { hoard: 3, hauls: [8, 4, 0], total: 12 },
-      Account { hoard: 0, hauls: [5, 0, 6], total: 11 },
+    expect standings(party) == [
+      Standing { hoard: 0, hauls: [0, 6, 3], total: 9 },
+      Standing { hoard: 3, hauls: [8, 4, 0], total: 12 },
+      Standing { hoard: 0, hauls: [5, 0, 6], total: 11 },
     ]
     expect record(party, "Ann") == (1, 0, 9) and record(party, "Bo") == (1, 1, 12)
     expect party.view().party.all(it => cloaks.has((copy it.name, it.cloak)))
@@ -291,7 +291,7 @@ test "bots pack at once, and six legs that nobody attends leave every hoard in c
     party.pack([12])
     expect party.expedition().camp is none
     for _ in 0..20 { wait(2m) }
-    expect party.expedition().accounts.all(it => it.hauls.size == 6 and it.hoard >= 0)
+    expect party.expedition().standings.all(it => it.hauls.size == 6 and it.hoard >= 0)
     expect record(party, "Ann").0 == 1 and record(party, "Ann").2 == totals(party)[0]
   })
 }

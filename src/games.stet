@@ -1,4 +1,5 @@
 // A race's screen, as one person may see it.
+import json { Json }
 import server/backend { Now, User }
 import ../share/letters { can_be_seen }
 import ../share/rulebook { Cloak, Loot, Terms }
@@ -21,18 +22,21 @@ pub data Companion {
 pub type Scene = invitation | lobby(my_loot: Loot?) | road(sight: Sight)
 
 // A traveler's part in an expedition, as of its last finished leg.
-pub data Account { hoard: Int, hauls: List<Int>, total: Int }
+pub data Standing { hoard: Int, hauls: List<Int>, total: Int }
 
 // `order` lists the seats as they'll move in the coming leg.
 pub data Camp { due: Moment, order: List<Int>, my_loot: Loot? }
 
 pub data Expedition {
   leg: Int,
-  accounts: List<Account>,  // by seat
-  most_loot: Loot,          // that the viewer may pack for this leg
+  standings: List<Standing>,  // by seat
+  most_loot: Loot,            // that the viewer may pack for this leg
   camp: Camp?,
   was_my_loot_drawn: Bool,  // for the latest leg that has started
 }
+
+// A reply keeps the name that it has always had.
+pub Expedition is Json { standings as "accounts" }
 
 pub data GameView {
   code: Text,
@@ -50,7 +54,7 @@ pub data GameView {
 export query one(user: User, db: State, code: Text) -> GameView {
   claim succeeds == (db.is_invited(code, user.id) or db.has_player(code, user.id))
   claim if succeeds { is_own_scene(result.scene, db, user.id, code) }
-  claim if succeeds { shows_accounts(result.expedition, db, user.id, code) }
+  claim if succeeds { shows_standings(result.expedition, db, user.id, code) }
 
   game = access.visible_game(db, user.id, code)
   GameView {
@@ -79,7 +83,7 @@ fn expedition_of(db: State, user: User, code: Str, game: Game) -> Expedition? {
   own_seat = try game.seat_of(user.id)
   Expedition {
     leg: game.leg(),
-    accounts: game.seats.map(seat => account_of(game, seat.cloak)),
+    standings: game.seats.map(seat => standing_of(game, seat.cloak)),
     most_loot: game.most_loot(game.seats[own_seat].cloak),
     camp: camp_of(db, user, code, game),
     was_my_loot_drawn: game.drawn_ids.has(user.id),
@@ -95,23 +99,23 @@ fn camp_of(db: State, user: User, code: Str, game: Game) -> Camp? {
   }
 }
 
-fn account_of(game: Game, cloak: Cloak) -> Account {
-  Account {
+fn standing_of(game: Game, cloak: Cloak) -> Standing {
+  Standing {
     hoard: game.hoard(cloak),
     hauls: game.finished_legs.map(leg => leg.tally(cloak).haul),
     total: game.total(cloak),
   }
 }
 
-spec fn shows_accounts(shown: Expedition?, db: State, user_id: Str, code: Str) -> Bool {
+spec fn shows_standings(shown: Expedition?, db: State, user_id: Str, code: Str) -> Bool {
   game = db.games.row(code) else return false
   expedition = shown else return game.terms.legs is none or not db.has_player(code, user_id)
   db.has_player(code, user_id)
-    and expedition.accounts.size == game.seats.size
+    and expedition.standings.size == game.seats.size
     and every i, seat in game.seats {
-      expedition.accounts[i].hoard
+      expedition.standings[i].hoard
           == 7 * (game.terms.legs else 1) - packed_on(game.finished_legs, seat.cloak)
-        and expedition.accounts[i].total == hauled_on(game.finished_legs, seat.cloak)
+        and expedition.standings[i].total == hauled_on(game.finished_legs, seat.cloak)
     }
 }
 

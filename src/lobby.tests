@@ -235,7 +235,7 @@ test "an expedition gathers as a race does, but with hoards, and waits for a thi
     (ann, bo) = (host.open_tab("/races/{code}"), joined("Bo").open_tab("/races/{code}"))
     expect bo.has_text(css("main"), "This is an expedition of 2 legs")
     bo.click("Join the expedition")
-    expect view_of(host, code).expedition?.accounts.map(it => it.hoard) == [14, 14]
+    expect view_of(host, code).expedition?.standings.map(it => it.hoard) == [14, 14]
     expect host.send(Server.lobby.pack(code, 12)) fails e
       and e.message == "Your hoard allows 3 to 11 coins for this leg."
     for tab in [copy ann, copy bo] {

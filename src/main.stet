@@ -14,7 +14,7 @@ import server/private_rows
 import server/saved_state
 import ./access
 import ./account
-import ./accounts
+import ./hoards
 import ./naming
 import ./people
 import ./privacy

@@ -3,7 +3,7 @@ import test_tabs { BrowserTab }
 import server/scenarios { TestClient }
 import ../share/rulebook { LegCount, Loot, Move, Pace, RoadLength, Terms }
 import ./account { UserName, joined, joined_as }
-import ./games { Account, Camp, Expedition, GameView }
+import ./games { Camp, Expedition, GameView }
 import ./lobby
 import ./sight { Sight }
 import ./turns

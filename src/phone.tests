@@ -163,7 +163,7 @@ test "the standings of six legs fit on a phone, with the longest names" {
     }
 
     (tab, window) = on_phone(party.host(), party.code)
-    cells = tab.bounding_boxes(css(".totals td, .legs button"))
+    cells = tab.bounding_boxes(css(".standings td, .legs button"))
     expect cells.size == 12 + 6 and cells.all(box => box.x + box.width <= window.width - 16.0)
     expect not tab.overflows_horizontally(css("html, .card"))
   })

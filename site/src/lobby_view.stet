@@ -12,7 +12,7 @@ import ../../src/turns
 import ./figures { TravelerIcon }
 import ./loot_picker { LootPicker }
 import ./narration
-import ./totals { Totals }
+import ./standings { Standings }
 import ./welcome { Chase }
 
 pub view Invitation(game: GameView) {
@@ -43,7 +43,9 @@ pub view Lobby(game: GameView, my_loot: Loot?) {
   <div class="stack main">
     <LootPicker game={game} packed={my_loot}/>
     <InviteCard code={game.code}/>
-    if game.expedition is some(expedition) { <Totals expedition={expedition} party={game.party}/> }
+    if game.expedition is some(expedition) {
+      <Standings expedition={expedition} party={game.party}/>
+    }
   </div>
   <div class="card stack side">
     <Party game={game}/>

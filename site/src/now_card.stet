@@ -1,9 +1,7 @@
 // What's happening now, whichever leg is on the board: a camp, the verdict or a turn.
 import ../../src/games { GameView }
 import ./camp { CampCard, ComingOrder }
-import ./rematch_button { RematchButton }
-import ./results { ExpeditionOutcome, Outcome }
-import ./standings { standings_of }
+import ./outcome { Outcome }
 import ./turn_card { TurnCard }
 
 // While the board is behind the race, `catching_up_at` is the frame that it has reached. The card
@@ -18,21 +16,11 @@ pub view NowCard(game: GameView, catching_up_at: Int?) {
       game={game}
       camp={camp}
       leg={expedition.leg}
-      hoard={expedition.accounts[sight.seat].hoard}
+      hoard={expedition.standings[sight.seat].hoard}
     />
     <ComingOrder party={game.party} camp={camp} leg={expedition.leg}/>
   } else if sight.turn is none and waits_at is none {
-    <div class="verdict">
-      if game.expedition is some(expedition) {
-        <ExpeditionOutcome expedition={expedition} party={game.party}>
-          <RematchButton game={game}/>
-        </ExpeditionOutcome>
-      } else {
-        <Outcome standings={standings_of(sight.frames)} party={game.party}>
-          <RematchButton game={game}/>
-        </Outcome>
-      }
-    </div>
+    <div class="verdict"><Outcome game={game} sight={sight}/></div>
   } else {
     <TurnCard
       game={game}

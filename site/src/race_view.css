@@ -9,6 +9,6 @@
   .main, .side { display: contents }
   .main > *, .side > :global(*) { width: 100% }
   .side > :global(.verdict) { order: -1 }
-  .accounts { order: 1 }
+  .results { order: 1 }
   .story { order: 3 }
 }

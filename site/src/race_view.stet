@@ -3,12 +3,11 @@ import ../../src/games { GameView, LegView }
 import ../../src/sight { Frame }
 import ./board { Board }
 import ./journal { Entry, Journal, Travelers }
+import ./ledger { Ledger }
 import ./legs { leg_picker }
 import ./now_card { NowCard }
 import ./playback { ReplayControls, playback }
-import ./results { Ledger }
-import ./standings { standings_of }
-import ./totals { Totals }
+import ./standings { Standings }
 
 // The board, its story and its ledger are of the leg that's `shown`. The rest is from `game`.
 pub view RaceView(game: GameView, shown: LegView, picker: leg_picker) {
@@ -35,16 +34,10 @@ pub view RaceView(game: GameView, shown: LegView, picker: leg_picker) {
       if @has_ended { <ReplayControls player={@player}/> }
     </div>
     if game.expedition is some(expedition) {
-      <div class="accounts"><Totals expedition={expedition} party={game.party}/></div>
+      <div class="results"><Standings expedition={expedition} party={game.party}/></div>
     }
     if @has_ended {
-      <div class="accounts">
-        <Ledger
-          standings={standings_of(shown.sight.frames)}
-          party={party}
-          leg={game.expedition.map(_ => shown.leg)}
-        />
-      </div>
+      <div class="results"><Ledger shown={shown} is_expedition={game.terms.is_expedition()}/></div>
     }
   </div>
   <div class="stack side">

@@ -1,41 +1,51 @@
-// Each traveler's accounts for a race that's over, when nothing in its frames is hidden.
+// The card headed "Standings", with each traveler's hoard, hauls and total on an expedition.
 import fields
-import ../../share/rulebook { is_winning }
-import ../../src/sight { Frame }
+import extra/data_table
+import ../../src/games { Companion, Expedition, Standing }
+import ./traveler_cell { TravelerCell }
 
-pub data Standing {
-  seat: Int,
-  loot: Int,
-  planted: Int,
-  received: Int,
-  eaten: Int,
-  haul: Int,
-  has_won: Bool,
-}
+// The hauls share a column, so that six legs fit on a phone.
+data Row { seat: Int, hoard: Int, hauls: Text, total: Int }
 
-pub Standing is fields.Fields
+Row is fields.Fields
 
-// Gives the largest haul first.
-pub fn standings_of(frames: [Frame]) -> List<Standing> {
-  (loots, hauls) = (packs(frames[0]), packs(frames[frames.size - 1]))
-  var standings = List.filled_by(hauls.size, seat => Standing {
-    seat,
-    loot: loots[seat],
-    planted: frames.count(it => it.happening is :planted(giver, _) and giver == seat),
-    received: frames.count(it => it.happening is :planted(_, receiver) and receiver == seat),
-    eaten: frames.sum(frame => eaten_in(frame, seat)),
-    haul: hauls[seat],
-    has_won: is_winning(hauls[seat], hauls),
+pub view Standings(expedition: Expedition, party: List<Companion>) {
+  live finished_legs = expedition.standings[0].hauls.size
+  live rows = List.filled_by(party.size, seat => {
+    Standing { hoard, hauls, total } = expedition.standings[seat]
+    Row { seat, hoard, hauls: hauls.map(haul => "{haul}").join(" + "), total }
   })
 
-  standings.sort_by(standing => -standing.haul)
-  standings
-}
+  live columns = [
+    data_table.column("traveler", "Traveler", cell_class: "wrap", has_data: false),
+    data_table.column("hoard", "Hoard"),
+    data_table.column(
+      "hauls",
+      "Hauls",
+      sortable: false,
+      hidden: @finished_legs == 0,
+      numeric: true,
+      cell_class: "wrap",
+    ),
+    data_table.column("total", "Total"),
+  ]
+  live table = data_table.table(@rows, it => "{it.seat}", @columns, default_sort: "-total")
 
-fn packs(frame: Frame) -> List<Int> {
-  frame.pieces.map(piece => piece.coins else panic("every pack is open"))
-}
-
-fn eaten_in(frame: Frame, seat: Int) -> Int {
-  if frame.happening is :bit(victim, some(coins)) and victim == seat { coins } else { 0 }
+  <div class="card standings">
+    <h2>
+      if @finished_legs == 0 { "Standings" } else { "Standings after leg {@finished_legs}" }
+    </h2>
+    <data_table.Table table={@table} label="Standings" cards={false}>
+      view cell(row, field) {
+        if field == "traveler" {
+          <TravelerCell companion={party[row.seat]}/>
+        } else {
+          "{@table.cell_text(row, field)}"
+        }
+      }
+    </data_table.Table>
+    <small class="muted">
+      "The hauls are leg by leg. These amounts change only when a leg ends."
+    </small>
+  </div>
 }

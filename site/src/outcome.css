@@ -3,7 +3,6 @@
 .outcome h2 { font-size: 1.6rem; overflow-wrap: anywhere }
 .podium { --figure-size: 5rem; display: flex; flex-wrap: wrap; justify-content: center }
 .outcome :global(dialog) { text-align: start }
-.ledger h2 { margin-bottom: .75rem }
 
 @media (prefers-reduced-motion: no-preference) {
   .podium { animation: cheer .35s ease-out 6 alternate }

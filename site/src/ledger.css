@@ -1,0 +1,1 @@
+h2 { margin-bottom: .75rem }

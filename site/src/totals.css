@@ -1,7 +1,0 @@
-h2 { margin-bottom: .75rem }
-small { display: block; margin-top: .5rem }
-.who { overflow-wrap: anywhere }
-
-@media (width < 44rem) {
-  .totals :global(:is(th, td)) { min-width: 0; padding-inline: .25rem }
-}
