@@ -1,4 +1,5 @@
 @import "stet/look";
+@import "./race_layout.css";
 
 @palette { color: #b45309; gray: warm }
 
@@ -33,32 +34,6 @@ h1, h2, p, .large, .party li > div { overflow-wrap: anywhere }
 
 @media (min-width: 60rem) {
   .with-aside { grid-template-columns: minmax(0, 1fr) 22rem }
-}
-
-/* The card for a turn or a camp, which is `mine` while it's waiting for the player. */
-.pinned.mine { border-color: var(--primary); box-shadow: 0 0 0 3px color-mix(in srgb, var(--gold) 55%, transparent) }
-
-@media (width < 60rem) or (height < 48rem) {
-  .card.pinned { --gap: .3rem; padding: .5rem .75rem }
-}
-
-/* In one column, that card stays in the window: at its foot over the board, and at its head over the
-   talk, where a keyboard won't cover it. In a very short window it would leave no room for those. */
-@media (width < 60rem) and (height >= 30rem) {
-  .card.pinned { position: sticky; inset-block: var(--pinned-top, 3.5rem) 0; z-index: 1 }
-  .pinned:not(.mine) { box-shadow: 0 0 1rem #0004 }
-
-  /* Stet's notices would cover it at the foot of the window, so they get a strip at the top. The
-     room that Stet leaves for them below the page would push it up under that. */
-  body:has(.pinned) { --notices-inset: .25rem auto; --notices-height: 7.5rem; padding-bottom: 0 !important }
-  body:has(> #notices p) { --pinned-top: 8rem }
-  #notices { inset-block: var(--notices-inset, auto 1rem); max-height: var(--notices-height, 50vh) }
-}
-
-/* In two columns, they keep to the board's side. */
-@media (width >= 60rem) {
-  body:has(.pinned) { --notices-inset: 1rem calc(max(0px, 50% - 38rem) + 25rem) }
-  #notices { inset-inline: var(--notices-inset, 1rem) }
 }
 
 .sign-in { width: 100%; max-width: 24rem; margin-inline: auto }

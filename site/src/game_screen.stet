@@ -1,4 +1,5 @@
 // One race, from the invitation onward. Its address is what a host sends to their friends.
+// site/race_layout.css lays it out.
 import tab
 import ../../src/games { Expedition, GameView, LegView }
 import ./layout { PlayerLayout }
@@ -25,7 +26,7 @@ view GameScreen(code: Text) at "/races/{code}" in PlayerLayout {
   }
 
   <title>{tab_title(@game)}</title>
-  <header>
+  <header class="heading">
     <hgroup>
       <h1>{narration.title(@game.host, @game.terms)}</h1>
       <p>

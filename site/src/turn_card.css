@@ -6,11 +6,3 @@
 .marks { --figure-size: 1.7rem; display: grid; grid-template-columns: repeat(2, minmax(0, 1fr)); gap: .5rem; width: 100% }
 .marks button { justify-content: start; gap: .25rem; width: 100%; height: auto; min-height: 2.6rem; padding: .1rem .4rem; line-height: 1.15 }
 .marks span { overflow-wrap: anywhere; text-align: start; white-space: normal }
-
-/* On a phone or in a short window, the card is as low as it can be. */
-@media (width < 60rem) or (height < 48rem) {
-  .marks { --figure-size: 1.4rem; grid-template-columns: repeat(auto-fit, minmax(9rem, 1fr)); gap: .3rem; font-size: .875rem }
-  .marks button { min-height: 2.4rem; font-size: inherit }
-  .large { min-height: 2.5rem }
-  .muted { font-size: .8rem; line-height: 1.25 }
-}
