@@ -59,7 +59,7 @@ These are about the server and what it sends. How the page shows any of it is on
   - When the chest falls short, the suspects are just those on the road who are farther along in the direction that it took. The one that it's following is always among them, and is named once the race is over.
   - An expedition's players, and nobody else, are sent each traveler's true hoard and total.
   - The rest of what's sent is only tested to be right, such as the deadline, whether the turn plays itself, the hauls leg by leg and the camp's details.
-- **Names** (src/naming.stet, src/account.stet, share/letters.stet). No two of a race's travelers wear one color, or are listed under exactly the same text. Whatever was saved, each is listed under a name with a character that's neither invisible nor a space, and so has an initial. It's only tested that the initial is the first such character, that case, spaces and invisible characters are ignored in comparing, that other names stay plain, and that the talk uses those names.
+- **Names** (src/naming.stet, src/account.stet, share/name_rules.stet). No two of a race's travelers wear one color, or are listed under exactly the same text. Whatever was saved, each is listed under a name with a character that's neither invisible nor a space, and so has an initial. It's only tested that the initial is the first such character, that case, spaces and invisible characters are ignored in comparing, that other names stay plain, and that the talk uses those names.
 - **The clock** (site/src/server_clock.stet). When a reply corrects the page's estimate of the server's time, the estimate is late by at most that reply's round trip, and isn't early unless it already was. Measuring the round trip, asking often enough and counting down are only tested.
 - **Secrets** (src/secrecy.stet, src/privacy.stet, src/discretion.stet). Until a race or a leg is over, I'm not told what the others packed or carry, which other player they planted on, how much the chest took from them, or the seed of the bots' choices. That means that changing any of those changes nothing that I'm sent, as long as the pieces move alike and the same people are bitten. It holds in the lobby and at camp too, and for hosts and admins.
   - It covers the replies for a race, an earlier leg, the talk, my list of races and my record, as well as their refusals and that of a move.
@@ -83,7 +83,7 @@ src/clock.tests reads the clock through late calls, outages, and a device that's
 src/phone.tests measures the page in Chromium, to check that a turn or a camp stays in sight on a phone, that a turn does in windows from 375 by 553 upward with every notice showing, that the standings fit, and that nothing covers an initial. It has no on-screen keyboard. That long names fit on the other cards is tested only by `stet test src/naming.tests --browser`.
 
 ## Finding your way
-- share/rulebook.stet has the numbers, and share/letters.stet says which characters can be seen. In src/, road, race and sight are the game itself, and know nothing of the server. Nor does src/deduction.stet, which works out which turns may play themselves. src/game.stet has an expedition's hoards, totals and order.
+- share/rulebook.stet has the numbers, and share/name_rules.stet has the rules on a single name. In src/, road, race and sight are the game itself, and know nothing of the server. Nor does src/deduction.stet, which works out which turns may play themselves. src/game.stet has an expedition's hoards, totals and order.
 - src/state.stet and src/rules.stet say what's saved and how it may change, and src/access.stet says who may see and do what. Only src/referee.stet changes a saved race.
 - src/hoards.stet, src/honesty.stet, src/secrecy.stet, src/soundness.stet, src/privacy.stet, src/discretion.stet and src/progress.stet are proofs, and never run.
 - site/ is the page, which starts in site/src/app.stet.

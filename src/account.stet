@@ -2,30 +2,15 @@
 import calls
 import server/backend { Password, Session, User }
 import ../share/joining { anyone_may_join }
-import ../share/letters { can_be_seen }
+import ../share/name_rules { SavedName, UserName, can_be_seen }
 import ./account_mail
 import ./roles { Role }
 import ./state { database, State }
 
-// The saved type is wider, since earlier versions accepted some names with nothing to see.
-pub type UserName = state.UserName
-  where letters.initial_of(it) is not none, "Enter a name of up to 24 characters."
-
 pub fn name_of(db: State, user_id: Str) -> Text {
   claim can_be_seen(result)
 
-  typed = db.names.get(user_id) else ""
-  var name = ""
-  for char in typed.chars {
-    if not is_direction_control(char) { name.push_char(char) }
-  }
-
-  if letters.initial_of(name) is none { "Traveler" } else { name }
-}
-
-// In a name, one of these could turn the rest of a sentence backward.
-fn is_direction_control(char: Char) -> Bool {
-  char is '\u{202a}'..='\u{202e}' | '\u{2066}'..='\u{2069}'
+  name_rules.shown(db.names.get(user_id) else "")
 }
 
 export query my_name(user: User, db: State) -> Text { name_of(db, user.id) }
@@ -49,7 +34,7 @@ export mutation join(
   if not anyone_may_join { fail calls.forbidden("You need an invitation to join.") }
   account_mail.check_can_send()
   backend.sign_up_with_code(edit session, email, password, code, database, (draft, user) => {
-    draft.state.names.insert(user.id, name)
+    draft.state.names.insert(user.id, SavedName(name))
   })
 }
 

@@ -1,7 +1,7 @@
 // A race's screen, as one person may see it.
 import json { Json }
 import server/backend { Now, User }
-import ../share/letters { can_be_seen }
+import ../share/name_rules { can_be_seen }
 import ../share/rulebook { Cloak, Loot, Terms }
 import ./access
 import ./game { Game, Seat, hauled_on, packed_on }

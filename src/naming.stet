@@ -1,7 +1,7 @@
 // What a race calls its travelers. Two people may choose one name, so a name that could be taken
 // for another's, or for the reader, is followed by its cloak's color.
 import unicode
-import ../share/letters { can_be_seen }
+import ../share/name_rules { can_be_seen }
 import ../share/rulebook { Cloak }
 import ./account
 import ./bot
@@ -63,11 +63,12 @@ fn told_apart(game: Game, plain: [Text]) -> List<Text> {
 
 fn with_color(name: Str, cloak: Cloak) -> Text { "{name} ({cloak.name})" }
 
-// A list on the page adds "(bot)" or "(you)" to a name, so another could pass for that too.
+// A list on the page adds a note to some names, and any person may be its reader. So a name could
+// also pass for another with its note.
 fn is_mistakable(reading: Str, own_seat: Int?, game: Game, readings: [Text]) -> Bool {
   for seat, other in readings {
     if seat == own_seat { continue }
-    note: Str = if game.is_bot(seat) { " (bot)" } else { " (you)" }
+    note = name_rules.note_in_list(game.is_bot(seat))
     if reading == other or reading.strip_suffix(note) == other { return true }
   }
 
@@ -78,8 +79,8 @@ fn is_mistakable(reading: Str, own_seat: Int?, game: Game, readings: [Text]) -> 
 fn reading_of(name: Str) -> Text {
   var visible = ""
   for char in name.chars {
-    if letters.is_invisible(char) { continue }
-    visible.push_char(if letters.is_space(char) { ' ' } else { char })
+    if name_rules.is_invisible(char) { continue }
+    visible.push_char(if name_rules.is_space(char) { ' ' } else { char })
   }
 
   unicode.name_key(unicode.words(visible).join(" "))

@@ -9,7 +9,6 @@ import ./lobby
 import ./main { play }
 import ./party { gather, open_race, people_named, set_off, sight_of }
 import ./rematch
-import ./state
 import ./talk
 import ./turns
 
@@ -274,7 +273,7 @@ fn names_for(typed: [Text?], is_reversed: Bool = false) -> List<Text> {
   }
 
   for i, name in typed {
-    if name is some(chosen) { db.names.put("{i}", state.UserName(chosen)) }
+    if name is some(chosen) { db.names.put("{i}", name_rules.SavedName(chosen)) }
     game.seats.push(Seat { id: "{i}", user_id: name.map(_ => "{i}"), cloak: Cloak.all[i] })
   }
 

@@ -1,8 +1,9 @@
 // The helpers with which every scene sets up a race or an expedition, and plays it.
 import test_tabs { BrowserTab }
 import server/scenarios { TestClient }
+import ../share/name_rules { UserName }
 import ../share/rulebook { LegCount, Loot, Move, Pace, RoadLength, Terms }
-import ./account { UserName, joined, joined_as }
+import ./account { joined, joined_as }
 import ./games { Camp, Expedition, GameView }
 import ./lobby
 import ./sight { Sight }

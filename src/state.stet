@@ -4,16 +4,14 @@ import server/members
 import server/private_rows { Private }
 import server/saved_state
 import server/store
+import ../share/name_rules { SavedName }
 import ../share/rulebook { Loot }
 import ./game { Game, Seat }
 import ./race { Race }
 import ./roles { Role }
 import ./rules
 
-// A form shows the message that follows each `where`.
-pub type UserName = Text
-  where not it.is_blank() and it.char_count() <= 24, "Enter a name of up to 24 characters."
-
+// A form shows the message that follows the `where`.
 pub type RemarkText = Text
   where not it.is_blank() and it.char_count() <= 200, "Say something, in up to 200 characters."
 
@@ -52,7 +50,7 @@ pub GameIndexes is store.Indexes<Text, Game> {
 
 pub type State {
   // By user id. Show these to others, and not email addresses.
-  pub names: store.Table<Text, UserName> = store.Table(),
+  pub names: store.Table<Text, SavedName> = store.Table(),
   pub games: store.Table<Text, Game, store.InMemory, GameIndexes> = store.Table(),  // by code
 
   // What each player has packed, by the race's code and their id. They own the row.

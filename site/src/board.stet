@@ -1,5 +1,5 @@
 // The board, with the travelers and the chest where one frame has them.
-import ../../share/letters
+import ../../share/name_rules
 import ../../share/rulebook { RoadLength, chest_stride }
 import ../../src/games { Companion }
 import ../../src/sight { Frame }
@@ -43,7 +43,7 @@ pub view Board(frame: Frame, home: RoadLength, party: List<Companion>, turn: Int
       >
         <TravelerFigure
           cloak={companion.cloak}
-          initial={initial_of(companion.name)}
+          initial={letter_on_cloak(companion.name)}
           faces_left={@winding.heads_left(frame.pieces[seat].space)}
         />
         if frame.happening is :planted(_, receiver) and receiver == seat {
@@ -94,7 +94,7 @@ fn offset_of(frame: Frame, seat: Int) -> Point {
   )
 }
 
-fn initial_of(name: Str) -> Text {
-  initial = letters.initial_of(name) else panic("every traveler's name has an initial")
+fn letter_on_cloak(name: Str) -> Text {
+  initial = name_rules.initial_of(name) else panic("every traveler's name has an initial")
   "{initial}".upper_ascii()
 }

@@ -3,7 +3,7 @@ import avatar { Avatar }
 import icons { Icon }
 import widgets/dialog
 import widgets/toasts
-import ../../share/letters
+import ../../share/name_rules
 import ../../src/account
 import ./figures { ChestIcon }
 import ./how_to_play { HowToPlay }
@@ -41,7 +41,7 @@ pub view PlayerLayout(children: view()) in Layout {
           <Icon name={icons.scroll_text}/>"How to play"
         </button>
         <a href="/account" aria-label="Your account">
-          <Avatar name={letters.from_initial(@name)}/>
+          <Avatar name={name_rules.from_initial(@name)}/>
         </a>
         <button class="ghost small" on.click={Server.sign_out("/")}>"Sign out"</button>
       </div>

@@ -1,4 +1,5 @@
 // Puts what has happened into words, for the person who is reading them.
+import ../../share/name_rules
 import ../../share/rulebook { Terms }
 import ../../src/games { Companion }
 import ../../src/sight { Frame }
@@ -73,8 +74,8 @@ pub fn title(host: Str, terms: Terms) -> Text { "{host}'s {kind(terms)}" }
 
 // How someone is named in a list.
 pub fn label(companion: Companion) -> Text {
-  note: Str = if companion.is_me { " (you)" } else if companion.is_bot { " (bot)" } else { "" }
-  "{companion.name}{note}"
+  Companion { name, is_me, is_bot, .. } = companion
+  if is_me or is_bot { "{name}{name_rules.note_in_list(is_bot)}" } else { name }
 }
 
 // This goes with any mention of a step to spare, which would otherwise make a plant sound free.
