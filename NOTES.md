@@ -62,14 +62,14 @@ Each leg is a race, so the rules above hold within it. Those on who may see and 
 - The race's tab has "Your turn!" in its title while a turn waits for me, even if it has been hidden since before the start. While a camp does, that title and my list of races say "Time to pack!" Before the start there's no clock, and the list says "Pack your loot". A browser may delay a hidden tab's title by a minute, and a phone may stop it.
 
 ### Turns that play themselves
-- My turn plays itself if nobody is nearby, or if the sums below show that my pack is empty. Everyone sees that, and secrecy comes first, so any other turn with an empty pack waits. Bots aren't shown deadlines, so nothing is kept from them here, and if I'm the only person, every turn on which I can't plant plays itself.
+- My turn plays itself if nobody is nearby, or if the sums below show that my pack is empty. Everyone sees that, so the sums use only what each person knows. Bots aren't shown deadlines, so nothing is kept from them here, and if I'm the only person, every turn on which I can't plant plays itself.
 - The sums show it when the most that I could be carrying is nothing. That starts at the most that I was allowed to pack, falls by one when I plant, and is nothing once I'm bitten. It rises by one with each plant that went to me, or that could have and may have left a person in doubt. Any person other than me and the giver counts as in doubt if the coin could also have gone to someone who is neither them nor me. That includes the coin's receiver, though they know where it went. When someone else is bitten, I can't have had more than they did, or as much if the chest would have chosen me in a tie. Nothing subtler is worked out, such as that two packs can't both have got one coin, or what the chest's heading implies when it bites nobody.
 - Whether a turn plays itself is settled as it begins, and never changes while it waits.
 - Meanwhile my card says that I'm walking on and why, in place of the button. If both reasons apply, it gives the empty pack. Nobody is shown a clock, and neither my tab's title nor my list of races says that it's my turn.
 - A walk that I send during the pause is accepted, and is that turn's one walk. The story and the replay tell it as any other.
 
 ### On an expedition
-- The host chooses a single race, which is the default, or an expedition, and the invitation says which. Unless the host has set the form's road, changing between the two sets it to 7 for an expedition and 13 for a single race, or on a rematch's form, back to the last road for the same kind.
+- The host chooses a single race, which is the default, or an expedition, and the invitation says which. Unless the host has set the form's road, choosing an expedition sets it to 7, and choosing a single race to 13. A rematch's form uses the last road instead, if the kind of race is the same.
 - An expedition needs three travelers, bots included. It keeps one link, talk, party and set of cloaks, and counts as one race, for a host's limit and in a record. A leg has no winner of its own.
 - Only the amounts of loot that my hoard can spare are offered or accepted, and I have to pack even if that's just one. Nothing goes back into a hoard, and what's left at the end counts for nothing.
 - When a leg ends, and unless it was the last, the party camps. I see who has packed and the coming order, and can change my loot until the leg starts. Whoever packs last starts it, so they can't change theirs.

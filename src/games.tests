@@ -9,6 +9,24 @@ import ./party { Party, gather, open_race, set_off }
 
 with scenarios, test_tabs
 
+test "a newcomer can play a first race by the steps in README.md" {
+  play(() => {
+    ann = open_tab("/")
+    join_by_form(ann, "Ann")
+    ann.click("Open the race")
+    for _ in 0..3 { ann.click("Add a bot") }
+    ann.click(css(".coins button", text: "7"))
+    ann.click("Start the race")
+    for _round in 1..=7 {
+      wait(15s)
+      if ann.is_visible("Your turn") { ann.click(css(".turn button", showing: "Walk")) }
+    }
+
+    wait(1m)
+    expect ann.count(css(".outcome")) == 1 and ann.is_visible("Where the coins went")
+  })
+}
+
 test "a host sets the road's length, and a newcomer follows their link and packs" {
   play(() => {
     ann = joined("Ann").open_tab("/")
