@@ -52,6 +52,13 @@ pub fn at_first_camp() -> Party {
   party
 }
 
+// The same in any order of turns. That's quicker to reach, so a simulation can try more.
+fn at_first_camp_in_any_order() -> Party {
+  party = set_off([12, 8, 5], pace: :brisk, legs: 3)
+  party.walk_home()
+  party
+}
+
 // Ann has brought home 6 more and Bo 4, and Cy has lost 9.
 pub fn at_second_camp() -> Party {
   party = at_first_camp()
@@ -147,7 +154,7 @@ test "equal totals keep their order from the leg before" {
 
 test "when everyone packs at once, one leg starts, with the loot that each was last allowed" {
   play(() => {
-    party = at_first_camp()
+    party = at_first_camp_in_any_order()
     party.pack_for("Ann", 3)
     simulate(only: [], () => {
       replies = tasks.map_index(
@@ -269,7 +276,7 @@ test "a packing that arrives as the clock runs out is either carried or refused"
 
 test "the next leg starts once, even if the server crashes or its disk fails" {
   play(() => {
-    party = at_first_camp()
+    party = at_first_camp_in_any_order()
     party.pack([6, 4])
     packing = Server.lobby.pack(party.code, 9, 2)
     same_call = party.player("Cy").with_header("idempotency-key", "last-to-pack")

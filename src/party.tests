@@ -121,7 +121,8 @@ pub fn Party.pack_for(self, name: Str, loot: Loot) {
 
 // The loots are in the order of joining, and may stop short.
 pub fn Party.pack(self, loots: [Loot]) {
-  for i, loot in loots { @pack_for(@names[i], loot) }
+  leg = leg_in(@view())
+  for i, loot in loots { @players[i].send(Server.lobby.pack(@code, loot, leg)) }
 }
 
 // Each move is made by whoever's turn it is.
